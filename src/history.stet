@@ -1,0 +1,136 @@
+// What was inside what, and when. Scans are filed by when they happened, so the answers don't
+// depend on the order in which they were added.
+import ./scans { Scan, Unit }
+
+pub type History { units: Map<Text, Timeline> }
+
+// One unit's own scans. Each list is in the order of `is_before`.
+type Timeline {
+  scans: List<Scan> = [],
+  handlings: List<Scan> = [],
+  // These two are an index of a container's contents, so that a trailer's scan needn't visit all
+  // that it ever carried. Whatever is inside at some time is in `aboard`, or has an exit then or
+  // later. A late scan may leave an entry that's no longer needed, which does no harm.
+  aboard: Set<Text> = Set(),
+  exits: List<Exit> = [],
+}
+
+type Exit { scan: Scan, unit: Text }
+
+pub fn History.new() -> History { History { units: Map() } }
+
+// How many of the sorted scans are no later than `limit`.
+fn count_through(sorted: [Scan], limit: Scan?) -> Int {
+  if limit is some(last) { sorted.partition_point(scan => not last.is_before(scan)) } else { 0 }
+}
+
+pub fn History.has(self, scan: Scan) -> Bool {
+  timeline = @units.get(scan.unit) else return false
+  timeline.scans.get(count_through(timeline.scans, scan) - 1) == scan
+}
+
+pub fn History.add(edit self, scan: Scan) {
+  if @has(scan) { return }
+  edit timeline = @units.get_or_insert(scan.unit, Timeline {})
+  timeline.scans.insert(count_through(timeline.scans, scan), scan)
+  if not scan.is_handling() { return }
+
+  position = count_through(timeline.handlings, scan)
+  previous: Scan? = timeline.handlings.get(position - 1)
+  next: Scan? = timeline.handlings.get(position)
+  timeline.handlings.insert(position, scan)
+  if previous is some(start) { @index_stay(start, scan, was_open: next is none) }
+  @index_stay(scan, next, was_open: false)
+  if scan.is_delivery() { @release_cartons(scan) }
+}
+
+// If `start` is a loading, notes that the unit stays in that container until `end`.
+fn History.index_stay(edit self, start: Scan, end: Scan?, was_open: Bool) {
+  container = start.loaded_into() else return
+  edit timeline = @units.get_or_insert(container, Timeline {})
+  if was_open { timeline.aboard.swap_remove(start.unit) }
+  if end is some(scan) {
+    timeline.add_exit(scan, start.unit)
+  } else {
+    timeline.aboard.add(start.unit)
+  }
+}
+
+fn Timeline.add_exit(edit self, scan: Scan, unit: Str) {
+  @exits.insert(@exits.partition_point(exit => not scan.is_before(exit.scan)), Exit { scan, unit })
+}
+
+// Nobody scans cartons off a delivered pallet, and the pallet may be used again. Cartons on a
+// pallet in a delivered trailer stay listed, since a late scan may show that the pallet wasn't
+// there.
+fn History.release_cartons(edit self, delivery: Scan) {
+  delivered = @timeline(delivery.unit).aboard.keys().filter(inner => {
+    scans.is_carton(inner) and @timeline(inner).handlings.all(scan => scan.is_before(delivery))
+  })
+
+  edit container = @timeline(delivery.unit)
+  for carton in delivered {
+    container.aboard.swap_remove(carton)
+    container.add_exit(delivery, carton)
+  }
+}
+
+fn History.timeline(self, unit: Str) -> edit Timeline {
+  @units.get(unit) else panic("every unit that a scan names has a timeline")
+}
+
+fn History.container_after(self, unit: Str, last: Scan?) -> Str? {
+  from self
+
+  timeline = try @units.get(unit)
+  (try timeline.handlings.get(count_through(timeline.handlings, last) - 1)).loaded_into()
+}
+
+// The first scan after `last` of the unit, or of anything that it's then inside.
+fn History.next_scan(self, unit: Str, last: Scan?) -> Scan? {
+  timeline = try @units.get(unit)
+  own: Scan? = timeline.scans.get(count_through(timeline.scans, last))
+  container = @container_after(unit, last) else return own
+  outer = @next_scan(container, last) else return own
+  if own is some(scan) and scan.is_before(outer) { scan } else { outer }
+}
+
+// A carton's journey is the reports that apply to it, in order. It ends at the first delivery,
+// except for damage that's found in the carton itself afterward. Given the start of a journey, this
+// returns the rest.
+pub fn History.rest_of_journey(
+  self,
+  carton: Str,
+  last_known: Scan?,
+  was_delivered: Bool,
+) -> List<Scan> {
+  var rest = List<Scan>(), last = last_known, is_delivered = was_delivered
+  while not is_delivered {
+    scan = @next_scan(carton, last) else return rest
+    if scan.is_report() { rest.push(scan) }
+    is_delivered = scan.is_delivery()
+    last = scan
+  }
+
+  own = @timeline(carton).scans
+  rest + own[count_through(own, last)..].filter(scan => scan.is_damage())
+}
+
+// Returns every carton whose journey this scan may have changed, and perhaps a few more.
+pub fn History.cartons_affected_by(self, scan: Scan) -> Set<Text> {
+  var cartons = Set<Text>()
+  @add_cartons_in(scan.unit, scan, edit cartons)
+  cartons
+}
+
+fn History.add_cartons_in(self, unit: Str, since: Scan, edit cartons: Set<Text>) {
+  if scans.is_carton(unit) {
+    cartons.add(unit)
+    return
+  }
+
+  timeline = @timeline(unit)
+  first = timeline.exits.partition_point(exit => exit.scan.is_before(since))
+  for exit in timeline.exits[first..] { @add_cartons_in(exit.unit, since, edit cartons) }
+  for inner in timeline.aboard { @add_cartons_in(inner, since, edit cartons) }
+}

@@ -1,0 +1,63 @@
+import ./examples { scan, unit }
+import ./model
+
+fn history_of(texts: [Str]) -> History {
+  var history = History.new()
+  for text in texts { history.add(scan(text)) }
+  history
+}
+
+fn History.journey(self, label: Str) -> List<Scan> { @rest_of_journey(unit(label), none, false) }
+
+test "a carton inherits only the movements made while it was inside" {
+  history = history_of([
+    "1 P1 load T1", "2 T1 arrive Reno", "3 C1 load P1", "4 T1 depart Reno", "5 T1 arrive Elko",
+    "5 P1 unload", "6 T1 depart Elko",
+  ])
+  expect history.journey("C1") == [scan("4 T1 depart Reno"), scan("5 T1 arrive Elko")]
+}
+
+test "loading a pallet takes it off the trailer that it was on" {
+  history = history_of([
+    "1 C1 load P1", "2 P1 load T1", "3 P1 load T2", "4 T1 depart Reno", "5 T2 depart Reno",
+  ])
+  expect history.journey("C1") == [scan("5 T2 depart Reno")]
+}
+
+test "a delivered carton doesn't go on with its pallet, but may be found damaged" {
+  history = history_of([
+    "1 C1 load P1", "2 P1 deliver Shop", "3 P1 load T1", "4 T1 depart Shop", "5 P1 damage split",
+    "6 C1 damage wet",
+  ])
+  expect history.journey("C1") == [scan("2 P1 deliver Shop"), scan("6 C1 damage wet")]
+}
+
+test "a trailer's scan doesn't visit the cartons of earlier trips" {
+  history = history_of([
+    "1 C1 load P1", "1 C2 load T1", "1 P1 load T1", "2 P1 deliver Shop", "2 C2 unload",
+    "3 C3 load P1", "3 P1 load T1", "4 T1 depart Shop",
+  ])
+  expect history.cartons_affected_by(scan("4 T1 depart Shop")).keys() == ["carton:C3"]
+}
+
+test "a pallet that turns out not to have been in a delivered trailer still has its cartons" {
+  history = history_of([
+    "1 C1 load P1", "1 P1 load T1", "3 T1 deliver Shop", "2 P1 unload", "4 P1 depart Reno",
+  ])
+  expect history.cartons_affected_by(scan("4 P1 depart Reno")).keys() == ["carton:C1"]
+}
+
+test "after each scan, the journeys match the model's, and any that changed is listed" {
+  events = model.random_events(u64(each(0..3000)))
+  var history = History.new()
+  for index, event in events {
+    before = model.cartons.map(carton => history.journey(carton))
+    history.add(scan(event.text()))
+    affected = history.cartons_affected_by(scan(event.text()))
+    for position, carton in model.cartons {
+      journey = history.journey(carton)
+      expect journey == model.journey(events[..index + 1], carton).map(e => scan(e.text()))
+      expect journey == before[position] or affected.has(unit(carton))
+    }
+  }
+}
