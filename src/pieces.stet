@@ -1,0 +1,97 @@
+// One carton's journey, set against what its customer has been told. What the customer is owed is
+// worked out from this when there's room to send it, so a backlog takes no space of its own.
+import ./history { History }
+import ./scans { Scan }
+
+// A late step is a movement that a late scan brought to light, which goes out in a correction.
+pub type Status = untold | late | told
+
+pub data Step { scan: Scan, status: Status }
+
+pub type Piece {
+  pub readonly carton: Text,
+  pub readonly steps: List<Step> = [],
+  // What the customer was told, and is no longer part of the journey.
+  pub readonly withdrawn: List<Scan> = [],
+}
+
+pub fn Piece.new(carton: Str) -> Piece { Piece { carton } }
+
+// Brings the journey up to date after `cause` was added to the history. With no cause, it traces
+// the whole journey.
+pub fn Piece.retrace(edit self, history: History, cause: Scan?) {
+  // A scan can't change what happened before it.
+  kept = if cause is some(scan) {
+    @steps.partition_point(step => step.scan.is_before(scan))
+  } else {
+    0
+  }
+
+  was_delivered = latest_location(@steps[..kept]) is some(at) and @steps[at].scan.is_delivery()
+  rest = history.rest_of_journey(@carton, @steps.get(kept - 1)?.scan, was_delivered)
+  @replace_from(kept, rest, cause)
+}
+
+fn Piece.replace_from(edit self, kept: Size, rest: [Scan], cause: Scan?) {
+  require kept <= @steps.size
+
+  dropped = @steps.split_off(kept)
+  believed = @withdrawn + scans_with(dropped, :told)
+  (told, on_route) = (Set.of(believed), Set.of(rest))
+  var on_time = Set.of(scans_with(dropped, :untold))
+  if cause is some(scan) and rest.last_where(next => not next.is_damage()) == scan {
+    on_time.add(scan)
+  }
+
+  @withdrawn = believed.filter(scan => not on_route.has(scan))
+  @steps.append(rest.map(scan => {
+    is_late = scan.is_movement() and not on_time.has(scan)
+    Step { scan, status: if told.has(scan) { :told } else if is_late { :late } else { :untold } }
+  }))
+}
+
+fn scans_with(steps: [Step], status: Status) -> List<Scan> {
+  steps.filter(step => step.status == status).map(step => step.scan)
+}
+
+// The position of the last step that says where the carton is, which may be its delivery.
+fn latest_location(steps: [Step]) -> Int? {
+  steps.find_last_where(step => not step.scan.is_damage())
+}
+
+pub fn Piece.delivery(self) -> Step? {
+  step = @steps[try latest_location(@steps)]
+  if step.scan.is_delivery() { step } else { none }
+}
+
+pub fn Piece.late_movements(self) -> List<Scan> { scans_with(@steps, :late) }
+
+pub fn Piece.needs_correction(self) -> Bool {
+  not @withdrawn.is_empty() or @steps.any(step => step.status is :late)
+}
+
+// The first step that's owed a message of its own. Only a movement can be skipped, and only when
+// the carton has since gone further.
+pub fn Piece.next_due(self) -> Scan? {
+  latest = latest_location(@steps)
+  for position, step in @steps {
+    if step.status is :untold and (position == latest or not step.scan.is_movement()) {
+      return step.scan
+    }
+  }
+
+  none
+}
+
+pub fn Piece.mark_told(edit self, scan: Scan) {
+  position = @steps.find_last_where(step => step.scan == scan)
+    else panic("a message is only about steps of the journey")
+  @steps[position].status = :told
+}
+
+pub fn Piece.mark_corrected(edit self) {
+  @withdrawn.clear()
+  for edit step in @steps {
+    if step.status is :late { step.status = :told }
+  }
+}

@@ -1,0 +1,62 @@
+import ./examples { scan }
+
+type Followed { history: History = History.new(), piece: Piece = Piece.new("carton:C1") }
+
+fn Followed.see(edit self, texts: [Str]) {
+  for text in texts {
+    @history.add(scan(text))
+    @piece.retrace(@history, scan(text))
+  }
+}
+
+fn Followed.tell(edit self) -> List<Scan> {
+  var told = List<Scan>()
+  while @piece.next_due() is some(due) {
+    @piece.mark_told(due)
+    told.push(due)
+  }
+
+  told
+}
+
+test "a backlog skips the locations between, but not damage or the latest location" {
+  var carton = Followed {}
+  carton.see([
+    "1 C1 load T1", "2 T1 depart Reno", "3 T1 damage wet", "4 T1 arrive Elko", "5 T1 damage torn",
+  ])
+  expect carton.tell()
+    == [scan("3 T1 damage wet"), scan("4 T1 arrive Elko"), scan("5 T1 damage torn")]
+  carton.see(["6 T1 depart Elko", "7 C1 deliver Shop"])
+  expect carton.tell() == [scan("7 C1 deliver Shop")] and not carton.piece.needs_correction()
+}
+
+test "a late loading scan brings the trailer's movements to light" {
+  var carton = Followed {}
+  carton.see(["2 T1 depart Reno", "3 T1 arrive Elko", "1 C1 load T1"])
+  expect carton.piece.late_movements() == [scan("2 T1 depart Reno"), scan("3 T1 arrive Elko")]
+  carton.piece.mark_corrected()
+  expect not carton.piece.needs_correction() and carton.tell().is_empty()
+}
+
+test "a movement that comes in after a later one is late" {
+  var carton = Followed {}
+  carton.see(["1 C1 load T1", "3 T1 arrive Elko", "2 T1 depart Reno"])
+  expect carton.piece.late_movements() == [scan("2 T1 depart Reno")]
+}
+
+test "only what was told is withdrawn, and a skipped location is due again if it's the latest" {
+  var carton = Followed {}
+  carton.see(["1 C1 load T1", "2 T1 arrive Elko", "4 T1 depart Elko", "5 T1 arrive Ely"])
+  expect carton.tell() == [scan("5 T1 arrive Ely")]
+  carton.see(["3 C1 unload"])
+  expect carton.piece.withdrawn == [scan("5 T1 arrive Ely")]
+  expect carton.tell() == [scan("2 T1 arrive Elko")]
+}
+
+test "two late scans that cancel out leave nothing to correct" {
+  var carton = Followed {}
+  carton.see(["1 C1 load T1", "4 T1 depart Reno"])
+  _ = carton.tell()
+  carton.see(["2 C1 unload", "3 C1 load T1"])
+  expect not carton.piece.needs_correction() and carton.tell().is_empty()
+}
