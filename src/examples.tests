@@ -1,5 +1,6 @@
-// A short way to write scans in tests.
+// A short way to write scans and messages in tests.
 import format
+import ./messages { News, Update }
 import ./scans { Action, Damage, Loading, Reading, Scan, Stop, Unit }
 
 // Expands a label such as "C1", "P1" or "T1".
@@ -32,4 +33,38 @@ pub fn scan(text: Str) -> Scan {
     unit: unit(words[1]),
     action: format.Flat(action),
   })
+}
+
+fn label_of(name: Str) -> Str { name.cut(':').1 else panic("not a unit: {name}") }
+
+// The reverse of `scan`, for a report.
+fn scan_text(report: Scan) -> Text {
+  action = match report.action.value {
+    :arrive(stop) => "arrive {stop.place}"
+    :damage(damage) => "damage {damage.note}"
+    :deliver(stop) => "deliver {stop.place}"
+    :depart(stop) => "depart {stop.place}"
+    :load(_) | :unload => panic("nobody is told about loading")
+  }
+
+  "{(report.at - midnight()).seconds() / 60} {label_of(report.unit)} {action}"
+}
+
+fn labels(cartons: [Text]) -> Text { cartons.map(carton => label_of(carton)).join(" ") }
+
+fn update_text(update: Update) -> Text { "{scan_text(update.scan)} ({labels(update.pieces)})" }
+
+pub fn news_text(news: News) -> Text {
+  match news {
+    :location(update) => "location: {update_text(update)}"
+    :damage(update) => "damage: {update_text(update)}"
+    :partly_delivered(update) => "partly_delivered: {update_text(update)}"
+    :delivered(update) => "delivered: {update_text(update)}"
+    :correction(correction) => {
+      var parts = correction.withdrawn.map(update => "not {update_text(update)}")
+      parts += correction.added.map(update => update_text(update))
+      if correction.is_delivered { parts.push("still delivered") }
+      "correction: {parts.join(", ")}"
+    }
+  }
 }

@@ -1,0 +1,96 @@
+// Decides what to say next about a shipment.
+import json { Json }
+import ./history { History }
+import ./messages { Correction, News, Update }
+import ./pieces { Piece }
+import ./scans { Name, Scan }
+
+pub data Booking { shipment: Name, customer: Name, pieces: Cartons }
+
+pub type Cartons = List<Text>
+  where not it.is_empty()
+      and it.all(piece => scans.is_carton(piece))
+      and Set.of(it).size == it.size, "must be one or more different cartons"
+
+pub Booking is Json
+
+pub type Shipment { pub readonly customer: Text, pub readonly pieces: List<Piece> }
+
+// Some of the cartons may have been scanned before the booking came in.
+pub fn Shipment.new(booking: Booking, history: History) -> Shipment {
+  var all = booking.pieces.map(carton => Piece.new(carton))
+  for edit piece in all { piece.retrace(history, none) }
+  Shipment { customer: booking.customer, pieces: all }
+}
+
+pub fn Shipment.retrace(edit self, piece_index: Size, history: History, cause: Scan) {
+  @pieces[piece_index].retrace(history, cause)
+}
+
+// What the customer should hear next. A correction comes first, so that nothing is added to a story
+// that's known to be wrong.
+pub fn Shipment.next_update(self) -> News? {
+  if @pieces.any(piece => piece.needs_correction()) { return :correction(@correction()) }
+
+  scan = try @earliest_due()
+  update = Update {
+    scan,
+    pieces: @pieces.filter_map(piece => if piece.next_due() == scan {
+      some(piece.carton)
+    } else {
+      none
+    }),
+  }
+
+  if scan.is_damage() { return :damage(update) }
+  if not scan.is_delivery() { return :location(update) }
+
+  // Only the last of the deliveries to be told says that the whole shipment is delivered.
+  is_complete = @pieces.all(
+    piece => piece.delivery() is some(step) and (step.status is :told or step.scan == scan)
+  )
+  if is_complete { :delivered(update) } else { :partly_delivered(update) }
+}
+
+fn Shipment.earliest_due(self) -> Scan? {
+  var earliest: Scan? = none
+  for piece in @pieces {
+    due = piece.next_due() else continue
+    if earliest is not some(scan) or due.is_before(scan) { earliest = due }
+  }
+
+  earliest
+}
+
+fn Shipment.correction(self) -> Correction {
+  Correction {
+    withdrawn: @updates(piece => piece.withdrawn),
+    added: @updates(piece => piece.late_movements()),
+    is_delivered: @pieces.all(piece => piece.delivery()?.status == :told),
+  }
+}
+
+// Turns each piece's scans into each scan's pieces, in order of time.
+fn Shipment.updates(self, scans_of: fn(Piece) -> List<Scan>) -> List<Update> {
+  var cartons = Map<Scan, List<Text>>()
+  for piece in @pieces {
+    for scan in scans_of(piece) { cartons.get_or_insert(scan, []).push(piece.carton) }
+  }
+
+  var updates = cartons.map((scan, listed) => Update { scan, pieces: listed })
+  updates.sort_with((a, b) => a.scan.is_before(b.scan))
+  updates
+}
+
+// Notes that this news has been queued, so that it isn't offered again.
+pub fn Shipment.mark_told(edit self, news: News) {
+  match news {
+    :location(update) | :damage(update) | :partly_delivered(update) | :delivered(update) => {
+      listed = Set.of(update.pieces)
+      for edit piece in @pieces {
+        if listed.has(piece.carton) { piece.mark_told(update.scan) }
+      }
+    }
+    :correction(_) => for edit piece in @pieces { piece.mark_corrected() }
+  }
+}

@@ -1,0 +1,73 @@
+import ./examples { news_text, scan }
+
+// A shipment of the cartons C1 and C2.
+type Followed { history: History, shipment: Shipment }
+
+fn Followed.new() -> Followed {
+  booking = Booking { shipment: "S1", customer: "acme", pieces: ["carton:C1", "carton:C2"] }
+  Followed { history: History.new(), shipment: Shipment.new(booking, History.new()) }
+}
+
+fn Followed.see(edit self, texts: [Str]) {
+  for text in texts {
+    @history.add(scan(text))
+    for index in 0..2 { @shipment.retrace(index, @history, scan(text)) }
+  }
+}
+
+// Adds the scans, and then returns all that the customer is told.
+fn Followed.updates(edit self, texts: [Str]) -> List<Text> {
+  @see(texts)
+  var told = List<Text>()
+  while @shipment.next_update() is some(news) {
+    @shipment.mark_told(news)
+    told.push(news_text(news))
+  }
+
+  told
+}
+
+test "a trailer's scan is one update, however many pieces are inside" {
+  var followed = Followed.new()
+  expect followed.updates(["1 C1 load P1", "1 C2 load T1", "2 P1 load T1"]).is_empty()
+  expect followed.updates(["3 T1 depart Reno"]) == ["location: 3 T1 depart Reno (C1 C2)"]
+}
+
+test "a shipment is delivered only with its last piece" {
+  var followed = Followed.new()
+  expect followed.updates(["2 C2 deliver Shop"]) == ["partly_delivered: 2 C2 deliver Shop (C2)"]
+  expect followed.updates(["3 C2 deliver Shop"]).is_empty()
+  expect followed.updates(["1 C1 deliver Shop"]) == ["delivered: 1 C1 deliver Shop (C1)"]
+}
+
+test "a backlog keeps each delivery and damage report, in order" {
+  var followed = Followed.new()
+  expect followed.updates([
+    "1 C1 load T1", "1 C2 load T1", "2 T1 depart Reno", "3 C2 damage wet", "4 T1 arrive Shop",
+    "5 C2 deliver Shop", "6 C1 deliver Shop",
+  ])
+    == [
+      "damage: 3 C2 damage wet (C2)",
+      "partly_delivered: 5 C2 deliver Shop (C2)",
+      "delivered: 6 C1 deliver Shop (C1)",
+    ]
+}
+
+test "a late loading scan gives a correction, and then the damage and delivery that it reveals" {
+  var followed = Followed.new()
+  _ = followed.updates(["1 C1 load P1", "2 P1 depart Reno", "3 P1 damage wet", "4 P1 deliver Shop"])
+  expect followed.updates(["1 C2 load P1"]) == [
+    "correction: 2 P1 depart Reno (C2)",
+    "damage: 3 P1 damage wet (C2)",
+    "delivered: 4 P1 deliver Shop (C2)",
+  ]
+}
+
+test "a correction says whether the shipment is still delivered" {
+  var followed = Followed.new()
+  expect followed.updates(["1 C1 load P1", "1 C2 load P1", "5 P1 deliver Shop"])
+    == ["delivered: 5 P1 deliver Shop (C1 C2)"]
+  expect followed.updates(["2 P1 arrive Elko"])
+    == ["correction: 2 P1 arrive Elko (C1 C2), still delivered"]
+  expect followed.updates(["3 C2 load P2"]) == ["correction: not 5 P1 deliver Shop (C2)"]
+}
