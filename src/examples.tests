@@ -1,6 +1,6 @@
 // A short way to write scans and messages in tests.
 import format
-import ./messages { News, Update }
+import ./messages { Alert, News, Update }
 import ./scans { Action, Damage, Loading, Reading, Scan, Stop, Unit }
 
 // Expands a label such as "C1", "P1" or "T1".
@@ -54,12 +54,20 @@ fn labels(cartons: [Text]) -> Text { cartons.map(carton => label_of(carton)).joi
 
 fn update_text(update: Update) -> Text { "{scan_text(update.scan)} ({labels(update.pieces)})" }
 
+fn alert_text(alert: Alert) -> Text {
+  var parts = alert.last_seen.map(update => update_text(update))
+  if not alert.never_seen.is_empty() { parts.push("never seen ({labels(alert.never_seen)})") }
+  parts.join(", ")
+}
+
 pub fn news_text(news: News) -> Text {
   match news {
     :location(update) => "location: {update_text(update)}"
     :damage(update) => "damage: {update_text(update)}"
     :partly_delivered(update) => "partly_delivered: {update_text(update)}"
     :delivered(update) => "delivered: {update_text(update)}"
+    :separated(alert) => "separated: {alert_text(alert)}"
+    :reunited(alert) => "reunited: {alert_text(alert)}"
     :correction(correction) => {
       var parts = correction.withdrawn.map(update => "not {update_text(update)}")
       parts += correction.added.map(update => update_text(update))

@@ -8,11 +8,16 @@ pub type News =
   | partly_delivered(Update)
   | delivered(Update)
   | correction(Correction)
+  | separated(Alert)
+  | reunited(Alert)
 
 // A scan, and the shipment's pieces that it applies to.
 pub data Update { scan: Scan, pieces: List<Text> }
 
 // `is_delivered` says whether the shipment still counts as delivered after the correction.
 pub data Correction { withdrawn: List<Update>, added: List<Update>, is_delivered: Bool }
+
+// Where each piece was last reported, and which pieces have never been.
+pub data Alert { last_seen: List<Update>, never_seen: List<Text> }
 
 pub News is Json { tag = :member("type") }

@@ -59,8 +59,10 @@ fn latest_location(steps: [Step]) -> Int? {
   steps.find_last_where(step => not step.scan.is_damage())
 }
 
+pub fn Piece.last_seen(self) -> Step? { @steps[try latest_location(@steps)] }
+
 pub fn Piece.delivery(self) -> Step? {
-  step = @steps[try latest_location(@steps)]
+  step = try @last_seen()
   if step.scan.is_delivery() { step } else { none }
 }
 

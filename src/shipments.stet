@@ -1,9 +1,10 @@
 // Decides what to say next about a shipment.
 import json { Json }
 import ./history { History }
-import ./messages { Correction, News, Update }
+import ./messages { Alert, Correction, News, Update }
 import ./pieces { Piece }
 import ./scans { Name, Scan }
+import ./separation
 
 pub data Booking { shipment: Name, customer: Name, pieces: Cartons }
 
@@ -14,7 +15,12 @@ pub type Cartons = List<Text>
 
 pub Booking is Json
 
-pub type Shipment { pub readonly customer: Text, pub readonly pieces: List<Piece> }
+pub type Shipment {
+  pub readonly customer: Text,
+  pub readonly pieces: List<Piece>,
+  // Whether the dispatchers' last alert said that the pieces were separated.
+  is_flagged: Bool = false,
+}
 
 // Some of the cartons may have been scanned before the booking came in.
 pub fn Shipment.new(booking: Booking, history: History) -> Shipment {
@@ -70,6 +76,19 @@ fn Shipment.correction(self) -> Correction {
   }
 }
 
+// What the dispatchers should hear next.
+pub fn Shipment.next_alert(self) -> News? {
+  is_separated = separation.are_separated(@pieces)
+  if is_separated == @is_flagged { return none }
+
+  alert = Alert {
+    last_seen: @updates(piece => if piece.last_seen() is some(step) { [step.scan] } else { [] }),
+    never_seen: @pieces.filter(piece => piece.last_seen() is none).map(piece => piece.carton),
+  }
+
+  if is_separated { :separated(alert) } else { :reunited(alert) }
+}
+
 // Turns each piece's scans into each scan's pieces, in order of time.
 fn Shipment.updates(self, scans_of: fn(Piece) -> List<Scan>) -> List<Update> {
   var cartons = Map<Scan, List<Text>>()
@@ -92,5 +111,7 @@ pub fn Shipment.mark_told(edit self, news: News) {
       }
     }
     :correction(_) => for edit piece in @pieces { piece.mark_corrected() }
+    :separated(_) => @is_flagged = true
+    :reunited(_) => @is_flagged = false
   }
 }

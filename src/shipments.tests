@@ -27,6 +27,13 @@ fn Followed.updates(edit self, texts: [Str]) -> List<Text> {
   told
 }
 
+fn Followed.alert(edit self, texts: [Str]) -> Text? {
+  @see(texts)
+  news = try @shipment.next_alert()
+  @shipment.mark_told(news)
+  news_text(news)
+}
+
 test "a trailer's scan is one update, however many pieces are inside" {
   var followed = Followed.new()
   expect followed.updates(["1 C1 load P1", "1 C2 load T1", "2 P1 load T1"]).is_empty()
@@ -70,4 +77,33 @@ test "a correction says whether the shipment is still delivered" {
   expect followed.updates(["2 P1 arrive Elko"])
     == ["correction: 2 P1 arrive Elko (C1 C2), still delivered"]
   expect followed.updates(["3 C2 load P2"]) == ["correction: not 5 P1 deliver Shop (C2)"]
+}
+
+test "pieces are separated when they leave on different trailers, until they reach one place" {
+  var followed = Followed.new()
+  expect followed.alert(["1 C1 load T1", "1 C2 load T2"]) is none
+  expect followed.alert(["2 T1 depart Reno"]) == "separated: 2 T1 depart Reno (C1), never seen (C2)"
+  expect followed.alert(["3 T2 depart Reno"]) is none
+  expect followed.alert(["4 T1 arrive Elko"]) is none
+  expect followed.alert(["5 T2 arrive Elko"])
+    == "reunited: 4 T1 arrive Elko (C1), 5 T2 arrive Elko (C2)"
+}
+
+test "a late loading scan can show that the pieces were together all along" {
+  var followed = Followed.new()
+  expect followed.alert(["1 C1 load T1", "2 T1 depart Reno"]) is not none
+  expect followed.alert(["1 C2 load T1"]) == "reunited: 2 T1 depart Reno (C1 C2)"
+}
+
+test "delivering one piece separates it only if the other goes on, or is delivered elsewhere" {
+  var followed = Followed.new()
+  expect followed.alert(["1 C1 load T1", "1 C2 load T1", "2 T1 arrive Shop", "3 C1 deliver Shop"])
+    is none
+  next = each("4 C2 deliver Shop", "4 T1 depart Shop", "4 C2 deliver Mill")
+  expect followed.alert([next])
+    == if next == "4 C2 deliver Shop" {
+      none
+    } else {
+      some("separated: 3 C1 deliver Shop (C1), {next} (C2)")
+    }
 }
