@@ -12,7 +12,7 @@ pub fn unit(label: Str) -> Unit {
   }
 }
 
-fn midnight() -> Moment { Moment.from_seconds(1_799_107_200) }  // 2027-01-05
+pub fn midnight() -> Moment { Moment.from_seconds(1_799_107_200) }  // 2027-01-05
 
 // Reads a minute, a label and an action, as in "5 C1 load P1" or "9 T1 arrive Reno".
 pub fn scan(text: Str) -> Scan {

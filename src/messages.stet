@@ -1,6 +1,19 @@
 // What customers and dispatchers are sent.
+import format
 import json { Json }
 import ./scans { Scan }
+
+pub type Recipient = customer(Text) | dispatchers
+
+pub fn Recipient.label(self) -> Text {
+  match self {
+    :customer(name) => "customer:{name}"
+    :dispatchers => "dispatchers"
+  }
+}
+
+// Each recipient's messages are numbered from 1.
+pub data Message { to: Recipient, id: Int, shipment: Text, news: format.Flat<News> }
 
 pub type News =
   | location(Update)
@@ -21,3 +34,5 @@ pub data Correction { withdrawn: List<Update>, added: List<Update>, is_delivered
 pub data Alert { last_seen: List<Update>, never_seen: List<Text> }
 
 pub News is Json { tag = :member("type") }
+pub Recipient is Json
+pub Message is Json

@@ -29,6 +29,11 @@ pub fn Shipment.new(booking: Booking, history: History) -> Shipment {
   Shipment { customer: booking.customer, pieces: all }
 }
 
+pub fn Shipment.matches(self, booking: Booking) -> Bool {
+  @customer == booking.customer
+    and Set.of(@pieces.map(piece => piece.carton)) == Set.of(booking.pieces)
+}
+
 pub fn Shipment.retrace(edit self, piece_index: Size, history: History, cause: Scan) {
   @pieces[piece_index].retrace(history, cause)
 }

@@ -1,0 +1,85 @@
+import ./examples { midnight, news_text, scan, unit }
+
+const acme = Recipient.customer("acme")
+const bolt = Recipient.customer("bolt")
+
+fn with_capacity(capacity: Size) -> Tracker {
+  Tracker.new([(acme, capacity), (bolt, capacity), (:dispatchers, capacity)])
+}
+
+fn booking(shipment: Str, customer: Str, labels: [Str]) -> Booking {
+  Booking { shipment, customer, pieces: labels.map(label => "{unit(label)}") }
+}
+
+fn Tracker.see(edit self, texts: [Str]) {
+  for text in texts { _ = @add_scan(scan(text), midnight()) }
+}
+
+// Sends all that the recipient is owed.
+fn Tracker.drain(edit self, to: Recipient) -> List<Text> {
+  var sent = List<Text>()
+  while @next_message(to) is some(message) {
+    sent.push("{message.shipment} {news_text(message.news.value)}")
+    _ = @mark_sent(Receipt { to, id: message.id, at: midnight() })
+  }
+
+  sent
+}
+
+test "a full queue skips only its own customer's intermediate locations" {
+  var tracker = with_capacity(4)
+  for number in 1..=3 {
+    _ = tracker.book(booking("S{number}", "acme", ["C{number}"]))
+  }
+
+  _ = tracker.book(booking("S4", "bolt", ["C4"]))
+  tracker.see(["1 C1 load T1", "1 C2 load T1", "1 C3 load T1", "1 C4 load T1"])
+  tracker.see(["2 T1 depart Reno", "3 T1 arrive Elko", "4 C2 damage wet", "5 T1 depart Elko"])
+  tracker.see(["6 C3 deliver Shop"])
+
+  expect tracker.drain(bolt) == [
+    "S4 location: 2 T1 depart Reno (C4)",
+    "S4 location: 3 T1 arrive Elko (C4)",
+    "S4 location: 5 T1 depart Elko (C4)",
+  ]
+  expect tracker.drain(acme) == [
+    "S1 location: 2 T1 depart Reno (C1)",
+    "S2 location: 2 T1 depart Reno (C2)",
+    "S3 location: 2 T1 depart Reno (C3)",
+    "S1 location: 3 T1 arrive Elko (C1)",
+    "S2 damage: 4 C2 damage wet (C2)",
+    "S3 delivered: 6 C3 deliver Shop (C3)",
+    "S1 location: 5 T1 depart Elko (C1)",
+    "S2 location: 5 T1 depart Elko (C2)",
+  ]
+}
+
+test "a booking that comes after its scans catches up by a correction" {
+  var tracker = with_capacity(9)
+  tracker.see(["1 C1 load T1", "2 T1 depart Reno"])
+  _ = tracker.book(booking("S1", "acme", ["C1", "C2"]))
+  expect tracker.drain(acme) == ["S1 correction: 2 T1 depart Reno (C1)"]
+  expect tracker.drain(:dispatchers) == ["S1 separated: 2 T1 depart Reno (C1), never seen (C2)"]
+}
+
+test "a repeat changes nothing" {
+  var tracker = with_capacity(9)
+  _ = tracker.book(booking("S1", "acme", ["C1", "C2"]))
+  tracker.see(["1 C1 damage wet"])
+  expect tracker.book(booking("S1", "acme", ["C2", "C1"])).is_empty()
+  expect tracker.add_scan(scan("1 C1 damage wet"), midnight()).is_empty()
+}
+
+test "a booking that conflicts, or a scan from the future, is refused" {
+  var tracker = with_capacity(9)
+  _ = tracker.book(booking("S1", "acme", ["C1"]))
+  expect tracker.book(booking("S1", "bolt", ["C1"])) fails :booked_otherwise
+  expect tracker.book(booking("S1", "acme", ["C1", "C2"])) fails :booked_otherwise
+  expect tracker.book(booking("S2", "bolt", ["C2", "C1"])) fails :carton_taken
+  expect tracker.book(booking("S2", "nobody", ["C2"])) fails :unknown_customer
+  expect tracker.add_scan(scan("61 C1 arrive Ely"), midnight()) fails :in_the_future
+
+  tracker.see(["60 C1 arrive Elko", "60 C2 arrive Elko"])
+  expect tracker.drain(acme) == ["S1 location: 60 C1 arrive Elko (C1)"]
+  expect tracker.drain(bolt).is_empty()
+}
