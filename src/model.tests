@@ -60,3 +60,25 @@ pub fn journey(events: [Event], carton: Str) -> List<Event> {
 
   happened
 }
+
+pub fn delivery(events: [Event], carton: Str) -> Event? {
+  journey(events, carton).first_where(event => event.verb == "deliver")
+}
+
+fn last_move(events: [Event], carton: Str) -> Text {
+  var last = ""
+  for event in journey(events, carton) {
+    if event.verb == "arrive" { last = event.detail }
+    if event.verb == "depart" { last = event.text() }
+  }
+
+  last
+}
+
+pub fn are_apart(events: [Event], a: Str, b: Str) -> Bool {
+  if delivery(events, a) is some(first) and delivery(events, b) is some(second) {
+    first.detail != second.detail
+  } else {
+    last_move(events, a) != last_move(events, b)
+  }
+}
