@@ -1,6 +1,7 @@
 // All of the worker's state, with no input or output. It only changes by `apply`, so the list of
 // changes is all that has to be saved.
 import format
+import json { Json }
 import ./history { History }
 import ./messages { Message, News, Recipient }
 import ./outbox { Outbox }
@@ -9,6 +10,8 @@ import ./shipments { Booking, Shipment }
 
 pub type Change = booked(Booking) | scanned(Scan) | queued(Message) | sent(Receipt)
 pub data Receipt { to: Recipient, id: Int, at: Moment }
+
+pub Change is Json { is_saved = true }
 
 pub type Tracker {
   history: History = History.new(),

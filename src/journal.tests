@@ -1,0 +1,63 @@
+import clock { FakeRandom }
+import system { FakeDisk, FakeLog }
+import ./examples { scan }
+import ./scans { Scan }
+import ./shipments { Booking, Cartons }
+
+with Fs, Disk, FileInfo, FileControl = FakeDisk.new(),
+  Random = FakeRandom.new(),
+  Log = FakeLog.new()
+
+fn change(minute: Int) -> Change { :scanned(scan("{minute} T1 arrive Elko")) }
+
+fn save(changes: List<Change>) {
+  var journal = open("data", _ => {})
+  journal.save(changes)
+}
+
+fn saved() -> List<Change> {
+  var changes = List<Change>()
+  _ = open("data", found => changes.push(found))
+  changes
+}
+
+test "any changes are read back as they were saved" (first: List<Change>, second: List<Change>) {
+  pieces: Cartons = ["carton:C1", "carton:C2"]
+  booked: List<Change> = [:booked(Booking { shipment: "S1", customer: "acme", pieces })]
+  for changes in [first, booked, second] { save(changes) }
+  expect saved() == first + booked + second
+}
+
+test "any time that a scan can be given is read back" {
+  at = each(
+    "2027-01-05T01:02:03.123456789-08:00",
+    "0000-01-01T00:00:00+23:59",
+    "2016-12-31T23:59:60Z",
+  )
+  given = json.decode<Scan>(`{"type":"unload","unit":"carton:C1","at":"` + at + `"}`)
+  save([:scanned(given)])
+  expect saved() == [:scanned(given)]
+}
+
+test "a torn last line is dropped whole, and the journal goes on" {
+  save([change(1)])
+  whole = Fs.files["data/journal"].size
+  save([change(2), change(3)])
+  cut = each(whole..Fs.files["data/journal"].size)
+  Fs.files["data/journal"].truncate(cut)
+  save([change(4)])
+  expect saved() == [change(1), change(4)]
+}
+
+test "damage before the last line is reported, and nothing is erased" {
+  for minute in 1..=4 { save([change(minute)]) }
+  text = Fs.files["data/journal"].utf8_lossy()
+  (damaged, line_number) = each(
+    (text.replace("00:02", "00:07"), 2),
+    (text.replace("{text.lines()[1]}\n", ""), 2),
+    (text.replace("\n", "\r\n"), 1),
+  )
+  Fs.files["data/journal"] = damaged.bytes
+  expect saved() fails Damaged(found) and found.line_number == line_number
+  expect Fs.files["data/journal"] == damaged
+}
