@@ -10,15 +10,19 @@ import ./tracker { Change }
 pub type Journal { log: io.Appender, checksum: u32 }
 
 pub data Damaged { line_number: Int }
+pub data InUse {}
 
 const prefix_size = 9
 
 fn prefix(checksum: u32) -> Text { "{checksum.hex(8)} " }
 
-// Passes each saved change to `apply`. Fails with `busy` if another worker has the journal open.
+// Passes each saved change to `apply`. Fails with InUse if another worker has the journal open.
 pub fn open(folder: Path, apply: fn(Change)) -> Journal {
   io.make_folders(folder)
-  var log = io.open_appender("{folder}/journal", wait: 0s)
+  var log = io.open_appender("{folder}/journal", wait: 0s) catch io.Error { reason: :busy, .. } {
+    fail InUse {}
+  }
+
   (end, checksum) = replay(log.file, apply)
   if end < log.size {
     Log.line("dropping the journal's last {log.size - end} bytes, which weren't fully saved")

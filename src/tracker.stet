@@ -22,7 +22,7 @@ pub type Tracker {
 
 type Owner { shipment: Text, piece_index: Size }
 
-pub table Refusal  | reason: Str {
+pub table Refusal  | reason: LogLine {
   unknown_customer | "the customer isn't in the config"
   booked_otherwise | "the shipment is already booked with another customer or other pieces"
   carton_taken     | "one of the cartons belongs to another shipment"
@@ -63,6 +63,8 @@ pub fn Tracker.resume(edit self) -> List<Change> { @fill_queues(@outboxes.keys()
 pub fn Tracker.next_message(self, to: Recipient) -> Message? {
   (try @outboxes.get(to)).queue.first()
 }
+
+pub fn Tracker.last_sent(self, to: Recipient) -> Moment? { (try @outboxes.get(to)).last_sent }
 
 fn Tracker.is_configured(self, to: Recipient) -> Bool {
   @outboxes.get(to) is some(outbox) and outbox.capacity > 0

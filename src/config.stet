@@ -1,0 +1,38 @@
+// The command line, and the config file that it names.
+import cli
+import json { Json }
+import settings
+import ./messages { Recipient }
+
+// Reads bookings and scans from standard input, and sends status messages for each shipment.
+pub data Options {
+  config: cli.File,  // a JSON file that lists the customers and the dispatchers
+  data: cli.File,    // the folder in which to keep the history and the queues
+}
+
+pub Options is cli.Cli { config as "CONFIG", data as "DATA" }
+
+data ConfigFile is Json { dispatchers: Entry, customers: Map<Text, Entry> }
+data Entry { send_to: Destination, queue_size: QueueSize = 100, interval_ms: Interval = 0 }
+type QueueSize = Size where it >= 1
+type Interval = Int where it >= 0
+
+// How one recipient's messages are sent.
+pub data Route { to: Recipient, destination: Destination, queue_size: Size, interval: Duration }
+pub type Destination = stdout
+
+pub fn load_routes() -> List<Route> {
+  file = settings.load(() => settings.read_json<ConfigFile>(cli.given<Options>().config.path()))
+  var routes: List<Route> = [route(:dispatchers, file.dispatchers)]
+  for name, entry in file.customers { routes.push(route(:customer(name), entry)) }
+  routes
+}
+
+fn route(to: Recipient, entry: Entry) -> Route {
+  Route {
+    to,
+    destination: entry.send_to,
+    queue_size: entry.queue_size,
+    interval: Duration.from_ms(entry.interval_ms),
+  }
+}

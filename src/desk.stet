@@ -1,0 +1,93 @@
+// The state that the worker's tasks share: the tracker, and its changes that aren't saved yet.
+import tasks
+import ./messages { Message, Recipient }
+import ./scans { Scan }
+import ./shipments { Booking }
+import ./tracker { Change, Receipt, Refusal, Tracker }
+
+pub shared port Desk = State {
+  submit,
+  end_input,
+  next_message,
+  mark_sent,
+  last_sent,
+  take_unsaved,
+  mark_saved,
+  made_count,
+  saved_count,
+  is_input_over,
+}
+
+pub type State {
+  tracker: Tracker,
+  unsaved: List<Change> = [],
+  made: Int = 0,
+  saved: Int = 0,
+  has_input_ended: Bool = false,
+}
+
+pub type Input = booking(Booking) | scan(Scan)
+
+const changed = tasks.Notify.new()
+const progressed = tasks.Notify.new()
+
+pub fn State.new(take restored: Tracker) -> State {
+  var state = State { tracker: restored }
+  state.record(state.tracker.resume())
+  state
+}
+
+fn State.record(edit self, take changes: List<Change>) {
+  @made += changes.size
+  @unsaved.append(changes)
+  changed.wake_all()
+}
+
+fn State.submit(edit self, input: Input, now: Moment) -> Refusal? {
+  changes = match input {
+    :booking(booking) => @tracker.book(booking) catch refusal { return refusal }
+    :scan(scan) => @tracker.add_scan(scan, now) catch refusal { return refusal }
+  }
+
+  @record(changes)
+  none
+}
+
+fn State.end_input(edit self) {
+  @has_input_ended = true
+  progressed.wake_all()
+}
+
+fn State.is_input_over(self) -> Bool { @has_input_ended }
+fn State.next_message(self, to: Recipient) -> Message? { @tracker.next_message(to) }
+fn State.mark_sent(edit self, receipt: Receipt) { @record(@tracker.mark_sent(receipt)) }
+fn State.last_sent(self, to: Recipient) -> Moment? { @tracker.last_sent(to) }
+
+fn State.take_unsaved(edit self) -> List<Change>? {
+  if @unsaved.is_empty() { none } else { replace(edit @unsaved, []) }
+}
+
+fn State.mark_saved(edit self, count: Size) {
+  @saved += count
+  progressed.wake_all()
+}
+
+fn State.made_count(self) -> Int { @made }
+fn State.saved_count(self) -> Int { @saved }
+
+// Returns none if the task is canceled.
+pub fn wait_for_unsaved() -> List<Change>? {
+  if take changed.wait_for_item(() => Desk.take_unsaved()) is :ok(changes) { changes } else { none }
+}
+
+// Waits until every change that's been made so far is on the disk. Returns false if it's canceled.
+pub fn wait_until_saved() -> Bool {
+  made = Desk.made_count()
+  progressed.wait_until(() => Desk.saved_count() >= made)
+}
+
+// Returns none when there will be no more messages, or if the task is canceled.
+pub fn wait_for_message(to: Recipient) -> Message? {
+  is_ready = progressed.wait_until(() => Desk.is_input_over() or Desk.next_message(to) is not none)
+  if is_ready { Desk.next_message(to) } else { none }
+}
