@@ -2,6 +2,7 @@
 import cli
 import json { Json }
 import settings
+import system
 import ./messages { Recipient }
 
 // Reads bookings and scans from standard input, and sends status messages for each shipment.
@@ -13,13 +14,21 @@ pub data Options {
 pub Options is cli.Cli { config as "CONFIG", data as "DATA" }
 
 data ConfigFile is Json { dispatchers: Entry, customers: Map<Text, Entry> }
-data Entry { send_to: Destination, queue_size: QueueSize = 100, interval_ms: Interval = 0 }
+data Entry { send_to: system.Setting, queue_size: QueueSize = 100, interval_ms: Interval = 0 }
 type QueueSize = Size where it >= 1
 type Interval = Int where it >= 0
 
 // How one recipient's messages are sent.
 pub data Route { to: Recipient, destination: Destination, queue_size: Size, interval: Duration }
-pub type Destination = stdout
+pub type Destination = stdout | webhook(Url)
+
+pub data BadDestination { to: Recipient }
+
+pub BadDestination is Shown {
+  fn text(self) -> LogLine {
+    "the send_to of {@to.label()} must be stdout, or an http or https URL"
+  }
+}
 
 pub fn load_routes() -> List<Route> {
   file = settings.load(() => settings.read_json<ConfigFile>(cli.given<Options>().config.path()))
@@ -29,9 +38,15 @@ pub fn load_routes() -> List<Route> {
 }
 
 fn route(to: Recipient, entry: Entry) -> Route {
+  destination: Destination = if entry.send_to == "stdout" {
+    :stdout
+  } else {
+    :webhook(settings.parse_url(entry.send_to) else fail BadDestination { to })
+  }
+
   Route {
     to,
-    destination: entry.send_to,
+    destination,
     queue_size: entry.queue_size,
     interval: Duration.from_ms(entry.interval_ms),
   }

@@ -1,7 +1,8 @@
 // These tests run the real main on a simulated machine.
 import json
 import server/scenarios {
-  CommandResult, becomes_true, run_command, start_command, wait, write_file, read_file,
+  CommandResult, FakeResponse, PeerRequest, Peers, peer_address, set_peer, becomes_true,
+  run_command, start_command, wait, write_file, read_file,
 }
 import ./examples { news_text, scan, unit }
 import ./messages { Message }
@@ -115,5 +116,168 @@ test "a mistake in the config is named" with scenarios {
   with_printing(",\"{name}\":{value}", () => {
     result = run_command(command)
     expect result.exit_code == 2 and result.stderr.contains(name)
+  })
+}
+
+// The recipients' servers. Each drops a repeat by its key.
+shared type Servers { accepted: Map<Text, List<PeerRequest>> = Map(), is_busy: Bool = false }
+
+Servers is Peers {
+  fn respond(edit self, request: PeerRequest) -> FakeResponse {
+    if replace(edit @is_busy, false) {
+      return FakeResponse { status: 429, headers: [("retry-after", "90")] }
+    }
+
+    message = json.try_decode<Message>(request.body) else panic("not a message")
+    expect message.to.label().trim_prefix("customer:") == request.peer
+    edit accepted = @accepted.get_or_insert(request.peer, [])
+    key = request.header("idempotency-key")
+    if accepted.first_where(earlier => earlier.header("idempotency-key") == key) is some(earlier) {
+      expect earlier.body == request.body
+    } else {
+      expect message.id == accepted.size + 1
+      accepted.push(request)
+    }
+
+    FakeResponse {}
+  }
+}
+
+with Peers = Servers {}
+
+fn accepted_by(name: Str) -> List<PeerRequest> { Peers.accepted.get(name) else [] }
+fn heard_by(name: Str) -> List<Text> { accepted_by(name).map(request => summary(request.body)) }
+
+fn with_servers(acme_queue_size: Int = 1, scene: fn()) {
+  config = json
+    .object()
+    .object("dispatchers", json.object().put("send_to", peer_address("dispatchers")))
+    .object(
+      "customers",
+      json
+        .object()
+        .object(
+          "acme",
+          json.object()
+            .put("send_to", peer_address("acme"))
+            .put("queue_size", acme_queue_size)
+            .put("interval_ms", 5000),
+        )
+        .object("bolt", json.object().put("send_to", peer_address("bolt")).put("interval_ms", 200)),
+    )
+    .finish()
+  scenarios.run(main, autostart: false, files: [("config.json", config)], scene)
+}
+
+// One of acme's cartons is left behind, or so it seems until the last scan.
+fn shared_trailer() -> Text {
+  booking_line("S1", "acme", ["C1", "C2"]) + booking_line("S2", "bolt", ["C3"]) + scan_lines([
+    "1 C1 load P1", "2 P1 load T1", "2 C3 load T1", "3 T1 depart Reno", "4 T1 arrive Elko",
+    "5 P1 damage wet", "6 P1 deliver Shop", "1 C2 load P1",
+  ])
+}
+
+const for_acme: List<Text> = [
+  "1 S1 location: 3 T1 depart Reno (C1)",
+  "2 S1 correction: 3 T1 depart Reno (C2), 4 T1 arrive Elko (C2)",
+  "3 S1 damage: 5 P1 damage wet (C1 C2)",
+  "4 S1 delivered: 6 P1 deliver Shop (C1 C2)",
+]
+
+const for_bolt: List<Text> = [
+  "1 S2 location: 3 T1 depart Reno (C3)",
+  "2 S2 location: 4 T1 arrive Elko (C3)",
+]
+
+const for_dispatchers: List<Text> = [
+  "1 S1 separated: 3 T1 depart Reno (C1), never seen (C2)",
+  "2 S1 reunited: 6 P1 deliver Shop (C1 C2)",
+]
+
+test "each customer has their own pace" with scenarios {
+  with_servers(() => {
+    expect run_command(command, input: shared_trailer()) == CommandResult {}
+    for (name, interval) in [("acme", 5s), ("bolt", 200ms)] {
+      times = accepted_by(name).map(request => request.at)
+      expect times.size > 1
+      for i in 1..times.size {
+        expect interval <= times[i] - times[i - 1] < interval + 500ms
+      }
+    }
+  })
+}
+
+test "a customer whose server fails holds up nobody else, and catches up" with scenarios {
+  with_servers(() => {
+    set_peer("acme", each(:stall, :down, :status(400), :status(503)))
+    process = start_command(command, piped_input: shared_trailer())
+    wait(2s)
+    expect heard_by("bolt") == for_bolt and heard_by("dispatchers") == for_dispatchers
+
+    wait(1m)
+    expect process.exit_code() is none and process.stderr().contains("didn't accept message 1")
+    set_peer("acme", :ok)
+    expect process.wait_for_exit(5m) == 0 and heard_by("acme") == for_acme
+  })
+}
+
+test "a server that asks for a pause gets one" with scenarios, Peers = Servers { is_busy: true } {
+  with_servers(() => {
+    process = start_command(
+      command,
+      piped_input: booking_line("S2", "bolt", ["C3"]) + scan_lines(["1 C3 deliver Mill"]),
+    )
+    wait(89s)
+    expect heard_by("bolt").is_empty()
+    expect process.wait_for_exit(5s) == 0 and heard_by("bolt").size == 1
+  })
+}
+
+test "whatever fails, everyone gets the same messages in the same order" with scenarios {
+  with_servers(acme_queue_size: 100, () => {
+    _ = simulate(() => run_command(command, input: shared_trailer()))
+    expect run_command(command, input: shared_trailer()).exit_code == 0
+    expect heard_by("bolt") == for_bolt and heard_by("dispatchers") == for_dispatchers
+    expect heard_by("acme") == [
+      "1 S1 location: 3 T1 depart Reno (C1)",
+      "2 S1 location: 4 T1 arrive Elko (C1)",
+      "3 S1 damage: 5 P1 damage wet (C1)",
+      "4 S1 partly_delivered: 6 P1 deliver Shop (C1)",
+      "5 S1 correction: 3 T1 depart Reno (C2), 4 T1 arrive Elko (C2)",
+      "6 S1 damage: 5 P1 damage wet (C2)",
+      "7 S1 delivered: 6 P1 deliver Shop (C2)",
+    ]
+  })
+}
+
+// How a backlog's news is grouped into messages depends on when its queue has room, so this looks
+// at each carton.
+test "whatever fails, a backlog skips no damage, correction or delivery" with scenarios {
+  with_servers(() => {
+    _ = simulate(() => run_command(command, input: shared_trailer()))
+    expect run_command(command, input: shared_trailer()).exit_code == 0
+    expect heard_by("bolt") == for_bolt and heard_by("dispatchers") == for_dispatchers
+
+    heard = heard_by("acme")
+    for carton in ["C1", "C2"] {
+      for report in ["5 P1 damage wet", "6 P1 deliver Shop"] {
+        expect heard.count(text => text.contains(report) and text.contains(carton)) == 1
+      }
+    }
+
+    expect heard.count(
+      text => text.ends_with("correction: 3 T1 depart Reno (C2), 4 T1 arrive Elko (C2)")
+    ) == 1
+    expect heard.find_where(text => text.contains("S1 delivered")) == heard.size - 1
+  })
+}
+
+test "a destination has to be stdout or a URL" with scenarios {
+  with_servers(() => {
+    write_file("config.json", `{"dispatchers":{"send_to":"fax"},"customers":{}}`)
+    expect run_command(command) == CommandResult {
+      exit_code: 2,
+      stderr: "freight: the send_to of dispatchers must be stdout, or an http or https URL\n",
+    }
   })
 }

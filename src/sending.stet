@@ -5,6 +5,7 @@ import tasks
 import ./config { Route }
 import ./desk { Desk }
 import ./tracker { Receipt }
+import ./webhooks
 
 // Returns when the input has ended and the recipient is owed nothing, or the task is canceled.
 pub fn send_all(route: Route) {
@@ -14,7 +15,11 @@ pub fn send_all(route: Route) {
     // this message can be sent again.
     if not desk.wait_until_saved() or not sleep_until(next_turn) { return }
 
-    io.write_stdout("{json.encode(message)}\n")
+    match route.destination {
+      :stdout => io.write_stdout("{json.encode(message)}\n")
+      :webhook(url) => if not webhooks.post_until_accepted(url, message, route.interval) { return }
+    }
+
     Desk.mark_sent(Receipt { to: route.to, id: message.id, at: Clock.now() })
     next_turn = Clock.monotonic() + route.interval
   }

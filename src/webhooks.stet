@@ -1,0 +1,46 @@
+// Posts a message to a recipient's server.
+import backoff
+import json
+import tasks
+import web
+import ./messages { Message }
+
+const first_retry = 1s
+const longest_retry = 5m
+
+// No message may be skipped, so this never gives up, whatever the status. It leaves at least
+// `interval` between tries. Returns false if the task is canceled.
+pub fn post_until_accepted(url: Url, message: Message, interval: Duration) -> Bool {
+  var failures = 0
+  loop {
+    sent = post(url, message)
+    if sent is :response(response) and response.ok() { return true }
+    if tasks.is_canceled() { return false }
+
+    failures += 1
+    delay = max(
+      max(interval, requested_delay(sent)),
+      backoff.delay_after(failures, first_retry, longest_retry),
+    )
+    Log.line(
+      "{message.to.label()} didn't accept message {message.id}: {sent.describe()}, so trying again in {delay}"
+    )
+    if tasks.sleep(delay) is not :woke { return false }
+  }
+}
+
+fn post(url: Url, message: Message) -> web.SendResult {
+  key = "{message.to.label().percent_encode()}-{message.id}"
+  body = json.encode(message)
+  web.send(url, web.Request {
+    method: "POST",
+    headers: [("idempotency-key", key)],
+    body: :json(body),
+    status_only: true,
+  })
+}
+
+fn requested_delay(sent: web.SendResult) -> Duration {
+  :response(response) = sent else return 0s
+  response.retry_after(Clock.now()) else 0s
+}
