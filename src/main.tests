@@ -111,6 +111,20 @@ test "a message that can't be printed is kept for the next run" with scenarios {
   })
 }
 
+test "a customer who is left out of the config for a while loses nothing" with scenarios {
+  with_printing("", () => {
+    expect run_quietly(booking_line("S1", "acme", ["C1"])).is_empty()
+    write_file("config.json", `{"dispatchers":{"send_to":"stdout"},"customers":{}}`)
+    expect run_command(command) == CommandResult {}
+    expect run_command(command, input: scan_lines(["1 C1 deliver Shop"])).stdout == ""
+    expect run_command(command).stderr
+      .contains("isn't in the config, so their messages are being kept")
+
+    write_file("config.json", printing_config(""))
+    expect run_quietly("") == ["1 S1 delivered: 1 C1 deliver Shop (C1)"]
+  })
+}
+
 test "a mistake in the config is named" with scenarios {
   (name, value) = each(("queue_size", 0), ("interval_ms", -1), ("queue", 5))
   with_printing(",\"{name}\":{value}", () => {

@@ -8,7 +8,7 @@ pub type Outbox {
   pub readonly queue: Deque<Message> = Deque(),
   pub readonly last_id: Int = 0,
   pub readonly last_sent: Moment? = none,
-  line: Deque<Text> = Deque(),
+  pub readonly line: Deque<Text> = Deque(),
   in_line: Set<Text> = Set(),
 }
 

@@ -66,6 +66,16 @@ pub fn Tracker.next_message(self, to: Recipient) -> Message? {
 
 pub fn Tracker.last_sent(self, to: Recipient) -> Moment? { (try @outboxes.get(to)).last_sent }
 
+// The customers who are owed messages, but are no longer in the config.
+pub fn Tracker.stranded(self) -> List<Recipient> {
+  @outboxes.keys().filter(to => not @is_configured(to) and @is_owed_news(to))
+}
+
+fn Tracker.is_owed_news(self, to: Recipient) -> Bool {
+  @next_message(to) is not none
+    or @outboxes[to].line.any(shipment => @next_news(shipment, to) is not none)
+}
+
 fn Tracker.is_configured(self, to: Recipient) -> Bool {
   @outboxes.get(to) is some(outbox) and outbox.capacity > 0
 }

@@ -14,6 +14,9 @@ import ./tracker { Change, Tracker }
 pub fn run(routes: [Route], folder: Path) -> Int {
   var restored = Tracker.new(routes.map(route => (route.to, route.queue_size)))
   var log = journal.open(folder, change => { _ = restored.apply(change) })
+  for to in restored.stranded() {
+    Log.line("{to.label()} isn't in the config, so their messages are being kept")
+  }
 
   with Desk = desk.State.new(restored) {
     (save_failure, outcome) = tasks.race(() => keep_saving(edit log), () => read_and_send(routes))
