@@ -1,6 +1,6 @@
 // What was inside what, and when. Scans are filed by when they happened, so the answers don't
 // depend on the order in which they were added.
-import ./scans { Scan, Unit }
+import ./scans { Reading, Scan, Unit }
 
 pub type History { units: Map<Text, Timeline> }
 
@@ -8,9 +8,11 @@ pub type History { units: Map<Text, Timeline> }
 type Timeline {
   scans: List<Scan> = [],
   handlings: List<Scan> = [],
+  // A carton's delivery, which may be a scan of something that it was inside.
+  delivery: Scan? = none,
   // These two are an index of a container's contents, so that a trailer's scan needn't visit all
-  // that it ever carried. Whatever is inside at some time is in `aboard`, or has an exit then or
-  // later. A late scan may leave an entry that's no longer needed, which does no harm.
+  // that it ever carried. Whatever is inside and undelivered at some time is in `aboard`, or has an
+  // exit then or later. A late scan may leave an exit that's no longer needed, which does no harm.
   aboard: Set<Text> = Set(),
   exits: List<Exit> = [],
 }
@@ -41,7 +43,7 @@ pub fn History.add(edit self, scan: Scan) {
   timeline.handlings.insert(position, scan)
   if previous is some(start) { @index_stay(start, scan, was_open: next is none) }
   @index_stay(scan, next, was_open: false)
-  if scan.is_delivery() { @release_cartons(scan) }
+  for carton in @cartons_affected_by(scan) { @update_delivery(carton, scan) }
 }
 
 // If `start` is a loading, notes that the unit stays in that container until `end`.
@@ -60,19 +62,26 @@ fn Timeline.add_exit(edit self, scan: Scan, unit: Str) {
   @exits.insert(@exits.partition_point(exit => not scan.is_before(exit.scan)), Exit { scan, unit })
 }
 
-// Nobody scans cartons off a delivered pallet, and the pallet may be used again. Cartons on a
-// pallet in a delivered trailer stay listed, since a late scan may show that the pallet wasn't
-// there.
-fn History.release_cartons(edit self, delivery: Scan) {
-  delivered = @timeline(delivery.unit).aboard.keys().filter(inner => {
-    scans.is_carton(inner) and @timeline(inner).handlings.all(scan => scan.is_before(delivery))
-  })
-
-  edit container = @timeline(delivery.unit)
-  for carton in delivered {
-    container.aboard.swap_remove(carton)
-    container.add_exit(delivery, carton)
+fn History.update_delivery(edit self, carton: Str, cause: Scan) {
+  known = @timeline(carton).delivery
+  delivery = if known is some(scan) and scan.is_before(cause) {
+    known
+  } else {
+    @delivery_since(carton, cause)
   }
+
+  if delivery == known and cause.unit != carton { return }
+  @timeline(carton).delivery = delivery
+
+  // Nobody scans cartons off a delivered pallet, and the pallet may be used again. So the index
+  // ends the carton's last stay at its delivery, and reopens it if the delivery is disproved.
+  last: Scan = @timeline(carton).handlings.last() else panic("an affected carton has been handled")
+  @index_stay(last, delivery, was_open: true)
+}
+
+fn History.delivery_since(self, carton: Str, start: Scan) -> Scan? {
+  just_before = Frozen.of(Reading { ..start.value, at: start.at - 1ms })
+  @reports_until_delivery(carton, just_before).last_where(scan => scan.is_delivery())
 }
 
 fn History.timeline(self, unit: Str) -> edit Timeline {
@@ -91,29 +100,35 @@ fn History.next_scan(self, unit: Str, last: Scan?) -> Scan? {
   timeline = try @units.get(unit)
   own: Scan? = timeline.scans.get(count_through(timeline.scans, last))
   container = @container_after(unit, last) else return own
+
+  // allow(deep-input): a unit only fits inside a larger kind, and there are three kinds.
   outer = @next_scan(container, last) else return own
   if own is some(scan) and scan.is_before(outer) { scan } else { outer }
 }
 
-// A carton's journey is the reports that apply to it, in order. It ends at the first delivery,
-// except for damage that's found in the carton itself afterward. Given the start of a journey, this
-// returns the rest.
-pub fn History.rest_of_journey(
-  self,
-  carton: Str,
-  last_known: Scan?,
-  was_delivered: Bool,
-) -> List<Scan> {
-  var rest = List<Scan>(), last = last_known, is_delivered = was_delivered
-  while not is_delivered {
-    scan = @next_scan(carton, last) else return rest
-    if scan.is_report() { rest.push(scan) }
-    is_delivered = scan.is_delivery()
+fn History.reports_until_delivery(self, carton: Str, after: Scan?) -> List<Scan> {
+  var reports = List<Scan>(), last = after
+  while @next_scan(carton, last) is some(scan) {
+    if scan.is_report() { reports.push(scan) }
+    if scan.is_delivery() { break }
     last = scan
   }
 
-  own = @timeline(carton).scans
-  rest + own[count_through(own, last)..].filter(scan => scan.is_damage())
+  reports
+}
+
+// A carton's journey is the reports that apply to it, in order. It ends at the first delivery,
+// except for damage that's found in the carton itself afterward. This returns what follows `last`,
+// which is a step of that journey, or all of it for none.
+pub fn History.rest_of_journey(self, carton: Str, last: Scan?) -> List<Scan> {
+  timeline = @units.get(carton) else return []
+  delivery = timeline.delivery else return @reports_until_delivery(carton, last)
+  if last is some(step) and not step.is_before(delivery) { return timeline.damage_after(step) }
+  @reports_until_delivery(carton, last) + timeline.damage_after(delivery)
+}
+
+fn Timeline.damage_after(self, last: Scan) -> List<Scan> {
+  @scans[count_through(@scans, last)..].filter(scan => scan.is_damage())
 }
 
 // Returns every carton whose journey this scan may have changed, and perhaps a few more.
@@ -131,6 +146,8 @@ fn History.add_cartons_in(self, unit: Str, since: Scan, edit cartons: Set<Text>)
 
   timeline = @timeline(unit)
   first = timeline.exits.partition_point(exit => exit.scan.is_before(since))
+
+  // allow(deep-input): a unit only fits inside a larger kind, and there are three kinds.
   for exit in timeline.exits[first..] { @add_cartons_in(exit.unit, since, edit cartons) }
   for inner in timeline.aboard { @add_cartons_in(inner, since, edit cartons) }
 }

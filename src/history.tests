@@ -7,7 +7,7 @@ fn history_of(texts: [Str]) -> History {
   history
 }
 
-fn History.journey(self, label: Str) -> List<Scan> { @rest_of_journey(unit(label), none, false) }
+fn History.journey(self, label: Str) -> List<Scan> { @rest_of_journey(unit(label), none) }
 
 test "a carton inherits only the movements made while it was inside" {
   history = history_of([
@@ -33,9 +33,16 @@ test "a delivered carton doesn't go on with its pallet, but may be found damaged
 }
 
 test "a trailer's scan doesn't visit the cartons of earlier trips" {
+  delivery = each("2 C1 deliver Shop", "2 P1 deliver Shop", "2 T1 deliver Shop")
   history = history_of([
-    "1 C1 load P1", "1 C2 load T1", "1 P1 load T1", "2 P1 deliver Shop", "2 C2 unload",
-    "3 C3 load P1", "3 P1 load T1", "4 T1 depart Shop",
+    "1 C1 load P1",
+    "1 C2 load T1",
+    "1 P1 load T1",
+    delivery,
+    "2 C2 unload",
+    "3 C3 load P1",
+    "3 P1 load T1",
+    "4 T1 depart Shop",
   ])
   expect history.cartons_affected_by(scan("4 T1 depart Shop")).keys() == ["carton:C3"]
 }

@@ -27,8 +27,7 @@ pub fn Piece.retrace(edit self, history: History, cause: Scan?) {
     0
   }
 
-  was_delivered = latest_location(@steps[..kept]) is some(at) and @steps[at].scan.is_delivery()
-  rest = history.rest_of_journey(@carton, @steps.get(kept - 1)?.scan, was_delivered)
+  rest = history.rest_of_journey(@carton, @steps.get(kept - 1)?.scan)
   @replace_from(kept, rest, cause)
 }
 
