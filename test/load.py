@@ -1,0 +1,120 @@
+#!/usr/bin/env python3
+# Runs the built program, $PROGRAM, on large inputs, and kills it while it posts to a real server.
+import datetime
+import http.server
+import json
+import os
+import subprocess
+import threading
+
+PROGRAM = os.environ["PROGRAM"]
+CUSTOMERS = [f"c{number}" for number in range(20)]
+SHIPMENTS_PER_TRIP = 250
+
+
+def scan(second, kind, unit, **rest):
+    at = datetime.datetime(2025, 1, 1) + datetime.timedelta(seconds=second)
+    return dict(type=kind, at=at.isoformat() + "Z", unit=unit, **rest)
+
+
+def booking(shipment, customer, pieces):
+    return dict(type="book", shipment=shipment, customer=customer, pieces=pieces)
+
+
+# One trailer and its 25 pallets make every trip. Each time, one pallet's loading scan is late.
+def trips(count):
+    for trip in range(count):
+        start = trip * 100
+        for number in range(SHIPMENTS_PER_TRIP):
+            cartons = [f"carton:{trip}-{number}-{piece}" for piece in range(2)]
+            yield booking(f"{trip}-{number}", CUSTOMERS[number % len(CUSTOMERS)], cartons)
+            for piece, carton in enumerate(cartons):
+                yield scan(start, "load", carton, into=f"pallet:{(number + piece) % 25}")
+        loads = [scan(start + 1, "load", f"pallet:{n}", into="trailer:T") for n in range(25)]
+        yield from loads[1:]
+        for stop in range(3):
+            yield scan(start + 10 + 2 * stop, "depart", "trailer:T", place=f"stop {stop}")
+            yield scan(start + 11 + 2 * stop, "arrive", "trailer:T", place=f"stop {stop + 1}")
+        yield scan(start + 50, "deliver", "trailer:T", place="stop 3")
+        yield loads[0]
+
+
+def one_large_shipment():
+    cartons = [f"carton:{number}" for number in range(5000)]
+    yield booking("large", "c0", cartons)
+    yield from (scan(0, "load", carton, into="trailer:T") for carton in cartons)
+    yield scan(1, "arrive", "trailer:T", place="shop")
+    yield from (scan(2, "deliver", carton, place="shop") for carton in cartons)
+
+
+def one_long_journey():
+    yield booking("long", "c0", ["carton:1"])
+    yield scan(0, "load", "carton:1", into="trailer:T")
+    yield from (scan(n, "arrive", "trailer:T", place=f"stop {n}") for n in range(1, 20000))
+    yield scan(20000, "deliver", "carton:1", place="shop")
+
+
+def prepare(lines, send_to):
+    entry = dict(send_to=send_to, queue_size=5)
+    with open("config.json", "w") as file:
+        json.dump(dict(dispatchers=entry, customers={name: entry for name in CUSTOMERS}), file)
+    with open("in", "w") as file:
+        file.writelines(json.dumps(line) + "\n" for line in lines)
+
+
+def run(folder):
+    return subprocess.check_output([PROGRAM, "config.json", folder], stdin=open("in"), timeout=120)
+
+
+def expect_delivered_once(bodies, count):
+    delivered = [m["shipment"] for m in map(json.loads, bodies) if m["type"] == "delivered"]
+    assert len(delivered) == len(set(delivered)) == count, (len(delivered), count)
+
+
+for name, lines, shipments in [
+    ("trips", trips(400), 400 * SHIPMENTS_PER_TRIP),
+    ("large", one_large_shipment(), 1),
+    ("long", one_long_journey(), 1),
+]:
+    prepare(lines, "stdout")
+    expect_delivered_once(run(name).splitlines(), shipments)
+    assert run(name) == b"", f"{name}: the same input sent more messages"
+
+posts = []
+halfway = threading.Event()
+
+
+class Handler(http.server.BaseHTTPRequestHandler):
+    def do_POST(self):
+        size = int(self.headers["content-length"])
+        body = self.rfile.read(size)
+        if len(body) < size:  # The kill cut this request short.
+            return
+        posts.append((self.headers["idempotency-key"], body))
+        if len(posts) >= 300:
+            halfway.set()
+        self.send_response(204)
+        self.end_headers()
+
+    def log_message(self, *_):
+        pass
+
+
+class Server(http.server.ThreadingHTTPServer):
+    request_queue_size = 128
+
+
+server = Server(("127.0.0.1", int(os.environ["PORT"])), Handler)
+threading.Thread(target=server.serve_forever, daemon=True).start()
+prepare(trips(2), os.environ["URL"] + "/status")
+worker = subprocess.Popen([PROGRAM, "config.json", "killed"], stdin=open("in"))
+got_halfway = halfway.wait(60)
+worker.kill()
+worker.wait()
+assert got_halfway, "the worker didn't post its messages"
+
+run("killed")
+by_key = dict(posts)
+assert all(by_key[key] == body for key, body in posts), "a repeat had another body"
+assert len(posts) - len(by_key) <= len(CUSTOMERS) + 1, "someone got more than one repeat"
+expect_delivered_once(by_key.values(), 2 * SHIPMENTS_PER_TRIP)
