@@ -21,6 +21,8 @@ pub fn Outbox.join_line(edit self, shipment: Str) {
 
 // Takes the first shipment out of the line, if there's room for a message about it.
 pub fn Outbox.next_in_line(edit self) -> Text? {
+  claim (result is not none) == (@queue.size < @capacity and (old @line).size > 0)
+
   if @queue.size >= @capacity { return none }
   shipment = try @line.pop_front()
   @in_line.swap_remove(shipment)

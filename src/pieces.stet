@@ -17,9 +17,28 @@ pub type Piece {
 
 pub fn Piece.new(carton: Str) -> Piece { Piece { carton } }
 
+// Whether the customer's messages so far say that this happened to the carton.
+spec fn Piece.is_believed(self, scan: Scan) -> Bool {
+  @withdrawn.has(scan) or @steps.has(Step { scan, status: :told })
+}
+
+// Whether the only steps that are untold are movements that the carton has since gone beyond.
+pub spec fn Piece.skips_only_intermediate_locations(self) -> Bool {
+  every position, step in @steps {
+    if step.status is :untold {
+      step.scan.action.value is :arrive(_) | :depart(_) and any later in position + 1..@steps.size {
+        @steps[later].scan.action.value is not :damage(_)
+      }
+    }
+  }
+}
+
 // Brings the journey up to date after `cause` was added to the history. With no cause, it traces
 // the whole journey.
 pub fn Piece.retrace(edit self, history: History, cause: Scan?) {
+  // Whatever was told either stays in the journey or is listed to be withdrawn.
+  claim every scan: Scan { @is_believed(scan) == (old self).is_believed(scan) }
+
   // A scan can't change what happened before it.
   kept = if cause is some(scan) {
     @steps.partition_point(step => step.scan.is_before(scan))
@@ -33,6 +52,7 @@ pub fn Piece.retrace(edit self, history: History, cause: Scan?) {
 
 fn Piece.replace_from(edit self, kept: Size, rest: [Scan], cause: Scan?) {
   require kept <= @steps.size
+  claim every scan: Scan { @is_believed(scan) == (old self).is_believed(scan) }
 
   dropped = @steps.split_off(kept)
   believed = @withdrawn + scans_with(dropped, :told)
@@ -50,6 +70,8 @@ fn Piece.replace_from(edit self, kept: Size, rest: [Scan], cause: Scan?) {
 }
 
 fn scans_with(steps: [Step], status: Status) -> List<Scan> {
+  claim every scan: Scan { result.has(scan) == steps.has(Step { scan, status }) }
+
   steps.filter(step => step.status == status).map(step => step.scan)
 }
 
@@ -74,6 +96,8 @@ pub fn Piece.needs_correction(self) -> Bool {
 // The first step that's owed a message of its own. Only a movement can be skipped, and only when
 // the carton has since gone further.
 pub fn Piece.next_due(self) -> Scan? {
+  claim if result is none { @skips_only_intermediate_locations() }
+
   latest = latest_location(@steps)
   for position, step in @steps {
     if step.status is :untold and (position == latest or not step.scan.is_movement()) {
@@ -85,6 +109,10 @@ pub fn Piece.next_due(self) -> Scan? {
 }
 
 pub fn Piece.mark_told(edit self, scan: Scan) {
+  claim every other: Scan {
+    @is_believed(other) == (other == scan or (old self).is_believed(other))
+  }
+
   position = @steps.find_last_where(step => step.scan == scan)
     else panic("a message is only about steps of the journey")
   @steps[position].status = :told

@@ -18,7 +18,19 @@ fn delivery_place(piece: Piece) -> Text? {
   if step.scan.action.value is :deliver(stop) { stop.place } else { none }
 }
 
+spec fn are_apart(a: Piece, b: Piece) -> Bool {
+  if delivery_place(a) is some(first) and delivery_place(b) is some(second) {
+    first != second
+  } else {
+    position(a) != position(b)
+  }
+}
+
 pub fn are_separated(all: [Piece]) -> Bool {
+  claim result == any a in all {
+    any b in all { are_apart(a, b) }
+  }
+
   places = all.filter_map(piece => delivery_place(piece))
   if places.any(place => place != places[0]) { return true }
 

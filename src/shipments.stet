@@ -38,9 +38,29 @@ pub fn Shipment.retrace(edit self, piece_index: Size, history: History, cause: S
   @pieces[piece_index].retrace(history, cause)
 }
 
+spec fn Shipment.has_every_piece_delivered(self) -> Bool {
+  every piece in @pieces {
+    any step in piece.steps { step.scan.action.value is :deliver(_) }
+  }
+}
+
 // What the customer should hear next. A correction comes first, so that nothing is added to a story
 // that's known to be wrong.
 pub fn Shipment.next_update(self) -> News? {
+  claim if result is some(:delivered(_)) { @has_every_piece_delivered() }
+  claim if result is some(:correction(correction)) and correction.is_delivered {
+    @has_every_piece_delivered()
+  }
+
+  // There's news for as long as a correction, delivery, damage report or latest location is owed.
+  claim if result is none {
+    every piece in @pieces {
+      piece.withdrawn.is_empty()
+        and piece.steps.all(step => step.status is not :late)
+        and piece.skips_only_intermediate_locations()
+    }
+  }
+
   if @pieces.any(piece => piece.needs_correction()) { return :correction(@correction()) }
 
   scan = try @earliest_due()
@@ -64,6 +84,10 @@ pub fn Shipment.next_update(self) -> News? {
 }
 
 fn Shipment.earliest_due(self) -> Scan? {
+  claim if result is none {
+    every piece in @pieces { piece.skips_only_intermediate_locations() }
+  }
+
   var earliest: Scan? = none
   for piece in @pieces {
     due = piece.next_due() else continue

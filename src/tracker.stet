@@ -89,6 +89,8 @@ fn Tracker.make(edit self, change: Change) -> List<Change> {
 
 // A shipment goes to the back of the line after each message, so a busy one can't starve the rest.
 fn Tracker.fill_queues(edit self, recipients: [Recipient]) -> List<Change> {
+  claim before Outbox.push(target, _) { target.queue.size < target.capacity }
+
   var changes = List<Change>()
   for to in recipients {
     while @outboxes[to].next_in_line() is some(shipment) {
