@@ -79,6 +79,7 @@ fn History.update_delivery(edit self, carton: Str, cause: Scan) {
   @index_stay(last, delivery, was_open: true)
 }
 
+// Only call this if the carton wasn't delivered before `start`. The search includes `start` itself.
 fn History.delivery_since(self, carton: Str, start: Scan) -> Scan? {
   just_before = Frozen.of(Reading { ..start.value, at: start.at - 1ms })
   @reports_until_delivery(carton, just_before).last_where(scan => scan.is_delivery())

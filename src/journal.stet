@@ -16,6 +16,8 @@ const prefix_size = 9
 
 fn prefix(checksum: u32) -> Text { "{checksum.hex(8)} " }
 
+fn looks_like_a_save(line: [u8]) -> Bool { line.find_bytes(" [") == prefix_size - 1 }
+
 // Passes each saved change to `apply`. Fails with InUse if another worker has the journal open.
 pub fn open(folder: Path, apply: fn(Change)) -> Journal {
   io.make_folders(folder)
@@ -51,9 +53,7 @@ fn replay(file: io.File, apply: fn(Change)) -> (Size, u32) {
 
   // A torn line may have any bytes in it, even newlines, but no other line was begun after it.
   while reader.read_until('\n') is some(line) {
-    if line.cut_bytes(" [").0.size == prefix_size - 1 and line.size > prefix_size {
-      fail Damaged { line_number }
-    }
+    if looks_like_a_save(line) { fail Damaged { line_number } }
   }
 
   (end, checksum)

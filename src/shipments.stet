@@ -64,13 +64,9 @@ pub fn Shipment.next_update(self) -> News? {
   if @pieces.any(piece => piece.needs_correction()) { return :correction(@correction()) }
 
   scan = try @earliest_due()
-  update = Update {
-    scan,
-    pieces: @pieces.filter_map(piece => if piece.next_due() == scan {
-      some(piece.carton)
-    } else {
-      none
-    }),
+  var update = Update { scan, pieces: [] }
+  for piece in @pieces {
+    if piece.next_due() == scan { update.pieces.push(piece.carton) }
   }
 
   if scan.is_damage() { return :damage(update) }
