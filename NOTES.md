@@ -29,3 +29,27 @@ SPEC.md leaves these open. Each has the answer that the program gives today.
 7. A crash loses none of my messages. If I get one twice, it has the same number and the same text.
 
 ## Other rules
+- Times count to the millisecond. Scans with the same time are taken in this order: arrive, damage,
+  unload, load, deliver, depart, and then by their names.
+- A scan that's dated more than an hour ahead of the worker's clock is refused, since it couldn't be
+  taken back and would hide every real location after it.
+- A line or a config with an unknown field is refused. Labels and places are compared exactly.
+- A delivery takes the unit out of whatever held it. A carton's first delivery is final, and after it
+  only damage scans of the carton itself are reported.
+- A booking is refused if its customer isn't in the config, if one of its cartons is in another
+  shipment, or if the shipment was booked differently before. So carton labels can't be reused.
+- A movement goes out in a correction if a late scan or a late booking reveals it, or if it comes in
+  after a later location. A delivery or damage that's revealed gets its own message after that.
+- A message that's already queued is sent even if a late scan disproves it, and its correction follows.
+- Delivering a piece doesn't separate it until the other pieces move on. Dispatchers get one alert
+  for a separation, however the pieces split up further, and their queue has a size and a pace too.
+- Shipments that wait for room take turns, one message each.
+- A failed POST is tried again after 1 s, doubling up to 5 minutes, or after the recipient's interval
+  or its Retry-After (up to a day) if that's longer. Each try has 10 s, and follows no redirect.
+- The pace carries over a restart, from the last message that's known to have been accepted. So a
+  message that was being sent at the time may be repeated at once.
+- If `queue_size` is lowered, the messages that are already queued stay, and the queue drains to it.
+- A customer who is taken out of the config keeps their news until they're put back. Each start logs
+  who is waiting like that.
+- Only one worker may use a data folder. A last line of the journal that's torn or damaged is logged
+  and dropped, and damage anywhere else stops the worker from starting.
