@@ -29,7 +29,7 @@ SPEC.md leaves these open. Each has the answer that the program gives today.
 7. A crash loses none of my messages. If I get one twice, it has the same number and the same text.
 
 ## Other rules
-- Times count to the millisecond. Scans with the same time are taken in this order: arrive, damage,
+- Times count to the microsecond. Scans with the same time are taken in this order: arrive, damage,
   unload, load, deliver, depart, and then by their names.
 - A scan that's dated more than an hour ahead of the worker's clock is refused, since it couldn't be
   taken back and would hide every real location after it.
