@@ -65,6 +65,8 @@ pub fn Reading.loaded_into(self) -> Str? {
 // Scans with the same time are put in the order of a stop at a dock, and then by their names. So
 // any two different scans have an order, which doesn't depend on which came in first.
 pub fn Reading.is_before(self, other: Reading) -> Bool {
+  claim result == @precedes(other)
+
   if @at != other.at { @at < other.at } else { @tie_breaker() < other.tie_breaker() }
 }
 
@@ -77,4 +79,23 @@ fn Reading.tie_breaker(self) -> (Int, Str, Str) {
     :deliver(stop) => (4, @unit, stop.place)
     :depart(stop) => (5, @unit, stop.place)
   }
+}
+
+// The order of scans that claims use.
+pub spec fn Reading.precedes(self, other: Reading) -> Bool {
+  opaque
+
+  @at < other.at or (@at == other.at and @tie_breaker() < other.tie_breaker())
+}
+
+// Of any two different scans, just one comes first. It's the earlier, if their times differ.
+pub proof fn one_scan_is_first(a: Reading, b: Reading) {
+  about a.precedes(b)
+  claim a.precedes(b) == (a != b and not b.precedes(a))
+  claim if a.at != b.at { a.precedes(b) == (a.at < b.at) }
+}
+
+pub proof fn order_is_transitive(a: Reading, b: Reading, c: Reading) {
+  about a.precedes(b), b.precedes(c)
+  claim if a.precedes(b) and b.precedes(c) { a.precedes(c) }
 }
