@@ -1,8 +1,18 @@
 // What was inside what, and when. Scans are filed by when they happened, so the answers don't
 // depend on the order in which they were added.
-import ./scans { Reading, Scan, Unit }
+import ./journeys { Known, delivers, reaches, takes_out, was_in }
+import ./scans { Reading, Scan, Unit, is_in_order }
 
-pub type History { units: Map<Text, Timeline> }
+pub type History {
+  units: Map<Text, Timeline>,
+  // Every scan that has been added.
+  pub readonly known: ProofOnly<Known>,
+}
+  claim every unit: Text {
+    every scan: Scan {
+      @has_filed(unit, scan) == (@known.has(scan) and scan.unit == unit)
+    }
+  }
 
 // One unit's own scans. Each list is in the order of `is_before`.
 type Timeline {
@@ -16,23 +26,48 @@ type Timeline {
   aboard: Set<Text> = Set(),
   exits: List<Exit> = [],
 }
+  claim is_in_order(@scans) and is_in_order(@handlings)
+  claim every scan: Scan {
+    @handlings.has(scan) == (@scans.has(scan) and scan.is_handling())
+  }
 
 type Exit { scan: Scan, unit: Text }
 
-pub fn History.new() -> History { History { units: Map() } }
+spec fn History.has_filed(self, unit: Str, scan: Scan) -> Bool {
+  @units.get(unit) is some(timeline) and timeline.scans.has(scan)
+}
+
+pub spec fn is_after(scan: Scan, last: Scan?) -> Bool {
+  last is not some(earlier) or earlier.precedes(scan)
+}
+
+pub fn History.new() -> History {
+  claim result.known.is_empty()
+
+  History { units: Map(), known: proof_only(SpecSet<Scan>()) }
+}
 
 // How many of the sorted scans are no later than `limit`.
 fn count_through(sorted: [Scan], limit: Scan?) -> Int {
+  proved require is_in_order(sorted)
+  claim 0 <= result <= sorted.size
+  claim every position, scan in sorted { (position >= result) == is_after(scan, limit) }
+
   if limit is some(last) { sorted.partition_point(scan => not last.is_before(scan)) } else { 0 }
 }
 
 pub fn History.has(self, scan: Scan) -> Bool {
+  claim result == @known.has(scan)
+
   timeline = @units.get(scan.unit) else return false
   timeline.scans.get(count_through(timeline.scans, scan) - 1) == scan
 }
 
 pub fn History.add(edit self, scan: Scan) {
+  claim @known == (old @known).with_key(scan)
+
   if @has(scan) { return }
+  @known = proof_only(@known.with_key(scan))
   edit timeline = @units.get_or_insert(scan.unit, Timeline {})
   timeline.scans.insert(count_through(timeline.scans, scan), scan)
   if not scan.is_handling() { return }
@@ -89,8 +124,22 @@ fn History.timeline(self, unit: Str) -> edit Timeline {
   @units.get(unit) else panic("every unit that a scan names has a timeline")
 }
 
+// Whether the unit has no scan of its own between these two.
+spec fn History.is_untouched(self, unit: Str, last: Scan?, scan: Scan) -> Bool {
+  not any own: Scan {
+    @known.has(own) and own.unit == unit and is_after(own, last) and own.precedes(scan)
+  }
+}
+
 fn History.container_after(self, unit: Str, last: Scan?) -> Str? {
   from self
+  claim every scan: Scan {
+    if is_after(scan, last) and @is_untouched(unit, last, scan) {
+      every container: Text {
+        was_in(@known, unit, container, scan) == (result == container)
+      }
+    }
+  }
 
   timeline = try @units.get(unit)
   (try timeline.handlings.get(count_through(timeline.handlings, last) - 1)).loaded_into()
@@ -98,18 +147,64 @@ fn History.container_after(self, unit: Str, last: Scan?) -> Str? {
 
 // The first scan after `last` of the unit, or of anything that it's then inside.
 fn History.next_scan(self, unit: Str, last: Scan?) -> Scan? {
+  claim if result is some(next) { is_after(next, last) and reaches(@known, next, unit) }
+  claim every scan: Scan {
+    if is_after(scan, last) and reaches(@known, scan, unit) {
+      result is some(next) and not scan.precedes(next)
+    }
+  }
+
   timeline = try @units.get(unit)
   own: Scan? = timeline.scans.get(count_through(timeline.scans, last))
+  prove every scan: Scan {
+    if is_after(scan, last) and (own is not some(first) or not first.precedes(scan)) {
+      @is_untouched(unit, last, scan)
+    }
+  }
+
   container = @container_after(unit, last) else return own
+  prove every scan: Scan {
+    if is_after(scan, last) and (own is not some(first) or scan.precedes(first)) {
+      reaches(@known, scan, unit) == reaches(@known, scan, container)
+    }
+  } by {
+    journeys.reaches_through(@known, scan, unit, container)
+  }
 
   // allow(deep-input): a unit only fits inside a larger kind, and there are three kinds.
   outer = @next_scan(container, last) else return own
   if own is some(scan) and scan.is_before(outer) { scan } else { outer }
 }
 
+// Whether the report reaches the carton, with no delivery between `after` and it.
+spec fn History.is_on_route(self, carton: Str, after: Scan?, scan: Scan) -> Bool {
+  scan.is_report() and reaches(@known, scan, carton) and not any delivery: Scan {
+    delivers(@known, delivery, carton) and is_after(delivery, after) and delivery.precedes(scan)
+  }
+}
+
 fn History.reports_until_delivery(self, carton: Str, after: Scan?) -> List<Scan> {
+  claim is_in_order(result)
+  claim every scan: Scan {
+    result.has(scan) == (is_after(scan, after) and @is_on_route(carton, after, scan))
+  }
+
   var reports = List<Scan>(), last = after
   while @next_scan(carton, last) is some(scan) {
+    invariant is_in_order(reports)
+    invariant last == after or (last is some(step) and is_after(step, after))
+    invariant every other: Scan {
+      reports.has(other)
+        == (is_after(other, after)
+          and not is_after(other, last)
+          and other.is_report()
+          and reaches(@known, other, carton))
+    }
+
+    invariant every other: Scan {
+      if delivers(@known, other, carton) and is_after(other, after) { is_after(other, last) }
+    }
+
     if scan.is_report() { reports.push(scan) }
     if scan.is_delivery() { break }
     last = scan
@@ -129,6 +224,11 @@ pub fn History.rest_of_journey(self, carton: Str, last: Scan?) -> List<Scan> {
 }
 
 fn Timeline.damage_after(self, last: Scan) -> List<Scan> {
+  claim is_in_order(result)
+  claim every scan: Scan {
+    result.has(scan) == (@scans.has(scan) and scan.is_damage() and last.precedes(scan))
+  }
+
   @scans[count_through(@scans, last)..].filter(scan => scan.is_damage())
 }
 

@@ -99,3 +99,10 @@ pub proof fn order_is_transitive(a: Reading, b: Reading, c: Reading) {
   about a.precedes(b), b.precedes(c)
   claim if a.precedes(b) and b.precedes(c) { a.precedes(c) }
 }
+
+// Whether the scans are in order, with no repeats.
+pub spec fn is_in_order(scans: [Scan]) -> Bool {
+  every later in 0..scans.size {
+    every earlier in 0..later { scans[earlier].precedes(scans[later]) }
+  }
+}

@@ -1,0 +1,62 @@
+// What a set of scans says happened to a carton. These definitions are only for claims. They take
+// the scans as a set, so nothing here can depend on the order in which they came in.
+import ./scans { Scan, Unit }
+
+part proofs/journeys
+
+pub type Known = SpecSet<Scan>
+
+// Whether the scan takes the unit out of whatever held it.
+pub spec fn takes_out(scan: Scan, unit: Str) -> Bool {
+  scan.unit == unit and scan.action.value is :load(_) | :unload | :deliver(_)
+}
+
+pub spec fn puts_in(scan: Scan, unit: Str, container: Str) -> Bool {
+  scan.unit == unit and scan.action.value is :load(loading) and loading.into == container
+}
+
+// Whether the unit had been loaded into the container by the time of `scan`, and not taken out.
+pub spec fn was_in(known: Known, unit: Str, container: Str, scan: Scan) -> Bool {
+  opaque
+
+  any loading: Scan {
+    known.has(loading)
+      and puts_in(loading, unit, container)
+      and loading.precedes(scan)
+      and not any exit: Scan {
+        known.has(exit) and takes_out(exit, unit) and loading.precedes(exit) and exit.precedes(scan)
+      }
+  }
+}
+
+// Whether the unit is `outer`, or was in it at the time of `scan`, perhaps on a pallet.
+pub spec fn was_within(known: Known, unit: Str, outer: Str, scan: Scan) -> Bool {
+  opaque
+
+  unit == outer or was_in(known, unit, outer, scan) or any pallet: Unit {
+    was_in(known, unit, pallet, scan) and was_in(known, pallet, outer, scan)
+  }
+}
+
+// Whether the scan is of the unit, or of something that it was inside at the time.
+pub spec fn reaches(known: Known, scan: Scan, unit: Str) -> Bool {
+  known.has(scan) and was_within(known, unit, scan.unit, scan)
+}
+
+pub spec fn delivers(known: Known, scan: Scan, carton: Str) -> Bool {
+  scan.action.value is :deliver(_) and reaches(known, scan, carton)
+}
+
+pub spec fn was_delivered_before(known: Known, carton: Str, scan: Scan) -> Bool {
+  any earlier: Scan { earlier.precedes(scan) and delivers(known, earlier, carton) }
+}
+
+// A carton inherits the movements, damage and delivery of whatever it was inside at the time. After
+// its first delivery, only damage to the carton itself counts.
+pub spec fn is_in_journey(known: Known, carton: Str, scan: Scan) -> Bool {
+  if was_delivered_before(known, carton, scan) {
+    known.has(scan) and scan.unit == carton and scan.action.value is :damage(_)
+  } else {
+    reaches(known, scan, carton) and scan.action.value is not :load(_) | :unload
+  }
+}

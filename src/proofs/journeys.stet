@@ -1,0 +1,17 @@
+part of journeys
+
+// A unit only fits inside a larger kind, so `was_within` covers every depth of nesting.
+proof fn within_by_container(known: Known, unit: Str, outer: Str, scan: Scan) {
+  claim was_within(known, unit, outer, scan)
+    == (unit == outer or any container: Unit {
+      was_in(known, unit, container, scan) and was_within(known, container, outer, scan)
+    })
+}
+
+pub proof fn reaches_through(known: Known, scan: Scan, unit: Str, container: Str) {
+  require every other: Text { was_in(known, unit, other, scan) == (other == container) }
+  claim reaches(known, scan, unit)
+    == ((known.has(scan) and scan.unit == unit) or reaches(known, scan, container))
+
+  within_by_container(known, unit, scan.unit, scan)
+}
