@@ -1,7 +1,9 @@
 // What was inside what, and when. Scans are filed by when they happened, so the answers don't
 // depend on the order in which they were added.
-import ./journeys { Known, delivers, reaches, takes_out, was_in }
+import ./journeys { Known, delivers, reaches, was_in, was_within }
 import ./scans { Reading, Scan, Unit, is_in_order }
+
+part proofs/history
 
 pub type History {
   units: Map<Text, Timeline>,
@@ -27,6 +29,7 @@ type Timeline {
   exits: List<Exit> = [],
 }
   claim is_in_order(@scans) and is_in_order(@handlings)
+  claim @exits.sorted((a, b) => a.scan.precedes(b.scan))
   claim every scan: Scan {
     @handlings.has(scan) == (@scans.has(scan) and scan.is_handling())
   }
@@ -42,7 +45,7 @@ pub spec fn is_after(scan: Scan, last: Scan?) -> Bool {
 }
 
 pub fn History.new() -> History {
-  claim result.known.is_empty()
+  claim result.known.is_empty() and result.is_indexed()
 
   History { units: Map(), known: proof_only(SpecSet<Scan>()) }
 }
@@ -56,6 +59,20 @@ fn count_through(sorted: [Scan], limit: Scan?) -> Int {
   if limit is some(last) { sorted.partition_point(scan => not last.is_before(scan)) } else { 0 }
 }
 
+// Returns the position that the scan is given.
+fn insert_in_order(edit sorted: List<Scan>, scan: Scan) -> Int {
+  proved require is_in_order(sorted) and not sorted.has(scan)
+  claim is_in_order(sorted) and 0 <= result < sorted.size
+  claim sorted == (old sorted)[..result] + [scan] + (old sorted)[result..]
+  claim every other: Scan {
+    sorted.has(other) == ((old sorted).has(other) or other == scan)
+  }
+
+  position = count_through(sorted, scan)
+  sorted.insert(position, scan)
+  position
+}
+
 pub fn History.has(self, scan: Scan) -> Bool {
   claim result == @known.has(scan)
 
@@ -64,25 +81,53 @@ pub fn History.has(self, scan: Scan) -> Bool {
 }
 
 pub fn History.add(edit self, scan: Scan) {
-  claim @known == (old @known).with_key(scan)
+  proved require @is_indexed()
+  claim journeys.adds(old @known, scan, @known) and @is_indexed()
 
   if @has(scan) { return }
+  @file(scan)
+  if not scan.is_handling() { return }
+  for carton in @cartons_affected_by(scan) {
+    invariant @is_indexed()
+    invariant journeys.adds(old @known, scan, @known)
+
+    @update_delivery(carton, scan)
+  }
+}
+
+fn History.file(edit self, scan: Scan) {
+  proved require @is_indexed() and not @known.has(scan)
+  claim journeys.adds(old @known, scan, @known) and @is_indexed()
+  claim every unit: Text { @delivery_of(unit) == (old self).delivery_of(unit) }
+
   @known = proof_only(@known.with_key(scan))
   edit timeline = @units.get_or_insert(scan.unit, Timeline {})
-  timeline.scans.insert(count_through(timeline.scans, scan), scan)
+  _ = insert_in_order(edit timeline.scans, scan)
   if not scan.is_handling() { return }
 
-  position = count_through(timeline.handlings, scan)
+  position = insert_in_order(edit timeline.handlings, scan)
   previous: Scan? = timeline.handlings.get(position - 1)
-  next: Scan? = timeline.handlings.get(position)
-  timeline.handlings.insert(position, scan)
+  next: Scan? = timeline.handlings.get(position + 1)
+  prove @keeps_stays(old self, none)
   if previous is some(start) { @index_stay(start, scan, was_open: next is none) }
   @index_stay(scan, next, was_open: false)
-  for carton in @cartons_affected_by(scan) { @update_delivery(carton, scan) }
+  proof {
+    insertion_is_listed(old self, self, scan, position)
+    others_stay_listed(old self, self, scan.unit)
+  }
 }
 
 // If `start` is a loading, notes that the unit stays in that container until `end`.
 fn History.index_stay(edit self, start: Scan, end: Scan?, was_open: Bool) {
+  claim identical(@known, old @known)
+  claim every unit: Text {
+    @handlings_of(unit) == (old self).handlings_of(unit)
+      and @delivery_of(unit) == (old self).delivery_of(unit)
+  }
+
+  claim @lists_stay(start, end)
+  claim @keeps_stays(old self, if was_open { start.unit } else { none })
+
   container = start.loaded_into() else return
   edit timeline = @units.get_or_insert(container, Timeline {})
   if was_open { timeline.aboard.swap_remove(start.unit) }
@@ -94,24 +139,39 @@ fn History.index_stay(edit self, start: Scan, end: Scan?, was_open: Bool) {
 }
 
 fn Timeline.add_exit(edit self, scan: Scan, unit: Str) {
+  claim identical(self, Timeline { ..old self, exits: @exits })
+  claim every exit: Exit {
+    @exits.has(exit) == ((old @exits).has(exit) or exit == Exit { scan, unit })
+  }
+
   @exits.insert(@exits.partition_point(exit => not scan.is_before(exit.scan)), Exit { scan, unit })
 }
 
 fn History.update_delivery(edit self, carton: Str, cause: Scan) {
-  known = @timeline(carton).delivery
-  delivery = if known is some(scan) and scan.is_before(cause) {
-    known
+  proved require @is_indexed() and scans.is_carton(carton)
+  claim identical(@known, old @known) and @is_indexed()
+
+  noted = @timeline(carton).delivery
+  delivery = if noted is some(scan) and scan.is_before(cause) {
+    noted
   } else {
     @delivery_since(carton, cause)
   }
 
-  if delivery == known and cause.unit != carton { return }
+  if delivery == noted and cause.unit != carton { return }
   @timeline(carton).delivery = delivery
 
   // Nobody scans cartons off a delivered pallet, and the pallet may be used again. So the index
   // ends the carton's last stay at its delivery, and reopens it if the delivery is disproved.
   last: Scan = @timeline(carton).handlings.last() else panic("an affected carton has been handled")
+  prove @keeps_stays(old self, none)
   @index_stay(last, delivery, was_open: true)
+  proof {
+    @handlings_are_own(carton)
+    prove (old self).lists_stays_of(carton)
+    prove @lists_stays_of(carton)
+    others_stay_listed(old self, self, carton)
+  }
 }
 
 // Only call this if the carton wasn't delivered before `start`. The search includes `start` itself.
@@ -234,12 +294,24 @@ fn Timeline.damage_after(self, last: Scan) -> List<Scan> {
 
 // Returns every carton whose journey this scan may have changed, and perhaps a few more.
 pub fn History.cartons_affected_by(self, scan: Scan) -> Set<Text> {
+  proved require @is_indexed()
+  claim every carton in result { scans.is_carton(carton) }
+  claim every carton: Text {
+    if @travels_in(carton, scan.unit, scan) { result.has(carton) }
+  }
+
   var cartons = Set<Text>()
   @add_cartons_in(scan.unit, scan, edit cartons)
   cartons
 }
 
 fn History.add_cartons_in(self, unit: Str, since: Scan, edit cartons: Set<Text>) {
+  proved require @is_indexed()
+  claim every carton in cartons { (old cartons).has(carton) or scans.is_carton(carton) }
+  claim every carton: Text {
+    if (old cartons).has(carton) or @travels_in(carton, unit, since) { cartons.has(carton) }
+  }
+
   if scans.is_carton(unit) {
     cartons.add(unit)
     return
@@ -249,6 +321,34 @@ fn History.add_cartons_in(self, unit: Str, since: Scan, edit cartons: Set<Text>)
   first = timeline.exits.partition_point(exit => exit.scan.is_before(since))
 
   // allow(deep-input): a unit only fits inside a larger kind, and there are three kinds.
-  for exit in timeline.exits[first..] { @add_cartons_in(exit.unit, since, edit cartons) }
-  for inner in timeline.aboard { @add_cartons_in(inner, since, edit cartons) }
+  for position, exit in timeline.exits[first..] {
+    invariant every carton in cartons { (old cartons).has(carton) or scans.is_carton(carton) }
+    invariant every carton in old cartons { cartons.has(carton) }
+    invariant every carton: Text {
+      every done in first..first + position {
+        if @travels_in(carton, timeline.exits[done].unit, since) { cartons.has(carton) }
+      }
+    }
+
+    @add_cartons_in(exit.unit, since, edit cartons)
+  }
+
+  spec with_exits = cartons
+  for inner in timeline.aboard {
+    invariant every carton in cartons { (old cartons).has(carton) or scans.is_carton(carton) }
+    invariant every carton in with_exits { cartons.has(carton) }
+    invariant every carton: Text {
+      every done in timeline.aboard {
+        if not _rest.has(done) and @travels_in(carton, done, since) { cartons.has(carton) }
+      }
+    }
+
+    @add_cartons_in(inner, since, edit cartons)
+  }
+
+  prove every carton: Text {
+    if @travels_in(carton, unit, since) { cartons.has(carton) }
+  } by {
+    @contents_are_listed(carton, unit, since)
+  }
 }

@@ -6,6 +6,11 @@ part proofs/journeys
 
 pub type Known = SpecSet<Scan>
 
+// Whether `after` is `before` with the scan added.
+pub spec fn adds(before: Known, scan: Scan, after: Known) -> Bool {
+  every other: Scan { after.has(other) == (before.has(other) or other == scan) }
+}
+
 // Whether the scan takes the unit out of whatever held it.
 pub spec fn takes_out(scan: Scan, unit: Str) -> Bool {
   scan.unit == unit and scan.action.value is :load(_) | :unload | :deliver(_)

@@ -19,6 +19,7 @@ pub type Tracker {
   owners: Map<Text, Owner> = Map(),  // by carton
   outboxes: Map<Recipient, Outbox>,
 }
+  claim @history.is_indexed()
 
 type Owner { shipment: Text, piece_index: Size }
 

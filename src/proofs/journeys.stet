@@ -15,3 +15,14 @@ pub proof fn reaches_through(known: Known, scan: Scan, unit: Str, container: Str
 
   within_by_container(known, unit, scan.unit, scan)
 }
+
+// Returns what's directly inside `outer` and holds the unit, which may be the unit itself.
+pub proof fn within_by_contents(known: Known, unit: Str, outer: Str, scan: Scan) {
+  require was_within(known, unit, outer, scan) and unit != outer
+  claim not scans.is_carton(outer)
+  claim any inner: Text {
+    was_in(known, inner, outer, scan)
+      and was_within(known, unit, inner, scan)
+      and (inner == unit or not scans.is_carton(inner))
+  }
+}

@@ -1,0 +1,164 @@
+part of history
+
+spec fn History.handlings_of(self, unit: Str) -> [Scan] {
+  if @units.get(unit) is some(timeline) { timeline.handlings } else { [] }
+}
+
+spec fn History.delivery_of(self, unit: Str) -> Scan? { (try @units.get(unit)).delivery }
+
+// If `start` is a loading, whether its container's index has the stay that lasts until `end`.
+spec fn History.lists_stay(self, start: Scan, end: Scan?) -> Bool {
+  opaque
+
+  :load(loading) = start.action.value else return true
+  timeline = @units.get(loading.into) else return false
+  if end is some(scan) {
+    timeline.exits.has(Exit { scan, unit: start.unit })
+  } else {
+    timeline.aboard.has(start.unit)
+  }
+}
+
+// Whether it lists every stay that `before` did, except perhaps the open stay of `closed`.
+spec fn History.keeps_stays(self, before: History, closed: Str?) -> Bool {
+  every start: Scan {
+    every end: Scan? {
+      if before.lists_stay(start, end) {
+        @lists_stay(start, end) or (end is none and closed == start.unit)
+      }
+    }
+  }
+}
+
+spec fn History.lists_stays_of(self, unit: Str) -> Bool {
+  handlings = @handlings_of(unit)
+  (every next in 1..handlings.size { @lists_stay(handlings[next - 1], handlings[next]) })
+    and (handlings.last() is not some(last)
+      or @lists_stay(last, none)
+      or @lists_stay(last, @delivery_of(unit)))
+    and (scans.is_carton(unit) or @delivery_of(unit) is none)
+}
+
+pub spec fn History.is_indexed(self) -> Bool {
+  opaque
+
+  every unit: Text { @lists_stays_of(unit) }
+}
+
+// Whether the carton is in `outer` at `since` or later, and before the delivery that's noted.
+spec fn History.travels_in(self, carton: Str, outer: Str, since: Scan) -> Bool {
+  opaque
+
+  scans.is_carton(carton)
+    and (carton == outer or any scan: Scan {
+      not scan.precedes(since)
+        and was_within(@known, carton, outer, scan)
+        and (@delivery_of(carton) is not some(delivery) or not delivery.precedes(scan))
+    })
+}
+
+spec fn Timeline.lists(self, unit: Str, since: Scan) -> Bool {
+  @aboard.has(unit) or any exit in @exits { exit.unit == unit and not exit.scan.precedes(since) }
+}
+
+proof fn History.handlings_are_own(self, unit: Str) {
+  claim every scan in @handlings_of(unit) {
+    scan.unit == unit and scan.is_handling() and @known.has(scan)
+  }
+}
+
+proof fn insertion_is_listed(before: History, after: History, scan: Scan, position: Int) {
+  spec earlier = before.handlings_of(scan.unit)
+
+  require before.is_indexed() and 0 <= position <= earlier.size
+  require after.handlings_of(scan.unit) == earlier[..position] + [scan] + earlier[position..]
+  require after.delivery_of(scan.unit) == before.delivery_of(scan.unit)
+  require after.keeps_stays(before, if position == earlier.size { scan.unit } else { none })
+  require position == 0 or after.lists_stay(earlier[position - 1], scan)
+  require after.lists_stay(scan, earlier.get(position))
+
+  claim after.lists_stays_of(scan.unit)
+
+  prove before.lists_stays_of(scan.unit)
+  handlings = after.handlings_of(scan.unit)
+  prove every next in 1..handlings.size {
+    after.lists_stay(handlings[next - 1], handlings[next])
+  } by {
+    if next < position { prove before.lists_stay(earlier[next - 1], earlier[next]) }
+    if next > position + 1 {
+      prove before.lists_stay(earlier[next - 2], earlier[next - 1])
+    }
+  }
+}
+
+proof fn others_stay_listed(before: History, after: History, changed: Str) {
+  require before.is_indexed() and after.lists_stays_of(changed)
+  require after.keeps_stays(before, changed)
+  require every unit: Text {
+    unit == changed
+      or (after.handlings_of(unit) == before.handlings_of(unit)
+        and after.delivery_of(unit) == before.delivery_of(unit))
+  }
+
+  claim after.is_indexed()
+
+  prove every unit: Text { after.lists_stays_of(unit) } by {
+    prove before.lists_stays_of(unit)
+    before.handlings_are_own(unit)
+  }
+}
+
+proof fn History.stay_is_listed(self, unit: Str, container: Str, scan: Scan) {
+  require @is_indexed() and was_in(@known, unit, container, scan)
+  require @delivery_of(unit) is not some(delivery) or not delivery.precedes(scan)
+  claim @units.get(container) is some(timeline) and timeline.lists(unit, scan)
+
+  prove @lists_stays_of(unit)
+
+  @handlings_are_own(unit)
+  handlings = @handlings_of(unit)
+  prove every loading: Scan {
+    if @known.has(loading) and journeys.puts_in(loading, unit, container) {
+      any other in handlings { other == loading }
+    }
+  } by {
+    prove @has_filed(unit, loading)
+  }
+
+  prove any position in 0..handlings.size {
+    journeys.puts_in(handlings[position], unit, container)
+      and (position + 1 == handlings.size or not handlings[position + 1].precedes(scan))
+  }
+}
+
+proof fn History.contents_are_listed(self, carton: Str, outer: Str, since: Scan) {
+  require @is_indexed() and @travels_in(carton, outer, since) and carton != outer
+  claim not scans.is_carton(outer)
+  claim @units.get(outer) is some(timeline) and any inner: Text {
+    timeline.lists(inner, since) and @travels_in(carton, inner, since)
+  }
+
+  prove every scan: Scan {
+    if not scan.precedes(since)
+        and was_within(@known, carton, outer, scan)
+        and (@delivery_of(carton) is not some(delivery) or not delivery.precedes(scan)) {
+      @units.get(outer) is some(timeline) and any inner: Text {
+        timeline.lists(inner, since) and @travels_in(carton, inner, since)
+      }
+    }
+  } by {
+    journeys.within_by_contents(@known, carton, outer, scan)
+    prove every inner: Text {
+      if was_in(@known, inner, outer, scan)
+          and was_within(@known, carton, inner, scan)
+          and (inner == carton or not scans.is_carton(inner)) {
+        @units.get(outer) is some(timeline)
+          and timeline.lists(inner, since)
+          and @travels_in(carton, inner, since)
+      }
+    } by {
+      prove @lists_stays_of(inner)
+      @stay_is_listed(inner, outer, scan)
+    }
+  }
+}
