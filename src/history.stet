@@ -176,7 +176,9 @@ fn History.update_delivery(edit self, carton: Str, cause: Scan) {
 
 // Only call this if the carton wasn't delivered before `start`. The search includes `start` itself.
 fn History.delivery_since(self, carton: Str, start: Scan) -> Scan? {
-  just_before = Frozen.of(Reading { ..start.value, at: start.at - 1ms })
+  // Nothing comes before the earliest Moment, so for that one the search starts at the beginning.
+  earlier = Frozen.of(Reading { ..start.value, at: start.at - 1ms })
+  just_before: Scan? = if earlier.at < start.at { earlier } else { none }
   @reports_until_delivery(carton, just_before).last_where(scan => scan.is_delivery())
 }
 

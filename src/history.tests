@@ -32,6 +32,14 @@ test "a delivered carton doesn't go on with its pallet, but may be found damaged
   expect history.journey("C1") == [scan("2 P1 deliver Shop"), scan("6 C1 damage wet")]
 }
 
+test "a delivery at the earliest time that can be read is final too" {
+  delivery =
+    Frozen.of(Reading { ..scan("0 C1 deliver Shop").value, at: Moment.epoch() - 200_000_000h })
+  var history = history_of(["1 C1 arrive Reno", "2 C1 damage wet"])
+  history.add(delivery)
+  expect history.journey("C1") == [delivery, scan("2 C1 damage wet")]
+}
+
 test "a trailer's scan doesn't visit the cartons of earlier trips" {
   delivery = each("2 C1 deliver Shop", "2 P1 deliver Shop", "2 T1 deliver Shop")
   history = history_of([
