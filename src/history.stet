@@ -1,6 +1,8 @@
 // What was inside what, and when. Scans are filed by when they happened, so the answers don't
 // depend on the order in which they were added.
-import ./journeys { Known, delivers, reaches, was_in, was_within }
+import ./journeys {
+  Known, delivers, is_in_journey, reaches, was_delivered_before, was_in, was_within,
+}
 import ./scans { Reading, Scan, Unit, is_in_order }
 
 part proofs/history
@@ -45,7 +47,7 @@ pub spec fn is_after(scan: Scan, last: Scan?) -> Bool {
 }
 
 pub fn History.new() -> History {
-  claim result.known.is_empty() and result.is_indexed()
+  claim result.known.is_empty() and result.is_sound()
 
   History { units: Map(), known: proof_only(SpecSet<Scan>()) }
 }
@@ -81,15 +83,28 @@ pub fn History.has(self, scan: Scan) -> Bool {
 }
 
 pub fn History.add(edit self, scan: Scan) {
-  proved require @is_indexed()
-  claim journeys.adds(old @known, scan, @known) and @is_indexed()
+  proved require @is_sound()
+  claim journeys.adds(old @known, scan, @known) and @is_sound()
 
   if @has(scan) { return }
   @file(scan)
-  if not scan.is_handling() { return }
-  for carton in @cartons_affected_by(scan) {
-    invariant @is_indexed()
-    invariant journeys.adds(old @known, scan, @known)
+  if not scan.is_handling() {
+    proof other_deliveries_stand(old self, self, scan)
+    return
+  }
+
+  proof other_deliveries_stand(old self, self, scan)
+  spec filed = self
+  affected = @cartons_affected_by(scan)
+  for carton in affected {
+    invariant @is_indexed() and identical(@known, filed.known)
+    invariant every other: Text {
+      if affected.has(other) and not _rest.has(other) {
+        is_first_delivery(@known, other, @delivery_of(other))
+      } else {
+        @delivery_of(other) == filed.delivery_of(other)
+      }
+    }
 
     @update_delivery(carton, scan)
   }
@@ -149,7 +164,12 @@ fn Timeline.add_exit(edit self, scan: Scan, unit: Str) {
 
 fn History.update_delivery(edit self, carton: Str, cause: Scan) {
   proved require @is_indexed() and scans.is_carton(carton)
+  proved require is_right_before(@known, carton, @delivery_of(carton), cause)
   claim identical(@known, old @known) and @is_indexed()
+  claim is_first_delivery(@known, carton, @delivery_of(carton))
+  claim every other: Text {
+    other == carton or @delivery_of(other) == (old self).delivery_of(other)
+  }
 
   noted = @timeline(carton).delivery
   delivery = if noted is some(scan) and scan.is_before(cause) {
@@ -174,8 +194,11 @@ fn History.update_delivery(edit self, carton: Str, cause: Scan) {
   }
 }
 
-// Only call this if the carton wasn't delivered before `start`. The search includes `start` itself.
+// The search includes `start` itself.
 fn History.delivery_since(self, carton: Str, start: Scan) -> Scan? {
+  proved require not was_delivered_before(@known, carton, start)
+  claim is_first_delivery(@known, carton, result)
+
   // Nothing comes before the earliest Moment, so for that one the search starts at the beginning.
   earlier = Frozen.of(Reading { ..start.value, at: start.at - 1ms })
   just_before: Scan? = if earlier.at < start.at { earlier } else { none }
@@ -279,6 +302,15 @@ fn History.reports_until_delivery(self, carton: Str, after: Scan?) -> List<Scan>
 // except for damage that's found in the carton itself afterward. This returns what follows `last`,
 // which is a step of that journey, or all of it for none.
 pub fn History.rest_of_journey(self, carton: Str, last: Scan?) -> List<Scan> {
+  proved require @is_sound() and scans.is_carton(carton)
+  claim is_in_order(result)
+  claim if last is not some(step) or is_in_journey(@known, carton, step) {
+    every scan: Scan {
+      result.has(scan) == (is_in_journey(@known, carton, scan) and is_after(scan, last))
+    }
+  }
+
+  prove is_first_delivery(@known, carton, @delivery_of(carton))
   timeline = @units.get(carton) else return []
   delivery = timeline.delivery else return @reports_until_delivery(carton, last)
   if last is some(step) and not step.is_before(delivery) { return timeline.damage_after(step) }

@@ -14,8 +14,13 @@ pub type Piece {
   // What the customer was told, and is no longer part of the journey.
   pub readonly withdrawn: List<Scan> = [],
 }
+  claim scans.is_carton(@carton)
 
-pub fn Piece.new(carton: Str) -> Piece { Piece { carton } }
+pub fn Piece.new(carton: Str) -> Piece {
+  proved require scans.is_carton(carton)
+
+  Piece { carton }
+}
 
 // Whether the customer's messages so far say that this happened to the carton.
 spec fn Piece.is_believed(self, scan: Scan) -> Bool {
@@ -36,6 +41,8 @@ pub spec fn Piece.skips_only_intermediate_locations(self) -> Bool {
 // Brings the journey up to date after `cause` was added to the history. With no cause, it traces
 // the whole journey.
 pub fn Piece.retrace(edit self, history: History, cause: Scan?) {
+  proved require history.is_sound()
+
   // Whatever was told either stays in the journey or is listed to be withdrawn.
   claim every scan: Scan { @is_believed(scan) == (old self).is_believed(scan) }
 

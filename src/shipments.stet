@@ -24,6 +24,8 @@ pub type Shipment {
 
 // Some of the cartons may have been scanned before the booking came in.
 pub fn Shipment.new(booking: Booking, history: History) -> Shipment {
+  proved require history.is_sound()
+
   var all = booking.pieces.map(carton => Piece.new(carton))
   for edit piece in all { piece.retrace(history, none) }
   Shipment { customer: booking.customer, pieces: all }
@@ -35,6 +37,8 @@ pub fn Shipment.matches(self, booking: Booking) -> Bool {
 }
 
 pub fn Shipment.retrace(edit self, piece_index: Size, history: History, cause: Scan) {
+  proved require history.is_sound()
+
   @pieces[piece_index].retrace(history, cause)
 }
 

@@ -19,7 +19,7 @@ pub type Tracker {
   owners: Map<Text, Owner> = Map(),  // by carton
   outboxes: Map<Recipient, Outbox>,
 }
-  claim @history.is_indexed()
+  claim @history.is_sound()
 
 type Owner { shipment: Text, piece_index: Size }
 

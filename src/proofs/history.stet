@@ -39,7 +39,7 @@ spec fn History.lists_stays_of(self, unit: Str) -> Bool {
     and (scans.is_carton(unit) or @delivery_of(unit) is none)
 }
 
-pub spec fn History.is_indexed(self) -> Bool {
+spec fn History.is_indexed(self) -> Bool {
   opaque
 
   every unit: Text { @lists_stays_of(unit) }
@@ -160,5 +160,48 @@ proof fn History.contents_are_listed(self, carton: Str, outer: Str, since: Scan)
       prove @lists_stays_of(inner)
       @stay_is_listed(inner, outer, scan)
     }
+  }
+}
+
+spec fn is_first_delivery(known: Known, carton: Str, noted: Scan?) -> Bool {
+  opaque
+
+  if noted is some(delivery) {
+    delivers(known, delivery, carton) and not was_delivered_before(known, carton, delivery)
+  } else {
+    every scan: Scan { not delivers(known, scan, carton) }
+  }
+}
+
+// Whether what's noted is right about the time before `cause`.
+spec fn is_right_before(known: Known, carton: Str, noted: Scan?, cause: Scan) -> Bool {
+  if noted is some(delivery) and delivery.precedes(cause) {
+    is_first_delivery(known, carton, noted)
+  } else {
+    not was_delivered_before(known, carton, cause)
+  }
+}
+
+// Whether the index and the cartons' deliveries agree with the scans, as they do between calls.
+pub spec fn History.is_sound(self) -> Bool {
+  opaque
+
+  @is_indexed() and every carton: Text {
+    if scans.is_carton(carton) { is_first_delivery(@known, carton, @delivery_of(carton)) }
+  }
+}
+
+proof fn other_deliveries_stand(before: History, after: History, added: Scan) {
+  require before.is_sound() and journeys.adds(before.known, added, after.known)
+  require every unit: Text { after.delivery_of(unit) == before.delivery_of(unit) }
+  claim every carton: Text {
+    if scans.is_carton(carton) {
+      is_right_before(after.known, carton, after.delivery_of(carton), added)
+        and (is_first_delivery(after.known, carton, after.delivery_of(carton))
+          or (added.is_handling() and after.travels_in(carton, added.unit, added)))
+    }
+  } by {
+    prove is_first_delivery(before.known, carton, before.delivery_of(carton))
+    journeys.scan_only_changes_its_contents(before.known, added, after.known, carton)
   }
 }

@@ -26,3 +26,23 @@ pub proof fn within_by_contents(known: Known, unit: Str, outer: Str, scan: Scan)
       and (inner == unit or not scans.is_carton(inner))
   }
 }
+
+// A new scan changes nothing before it, and nothing for a unit that's then outside the one scanned.
+pub proof fn scan_only_changes_its_contents(before: Known, added: Scan, after: Known, unit: Str) {
+  require adds(before, added, after)
+  claim every scan: Scan {
+    if scan.precedes(added)
+        or not was_within(after, unit, added.unit, scan)
+        or (scan != added and not added.is_handling()) {
+      reaches(after, scan, unit) == reaches(before, scan, unit)
+    }
+  } by {
+    prove every inner: Text {
+      every container: Text {
+        if not takes_out(added, inner) or scan.precedes(added) {
+          was_in(after, inner, container, scan) == was_in(before, inner, container, scan)
+        }
+      }
+    }
+  }
+}
