@@ -1,6 +1,6 @@
 // What a set of scans says happened to a carton. These definitions are only for claims. They take
 // the scans as a set, so nothing here can depend on the order in which they came in.
-import ./scans { Scan, Unit }
+import ./scans { Scan, Unit, is_in_order }
 
 part proofs/journeys
 
@@ -64,4 +64,16 @@ pub spec fn is_in_journey(known: Known, carton: Str, scan: Scan) -> Bool {
   } else {
     reaches(known, scan, carton) and scan.action.value is not :load(_) | :unload
   }
+}
+
+// The form that every journey has: reports in order, with only damage after a delivery.
+pub spec fn is_well_formed(journey: [Scan]) -> Bool {
+  is_in_order(journey)
+    and (every scan in journey { scan.action.value is not :load(_) | :unload })
+    and every later in 0..journey.size {
+      every earlier in 0..later {
+        journey[earlier].action.value is not :deliver(_)
+          or journey[later].action.value is :damage(_)
+      }
+    }
 }

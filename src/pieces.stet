@@ -1,7 +1,8 @@
 // One carton's journey, set against what its customer has been told. What the customer is owed is
 // worked out from this when there's room to send it, so a backlog takes no space of its own.
 import ./history { History }
-import ./scans { Scan }
+import ./journeys { Known, is_in_journey, is_well_formed }
+import ./scans { Scan, is_in_order }
 
 // A late step is a movement that a late scan brought to light, which goes out in a correction.
 pub type Status = untold | late | told
@@ -14,16 +15,34 @@ pub type Piece {
   // What the customer was told, and is no longer part of the journey.
   pub readonly withdrawn: List<Scan> = [],
 }
-  claim scans.is_carton(@carton)
+  claim scans.is_carton(@carton) and is_well_formed(@journey())
+  claim every step in @steps {
+    not @withdrawn.has(step.scan) and (step.status is not :late or step.scan.is_movement())
+  }
 
 pub fn Piece.new(carton: Str) -> Piece {
   proved require scans.is_carton(carton)
+  claim result.carton == carton and result.steps.is_empty() and result.withdrawn.is_empty()
 
   Piece { carton }
 }
 
+pub spec fn Piece.journey(self) -> [Scan] { @steps.map(step => step.scan) }
+
+// Whether the steps are exactly the journey that these scans give the carton.
+pub spec fn Piece.follows(self, known: Known) -> Bool {
+  every scan: Scan { @journey().has(scan) == is_in_journey(known, @carton, scan) }
+}
+
+// The same, of the part before `cause`.
+pub spec fn Piece.follows_until(self, known: Known, cause: Scan) -> Bool {
+  every scan: Scan {
+    if scan.precedes(cause) { @journey().has(scan) == is_in_journey(known, @carton, scan) }
+  }
+}
+
 // Whether the customer's messages so far say that this happened to the carton.
-spec fn Piece.is_believed(self, scan: Scan) -> Bool {
+pub spec fn Piece.is_believed(self, scan: Scan) -> Bool {
   @withdrawn.has(scan) or @steps.has(Step { scan, status: :told })
 }
 
@@ -42,6 +61,17 @@ pub spec fn Piece.skips_only_intermediate_locations(self) -> Bool {
 // the whole journey.
 pub fn Piece.retrace(edit self, history: History, cause: Scan?) {
   proved require history.is_sound()
+  proved require cause is not some(scan) or @follows_until(history.known, scan)
+  claim @carton == old @carton and @follows(history.known)
+
+  // Only an untold movement can be skipped. One that a late scan reveals never is, so it's
+  // corrected.
+  claim every position, step in @steps {
+    if step.status is :untold and step.scan.is_movement() and not (old @steps).has(step) {
+      step.scan == cause
+        and every later in position + 1..@steps.size { @steps[later].scan.is_damage() }
+    }
+  }
 
   // Whatever was told either stays in the journey or is listed to be withdrawn.
   claim every scan: Scan { @is_believed(scan) == (old self).is_believed(scan) }
@@ -54,11 +84,32 @@ pub fn Piece.retrace(edit self, history: History, cause: Scan?) {
   }
 
   rest = history.rest_of_journey(@carton, @steps.get(kept - 1)?.scan)
+  spec traced = @journey()[..kept] + rest
+  prove every position in 0..@steps.size {
+    (position < kept) == (cause is some(scan) and @steps[position].scan.precedes(scan))
+  }
+
+  prove every scan in @journey()[..kept] { is_in_journey(history.known, @carton, scan) }
+  prove every scan: Scan {
+    traced.has(scan) == is_in_journey(history.known, @carton, scan)
+  }
+
+  prove is_in_order(traced)
+  proof journeys.journeys_are_well_formed(history.known, @carton, traced)
   @replace_from(kept, rest, cause)
 }
 
 fn Piece.replace_from(edit self, kept: Size, rest: [Scan], cause: Scan?) {
   require kept <= @steps.size
+  proved require is_well_formed(@journey()[..kept] + rest)
+  claim @carton == old @carton and @journey() == (old self).journey()[..kept] + rest
+  claim every position, step in @steps {
+    if step.status is :untold and step.scan.is_movement() and not (old @steps).has(step) {
+      step.scan == cause
+        and every later in position + 1..@steps.size { @steps[later].scan.is_damage() }
+    }
+  }
+
   claim every scan: Scan { @is_believed(scan) == (old self).is_believed(scan) }
 
   dropped = @steps.split_off(kept)
@@ -116,6 +167,7 @@ pub fn Piece.next_due(self) -> Scan? {
 }
 
 pub fn Piece.mark_told(edit self, scan: Scan) {
+  claim @carton == old @carton and @journey() == (old self).journey()
   claim every other: Scan {
     @is_believed(other) == (other == scan or (old self).is_believed(other))
   }
@@ -126,6 +178,8 @@ pub fn Piece.mark_told(edit self, scan: Scan) {
 }
 
 pub fn Piece.mark_corrected(edit self) {
+  claim @carton == old @carton and @journey() == (old self).journey()
+
   @withdrawn.clear()
   for edit step in @steps {
     if step.status is :late { step.status = :told }

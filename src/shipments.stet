@@ -22,12 +22,24 @@ pub type Shipment {
   is_flagged: Bool = false,
 }
 
+pub spec fn Shipment.cartons(self) -> [Text] { @pieces.map(piece => piece.carton) }
+
 // Some of the cartons may have been scanned before the booking came in.
 pub fn Shipment.new(booking: Booking, history: History) -> Shipment {
   proved require history.is_sound()
+  claim result.customer == booking.customer and result.cartons() == booking.pieces
+  claim every piece in result.pieces { piece.follows(history.known) }
 
   var all = booking.pieces.map(carton => Piece.new(carton))
-  for edit piece in all { piece.retrace(history, none) }
+  for index, edit piece in all {
+    invariant every position, other in all {
+      other.carton == booking.pieces[position]
+        and (position >= index or other.follows(history.known))
+    }
+
+    piece.retrace(history, none)
+  }
+
   Shipment { customer: booking.customer, pieces: all }
 }
 
@@ -37,7 +49,11 @@ pub fn Shipment.matches(self, booking: Booking) -> Bool {
 }
 
 pub fn Shipment.retrace(edit self, piece_index: Size, history: History, cause: Scan) {
-  proved require history.is_sound()
+  require piece_index < @pieces.size
+  proved require history.is_sound() and @pieces[piece_index].follows_until(history.known, cause)
+  claim @customer == old @customer and @cartons() == (old self).cartons()
+  claim @pieces[piece_index].follows(history.known)
+  claim every index, piece in @pieces { index == piece_index or piece == (old @pieces)[index] }
 
   @pieces[piece_index].retrace(history, cause)
 }
@@ -132,6 +148,12 @@ fn Shipment.updates(self, scans_of: fn(Piece) -> List<Scan>) -> List<Update> {
 
 // Notes that this news has been queued, so that it isn't offered again.
 pub fn Shipment.mark_told(edit self, news: News) {
+  claim @customer == old @customer and @pieces.size == old @pieces.size
+  claim every index, piece in @pieces {
+    piece.carton == (old @pieces)[index].carton
+      and piece.journey() == (old @pieces)[index].journey()
+  }
+
   match news {
     :location(update) | :damage(update) | :partly_delivered(update) | :delivered(update) => {
       listed = Set.of(update.pieces)

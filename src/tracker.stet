@@ -2,26 +2,18 @@
 // changes is all that has to be saved.
 import format
 import json { Json }
-import ./history { History }
+import ./ledger { Ledger }
 import ./messages { Message, News, Recipient }
 import ./outbox { Outbox }
 import ./scans { Scan }
-import ./shipments { Booking, Shipment }
+import ./shipments { Booking }
 
 pub type Change = booked(Booking) | scanned(Scan) | queued(Message) | sent(Receipt)
 pub data Receipt { to: Recipient, id: Int, at: Moment }
 
 pub Change is Json { is_saved = true }
 
-pub type Tracker {
-  history: History = History.new(),
-  shipments: Map<Text, Shipment> = Map(),
-  owners: Map<Text, Owner> = Map(),  // by carton
-  outboxes: Map<Recipient, Outbox>,
-}
-  claim @history.is_sound()
-
-type Owner { shipment: Text, piece_index: Size }
+pub type Tracker { ledger: Ledger = Ledger.new(), outboxes: Map<Recipient, Outbox> }
 
 pub table Refusal  | reason: LogLine {
   unknown_customer | "the customer isn't in the config"
@@ -40,18 +32,18 @@ pub fn Tracker.new(capacities: [(Recipient, Size)]) -> Tracker {
 
 // This and the three methods after it return the changes that they've made.
 pub fn Tracker.book(edit self, booking: Booking) -> List<Change> {
-  if @shipments.get(booking.shipment) is some(shipment) {
+  if @ledger.shipments.get(booking.shipment) is some(shipment) {
     if not shipment.matches(booking) { fail Refusal.booked_otherwise }
     return []
   }
 
   if not @is_configured(:customer(booking.customer)) { fail Refusal.unknown_customer }
-  if booking.pieces.any(carton => @owners.has(carton)) { fail Refusal.carton_taken }
+  if booking.pieces.any(carton => @ledger.is_booked(carton)) { fail Refusal.carton_taken }
   @make(:booked(booking))
 }
 
 pub fn Tracker.add_scan(edit self, scan: Scan, now: Moment) -> List<Change> {
-  if @history.has(scan) { return [] }
+  if @ledger.history.has(scan) { return [] }
   if scan.at > now + max_clock_error { fail Refusal.in_the_future }
   @make(:scanned(scan))
 }
@@ -108,8 +100,8 @@ fn Tracker.fill_queues(edit self, recipients: [Recipient]) -> List<Change> {
 
 fn Tracker.next_news(self, shipment: Str, to: Recipient) -> News? {
   match to {
-    :customer(_) => @shipments[shipment].next_update()
-    :dispatchers => @shipments[shipment].next_alert()
+    :customer(_) => @ledger.shipments[shipment].next_update()
+    :dispatchers => @ledger.shipments[shipment].next_alert()
   }
 }
 
@@ -118,19 +110,12 @@ fn Tracker.next_news(self, shipment: Str, to: Recipient) -> News? {
 pub fn Tracker.apply(edit self, change: Change) -> List<Recipient> {
   match change {
     :booked(booking) => {
-      @shipments[booking.shipment] = Shipment.new(booking, @history)
-      for piece_index, carton in booking.pieces {
-        @owners[carton] = Owner { shipment: booking.shipment, piece_index }
-      }
-
+      @ledger.book(booking)
       @join_lines([booking.shipment])
     }
-    :scanned(scan) => {
-      @history.add(scan)
-      @join_lines(@retrace_after(scan))
-    }
+    :scanned(scan) => @join_lines(@ledger.add_scan(scan))
     :queued(message) => {
-      @shipments[message.shipment].mark_told(message.news.value)
+      @ledger.mark_told(message.shipment, message.news.value)
       @outboxes[message.to].push(message)
       @outboxes[message.to].join_line(message.shipment)
       [message.to]
@@ -142,23 +127,11 @@ pub fn Tracker.apply(edit self, change: Change) -> List<Recipient> {
   }
 }
 
-// Returns the shipments that the scan may have affected.
-fn Tracker.retrace_after(edit self, scan: Scan) -> List<Text> {
-  var affected = Set<Text>()
-  for carton in @history.cartons_affected_by(scan) {
-    owner = @owners.get(carton) else continue  // It's traced when it's booked.
-    @shipments[owner.shipment].retrace(owner.piece_index, @history, scan)
-    affected.add(owner.shipment)
-  }
-
-  affected.keys()
-}
-
 // Returns the recipients whose lines the shipments have joined.
 fn Tracker.join_lines(edit self, affected: [Text]) -> List<Recipient> {
   var concerned = Set<Recipient>()
   for shipment in affected {
-    for to in [Recipient.customer(@shipments[shipment].customer), Recipient.dispatchers] {
+    for to in [Recipient.customer(@ledger.shipments[shipment].customer), Recipient.dispatchers] {
       // A customer who has left the config has no room, so their shipments stay in line.
       @outboxes.get_or_insert(to, Outbox.new(0)).join_line(shipment)
       concerned.add(to)

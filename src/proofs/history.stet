@@ -46,7 +46,7 @@ spec fn History.is_indexed(self) -> Bool {
 }
 
 // Whether the carton is in `outer` at `since` or later, and before the delivery that's noted.
-spec fn History.travels_in(self, carton: Str, outer: Str, since: Scan) -> Bool {
+pub spec fn History.travels_in(self, carton: Str, outer: Str, since: Scan) -> Bool {
   opaque
 
   scans.is_carton(carton)
@@ -203,5 +203,23 @@ proof fn other_deliveries_stand(before: History, after: History, added: Scan) {
   } by {
     prove is_first_delivery(before.known, carton, before.delivery_of(carton))
     journeys.scan_only_changes_its_contents(before.known, added, after.known, carton)
+  }
+}
+
+pub proof fn only_affected_journeys_change(before: Known, added: Scan, after: History) {
+  require after.is_sound() and journeys.adds(before, added, after.known)
+  claim every carton: Text {
+    every scan: Scan {
+      if scan.precedes(added)
+          or (scans.is_carton(carton) and not after.travels_in(carton, added.unit, added)) {
+        is_in_journey(after.known, carton, scan) == is_in_journey(before, carton, scan)
+      }
+    }
+  } by {
+    prove if scans.is_carton(carton) {
+      is_first_delivery(after.known, carton, after.delivery_of(carton))
+    }
+
+    journeys.scan_only_changes_its_contents(before, added, after.known, carton)
   }
 }

@@ -46,3 +46,8 @@ pub proof fn scan_only_changes_its_contents(before: Known, added: Scan, after: K
     }
   }
 }
+
+pub proof fn journeys_are_well_formed(known: Known, carton: Str, journey: [Scan]) {
+  require is_in_order(journey) and every scan in journey { is_in_journey(known, carton, scan) }
+  claim is_well_formed(journey)
+}

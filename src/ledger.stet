@@ -1,0 +1,122 @@
+// The history and the booked shipments, kept in step with each other.
+import ./history { History }
+import ./journeys
+import ./messages { News }
+import ./scans { Scan }
+import ./shipments { Booking, Shipment }
+
+pub type Ledger {
+  pub readonly history: History,
+  pub readonly shipments: Map<Text, Shipment>,
+  owners: Map<Text, Owner>,  // by carton
+}
+  claim @history.is_sound()
+
+  // Each piece has just the journey that all the scans so far give it.
+  claim every _, shipment in @shipments {
+    every piece in shipment.pieces { piece.follows(@history.known) }
+  }
+
+  // Each piece has an owner, so no carton is in two shipments.
+  claim owns(@owners, @shipments)
+
+type Owner { shipment: Text, piece_index: Size }
+
+spec fn owns(owners: Map<Text, Owner>, booked: Map<Text, Shipment>) -> Bool {
+  (every name, shipment in booked {
+    every index, piece in shipment.pieces {
+      owners.get(piece.carton) is some(owner)
+        and owner.shipment == name
+        and owner.piece_index == index
+    }
+  })
+    and every carton, owner in owners {
+      booked.get(owner.shipment) is some(shipment)
+        and shipment.pieces.get(owner.piece_index) is some(piece)
+        and piece.carton == carton
+    }
+}
+
+pub fn Ledger.new() -> Ledger {
+  claim result.shipments.is_empty() and result.history.known.is_empty()
+
+  Ledger { history: History.new(), shipments: Map(), owners: Map() }
+}
+
+pub fn Ledger.is_booked(self, carton: Str) -> Bool { @owners.has(carton) }
+
+pub fn Ledger.book(edit self, booking: Booking) {
+  require not @shipments.has(booking.shipment)
+  require not booking.pieces.any(carton => @is_booked(carton))
+  claim identical(@history, old @history)
+  claim @shipments.get(booking.shipment) is some(shipment)
+    and shipment.customer == booking.customer
+    and shipment.cartons() == booking.pieces
+  claim every other: Text {
+    other == booking.shipment or identical(@shipments.get(other), (old @shipments).get(other))
+  }
+
+  @shipments[booking.shipment] = Shipment.new(booking, @history)
+  for piece_index, carton in booking.pieces {
+    invariant every done in 0..piece_index {
+      @owners.get(booking.pieces[done]) is some(owner)
+        and owner.shipment == booking.shipment
+        and owner.piece_index == done
+    }
+
+    invariant every other: Text {
+      booking.pieces[..piece_index].has(other) or @owners.get(other) == (old @owners).get(other)
+    }
+
+    @owners[carton] = Owner { shipment: booking.shipment, piece_index }
+  }
+}
+
+// Returns the shipments that the scan may have affected.
+pub fn Ledger.add_scan(edit self, scan: Scan) -> List<Text> {
+  claim journeys.adds(old @history.known, scan, @history.known)
+  claim every name: Text { @customer_of(name) == (old self).customer_of(name) }
+  claim every name: Text {
+    result.has(name) or identical(@shipments.get(name), (old @shipments).get(name))
+  }
+
+  @history.add(scan)
+  proof history.only_affected_journeys_change(old @history.known, scan, @history)
+  var affected = Set<Text>()
+  cartons = @history.cartons_affected_by(scan)
+  for carton in cartons {
+    invariant owns(@owners, @shipments)
+    invariant every name: Text {
+      @shipments.get(name)?.customer == (old @shipments).get(name)?.customer
+    }
+
+    invariant every name: Text {
+      affected.has(name) or identical(@shipments.get(name), (old @shipments).get(name))
+    }
+
+    invariant every _, shipment in @shipments {
+      every piece in shipment.pieces {
+        piece.follows_until(@history.known, scan)
+          and (_rest.has(piece.carton) or piece.follows(@history.known))
+      }
+    }
+
+    owner = @owners.get(carton) else continue  // It's traced when it's booked.
+    @shipments[owner.shipment].retrace(owner.piece_index, @history, scan)
+    affected.add(owner.shipment)
+  }
+
+  affected.keys()
+}
+
+pub spec fn Ledger.customer_of(self, name: Str) -> Text? { @shipments.get(name)?.customer }
+
+pub fn Ledger.mark_told(edit self, name: Str, news: News) {
+  claim identical(@history, old @history)
+  claim @customer_of(name) == (old self).customer_of(name)
+  claim every other: Text {
+    other == name or identical(@shipments.get(other), (old @shipments).get(other))
+  }
+
+  @shipments[name].mark_told(news)
+}
