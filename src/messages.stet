@@ -36,3 +36,33 @@ pub data Alert { last_seen: List<Update>, never_seen: List<Text> }
 pub News is Json { tag = :member("type") }
 pub Recipient is Json
 pub Message is Json
+
+pub spec fn lists(updates: [Update], carton: Str, scan: Scan) -> Bool {
+  any update in updates { update.scan == scan and update.pieces.has(carton) }
+}
+
+// Whether this news tells the customer that the scan applies to the carton.
+pub spec fn News.asserts(self, carton: Str, scan: Scan) -> Bool {
+  match self {
+    :location(update) | :damage(update) | :partly_delivered(update) | :delivered(update) =>
+      update.scan == scan and update.pieces.has(carton)
+    :correction(correction) => lists(correction.added, carton, scan)
+    :separated(_) | :reunited(_) => false
+  }
+}
+
+// Whether it tells the customer that the scan doesn't apply after all.
+pub spec fn News.withdraws(self, carton: Str, scan: Scan) -> Bool {
+  self is :correction(correction) and lists(correction.withdrawn, carton, scan)
+}
+
+// A carton, and a scan that's said to apply to it.
+pub type Fact = (Text, Scan)
+
+pub fn facts_in(updates: [Update]) -> Set<Fact> {
+  claim every carton: Text {
+    every scan: Scan { result.has((carton, scan)) == lists(updates, carton, scan) }
+  }
+
+  Set.of(updates.flat_map(update => update.pieces.map(carton => (carton, update.scan))))
+}

@@ -2,6 +2,7 @@
 // worked out from this when there's room to send it, so a backlog takes no space of its own.
 import ./history { History }
 import ./journeys { Known, is_in_journey, is_well_formed }
+import ./messages { Fact, News }
 import ./scans { Scan, is_in_order }
 
 // A late step is a movement that a late scan brought to light, which goes out in a correction.
@@ -55,6 +56,20 @@ pub spec fn Piece.skips_only_intermediate_locations(self) -> Bool {
       }
     }
   }
+}
+
+// Whether this is `before` with just what the news lists marked as told.
+pub spec fn Piece.is_marked_by(self, before: Piece, news: News) -> Bool {
+  @carton == before.carton
+    and @journey() == before.journey()
+    and (every scan: Scan {
+      @withdrawn.has(scan) == (before.withdrawn.has(scan) and not news.withdraws(@carton, scan))
+    })
+    and every position, step in before.steps {
+      is_told =
+        news.asserts(@carton, step.scan) and (step.status is :late or news is not :correction(_))
+      @steps.get(position)?.status == if is_told { Status.told } else { step.status }
+    }
 }
 
 // Brings the journey up to date after `cause` was added to the history. With no cause, it traces
@@ -168,6 +183,9 @@ pub fn Piece.next_due(self) -> Scan? {
 
 pub fn Piece.mark_told(edit self, scan: Scan) {
   claim @carton == old @carton and @journey() == (old self).journey()
+  claim @withdrawn == old @withdrawn
+  claim @steps
+    == (old @steps).map(step => if step.scan == scan { Step { scan, status: :told } } else { step })
   claim every other: Scan {
     @is_believed(other) == (other == scan or (old self).is_believed(other))
   }
@@ -177,11 +195,23 @@ pub fn Piece.mark_told(edit self, scan: Scan) {
   @steps[position].status = :told
 }
 
-pub fn Piece.mark_corrected(edit self) {
+// Whatever the correction doesn't list is still owed.
+pub fn Piece.mark_corrected(edit self, withdrawn: Set<Fact>, added: Set<Fact>) {
   claim @carton == old @carton and @journey() == (old self).journey()
+  claim every scan: Scan {
+    @withdrawn.has(scan) == ((old @withdrawn).has(scan) and not withdrawn.has((@carton, scan)))
+  }
 
-  @withdrawn.clear()
+  claim @steps == (old @steps).map(step => {
+    if step.status is :late and added.has((@carton, step.scan)) {
+      Step { ..step, status: :told }
+    } else {
+      step
+    }
+  })
+
+  @withdrawn.retain(scan => not withdrawn.has((@carton, scan)))
   for edit step in @steps {
-    if step.status is :late { step.status = :told }
+    if step.status is :late and added.has((@carton, step.scan)) { step.status = :told }
   }
 }

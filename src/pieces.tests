@@ -19,6 +19,8 @@ fn Followed.tell(edit self) -> List<Scan> {
   told
 }
 
+fn facts(texts: [Str]) -> Set<Fact> { Set.of(texts.map(text => ("carton:C1", scan(text)))) }
+
 test "a backlog skips the locations between, but not damage or the latest location" {
   var carton = Followed {}
   carton.see([
@@ -34,7 +36,7 @@ test "a late loading scan brings the trailer's movements to light" {
   var carton = Followed {}
   carton.see(["2 T1 depart Reno", "3 T1 arrive Elko", "1 C1 load T1"])
   expect carton.piece.late_movements() == [scan("2 T1 depart Reno"), scan("3 T1 arrive Elko")]
-  carton.piece.mark_corrected()
+  carton.piece.mark_corrected(Set(), facts(["2 T1 depart Reno", "3 T1 arrive Elko"]))
   expect not carton.piece.needs_correction() and carton.tell().is_empty()
 }
 
@@ -59,4 +61,14 @@ test "two late scans that cancel out leave nothing to correct" {
   _ = carton.tell()
   carton.see(["2 C1 unload", "3 C1 load T1"])
   expect not carton.piece.needs_correction() and carton.tell().is_empty()
+}
+
+test "what a correction leaves out is still owed" {
+  var carton = Followed {}
+  carton.see(["1 C1 load T1", "3 T1 damage wet", "4 T1 depart Reno"])
+  _ = carton.tell()
+  carton.see(["5 T2 depart Reno", "6 T2 arrive Elko", "2 C1 load T2"])
+  carton.piece.mark_corrected(facts(["3 T1 damage wet"]), facts(["6 T2 arrive Elko"]))
+  expect carton.piece.withdrawn == [scan("4 T1 depart Reno")]
+  expect carton.piece.late_movements() == [scan("5 T2 depart Reno")]
 }

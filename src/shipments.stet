@@ -149,10 +149,7 @@ fn Shipment.updates(self, scans_of: fn(Piece) -> List<Scan>) -> List<Update> {
 // Notes that this news has been queued, so that it isn't offered again.
 pub fn Shipment.mark_told(edit self, news: News) {
   claim @customer == old @customer and @pieces.size == old @pieces.size
-  claim every index, piece in @pieces {
-    piece.carton == (old @pieces)[index].carton
-      and piece.journey() == (old @pieces)[index].journey()
-  }
+  claim every index, piece in @pieces { piece.is_marked_by((old @pieces)[index], news) }
 
   match news {
     :location(update) | :damage(update) | :partly_delivered(update) | :delivered(update) => {
@@ -161,7 +158,11 @@ pub fn Shipment.mark_told(edit self, news: News) {
         if listed.has(piece.carton) { piece.mark_told(update.scan) }
       }
     }
-    :correction(_) => for edit piece in @pieces { piece.mark_corrected() }
+    :correction(correction) => {
+      withdrawn = messages.facts_in(correction.withdrawn)
+      added = messages.facts_in(correction.added)
+      for edit piece in @pieces { piece.mark_corrected(withdrawn, added) }
+    }
     :separated(_) => @is_flagged = true
     :reunited(_) => @is_flagged = false
   }
