@@ -56,6 +56,21 @@ pub spec fn News.withdraws(self, carton: Str, scan: Scan) -> Bool {
   self is :correction(correction) and lists(correction.withdrawn, carton, scan)
 }
 
+// Whether it's news for a customer, and its type fits its scan.
+pub spec fn News.has_right_type(self) -> Bool {
+  match self {
+    :location(update) => update.scan.action.value is :arrive(_) | :depart(_)
+    :damage(update) => update.scan.action.value is :damage(_)
+    :partly_delivered(update) | :delivered(update) => update.scan.action.value is :deliver(_)
+    :correction(correction) => every carton: Text {
+      every scan: Scan {
+        not lists(correction.added, carton, scan) or scan.action.value is :arrive(_) | :depart(_)
+      }
+    }
+    :separated(_) | :reunited(_) => false
+  }
+}
+
 // A carton, and a scan that's said to apply to it.
 pub type Fact = (Text, Scan)
 

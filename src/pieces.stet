@@ -170,6 +170,12 @@ pub fn Piece.needs_correction(self) -> Bool {
 // the carton has since gone further.
 pub fn Piece.next_due(self) -> Scan? {
   claim if result is none { @skips_only_intermediate_locations() }
+  claim if result is some(due) { @steps.has(Step { scan: due, status: :untold }) }
+  claim every step in @steps {
+    if step.status is :untold and not step.scan.is_movement() {
+      result is some(due) and not step.scan.precedes(due)
+    }
+  }
 
   latest = latest_location(@steps)
   for position, step in @steps {

@@ -1,8 +1,8 @@
 // Decides what to say next about a shipment.
 import json { Json }
 import ./history { History }
-import ./messages { Alert, Correction, News, Update }
-import ./pieces { Piece }
+import ./messages { Alert, Correction, News, Update, lists }
+import ./pieces { Piece, Step }
 import ./scans { Name, Scan }
 import ./separation
 
@@ -21,6 +21,7 @@ pub type Shipment {
   // Whether the dispatchers' last alert said that the pieces were separated.
   is_flagged: Bool = false,
 }
+  claim @pieces.all_distinct(piece => piece.carton)
 
 pub spec fn Shipment.cartons(self) -> [Text] { @pieces.map(piece => piece.carton) }
 
@@ -64,9 +65,42 @@ spec fn Shipment.has_every_piece_delivered(self) -> Bool {
   }
 }
 
+spec fn Shipment.is_fully_repaired_by(self, correction: Correction) -> Bool {
+  every piece in @pieces {
+    every scan: Scan {
+      lists(correction.withdrawn, piece.carton, scan) == piece.withdrawn.has(scan)
+        and lists(correction.added, piece.carton, scan)
+          == piece.steps.has(Step { scan, status: :late })
+    }
+  }
+}
+
+// Whether all that the news says is about these pieces, and is true and new.
+pub spec fn Shipment.is_true_and_new(self, news: News) -> Bool {
+  every carton: Text {
+    every scan: Scan {
+      (not news.asserts(carton, scan) or any piece in @pieces {
+        piece.carton == carton and piece.journey().has(scan) and not piece.is_believed(scan)
+      })
+        and (not news.withdraws(carton, scan) or any piece in @pieces {
+          piece.carton == carton and not piece.journey().has(scan) and piece.is_believed(scan)
+        })
+    }
+  }
+}
+
 // What the customer should hear next. A correction comes first, so that nothing is added to a story
 // that's known to be wrong.
 pub fn Shipment.next_update(self) -> News? {
+  claim if result is some(news) { @is_true_and_new(news) and news.has_right_type() }
+
+  // A correction comes as soon as one is needed, and has all that's to be withdrawn or added.
+  claim (result is some(:correction(_))) == any piece in @pieces {
+    not piece.withdrawn.is_empty() or any step in piece.steps { step.status is :late }
+  }
+
+  claim if result is some(:correction(correction)) { @is_fully_repaired_by(correction) }
+
   claim if result is some(:delivered(_)) { @has_every_piece_delivered() }
   claim if result is some(:correction(correction)) and correction.is_delivered {
     @has_every_piece_delivered()
@@ -84,11 +118,7 @@ pub fn Shipment.next_update(self) -> News? {
   if @pieces.any(piece => piece.needs_correction()) { return :correction(@correction()) }
 
   scan = try @earliest_due()
-  var update = Update { scan, pieces: [] }
-  for piece in @pieces {
-    if piece.next_due() == scan { update.pieces.push(piece.carton) }
-  }
-
+  update = Update { scan, pieces: @cartons_due(scan) }
   if scan.is_damage() { return :damage(update) }
   if not scan.is_delivery() { return :location(update) }
 
@@ -99,13 +129,31 @@ pub fn Shipment.next_update(self) -> News? {
   if is_complete { :delivered(update) } else { :partly_delivered(update) }
 }
 
+fn Shipment.cartons_due(self, scan: Scan) -> List<Text> {
+  claim every carton: Text {
+    result.has(carton)
+      == any piece in @pieces { piece.carton == carton and piece.next_due() == scan }
+  }
+
+  @pieces.filter_map(piece => if piece.next_due() == scan { piece.carton } else { none })
+}
+
 fn Shipment.earliest_due(self) -> Scan? {
+  claim if result is some(scan) {
+    (any piece in @pieces { piece.next_due() == scan })
+      and every piece in @pieces { piece.next_due() is not some(due) or not due.precedes(scan) }
+  }
+
   claim if result is none {
     every piece in @pieces { piece.skips_only_intermediate_locations() }
   }
 
   var earliest: Scan? = none
-  for piece in @pieces {
+  for index, piece in @pieces {
+    invariant every done in @pieces[..index] {
+      done.next_due() is not some(other) or (earliest is some(scan) and not other.precedes(scan))
+    }
+
     due = piece.next_due() else continue
     if earliest is not some(scan) or due.is_before(scan) { earliest = due }
   }
@@ -114,6 +162,9 @@ fn Shipment.earliest_due(self) -> Scan? {
 }
 
 fn Shipment.correction(self) -> Correction {
+  claim @is_fully_repaired_by(result) and @is_true_and_new(:correction(result))
+  claim if result.is_delivered { @has_every_piece_delivered() }
+
   Correction {
     withdrawn: @updates(piece => piece.withdrawn),
     added: @updates(piece => piece.late_movements()),
@@ -136,9 +187,35 @@ pub fn Shipment.next_alert(self) -> News? {
 
 // Turns each piece's scans into each scan's pieces, in order of time.
 fn Shipment.updates(self, scans_of: fn(Piece) -> List<Scan>) -> List<Update> {
+  claim every carton: Text {
+    every scan: Scan {
+      lists(result, carton, scan)
+        == any piece in @pieces { piece.carton == carton and scans_of(piece).has(scan) }
+    }
+  }
+
   var cartons = Map<Scan, List<Text>>()
-  for piece in @pieces {
-    for scan in scans_of(piece) { cartons.get_or_insert(scan, []).push(piece.carton) }
+  for index, piece in @pieces {
+    invariant every carton: Text {
+      every scan: Scan {
+        (cartons.get(scan) is some(listed) and listed.has(carton))
+          == any done in @pieces[..index] { done.carton == carton and scans_of(done).has(scan) }
+      }
+    }
+
+    spec before = cartons
+    own = scans_of(piece)
+    for position, scan in own {
+      invariant every carton: Text {
+        every other: Scan {
+          (cartons.get(other) is some(listed) and listed.has(carton))
+            == ((before.get(other) is some(listed) and listed.has(carton))
+              or (carton == piece.carton and own[..position].has(other)))
+        }
+      }
+
+      cartons.get_or_insert(scan, []).push(piece.carton)
+    }
   }
 
   var updates = cartons.map((scan, listed) => Update { scan, pieces: listed })
