@@ -41,6 +41,8 @@ pub spec fn lists(updates: [Update], carton: Str, scan: Scan) -> Bool {
   any update in updates { update.scan == scan and update.pieces.has(carton) }
 }
 
+pub spec fn News.is_alert(self) -> Bool { self is :separated(_) | :reunited(_) }
+
 // Whether this news tells the customer that the scan applies to the carton.
 pub spec fn News.asserts(self, carton: Str, scan: Scan) -> Bool {
   match self {
@@ -68,6 +70,25 @@ pub spec fn News.has_right_type(self) -> Bool {
       }
     }
     :separated(_) | :reunited(_) => false
+  }
+}
+
+// Whether a customer who has read all this news believes that the scan applies to the carton.
+pub spec fn says(story: [News], carton: Str, scan: Scan) -> Bool {
+  last = story.last() else return false
+  last.asserts(carton, scan)
+    or (says(story[..story.size - 1], carton, scan) and not last.withdraws(carton, scan))
+}
+
+// Whether they believe that the whole shipment is delivered.
+pub spec fn says_delivered(story: [News]) -> Bool {
+  last = story.last() else return false
+  match last {
+    :delivered(_) => true
+    :partly_delivered(_) => false
+    :correction(correction) => correction.is_delivered
+    :location(_) | :damage(_) | :separated(_) | :reunited(_) =>
+      says_delivered(story[..story.size - 1])
   }
 }
 

@@ -47,6 +47,10 @@ pub spec fn Piece.is_believed(self, scan: Scan) -> Bool {
   @withdrawn.has(scan) or @steps.has(Step { scan, status: :told })
 }
 
+pub spec fn Piece.is_believed_delivered(self) -> Bool {
+  any scan: Scan { scan.action.value is :deliver(_) and @is_believed(scan) }
+}
+
 // Whether the only steps that are untold are movements that the carton has since gone beyond.
 pub spec fn Piece.skips_only_intermediate_locations(self) -> Bool {
   every position, step in @steps {
@@ -156,6 +160,10 @@ fn latest_location(steps: [Step]) -> Int? {
 pub fn Piece.last_seen(self) -> Step? { @steps[try latest_location(@steps)] }
 
 pub fn Piece.delivery(self) -> Step? {
+  claim every step: Step {
+    (result == step) == (@steps.has(step) and step.scan.action.value is :deliver(_))
+  }
+
   step = try @last_seen()
   if step.scan.is_delivery() { step } else { none }
 }
@@ -169,7 +177,7 @@ pub fn Piece.needs_correction(self) -> Bool {
 // The first step that's owed a message of its own. Only a movement can be skipped, and only when
 // the carton has since gone further.
 pub fn Piece.next_due(self) -> Scan? {
-  claim if result is none { @skips_only_intermediate_locations() }
+  claim (result is none) == @skips_only_intermediate_locations()
   claim if result is some(due) { @steps.has(Step { scan: due, status: :untold }) }
   claim every step in @steps {
     if step.status is :untold and not step.scan.is_movement() {

@@ -1,10 +1,12 @@
 // Decides what to say next about a shipment.
 import json { Json }
 import ./history { History }
-import ./messages { Alert, Correction, News, Update, lists }
+import ./messages { Alert, Correction, News, Update, lists, says, says_delivered }
 import ./pieces { Piece, Step }
 import ./scans { Name, Scan }
 import ./separation
+
+part proofs/shipments
 
 pub data Booking { shipment: Name, customer: Name, pieces: Cartons }
 
@@ -20,8 +22,10 @@ pub type Shipment {
   pub readonly pieces: List<Piece>,
   // Whether the dispatchers' last alert said that the pieces were separated.
   is_flagged: Bool = false,
+  // All the news that has been marked as told, in order.
+  pub readonly story: ProofOnly<List<News>> = proof_only([]),
 }
-  claim @pieces.all_distinct(piece => piece.carton)
+  claim not @pieces.is_empty() and @pieces.all_distinct(piece => piece.carton)
 
 pub spec fn Shipment.cartons(self) -> [Text] { @pieces.map(piece => piece.carton) }
 
@@ -30,11 +34,13 @@ pub fn Shipment.new(booking: Booking, history: History) -> Shipment {
   proved require history.is_sound()
   claim result.customer == booking.customer and result.cartons() == booking.pieces
   claim every piece in result.pieces { piece.follows(history.known) }
+  claim result.story.is_empty() and result.is_in_step()
 
   var all = booking.pieces.map(carton => Piece.new(carton))
   for index, edit piece in all {
     invariant every position, other in all {
       other.carton == booking.pieces[position]
+        and (every scan: Scan { not other.is_believed(scan) })
         and (position >= index or other.follows(history.known))
     }
 
@@ -54,6 +60,7 @@ pub fn Shipment.retrace(edit self, piece_index: Size, history: History, cause: S
   proved require history.is_sound() and @pieces[piece_index].follows_until(history.known, cause)
   claim @customer == old @customer and @cartons() == (old self).cartons()
   claim @pieces[piece_index].follows(history.known)
+  claim @story == old @story and ((old self).is_in_step() == @is_in_step())
   claim every index, piece in @pieces { index == piece_index or piece == (old @pieces)[index] }
 
   @pieces[piece_index].retrace(history, cause)
@@ -89,17 +96,69 @@ pub spec fn Shipment.is_true_and_new(self, news: News) -> Bool {
   }
 }
 
+// Whether every piece has a delivery that has been told, or that this news tells.
+spec fn Shipment.is_completed_by(self, news: News) -> Bool {
+  every piece in @pieces {
+    any step in piece.steps {
+      step.scan.action.value is :deliver(_)
+        and (step.status is :told or news.asserts(piece.carton, step.scan))
+    }
+  }
+}
+
+// Whether this news may be the customer's next.
+pub spec fn Shipment.is_due(self, news: News) -> Bool {
+  @is_true_and_new(news) and news.has_right_type() and match news {
+    :correction(correction) =>
+      @is_fully_repaired_by(correction) and correction.is_delivered == @is_completed_by(news)
+    else => (every piece in @pieces { piece.withdrawn.is_empty() })
+      and (news is :location(_) | :damage(_) or (news is :delivered(_)) == @is_completed_by(news))
+  }
+}
+
+// Whether what's marked as told is just what the messages have said.
+pub spec fn Shipment.is_in_step(self) -> Bool {
+  (every piece in @pieces {
+    every scan: Scan { piece.is_believed(scan) == says(@story, piece.carton, scan) }
+  }) and says_delivered(@story) == every piece in @pieces { piece.is_believed_delivered() }
+}
+
+// Whether no correction, delivery, damage report or latest location is owed.
+pub spec fn Shipment.owes_no_update(self) -> Bool {
+  every piece in @pieces {
+    piece.withdrawn.is_empty()
+      and piece.steps.all(step => step.status is not :late)
+      and piece.skips_only_intermediate_locations()
+  }
+}
+
+// Once nothing is owed, the messages have said nothing false that they haven't withdrawn, and have
+// only left out movements that a piece has gone beyond.
+pub proof fn Shipment.story_is_whole(self) {
+  require @is_in_step() and @owes_no_update()
+  claim says_delivered(@story) == @has_every_piece_delivered()
+  claim every piece in @pieces {
+    every scan: Scan {
+      if says(@story, piece.carton, scan) {
+        piece.journey().has(scan)
+      } else if piece.journey().has(scan) {
+        scan.action.value is :arrive(_) | :depart(_) and any later in piece.journey() {
+          scan.precedes(later) and later.action.value is not :damage(_)
+        }
+      }
+    }
+  }
+}
+
 // What the customer should hear next. A correction comes first, so that nothing is added to a story
 // that's known to be wrong.
 pub fn Shipment.next_update(self) -> News? {
-  claim if result is some(news) { @is_true_and_new(news) and news.has_right_type() }
+  claim if result is some(news) { @is_due(news) }
 
-  // A correction comes as soon as one is needed, and has all that's to be withdrawn or added.
+  // A correction comes as soon as one is needed.
   claim (result is some(:correction(_))) == any piece in @pieces {
     not piece.withdrawn.is_empty() or any step in piece.steps { step.status is :late }
   }
-
-  claim if result is some(:correction(correction)) { @is_fully_repaired_by(correction) }
 
   claim if result is some(:delivered(_)) { @has_every_piece_delivered() }
   claim if result is some(:correction(correction)) and correction.is_delivered {
@@ -107,13 +166,7 @@ pub fn Shipment.next_update(self) -> News? {
   }
 
   // There's news for as long as a correction, delivery, damage report or latest location is owed.
-  claim if result is none {
-    every piece in @pieces {
-      piece.withdrawn.is_empty()
-        and piece.steps.all(step => step.status is not :late)
-        and piece.skips_only_intermediate_locations()
-    }
-  }
+  claim (result is none) == @owes_no_update()
 
   if @pieces.any(piece => piece.needs_correction()) { return :correction(@correction()) }
 
@@ -163,7 +216,7 @@ fn Shipment.earliest_due(self) -> Scan? {
 
 fn Shipment.correction(self) -> Correction {
   claim @is_fully_repaired_by(result) and @is_true_and_new(:correction(result))
-  claim if result.is_delivered { @has_every_piece_delivered() }
+  claim result.is_delivered == @is_completed_by(:correction(result))
 
   Correction {
     withdrawn: @updates(piece => piece.withdrawn),
@@ -227,6 +280,10 @@ fn Shipment.updates(self, scans_of: fn(Piece) -> List<Scan>) -> List<Update> {
 pub fn Shipment.mark_told(edit self, news: News) {
   claim @customer == old @customer and @pieces.size == old @pieces.size
   claim every index, piece in @pieces { piece.is_marked_by((old @pieces)[index], news) }
+  claim @story == old @story + [news]
+  claim if (old self).is_in_step() and (news.is_alert() or (old self).is_due(news)) {
+    @is_in_step()
+  }
 
   match news {
     :location(update) | :damage(update) | :partly_delivered(update) | :delivered(update) => {
@@ -242,5 +299,10 @@ pub fn Shipment.mark_told(edit self, news: News) {
     }
     :separated(_) => @is_flagged = true
     :reunited(_) => @is_flagged = false
+  }
+
+  @story = proof_only(@story + [news])
+  proof if (old self).is_in_step() and (news.is_alert() or (old self).is_due(news)) {
+    marking_keeps_step(old self, self, news)
   }
 }
