@@ -92,6 +92,11 @@ pub spec fn says_delivered(story: [News]) -> Bool {
   }
 }
 
+// Whether the dispatchers believe that the pieces are separated.
+pub spec fn says_separated(story: [News]) -> Bool {
+  story.last_where(news => news.is_alert()) is some(:separated(_))
+}
+
 // A carton, and a scan that's said to apply to it.
 pub type Fact = (Text, Scan)
 

@@ -30,6 +30,11 @@ pub fn Piece.new(carton: Str) -> Piece {
 
 pub spec fn Piece.journey(self) -> [Scan] { @steps.map(step => step.scan) }
 
+// The last movement, or the delivery.
+pub spec fn Piece.latest_place(self) -> Scan? {
+  @journey().last_where(scan => scan.action.value is not :damage(_))
+}
+
 // Whether the steps are exactly the journey that these scans give the carton.
 pub spec fn Piece.follows(self, known: Known) -> Bool {
   every scan: Scan { @journey().has(scan) == is_in_journey(known, @carton, scan) }
@@ -157,7 +162,11 @@ fn latest_location(steps: [Step]) -> Int? {
   steps.find_last_where(step => not step.scan.is_damage())
 }
 
-pub fn Piece.last_seen(self) -> Step? { @steps[try latest_location(@steps)] }
+pub fn Piece.last_seen(self) -> Step? {
+  claim result?.scan == @latest_place()
+
+  @steps[try latest_location(@steps)]
+}
 
 pub fn Piece.delivery(self) -> Step? {
   claim every step: Step {
@@ -179,6 +188,7 @@ pub fn Piece.needs_correction(self) -> Bool {
 pub fn Piece.next_due(self) -> Scan? {
   claim (result is none) == @skips_only_intermediate_locations()
   claim if result is some(due) { @steps.has(Step { scan: due, status: :untold }) }
+  claim if result is some(due) and due.is_movement() { due == @latest_place() }
   claim every step in @steps {
     if step.status is :untold and not step.scan.is_movement() {
       result is some(due) and not step.scan.precedes(due)

@@ -9,26 +9,64 @@ type Position = unmoved | at(place: Text) | left(Scan)
 // A delivery isn't a move. Otherwise every shipment would be separated while its driver scans the
 // cartons one by one. It's separated once the other pieces move on.
 fn position(piece: Piece) -> Position {
+  claim result
+    == if last_move(piece.journey()) is some(scan) {
+      if scan.action.value is :arrive(stop) { Position.at(stop.place) } else { Position.left(scan) }
+    } else {
+      Position.unmoved
+    }
+
   step = piece.steps.last_where(step => step.scan.is_movement()) else return :unmoved
   if step.scan.action.value is :arrive(stop) { :at(stop.place) } else { :left(step.scan) }
 }
 
 fn delivery_place(piece: Piece) -> Text? {
+  claim result == delivered_to(piece.journey())
+
   step = try piece.delivery()
   if step.scan.action.value is :deliver(stop) { stop.place } else { none }
 }
 
-spec fn are_apart(a: Piece, b: Piece) -> Bool {
-  if delivery_place(a) is some(first) and delivery_place(b) is some(second) {
+spec fn last_move(journey: [Scan]) -> Scan? {
+  journey.last_where(scan => scan.action.value is :arrive(_) | :depart(_))
+}
+
+spec fn delivered_to(journey: [Scan]) -> Text? {
+  delivery = try journey.first_where(scan => scan.action.value is :deliver(_))
+  if delivery.action.value is :deliver(stop) { stop.place } else { none }
+}
+
+spec fn are_apart(a: [Scan], b: [Scan]) -> Bool {
+  opaque
+
+  if delivered_to(a) is some(first) and delivered_to(b) is some(second) {
     first != second
+  } else if last_move(a)?.action.value is some(:arrive(first))
+      and last_move(b)?.action.value is some(:arrive(second)) {
+    first.place != second.place
   } else {
-    position(a) != position(b)
+    last_move(a) != last_move(b)
+  }
+}
+
+pub spec fn are_any_apart(all: [Piece]) -> Bool {
+  any a in all {
+    any b in all { are_apart(a.journey(), b.journey()) }
   }
 }
 
 pub fn are_separated(all: [Piece]) -> Bool {
-  claim result == any a in all {
-    any b in all { are_apart(a, b) }
+  claim result == are_any_apart(all)
+
+  prove every a in all {
+    every b in all {
+      are_apart(a.journey(), b.journey())
+        == if delivery_place(a) is some(first) and delivery_place(b) is some(second) {
+          first != second
+        } else {
+          position(a) != position(b)
+        }
+    }
   }
 
   places = all.filter_map(piece => delivery_place(piece))

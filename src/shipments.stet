@@ -120,7 +120,9 @@ pub spec fn Shipment.is_due(self, news: News) -> Bool {
 pub spec fn Shipment.is_in_step(self) -> Bool {
   (every piece in @pieces {
     every scan: Scan { piece.is_believed(scan) == says(@story, piece.carton, scan) }
-  }) and says_delivered(@story) == every piece in @pieces { piece.is_believed_delivered() }
+  })
+    and @is_flagged == messages.says_separated(@story)
+    and says_delivered(@story) == every piece in @pieces { piece.is_believed_delivered() }
 }
 
 // Whether no correction, delivery, damage report or latest location is owed.
@@ -154,6 +156,19 @@ pub proof fn Shipment.story_is_whole(self) {
 // that's known to be wrong.
 pub fn Shipment.next_update(self) -> News? {
   claim if result is some(news) { @is_due(news) }
+
+  // No message is empty, and a location is never one that the piece has already gone beyond.
+  claim if result is some(news) {
+    any carton: Text {
+      any scan: Scan { news.asserts(carton, scan) or news.withdraws(carton, scan) }
+    }
+  }
+
+  claim if result is some(:location(update)) {
+    every piece in @pieces {
+      not update.pieces.has(piece.carton) or piece.latest_place() == update.scan
+    }
+  }
 
   // A correction comes as soon as one is needed.
   claim (result is some(:correction(_))) == any piece in @pieces {
@@ -225,8 +240,29 @@ fn Shipment.correction(self) -> Correction {
   }
 }
 
+pub spec fn Shipment.owes_no_alert(self) -> Bool {
+  @is_flagged == separation.are_any_apart(@pieces)
+}
+
 // What the dispatchers should hear next.
 pub fn Shipment.next_alert(self) -> News? {
+  claim (result is none) == @owes_no_alert()
+  claim if result is some(news) {
+    if separation.are_any_apart(@pieces) { news is :separated(_) } else { news is :reunited(_) }
+  }
+
+  // An alert says where each piece was last seen.
+  claim if result is some(:separated(alert) | :reunited(alert)) {
+    (every piece in @pieces {
+      every scan: Scan {
+        lists(alert.last_seen, piece.carton, scan) == (piece.latest_place() == scan)
+      }
+    })
+      and every piece in @pieces {
+        alert.never_seen.has(piece.carton) == (piece.latest_place() is none)
+      }
+  }
+
   is_separated = separation.are_separated(@pieces)
   if is_separated == @is_flagged { return none }
 
@@ -281,6 +317,15 @@ pub fn Shipment.mark_told(edit self, news: News) {
   claim @customer == old @customer and @pieces.size == old @pieces.size
   claim every index, piece in @pieces { piece.is_marked_by((old @pieces)[index], news) }
   claim @story == old @story + [news]
+  claim @is_flagged == if news.is_alert() { news is :separated(_) } else { old @is_flagged }
+
+  // News for the customer changes nothing that the dispatchers are owed, nor the other way round.
+  claim if news.is_alert() {
+    @owes_no_update() == (old self).owes_no_update()
+  } else {
+    @owes_no_alert() == (old self).owes_no_alert()
+  }
+
   claim if (old self).is_in_step() and (news.is_alert() or (old self).is_due(news)) {
     @is_in_step()
   }

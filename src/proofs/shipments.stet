@@ -3,6 +3,8 @@ part of shipments
 proof fn marking_keeps_step(before: Shipment, after: Shipment, news: News) {
   require before.is_in_step() and (news.is_alert() or before.is_due(news))
   require after.story == before.story + [news] and after.pieces.size == before.pieces.size
+  require after.is_flagged
+    == if news.is_alert() { news is :separated(_) } else { before.is_flagged }
   require every index, piece in after.pieces { piece.is_marked_by(before.pieces[index], news) }
   claim after.is_in_step()
 
