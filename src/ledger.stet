@@ -1,7 +1,7 @@
 // The history and the booked shipments, kept in step with each other.
 import ./history { History }
 import ./journeys
-import ./messages { News }
+import ./messages { News, Recipient }
 import ./scans { Scan }
 import ./shipments { Booking, Shipment }
 
@@ -111,7 +111,15 @@ pub fn Ledger.add_scan(edit self, scan: Scan) -> List<Text> {
 
 pub spec fn Ledger.customer_of(self, name: Str) -> Text? { @shipments.get(name)?.customer }
 
+pub spec fn Ledger.owes(self, name: Str, to: Recipient) -> Bool {
+  @shipments.get(name) is some(shipment) and shipment.owes(to)
+}
+
 pub fn Ledger.mark_told(edit self, name: Str, news: News) {
+  claim every to: Recipient {
+    news.is_alert() == (to is :dispatchers) or @owes(name, to) == (old self).owes(name, to)
+  }
+
   claim identical(@history, old @history)
   claim @customer_of(name) == (old self).customer_of(name)
   claim every other: Text {

@@ -41,7 +41,7 @@ pub spec fn lists(updates: [Update], carton: Str, scan: Scan) -> Bool {
   any update in updates { update.scan == scan and update.pieces.has(carton) }
 }
 
-pub spec fn News.is_alert(self) -> Bool { self is :separated(_) | :reunited(_) }
+pub fn News.is_alert(self) -> Bool { self is :separated(_) | :reunited(_) }
 
 // Whether this news tells the customer that the scan applies to the carton.
 pub spec fn News.asserts(self, carton: Str, scan: Scan) -> Bool {

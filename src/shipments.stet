@@ -1,7 +1,7 @@
 // Decides what to say next about a shipment.
 import json { Json }
 import ./history { History }
-import ./messages { Alert, Correction, News, Update, lists, says, says_delivered }
+import ./messages { Alert, Correction, News, Recipient, Update, lists, says, says_delivered }
 import ./pieces { Piece, Step }
 import ./scans { Name, Scan }
 import ./separation
@@ -274,6 +274,36 @@ pub fn Shipment.next_alert(self) -> News? {
   if is_separated { :separated(alert) } else { :reunited(alert) }
 }
 
+// Whether the recipient is one who hears about this shipment.
+pub fn Shipment.concerns(self, to: Recipient) -> Bool {
+  match to {
+    :customer(name) => name == @customer
+    :dispatchers => true
+  }
+}
+
+pub spec fn Shipment.owes(self, to: Recipient) -> Bool {
+  opaque
+
+  match to {
+    :customer(name) => name == @customer and not @owes_no_update()
+    :dispatchers => not @owes_no_alert()
+  }
+}
+
+pub fn Shipment.next_news(self, to: Recipient) -> News? {
+  proved require @concerns(to)
+  claim (result is not none) == @owes(to)
+  claim if result is some(news) {
+    if to is :dispatchers { news.is_alert() } else { @is_due(news) and not news.is_alert() }
+  }
+
+  match to {
+    :customer(_) => @next_update()
+    :dispatchers => @next_alert()
+  }
+}
+
 // Turns each piece's scans into each scan's pieces, in order of time.
 fn Shipment.updates(self, scans_of: fn(Piece) -> List<Scan>) -> List<Update> {
   claim every carton: Text {
@@ -320,10 +350,8 @@ pub fn Shipment.mark_told(edit self, news: News) {
   claim @is_flagged == if news.is_alert() { news is :separated(_) } else { old @is_flagged }
 
   // News for the customer changes nothing that the dispatchers are owed, nor the other way round.
-  claim if news.is_alert() {
-    @owes_no_update() == (old self).owes_no_update()
-  } else {
-    @owes_no_alert() == (old self).owes_no_alert()
+  claim every to: Recipient {
+    news.is_alert() == (to is :dispatchers) or @owes(to) == (old self).owes(to)
   }
 
   claim if (old self).is_in_step() and (news.is_alert() or (old self).is_due(news)) {

@@ -13,7 +13,42 @@ pub data Receipt { to: Recipient, id: Int, at: Moment }
 
 pub Change is Json { is_saved = true }
 
-pub type Tracker { ledger: Ledger = Ledger.new(), outboxes: Map<Recipient, Outbox> }
+pub type Tracker { ledger: Ledger = Ledger.new(), outboxes: Outboxes }
+  // A shipment that has news for someone is in their line.
+  claim every name: Text {
+    every to: Recipient {
+      not @ledger.owes(name, to) or is_in_line(@outboxes, name, to)
+    }
+  }
+
+  // A shipment's updates only go to the customer who booked it, and its alerts to the dispatchers.
+  claim every to: Recipient {
+    (every message in log_of(@outboxes, to) {
+      message.to == to and is_well_addressed(message, @ledger)
+    })
+      and every name: Text {
+        not is_in_line(@outboxes, name, to) or hears_of(@ledger, name, to)
+      }
+  }
+
+type Outboxes = Map<Recipient, Outbox>
+
+spec fn is_in_line(outboxes: Outboxes, name: Str, to: Recipient) -> Bool {
+  outboxes.get(to) is some(outbox) and outbox.is_waiting(name)
+}
+
+spec fn log_of(outboxes: Outboxes, to: Recipient) -> [Message] {
+  if outboxes.get(to) is some(outbox) { outbox.log } else { [] }
+}
+
+spec fn hears_of(ledger: Ledger, name: Str, to: Recipient) -> Bool {
+  ledger.customer_of(name) is some(customer) and (to == :customer(customer) or to is :dispatchers)
+}
+
+spec fn is_well_addressed(message: Message, ledger: Ledger) -> Bool {
+  hears_of(ledger, message.shipment, message.to)
+    and (message.to is :dispatchers) == (message.news.value is :separated(_) | :reunited(_))
+}
 
 pub table Refusal  | reason: LogLine {
   unknown_customer | "the customer isn't in the config"
@@ -66,7 +101,7 @@ pub fn Tracker.stranded(self) -> List<Recipient> {
 
 fn Tracker.is_owed_news(self, to: Recipient) -> Bool {
   @next_message(to) is not none
-    or @outboxes[to].line.any(shipment => @next_news(shipment, to) is not none)
+    or @outboxes[to].line.any(shipment => @ledger.shipments[shipment].next_news(to) is not none)
 }
 
 fn Tracker.is_configured(self, to: Recipient) -> Bool {
@@ -83,11 +118,15 @@ fn Tracker.make(edit self, change: Change) -> List<Change> {
 // A shipment goes to the back of the line after each message, so a busy one can't starve the rest.
 fn Tracker.fill_queues(edit self, recipients: [Recipient]) -> List<Change> {
   claim before Outbox.push(target, _) { target.queue.size < target.capacity }
+  claim before Tracker.apply(tracker, change) {
+    change is :queued(message) and tracker.may_queue(message)
+  }
 
   var changes = List<Change>()
   for to in recipients {
     while @outboxes[to].next_in_line() is some(shipment) {
-      news = @next_news(shipment, to) else continue
+      news = @ledger.shipments[shipment].next_news(to) else continue
+      @outboxes[to].join_line(shipment)
       message = Message { to, id: @outboxes[to].last_id + 1, shipment, news: format.Flat(news) }
       change = Change.queued(message)
       _ = @apply(change)
@@ -98,22 +137,20 @@ fn Tracker.fill_queues(edit self, recipients: [Recipient]) -> List<Change> {
   changes
 }
 
-fn Tracker.next_news(self, shipment: Str, to: Recipient) -> News? {
-  match to {
-    :customer(_) => @ledger.shipments[shipment].next_update()
-    :dispatchers => @ledger.shipments[shipment].next_alert()
-  }
-}
-
 // Returns the recipients whose queues may now need filling. It doesn't fill them, so that replaying
 // the saved changes gives the same messages even if the queues' sizes have changed.
 pub fn Tracker.apply(edit self, change: Change) -> List<Recipient> {
+  require change is not :queued(message) or @may_queue(message)
+
   match change {
     :booked(booking) => {
       @ledger.book(booking)
-      @join_lines([booking.shipment])
+      join_lines(edit @outboxes, @ledger, [booking.shipment])
     }
-    :scanned(scan) => @join_lines(@ledger.add_scan(scan))
+    :scanned(scan) => {
+      affected = @ledger.add_scan(scan)
+      join_lines(edit @outboxes, @ledger, affected)
+    }
     :queued(message) => {
       @ledger.mark_told(message.shipment, message.news.value)
       @outboxes[message.to].push(message)
@@ -127,16 +164,59 @@ pub fn Tracker.apply(edit self, change: Change) -> List<Recipient> {
   }
 }
 
+// The tracker's own messages are proved to pass, so this is a check on those that were saved.
+fn Tracker.may_queue(self, message: Message) -> Bool {
+  @ledger.shipments.get(message.shipment) is some(shipment)
+    and shipment.concerns(message.to)
+    and message.news.value.is_alert() == (message.to is :dispatchers)
+}
+
 // Returns the recipients whose lines the shipments have joined.
-fn Tracker.join_lines(edit self, affected: [Text]) -> List<Recipient> {
+fn join_lines(edit outboxes: Outboxes, ledger: Ledger, affected: [Text]) -> List<Recipient> {
+  claim have_same_messages(outboxes, old outboxes)
+  claim every name: Text {
+    every to: Recipient {
+      is_in_line(outboxes, name, to)
+        == (is_in_line(old outboxes, name, to)
+          or (affected.has(name) and hears_of(ledger, name, to)))
+    }
+  }
+
+  claim every to: Recipient {
+    result.has(to) or identical(outboxes.get(to), (old outboxes).get(to))
+  }
+
   var concerned = Set<Recipient>()
-  for shipment in affected {
-    for to in [Recipient.customer(@ledger.shipments[shipment].customer), Recipient.dispatchers] {
+  for index, shipment in affected {
+    invariant have_same_messages(outboxes, old outboxes)
+    invariant every name: Text {
+      every to: Recipient {
+        is_in_line(outboxes, name, to)
+          == (is_in_line(old outboxes, name, to)
+            or (affected[..index].has(name) and hears_of(ledger, name, to)))
+      }
+    }
+
+    invariant every to: Recipient {
+      concerned.has(to) or identical(outboxes.get(to), (old outboxes).get(to))
+    }
+
+    for to in [Recipient.customer(ledger.shipments[shipment].customer), Recipient.dispatchers] {
       // A customer who has left the config has no room, so their shipments stay in line.
-      @outboxes.get_or_insert(to, Outbox.new(0)).join_line(shipment)
+      outboxes.get_or_insert(to, Outbox.new(0)).join_line(shipment)
       concerned.add(to)
     }
   }
 
   concerned.keys()
+}
+
+spec fn have_same_messages(after: Outboxes, before: Outboxes) -> Bool {
+  every to: Recipient {
+    if before.get(to) is some(earlier) {
+      after.get(to) is some(outbox) and outbox.has_messages_of(earlier)
+    } else {
+      after.get(to) is not some(outbox) or (outbox.capacity == 0 and outbox.log.is_empty())
+    }
+  }
 }
