@@ -37,6 +37,20 @@ spec fn owns(owners: Map<Text, Owner>, booked: Map<Text, Shipment>) -> Bool {
     }
 }
 
+pub spec fn Ledger.story_of(self, name: Str) -> [News] {
+  if @shipments.get(name) is some(shipment) { shipment.story } else { [] }
+}
+
+pub spec fn Ledger.is_in_step(self) -> Bool {
+  every _, shipment in @shipments { shipment.is_in_step() }
+}
+
+// Whether nothing more has been marked as told than in `before`.
+pub spec fn Ledger.has_stories_of(self, before: Ledger) -> Bool {
+  (every name: Text { @story_of(name) == before.story_of(name) })
+    and (@is_in_step() or not before.is_in_step())
+}
+
 pub fn Ledger.new() -> Ledger {
   claim result.shipments.is_empty() and result.history.known.is_empty()
 
@@ -48,7 +62,7 @@ pub fn Ledger.is_booked(self, carton: Str) -> Bool { @owners.has(carton) }
 pub fn Ledger.book(edit self, booking: Booking) {
   require not @shipments.has(booking.shipment)
   require not booking.pieces.any(carton => @is_booked(carton))
-  claim identical(@history, old @history)
+  claim identical(@history, old @history) and @has_stories_of(old self)
   claim @shipments.get(booking.shipment) is some(shipment)
     and shipment.customer == booking.customer
     and shipment.cartons() == booking.pieces
@@ -74,7 +88,7 @@ pub fn Ledger.book(edit self, booking: Booking) {
 
 // Returns the shipments that the scan may have affected.
 pub fn Ledger.add_scan(edit self, scan: Scan) -> List<Text> {
-  claim journeys.adds(old @history.known, scan, @history.known)
+  claim journeys.adds(old @history.known, scan, @history.known) and @has_stories_of(old self)
   claim every name: Text { @customer_of(name) == (old self).customer_of(name) }
   claim every name: Text {
     result.has(name) or identical(@shipments.get(name), (old @shipments).get(name))
@@ -86,6 +100,12 @@ pub fn Ledger.add_scan(edit self, scan: Scan) -> List<Text> {
   cartons = @history.cartons_affected_by(scan)
   for carton in cartons {
     invariant owns(@owners, @shipments)
+    invariant every name, shipment in @shipments {
+      (old @shipments).get(name) is some(before)
+        and shipment.story == before.story
+        and shipment.is_in_step() == before.is_in_step()
+    }
+
     invariant every name: Text {
       @shipments.get(name)?.customer == (old @shipments).get(name)?.customer
     }
@@ -115,7 +135,13 @@ pub spec fn Ledger.owes(self, name: Str, to: Recipient) -> Bool {
   @shipments.get(name) is some(shipment) and shipment.owes(to)
 }
 
+pub spec fn Ledger.may_tell(self, name: Str, news: News) -> Bool {
+  @shipments.get(name) is some(shipment) and (news.is_alert() or shipment.is_due(news))
+}
+
 pub fn Ledger.mark_told(edit self, name: Str, news: News) {
+  claim @story_of(name) == (old self).story_of(name) + [news]
+  claim if (old self).is_in_step() and (old self).may_tell(name, news) { @is_in_step() }
   claim every to: Recipient {
     news.is_alert() == (to is :dispatchers) or @owes(name, to) == (old self).owes(name, to)
   }

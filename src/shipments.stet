@@ -108,6 +108,8 @@ spec fn Shipment.is_completed_by(self, news: News) -> Bool {
 
 // Whether this news may be the customer's next.
 pub spec fn Shipment.is_due(self, news: News) -> Bool {
+  opaque
+
   @is_true_and_new(news) and news.has_right_type() and match news {
     :correction(correction) =>
       @is_fully_repaired_by(correction) and correction.is_delivered == @is_completed_by(news)
@@ -118,6 +120,8 @@ pub spec fn Shipment.is_due(self, news: News) -> Bool {
 
 // Whether what's marked as told is just what the messages have said.
 pub spec fn Shipment.is_in_step(self) -> Bool {
+  opaque
+
   (every piece in @pieces {
     every scan: Scan { piece.is_believed(scan) == says(@story, piece.carton, scan) }
   })

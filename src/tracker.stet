@@ -31,6 +31,20 @@ pub type Tracker { ledger: Ledger = Ledger.new(), outboxes: Outboxes }
       }
   }
 
+  // All that's marked as told has been queued, in the same order, and nothing else has.
+  claim every name: Text {
+    every to: Recipient {
+      not hears_of(@ledger, name, to)
+        or news_about(log_of(@outboxes, to), name)
+          == @ledger.story_of(name).filter(news => news.is_alert() == (to is :dispatchers))
+    }
+  }
+
+  // `apply` is left out because it also takes the messages that an earlier run saved.
+  claim every pub method except [apply] {
+    if old @ledger.is_in_step() { @ledger.is_in_step() }
+  }
+
 type Outboxes = Map<Recipient, Outbox>
 
 spec fn is_in_line(outboxes: Outboxes, name: Str, to: Recipient) -> Bool {
@@ -39,6 +53,10 @@ spec fn is_in_line(outboxes: Outboxes, name: Str, to: Recipient) -> Bool {
 
 spec fn log_of(outboxes: Outboxes, to: Recipient) -> [Message] {
   if outboxes.get(to) is some(outbox) { outbox.log } else { [] }
+}
+
+spec fn news_about(log: [Message], name: Str) -> [News] {
+  log.filter(message => message.shipment == name).map(message => message.news.value)
 }
 
 spec fn hears_of(ledger: Ledger, name: Str, to: Recipient) -> Bool {
@@ -62,6 +80,8 @@ pub table Refusal  | reason: LogLine {
 const max_clock_error = 1h
 
 pub fn Tracker.new(capacities: [(Recipient, Size)]) -> Tracker {
+  claim result.ledger.is_in_step() and result.ledger.history.known.is_empty()
+
   Tracker { outboxes: Map.of(capacities, ((to, capacity)) => (to, Outbox.new(capacity))) }
 }
 
@@ -117,9 +137,12 @@ fn Tracker.make(edit self, change: Change) -> List<Change> {
 
 // A shipment goes to the back of the line after each message, so a busy one can't starve the rest.
 fn Tracker.fill_queues(edit self, recipients: [Recipient]) -> List<Change> {
+  claim if old @ledger.is_in_step() { @ledger.is_in_step() }
   claim before Outbox.push(target, _) { target.queue.size < target.capacity }
   claim before Tracker.apply(tracker, change) {
-    change is :queued(message) and tracker.may_queue(message)
+    change is :queued(message)
+      and tracker.may_queue(message)
+      and tracker.ledger.may_tell(message.shipment, message.news.value)
   }
 
   var changes = List<Change>()
@@ -141,6 +164,11 @@ fn Tracker.fill_queues(edit self, recipients: [Recipient]) -> List<Change> {
 // the saved changes gives the same messages even if the queues' sizes have changed.
 pub fn Tracker.apply(edit self, change: Change) -> List<Recipient> {
   require change is not :queued(message) or @may_queue(message)
+  claim if old @ledger.is_in_step()
+      and (change is not :queued(message)
+        or (old @ledger).may_tell(message.shipment, message.news.value)) {
+    @ledger.is_in_step()
+  }
 
   match change {
     :booked(booking) => {
