@@ -2,6 +2,7 @@
 // changes is all that has to be saved.
 import format
 import json { Json }
+import ./journeys
 import ./ledger { Ledger }
 import ./messages { Message, News, Recipient }
 import ./outbox { Outbox }
@@ -40,9 +41,16 @@ pub type Tracker { ledger: Ledger = Ledger.new(), outboxes: Outboxes }
     }
   }
 
-  // `apply` is left out because it also takes the messages that an earlier run saved.
+  // `apply` is left out of these, since it also takes the messages that an earlier run saved.
   claim every pub method except [apply] {
-    if old @ledger.is_in_step() { @ledger.is_in_step() }
+    (not old @ledger.is_in_step() or @ledger.is_in_step())
+      and (not (old self).is_filled() or @is_filled())
+      and stay_within_bounds(@outboxes, old @outboxes)
+  }
+
+  // Only a receipt takes a message out of a queue.
+  claim every pub method except [apply, mark_sent] {
+    every to: Recipient { sent_count(@outboxes, to) == sent_count(old @outboxes, to) }
   }
 
 type Outboxes = Map<Recipient, Outbox>
@@ -53,6 +61,35 @@ spec fn is_in_line(outboxes: Outboxes, name: Str, to: Recipient) -> Bool {
 
 spec fn log_of(outboxes: Outboxes, to: Recipient) -> [Message] {
   if outboxes.get(to) is some(outbox) { outbox.log } else { [] }
+}
+
+spec fn sent_count(outboxes: Outboxes, to: Recipient) -> Int {
+  if outboxes.get(to) is some(outbox) { outbox.sent_count() } else { 0 }
+}
+
+// No message is changed or lost, and a queue only grows as far as its capacity.
+spec fn stay_within_bounds(after: Outboxes, before: Outboxes) -> Bool {
+  every to: Recipient {
+    if before.get(to) is some(earlier) {
+      after.get(to) is some(outbox)
+        and outbox.capacity == earlier.capacity
+        and earlier.log.is_prefix_of(outbox.log)
+        and outbox.queue.size <= max(outbox.capacity, earlier.queue.size)
+    } else {
+      after.get(to) is not some(outbox) or (outbox.capacity == 0 and outbox.log.is_empty())
+    }
+  }
+}
+
+spec fn is_filled_for(outboxes: Outboxes, to: Recipient) -> Bool {
+  outboxes.get(to) is not some(outbox)
+    or outbox.line.is_empty()
+    or outbox.queue.size >= outbox.capacity
+}
+
+// Whether shipments only wait for queues that are full.
+pub spec fn Tracker.is_filled(self) -> Bool {
+  every to: Recipient { is_filled_for(@outboxes, to) }
 }
 
 spec fn news_about(log: [Message], name: Str) -> [News] {
@@ -87,6 +124,9 @@ pub fn Tracker.new(capacities: [(Recipient, Size)]) -> Tracker {
 
 // This and the three methods after it return the changes that they've made.
 pub fn Tracker.book(edit self, booking: Booking) -> List<Change> {
+  claim if succeeds { @ledger.customer_of(booking.shipment) == booking.customer }
+  claim if fails { identical(self, old self) }
+
   if @ledger.shipments.get(booking.shipment) is some(shipment) {
     if not shipment.matches(booking) { fail Refusal.booked_otherwise }
     return []
@@ -98,17 +138,38 @@ pub fn Tracker.book(edit self, booking: Booking) -> List<Change> {
 }
 
 pub fn Tracker.add_scan(edit self, scan: Scan, now: Moment) -> List<Change> {
+  claim fails == (scan.at > now + 1h and not (old @ledger).history.known.has(scan))
+  claim if succeeds {
+    journeys.adds(old @ledger.history.known, scan, @ledger.history.known)
+  }
+
   if @ledger.history.has(scan) { return [] }
   if scan.at > now + max_clock_error { fail Refusal.in_the_future }
   @make(:scanned(scan))
 }
 
-pub fn Tracker.mark_sent(edit self, receipt: Receipt) -> List<Change> { @make(:sent(receipt)) }
+pub fn Tracker.mark_sent(edit self, receipt: Receipt) -> List<Change> {
+  claim every to: Recipient {
+    sent_count(@outboxes, to)
+      == sent_count(old @outboxes, to) + if to == receipt.to { 1 } else { 0 }
+  }
+
+  @make(:sent(receipt))
+}
 
 // Call this after the saved changes have been applied, since a queue may now be larger.
-pub fn Tracker.resume(edit self) -> List<Change> { @fill_queues(@outboxes.keys()) }
+pub fn Tracker.resume(edit self) -> List<Change> {
+  claim @is_filled()
+
+  @fill_queues(@outboxes.keys())
+}
 
 pub fn Tracker.next_message(self, to: Recipient) -> Message? {
+  claim result == log_of(@outboxes, to).get(sent_count(@outboxes, to))
+  claim if result is some(message) {
+    message.to == to and message.id == sent_count(@outboxes, to) + 1
+  }
+
   (try @outboxes.get(to)).queue.first()
 }
 
@@ -138,6 +199,15 @@ fn Tracker.make(edit self, change: Change) -> List<Change> {
 // A shipment goes to the back of the line after each message, so a busy one can't starve the rest.
 fn Tracker.fill_queues(edit self, recipients: [Recipient]) -> List<Change> {
   claim if old @ledger.is_in_step() { @ledger.is_in_step() }
+  claim identical(@ledger.history, old @ledger.history)
+  claim every name: Text { @ledger.customer_of(name) == (old @ledger).customer_of(name) }
+  claim stay_within_bounds(@outboxes, old @outboxes)
+  claim every to: Recipient {
+    sent_count(@outboxes, to) == sent_count(old @outboxes, to)
+      and (is_filled_for(@outboxes, to)
+        or not (recipients.has(to) or is_filled_for(old @outboxes, to)))
+  }
+
   claim before Outbox.push(target, _) { target.queue.size < target.capacity }
   claim before Tracker.apply(tracker, change) {
     change is :queued(message)
@@ -146,8 +216,22 @@ fn Tracker.fill_queues(edit self, recipients: [Recipient]) -> List<Change> {
   }
 
   var changes = List<Change>()
-  for to in recipients {
+  for index, to in recipients {
+    invariant stay_within_bounds(@outboxes, old @outboxes)
+    invariant every other: Recipient {
+      sent_count(@outboxes, other) == sent_count(old @outboxes, other)
+        and (is_filled_for(@outboxes, other)
+          or not (recipients[..index].has(other) or is_filled_for(old @outboxes, other)))
+    }
+
+    spec before = @outboxes
     while @outboxes[to].next_in_line() is some(shipment) {
+      invariant stay_within_bounds(@outboxes, old @outboxes)
+      invariant sent_count(@outboxes, to) == sent_count(before, to)
+      invariant every other: Recipient {
+        other == to or identical(@outboxes.get(other), before.get(other))
+      }
+
       news = @ledger.shipments[shipment].next_news(to) else continue
       @outboxes[to].join_line(shipment)
       message = Message { to, id: @outboxes[to].last_id + 1, shipment, news: format.Flat(news) }
