@@ -66,6 +66,23 @@ pub spec fn is_in_journey(known: Known, carton: Str, scan: Scan) -> Bool {
   }
 }
 
+pub spec fn are_all_delivered(known: Known, cartons: [Text]) -> Bool {
+  every carton in cartons {
+    any scan: Scan {
+      scan.action.value is :deliver(_) and is_in_journey(known, carton, scan)
+    }
+  }
+}
+
+// Whether the scan is a movement, and the carton has since moved again or been delivered.
+pub spec fn is_intermediate(known: Known, carton: Str, scan: Scan) -> Bool {
+  scan.action.value is :arrive(_) | :depart(_) and any later: Scan {
+    scan.precedes(later)
+      and is_in_journey(known, carton, later)
+      and later.action.value is not :damage(_)
+  }
+}
+
 // The form that every journey has: reports in order, with only damage after a delivery.
 pub spec fn is_well_formed(journey: [Scan]) -> Bool {
   is_in_order(journey)

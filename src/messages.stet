@@ -92,6 +92,14 @@ pub spec fn says_delivered(story: [News]) -> Bool {
   }
 }
 
+pub proof fn alerts_tell_customers_nothing(story: [News]) {
+  spec updates = story.filter(news => not news.is_alert())
+  claim says_delivered(updates) == says_delivered(story)
+  claim every carton: Text {
+    every scan: Scan { says(updates, carton, scan) == says(story, carton, scan) }
+  }
+}
+
 // Whether the dispatchers believe that the pieces are separated.
 pub spec fn says_separated(story: [News]) -> Bool {
   story.last_where(news => news.is_alert()) is some(:separated(_))

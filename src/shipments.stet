@@ -1,6 +1,7 @@
 // Decides what to say next about a shipment.
 import json { Json }
 import ./history { History }
+import ./journeys { Known }
 import ./messages { Alert, Correction, News, Recipient, Update, lists, says, says_delivered }
 import ./pieces { Piece, Step }
 import ./scans { Name, Scan }
@@ -135,24 +136,6 @@ pub spec fn Shipment.owes_no_update(self) -> Bool {
     piece.withdrawn.is_empty()
       and piece.steps.all(step => step.status is not :late)
       and piece.skips_only_intermediate_locations()
-  }
-}
-
-// Once nothing is owed, the messages have said nothing false that they haven't withdrawn, and have
-// only left out movements that a piece has gone beyond.
-pub proof fn Shipment.story_is_whole(self) {
-  require @is_in_step() and @owes_no_update()
-  claim says_delivered(@story) == @has_every_piece_delivered()
-  claim every piece in @pieces {
-    every scan: Scan {
-      if says(@story, piece.carton, scan) {
-        piece.journey().has(scan)
-      } else if piece.journey().has(scan) {
-        scan.action.value is :arrive(_) | :depart(_) and any later in piece.journey() {
-          scan.precedes(later) and later.action.value is not :damage(_)
-        }
-      }
-    }
   }
 }
 

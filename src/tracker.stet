@@ -2,12 +2,15 @@
 // changes is all that has to be saved.
 import format
 import json { Json }
-import ./journeys
+import ./journeys { is_in_journey }
 import ./ledger { Ledger }
-import ./messages { Message, News, Recipient }
+import ./messages { Message, News, Recipient, says, says_delivered, says_separated }
 import ./outbox { Outbox }
 import ./scans { Scan }
-import ./shipments { Booking }
+import ./separation
+import ./shipments { Booking, Shipment }
+
+part guarantees
 
 pub type Change = booked(Booking) | scanned(Scan) | queued(Message) | sent(Receipt)
 pub data Receipt { to: Recipient, id: Int, at: Moment }
@@ -55,56 +58,6 @@ pub type Tracker { ledger: Ledger = Ledger.new(), outboxes: Outboxes }
 
 type Outboxes = Map<Recipient, Outbox>
 
-spec fn is_in_line(outboxes: Outboxes, name: Str, to: Recipient) -> Bool {
-  outboxes.get(to) is some(outbox) and outbox.is_waiting(name)
-}
-
-spec fn log_of(outboxes: Outboxes, to: Recipient) -> [Message] {
-  if outboxes.get(to) is some(outbox) { outbox.log } else { [] }
-}
-
-spec fn sent_count(outboxes: Outboxes, to: Recipient) -> Int {
-  if outboxes.get(to) is some(outbox) { outbox.sent_count() } else { 0 }
-}
-
-// No message is changed or lost, and a queue only grows as far as its capacity.
-spec fn stay_within_bounds(after: Outboxes, before: Outboxes) -> Bool {
-  every to: Recipient {
-    if before.get(to) is some(earlier) {
-      after.get(to) is some(outbox)
-        and outbox.capacity == earlier.capacity
-        and earlier.log.is_prefix_of(outbox.log)
-        and outbox.queue.size <= max(outbox.capacity, earlier.queue.size)
-    } else {
-      after.get(to) is not some(outbox) or (outbox.capacity == 0 and outbox.log.is_empty())
-    }
-  }
-}
-
-spec fn is_filled_for(outboxes: Outboxes, to: Recipient) -> Bool {
-  outboxes.get(to) is not some(outbox)
-    or outbox.line.is_empty()
-    or outbox.queue.size >= outbox.capacity
-}
-
-// Whether shipments only wait for queues that are full.
-pub spec fn Tracker.is_filled(self) -> Bool {
-  every to: Recipient { is_filled_for(@outboxes, to) }
-}
-
-spec fn news_about(log: [Message], name: Str) -> [News] {
-  log.filter(message => message.shipment == name).map(message => message.news.value)
-}
-
-spec fn hears_of(ledger: Ledger, name: Str, to: Recipient) -> Bool {
-  ledger.customer_of(name) is some(customer) and (to == :customer(customer) or to is :dispatchers)
-}
-
-spec fn is_well_addressed(message: Message, ledger: Ledger) -> Bool {
-  hears_of(ledger, message.shipment, message.to)
-    and (message.to is :dispatchers) == (message.news.value is :separated(_) | :reunited(_))
-}
-
 pub table Refusal  | reason: LogLine {
   unknown_customer | "the customer isn't in the config"
   booked_otherwise | "the shipment is already booked with another customer or other pieces"
@@ -126,6 +79,11 @@ pub fn Tracker.new(capacities: [(Recipient, Size)]) -> Tracker {
 pub fn Tracker.book(edit self, booking: Booking) -> List<Change> {
   claim if succeeds { @ledger.customer_of(booking.shipment) == booking.customer }
   claim if fails { identical(self, old self) }
+  claim if not (old @ledger).shipments.has(booking.shipment) {
+    succeeds
+      == ((old self).is_configured(:customer(booking.customer))
+        and not booking.pieces.any(carton => (old @ledger).is_booked(carton)))
+  }
 
   if @ledger.shipments.get(booking.shipment) is some(shipment) {
     if not shipment.matches(booking) { fail Refusal.booked_otherwise }
@@ -213,6 +171,7 @@ fn Tracker.fill_queues(edit self, recipients: [Recipient]) -> List<Change> {
     change is :queued(message)
       and tracker.may_queue(message)
       and tracker.ledger.may_tell(message.shipment, message.news.value)
+      and tracker.is_truthful(message)
   }
 
   var changes = List<Change>()
@@ -235,6 +194,7 @@ fn Tracker.fill_queues(edit self, recipients: [Recipient]) -> List<Change> {
       news = @ledger.shipments[shipment].next_news(to) else continue
       @outboxes[to].join_line(shipment)
       message = Message { to, id: @outboxes[to].last_id + 1, shipment, news: format.Flat(news) }
+      proof @due_news_is_truthful(message)
       change = Change.queued(message)
       _ = @apply(change)
       changes.push(change)
@@ -321,14 +281,4 @@ fn join_lines(edit outboxes: Outboxes, ledger: Ledger, affected: [Text]) -> List
   }
 
   concerned.keys()
-}
-
-spec fn have_same_messages(after: Outboxes, before: Outboxes) -> Bool {
-  every to: Recipient {
-    if before.get(to) is some(earlier) {
-      after.get(to) is some(outbox) and outbox.has_messages_of(earlier)
-    } else {
-      after.get(to) is not some(outbox) or (outbox.capacity == 0 and outbox.log.is_empty())
-    }
-  }
 }

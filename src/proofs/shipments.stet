@@ -29,3 +29,26 @@ proof fn marking_keeps_step(before: Shipment, after: Shipment, news: News) {
       }
   }
 }
+
+// Once nothing is owed, the messages have said nothing false that they haven't withdrawn, and have
+// only left out movements that a piece has gone beyond.
+pub proof fn Shipment.story_is_whole(self) {
+  require @is_in_step() and @owes_no_update()
+  claim says_delivered(@story) == @has_every_piece_delivered()
+  claim every piece in @pieces {
+    every scan: Scan {
+      if says(@story, piece.carton, scan) {
+        piece.journey().has(scan)
+      } else if piece.journey().has(scan) {
+        scan.action.value is :arrive(_) | :depart(_) and any later in piece.journey() {
+          scan.precedes(later) and later.action.value is not :damage(_)
+        }
+      }
+    }
+  }
+}
+
+pub proof fn Shipment.deliveries_are_real(self, known: Known) {
+  require every piece in @pieces { piece.follows(known) }
+  claim @has_every_piece_delivered() == journeys.are_all_delivered(known, @cartons())
+}

@@ -1,0 +1,133 @@
+// What the tracker's claims add up to, in terms of just the scans and the messages.
+part of tracker
+
+// Whether the message is true of the scans that have come in, and only names its shipment's
+// cartons.
+spec fn Tracker.is_truthful(self, message: Message) -> Bool {
+  opaque
+
+  shipment = @ledger.shipments.get(message.shipment) else return false
+  (known, news) = (@ledger.history.known, message.news.value)
+  (every carton: Text {
+    every scan: Scan {
+      (not news.asserts(carton, scan)
+          or (shipment.cartons().has(carton) and is_in_journey(known, carton, scan)))
+        and (not news.withdraws(carton, scan)
+          or (shipment.cartons().has(carton) and not is_in_journey(known, carton, scan)))
+    }
+  }) and (not says_delivered([news]) or journeys.are_all_delivered(known, shipment.cartons()))
+}
+
+// Whether everything for this recipient has been sent, in a run that began with true messages.
+spec fn Tracker.is_drained(self, to: Recipient) -> Bool {
+  @ledger.is_in_step()
+    and @is_filled()
+    and @is_configured(to)
+    and sent_count(@outboxes, to) == log_of(@outboxes, to).size
+}
+
+// Once a customer's queue is empty, their messages amount to the truth. All that they said and
+// didn't withdraw is in a journey, and they only left out movements that a piece has gone beyond.
+pub proof fn customer_knows_the_truth(tracker: Tracker, name: Str, shipment: Shipment) {
+  spec to = Recipient.customer(shipment.customer)
+  spec known = tracker.ledger.history.known
+  spec heard = news_about(log_of(tracker.outboxes, to), name)
+
+  require identical(tracker.ledger.shipments.get(name), shipment) and tracker.is_drained(to)
+
+  claim says_delivered(heard) == journeys.are_all_delivered(known, shipment.cartons())
+  claim every carton in shipment.cartons() {
+    every scan: Scan {
+      if says(heard, carton, scan) {
+        is_in_journey(known, carton, scan)
+      } else {
+        not is_in_journey(known, carton, scan) or journeys.is_intermediate(known, carton, scan)
+      }
+    }
+  }
+
+  prove not tracker.ledger.owes(name, to)
+  prove heard == shipment.story.filter(news => not news.is_alert())
+  messages.alerts_tell_customers_nothing(shipment.story)
+  shipment.story_is_whole()
+  shipment.deliveries_are_real(known)
+}
+
+// Once the dispatchers' queue is empty, their last alert says how the pieces stand.
+pub proof fn dispatchers_know_the_truth(tracker: Tracker, name: Str, shipment: Shipment) {
+  require identical(tracker.ledger.shipments.get(name), shipment)
+    and tracker.is_drained(:dispatchers)
+  claim says_separated(news_about(log_of(tracker.outboxes, :dispatchers), name))
+    == separation.are_any_apart(shipment.pieces)
+
+  prove not tracker.ledger.owes(name, :dispatchers)
+  prove news_about(log_of(tracker.outboxes, :dispatchers), name)
+    == shipment.story.filter(news => news.is_alert())
+}
+
+proof fn Tracker.due_news_is_truthful(self, message: Message) {
+  require @ledger.may_tell(message.shipment, message.news.value)
+  claim @is_truthful(message)
+
+  @ledger.shipments[message.shipment].deliveries_are_real(@ledger.history.known)
+}
+
+spec fn is_in_line(outboxes: Outboxes, name: Str, to: Recipient) -> Bool {
+  outboxes.get(to) is some(outbox) and outbox.is_waiting(name)
+}
+
+spec fn log_of(outboxes: Outboxes, to: Recipient) -> [Message] {
+  if outboxes.get(to) is some(outbox) { outbox.log } else { [] }
+}
+
+spec fn sent_count(outboxes: Outboxes, to: Recipient) -> Int {
+  if outboxes.get(to) is some(outbox) { outbox.sent_count() } else { 0 }
+}
+
+// No message is changed or lost, and a queue only grows as far as its capacity.
+spec fn stay_within_bounds(after: Outboxes, before: Outboxes) -> Bool {
+  every to: Recipient {
+    if before.get(to) is some(earlier) {
+      after.get(to) is some(outbox)
+        and outbox.capacity == earlier.capacity
+        and earlier.log.is_prefix_of(outbox.log)
+        and outbox.queue.size <= max(outbox.capacity, earlier.queue.size)
+    } else {
+      after.get(to) is not some(outbox) or (outbox.capacity == 0 and outbox.log.is_empty())
+    }
+  }
+}
+
+spec fn is_filled_for(outboxes: Outboxes, to: Recipient) -> Bool {
+  outboxes.get(to) is not some(outbox)
+    or outbox.line.is_empty()
+    or outbox.queue.size >= outbox.capacity
+}
+
+// Whether shipments only wait for queues that are full.
+pub spec fn Tracker.is_filled(self) -> Bool {
+  every to: Recipient { is_filled_for(@outboxes, to) }
+}
+
+spec fn news_about(log: [Message], name: Str) -> [News] {
+  log.filter(message => message.shipment == name).map(message => message.news.value)
+}
+
+spec fn hears_of(ledger: Ledger, name: Str, to: Recipient) -> Bool {
+  ledger.customer_of(name) is some(customer) and (to == :customer(customer) or to is :dispatchers)
+}
+
+spec fn is_well_addressed(message: Message, ledger: Ledger) -> Bool {
+  hears_of(ledger, message.shipment, message.to)
+    and (message.to is :dispatchers) == (message.news.value is :separated(_) | :reunited(_))
+}
+
+spec fn have_same_messages(after: Outboxes, before: Outboxes) -> Bool {
+  every to: Recipient {
+    if before.get(to) is some(earlier) {
+      after.get(to) is some(outbox) and outbox.has_messages_of(earlier)
+    } else {
+      after.get(to) is not some(outbox) or (outbox.capacity == 0 and outbox.log.is_empty())
+    }
+  }
+}
