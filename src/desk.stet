@@ -25,6 +25,7 @@ pub type State {
   saved: Int = 0,
   has_input_ended: Bool = false,
 }
+  claim @tracker.is_filled()
 
 pub type Input = booking(Booking) | scan(Scan)
 
@@ -32,8 +33,9 @@ const changed = tasks.Notify.new()
 const progressed = tasks.Notify.new()
 
 pub fn State.new(take restored: Tracker) -> State {
+  changes = restored.resume()
   var state = State { tracker: restored }
-  state.record(state.tracker.resume())
+  state.record(changes)
   state
 }
 
@@ -59,7 +61,13 @@ fn State.end_input(edit self) {
 }
 
 fn State.is_input_over(self) -> Bool { @has_input_ended }
-fn State.next_message(self, to: Recipient) -> Message? { @tracker.next_message(to) }
+
+fn State.next_message(self, to: Recipient) -> Message? {
+  claim result is not some(message) or message.to == to
+
+  @tracker.next_message(to)
+}
+
 fn State.mark_sent(edit self, receipt: Receipt) { @record(@tracker.mark_sent(receipt)) }
 fn State.last_sent(self, to: Recipient) -> Moment? { @tracker.last_sent(to) }
 
@@ -88,6 +96,10 @@ pub fn wait_until_saved() -> Bool {
 
 // Returns none when there will be no more messages, or if the task is canceled.
 pub fn wait_for_message(to: Recipient) -> Message? {
+  claim if result is some(message) {
+    last Desk.next_message(to) returned some(next) and next == message
+  }
+
   is_ready = progressed.wait_until(() => Desk.is_input_over() or Desk.next_message(to) is not none)
   if is_ready { Desk.next_message(to) } else { none }
 }

@@ -61,6 +61,7 @@ fn replay(file: io.File, apply: fn(Change)) -> (Size, u32) {
 
 pub fn Journal.save(edit self, changes: List<Change>) {
   claim if succeeds { io.Appender.sync returned _ }
+  claim before io.Appender.sync(_) { io.Appender.add returned _ }
 
   body = json.encode(changes)
   checksum = crc.crc32c(@checksum, body)

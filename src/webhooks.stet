@@ -11,6 +11,11 @@ const longest_retry = 5m
 // No message may be skipped, so this never gives up, whatever the status. It leaves at least
 // `interval` between tries. Returns false if the task is canceled.
 pub fn post_until_accepted(url: Url, message: Message, interval: Duration) -> Bool {
+  claim before web.send(target, _) { identical(target, url) }
+  claim if result {
+    last web.send returned :response(response) and 200 <= response.status <= 299
+  }
+
   var failures = 0
   loop {
     sent = post(url, message)

@@ -55,6 +55,10 @@ fn keep_saving(edit log: Journal) -> io.Error? {
 }
 
 fn save(edit log: Journal, changes: List<Change>) {
+  claim before Desk.mark_saved(count) {
+    count == changes.size and Journal.save(_, changes) returned _
+  }
+
   tasks.uncanceled(forever, () => log.save(changes))
   Desk.mark_saved(changes.size)
 }
