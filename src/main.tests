@@ -2,7 +2,7 @@
 import json
 import server/scenarios {
   CommandResult, FakeResponse, PeerRequest, Peers, peer_address, set_peer, becomes_true,
-  run_command, start_command, wait, write_file, read_file,
+  run_command, start_command, wait, write_file, read_file, move_clock, set_disk_fault,
 }
 import ./examples { news_text, scan, unit }
 import ./messages { Message }
@@ -101,6 +101,18 @@ test "the pace carries over a stop by SIGTERM, and a second worker is kept out" 
   })
 }
 
+test "setting the clock back between runs costs only one interval" with scenarios {
+  with_printing(`,"interval_ms":60000`, () => {
+    input = booking_line("S1", "acme", ["C1"]) + scan_lines(["1 C1 damage wet"])
+    expect run_quietly(input).size == 1
+    move_clock(-24h)
+    process = start_command(command, piped_input: scan_lines(["2 C1 deliver Shop"]))
+    wait(59s)
+    expect process.stdout() == ""
+    expect process.wait_for_exit(2s) == 0 and summaries(process.stdout()).size == 1
+  })
+}
+
 test "a message that can't be printed is kept for the next run" with scenarios {
   with_printing("", () => {
     process = start_command(command)
@@ -134,13 +146,21 @@ test "a mistake in the config is named" with scenarios {
 }
 
 // The recipients' servers. Each drops a repeat by its key.
-shared type Servers { accepted: Map<Text, List<PeerRequest>> = Map(), is_busy: Bool = false }
+shared type Servers {
+  accepted: Map<Text, List<PeerRequest>> = Map(),
+  // The responses that the first requests get.
+  refusals: List<FakeResponse> = [],
+  tries: List<PeerRequest> = [],
+}
+
+fn busy_for(seconds: Int) -> FakeResponse {
+  FakeResponse { status: 429, headers: [("retry-after", "{seconds}")] }
+}
 
 Servers is Peers {
   fn respond(edit self, request: PeerRequest) -> FakeResponse {
-    if replace(edit @is_busy, false) {
-      return FakeResponse { status: 429, headers: [("retry-after", "90")] }
-    }
+    @tries.push(request)
+    if not @refusals.is_empty() { return @refusals.remove(0) }
 
     message = json.try_decode<Message>(request.body) else panic("not a message")
     expect message.to.label().trim_prefix("customer:") == request.peer
@@ -235,7 +255,8 @@ test "a customer whose server fails holds up nobody else, and catches up" with s
   })
 }
 
-test "a server that asks for a pause gets one" with scenarios, Peers = Servers { is_busy: true } {
+test "a server that asks for a pause gets one"
+    with scenarios, Peers = Servers { refusals: [busy_for(90)] } {
   with_servers(() => {
     process = start_command(
       command,
@@ -244,6 +265,60 @@ test "a server that asks for a pause gets one" with scenarios, Peers = Servers {
     wait(89s)
     expect heard_by("bolt").is_empty()
     expect process.wait_for_exit(5s) == 0 and heard_by("bolt").size == 1
+  })
+}
+
+// Runs the worker with one message to post, and returns the whole seconds between its tries.
+fn seconds_between_tries(customer: Str) -> List<Int> {
+  input = booking_line("S1", customer, ["C1"]) + scan_lines(["1 C1 deliver Shop"])
+  expect start_command(command, piped_input: input).wait_for_exit(48h) == 0
+  expect heard_by(customer) == ["1 S1 delivered: 1 C1 deliver Shop (C1)"]
+
+  tries = Peers.tries
+  expect tries.all(request => request.peer == customer and request.body == tries[0].body)
+  List.filled_by(tries.size - 1, i => (tries[i + 1].at - tries[i].at).seconds())
+}
+
+test "retries double from 1 s to 5 minutes, and keep to the customer's pace"
+    with scenarios, Peers = Servers { refusals: List.filled(11, FakeResponse { status: 400 }) } {
+  (customer, waits): (Str, List<Int>) = each(
+    ("bolt", [1, 2, 4, 8, 16, 32, 64, 128, 256, 300, 300]),
+    ("acme", [5, 5, 5, 8, 16, 32, 64, 128, 256, 300, 300]),
+  )
+  with_servers(() => { expect seconds_between_tries(customer) == waits })
+}
+
+test "a pause that's asked for lasts at most a day"
+    with scenarios, Peers = Servers { refusals: [busy_for(1_000_000)] } {
+  with_servers(() => { expect seconds_between_tries("bolt") == [86_400] })
+}
+
+test "a try that isn't answered in 10 s has failed"
+    with scenarios,
+      Peers = Servers {
+        refusals: [
+          FakeResponse { delay_ms: 10_500 },
+          FakeResponse { status: 500, delay_ms: 9_000 },
+        ],
+      } {
+  with_servers(() => { expect seconds_between_tries("bolt") == [10 + 1, 9 + 2] })
+}
+
+test "a redirect is a refusal, and isn't followed"
+    with scenarios,
+      Peers = Servers {
+        refusals: [FakeResponse { status: 307, headers: [("location", "/elsewhere")] }],
+      } {
+  with_servers(() => {
+    expect seconds_between_tries("bolt") == [1] and Peers.tries[1].route == Peers.tries[0].route
+  })
+}
+
+test "recipients who share a server never share an idempotency key" with scenarios {
+  with_servers(() => {
+    expect run_command(command, input: shared_trailer()) == CommandResult {}
+    keys = Peers.tries.filter_map(request => request.header("idempotency-key"))
+    expect Set.of(keys).size == for_acme.size + for_bolt.size + for_dispatchers.size
   })
 }
 
