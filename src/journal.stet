@@ -20,6 +20,8 @@ fn looks_like_a_save(line: [u8]) -> Bool { line.find_bytes(" [") == prefix_size 
 
 // Passes each saved change to `apply`. Fails with InUse if another worker has the journal open.
 pub fn open(folder: Path, apply: fn(Change)) -> Journal {
+  claim if succeeds { io.Appender.sync returned _ }
+
   io.make_folders(folder)
   var log = io.open_appender("{folder}/journal", wait: 0s) catch io.Error { reason: :busy, .. } {
     fail InUse {}

@@ -123,6 +123,33 @@ test "a message that can't be printed is kept for the next run" with scenarios {
   })
 }
 
+test "however the tasks take turns, a run that ends well leaves nothing to send again"
+    with scenarios {
+  with_printing("", () => {
+    input =
+      booking_line("S1", "acme", ["C1"]) + scan_lines(["1 C1 damage wet", "2 C1 deliver Shop"])
+    expect simulate(only: [], () => run_quietly(input)).size == 2
+    expect run_quietly(input).is_empty()
+  })
+}
+
+test "a stop during a slow save loses nothing that was read, and repeats nothing" with scenarios {
+  with_printing("", () => {
+    process = start_command(command)
+    wait(1s)
+    set_disk_fault(:slow(2s))
+    process.type_text(
+      booking_line("S1", "acme", ["C1"]) + scan_lines(["1 C1 damage wet", "2 C1 deliver Shop"])
+    )
+    wait(1s * each(1, 3, 5, 7))
+    process.signal(:term)
+    expect process.wait_for_exit(30s) == 143
+    set_disk_fault(:ok)
+    expect summaries(process.stdout()) + run_quietly("")
+      == ["1 S1 damage: 1 C1 damage wet (C1)", "2 S1 delivered: 2 C1 deliver Shop (C1)"]
+  })
+}
+
 test "a customer who is left out of the config for a while loses nothing" with scenarios {
   with_printing("", () => {
     expect run_quietly(booking_line("S1", "acme", ["C1"])).is_empty()
@@ -134,6 +161,7 @@ test "a customer who is left out of the config for a while loses nothing" with s
 
     write_file("config.json", printing_config(""))
     expect run_quietly("") == ["1 S1 delivered: 1 C1 deliver Shop (C1)"]
+    expect run_quietly("").is_empty()
   })
 }
 
