@@ -6,6 +6,7 @@ import server/scenarios {
 }
 import ./examples { news_text, scan, unit }
 import ./messages { Message }
+import ./scans { Reading }
 
 const command = "config.json data"
 
@@ -78,6 +79,39 @@ test "a bad line is reported, and the rest are used" with scenarios {
       "line 3 was refused: the customer isn't in the config",
       `line 4 was refused: "pieces": must be one or more different cartons`,
     ]
+  })
+}
+
+test "a line with an unknown field, or from the future, is refused" with scenarios {
+  with_printing("", () => {
+    booking = booking_line("S1", "acme", ["C1"])
+    delivery = scan_lines(["1 C1 deliver Shop"])
+    ahead = Frozen.of(Reading { ..scan("1 C1 arrive Ely").value, at: Clock.now() + 61m })
+    (bad_line, reason): (Text, Str) = each(
+      (booking.replace("}", `,"rush":true}`), "isn't allowed here"),
+      (delivery.replace("}", `,"signed":true}`), "isn't allowed here"),
+      ("{json.encode(ahead)}\n", "more than an hour from now"),
+    )
+    result = run_command(command, input: bad_line + booking)
+    expect result.exit_code == 1 and result.stdout == ""
+    expect result.stderr.lines() is [line]
+      and line.starts_with("line 1 was refused")
+      and line.contains(reason)
+  })
+}
+
+test "a queue holds 100 messages unless the config says otherwise" with scenarios {
+  with_printing(`,"interval_ms":60000`, () => {
+    process = start_command(command)
+    process.type_text(booking_line("S1", "acme", ["C1"]) + scan_lines(["0 C1 damage wet"]))
+    wait(1s)
+
+    // The pause after that message lets the next 150 pile up.
+    for minute in 1..=150 { process.type_text(scan_lines(["{minute} C1 arrive Elko"])) }
+    process.close_input()
+    expect process.wait_for_exit(3h) == 0
+    expect summaries(process.stdout())[100..]
+      == ["101 S1 location: 100 C1 arrive Elko (C1)", "102 S1 location: 150 C1 arrive Elko (C1)"]
   })
 }
 

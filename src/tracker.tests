@@ -83,3 +83,30 @@ test "a booking that conflicts, or a scan from the future, is refused" {
   expect tracker.drain(acme) == ["S1 location: 60 C1 arrive Elko (C1)"]
   expect tracker.drain(bolt).is_empty()
 }
+
+test "a saved message that's addressed to the wrong recipient can't be queued" {
+  var tracker = with_capacity(9)
+  _ = tracker.book(booking("S1", "acme", ["C1"]))
+  tracker.see(["1 C1 damage wet"])
+  message = try tracker.next_message(acme)
+  expect tracker.may_queue(message)
+  expect not tracker.may_queue(Message { ..message, to: each(bolt, Recipient.dispatchers) })
+}
+
+test "when a queue is made smaller, its messages stay and it drains to the new size" {
+  var first = with_capacity(3)
+  var saved = first.book(booking("S1", "acme", ["C1"]))
+  for minute in 1..=4 {
+    saved += first.add_scan(scan("{minute} C1 damage wet"), midnight())
+  }
+
+  var tracker = with_capacity(1), sizes = List<Int>()
+  for change in saved { _ = tracker.apply(change) }
+  _ = tracker.resume()
+  while tracker.next_message(acme) is some(message) {
+    sizes.push(tracker.outboxes[acme].queue.size)
+    _ = tracker.mark_sent(Receipt { to: acme, id: message.id, at: midnight() })
+  }
+
+  expect sizes == [3, 2, 1, 1]
+}
