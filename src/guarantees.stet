@@ -84,18 +84,28 @@ spec fn sent_count(outboxes: Outboxes, to: Recipient) -> Int {
   if outboxes.get(to) is some(outbox) { outbox.sent_count() } else { 0 }
 }
 
+spec fn capacity_of(outboxes: Outboxes, to: Recipient) -> Int {
+  if outboxes.get(to) is some(outbox) { outbox.capacity } else { 0 }
+}
+
+spec fn queue_size(outboxes: Outboxes, to: Recipient) -> Int {
+  if outboxes.get(to) is some(outbox) { outbox.queue.size } else { 0 }
+}
+
 // No message is changed or lost, and a queue only grows as far as its capacity.
 spec fn stay_within_bounds(after: Outboxes, before: Outboxes) -> Bool {
+  opaque
+
   every to: Recipient {
-    if before.get(to) is some(earlier) {
-      after.get(to) is some(outbox)
-        and outbox.capacity == earlier.capacity
-        and earlier.log.is_prefix_of(outbox.log)
-        and outbox.queue.size <= max(outbox.capacity, earlier.queue.size)
-    } else {
-      after.get(to) is not some(outbox) or (outbox.capacity == 0 and outbox.log.is_empty())
-    }
+    capacity_of(after, to) == capacity_of(before, to)
+      and log_of(before, to).is_prefix_of(log_of(after, to))
+      and queue_size(after, to) <= max(capacity_of(after, to), queue_size(before, to))
   }
+}
+
+proof fn bounds_carry_over(first: Outboxes, second: Outboxes, third: Outboxes) {
+  require stay_within_bounds(second, first) and stay_within_bounds(third, second)
+  claim stay_within_bounds(third, first)
 }
 
 spec fn is_filled_for(outboxes: Outboxes, to: Recipient) -> Bool {
@@ -124,10 +134,8 @@ spec fn is_well_addressed(message: Message, ledger: Ledger) -> Bool {
 
 spec fn have_same_messages(after: Outboxes, before: Outboxes) -> Bool {
   every to: Recipient {
-    if before.get(to) is some(earlier) {
-      after.get(to) is some(outbox) and outbox.has_messages_of(earlier)
-    } else {
-      after.get(to) is not some(outbox) or (outbox.capacity == 0 and outbox.log.is_empty())
-    }
+    capacity_of(after, to) == capacity_of(before, to)
+      and log_of(after, to) == log_of(before, to)
+      and queue_size(after, to) == queue_size(before, to)
   }
 }

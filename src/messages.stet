@@ -58,6 +58,16 @@ pub spec fn News.withdraws(self, carton: Str, scan: Scan) -> Bool {
   self is :correction(correction) and lists(correction.withdrawn, carton, scan)
 }
 
+pub spec fn News.says_something(self) -> Bool {
+  match self {
+    :location(update) | :damage(update) | :partly_delivered(update) | :delivered(update) =>
+      not update.pieces.is_empty()
+    :correction(correction) => (any update in correction.withdrawn { not update.pieces.is_empty() })
+      or any update in correction.added { not update.pieces.is_empty() }
+    :separated(_) | :reunited(_) => true
+  }
+}
+
 // Whether it's news for a customer, and its type fits its scan.
 pub spec fn News.has_right_type(self) -> Bool {
   match self {

@@ -55,22 +55,51 @@ pub spec fn are_any_apart(all: [Piece]) -> Bool {
   }
 }
 
+spec fn differ(a: Piece, b: Piece) -> Bool {
+  if delivery_place(a) is some(first) and delivery_place(b) is some(second) {
+    first != second
+  } else {
+    position(a) != position(b)
+  }
+}
+
 pub fn are_separated(all: [Piece]) -> Bool {
   claim result == are_any_apart(all)
 
   prove every a in all {
-    every b in all {
-      are_apart(a.journey(), b.journey())
-        == if delivery_place(a) is some(first) and delivery_place(b) is some(second) {
-          first != second
-        } else {
-          position(a) != position(b)
-        }
-    }
+    every b in all { are_apart(a.journey(), b.journey()) == differ(a, b) }
+  }
+
+  do_any_differ(all)
+}
+
+fn do_any_differ(all: [Piece]) -> Bool {
+  claim result == any a in all {
+    any b in all { differ(a, b) }
   }
 
   places = all.filter_map(piece => delivery_place(piece))
-  if places.any(place => place != places[0]) { return true }
+  if places.any(place => place != places[0]) {
+    prove every place in places {
+      any piece in all { delivery_place(piece) == place }
+    }
+
+    prove any a in all {
+      any b in all {
+        delivery_place(a) == places[0] and delivery_place(b) is some(other) and other != places[0]
+      }
+    }
+
+    return true
+  }
+
+  prove every piece in all {
+    delivery_place(piece) is not some(place) or (places.has(place) and place == places[0])
+  }
+
+  prove every piece in all {
+    (delivery_place(piece) is none) == (piece.delivery() is none)
+  }
 
   undelivered = all.first_where(piece => piece.delivery() is none) else return false
   expected = position(undelivered)

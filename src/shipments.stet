@@ -145,12 +145,7 @@ pub fn Shipment.next_update(self) -> News? {
   claim if result is some(news) { @is_due(news) }
 
   // No message is empty, and a location is never one that the piece has already gone beyond.
-  claim if result is some(news) {
-    any carton: Text {
-      any scan: Scan { news.asserts(carton, scan) or news.withdraws(carton, scan) }
-    }
-  }
-
+  claim if result is some(news) { news.says_something() }
   claim if result is some(:location(update)) {
     every piece in @pieces {
       not update.pieces.has(piece.carton) or piece.latest_place() == update.scan
@@ -170,10 +165,15 @@ pub fn Shipment.next_update(self) -> News? {
   // There's news for as long as a correction, delivery, damage report or latest location is owed.
   claim (result is none) == @owes_no_update()
 
-  if @pieces.any(piece => piece.needs_correction()) { return :correction(@correction()) }
+  if @pieces.any(piece => piece.needs_correction()) {
+    correction = @correction()
+    proof @repair_says_something(correction)
+    return :correction(correction)
+  }
 
   scan = try @earliest_due()
   update = Update { scan, pieces: @cartons_due(scan) }
+  prove not update.pieces.is_empty() and update.pieces.has(update.pieces[0])
   if scan.is_damage() { return :damage(update) }
   if not scan.is_delivery() { return :location(update) }
 
@@ -348,14 +348,34 @@ pub fn Shipment.mark_told(edit self, news: News) {
   match news {
     :location(update) | :damage(update) | :partly_delivered(update) | :delivered(update) => {
       listed = Set.of(update.pieces)
-      for edit piece in @pieces {
+      for index, edit piece in @pieces {
+        invariant @pieces.size == old @pieces.size
+        invariant every position, other in @pieces {
+          if position < index {
+            other.is_marked_by((old @pieces)[position], news)
+          } else {
+            other == (old @pieces)[position]
+          }
+        }
+
         if listed.has(piece.carton) { piece.mark_told(update.scan) }
       }
     }
     :correction(correction) => {
       withdrawn = messages.facts_in(correction.withdrawn)
       added = messages.facts_in(correction.added)
-      for edit piece in @pieces { piece.mark_corrected(withdrawn, added) }
+      for index, edit piece in @pieces {
+        invariant @pieces.size == old @pieces.size
+        invariant every position, other in @pieces {
+          if position < index {
+            other.is_marked_by((old @pieces)[position], news)
+          } else {
+            other == (old @pieces)[position]
+          }
+        }
+
+        piece.mark_corrected(withdrawn, added)
+      }
     }
     :separated(_) => @is_flagged = true
     :reunited(_) => @is_flagged = false

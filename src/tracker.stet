@@ -148,9 +148,15 @@ fn Tracker.is_configured(self, to: Recipient) -> Bool {
 }
 
 fn Tracker.make(edit self, change: Change) -> List<Change> {
+  proved require change is not :queued(_)
+  claim stay_within_bounds(@outboxes, old @outboxes)
+  claim if (old self).is_filled() { @is_filled() }
+
   concerned = @apply(change)
+  spec applied = @outboxes
   var changes: List<Change> = [change]
   changes += @fill_queues(concerned)
+  proof bounds_carry_over(old @outboxes, applied, @outboxes)
   changes
 }
 
@@ -185,7 +191,7 @@ fn Tracker.fill_queues(edit self, recipients: [Recipient]) -> List<Change> {
 
     spec before = @outboxes
     while @outboxes[to].next_in_line() is some(shipment) {
-      invariant stay_within_bounds(@outboxes, old @outboxes)
+      invariant stay_within_bounds(@outboxes, before)
       invariant sent_count(@outboxes, to) == sent_count(before, to)
       invariant every other: Recipient {
         other == to or identical(@outboxes.get(other), before.get(other))
@@ -199,6 +205,8 @@ fn Tracker.fill_queues(edit self, recipients: [Recipient]) -> List<Change> {
       _ = @apply(change)
       changes.push(change)
     }
+
+    proof bounds_carry_over(old @outboxes, before, @outboxes)
   }
 
   changes
@@ -208,6 +216,35 @@ fn Tracker.fill_queues(edit self, recipients: [Recipient]) -> List<Change> {
 // the saved changes gives the same messages even if the queues' sizes have changed.
 pub fn Tracker.apply(edit self, change: Change) -> List<Recipient> {
   require change is not :queued(message) or @may_queue(message)
+  claim every to: Recipient {
+    capacity_of(@outboxes, to) == capacity_of(old @outboxes, to)
+      and log_of(@outboxes, to)
+        == log_of(old @outboxes, to)
+          + (if change is :queued(message) and message.to == to { [message] } else { [] })
+      and sent_count(@outboxes, to)
+        == sent_count(old @outboxes, to)
+          + (if change is :sent(receipt) and receipt.to == to { 1 } else { 0 })
+  }
+
+  claim every to: Recipient {
+    result.has(to) or identical(@outboxes.get(to), (old @outboxes).get(to))
+  }
+
+  claim if change is :queued(message) { result == [message.to] }
+  claim match change {
+    :scanned(scan) => journeys.adds(old @ledger.history.known, scan, @ledger.history.known)
+    else => identical(@ledger.history, old @ledger.history)
+  }
+
+  claim every name: Text {
+    @ledger.customer_of(name)
+      == if change is :booked(booking) and booking.shipment == name {
+        booking.customer
+      } else {
+        (old @ledger).customer_of(name)
+      }
+  }
+
   claim if old @ledger.is_in_step()
       and (change is not :queued(message)
         or (old @ledger).may_tell(message.shipment, message.news.value)) {
