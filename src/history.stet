@@ -88,16 +88,12 @@ pub fn History.add(edit self, scan: Scan) {
 
   if @has(scan) { return }
   @file(scan)
-  if not scan.is_handling() {
-    proof other_deliveries_stand(old self, self, scan)
-    return
-  }
-
   proof other_deliveries_stand(old self, self, scan)
+  if not scan.is_handling() { return }
+
   spec filed = self
   affected = @cartons_affected_by(scan)
   for carton in affected {
-    invariant @is_indexed() and identical(@known, filed.known)
     invariant every other: Text {
       if affected.has(other) and not _rest.has(other) {
         is_first_delivery(@known, other, @delivery_of(other))
@@ -110,6 +106,7 @@ pub fn History.add(edit self, scan: Scan) {
   }
 }
 
+// Adds the scan to its unit's timeline and to the index, but leaves the deliveries as they were.
 fn History.file(edit self, scan: Scan) {
   proved require @is_indexed() and not @known.has(scan)
   claim journeys.adds(old @known, scan, @known) and @is_indexed()
@@ -188,8 +185,6 @@ fn History.update_delivery(edit self, carton: Str, cause: Scan) {
   @index_stay(last, delivery, was_open: true)
   proof {
     @handlings_are_own(carton)
-    prove (old self).lists_stays_of(carton)
-    prove @lists_stays_of(carton)
     others_stay_listed(old self, self, carton)
   }
 }

@@ -109,17 +109,12 @@ pub fn Piece.retrace(edit self, history: History, cause: Scan?) {
 
   rest = history.rest_of_journey(@carton, @steps.get(kept - 1)?.scan)
   spec traced = @journey()[..kept] + rest
-  prove every position in 0..@steps.size {
-    (position < kept) == (cause is some(scan) and @steps[position].scan.precedes(scan))
-  }
 
-  prove every scan in @journey()[..kept] { is_in_journey(history.known, @carton, scan) }
   prove every scan: Scan {
     traced.has(scan) == is_in_journey(history.known, @carton, scan)
   }
 
   prove is_in_order(traced)
-  proof journeys.journeys_are_well_formed(history.known, @carton, traced)
   @replace_from(kept, rest, cause)
 }
 

@@ -66,6 +66,7 @@ spec fn differ(a: Piece, b: Piece) -> Bool {
 pub fn are_separated(all: [Piece]) -> Bool {
   claim result == are_any_apart(all)
 
+  // The code compares positions, which comes to the same as the rule about journeys.
   prove every a in all {
     every b in all { are_apart(a.journey(), b.journey()) == differ(a, b) }
   }

@@ -349,7 +349,6 @@ pub fn Shipment.mark_told(edit self, news: News) {
     :location(update) | :damage(update) | :partly_delivered(update) | :delivered(update) => {
       listed = Set.of(update.pieces)
       for index, edit piece in @pieces {
-        invariant @pieces.size == old @pieces.size
         invariant every position, other in @pieces {
           if position < index {
             other.is_marked_by((old @pieces)[position], news)
@@ -365,7 +364,6 @@ pub fn Shipment.mark_told(edit self, news: News) {
       withdrawn = messages.facts_in(correction.withdrawn)
       added = messages.facts_in(correction.added)
       for index, edit piece in @pieces {
-        invariant @pieces.size == old @pieces.size
         invariant every position, other in @pieces {
           if position < index {
             other.is_marked_by((old @pieces)[position], news)

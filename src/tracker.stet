@@ -153,10 +153,8 @@ fn Tracker.make(edit self, change: Change) -> List<Change> {
   claim if (old self).is_filled() { @is_filled() }
 
   concerned = @apply(change)
-  spec applied = @outboxes
   var changes: List<Change> = [change]
   changes += @fill_queues(concerned)
-  proof bounds_carry_over(old @outboxes, applied, @outboxes)
   changes
 }
 
@@ -172,6 +170,7 @@ fn Tracker.fill_queues(edit self, recipients: [Recipient]) -> List<Change> {
         or not (recipients.has(to) or is_filled_for(old @outboxes, to)))
   }
 
+  // A message is only queued if there's room, and it's well addressed and true.
   claim before Outbox.push(target, _) { target.queue.size < target.capacity }
   claim before Tracker.apply(tracker, change) {
     change is :queued(message)
@@ -198,6 +197,8 @@ fn Tracker.fill_queues(edit self, recipients: [Recipient]) -> List<Change> {
       }
 
       news = @ledger.shipments[shipment].next_news(to) else continue
+
+      // It rejoins here, since the tracker's claims have to hold when `apply` is called.
       @outboxes[to].join_line(shipment)
       message = Message { to, id: @outboxes[to].last_id + 1, shipment, news: format.Flat(news) }
       proof @due_news_is_truthful(message)

@@ -1,3 +1,4 @@
+// What it means for the index and the noted deliveries to be right, and why `add` keeps them so.
 part of history
 
 spec fn History.handlings_of(self, unit: Str) -> [Scan] {
@@ -80,15 +81,6 @@ proof fn insertion_is_listed(before: History, after: History, scan: Scan, positi
   claim after.lists_stays_of(scan.unit)
 
   prove before.lists_stays_of(scan.unit)
-  handlings = after.handlings_of(scan.unit)
-  prove every next in 1..handlings.size {
-    after.lists_stay(handlings[next - 1], handlings[next])
-  } by {
-    if next < position { prove before.lists_stay(earlier[next - 1], earlier[next]) }
-    if next > position + 1 {
-      prove before.lists_stay(earlier[next - 2], earlier[next - 1])
-    }
-  }
 }
 
 proof fn others_stay_listed(before: History, after: History, changed: Str) {
@@ -101,11 +93,6 @@ proof fn others_stay_listed(before: History, after: History, changed: Str) {
   }
 
   claim after.is_indexed()
-
-  prove every unit: Text { after.lists_stays_of(unit) } by {
-    prove before.lists_stays_of(unit)
-    before.handlings_are_own(unit)
-  }
 }
 
 proof fn History.stay_is_listed(self, unit: Str, container: Str, scan: Scan) {
@@ -147,7 +134,6 @@ proof fn History.contents_are_listed(self, carton: Str, outer: Str, since: Scan)
       }
     }
   } by {
-    journeys.within_by_contents(@known, carton, outer, scan)
     prove every inner: Text {
       if was_in(@known, inner, outer, scan)
           and was_within(@known, carton, inner, scan)
@@ -157,7 +143,6 @@ proof fn History.contents_are_listed(self, carton: Str, outer: Str, since: Scan)
           and @travels_in(carton, inner, since)
       }
     } by {
-      prove @lists_stays_of(inner)
       @stay_is_listed(inner, outer, scan)
     }
   }

@@ -16,17 +16,6 @@ pub proof fn reaches_through(known: Known, scan: Scan, unit: Str, container: Str
   within_by_container(known, unit, scan.unit, scan)
 }
 
-// Returns what's directly inside `outer` and holds the unit, which may be the unit itself.
-pub proof fn within_by_contents(known: Known, unit: Str, outer: Str, scan: Scan) {
-  require was_within(known, unit, outer, scan) and unit != outer
-  claim not scans.is_carton(outer)
-  claim any inner: Text {
-    was_in(known, inner, outer, scan)
-      and was_within(known, unit, inner, scan)
-      and (inner == unit or not scans.is_carton(inner))
-  }
-}
-
 // A new scan changes nothing before it, and nothing for a unit that's then outside the one scanned.
 pub proof fn scan_only_changes_its_contents(before: Known, added: Scan, after: Known, unit: Str) {
   require adds(before, added, after)
@@ -45,9 +34,4 @@ pub proof fn scan_only_changes_its_contents(before: Known, added: Scan, after: K
       }
     }
   }
-}
-
-pub proof fn journeys_are_well_formed(known: Known, carton: Str, journey: [Scan]) {
-  require is_in_order(journey) and every scan in journey { is_in_journey(known, carton, scan) }
-  claim is_well_formed(journey)
 }

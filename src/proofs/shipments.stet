@@ -56,14 +56,4 @@ pub proof fn Shipment.deliveries_are_real(self, known: Known) {
 proof fn Shipment.repair_says_something(self, correction: Correction) {
   require @is_fully_repaired_by(correction) and @pieces.any(piece => piece.needs_correction())
   claim News.correction(correction).says_something()
-
-  if @pieces.first_where(piece => piece.needs_correction()) is some(piece) {
-    if piece.withdrawn.first() is some(scan) {
-      prove lists(correction.withdrawn, piece.carton, scan)
-    }
-
-    if piece.steps.first_where(step => step.status is :late) is some(step) {
-      prove lists(correction.added, piece.carton, step.scan)
-    }
-  }
 }
