@@ -12,6 +12,10 @@ import ./tracker { Change, Tracker }
 // Works until the input has ended and all is sent, or the task is canceled. Returns how many lines
 // were refused.
 pub fn run(routes: [Route], folder: Path) -> Int {
+  // Nothing goes round the claims about sending and saving.
+  claim never uses Desk.mark_sent except [sending.send_all]
+  claim never uses Desk.mark_saved except [save]
+
   var restored = Tracker.new(routes.map(route => (route.to, route.queue_size)))
   var log = journal.open(folder, change => { _ = restored.apply(change) })
   for to in restored.stranded() {
