@@ -73,17 +73,38 @@ NOTES.md has the finer rules.
 
 ## What's proved and what's tested
 
-These are proved, given each carton's journey. Tracing the journeys from the scans is only tested.
-- A message that calls a shipment delivered is only written if every piece's journey has a delivery.
-- A shipment has news for as long as any correction, delivery, damage report or latest location
-  isn't marked as told. That the messages hold all that's marked, and get their turn, is only tested.
-- Repairing a journey never forgets what the customer was told: it stays in the journey, or is listed
-  to be withdrawn.
-- A shipment counts as separated exactly when some two of its pieces are apart. Working out a piece's
-  position, and the alert itself, are only tested.
-- A new message is only put in a queue that has room.
+src/journeys.stet defines a carton's journey from the set of scans, and src/guarantees.stet has what
+the claims add up to. These are proved for any scans and bookings, in any order:
+- A carton's journey has the movements, damage and delivery of just what it was inside at the time,
+  up to its first delivery, and then only its own damage. Each booked piece has exactly that journey
+  after every scan, however late. A scan is only refused by the tracker if it's over an hour ahead.
+- When a customer's message is written, it's true of the scans so far, and only names that
+  shipment's cartons. It only calls the shipment delivered if every piece is.
+- A correction is written before its shipment's other updates. It lists all that's marked as told
+  and is now disproved, and every movement that a late scan revealed. Only what a message lists is
+  marked as told.
+- A shipment with news is in line, and it only waits while that queue is full. Its updates are
+  queued for the customer who booked it, and its alerts for the dispatchers.
+- Once the queue of a customer in the config is empty, all that they were told and that wasn't
+  withdrawn is true. They have missed nothing but movements that a piece has gone beyond, and the
+  shipment is called delivered exactly if every piece is.
+- Once the dispatchers' queue is empty, their last alert says whether some two pieces are apart.
+- A new message is only put in a queue that has room. Messages are numbered and offered in order,
+  and one only leaves its queue after it was printed or got a 2xx from that recipient's URL.
+
+**Where the proofs stop.**
+- They cover calls that return. That the worker never panics or loops forever is only tested.
+- The two rules about an empty queue are proved for a run that starts with no journal. After a
+  restart they also rest on the journal giving back the changes that were made, which is only
+  tested. That a saved message has the right recipient and number is checked as it's read back.
+- Scans are proved to be taken in order of time. The order among those with the same time is only
+  tested.
+- A sender is proved to wait for a save before each message, and a save to sync before it's counted.
+  That every change is handed over to be saved, and that the counts are right, is only tested.
+- Reading the input and the config, writing a message as JSON, pacing, retries, the turns that
+  shipments take, and that no customer holds up another are only tested.
 
 The tests compare the journeys, and what each recipient comes to believe, with a simple model, over
-thousands of shuffled histories with backlogs and restarts. Pacing, retries, keeping customers apart
-and recovery from kills, power cuts and failing disks are only tested, on a simulated machine. A
-script runs the built program on 100,000 shipments, and kills it while it posts to a real server.
+thousands of shuffled histories with backlogs and restarts. Pacing, retries and recovery from kills,
+power cuts and failing disks are tested on a simulated machine. A script runs the built program on
+100,000 shipments, and kills it while it posts to a real server.
