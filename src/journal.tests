@@ -61,3 +61,10 @@ test "damage before the last line is reported, and nothing is erased" {
   expect saved() fails Damaged(found) and found.line_number == line_number
   expect Fs.files["data/journal"] == damaged
 }
+
+test "damage that joins the last two lines isn't taken for a torn line" {
+  for minute in 1..=3 { save([change(minute)]) }
+  lines = Fs.files["data/journal"].utf8_lossy().lines().map(line => "{line}")
+  Fs.files["data/journal"] = "{lines[0]}\n{lines[1]}*{lines[2]}\n".bytes
+  expect saved() fails Damaged { line_number: 2 }
+}
