@@ -1,8 +1,11 @@
 import clock { FakeRandom }
+import format
 import system { FakeDisk, FakeLog }
-import ./examples { scan }
-import ./scans { Scan }
+import ./examples { midnight, scan }
+import ./messages { Message, News, Update }
+import ./scans { Action, Damage, Reading, Scan }
 import ./shipments { Booking, Cartons }
+import ./tracker { Receipt }
 
 with Fs, Disk, FileInfo, FileControl = FakeDisk.new(),
   Random = FakeRandom.new(),
@@ -67,4 +70,39 @@ test "damage that joins the last two lines isn't taken for a torn line" {
   lines = Fs.files["data/journal"].utf8_lossy().lines().map(line => "{line}")
   Fs.files["data/journal"] = "{lines[0]}\n{lines[1]}*{lines[2]}\n".bytes
   expect saved() fails Damaged { line_number: 2 }
+}
+
+// A note can hold text that looks like the beginning of a line.
+fn changes_of_each_kind() -> List<Change> {
+  pieces: Cartons = ["carton:C1"]
+  damage = Action.damage(Damage { note: "\n0badf00d [\{\"sent\": 0badf00d [\{" })
+  damaged = Frozen.of(Reading { ..scan("1 C1 unload").value, action: format.Flat(damage) })
+  news = News.damage(Update { scan: damaged, pieces })
+  [
+    :booked(Booking { shipment: "S1", customer: "acme", pieces }),
+    :scanned(damaged),
+    :queued(Message { to: :customer("acme"), id: 1, shipment: "S1", news: format.Flat(news) }),
+    :sent(Receipt { to: :customer("acme"), id: 1, at: midnight() }),
+  ]
+}
+
+test "wherever the damage is, only the last line is ever dropped" {
+  changes = changes_of_each_kind()[..each(2..=4)]
+  for saving in changes { save([saving]) }
+  var bytes = copy Fs.files["data/journal"]
+  last_line = 1 + try bytes[..bytes.size - 1].find_last('\n')
+
+  // The damage stays on one side of where the last line begins.
+  (start, size, filler) = (each(0..bytes.size), each(1, 12), each(u8(0), u8('\n')))
+  for at in start..min(start + size, if start < last_line { last_line } else { bytes.size }) {
+    bytes[at] = if bytes[at] == filler { '*' } else { filler }
+  }
+
+  Fs.files["data/journal"] = bytes
+  if start < last_line {
+    expect saved() fails Damaged { .. }
+    expect Fs.files["data/journal"] == bytes
+  } else {
+    expect saved() == changes[..changes.size - 1]
+  }
 }
