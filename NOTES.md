@@ -52,4 +52,5 @@ SPEC.md leaves these open. Each has the answer that the program gives today.
 - A customer who is taken out of the config keeps their news until they're put back. Each start logs
   who is waiting like that.
 - Only one worker may use a data folder. A last line of the journal that's torn or damaged is logged
-  and dropped, and damage anywhere else stops the worker from starting.
+  and dropped, and damage anywhere else stops the worker from starting. But damage that leaves the
+  beginning of no later line can't be told from a torn line, so all that follows it is dropped.

@@ -6,7 +6,7 @@ import io
 import json
 import ./tracker { Change }
 
-// Each checksum covers the earlier lines too, so a missing line is noticed.
+// Each checksum covers the earlier lines too, so the line after a missing one counts as damaged.
 pub type Journal { log: io.Appender, checksum: u32 }
 
 pub data Damaged { line_number: Int }
@@ -16,7 +16,11 @@ const prefix_size = 9
 
 fn prefix(checksum: u32) -> Text { "{checksum.hex(8)} " }
 
-fn looks_like_a_save(line: [u8]) -> Bool { line.find_bytes(" [") == prefix_size - 1 }
+// Whether a list of changes begins anywhere in these bytes. Nothing within a list looks like that,
+// since its only spaces are in strings, and no letter follows the quote that ends a string.
+fn has_start_of_save(bytes: [u8]) -> Bool {
+  bytes.split_bytes(` [{"`)[1..].any(rest => rest.first() is some('a'..='z'))
+}
 
 // Passes each saved change to `apply`. Fails with InUse if another worker has the journal open.
 pub fn open(folder: Path, apply: fn(Change)) -> Journal {
@@ -53,9 +57,11 @@ fn replay(file: io.File, apply: fn(Change)) -> (Size, u32) {
     (end, checksum, line_number) = (end + line.size + 1, expected, line_number + 1)
   }
 
-  // A torn line may have any bytes in it, even newlines, but no other line was begun after it.
+  // A torn line may have any bytes in it, even newlines, but no other line was begun after it. The
+  // damage may have taken the newline before that other line too.
+  _ = reader.seek(end + prefix_size)
   while reader.read_until('\n') is some(line) {
-    if looks_like_a_save(line) { fail Damaged { line_number } }
+    if has_start_of_save(line) { fail Damaged { line_number } }
   }
 
   (end, checksum)
