@@ -55,6 +55,19 @@ test "a trailer's scan doesn't visit the cartons of earlier trips" {
   expect history.cartons_affected_by(scan("4 T1 depart Shop")).keys() == ["carton:C3"]
 }
 
+test "a late scan doesn't visit the cartons of later trips" {
+  late = each("3 T1 depart Reno", "2 P1 load T1")
+  history = history_of([
+    "1 C1 load P1",
+    "2 P1 load T1",
+    "4 P1 deliver Shop",
+    "5 C2 load P1",
+    "6 P1 load T1",
+    late,
+  ])
+  expect history.cartons_affected_by(scan(late)).keys() == ["carton:C1"]
+}
+
 test "a pallet that turns out not to have been in a delivered trailer still has its cartons" {
   history = history_of([
     "1 C1 load P1", "1 P1 load T1", "3 T1 deliver Shop", "2 P1 unload", "4 P1 depart Reno",
