@@ -68,6 +68,37 @@ test "a late scan doesn't visit the cartons of later trips" {
   expect history.cartons_affected_by(scan(late)).keys() == ["carton:C1"]
 }
 
+// Trip n takes the minutes from 10n on. It has one carton on the pallet, and one loose.
+fn trip(number: Int, delivered: Str) -> List<Text> {
+  (start, stacked, loose) = (10 * number, "C{number}a", "C{number}b")
+  [
+    "{start} {stacked} load P1",
+    "{start + 1} P1 load T1",
+    "{start + 2} {loose} load T1",
+    "{start + 3} T1 depart Reno",
+    "{start + 4} P1 damage wet",
+    "{start + 5} T1 arrive Shop",
+    "{start + 6} {delivered} deliver Shop",
+    "{start + 7} {loose} deliver Shop",
+    "{start + 8} P1 unload",
+  ]
+}
+
+test "however late a scan is, it only visits the cartons of its own trip and the next" {
+  delivered = each("P1", "T1")
+  trips = List.filled_by(8, number => trip(number, delivered))
+  (number, position) = (each(0..trips.size), each(0..trips[0].size))
+  late = trips[number][position]
+  var history = History.new()
+  for texts in each(trips, trips.reversed()) {
+    for text in texts.filter(text => text != late) { history.add(scan(text)) }
+  }
+
+  history.add(scan(late))
+  nearby = [number, number + 1].flat_map(near => ["carton:C{near}a", "carton:C{near}b"])
+  expect Set.of(nearby).has_all(history.cartons_affected_by(scan(late)))
+}
+
 test "a pallet that turns out not to have been in a delivered trailer still has its cartons" {
   history = history_of([
     "1 C1 load P1", "1 P1 load T1", "3 T1 deliver Shop", "2 P1 unload", "4 P1 depart Reno",

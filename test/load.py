@@ -22,8 +22,8 @@ def booking(shipment, customer, pieces):
 
 
 # One trailer and its 25 pallets make every trip. Each time, one pallet's loading scan is late.
-def trips(count):
-    for trip in range(count):
+def trips(order):
+    for trip in order:
         start = trip * 100
         for number in range(SHIPMENTS_PER_TRIP):
             cartons = [f"carton:{trip}-{number}-{piece}" for piece in range(2)]
@@ -72,13 +72,21 @@ def expect_delivered_once(bodies, count):
 
 
 for name, lines, shipments in [
-    ("trips", trips(400), 400 * SHIPMENTS_PER_TRIP),
+    ("trips", trips(range(400)), 400 * SHIPMENTS_PER_TRIP),
     ("large", one_large_shipment(), 1),
     ("long", one_long_journey(), 1),
 ]:
     prepare(lines, "stdout")
     expect_delivered_once(run(name).splitlines(), shipments)
     assert run(name) == b"", f"{name}: the same input sent more messages"
+
+# Each trip's cartons seem to go on the next trip, until its own scans correct that.
+prepare(trips(reversed(range(200))), "stdout")
+is_delivered = {}
+for message in map(json.loads, run("reversed").splitlines()):
+    if message["type"] in ("delivered", "correction"):
+        is_delivered[message["shipment"]] = message.get("is_delivered", True)
+assert sum(is_delivered.values()) == 200 * SHIPMENTS_PER_TRIP
 
 posts = []
 halfway = threading.Event()
@@ -106,7 +114,7 @@ class Server(http.server.ThreadingHTTPServer):
 
 server = Server(("127.0.0.1", int(os.environ["PORT"])), Handler)
 threading.Thread(target=server.serve_forever, daemon=True).start()
-prepare(trips(2), os.environ["URL"] + "/status")
+prepare(trips(range(2)), os.environ["URL"] + "/status")
 worker = subprocess.Popen([PROGRAM, "config.json", "killed"], stdin=open("in"))
 got_halfway = halfway.wait(60)
 worker.kill()
