@@ -68,6 +68,13 @@ test "a late scan doesn't visit the cartons of later trips" {
   expect history.cartons_affected_by(scan(late)).keys() == ["carton:C1"]
 }
 
+test "a scan doesn't visit a carton that once seemed to be on its trip" {
+  history = history_of([
+    "9 T1 deliver Shop", "1 C1 load T1", "2 T1 deliver Shop", "3 C2 load T1", "4 T1 depart Reno",
+  ])
+  expect history.cartons_affected_by(scan("4 T1 depart Reno")).keys() == ["carton:C2"]
+}
+
 // Trip n takes the minutes from 10n on. It has one carton on the pallet, and one loose.
 fn trip(number: Int, delivered: Str) -> List<Text> {
   (start, stacked, loose) = (10 * number, "C{number}a", "C{number}b")
@@ -97,6 +104,20 @@ test "however late a scan is, it only visits the cartons of its own trip and the
   history.add(scan(late))
   nearby = [number, number + 1].flat_map(near => ["carton:C{near}a", "carton:C{near}b"])
   expect Set.of(nearby).has_all(history.cartons_affected_by(scan(late)))
+}
+
+test "whatever order the scans come in, the index is the same as if none had been late" {
+  texts = model.random_events(u64(each(0..1000))).map(event => event.text())
+  var arrivals = texts.map(text => scan(text)), shuffled = History.new(), punctual = History.new()
+  for arrival in arrivals { shuffled.add(arrival) }
+  arrivals.sort_with((a, b) => a.is_before(b))
+  for arrival in arrivals { punctual.add(arrival) }
+
+  for name, expected in punctual.units {
+    timeline = shuffled.units[name]
+    expect timeline.aboard == expected.aboard and timeline.exits.size == expected.exits.size
+    expect Set.of(timeline.exits) == Set.of(expected.exits)
+  }
 }
 
 test "a pallet that turns out not to have been in a delivered trailer still has its cartons" {

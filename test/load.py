@@ -80,13 +80,14 @@ for name, lines, shipments in [
     expect_delivered_once(run(name).splitlines(), shipments)
     assert run(name) == b"", f"{name}: the same input sent more messages"
 
-# Each trip's cartons seem to go on the next trip, until its own scans correct that.
-prepare(trips(reversed(range(200))), "stdout")
-is_delivered = {}
-for message in map(json.loads, run("reversed").splitlines()):
-    if message["type"] in ("delivered", "correction"):
-        is_delivered[message["shipment"]] = message.get("is_delivered", True)
-assert sum(is_delivered.values()) == 200 * SHIPMENTS_PER_TRIP
+# Each trip's cartons seem to go on a later trip, until its own scans correct that.
+for name, order in [("reversed", range(200)[::-1]), ("backfilled", [149, *range(149)])]:
+    prepare(trips(order), "stdout")
+    is_delivered = {}
+    for message in map(json.loads, run(name).splitlines()):
+        if message["type"] in ("delivered", "correction"):
+            is_delivered[message["shipment"]] = message.get("is_delivered", True)
+    assert sum(is_delivered.values()) == len(order) * SHIPMENTS_PER_TRIP, name
 
 posts = []
 halfway = threading.Event()
