@@ -1,7 +1,7 @@
 // What was inside what, and when. Scans are filed by when they happened, so the answers don't
 // depend on the order in which they were added.
 import ./journeys {
-  Known, delivers, is_in_journey, reaches, was_delivered_before, was_in, was_within,
+  Known, bears_on, delivers, is_in_journey, reaches, was_delivered_before, was_in, was_within,
 }
 import ./scans { Reading, Scan, Unit, is_in_order }
 
@@ -25,9 +25,9 @@ type Timeline {
   // A carton's delivery, which may be a scan of something that it was inside.
   delivery: Scan? = none,
   // These two are an index of a container's contents, so that a trailer's scan needn't visit all
-  // that it ever carried. Whatever is inside and undelivered at some time is in `aboard`, or has an
-  // exit then or later. A late scan may leave an exit that's no longer needed, which does no harm.
-  aboard: Set<Text> = Set(),
+  // that it ever carried. Each loading into it is in `aboard` until that stay is known to end, and
+  // then in one exit.
+  aboard: Set<Scan> = Set(),
   exits: List<Exit> = [],
 }
   claim is_in_order(@scans) and is_in_order(@handlings)
@@ -36,7 +36,7 @@ type Timeline {
     @handlings.has(scan) == (@scans.has(scan) and scan.is_handling())
   }
 
-type Exit { scan: Scan, unit: Text }
+type Exit { scan: Scan, loading: Scan }
 
 spec fn History.has_filed(self, unit: Str, scan: Scan) -> Bool {
   @units.get(unit) is some(timeline) and timeline.scans.has(scan)
@@ -119,18 +119,23 @@ fn History.file(edit self, scan: Scan) {
 
   position = insert_in_order(edit timeline.handlings, scan)
   previous: Scan? = timeline.handlings.get(position - 1)
-  next: Scan? = timeline.handlings.get(position + 1)
-  prove @keeps_stays(old self, none)
-  if previous is some(start) { @index_stay(start, scan, was_open: next is none) }
-  @index_stay(scan, next, was_open: false)
+
+  // Nobody scans cartons off a delivered pallet, and the pallet may be used again. So the index
+  // ends a carton's last stay at its delivery.
+  end: Scan? = timeline.handlings.get(position + 1) else timeline.delivery
+  prove @keeps_stays(old self, [])
+  if previous is some(start) { @index_stay(start, old_end: end, end: scan) }
+  @index_stay(scan, old_end: none, end: end)
   proof {
+    @handlings_are_own(scan.unit)
     insertion_is_listed(old self, self, scan, position)
-    others_stay_listed(old self, self, scan.unit)
+    others_stay_listed(old self, self, scan.unit, [previous else scan, scan])
   }
 }
 
-// If `start` is a loading, notes that the unit stays in that container until `end`.
-fn History.index_stay(edit self, start: Scan, end: Scan?, was_open: Bool) {
+// If `start` is a loading, notes that the unit stays in that container until `end`, and no longer
+// until `old_end`.
+fn History.index_stay(edit self, start: Scan, old_end: Scan?, end: Scan?) {
   claim identical(@known, old @known)
   claim every unit: Text {
     @handlings_of(unit) == (old self).handlings_of(unit)
@@ -138,25 +143,41 @@ fn History.index_stay(edit self, start: Scan, end: Scan?, was_open: Bool) {
   }
 
   claim @lists_stay(start, end)
-  claim @keeps_stays(old self, if was_open { start.unit } else { none })
+  claim @keeps_stays(old self, [start])
 
   container = start.loaded_into() else return
   edit timeline = @units.get_or_insert(container, Timeline {})
-  if was_open { timeline.aboard.swap_remove(start.unit) }
-  if end is some(scan) {
-    timeline.add_exit(scan, start.unit)
+  if old_end is some(scan) {
+    timeline.remove_exit(Exit { scan, loading: start })
   } else {
-    timeline.aboard.add(start.unit)
+    timeline.aboard.swap_remove(start)
+  }
+
+  if end is some(scan) {
+    timeline.add_exit(Exit { scan, loading: start })
+  } else {
+    timeline.aboard.add(start)
   }
 }
 
-fn Timeline.add_exit(edit self, scan: Scan, unit: Str) {
+fn Timeline.add_exit(edit self, exit: Exit) {
   claim identical(self, Timeline { ..old self, exits: @exits })
-  claim every exit: Exit {
-    @exits.has(exit) == ((old @exits).has(exit) or exit == Exit { scan, unit })
+  claim every other: Exit {
+    @exits.has(other) == ((old @exits).has(other) or other == exit)
   }
 
-  @exits.insert(@exits.partition_point(exit => not scan.is_before(exit.scan)), Exit { scan, unit })
+  @exits.insert(@exits.partition_point(other => not exit.scan.is_before(other.scan)), exit)
+}
+
+fn Timeline.remove_exit(edit self, exit: Exit) {
+  claim identical(self, Timeline { ..old self, exits: @exits })
+  claim every other: Exit {
+    other == exit or @exits.has(other) == (old @exits).has(other)
+  }
+
+  first = @exits.partition_point(other => other.scan.is_before(exit.scan))
+  offset = @exits[first..].find(exit) else panic("every stay that has ended has an exit")
+  _ = @exits.remove(first + offset)
 }
 
 fn History.update_delivery(edit self, carton: Str, cause: Scan) {
@@ -175,17 +196,14 @@ fn History.update_delivery(edit self, carton: Str, cause: Scan) {
     @delivery_since(carton, cause)
   }
 
-  if delivery == noted and cause.unit != carton { return }
+  if delivery == noted { return }
   @timeline(carton).delivery = delivery
-
-  // Nobody scans cartons off a delivered pallet, and the pallet may be used again. So the index
-  // ends the carton's last stay at its delivery, and reopens it if the delivery is disproved.
-  last: Scan = @timeline(carton).handlings.last() else panic("an affected carton has been handled")
-  prove @keeps_stays(old self, none)
-  @index_stay(last, delivery, was_open: true)
+  last = copy (@timeline(carton).handlings.last() else panic("an affected carton has been handled"))
+  prove @keeps_stays(old self, [])
+  @index_stay(last, old_end: noted, end: delivery)
   proof {
     @handlings_are_own(carton)
-    others_stay_listed(old self, self, carton)
+    others_stay_listed(old self, self, carton, [last])
   }
 }
 
@@ -326,58 +344,84 @@ pub fn History.cartons_affected_by(self, scan: Scan) -> Set<Text> {
   proved require @is_indexed()
   claim every carton in result { scans.is_carton(carton) }
   claim every carton: Text {
-    if @travels_in(carton, scan.unit, scan) { result.has(carton) }
+    if @is_exposed(carton, scan) { result.has(carton) }
   }
 
-  var cartons = Set<Text>()
-  @add_cartons_in(scan.unit, scan, edit cartons)
-  cartons
+  if scans.is_carton(scan.unit) { return Set.of([copy scan.unit]) }
+  inside = @contents(scan.unit, scan)
+  var units = Set.of(inside)
+  for position, inner in inside {
+    invariant every unit in inside { units.has(unit) }
+    invariant every unit: Text {
+      every done in inside[..position] { not @holds_during(done, unit, scan) or units.has(unit) }
+    }
+
+    units.extend(@contents(inner, scan))
+  }
+
+  units.retain(unit => scans.is_carton(unit))
+  units
 }
 
-fn History.add_cartons_in(self, unit: Str, since: Scan, edit cartons: Set<Text>) {
+// The units that are directly in the container while `cause` bears on it, and perhaps a few more.
+fn History.contents(self, container: Str, cause: Scan) -> List<Text> {
   proved require @is_indexed()
-  claim every carton in cartons { (old cartons).has(carton) or scans.is_carton(carton) }
-  claim every carton: Text {
-    if (old cartons).has(carton) or @travels_in(carton, unit, since) { cartons.has(carton) }
+  claim every unit: Text {
+    if @holds_during(container, unit, cause) { result.has(unit) }
   }
 
-  if scans.is_carton(unit) {
-    cartons.add(unit)
-    return
+  timeline = @timeline(container)
+  until: Scan? = if cause.is_handling() {
+    timeline.handlings.get(count_through(timeline.handlings, cause))
+  } else {
+    cause
   }
 
-  timeline = @timeline(unit)
-  first = timeline.exits.partition_point(exit => exit.scan.is_before(since))
-
-  // allow(deep-input): a unit only fits inside a larger kind, and there are three kinds.
-  for position, exit in timeline.exits[first..] {
-    invariant every carton in cartons { (old cartons).has(carton) or scans.is_carton(carton) }
-    invariant every carton in old cartons { cartons.has(carton) }
-    invariant every carton: Text {
-      every done in first..first + position {
-        if @travels_in(carton, timeline.exits[done].unit, since) { cartons.has(carton) }
+  units = timeline.units_between(cause, until)
+  prove every unit: Text {
+    every scan: Scan {
+      if bears_on(@known, cause, container, scan) and @holds_at(container, unit, scan) {
+        units.has(unit)
       }
     }
-
-    @add_cartons_in(exit.unit, since, edit cartons)
-  }
-
-  spec with_exits = cartons
-  for inner in timeline.aboard {
-    invariant every carton in cartons { (old cartons).has(carton) or scans.is_carton(carton) }
-    invariant every carton in with_exits { cartons.has(carton) }
-    invariant every carton: Text {
-      every done in timeline.aboard {
-        if not _rest.has(done) and @travels_in(carton, done, since) { cartons.has(carton) }
-      }
-    }
-
-    @add_cartons_in(inner, since, edit cartons)
-  }
-
-  prove every carton: Text {
-    if @travels_in(carton, unit, since) { cartons.has(carton) }
   } by {
-    @contents_are_listed(carton, unit, since)
+    @handlings_are_own(container)
+    @stay_is_listed(unit, container, scan)
   }
+
+  units
 }
+
+fn Timeline.units_between(self, since: Scan, until: Scan?) -> List<Text> {
+  claim every unit: Text {
+    every scan: Scan {
+      if @lists(unit, scan) and not scan.precedes(since) and not is_past(scan, until) {
+        result.has(unit)
+      }
+    }
+  }
+
+  var units = Set<Text>()
+  first = @exits.partition_point(exit => exit.scan.is_before(since))
+  for position, exit in @exits[first..] {
+    invariant every done in first..first + position {
+      is_past(@exits[done].loading, until) or units.has(@exits[done].loading.unit)
+    }
+
+    if not is_past(exit.loading, until) { units.add(exit.loading.unit) }
+  }
+
+  spec with_exits = units
+  for loading in @aboard {
+    invariant every unit in with_exits { units.has(unit) }
+    invariant every done in @aboard {
+      _rest.has(done) or is_past(done, until) or units.has(done.unit)
+    }
+
+    if not is_past(loading, until) { units.add(loading.unit) }
+  }
+
+  units.keys()
+}
+
+fn is_past(scan: Scan, limit: Scan?) -> Bool { limit is some(last) and last.is_before(scan) }

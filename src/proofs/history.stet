@@ -14,19 +14,17 @@ spec fn History.lists_stay(self, start: Scan, end: Scan?) -> Bool {
   :load(loading) = start.action.value else return true
   timeline = @units.get(loading.into) else return false
   if end is some(scan) {
-    timeline.exits.has(Exit { scan, unit: start.unit })
+    timeline.exits.has(Exit { scan, loading: start })
   } else {
-    timeline.aboard.has(start.unit)
+    timeline.aboard.has(start)
   }
 }
 
-// Whether it lists every stay that `before` did, except perhaps the open stay of `closed`.
-spec fn History.keeps_stays(self, before: History, closed: Str?) -> Bool {
+// Whether it lists every stay that `before` did, except perhaps those that these scans start.
+spec fn History.keeps_stays(self, before: History, moved: [Scan]) -> Bool {
   every start: Scan {
     every end: Scan? {
-      if before.lists_stay(start, end) {
-        @lists_stay(start, end) or (end is none and closed == start.unit)
-      }
+      if before.lists_stay(start, end) { @lists_stay(start, end) or moved.has(start) }
     }
   }
 }
@@ -34,9 +32,7 @@ spec fn History.keeps_stays(self, before: History, closed: Str?) -> Bool {
 spec fn History.lists_stays_of(self, unit: Str) -> Bool {
   handlings = @handlings_of(unit)
   (every next in 1..handlings.size { @lists_stay(handlings[next - 1], handlings[next]) })
-    and (handlings.last() is not some(last)
-      or @lists_stay(last, none)
-      or @lists_stay(last, @delivery_of(unit)))
+    and (handlings.last() is not some(last) or @lists_stay(last, @delivery_of(unit)))
     and (scans.is_carton(unit) or @delivery_of(unit) is none)
 }
 
@@ -46,20 +42,37 @@ spec fn History.is_indexed(self) -> Bool {
   every unit: Text { @lists_stays_of(unit) }
 }
 
-// Whether the carton is in `outer` at `since` or later, and before the delivery that's noted.
-pub spec fn History.travels_in(self, carton: Str, outer: Str, since: Scan) -> Bool {
+// Whether the unit is in the container at the time of `scan`, and before the delivery that's noted.
+spec fn History.holds_at(self, container: Str, unit: Str, scan: Scan) -> Bool {
+  was_in(@known, unit, container, scan)
+    and (@delivery_of(unit) is not some(delivery) or not delivery.precedes(scan))
+}
+
+spec fn History.holds_during(self, container: Str, unit: Str, cause: Scan) -> Bool {
+  opaque
+
+  any scan: Scan {
+    bears_on(@known, cause, container, scan) and @holds_at(container, unit, scan)
+  }
+}
+
+// Whether the carton is what `cause` scanned, or is inside that while the scan bears on it.
+pub spec fn History.is_exposed(self, carton: Str, cause: Scan) -> Bool {
   opaque
 
   scans.is_carton(carton)
-    and (carton == outer or any scan: Scan {
-      not scan.precedes(since)
-        and was_within(@known, carton, outer, scan)
-        and (@delivery_of(carton) is not some(delivery) or not delivery.precedes(scan))
+    and (carton == cause.unit or @holds_during(cause.unit, carton, cause) or any pallet: Unit {
+      @holds_during(cause.unit, pallet, cause) and @holds_during(pallet, carton, cause)
     })
 }
 
-spec fn Timeline.lists(self, unit: Str, since: Scan) -> Bool {
-  @aboard.has(unit) or any exit in @exits { exit.unit == unit and not exit.scan.precedes(since) }
+spec fn Timeline.lists(self, unit: Str, scan: Scan) -> Bool {
+  any loading: Scan {
+    loading.unit == unit
+      and loading.precedes(scan)
+      and (@aboard.has(loading)
+        or any exit in @exits { exit.loading == loading and not exit.scan.precedes(scan) })
+  }
 }
 
 proof fn History.handlings_are_own(self, unit: Str) {
@@ -74,18 +87,18 @@ proof fn insertion_is_listed(before: History, after: History, scan: Scan, positi
   require before.is_indexed() and 0 <= position <= earlier.size
   require after.handlings_of(scan.unit) == earlier[..position] + [scan] + earlier[position..]
   require after.delivery_of(scan.unit) == before.delivery_of(scan.unit)
-  require after.keeps_stays(before, if position == earlier.size { scan.unit } else { none })
+  require after.keeps_stays(before, [earlier.get(position - 1) else scan, scan])
   require position == 0 or after.lists_stay(earlier[position - 1], scan)
-  require after.lists_stay(scan, earlier.get(position))
+  require after.lists_stay(scan, earlier.get(position) else before.delivery_of(scan.unit))
 
   claim after.lists_stays_of(scan.unit)
 
   prove before.lists_stays_of(scan.unit)
 }
 
-proof fn others_stay_listed(before: History, after: History, changed: Str) {
+proof fn others_stay_listed(before: History, after: History, changed: Str, moved: [Scan]) {
   require before.is_indexed() and after.lists_stays_of(changed)
-  require after.keeps_stays(before, changed)
+  require after.keeps_stays(before, moved) and every start in moved { start.unit == changed }
   require every unit: Text {
     unit == changed
       or (after.handlings_of(unit) == before.handlings_of(unit)
@@ -96,8 +109,7 @@ proof fn others_stay_listed(before: History, after: History, changed: Str) {
 }
 
 proof fn History.stay_is_listed(self, unit: Str, container: Str, scan: Scan) {
-  require @is_indexed() and was_in(@known, unit, container, scan)
-  require @delivery_of(unit) is not some(delivery) or not delivery.precedes(scan)
+  require @is_indexed() and @holds_at(container, unit, scan)
   claim @units.get(container) is some(timeline) and timeline.lists(unit, scan)
 
   prove @lists_stays_of(unit)
@@ -114,37 +126,31 @@ proof fn History.stay_is_listed(self, unit: Str, container: Str, scan: Scan) {
 
   prove any position in 0..handlings.size {
     journeys.puts_in(handlings[position], unit, container)
+      and handlings[position].precedes(scan)
       and (position + 1 == handlings.size or not handlings[position + 1].precedes(scan))
   }
 }
 
-proof fn History.contents_are_listed(self, carton: Str, outer: Str, since: Scan) {
-  require @is_indexed() and @travels_in(carton, outer, since) and carton != outer
-  claim not scans.is_carton(outer)
-  claim @units.get(outer) is some(timeline) and any inner: Text {
-    timeline.lists(inner, since) and @travels_in(carton, inner, since)
-  }
-
-  prove every scan: Scan {
-    if not scan.precedes(since)
-        and was_within(@known, carton, outer, scan)
-        and (@delivery_of(carton) is not some(delivery) or not delivery.precedes(scan)) {
-      @units.get(outer) is some(timeline) and any inner: Text {
-        timeline.lists(inner, since) and @travels_in(carton, inner, since)
-      }
+// Up to its delivery, a carton that isn't exposed to a new scan is reached by the same scans.
+proof fn only_exposed_cartons_change(before: Known, added: Scan, after: History, carton: Str) {
+  require after.is_indexed() and journeys.adds(before, added, after.known)
+  claim every scan: Scan {
+    if scan.precedes(added)
+        or (scans.is_carton(carton)
+          and not after.is_exposed(carton, added)
+          and (after.delivery_of(carton) is not some(delivery) or not delivery.precedes(scan))) {
+      reaches(after.known, scan, carton) == reaches(before, scan, carton)
     }
   } by {
-    prove every inner: Text {
-      if was_in(@known, inner, outer, scan)
-          and was_within(@known, carton, inner, scan)
-          and (inner == carton or not scans.is_carton(inner)) {
-        @units.get(outer) is some(timeline)
-          and timeline.lists(inner, since)
-          and @travels_in(carton, inner, since)
+    prove every pallet: Unit {
+      if was_in(after.known, carton, pallet, scan) or was_in(after.known, carton, pallet, added) {
+        after.delivery_of(pallet) is none
       }
     } by {
-      @stay_is_listed(inner, outer, scan)
+      prove after.lists_stays_of(pallet)
     }
+
+    journeys.scan_only_changes_its_contents(before, added, after.known, carton, scan)
   }
 }
 
@@ -177,17 +183,19 @@ pub spec fn History.is_sound(self) -> Bool {
 }
 
 proof fn other_deliveries_stand(before: History, after: History, added: Scan) {
-  require before.is_sound() and journeys.adds(before.known, added, after.known)
+  require before.is_sound() and after.is_indexed()
+  require journeys.adds(before.known, added, after.known)
   require every unit: Text { after.delivery_of(unit) == before.delivery_of(unit) }
   claim every carton: Text {
     if scans.is_carton(carton) {
       is_right_before(after.known, carton, after.delivery_of(carton), added)
         and (is_first_delivery(after.known, carton, after.delivery_of(carton))
-          or (added.is_handling() and after.travels_in(carton, added.unit, added)))
+          or (added.is_handling() and after.is_exposed(carton, added)))
     }
   } by {
     prove is_first_delivery(before.known, carton, before.delivery_of(carton))
-    journeys.scan_only_changes_its_contents(before.known, added, after.known, carton)
+    only_exposed_cartons_change(before.known, added, after, carton)
+    journeys.report_changes_nothing_else(before.known, added, after.known, carton)
   }
 }
 
@@ -195,8 +203,7 @@ pub proof fn only_affected_journeys_change(before: Known, added: Scan, after: Hi
   require after.is_sound() and journeys.adds(before, added, after.known)
   claim every carton: Text {
     every scan: Scan {
-      if scan.precedes(added)
-          or (scans.is_carton(carton) and not after.travels_in(carton, added.unit, added)) {
+      if scan.precedes(added) or (scans.is_carton(carton) and not after.is_exposed(carton, added)) {
         is_in_journey(after.known, carton, scan) == is_in_journey(before, carton, scan)
       }
     }
@@ -205,6 +212,6 @@ pub proof fn only_affected_journeys_change(before: Known, added: Scan, after: Hi
       is_first_delivery(after.known, carton, after.delivery_of(carton))
     }
 
-    journeys.scan_only_changes_its_contents(before, added, after.known, carton)
+    only_exposed_cartons_change(before, added, after, carton)
   }
 }

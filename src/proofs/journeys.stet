@@ -16,22 +16,71 @@ pub proof fn reaches_through(known: Known, scan: Scan, unit: Str, container: Str
   within_by_container(known, unit, scan.unit, scan)
 }
 
-// A new scan changes nothing before it, and nothing for a unit that's then outside the one scanned.
-pub proof fn scan_only_changes_its_contents(before: Known, added: Scan, after: Known, unit: Str) {
+// Whether `cause` can matter to what's in the container at the time of `scan`. A report only
+// matters at its own time, and a handling until the container is next handled.
+pub spec fn bears_on(known: Known, cause: Scan, container: Str, scan: Scan) -> Bool {
+  opaque
+
+  scan == cause
+    or (cause.is_handling() and cause.precedes(scan) and not any next: Scan {
+      known.has(next)
+        and takes_out(next, container)
+        and cause.precedes(next)
+        and next.precedes(scan)
+    })
+}
+
+// Whether the unit was in the container at `cause`, or at `scan` while `cause` bore on it.
+pub spec fn was_in_during(
+  known: Known,
+  unit: Str,
+  container: Str,
+  cause: Scan,
+  scan: Scan,
+) -> Bool {
+  was_in(known, unit, container, cause)
+    or (was_in(known, unit, container, scan) and bears_on(known, cause, container, scan))
+}
+
+proof fn stay_only_changes_nearby(before: Known, added: Scan, after: Known, scan: Scan) {
+  require adds(before, added, after)
+  claim every unit: Text {
+    every container: Text {
+      was_in(after, unit, container, scan) == was_in(before, unit, container, scan)
+        or (added.precedes(scan) and bears_on(after, added, unit, scan) and takes_out(added, unit))
+    }
+  }
+}
+
+// A new scan changes nothing before it, and nothing for a unit that's outside the one scanned for
+// as long as the scan bears on it.
+pub proof fn scan_only_changes_its_contents(
+  before: Known,
+  added: Scan,
+  after: Known,
+  unit: Str,
+  scan: Scan,
+) {
+  require adds(before, added, after)
+  claim reaches(after, scan, unit) == reaches(before, scan, unit)
+    or (not scan.precedes(added)
+      and (unit == added.unit
+        or was_in_during(after, unit, added.unit, added, scan)
+        or any pallet: Unit {
+          was_in(after, pallet, added.unit, added)
+            and was_in_during(after, unit, pallet, added, scan)
+        }))
+
+  stay_only_changes_nearby(before, added, after, scan)
+}
+
+pub proof fn report_changes_nothing_else(before: Known, added: Scan, after: Known, unit: Str) {
   require adds(before, added, after)
   claim every scan: Scan {
-    if scan.precedes(added)
-        or not was_within(after, unit, added.unit, scan)
-        or (scan != added and not added.is_handling()) {
-      reaches(after, scan, unit) == reaches(before, scan, unit)
-    }
+    added.is_handling()
+      or scan == added
+      or reaches(after, scan, unit) == reaches(before, scan, unit)
   } by {
-    prove every inner: Text {
-      every container: Text {
-        if not takes_out(added, inner) or scan.precedes(added) {
-          was_in(after, inner, container, scan) == was_in(before, inner, container, scan)
-        }
-      }
-    }
+    stay_only_changes_nearby(before, added, after, scan)
   }
 }
