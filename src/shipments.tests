@@ -107,3 +107,17 @@ test "delivering one piece separates it only if the other goes on, or is deliver
       some("separated: 3 C1 deliver Shop (C1), {next} (C2)")
     }
 }
+
+test "a piece that's delivered in another town is apart from one that's still at the dock" {
+  var followed = Followed.new()
+  expect followed.alert(["1 C1 load T1", "1 C2 load T1", "2 T1 arrive Reno", "3 C1 deliver Elko"])
+    == "separated: 2 T1 arrive Reno (C2), 3 C1 deliver Elko (C1)"
+}
+
+test "a piece is reunited where the other was delivered, and not where that last arrived" {
+  var followed = Followed.new()
+  expect followed.alert(["1 C1 arrive Reno", "2 C1 deliver Elko"]) is not none
+  expect followed.alert(["3 C2 arrive Reno"]) is none
+  expect followed.alert(["4 C2 arrive Elko"])
+    == "reunited: 2 C1 deliver Elko (C1), 4 C2 arrive Elko (C2)"
+}
