@@ -55,6 +55,11 @@ pub spec fn are_any_apart(all: [Piece]) -> Bool {
   }
 }
 
+// Whether an alert would show the piece at this place, and not on the road.
+spec fn is_at(piece: Piece, place: Str) -> Bool {
+  piece.latest_place()?.action.value is some(:arrive(stop) | :deliver(stop)) and stop.place == place
+}
+
 spec fn differ(a: Piece, b: Piece) -> Bool {
   if delivery_place(a) is some(first) and delivery_place(b) is some(second) {
     first != second
@@ -65,6 +70,19 @@ spec fn differ(a: Piece, b: Piece) -> Bool {
 
 pub fn are_separated(all: [Piece]) -> Bool {
   claim result == are_any_apart(all)
+
+  // Pieces in two places are never called together, nor apart if they're all in one.
+  claim every here: Text {
+    every there: Text {
+      if all.any(piece => is_at(piece, here)) and all.any(piece => is_at(piece, there)) {
+        here == there or result
+      }
+    }
+  }
+
+  claim every place: Text {
+    if all.all(piece => is_at(piece, place)) { not result }
+  }
 
   // The code compares positions, which comes to the same as the rule about journeys.
   prove every a in all {
