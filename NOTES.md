@@ -7,9 +7,11 @@ SPEC.md leaves these open. Each has the answer that the program gives today.
   line, and its messages are written when there's room. So scans are never held up by a slow
   customer. Two repairs made during that wait go out as one correction, and a delivery or a damage
   report that a late scan disproves during that wait is never sent.
-- **What does "separated" mean?** The pieces neither last arrived at the same place nor left on the
-  same departure, or they were delivered to different places. Dispatchers hear about how things
-  stand, so a separation that's over before its alert is written isn't reported.
+- **What does "separated" mean?** Two pieces stand in different places, by their latest arrival or
+  delivery. Or one is on the road or was never seen, and their last movements differ. So if a van
+  doesn't scan its departure, a shipment is separated while its cartons are delivered one by one.
+  Dispatchers hear about how things stand, so a separation that's over before its alert is written
+  isn't reported.
 - **Can a scan or a booking be taken back, or a delivered carton be returned?** No. A late scan adds
   to the history, and nothing is removed from it.
 - **How long is the history kept?** For good, so memory and the time to start grow with it.
@@ -41,8 +43,10 @@ SPEC.md leaves these open. Each has the answer that the program gives today.
 - A movement goes out in a correction if a late scan or a late booking reveals it, or if it comes in
   after a later location. A delivery or damage that's revealed gets its own message after that.
 - A message that's already queued is sent even if a late scan disproves it, and its correction follows.
-- Delivering a piece doesn't separate it until the other pieces move on. Dispatchers get one alert
-  for a separation, however the pieces split up further, and their queue has a size and a pace too.
+- Delivering a piece doesn't separate it from those that are on the road with it, until they move
+  on. Nor does it if no piece has any movement at all.
+- Dispatchers get one alert for a separation, however the pieces split up further, and their queue
+  has a size and a pace too.
 - Shipments that wait for room take turns, one message each.
 - A failed POST is tried again after 1 s, doubling up to 5 minutes, or after the recipient's interval
   or its Retry-After (up to a day) if that's longer. Each try has 10 s, and follows no redirect.

@@ -89,6 +89,7 @@ the claims add up to. These are proved for any scans and bookings, in any order:
   withdrawn is true. They have missed nothing but movements that a piece has gone beyond, and the
   shipment is called delivered exactly if every piece is.
 - Once the dispatchers' queue is empty, their last alert says whether some two pieces are apart.
+  Pieces that stand in two places are never called together, nor apart if they all stand in one.
 - A new message is only put in a queue that has room. Messages are numbered and offered in order,
   and one only leaves its queue after it was printed or got a 2xx from that recipient's URL.
 

@@ -65,20 +65,19 @@ pub fn delivery(events: [Event], carton: Str) -> Event? {
   journey(events, carton).first_where(event => event.verb == "deliver")
 }
 
-fn last_move(events: [Event], carton: Str) -> Text {
-  var last = ""
+// The place where the carton stands, and its last movement. Each is empty if there's none.
+fn whereabouts(events: [Event], carton: Str) -> (Text, Text) {
+  var place = "", movement = ""
   for event in journey(events, carton) {
-    if event.verb == "arrive" { last = event.detail }
-    if event.verb == "depart" { last = event.text() }
+    if event.verb == "arrive" { (place, movement) = (event.detail, event.text()) }
+    if event.verb == "depart" { (place, movement) = ("", event.text()) }
+    if event.verb == "deliver" { place = event.detail }
   }
 
-  last
+  (place, movement)
 }
 
 pub fn are_apart(events: [Event], a: Str, b: Str) -> Bool {
-  if delivery(events, a) is some(first) and delivery(events, b) is some(second) {
-    first.detail != second.detail
-  } else {
-    last_move(events, a) != last_move(events, b)
-  }
+  (first, second) = (whereabouts(events, a), whereabouts(events, b))
+  if first.0 != "" and second.0 != "" { first.0 != second.0 } else { first.1 != second.1 }
 }

@@ -2,48 +2,37 @@
 import ./pieces { Piece }
 import ./scans { Scan }
 
-// Pieces that reach one place on different trailers are together again, but pieces on the road are
-// only together if they left on the same departure.
-type Position = unmoved | at(place: Text) | left(Scan)
+// Where the piece last arrived or was delivered, unless it's on the road or was never seen.
+fn place_of(piece: Piece) -> Text? {
+  claim result == final_place(piece.journey())
 
-// A delivery isn't a move. Otherwise every shipment would be separated while its driver scans the
-// cartons one by one. It's separated once the other pieces move on.
-fn position(piece: Piece) -> Position {
-  claim result
-    == if last_move(piece.journey()) is some(scan) {
-      if scan.action.value is :arrive(stop) { Position.at(stop.place) } else { Position.left(scan) }
-    } else {
-      Position.unmoved
-    }
-
-  step = piece.steps.last_where(step => step.scan.is_movement()) else return :unmoved
-  if step.scan.action.value is :arrive(stop) { :at(stop.place) } else { :left(step.scan) }
+  step = try piece.last_seen()
+  if step.scan.action.value is :arrive(stop) | :deliver(stop) { stop.place } else { none }
 }
 
-fn delivery_place(piece: Piece) -> Text? {
-  claim result == delivered_to(piece.journey())
+fn last_move_of(piece: Piece) -> Scan? {
+  claim result == last_move(piece.journey())
 
-  step = try piece.delivery()
-  if step.scan.action.value is :deliver(stop) { stop.place } else { none }
+  piece.steps.last_where(step => step.scan.is_movement())?.scan
 }
 
 spec fn last_move(journey: [Scan]) -> Scan? {
   journey.last_where(scan => scan.action.value is :arrive(_) | :depart(_))
 }
 
-spec fn delivered_to(journey: [Scan]) -> Text? {
-  delivery = try journey.first_where(scan => scan.action.value is :deliver(_))
-  if delivery.action.value is :deliver(stop) { stop.place } else { none }
+spec fn final_place(journey: [Scan]) -> Text? {
+  last = try journey.last_where(scan => scan.action.value is not :damage(_))
+  if last.action.value is :arrive(stop) | :deliver(stop) { stop.place } else { none }
 }
 
+// Pieces that reach one place on different trailers are together again, but a piece on the road is
+// only with those that left on the same departure. That includes one that's been delivered since,
+// or a shipment would be separated while its driver scans the cartons one by one.
 spec fn are_apart(a: [Scan], b: [Scan]) -> Bool {
   opaque
 
-  if delivered_to(a) is some(first) and delivered_to(b) is some(second) {
+  if final_place(a) is some(first) and final_place(b) is some(second) {
     first != second
-  } else if last_move(a)?.action.value is some(:arrive(first))
-      and last_move(b)?.action.value is some(:arrive(second)) {
-    first.place != second.place
   } else {
     last_move(a) != last_move(b)
   }
@@ -61,10 +50,10 @@ spec fn is_at(piece: Piece, place: Str) -> Bool {
 }
 
 spec fn differ(a: Piece, b: Piece) -> Bool {
-  if delivery_place(a) is some(first) and delivery_place(b) is some(second) {
+  if place_of(a) is some(first) and place_of(b) is some(second) {
     first != second
   } else {
-    position(a) != position(b)
+    last_move_of(a) != last_move_of(b)
   }
 }
 
@@ -97,15 +86,15 @@ fn do_any_differ(all: [Piece]) -> Bool {
     any b in all { differ(a, b) }
   }
 
-  places = all.filter_map(piece => delivery_place(piece))
+  places = all.filter_map(piece => place_of(piece))
   if places.any(place => place != places[0]) {
     prove every place in places {
-      any piece in all { delivery_place(piece) == place }
+      any piece in all { place_of(piece) == place }
     }
 
     prove any a in all {
       any b in all {
-        delivery_place(a) == places[0] and delivery_place(b) is some(other) and other != places[0]
+        place_of(a) == places[0] and place_of(b) is some(other) and other != places[0]
       }
     }
 
@@ -113,14 +102,10 @@ fn do_any_differ(all: [Piece]) -> Bool {
   }
 
   prove every piece in all {
-    delivery_place(piece) is not some(place) or (places.has(place) and place == places[0])
+    place_of(piece) is not some(place) or (places.has(place) and place == places[0])
   }
 
-  prove every piece in all {
-    (delivery_place(piece) is none) == (piece.delivery() is none)
-  }
-
-  undelivered = all.first_where(piece => piece.delivery() is none) else return false
-  expected = position(undelivered)
-  all.any(piece => position(piece) != expected)
+  unplaced = all.first_where(piece => place_of(piece) is none) else return false
+  expected = last_move_of(unplaced)
+  all.any(piece => last_move_of(piece) != expected)
 }

@@ -121,3 +121,10 @@ test "a piece is reunited where the other was delivered, and not where that last
   expect followed.alert(["4 C2 arrive Elko"])
     == "reunited: 2 C1 deliver Elko (C1), 4 C2 arrive Elko (C2)"
 }
+
+test "a driver who scans no arrival can still deliver the pieces one by one" {
+  var followed = Followed.new()
+  expect followed.alert(["1 C1 load T1", "1 C2 load T1", "2 T1 depart Reno", "3 C1 deliver Shop"])
+    is none
+  expect followed.alert(["4 C2 deliver Shop"]) is none
+}
