@@ -100,8 +100,9 @@ the claims add up to. These are proved for any scans and bookings, in any order:
   tested. That a saved message has the right recipient and number is checked as it's read back.
 - Scans are proved to be taken in order of time. The order among those with the same time is only
   tested.
-- A sender is proved to wait for a save before each message, and a save to sync before it's counted.
-  That every change is handed over to be saved, and that the counts are right, is only tested.
+- A sender is proved to wait for a save between taking a message and sending it, and a save to sync
+  before it's counted. That every change is handed over to be saved, and that the counts are right,
+  is only tested.
 - Reading the input and the config, writing a message as JSON, pacing, retries, the turns that
   shipments take, and that no customer holds up another are only tested.
 

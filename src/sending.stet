@@ -12,6 +12,10 @@ import ./webhooks
 pub fn send_all(route: Route) {
   // Only this recipient's next message is sent, and only once it's been saved.
   claim before desk.wait_for_message(to) { to == route.to }
+  claim before desk.wait_until_saved() {
+    desk.wait_for_message.calls.size == desk.wait_until_saved.calls.size + 1
+  }
+
   claim before send(used, message) {
     identical(used, route)
       and last desk.wait_for_message returned some(next)
