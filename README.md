@@ -78,6 +78,7 @@ the claims add up to. These are proved for any scans and bookings, in any order:
 - A carton's journey has the movements, damage and delivery of just what it was inside at the time,
   up to its first delivery, and then only its own damage. Each booked piece has exactly that journey
   after every scan, however late. A scan is only refused by the tracker if it's over an hour ahead.
+- A shipment has just the pieces that it was booked with, and keeps them.
 - When a customer's message is written, it's true of the scans so far, and only names that
   shipment's cartons. It only calls the shipment delivered if every piece is.
 - A correction is written before its shipment's other updates. It lists all that's marked as told

@@ -63,6 +63,7 @@ pub fn Ledger.book(edit self, booking: Booking) {
   require not @shipments.has(booking.shipment)
   require not booking.pieces.any(carton => @is_booked(carton))
   claim identical(@history, old @history) and @has_stories_of(old self)
+  claim @adds_owners(old self, booking)
   claim @shipments.get(booking.shipment) is some(shipment)
     and shipment.customer == booking.customer
     and shipment.cartons() == booking.pieces
@@ -90,6 +91,7 @@ pub fn Ledger.book(edit self, booking: Booking) {
 pub fn Ledger.add_scan(edit self, scan: Scan) -> List<Text> {
   claim journeys.adds(old @history.known, scan, @history.known) and @has_stories_of(old self)
   claim every name: Text { @customer_of(name) == (old self).customer_of(name) }
+  claim @has_owners_of(old self)
   claim every name: Text {
     result.has(name) or identical(@shipments.get(name), (old @shipments).get(name))
   }
@@ -131,6 +133,19 @@ pub fn Ledger.add_scan(edit self, scan: Scan) -> List<Text> {
 
 pub spec fn Ledger.customer_of(self, name: Str) -> Text? { @shipments.get(name)?.customer }
 
+// The shipment that has the carton as one of its pieces.
+spec fn Ledger.owner_of(self, carton: Str) -> Text? { @owners.get(carton)?.shipment }
+
+// Whether the booking's cartons are now in its shipment, and all others are where they were.
+pub spec fn Ledger.adds_owners(self, before: Ledger, booking: Booking) -> Bool {
+  every carton: Text {
+    @owner_of(carton)
+      == if booking.pieces.has(carton) { booking.shipment } else { before.owner_of(carton) }
+  }
+}
+
+pub spec fn Ledger.has_owners_of(self, before: Ledger) -> Bool { identical(@owners, before.owners) }
+
 pub spec fn Ledger.owes(self, name: Str, to: Recipient) -> Bool {
   @shipments.get(name) is some(shipment) and shipment.owes(to)
 }
@@ -148,6 +163,7 @@ pub fn Ledger.mark_told(edit self, name: Str, news: News) {
 
   claim identical(@history, old @history)
   claim @customer_of(name) == (old self).customer_of(name)
+  claim @has_owners_of(old self)
   claim every other: Text {
     other == name or identical(@shipments.get(other), (old @shipments).get(other))
   }

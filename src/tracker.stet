@@ -51,6 +51,9 @@ pub type Tracker { ledger: Ledger = Ledger.new(), outboxes: Outboxes }
       and stay_within_bounds(@outboxes, old @outboxes)
   }
 
+  // Only a booking changes which pieces a shipment has.
+  claim every pub method except [apply, book] { @ledger.has_owners_of(old @ledger) }
+
   // Only a receipt takes a message out of a queue.
   claim every pub method except [apply, mark_sent] {
     every to: Recipient { sent_count(@outboxes, to) == sent_count(old @outboxes, to) }
@@ -78,7 +81,12 @@ pub fn Tracker.new(capacities: [(Recipient, Size)]) -> Tracker {
 // This and the three methods after it return the changes that they've made.
 pub fn Tracker.book(edit self, booking: Booking) -> List<Change> {
   claim if succeeds { @ledger.customer_of(booking.shipment) == booking.customer }
-  claim if fails { identical(self, old self) }
+  claim if fails or (old @ledger).shipments.has(booking.shipment) {
+    identical(self, old self)
+  } else {
+    @ledger.adds_owners(old @ledger, booking)
+  }
+
   claim if not (old @ledger).shipments.has(booking.shipment) {
     succeeds
       == ((old self).is_configured(:customer(booking.customer))
@@ -161,7 +169,7 @@ fn Tracker.make(edit self, change: Change) -> List<Change> {
 // A shipment goes to the back of the line after each message, so a busy one can't starve the rest.
 fn Tracker.fill_queues(edit self, recipients: [Recipient]) -> List<Change> {
   claim if old @ledger.is_in_step() { @ledger.is_in_step() }
-  claim identical(@ledger.history, old @ledger.history)
+  claim identical(@ledger.history, old @ledger.history) and @ledger.has_owners_of(old @ledger)
   claim every name: Text { @ledger.customer_of(name) == (old @ledger).customer_of(name) }
   claim stay_within_bounds(@outboxes, old @outboxes)
   claim every to: Recipient {
@@ -235,6 +243,11 @@ pub fn Tracker.apply(edit self, change: Change) -> List<Recipient> {
   claim match change {
     :scanned(scan) => journeys.adds(old @ledger.history.known, scan, @ledger.history.known)
     else => identical(@ledger.history, old @ledger.history)
+  }
+
+  claim match change {
+    :booked(booking) => @ledger.adds_owners(old @ledger, booking)
+    else => @ledger.has_owners_of(old @ledger)
   }
 
   claim every name: Text {
