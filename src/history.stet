@@ -129,6 +129,8 @@ fn History.file(edit self, scan: Scan) {
   proof {
     @handlings_are_own(scan.unit)
     insertion_is_listed(old self, self, scan, position)
+
+    // Only this unit's stays were changed.
     others_stay_listed(old self, self, scan.unit, [previous else scan, scan])
   }
 }

@@ -92,12 +92,6 @@ fn do_any_differ(all: [Piece]) -> Bool {
       any piece in all { place_of(piece) == place }
     }
 
-    prove any a in all {
-      any b in all {
-        place_of(a) == places[0] and place_of(b) is some(other) and other != places[0]
-      }
-    }
-
     return true
   }
 

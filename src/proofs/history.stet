@@ -146,8 +146,6 @@ proof fn only_exposed_cartons_change(before: Known, added: Scan, after: History,
       if was_in(after.known, carton, pallet, scan) or was_in(after.known, carton, pallet, added) {
         after.delivery_of(pallet) is none
       }
-    } by {
-      prove after.lists_stays_of(pallet)
     }
 
     journeys.scan_only_changes_its_contents(before, added, after.known, carton, scan)
@@ -208,10 +206,6 @@ pub proof fn only_affected_journeys_change(before: Known, added: Scan, after: Hi
       }
     }
   } by {
-    prove if scans.is_carton(carton) {
-      is_first_delivery(after.known, carton, after.delivery_of(carton))
-    }
-
     only_exposed_cartons_change(before, added, after, carton)
   }
 }
