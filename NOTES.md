@@ -14,9 +14,13 @@ SPEC.md leaves these open. Each has the answer that the program gives today.
   isn't reported.
 - **Can a scan or a booking be taken back, or a delivered carton be returned?** No. A late scan adds
   to the history, and nothing is removed from it.
-- **How long is the history kept?** For good, so memory and the time to start grow with it.
+- **How long is the history kept?** For good, so memory and the time to start grow with it. A new
+  data folder numbers its messages from 1 again, so recipients would drop them as repeats.
+- **What if the disk damages the journal's last line after it was saved?** That looks like a crash
+  during a save, so the line is dropped and the worker starts. If a message on it had been sent, its
+  number is used again. The alternative is to stop for a person after every torn line.
 - **What if a customer keeps refusing a message?** It's tried until it's accepted, even after a 4xx,
-  and that customer's later messages wait behind it.
+  and that customer's later messages wait behind it. The worker doesn't exit until they're sent.
 
 ## Rules that must always hold
 1. My carton is only said to have made the movements that a pallet or a trailer made while it was

@@ -99,6 +99,7 @@ the claims add up to. These are proved for any scans and bookings, in any order:
 - The two rules about an empty queue are proved for a run that starts with no journal. After a
   restart they also rest on the journal giving back the changes that were made, which is only
   tested. That a saved message has the right recipient and number is checked as it's read back.
+- That a scan only retraces the cartons near its own time, however late it comes, is only tested.
 - Scans are proved to be taken in order of time. The order among those with the same time is only
   tested.
 - A sender is proved to wait for a save between taking a message and sending it, and a save to sync
