@@ -213,6 +213,8 @@ shared type Servers {
   // The responses that the first requests get.
   refusals: List<FakeResponse> = [],
   tries: List<PeerRequest> = [],
+  // Numbers have to count up by one, unless the test loses saved history.
+  may_reuse_numbers: Bool = false,
 }
 
 fn busy_for(seconds: Int) -> FakeResponse {
@@ -231,7 +233,7 @@ Servers is Peers {
     if accepted.first_where(earlier => earlier.header("idempotency-key") == key) is some(earlier) {
       expect earlier.body == request.body
     } else {
-      expect message.id == accepted.size + 1
+      expect @may_reuse_numbers or message.id == accepted.size + 1
       accepted.push(request)
     }
 
@@ -381,6 +383,63 @@ test "recipients who share a server never share an idempotency key" with scenari
     expect run_command(command, input: shared_trailer()) == CommandResult {}
     keys = Peers.tries.filter_map(request => request.header("idempotency-key"))
     expect Set.of(keys).size == for_acme.size + for_bolt.size + for_dispatchers.size
+  })
+}
+
+data Post { key: Text?, body: Text }
+
+fn posts(requests: [PeerRequest]) -> List<Post> {
+  requests.map(request => Post { key: request.header("idempotency-key"), body: request.body })
+}
+
+const s1_booking = `{"type":"book","shipment":"S1","customer":"acme","pieces":["carton:C1"]}`
+const c1_arrival = `{"type":"arrive","at":"2025-01-06T09:00:00Z","unit":"carton:C1","place":"Reno"}`
+
+const c1_delivery =
+  `{"type":"deliver","at":"2025-01-06T14:00:00Z","unit":"carton:C1","place":"Elko"}`
+
+const first_location = Post {
+  key: "customer%3Aacme-1-94dbf847d47a2c277578aceffe3e809f1e4b2e21fe15504572fca2635b8248a7",
+  body: `{"type":"location","to":{"customer":"acme"},"id":1,"shipment":"S1","scan":{"type":"arrive","at":"2025-01-06T09:00:00.000Z","unit":"carton:C1","place":"Reno"},"pieces":["carton:C1"]}`,
+}
+
+const first_delivered = Post {
+  key: "customer%3Aacme-1-37e5f80fa1b8596c76cbe372679a7bdf53d3aa7619556e20ca622f8275c65366",
+  body: `{"type":"delivered","to":{"customer":"acme"},"id":1,"shipment":"S1","scan":{"type":"deliver","at":"2025-01-06T14:00:00.000Z","unit":"carton:C1","place":"Elko"},"pieces":["carton:C1"]}`,
+}
+
+fn run_in(folder: Str, lines: [Str]) -> CommandResult {
+  run_command("config.json {folder}", input: lines.map(line => "{line}\n").join(""))
+}
+
+test "a new data folder's first message doesn't pass for the old one's"
+    with scenarios, Peers = Servers { may_reuse_numbers: true } {
+  with_servers(() => {
+    expect run_in("old", [s1_booking, c1_arrival]) == CommandResult {}
+    expect run_in("new", [s1_booking, c1_delivery]) == CommandResult {}
+    expect posts(accepted_by("acme")) == [first_location, first_delivered]
+  })
+}
+
+// Cuts the journal off after that many lines, and changes one letter in the last of them.
+fn damage_journal_at(line_number: Int) {
+  journal = read_file("data/journal") else panic("there's no journal")
+  var bytes = journal.lines()[..line_number].map(line => "{line}\n").join("").into_bytes()
+  at = bytes.find_last_where(byte => byte.is_letter()) else panic("the line has no letter")
+  bytes[at] = if bytes[at] == 'x' { 'y' } else { 'x' }
+  write_file("data/journal", bytes)
+}
+
+test "a message doesn't pass for one that was on a damaged last line"
+    with scenarios, Peers = Servers { may_reuse_numbers: true } {
+  with_servers(() => {
+    for line in [s1_booking, c1_arrival] { expect run_in("data", [line]) == CommandResult {} }
+    expect read_file("data/journal") is some(journal) and journal.lines()[1].contains("location")
+    damage_journal_at(2)
+
+    result = run_in("data", [c1_delivery])
+    expect result.exit_code == 0 and result.stderr.starts_with("dropping the journal's last")
+    expect posts(accepted_by("acme")) == [first_location, first_delivered]
   })
 }
 
