@@ -5,9 +5,15 @@ import cli
 import io
 import sockets
 import tasks
+import web
 import ./config { Options, Route }
 import ./journal
+import ./webhooks
 import ./worker
+
+// No message can pass for a repeat of another, whatever has happened to the data folder.
+claim before web.send(_, request) { webhooks.is_keyed_by_body(request) }
+claim never uses network except [web.send]
 
 // How long the last save may take after a signal.
 const grace = 30s

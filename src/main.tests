@@ -2,7 +2,7 @@
 import json
 import server/scenarios {
   CommandResult, FakeResponse, PeerRequest, Peers, peer_address, set_peer, becomes_true,
-  run_command, start_command, wait, write_file, read_file, move_clock, set_disk_fault,
+  run_command, start_command, wait, write_file, read_file, remove_file, move_clock, set_disk_fault,
 }
 import ./examples { news_text, scan, unit }
 import ./messages { Message }
@@ -421,10 +421,11 @@ test "a new data folder's first message doesn't pass for the old one's"
   })
 }
 
+fn journal_text() -> Text { read_file("data/journal") else "" }
+
 // Cuts the journal off after that many lines, and changes one letter in the last of them.
 fn damage_journal_at(line_number: Int) {
-  journal = read_file("data/journal") else panic("there's no journal")
-  var bytes = journal.lines()[..line_number].map(line => "{line}\n").join("").into_bytes()
+  var bytes = journal_text().lines()[..line_number].map(line => "{line}\n").join("").into_bytes()
   at = bytes.find_last_where(byte => byte.is_letter()) else panic("the line has no letter")
   bytes[at] = if bytes[at] == 'x' { 'y' } else { 'x' }
   write_file("data/journal", bytes)
@@ -434,12 +435,44 @@ test "a message doesn't pass for one that was on a damaged last line"
     with scenarios, Peers = Servers { may_reuse_numbers: true } {
   with_servers(() => {
     for line in [s1_booking, c1_arrival] { expect run_in("data", [line]) == CommandResult {} }
-    expect read_file("data/journal") is some(journal) and journal.lines()[1].contains("location")
+    expect journal_text().lines()[1].contains("location")
     damage_journal_at(2)
 
     result = run_in("data", [c1_delivery])
     expect result.exit_code == 0 and result.stderr.starts_with("dropping the journal's last")
     expect posts(accepted_by("acme")) == [first_location, first_delivered]
+  })
+}
+
+type Mishap = nothing | lost | restored_from_last_run | damaged(line: u8)
+type Report = arrive | damage | deliver
+data Run { report: Report, is_first_carton: Bool, then: Mishap }
+type Runs = List<Run> where 2 <= it.size <= 5
+
+test "whatever happens to the data folder, posts share a key just if they share their text" (
+  runs: Runs,
+) with scenarios, Peers = Servers { may_reuse_numbers: true } {
+  with_servers(() => {
+    for run in runs {
+      backup = journal_text()
+      carton = if run.is_first_carton { "C1" } else { "C2" }
+      report = "1 {carton} {run.report.name} Reno"
+      input = booking_line("S1", "acme", ["C1", "C2"]) + scan_lines([report])
+      expect run_command(command, input: input).exit_code == 0
+      expect heard_by("acme").any(text => text.contains(report))
+
+      match run.then {
+        :nothing => {}
+        :lost => remove_file("data/journal")
+        :restored_from_last_run => write_file("data/journal", backup)
+        :damaged(line) => damage_journal_at(1 + Int(line) % journal_text().lines().size)
+      }
+    }
+
+    all = posts(Peers.tries)
+    for one in all {
+      for other in all { expect (one.key == other.key) == (one.body == other.body) }
+    }
   })
 }
 

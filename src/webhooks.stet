@@ -1,6 +1,8 @@
 // Posts a message to a recipient's server.
 import backoff
+import codec
 import json
+import sha256
 import tasks
 import web
 import ./messages { Message }
@@ -32,6 +34,12 @@ pub fn post_until_accepted(url: Url, message: Message, interval: Duration) -> Bo
     )
     if tasks.sleep(delay) is not :woke { return false }
   }
+}
+
+// Whether the request has an idempotency key that ends with its body's SHA-256.
+pub spec fn is_keyed_by_body(request: web.Request) -> Bool {
+  request.headers.filter(header => header.0 == "idempotency-key") is [(_, key)]
+    and key.ends_with(codec.hex_of(sha256.sha256_of(request.body.data())))
 }
 
 fn post(url: Url, message: Message) -> web.SendResult {
