@@ -14,11 +14,7 @@ SPEC.md leaves these open. Each has the answer that the program gives today.
   isn't reported.
 - **Can a scan or a booking be taken back, or a delivered carton be returned?** No. A late scan adds
   to the history, and nothing is removed from it.
-- **How long is the history kept?** For good, so memory and the time to start grow with it. A new
-  data folder numbers its messages from 1 again, so recipients would drop them as repeats.
-- **What if the disk damages the journal's last line after it was saved?** That looks like a crash
-  during a save, so the line is dropped and the worker starts. If a message on it had been sent, its
-  number is used again. The alternative is to stop for a person after every torn line.
+- **How long is the history kept?** For good, so memory and the time to start grow with it.
 - **What if a customer keeps refusing a message?** It's tried until it's accepted, even after a 4xx,
   and that customer's later messages wait behind it. The worker doesn't exit until they're sent.
 
@@ -32,7 +28,10 @@ SPEC.md leaves these open. Each has the answer that the program gives today.
 5. My queue stays within its size and my messages keep to my pace. No other customer holds them up
    or gets them.
 6. Dispatchers are told when a shipment's pieces are apart, and when they're together again.
-7. A crash loses none of my messages. If I get one twice, it has the same number and the same text.
+7. A crash loses none of my messages. One that's sent again, on a retry or after a crash, has the
+   same number, the same key and the same text.
+8. If I drop repeats as README.md says, I never drop a message whose text is new to me, whatever
+   happened to the carrier's data folder.
 
 ## Other rules
 - Times count to the microsecond. Scans with the same time are taken in this order: arrive, damage,
@@ -56,9 +55,12 @@ SPEC.md leaves these open. Each has the answer that the program gives today.
   or its Retry-After (up to a day) if that's longer. Each try has 10 s, and follows no redirect.
 - The pace carries over a restart, from the last message that's known to have been accepted. So a
   message that was being sent at the time may be repeated at once.
+- A message that was queued by a version whose keys had no SHA-256 is posted with today's key. So if
+  that version was stopped while sending it, only its text shows that it's a repeat.
 - If `queue_size` is lowered, the messages that are already queued stay, and the queue drains to it.
 - A customer who is taken out of the config keeps their news until they're put back. Each start logs
   who is waiting like that.
 - Only one worker may use a data folder. A last line of the journal that's torn or damaged is logged
   and dropped, and damage anywhere else stops the worker from starting. But damage that leaves the
-  beginning of no later line can't be told from a torn line, so all that follows it is dropped.
+  beginning of no later line can't be told from a torn line, so all that follows it is dropped. The
+  numbers of the messages that are dropped are used again, even if they had been sent.

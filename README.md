@@ -59,8 +59,7 @@ Any other is a scan, with the time `at` which it happened and a `unit`, which is
 | `damage` | `note`, optionally | The same |
 
 **A message** has a `type`, who it's `to`, an `id` that counts up for that recipient, and the
-`shipment`. A POST is tried until it gets a 2xx. A message may arrive more than once, so drop repeats
-by `id`, or by the `Idempotency-Key` header.
+`shipment`. A POST is tried until it gets a 2xx.
 
 | `type` | Other fields |
 |-|-|
@@ -68,6 +67,15 @@ by `id`, or by the `Idempotency-Key` header.
 | `partly_delivered`, `delivered` | The same. `delivered` has the pieces that complete the shipment |
 | `correction` | Lists of a `scan` with its `pieces`: those `withdrawn`, and the movements `added`. Also whether the shipment still `is_delivered` |
 | `separated`, `reunited` | For the dispatchers: where the pieces were `last_seen`, and those `never_seen` |
+
+**A message may arrive more than once.** Drop repeats by the `Idempotency-Key` header, or by the
+message's whole text. Never drop them by `id` alone, since a new message can have an old number. The
+key is the percent-encoded recipient, the `id` and the SHA-256 of the exact body, as 64 lowercase hex
+digits, joined by hyphens: `customer%3Aacme-1-94db…48a7` or `dispatchers-1-1c2a…5da5`.
+
+That has a limit. Once saved history is lost, as with a new DATA folder or a damaged last line of its
+journal, news may be told again under another number, and what was told from the lost part can't be
+corrected.
 
 NOTES.md has the finer rules.
 
@@ -93,6 +101,8 @@ the claims add up to. These are proved for any scans and bookings, in any order:
   Pieces that stand in two places are never called together, nor apart if they all stand in one.
 - A new message is only put in a queue that has room. Messages are numbered and offered in order,
   and one only leaves its queue after it was printed or got a 2xx from that recipient's URL.
+- Every POST has a key that ends with the SHA-256 of its exact body, whatever DATA holds. So two
+  different texts could only share a key by having the same SHA-256.
 
 **Where the proofs stop.**
 - They cover calls that return. That the worker never panics or loops forever is only tested.
@@ -104,6 +114,8 @@ the claims add up to. These are proved for any scans and bookings, in any order:
   tested.
 - A sender is proved to wait for a save between taking a message and sending it, and a save to sync
   before it's counted. That every change is handed over to be saved, and that the counts are right,
+  is only tested.
+- That a key begins with the recipient and the number, and that a repeat has the same key and text,
   is only tested.
 - Reading the input and the config, writing a message as JSON, pacing, retries, the turns that
   shipments take, and that no customer holds up another are only tested.

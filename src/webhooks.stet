@@ -43,8 +43,11 @@ pub spec fn is_keyed_by_body(request: web.Request) -> Bool {
 }
 
 fn post(url: Url, message: Message) -> web.SendResult {
-  key = "{message.to.label().percent_encode()}-{message.id}"
   body = json.encode(message)
+
+  // A number is used again if saved history is lost, so it takes the digest to tell messages apart.
+  digest = codec.hex(sha256.sha256(body))
+  key = "{message.to.label().percent_encode()}-{message.id}-{digest}"
   web.send(url, web.Request {
     method: "POST",
     headers: [("idempotency-key", key)],
