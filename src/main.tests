@@ -3,6 +3,7 @@ import json
 import server/scenarios {
   CommandResult, FakeResponse, PeerRequest, Peers, peer_address, set_peer, becomes_true,
   run_command, start_command, wait, write_file, read_file, remove_file, move_clock, set_disk_fault,
+  power_loss,
 }
 import ./examples { news_text, scan, unit }
 import ./messages { Message }
@@ -441,6 +442,49 @@ test "a message doesn't pass for one that was on a damaged last line"
     result = run_in("data", [c1_delivery])
     expect result.exit_code == 0 and result.stderr.starts_with("dropping the journal's last")
     expect posts(accepted_by("acme")) == [first_location, first_delivered]
+  })
+}
+
+test "each data folder numbers its own printed lines" with scenarios {
+  with_printing("", () => {
+    second_delivered = first_delivered.body.replace(`"id":1`, `"id":2`)
+    expect run_in("old", [s1_booking, c1_arrival])
+      == CommandResult { stdout: "{first_location.body}\n" }
+    expect run_in("new", [s1_booking, c1_delivery])
+      == CommandResult { stdout: "{first_delivered.body}\n" }
+    expect run_in("old", [s1_booking, c1_arrival, c1_delivery])
+      == CommandResult { stdout: "{second_delivered}\n" }
+  })
+}
+
+test "a message has the same key and text on a retry, or after a crash"
+    with scenarios, Peers = Servers { refusals: [FakeResponse { status: 400 }] } {
+  with_servers(() => {
+    process = start_command(command, piped_input: "{s1_booking}\n{c1_arrival}\n")
+    expect becomes_true(500ms, () => Peers.tries.size == 1)
+    crashes = each(false, true)
+    if crashes {
+      power_loss()
+      expect run_command(command) == CommandResult {}
+    } else {
+      expect process.wait_for_exit(1m) == 0
+    }
+
+    expect posts(Peers.tries) == [first_location, first_location]
+  })
+}
+
+// This was written by a version whose keys had no SHA-256, while both servers were down.
+const old_journal_line = `37484819 [{"booked":{"shipment":"S1","customer":"acme","pieces":["carton:C1","carton:C2"]}},{"scanned":{"type":"arrive","at":"2025-01-06T09:00:00.000Z","unit":"carton:C1","place":"Reno"}},{"queued":{"type":"location","to":{"customer":"acme"},"id":1,"shipment":"S1","scan":{"type":"arrive","at":"2025-01-06T09:00:00.000Z","unit":"carton:C1","place":"Reno"},"pieces":["carton:C1"]}},{"queued":{"type":"separated","to":"dispatchers","id":1,"shipment":"S1","last_seen":[{"scan":{"type":"arrive","at":"2025-01-06T09:00:00.000Z","unit":"carton:C1","place":"Reno"},"pieces":["carton:C1"]}],"never_seen":["carton:C2"]}}]`
+
+test "the messages that an older version queued are keyed by their bodies too" with scenarios {
+  with_servers(() => {
+    write_file("data/journal", "{old_journal_line}\n")
+    expect run_command(command) == CommandResult {}
+    expect posts(accepted_by("acme")) == [first_location]
+    expect posts(accepted_by("dispatchers")) is [alert]
+      and alert.key
+        == "dispatchers-1-1c2a3772747cc5fd9bc3f7c4aa7ebb226dbdf3b0f5244151ca8d3b91364c5da5"
   })
 }
 

@@ -1,6 +1,7 @@
 #!/usr/bin/env python3
 # Runs the built program, $PROGRAM, on large inputs, and kills it while it posts to a real server.
 import datetime
+import hashlib
 import http.server
 import json
 import os
@@ -123,7 +124,11 @@ worker.wait()
 assert got_halfway, "the worker didn't post its messages"
 
 run("killed")
-by_key = dict(posts)
-assert all(by_key[key] == body for key, body in posts), "a repeat had another body"
-assert len(posts) - len(by_key) <= len(CUSTOMERS) + 1, "someone got more than one repeat"
-expect_delivered_once(by_key.values(), 2 * SHIPMENTS_PER_TRIP)
+for key, body in posts:
+    assert key.endswith(f"-{json.loads(body)['id']}-{hashlib.sha256(body).hexdigest()}"), key
+
+# A repeat is found by its recipient and number, since another body would have another whole key.
+by_number = {key.rpartition("-")[0]: body for key, body in posts}
+assert len(set(posts)) == len(by_number), "a repeat had another body"
+assert len(posts) - len(by_number) <= len(CUSTOMERS) + 1, "someone got more than one repeat"
+expect_delivered_once(by_number.values(), 2 * SHIPMENTS_PER_TRIP)
