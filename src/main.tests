@@ -568,3 +568,36 @@ test "a destination has to be stdout or a URL" with scenarios {
     }
   })
 }
+
+fn write_config(dispatchers: Str, acme: Str) {
+  config = json
+    .object()
+    .object("dispatchers", json.object().put("send_to", dispatchers))
+    .object("customers", json.object().object("acme", json.object().put("send_to", acme)))
+  write_file("config.json", config.finish())
+}
+
+fn refusal_of(recipient: Str) -> CommandResult {
+  CommandResult {
+    exit_code: 2,
+    stderr: "freight: the send_to of {recipient} must be stdout, or an http or https URL\n",
+  }
+}
+
+test "a WebSocket address is refused as an FTP one is" with scenarios {
+  with_printing("", () => {
+    address = "{each("ftp", "ws", "wss")}://127.0.0.1:9/status"
+    write_config(dispatchers: "stdout", acme: address)
+    expect run_command(command) == refusal_of("customer:acme")
+
+    write_config(dispatchers: address, acme: "stdout")
+    expect run_in("data", [s1_booking, c1_delivery]) == refusal_of("dispatchers")
+  })
+}
+
+test "an http or https URL is accepted, even in capitals" with scenarios {
+  with_printing("", () => {
+    write_config(dispatchers: "HTTP://127.0.0.1:9/ws", acme: "https://127.0.0.1:9/status")
+    expect run_command(command) == CommandResult {}
+  })
+}
