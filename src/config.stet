@@ -30,7 +30,20 @@ pub BadDestination is Shown {
   }
 }
 
+spec fn Entry.is_stdout_or_http(self) -> Bool {
+  scheme = @send_to.cut(':').0
+  @send_to == "stdout"
+    or scheme.equals_no_case_ascii("http")
+    or scheme.equals_no_case_ascii("https")
+}
+
 pub fn load_routes() -> List<Route> {
+  claim if succeeds {
+    last settings.load<ConfigFile> returned loaded
+      and loaded.dispatchers.is_stdout_or_http()
+      and every _, customer in loaded.customers { customer.is_stdout_or_http() }
+  }
+
   file = settings.load(() => settings.read_json<ConfigFile>(cli.given<Options>().config.path()))
   var routes: List<Route> = [route(:dispatchers, file.dispatchers)]
   for name, entry in file.customers { routes.push(route(:customer(name), entry)) }

@@ -601,3 +601,36 @@ test "an http or https URL is accepted, even in capitals" with scenarios {
     expect run_command(command) == CommandResult {}
   })
 }
+
+test "of all the URLs, the worker starts with just the http and https ones" with scenarios {
+  is_http = each(true, false)
+  scheme = if is_http {
+    each("http", "https", "HTTP", "hTTpS")
+  } else {
+    each(
+      "ws",
+      "wss",
+      "WS",
+      "Wss",
+      "ftp",
+      "file",
+      "h2c",
+      "httpx",
+      "http+unix",
+      "shttp",
+      "stdout",
+      "",
+    )
+  }
+
+  rest = each("acme.test", "[::1]:9/ws", "acme.test/?from=ws://a&to=http://b")
+  with_printing("", () => {
+    write_config(dispatchers: "stdout", acme: "{scheme}://{rest}")
+    expect run_command(command)
+      == if is_http { CommandResult {} } else { refusal_of("customer:acme") }
+
+    write_config(dispatchers: "{scheme}://{rest}", acme: "stdout")
+    expect run_command(command)
+      == if is_http { CommandResult {} } else { refusal_of("dispatchers") }
+  })
+}
