@@ -32,6 +32,7 @@ SPEC.md leaves these open. Each has the answer that the program gives today.
    same number, the same key and the same text.
 8. If I drop repeats as README.md says, I never drop a message whose text is new to me, whatever
    happened to the carrier's data folder.
+9. The worker only starts if every `send_to` is `stdout`, or an http or https URL.
 
 ## Other rules
 - Times count to the microsecond. Scans with the same time are taken in this order: arrive, damage,

@@ -103,6 +103,8 @@ the claims add up to. These are proved for any scans and bookings, in any order:
   and one only leaves its queue after it was printed or got a 2xx from that recipient's URL.
 - Every POST has a key that ends with the SHA-256 of its exact body, whatever DATA holds. So two
   different texts could only share a key by having the same SHA-256.
+- A config is only accepted if every `send_to` that's read from it is `stdout`, or has the scheme
+  http or https.
 
 **Where the proofs stop.**
 - They cover calls that return. That the worker never panics or loops forever is only tested.
@@ -117,6 +119,7 @@ the claims add up to. These are proved for any scans and bookings, in any order:
   is only tested.
 - That a key begins with the recipient and the number, and that a repeat has the same key and text,
   is only tested.
+- That good URLs are accepted, and that a refused config stops the worker, is only tested.
 - Reading the input and the config, writing a message as JSON, pacing, retries, the turns that
   shipments take, and that no customer holds up another are only tested.
 

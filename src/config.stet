@@ -54,7 +54,7 @@ fn route(to: Recipient, entry: Entry) -> Route {
   destination: Destination = if entry.send_to == "stdout" {
     :stdout
   } else {
-    :webhook(settings.parse_url(entry.send_to) else fail BadDestination { to })
+    :webhook(parse_http_url(entry.send_to) else fail BadDestination { to })
   }
 
   Route {
@@ -63,4 +63,11 @@ fn route(to: Recipient, entry: Entry) -> Route {
     queue_size: entry.queue_size,
     interval: Duration.from_ms(entry.interval_ms),
   }
+}
+
+// The scheme is checked first, since settings.parse_url turns ws and wss into http and https.
+fn parse_http_url(address: system.Setting) -> Url? {
+  is_http =
+    address.starts_with_no_case_ascii("http://") or address.starts_with_no_case_ascii("https://")
+  if is_http { settings.parse_url(address) } else { none }
 }
