@@ -1,29 +1,12 @@
 # Notes
 
-## Open questions
-SPEC.md leaves these open. Each has the answer that the program gives today.
-
-- **What happens when a queue is full and a message may not be skipped?** The shipment waits in
-  line, and its messages are written when there's room. So scans are never held up by a slow
-  customer. Two repairs made during that wait go out as one correction, and a delivery or a damage
-  report that a late scan disproves during that wait is never sent.
-- **What does "separated" mean?** Two pieces stand in different places, by their latest arrival or
-  delivery. Or one is on the road or was never seen, and their last movements differ. So if a van
-  doesn't scan its departure, a shipment is separated while its cartons are delivered one by one.
-  Dispatchers hear about how things stand, so a separation that's over before its alert is written
-  isn't reported.
-- **Can a scan or a booking be taken back, or a delivered carton be returned?** No. A late scan adds
-  to the history, and nothing is removed from it.
-- **How long is the history kept?** For good, so memory and the time to start grow with it.
-- **What if a customer keeps refusing a message?** It's tried until it's accepted, even after a 4xx,
-  and that customer's later messages wait behind it. The worker doesn't exit until they're sent.
-
 ## Rules that must always hold
 1. My carton is only said to have made the movements that a pallet or a trailer made while it was
    inside, whatever order the scans came in.
 2. My shipment is called delivered only when every one of its pieces is.
 3. However far behind I am, I get every delivery, damage report and correction, and the latest
-   location of each piece.
+   location of each piece. But while my queue is full, repairs may be merged into one correction,
+   and a report that's disproved before it's written isn't sent.
 4. If I was told something that a late scan disproves, I'm told that it was wrong.
 5. My queue stays within its size and my messages keep to my pace. No other customer holds them up
    or gets them.
@@ -34,7 +17,21 @@ SPEC.md leaves these open. Each has the answer that the program gives today.
    happened to the carrier's data folder.
 9. The worker only starts if every `send_to` is `stdout`, or an http or https URL.
 
+Rules 3, 4, 6 and 7 rest on the saved history. README.md gives the limit once some of it is lost.
+
 ## Other rules
+- When a queue is full, a shipment waits in line, and its messages are written when there's room. So
+  scans are never held up by a slow customer.
+- A shipment is separated if two pieces stand in different places, by their latest arrival or
+  delivery, or if one is on the road or was never seen, and their last movements differ. So if a van
+  doesn't scan its departure, a shipment is separated while its cartons are delivered one by one.
+  Dispatchers hear about how things stand, so a separation that's over before its alert is written
+  isn't reported.
+- A scan or a booking can't be taken back, and a delivered carton can't be returned. A late scan adds
+  to the history, and nothing is removed from it.
+- The history is kept for good, so memory and the time to start grow with it.
+- A refused message is tried until it's accepted, even after a 4xx, and is never set aside. That
+  recipient's later messages wait behind it, and the worker doesn't exit until they're sent.
 - Times count to the microsecond. Scans with the same time are taken in this order: arrive, damage,
   unload, load, deliver, depart, and then by their names.
 - A scan that's dated more than an hour ahead of the worker's clock is refused, since it couldn't be
