@@ -58,6 +58,12 @@ Any other is a scan, with the time `at` which it happened and a `unit`, which is
 | `depart`, `arrive`, `deliver` | `place` | This happened to the unit and all that was inside it |
 | `damage` | `note`, optionally | The same |
 
+**Load old history oldest first.** Until its own trip's scans have all come, a carton can seem to
+ride every later trip of its pallet or trailer. The worker traces those trips and then takes them
+back, and does so again at each start, which replays the scans in the order they came. With cartons
+delivered singly, 200 trips of one trailer with 250 cartons each took 34 s newest first, and 6 s
+oldest first. The next start took 21 s against 0.5 s.
+
 **A message** has a `type`, who it's `to`, an `id` that counts up for that recipient, and the
 `shipment`. A POST is tried until it gets a 2xx.
 
@@ -125,5 +131,5 @@ the claims add up to. These are proved for any scans and bookings, in any order:
 
 The tests compare the journeys, and what each recipient comes to believe, with a simple model, over
 thousands of shuffled histories with backlogs and restarts. Pacing, retries and recovery from kills,
-power cuts and failing disks are tested on a simulated machine. A script runs the built program on
-100,000 shipments, and kills it while it posts to a real server.
+power cuts, failing disks and lost history are tested on a simulated machine. A script runs the built
+program on 100,000 shipments, and kills it while it posts to a real server.
