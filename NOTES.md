@@ -1,12 +1,18 @@
 # Notes
 
+## Open question
+- Should dispatchers get a fresh alert when their last one lists a scan that's since been voided, or
+  a carton that's since been dropped, but the shipment is just as separated, or together, as it said?
+  For now they don't, as after a late scan. What an alert leaves standing is taken to be "separated"
+  or "reunited", and its lists only say how things looked when it was written.
+
 ## Rules that must always hold
 1. My carton is only said to have made the movements that a pallet or a trailer made while it was
    inside, whatever order the scans came in.
-2. My shipment is called delivered only when every one of its pieces is.
+2. My shipment is called delivered only when it has pieces, and every one of its current pieces is.
 3. However far behind I am, I get every delivery, damage report and correction, and the latest
    location of each piece. But while my queue is full, repairs may be merged into one correction,
-   and a report that's disproved before it's written isn't sent.
+   and a report isn't sent if it's disproved, or its carton is dropped, before it's written.
 4. If I was told something that a late scan disproves, I'm told that it was wrong.
 5. My queue stays within its size and my messages keep to my pace. No other customer holds them up
    or gets them.
@@ -16,8 +22,13 @@
 8. If I drop repeats as README.md says, I never drop a message whose text is new to me, whatever
    happened to the carrier's data folder.
 9. The worker only starts if every `send_to` is `stdout`, or an http or https URL.
+10. Once my messages are all sent, nothing that they leave standing rests on a voided scan or a
+    dropped carton, however far behind I was.
+11. What has been taken back stays taken back, after a restart, and when old lines are given again in
+    any order.
 
-Rules 3, 4, 6 and 7 rest on the saved history. README.md gives the limit once some of it is lost.
+Rules 3, 4, 6, 7, 10 and 11 rest on the saved history. README.md gives the limit once some of it is
+lost.
 
 ## Other rules
 - When a queue is full, a shipment waits in line, and its messages are written when there's room. So
@@ -27,23 +38,35 @@ Rules 3, 4, 6 and 7 rest on the saved history. README.md gives the limit once so
   doesn't scan its departure, a shipment is separated while its cartons are delivered one by one.
   Dispatchers hear about how things stand, so a separation that's over before its alert is written
   isn't reported.
-- A scan or a booking can't be taken back, and a delivered carton can't be returned. A late scan adds
-  to the history, and nothing is removed from it.
-- The history is kept for good, so memory and the time to start grow with it.
+- A void matches the scan with the same type, instant, unit and other fields, however the time is
+  written. A missing `note` is an empty one. A repeated void isn't logged, even if its scan still
+  hasn't come.
+- A void or a revision that changes nothing for a recipient sends them nothing. So if a carton is
+  dropped and added back before there's room for the correction, what's still true isn't withdrawn.
+- If a separated shipment is emptied, the dispatchers get `reunited` with both lists empty.
+- A refused line isn't remembered. So a booking that was refused for a carton in another shipment is
+  accepted if it's given again after that carton is dropped.
+- The history is kept for good, with its voids and revisions, so memory and the time to start grow
+  with it.
 - A refused message is tried until it's accepted, even after a 4xx, and is never set aside. That
   recipient's later messages wait behind it, and the worker doesn't exit until they're sent.
 - Times count to the microsecond. Scans with the same time are taken in this order: arrive, damage,
   unload, load, deliver, depart, and then by their names.
-- A scan that's dated more than an hour ahead of the worker's clock is refused, since it couldn't be
-  taken back and would hide every real location after it.
+- A scan that's dated more than an hour ahead of the worker's clock is refused, since it would hide
+  every real location after it. A void, or a scan that's been voided, is never refused for its date.
 - A line or a config with an unknown field is refused. Labels and places are compared exactly.
-- A delivery takes the unit out of whatever held it. A carton's first delivery is final, and after it
-  only damage scans of the carton itself are reported.
-- A booking is refused if its customer isn't in the config, if one of its cartons is in another
-  shipment, or if the shipment was booked differently before. So carton labels can't be reused.
-- A movement goes out in a correction if a late scan or a late booking reveals it, or if it comes in
-  after a later location. A delivery or damage that's revealed gets its own message after that.
-- A message that's already queued is sent even if a late scan disproves it, and its correction follows.
+- A delivery takes the unit out of whatever held it. A carton's first delivery is final unless it's
+  voided, and after it only damage scans of the carton itself are reported. So a delivered carton
+  can't be returned.
+- A booking is refused if it names another customer than the shipment's, whatever its revision, or if
+  it has the current revision and other pieces. A first booking or a higher revision is refused if
+  its customer isn't in the config, or one of its cartons is now in another shipment. A dropped
+  carton keeps its scans, so its label can't be reused for another carton.
+- A movement goes out in a correction if a late scan, a void, a late booking or a revision reveals
+  it, or if it comes in after a later location. A delivery or damage that's revealed gets its own
+  message after that.
+- A message that's already queued is sent even if a late scan, a void or a revision makes it wrong,
+  and its correction follows.
 - Delivering a piece doesn't separate it from those that are on the road with it, until they move
   on. Nor does it if no piece has any movement at all.
 - Dispatchers get one alert for a separation, however the pieces split up further, and their queue
