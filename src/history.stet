@@ -9,9 +9,12 @@ part proofs/history
 
 pub type History {
   units: Map<Text, Timeline>,
-  // Every scan that has been added.
+  // Every scan that has been added, and not voided.
   pub readonly known: ProofOnly<Known>,
+  // The scans that count as never given, including those that haven't come yet.
+  pub readonly voided: Set<Scan> = Set(),
 }
+  claim every scan in @voided { not @known.has(scan) }
   claim every unit: Text {
     every scan: Scan {
       @has_filed(unit, scan) == (@known.has(scan) and scan.unit == unit)
@@ -47,7 +50,7 @@ pub spec fn is_after(scan: Scan, last: Scan?) -> Bool {
 }
 
 pub fn History.new() -> History {
-  claim result.known.is_empty() and result.is_sound()
+  claim result.known.is_empty() and result.voided.is_empty() and result.is_sound()
 
   History { units: Map(), known: proof_only(SpecSet<Scan>()) }
 }
@@ -75,6 +78,20 @@ fn insert_in_order(edit sorted: List<Scan>, scan: Scan) -> Int {
   position
 }
 
+// Returns the position that the scan had.
+fn remove_in_order(edit sorted: List<Scan>, scan: Scan) -> Int {
+  proved require is_in_order(sorted) and sorted.has(scan)
+  claim is_in_order(sorted) and (old sorted).get(result) == scan
+  claim sorted == (old sorted)[..result] + (old sorted)[result + 1..]
+  claim every other: Scan {
+    sorted.has(other) == ((old sorted).has(other) and other != scan)
+  }
+
+  position = count_through(sorted, scan) - 1
+  _ = sorted.remove(position)
+  position
+}
+
 pub fn History.has(self, scan: Scan) -> Bool {
   claim result == @known.has(scan)
 
@@ -83,26 +100,57 @@ pub fn History.has(self, scan: Scan) -> Bool {
 }
 
 pub fn History.add(edit self, scan: Scan) {
+  require not @voided.has(scan)
   proved require @is_sound()
   claim journeys.adds(old @known, scan, @known) and @is_sound()
+  claim identical(@voided, old @voided)
 
   if @has(scan) { return }
   @file(scan)
   proof other_deliveries_stand(old self, self, scan)
-  if not scan.is_handling() { return }
+  @update_deliveries(scan)
+}
 
-  spec filed = self
-  affected = @cartons_affected_by(scan)
+pub fn History.void(edit self, scan: Scan) {
+  proved require @is_sound()
+  claim @voids(old self, scan) and @is_sound()
+
+  if @has(scan) {
+    @unfile(scan)
+    proof other_deliveries_stand(old self, self, scan)
+    @update_deliveries(scan)
+  }
+
+  @voided.add(scan)
+}
+
+// Whether this is `before` with just that scan voided.
+pub spec fn History.voids(self, before: History, scan: Scan) -> Bool {
+  journeys.removes(before.known, scan, @known) and every other: Scan {
+    @voided.has(other) == (before.voided.has(other) or other == scan)
+  }
+}
+
+// Brings the deliveries up to date after `cause` was filed or unfiled.
+fn History.update_deliveries(edit self, cause: Scan) {
+  proved require @is_indexed() and every carton: Text {
+    if scans.is_carton(carton) { @has_delivery_apart_from(carton, cause) }
+  }
+
+  claim identical(@known, old @known) and identical(@voided, old @voided) and @is_sound()
+
+  if not cause.is_handling() { return }
+  affected = @cartons_affected_by(cause)
   for carton in affected {
     invariant every other: Text {
       if affected.has(other) and not _rest.has(other) {
         is_first_delivery(@known, other, @delivery_of(other))
       } else {
-        @delivery_of(other) == filed.delivery_of(other)
+        @delivery_of(other) == (old self).delivery_of(other)
       }
     }
 
-    @update_delivery(carton, scan)
+    @update_delivery(carton, cause)
   }
 }
 
@@ -135,6 +183,24 @@ fn History.file(edit self, scan: Scan) {
   }
 }
 
+// The reverse of `file`.
+fn History.unfile(edit self, scan: Scan) {
+  proved require @is_indexed() and @known.has(scan)
+  claim journeys.removes(old @known, scan, @known) and @is_indexed()
+  claim every unit: Text { @delivery_of(unit) == (old self).delivery_of(unit) }
+
+  @known = proof_only(@known.without(scan))
+  edit timeline = @units[scan.unit]
+  _ = remove_in_order(edit timeline.scans, scan)
+  if not scan.is_handling() { return }
+
+  position = remove_in_order(edit timeline.handlings, scan)
+  previous: Scan? = timeline.handlings.get(position - 1)
+  end: Scan? = timeline.handlings.get(position) else timeline.delivery
+  @unindex_stay(scan, end)
+  if previous is some(start) { @index_stay(start, old_end: scan, end: end) }
+}
+
 // If `start` is a loading, notes that the unit stays in that container until `end`, and no longer
 // until `old_end`.
 fn History.index_stay(edit self, start: Scan, old_end: Scan?, end: Scan?) {
@@ -149,16 +215,31 @@ fn History.index_stay(edit self, start: Scan, old_end: Scan?, end: Scan?) {
 
   container = start.loaded_into() else return
   edit timeline = @units.get_or_insert(container, Timeline {})
-  if old_end is some(scan) {
-    timeline.remove_exit(Exit { scan, loading: start })
-  } else {
-    timeline.aboard.swap_remove(start)
-  }
-
+  timeline.remove_stay(start, old_end)
   if end is some(scan) {
     timeline.add_exit(Exit { scan, loading: start })
   } else {
     timeline.aboard.add(start)
+  }
+}
+
+// If `start` is a loading, forgets the stay that it began, which lasted until `end`.
+fn History.unindex_stay(edit self, start: Scan, end: Scan?) {
+  claim identical(@known, old @known) and @keeps_stays(old self, [start])
+  claim every unit: Text {
+    @handlings_of(unit) == (old self).handlings_of(unit)
+      and @delivery_of(unit) == (old self).delivery_of(unit)
+  }
+
+  container = start.loaded_into() else return
+  @timeline(container).remove_stay(start, end)
+}
+
+fn Timeline.remove_stay(edit self, start: Scan, end: Scan?) {
+  if end is some(scan) {
+    @remove_exit(Exit { scan, loading: start })
+  } else {
+    @aboard.swap_remove(start)
   }
 }
 
@@ -200,7 +281,9 @@ fn History.update_delivery(edit self, carton: Str, cause: Scan) {
 
   if delivery == noted { return }
   @timeline(carton).delivery = delivery
-  last = copy (@timeline(carton).handlings.last() else panic("an affected carton has been handled"))
+
+  // A void may have taken away the carton's only handling.
+  last = copy (@timeline(carton).handlings.last() else return)
   prove @keeps_stays(old self, [])
   @index_stay(last, old_end: noted, end: delivery)
   proof {
@@ -341,7 +424,8 @@ fn Timeline.damage_after(self, last: Scan) -> List<Scan> {
   @scans[count_through(@scans, last)..].filter(scan => scan.is_damage())
 }
 
-// Returns every carton whose journey this scan may have changed, and perhaps a few more.
+// Returns every carton whose journey this scan or its void may have changed, and perhaps a few
+// more.
 pub fn History.cartons_affected_by(self, scan: Scan) -> Set<Text> {
   proved require @is_indexed()
   claim every carton in result { scans.is_carton(carton) }

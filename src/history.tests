@@ -141,3 +141,58 @@ test "after each scan, the journeys match the model's, and any that changed is l
     }
   }
 }
+
+test "voiding a delivery lets the journey go on" {
+  delivery = each("3 C1 deliver Elko", "3 P1 deliver Elko", "3 T1 deliver Elko")
+  var history =
+    history_of(["1 C1 load P1", "2 P1 load T1", delivery, "4 T1 depart Elko", "5 P1 deliver Ely"])
+  history.void(scan(delivery))
+  expect history.journey("C1") == [scan("4 T1 depart Elko"), scan("5 P1 deliver Ely")]
+}
+
+test "a delivered carton's only handling can be voided" {
+  handling = each("1 C1 load P1", "1 C1 deliver Shop")
+  var history = history_of([handling, "2 P1 deliver Shop", "3 C1 arrive Reno"])
+  history.void(scan(handling))
+  expect history.journey("C1") == [scan("3 C1 arrive Reno")]
+}
+
+test "however old its scan is, a void only visits the cartons of that trip and the next" {
+  delivered = each("P1", "T1")
+  trips = List.filled_by(8, number => trip(number, delivered))
+  var history = History.new()
+  for texts in trips {
+    for text in texts { history.add(scan(text)) }
+  }
+
+  number = each(0..trips.size)
+  wrong = scan(trips[number][each(0..trips[0].size)])
+  history.void(wrong)
+  nearby = [number, number + 1].flat_map(near => ["carton:C{near}a", "carton:C{near}b"])
+  expect Set.of(nearby).has_all(history.cartons_affected_by(wrong))
+}
+
+test "after each void, the journeys and the index are as if the scan had never been given" {
+  events = model.random_events(u64(each(0..1000)))
+  var history = History.new(), left = copy events
+  for event in events { history.add(scan(event.text())) }
+  for event in events {
+    before = model.cartons.map(carton => history.journey(carton))
+    history.void(scan(event.text()))
+    left.retain(other => other != event)
+    affected = history.cartons_affected_by(scan(event.text()))
+    for position, carton in model.cartons {
+      journey = history.journey(carton)
+      expect journey == model.journey(left, carton).map(e => scan(e.text()))
+      expect journey == before[position] or affected.has(unit(carton))
+    }
+
+    var fresh = History.new()
+    for other in left { fresh.add(scan(other.text())) }
+    for name, timeline in history.units {
+      expected = fresh.units.get(name) else Timeline {}
+      expect timeline.aboard == expected.aboard and timeline.exits.size == expected.exits.size
+      expect Set.of(timeline.exits) == Set.of(expected.exits)
+    }
+  }
+}

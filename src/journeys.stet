@@ -11,6 +11,16 @@ pub spec fn adds(before: Known, scan: Scan, after: Known) -> Bool {
   every other: Scan { after.has(other) == (before.has(other) or other == scan) }
 }
 
+// Whether `after` is `before` without the scan.
+pub spec fn removes(before: Known, scan: Scan, after: Known) -> Bool {
+  every other: Scan { after.has(other) == (before.has(other) and other != scan) }
+}
+
+// Whether the two have the same scans, apart from `cause`.
+pub spec fn differ_by(before: Known, cause: Scan, after: Known) -> Bool {
+  every other: Scan { other == cause or after.has(other) == before.has(other) }
+}
+
 // Whether the scan takes the unit out of whatever held it.
 pub spec fn takes_out(scan: Scan, unit: Str) -> Bool {
   scan.unit == unit and scan.action.value is :load(_) | :unload | :deliver(_)

@@ -1,4 +1,5 @@
-// What it means for the index and the noted deliveries to be right, and why `add` keeps them so.
+// What it means for the index and the noted deliveries to be right, and why `add` and `void` keep
+// them so.
 part of history
 
 spec fn History.handlings_of(self, unit: Str) -> [Scan] {
@@ -131,24 +132,24 @@ proof fn History.stay_is_listed(self, unit: Str, container: Str, scan: Scan) {
   }
 }
 
-// Up to its delivery, a carton that isn't exposed to a new scan is reached by the same scans.
-proof fn only_exposed_cartons_change(before: Known, added: Scan, after: History, carton: Str) {
-  require after.is_indexed() and journeys.adds(before, added, after.known)
+// Up to its delivery, a carton that isn't exposed to `cause` is reached by the same scans.
+proof fn only_exposed_cartons_change(before: Known, cause: Scan, after: History, carton: Str) {
+  require after.is_indexed() and journeys.differ_by(before, cause, after.known)
   claim every scan: Scan {
-    if scan.precedes(added)
+    if scan.precedes(cause)
         or (scans.is_carton(carton)
-          and not after.is_exposed(carton, added)
+          and not after.is_exposed(carton, cause)
           and (after.delivery_of(carton) is not some(delivery) or not delivery.precedes(scan))) {
       reaches(after.known, scan, carton) == reaches(before, scan, carton)
     }
   } by {
     prove every pallet: Unit {
-      if was_in(after.known, carton, pallet, scan) or was_in(after.known, carton, pallet, added) {
+      if was_in(after.known, carton, pallet, scan) or was_in(after.known, carton, pallet, cause) {
         after.delivery_of(pallet) is none
       }
     }
 
-    journeys.scan_only_changes_its_contents(before, added, after.known, carton, scan)
+    journeys.scan_only_changes_its_contents(before, cause, after.known, carton, scan)
   }
 }
 
@@ -180,32 +181,35 @@ pub spec fn History.is_sound(self) -> Bool {
   }
 }
 
-proof fn other_deliveries_stand(before: History, after: History, added: Scan) {
+// Whether the carton's delivery is right, unless adding or voiding `cause` may have changed it.
+spec fn History.has_delivery_apart_from(self, carton: Str, cause: Scan) -> Bool {
+  is_right_before(@known, carton, @delivery_of(carton), cause)
+    and (is_first_delivery(@known, carton, @delivery_of(carton))
+      or (cause.is_handling() and @is_exposed(carton, cause)))
+}
+
+proof fn other_deliveries_stand(before: History, after: History, cause: Scan) {
   require before.is_sound() and after.is_indexed()
-  require journeys.adds(before.known, added, after.known)
+  require journeys.differ_by(before.known, cause, after.known)
   require every unit: Text { after.delivery_of(unit) == before.delivery_of(unit) }
   claim every carton: Text {
-    if scans.is_carton(carton) {
-      is_right_before(after.known, carton, after.delivery_of(carton), added)
-        and (is_first_delivery(after.known, carton, after.delivery_of(carton))
-          or (added.is_handling() and after.is_exposed(carton, added)))
-    }
+    if scans.is_carton(carton) { after.has_delivery_apart_from(carton, cause) }
   } by {
     prove is_first_delivery(before.known, carton, before.delivery_of(carton))
-    only_exposed_cartons_change(before.known, added, after, carton)
-    journeys.report_changes_nothing_else(before.known, added, after.known, carton)
+    only_exposed_cartons_change(before.known, cause, after, carton)
+    journeys.report_changes_nothing_else(before.known, cause, after.known, carton)
   }
 }
 
-pub proof fn only_affected_journeys_change(before: Known, added: Scan, after: History) {
-  require after.is_sound() and journeys.adds(before, added, after.known)
+pub proof fn only_affected_journeys_change(before: Known, cause: Scan, after: History) {
+  require after.is_sound() and journeys.differ_by(before, cause, after.known)
   claim every carton: Text {
     every scan: Scan {
-      if scan.precedes(added) or (scans.is_carton(carton) and not after.is_exposed(carton, added)) {
+      if scan.precedes(cause) or (scans.is_carton(carton) and not after.is_exposed(carton, cause)) {
         is_in_journey(after.known, carton, scan) == is_in_journey(before, carton, scan)
       }
     }
   } by {
-    only_exposed_cartons_change(before, added, after, carton)
+    only_exposed_cartons_change(before, cause, after, carton)
   }
 }

@@ -42,45 +42,45 @@ pub spec fn was_in_during(
     or (was_in(known, unit, container, scan) and bears_on(known, cause, container, scan))
 }
 
-proof fn stay_only_changes_nearby(before: Known, added: Scan, after: Known, scan: Scan) {
-  require adds(before, added, after)
+proof fn stay_only_changes_nearby(before: Known, cause: Scan, after: Known, scan: Scan) {
+  require differ_by(before, cause, after)
   claim every unit: Text {
     every container: Text {
       was_in(after, unit, container, scan) == was_in(before, unit, container, scan)
-        or (added.precedes(scan) and bears_on(after, added, unit, scan) and takes_out(added, unit))
+        or (cause.precedes(scan) and bears_on(after, cause, unit, scan) and takes_out(cause, unit))
     }
   }
 }
 
-// A new scan changes nothing before it, and nothing for a unit that's outside the one scanned for
-// as long as the scan bears on it.
+// Adding or voiding a scan changes nothing before it, and nothing for a unit that's outside the one
+// scanned for as long as the scan bears on it.
 pub proof fn scan_only_changes_its_contents(
   before: Known,
-  added: Scan,
+  cause: Scan,
   after: Known,
   unit: Str,
   scan: Scan,
 ) {
-  require adds(before, added, after)
+  require differ_by(before, cause, after)
   claim reaches(after, scan, unit) == reaches(before, scan, unit)
-    or (not scan.precedes(added)
-      and (unit == added.unit
-        or was_in_during(after, unit, added.unit, added, scan)
+    or (not scan.precedes(cause)
+      and (unit == cause.unit
+        or was_in_during(after, unit, cause.unit, cause, scan)
         or any pallet: Unit {
-          was_in(after, pallet, added.unit, added)
-            and was_in_during(after, unit, pallet, added, scan)
+          was_in(after, pallet, cause.unit, cause)
+            and was_in_during(after, unit, pallet, cause, scan)
         }))
 
-  stay_only_changes_nearby(before, added, after, scan)
+  stay_only_changes_nearby(before, cause, after, scan)
 }
 
-pub proof fn report_changes_nothing_else(before: Known, added: Scan, after: Known, unit: Str) {
-  require adds(before, added, after)
+pub proof fn report_changes_nothing_else(before: Known, cause: Scan, after: Known, unit: Str) {
+  require differ_by(before, cause, after)
   claim every scan: Scan {
-    added.is_handling()
-      or scan == added
+    cause.is_handling()
+      or scan == cause
       or reaches(after, scan, unit) == reaches(before, scan, unit)
   } by {
-    stay_only_changes_nearby(before, added, after, scan)
+    stay_only_changes_nearby(before, cause, after, scan)
   }
 }
