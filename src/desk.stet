@@ -27,7 +27,10 @@ pub type State {
 }
   claim @tracker.is_filled()
 
-pub type Input = booking(Booking) | scan(Scan)
+pub type Input = booking(Booking) | scan(Scan) | void(Scan)
+
+// An unmatched void is accepted too, and waits for its scan.
+pub type Verdict = accepted | unmatched_void | refused(Refusal)
 
 const changed = tasks.Notify.new()
 const progressed = tasks.Notify.new()
@@ -45,14 +48,16 @@ fn State.record(edit self, take changes: List<Change>) {
   changed.wake_all()
 }
 
-fn State.submit(edit self, input: Input, now: Moment) -> Refusal? {
+fn State.submit(edit self, input: Input, now: Moment) -> Verdict {
+  is_unmatched = input is :void(target) and not @tracker.has_seen(target)
   changes = match input {
-    :booking(booking) => @tracker.book(booking) catch refusal { return refusal }
-    :scan(scan) => @tracker.add_scan(scan, now) catch refusal { return refusal }
+    :booking(booking) => @tracker.book(booking) catch refusal { return :refused(refusal) }
+    :scan(scan) => @tracker.add_scan(scan, now) catch refusal { return :refused(refusal) }
+    :void(scan) => @tracker.void(scan)
   }
 
   @record(changes)
-  none
+  if is_unmatched { :unmatched_void } else { :accepted }
 }
 
 fn State.end_input(edit self) {

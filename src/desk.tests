@@ -12,8 +12,8 @@ fn new_tracker() -> Tracker { Tracker.new([(acme, 9), (:dispatchers, 9)]) }
 
 test "a sender waits until the last of the changes so far is saved" {
   with Desk = State.new(new_tracker()) {
-    expect Desk.submit(:booking(booking()), midnight()) is none
-    expect Desk.submit(:scan(scan("1 C1 deliver Shop")), midnight()) is none
+    expect Desk.submit(:booking(booking()), midnight()) is :accepted
+    expect Desk.submit(:scan(scan("1 C1 deliver Shop")), midnight()) is :accepted
     expect Desk.take_unsaved() is some([:booked(_), :scanned(_), :queued(_)])
 
     start = Clock.monotonic()

@@ -102,8 +102,7 @@ pub fn History.has(self, scan: Scan) -> Bool {
 pub fn History.add(edit self, scan: Scan) {
   require not @voided.has(scan)
   proved require @is_sound()
-  claim journeys.adds(old @known, scan, @known) and @is_sound()
-  claim identical(@voided, old @voided)
+  claim @adds(old self, scan) and @is_sound()
 
   if @has(scan) { return }
   @file(scan)
@@ -122,6 +121,11 @@ pub fn History.void(edit self, scan: Scan) {
   }
 
   @voided.add(scan)
+}
+
+// Whether this is `before` with just that scan added.
+pub spec fn History.adds(self, before: History, scan: Scan) -> Bool {
+  journeys.adds(before.known, scan, @known) and identical(@voided, before.voided)
 }
 
 // Whether this is `before` with just that scan voided.

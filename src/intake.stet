@@ -1,4 +1,4 @@
-// Reads bookings and scans from standard input, one JSON object to a line.
+// Reads bookings, scans and voids from standard input, one JSON object to a line.
 import io
 import json { Json }
 import system
@@ -7,20 +7,33 @@ import ./desk { Desk, Input }
 import ./scans { Scan }
 import ./shipments { Booking }
 
-type BookingLine = book(Booking)
+// A line that isn't a scan.
+type Instruction = book(Booking) | void(Void)
+data Void { scan: Scan }
 
-BookingLine is Json { tag = :member("type") }
+Instruction is Json { tag = :member("type") }
 
 fn parse(line: [u8]) -> Input {
-  if json.parse(line).at("type").text() != "book" { return :scan(json.decode_strict<Scan>(line)) }
-  :book(booking) = json.decode_strict<BookingLine>(line)
-  :booking(booking)
+  if json.parse(line).at("type").text() is not "book" | "void" {
+    return :scan(json.decode_strict<Scan>(line))
+  }
+
+  match take json.decode_strict<Instruction>(line) {
+    :book(booking) => :booking(booking)
+    :void(void) => :void(void.scan)
+  }
 }
 
 // Returns why the line was refused, if it was.
-fn submit(line: [u8]) -> LogLine? {
+fn submit(line: [u8], line_number: Int) -> LogLine? {
   input = parse(line) catch e { return "{e}" }
-  Desk.submit(input, Clock.now())?.reason
+  match Desk.submit(input, Clock.now()) {
+    :accepted => {}
+    :unmatched_void => Log.line("the void on line {line_number} matches no scan yet, and is kept")
+    :refused(refusal) => return refusal.reason
+  }
+
+  none
 }
 
 // This keeps a fast input from getting far ahead of a slow disk.
@@ -31,7 +44,7 @@ pub fn read_all() -> Int {
   var input = io.stdin(), line_number = 0, refused = 0
   while tasks.yield_now() and input.read_line() is some(line) {
     line_number += 1
-    if not line.trim().is_empty() and submit(line) is some(reason) {
+    if not line.trim().is_empty() and submit(line, line_number) is some(reason) {
       Log.line("line {line_number} was refused: {reason}")
       refused += 1
     }

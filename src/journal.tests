@@ -83,11 +83,12 @@ fn changes_of_each_kind() -> List<Change> {
     :scanned(damaged),
     :queued(Message { to: :customer("acme"), id: 1, shipment: "S1", news: format.Flat(news) }),
     :sent(Receipt { to: :customer("acme"), id: 1, at: midnight() }),
+    :voided(damaged),
   ]
 }
 
 test "wherever the damage is, only the last line is ever dropped" {
-  changes = changes_of_each_kind()[..each(2..=4)]
+  changes = changes_of_each_kind()[..each(2..=5)]
   for saving in changes { save([saving]) }
   var bytes = copy Fs.files["data/journal"]
   last_line = 1 + try bytes[..bytes.size - 1].find_last('\n')

@@ -1,6 +1,5 @@
 // The history and the booked shipments, kept in step with each other.
 import ./history { History }
-import ./journeys
 import ./messages { News, Recipient }
 import ./scans { Scan }
 import ./shipments { Booking, Shipment }
@@ -87,16 +86,27 @@ pub fn Ledger.book(edit self, booking: Booking) {
   }
 }
 
-// Returns the shipments that the scan may have affected.
-pub fn Ledger.add_scan(edit self, scan: Scan) -> List<Text> {
-  claim journeys.adds(old @history.known, scan, @history.known) and @has_stories_of(old self)
+pub type Amendment = add | void
+
+// Adds the scan to the history or voids it, and returns the shipments that this may have affected.
+pub fn Ledger.amend(edit self, amendment: Amendment, scan: Scan) -> List<Text> {
+  claim match amendment {
+    :add => @history.adds(old @history, scan)
+    :void => @history.voids(old @history, scan)
+  }
+
+  claim @has_stories_of(old self)
   claim every name: Text { @customer_of(name) == (old self).customer_of(name) }
   claim @has_owners_of(old self)
   claim every name: Text {
     result.has(name) or identical(@shipments.get(name), (old @shipments).get(name))
   }
 
-  @history.add(scan)
+  match amendment {
+    :add => @history.add(scan)
+    :void => @history.void(scan)
+  }
+
   proof history.only_affected_journeys_change(old @history.known, scan, @history)
   var affected = Set<Text>()
   cartons = @history.cartons_affected_by(scan)

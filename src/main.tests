@@ -634,3 +634,100 @@ test "of all the URLs, the worker starts with just the http and https ones" with
       == if is_http { CommandResult {} } else { refusal_of("dispatchers") }
   })
 }
+
+fn void_of(scan_json: Str) -> Text { `{"type":"void","scan":` + scan_json + "}\n" }
+fn void_line(text: Str) -> Text { void_of(json.encode(scan(text))) }
+
+test "a voided delivery gives way to the real one, and stays voided in a later run" with scenarios {
+  with_printing("", () => {
+    booking = booking_line("S1", "acme", ["C1"])
+    trip = [
+      "1 C1 load T1", "2 T1 depart Reno", "3 T1 deliver Elko", "4 T1 depart Elko",
+      "5 C1 deliver Ely",
+    ]
+    void = void_line("3 T1 deliver Elko")
+    expect run_quietly(booking + scan_lines(trip) + void) == [
+      "1 S1 location: 2 T1 depart Reno (C1)",
+      "2 S1 delivered: 3 T1 deliver Elko (C1)",
+      "3 S1 correction: not 3 T1 deliver Elko (C1), 4 T1 depart Elko (C1)",
+      "4 S1 delivered: 5 C1 deliver Ely (C1)",
+    ]
+
+    again = scan_lines(trip.reversed()) + booking + void
+    expect run_quietly(again + scan_lines(["6 C1 damage wet"]))
+      == ["5 S1 damage: 6 C1 damage wet (C1)"]
+  })
+}
+
+test "a void that comes before its scan is logged once and kept, whatever its date" with scenarios {
+  with_printing("", () => {
+    ahead = `{"type":"arrive","at":"2125-01-06T09:00:00Z","unit":"trailer:T1","place":"Ely"}`
+    in_another_zone =
+      `{"type":"load","at":"2027-01-04T16:02:00-08:00","unit":"carton:C1","into":"trailer:T2"}`
+    input = booking_line("S1", "acme", ["C1"])
+      + void_of(in_another_zone)
+      + scan_lines(["1 C1 load T1", "2 C1 load T2", "3 T2 depart Reno", "4 T1 depart Reno"])
+      + void_line("4 T1 depart Elko")
+      + void_of(ahead)
+      + "{ahead}\n"
+    result = run_command(command, input: input)
+    expect result.exit_code == 0
+    expect summaries(result.stdout) == ["1 S1 location: 4 T1 depart Reno (C1)"]
+    expect result.stderr
+      == [2, 7, 8]
+        .map(line => "the void on line {line} matches no scan yet, and is kept\n")
+        .join("")
+    expect run_quietly("{ahead}\n" + input + scan_lines(["4 T1 depart Elko"])).is_empty()
+  })
+}
+
+test "voiding a pallet's loading puts its cartons back on the other trailer" with scenarios {
+  with_printing("", () => {
+    input = booking_line("S1", "acme", ["C1", "C2"])
+      + scan_lines([
+        "1 C1 load P1", "1 C2 load P1", "2 P1 load T1", "3 P1 load T2", "4 T1 depart Reno",
+        "5 T2 depart Reno",
+      ])
+      + `{"type":"damage","at":"2027-01-05T00:06:00Z","unit":"trailer:T1"}`
+      + "\n"
+      + void_line("3 P1 load T2")
+      + void_of(`{"type":"damage","at":"2027-01-05T00:06:00.000Z","unit":"trailer:T1","note":""}`)
+    expect run_quietly(input) == [
+      "1 S1 location: 5 T2 depart Reno (C1 C2)",
+      "2 S1 correction: not 5 T2 depart Reno (C1 C2), 4 T1 depart Reno (C1 C2)",
+      "3 S1 damage: 6 T1 damage  (C1 C2)",
+      "4 S1 correction: not 6 T1 damage  (C1 C2)",
+    ]
+  })
+}
+
+test "a scan that's copied from a message is voided, and one a microsecond later isn't"
+    with scenarios {
+  with_printing("", () => {
+    first = run_in("data", [s1_booking, c1_arrival.replace(":00Z", ":00.1234567Z")])
+    printed = json.parse(first.stdout)
+    expect run_quietly(void_of(printed.at("scan").json().text())) is [correction]
+      and correction.starts_with("2 S1 correction: not")
+    expect run_quietly(c1_arrival.replace(":00Z", ":00.123457Z")) is [location]
+      and location.starts_with("3 S1 location")
+  })
+}
+
+test "a void of any other form is refused" with scenarios {
+  with_printing("", () => {
+    bad_line: Text = each(
+      `{"type":"void"}` + "\n",
+      void_of("null"),
+      void_of("[{c1_arrival}]"),
+      void_of(s1_booking),
+      void_of(void_of(c1_arrival).trim()),
+      void_of(c1_arrival + `,"why":"typo"`),
+      void_of(c1_arrival.replace("}", `,"why":"typo"}`)),
+      void_of(c1_arrival.replace(`,"place":"Reno"`, "")),
+      void_of(`{"type":"load","at":"2025-01-06T09:00:00Z","unit":"pallet:P1","into":"carton:C1"}`),
+    )
+    result = run_in("data", [bad_line.trim(), s1_booking, c1_arrival])
+    expect result.exit_code == 1 and result.stdout == "{first_location.body}\n"
+    expect result.stderr.lines() is [line] and line.starts_with("line 1 was refused")
+  })
+}

@@ -12,7 +12,7 @@ import ./shipments { Booking, Shipment }
 
 part guarantees
 
-pub type Change = booked(Booking) | scanned(Scan) | queued(Message) | sent(Receipt)
+pub type Change = booked(Booking) | scanned(Scan) | voided(Scan) | queued(Message) | sent(Receipt)
 pub data Receipt { to: Recipient, id: Int, at: Moment }
 
 pub Change is Json { is_saved = true }
@@ -54,6 +54,11 @@ pub type Tracker { ledger: Ledger = Ledger.new(), outboxes: Outboxes }
   // Only a booking changes which pieces a shipment has.
   claim every pub method except [apply, book] { @ledger.has_owners_of(old @ledger) }
 
+  // A void is final.
+  claim every pub method {
+    every scan in old @ledger.history.voided { @ledger.history.voided.has(scan) }
+  }
+
   // Only a receipt takes a message out of a queue.
   claim every pub method except [apply, mark_sent] {
     every to: Recipient { sent_count(@outboxes, to) == sent_count(old @outboxes, to) }
@@ -68,8 +73,8 @@ pub table Refusal  | reason: LogLine {
   in_the_future    | "the scan is dated more than an hour from now"
 }
 
-// A scan can't be taken back, so one from a scanner whose clock is years ahead would stay the
-// latest news of everything that's ever put in that trailer.
+// Until someone voided it, a scan from a scanner whose clock is years ahead would stay the latest
+// news of everything that's ever put in that trailer.
 const max_clock_error = 1h
 
 pub fn Tracker.new(capacities: [(Recipient, Size)]) -> Tracker {
@@ -78,7 +83,7 @@ pub fn Tracker.new(capacities: [(Recipient, Size)]) -> Tracker {
   Tracker { outboxes: Map.of(capacities, ((to, capacity)) => (to, Outbox.new(capacity))) }
 }
 
-// This and the three methods after it return the changes that they've made.
+// This and the four methods after it return the changes that they've made.
 pub fn Tracker.book(edit self, booking: Booking) -> List<Change> {
   claim if succeeds { @ledger.customer_of(booking.shipment) == booking.customer }
   claim if fails or (old @ledger).shipments.has(booking.shipment) {
@@ -104,14 +109,23 @@ pub fn Tracker.book(edit self, booking: Booking) -> List<Change> {
 }
 
 pub fn Tracker.add_scan(edit self, scan: Scan, now: Moment) -> List<Change> {
-  claim fails == (scan.at > now + 1h and not (old @ledger).history.known.has(scan))
-  claim if succeeds {
-    journeys.adds(old @ledger.history.known, scan, @ledger.history.known)
+  claim fails == (scan.at > now + 1h and not (old self).has_seen(scan))
+  claim if fails or (old self).has_seen(scan) {
+    identical(self, old self)
+  } else {
+    @ledger.history.adds(old @ledger.history, scan)
   }
 
-  if @ledger.history.has(scan) { return [] }
+  if @has_seen(scan) { return [] }
   if scan.at > now + max_clock_error { fail Refusal.in_the_future }
   @make(:scanned(scan))
+}
+
+pub fn Tracker.void(edit self, scan: Scan) -> List<Change> {
+  claim @ledger.history.voids(old @ledger.history, scan)
+
+  if @ledger.history.voided.has(scan) { return [] }
+  @make(:voided(scan))
 }
 
 pub fn Tracker.mark_sent(edit self, receipt: Receipt) -> List<Change> {
@@ -128,6 +142,13 @@ pub fn Tracker.resume(edit self) -> List<Change> {
   claim @is_filled()
 
   @fill_queues(@outboxes.keys())
+}
+
+// Whether the scan has come in, or a void of it.
+pub fn Tracker.has_seen(self, scan: Scan) -> Bool {
+  claim result == (@ledger.history.known.has(scan) or @ledger.history.voided.has(scan))
+
+  @ledger.history.has(scan) or @ledger.history.voided.has(scan)
 }
 
 pub fn Tracker.next_message(self, to: Recipient) -> Message? {
@@ -241,7 +262,8 @@ pub fn Tracker.apply(edit self, change: Change) -> List<Recipient> {
 
   claim if change is :queued(message) { result == [message.to] }
   claim match change {
-    :scanned(scan) => journeys.adds(old @ledger.history.known, scan, @ledger.history.known)
+    :scanned(scan) => @ledger.history.adds(old @ledger.history, scan)
+    :voided(scan) => @ledger.history.voids(old @ledger.history, scan)
     else => identical(@ledger.history, old @ledger.history)
   }
 
@@ -271,7 +293,11 @@ pub fn Tracker.apply(edit self, change: Change) -> List<Recipient> {
       join_lines(edit @outboxes, @ledger, [booking.shipment])
     }
     :scanned(scan) => {
-      affected = @ledger.add_scan(scan)
+      affected = @ledger.amend(:add, scan)
+      join_lines(edit @outboxes, @ledger, affected)
+    }
+    :voided(scan) => {
+      affected = @ledger.amend(:void, scan)
       join_lines(edit @outboxes, @ledger, affected)
     }
     :queued(message) => {
