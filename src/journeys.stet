@@ -77,7 +77,7 @@ pub spec fn is_in_journey(known: Known, carton: Str, scan: Scan) -> Bool {
 }
 
 pub spec fn are_all_delivered(known: Known, cartons: [Text]) -> Bool {
-  every carton in cartons {
+  not cartons.is_empty() and every carton in cartons {
     any scan: Scan {
       scan.action.value is :deliver(_) and is_in_journey(known, carton, scan)
     }

@@ -27,7 +27,7 @@ pub type News =
 // A scan, and the shipment's pieces that it applies to.
 pub data Update { scan: Scan, pieces: List<Text> }
 
-// `is_delivered` says whether the shipment still counts as delivered after the correction.
+// `is_delivered` says whether the shipment counts as delivered after the correction.
 pub data Correction { withdrawn: List<Update>, added: List<Update>, is_delivered: Bool }
 
 // Where each piece was last reported, and which pieces have never been.
@@ -124,4 +124,43 @@ pub fn facts_in(updates: [Update]) -> Set<Fact> {
   }
 
   Set.of(updates.flat_map(update => update.pieces.map(carton => (carton, update.scan))))
+}
+
+// Turns each carton's scans into each scan's cartons.
+pub type Listing { cartons: Map<Scan, List<Text>> }
+
+pub spec fn Listing.has(self, carton: Str, scan: Scan) -> Bool {
+  @cartons.get(scan) is some(listed) and listed.has(carton)
+}
+
+pub fn Listing.new() -> Listing { Listing { cartons: Map() } }
+
+pub fn Listing.add(edit self, carton: Str, own: [Scan]) {
+  claim every other: Text {
+    every scan: Scan {
+      @has(other, scan) == ((old self).has(other, scan) or (other == carton and own.has(scan)))
+    }
+  }
+
+  for position, next in own {
+    invariant every other: Text {
+      every scan: Scan {
+        @has(other, scan)
+          == ((old self).has(other, scan) or (other == carton and own[..position].has(scan)))
+      }
+    }
+
+    @cartons.get_or_insert(next, []).push(carton)
+  }
+}
+
+// These are in order of time.
+pub fn Listing.updates(self) -> List<Update> {
+  claim every carton: Text {
+    every scan: Scan { lists(result, carton, scan) == @has(carton, scan) }
+  }
+
+  var updates = @cartons.map((scan, listed) => Update { scan, pieces: listed })
+  updates.sort_with((a, b) => a.scan.is_before(b.scan))
+  updates
 }

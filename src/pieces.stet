@@ -21,11 +21,12 @@ pub type Piece {
     not @withdrawn.has(step.scan) and (step.status is not :late or step.scan.is_movement())
   }
 
-pub fn Piece.new(carton: Str) -> Piece {
+// `believed` is what the customer was told of the carton before it was dropped, if it was.
+pub fn Piece.new(carton: Str, take believed: List<Scan> = []) -> Piece {
   proved require scans.is_carton(carton)
-  claim result.carton == carton and result.steps.is_empty() and result.withdrawn.is_empty()
+  claim result.carton == carton and result.steps.is_empty() and result.withdrawn == old believed
 
-  Piece { carton }
+  Piece { carton, withdrawn: believed }
 }
 
 pub spec fn Piece.journey(self) -> [Scan] { @steps.map(step => step.scan) }
@@ -52,8 +53,10 @@ pub spec fn Piece.is_believed(self, scan: Scan) -> Bool {
   @withdrawn.has(scan) or @steps.has(Step { scan, status: :told })
 }
 
-pub spec fn Piece.is_believed_delivered(self) -> Bool {
-  any scan: Scan { scan.action.value is :deliver(_) and @is_believed(scan) }
+pub fn Piece.believed(self) -> List<Scan> {
+  claim every scan: Scan { result.has(scan) == @is_believed(scan) }
+
+  @withdrawn + scans_with(@steps, :told)
 }
 
 // Whether the only steps that are untold are movements that the carton has since gone beyond.
@@ -81,8 +84,8 @@ pub spec fn Piece.is_marked_by(self, before: Piece, news: News) -> Bool {
     }
 }
 
-// Brings the journey up to date after `cause` was added to the history. With no cause, it traces
-// the whole journey.
+// Brings the journey up to date after `cause` was added to the history or voided. With no cause, it
+// traces the whole journey.
 pub fn Piece.retrace(edit self, history: History, cause: Scan?) {
   proved require history.is_sound()
   proved require cause is not some(scan) or @follows_until(history.known, scan)

@@ -2,7 +2,9 @@
 import json { Json }
 import ./history { History }
 import ./journeys { Known }
-import ./messages { Alert, Correction, News, Recipient, Update, lists, says, says_delivered }
+import ./messages {
+  Alert, Correction, Listing, News, Recipient, Update, lists, says, says_delivered,
+}
 import ./pieces { Piece, Step }
 import ./scans { Name, Scan }
 import ./separation
@@ -10,45 +12,98 @@ import ./separation
 part proofs/shipments
 
 pub data Booking { shipment: Name, customer: Name, pieces: Cartons }
+  where not pieces.is_empty(), "\"pieces\": must be one or more different cartons"
 
 pub type Cartons = List<Text>
-  where not it.is_empty()
-      and it.all(piece => scans.is_carton(piece))
-      and Set.of(it).size == it.size, "must be one or more different cartons"
+  where it.all(piece => scans.is_carton(piece)) and Set.of(it).size == it.size,
+    "must be one or more different cartons"
 
 pub Booking is Json
 
 pub type Shipment {
   pub readonly customer: Text,
   pub readonly pieces: List<Piece>,
+  // What the customer was told of each carton that's no longer a piece, until it's withdrawn.
+  dropped: Map<Text, List<Scan>> = Map(),
+  // Whether the customer last heard that the whole shipment is delivered.
+  is_called_delivered: Bool = false,
   // Whether the dispatchers' last alert said that the pieces were separated.
   is_flagged: Bool = false,
   // All the news that has been marked as told, in order.
   pub readonly story: ProofOnly<List<News>> = proof_only([]),
 }
-  claim not @pieces.is_empty() and @pieces.all_distinct(piece => piece.carton)
+  claim @pieces.all_distinct(piece => piece.carton)
+  claim every piece in @pieces { not @dropped.has(piece.carton) }
+  claim every _, believed in @dropped { not believed.is_empty() }
 
 pub spec fn Shipment.cartons(self) -> [Text] { @pieces.map(piece => piece.carton) }
 
-// Some of the cartons may have been scanned before the booking came in.
+// Whether the carton has been dropped, and the customer still believes that the scan applies to it.
+pub spec fn Shipment.is_left_over(self, carton: Str, scan: Scan) -> Bool {
+  @dropped.get(carton) is some(believed) and believed.has(scan)
+}
+
+// Whether this has the customer of `before`, who has been told just the same.
+pub spec fn Shipment.has_story_of(self, before: Shipment) -> Bool {
+  @customer == before.customer
+    and @story == before.story
+    and (@is_in_step() or not before.is_in_step())
+}
+
 pub fn Shipment.new(booking: Booking, history: History) -> Shipment {
   proved require history.is_sound()
-  claim result.customer == booking.customer and result.cartons() == booking.pieces
+  claim result.customer == booking.customer
+  claim every carton: Text { result.cartons().has(carton) == booking.pieces.has(carton) }
   claim every piece in result.pieces { piece.follows(history.known) }
   claim result.story.is_empty() and result.is_in_step()
 
-  var all = booking.pieces.map(carton => Piece.new(carton))
-  for index, edit piece in all {
-    invariant every position, other in all {
-      other.carton == booking.pieces[position]
-        and (every scan: Scan { not other.is_believed(scan) })
-        and (position >= index or other.follows(history.known))
+  var shipment = Shipment { customer: booking.customer, pieces: [] }
+  shipment.replace_pieces(booking.pieces, history)
+  shipment
+}
+
+pub fn Shipment.replace_pieces(edit self, cartons: Cartons, history: History) {
+  proved require history.is_sound() and every piece in @pieces { piece.follows(history.known) }
+  claim every carton: Text { @cartons().has(carton) == cartons.has(carton) }
+  claim every piece in @pieces { piece.follows(history.known) }
+  claim @has_story_of(old self)
+
+  @drop_all_but(Set.of(cartons))
+  kept = Set.of(@pieces.map(piece => piece.carton))
+  for position, carton in cartons {
+    invariant @has_story_of(old self) and every piece in @pieces { piece.follows(history.known) }
+    invariant every other: Text {
+      @cartons().has(other) == (kept.has(other) or cartons[..position].has(other))
     }
 
-    piece.retrace(history, none)
+    if not kept.has(carton) { @add_piece(carton, history) }
   }
+}
 
-  Shipment { customer: booking.customer, pieces: all }
+fn Shipment.drop_all_but(edit self, wanted: Set<Text>) {
+  claim @pieces == (old @pieces).filter(piece => wanted.has(piece.carton))
+  claim @has_story_of(old self)
+
+  dropping = @pieces.filter(piece => not wanted.has(piece.carton))
+  @pieces.retain(piece => wanted.has(piece.carton))
+  for piece in dropping {
+    believed = piece.believed()
+    if not believed.is_empty() { @dropped[piece.carton] = believed }
+  }
+}
+
+// The carton may have been scanned already, and may have been a piece before.
+fn Shipment.add_piece(edit self, carton: Str, history: History) {
+  proved require history.is_sound() and scans.is_carton(carton) and not @cartons().has(carton)
+  claim @pieces.last() is some(added)
+    and @pieces == old @pieces + [added]
+    and added.carton == carton
+    and added.follows(history.known)
+  claim @has_story_of(old self)
+
+  var piece = Piece.new(carton, @dropped.swap_remove(carton) else [])
+  piece.retrace(history, none)
+  @pieces.push(piece)
 }
 
 pub fn Shipment.matches(self, booking: Booking) -> Bool {
@@ -68,38 +123,45 @@ pub fn Shipment.retrace(edit self, piece_index: Size, history: History, cause: S
 }
 
 spec fn Shipment.has_every_piece_delivered(self) -> Bool {
-  every piece in @pieces {
+  not @pieces.is_empty() and every piece in @pieces {
     any step in piece.steps { step.scan.action.value is :deliver(_) }
   }
 }
 
 spec fn Shipment.is_fully_repaired_by(self, correction: Correction) -> Bool {
-  every piece in @pieces {
+  (every carton: Text {
     every scan: Scan {
-      lists(correction.withdrawn, piece.carton, scan) == piece.withdrawn.has(scan)
-        and lists(correction.added, piece.carton, scan)
-          == piece.steps.has(Step { scan, status: :late })
+      not @is_left_over(carton, scan) or lists(correction.withdrawn, carton, scan)
     }
-  }
+  })
+    and every piece in @pieces {
+      every scan: Scan {
+        lists(correction.withdrawn, piece.carton, scan) == piece.withdrawn.has(scan)
+          and lists(correction.added, piece.carton, scan)
+            == piece.steps.has(Step { scan, status: :late })
+      }
+    }
 }
 
-// Whether all that the news says is about these pieces, and is true and new.
+// Whether all that the news says is true and new, and about these pieces or those dropped.
 pub spec fn Shipment.is_true_and_new(self, news: News) -> Bool {
   every carton: Text {
     every scan: Scan {
       (not news.asserts(carton, scan) or any piece in @pieces {
         piece.carton == carton and piece.journey().has(scan) and not piece.is_believed(scan)
       })
-        and (not news.withdraws(carton, scan) or any piece in @pieces {
-          piece.carton == carton and not piece.journey().has(scan) and piece.is_believed(scan)
-        })
+        and (not news.withdraws(carton, scan)
+          or @is_left_over(carton, scan)
+          or any piece in @pieces {
+            piece.carton == carton and not piece.journey().has(scan) and piece.is_believed(scan)
+          })
     }
   }
 }
 
-// Whether every piece has a delivery that has been told, or that this news tells.
+// Whether there are pieces, and each has a delivery that has been told, or that this news tells.
 spec fn Shipment.is_completed_by(self, news: News) -> Bool {
-  every piece in @pieces {
+  not @pieces.is_empty() and every piece in @pieces {
     any step in piece.steps {
       step.scan.action.value is :deliver(_)
         and (step.status is :told or news.asserts(piece.carton, step.scan))
@@ -114,7 +176,8 @@ pub spec fn Shipment.is_due(self, news: News) -> Bool {
   @is_true_and_new(news) and news.has_right_type() and match news {
     :correction(correction) =>
       @is_fully_repaired_by(correction) and correction.is_delivered == @is_completed_by(news)
-    else => (every piece in @pieces { piece.withdrawn.is_empty() })
+    else => @dropped.is_empty()
+      and (every piece in @pieces { piece.withdrawn.is_empty() })
       and (news is :location(_) | :damage(_) or (news is :delivered(_)) == @is_completed_by(news))
   }
 }
@@ -126,13 +189,35 @@ pub spec fn Shipment.is_in_step(self) -> Bool {
   (every piece in @pieces {
     every scan: Scan { piece.is_believed(scan) == says(@story, piece.carton, scan) }
   })
+    and (every carton: Text {
+      every scan: Scan {
+        @cartons().has(carton) or @is_left_over(carton, scan) == says(@story, carton, scan)
+      }
+    })
     and @is_flagged == messages.says_separated(@story)
-    and says_delivered(@story) == every piece in @pieces { piece.is_believed_delivered() }
+    and @is_called_delivered == says_delivered(@story)
+}
+
+// Whether there are pieces, and each one's delivery has been told and still stands.
+fn Shipment.has_told_every_delivery(self) -> Bool {
+  claim result
+    == (not @pieces.is_empty() and every piece in @pieces {
+      any step in piece.steps {
+        step.scan.action.value is :deliver(_) and step.status is :told
+      }
+    })
+
+  not @pieces.is_empty() and @pieces.all(piece => piece.delivery()?.status == :told)
+}
+
+// Whether the customer is mistaken about a dropped carton, or about the whole being delivered.
+fn Shipment.is_misdescribed(self) -> Bool {
+  not @dropped.is_empty() or @is_called_delivered != @has_told_every_delivery()
 }
 
 // Whether no correction, delivery, damage report or latest location is owed.
 pub spec fn Shipment.owes_no_update(self) -> Bool {
-  every piece in @pieces {
+  not @is_misdescribed() and every piece in @pieces {
     piece.withdrawn.is_empty()
       and piece.steps.all(step => step.status is not :late)
       and piece.skips_only_intermediate_locations()
@@ -144,8 +229,13 @@ pub spec fn Shipment.owes_no_update(self) -> Bool {
 pub fn Shipment.next_update(self) -> News? {
   claim if result is some(news) { @is_due(news) }
 
-  // No message is empty, and a location is never one that the piece has already gone beyond.
-  claim if result is some(news) { news.says_something() }
+  // No message is empty, unless it's a correction that changes whether the shipment is delivered.
+  claim if result is some(news) {
+    news.says_something()
+      or (news is :correction(correction) and correction.is_delivered != @is_called_delivered)
+  }
+
+  // A location is never one that the piece has already gone beyond.
   claim if result is some(:location(update)) {
     every piece in @pieces {
       not update.pieces.has(piece.carton) or piece.latest_place() == update.scan
@@ -153,9 +243,10 @@ pub fn Shipment.next_update(self) -> News? {
   }
 
   // A correction comes as soon as one is needed.
-  claim (result is some(:correction(_))) == any piece in @pieces {
-    not piece.withdrawn.is_empty() or any step in piece.steps { step.status is :late }
-  }
+  claim (result is some(:correction(_)))
+    == (@is_misdescribed() or any piece in @pieces {
+      not piece.withdrawn.is_empty() or any step in piece.steps { step.status is :late }
+    })
 
   claim if result is some(:delivered(_)) { @has_every_piece_delivered() }
   claim if result is some(:correction(correction)) and correction.is_delivered {
@@ -165,7 +256,7 @@ pub fn Shipment.next_update(self) -> News? {
   // There's news for as long as a correction, delivery, damage report or latest location is owed.
   claim (result is none) == @owes_no_update()
 
-  if @pieces.any(piece => piece.needs_correction()) {
+  if @is_misdescribed() or @pieces.any(piece => piece.needs_correction()) {
     correction = @correction()
     proof @repair_says_something(correction)
     return :correction(correction)
@@ -221,10 +312,35 @@ fn Shipment.correction(self) -> Correction {
   claim result.is_delivered == @is_completed_by(:correction(result))
 
   Correction {
-    withdrawn: @updates(piece => piece.withdrawn),
-    added: @updates(piece => piece.late_movements()),
-    is_delivered: @pieces.all(piece => piece.delivery()?.status == :told),
+    withdrawn: @withdrawals().updates(),
+    added: @listing(piece => piece.late_movements()).updates(),
+    is_delivered: @has_told_every_delivery(),
   }
+}
+
+fn Shipment.withdrawals(self) -> Listing {
+  claim every carton: Text {
+    every scan: Scan {
+      result.has(carton, scan)
+        == (@is_left_over(carton, scan)
+          or any piece in @pieces { piece.carton == carton and piece.withdrawn.has(scan) })
+    }
+  }
+
+  var listing = @listing(piece => piece.withdrawn)
+  spec of_pieces = listing
+  for carton, believed in @dropped {
+    invariant every other: Text {
+      every scan: Scan {
+        listing.has(other, scan)
+          == (of_pieces.has(other, scan) or (@is_left_over(other, scan) and not _rest.has(other)))
+      }
+    }
+
+    listing.add(carton, believed)
+  }
+
+  listing
 }
 
 pub spec fn Shipment.owes_no_alert(self) -> Bool {
@@ -253,8 +369,9 @@ pub fn Shipment.next_alert(self) -> News? {
   is_separated = separation.are_separated(@pieces)
   if is_separated == @is_flagged { return none }
 
+  seen = @listing(piece => if piece.last_seen() is some(step) { [step.scan] } else { [] })
   alert = Alert {
-    last_seen: @updates(piece => if piece.last_seen() is some(step) { [step.scan] } else { [] }),
+    last_seen: seen.updates(),
     never_seen: @pieces.filter(piece => piece.last_seen() is none).map(piece => piece.carton),
   }
 
@@ -291,48 +408,44 @@ pub fn Shipment.next_news(self, to: Recipient) -> News? {
   }
 }
 
-// Turns each piece's scans into each scan's pieces, in order of time.
-fn Shipment.updates(self, scans_of: fn(Piece) -> List<Scan>) -> List<Update> {
+fn Shipment.listing(self, scans_of: fn(Piece) -> List<Scan>) -> Listing {
   claim every carton: Text {
     every scan: Scan {
-      lists(result, carton, scan)
+      result.has(carton, scan)
         == any piece in @pieces { piece.carton == carton and scans_of(piece).has(scan) }
     }
   }
 
-  var cartons = Map<Scan, List<Text>>()
+  var listing = Listing.new()
   for index, piece in @pieces {
     invariant every carton: Text {
       every scan: Scan {
-        (cartons.get(scan) is some(listed) and listed.has(carton))
+        listing.has(carton, scan)
           == any done in @pieces[..index] { done.carton == carton and scans_of(done).has(scan) }
       }
     }
 
-    spec before = cartons
-    own = scans_of(piece)
-    for position, scan in own {
-      invariant every carton: Text {
-        every other: Scan {
-          (cartons.get(other) is some(listed) and listed.has(carton))
-            == ((before.get(other) is some(listed) and listed.has(carton))
-              or (carton == piece.carton and own[..position].has(other)))
-        }
-      }
-
-      cartons.get_or_insert(scan, []).push(piece.carton)
-    }
+    listing.add(piece.carton, scans_of(piece))
   }
 
-  var updates = cartons.map((scan, listed) => Update { scan, pieces: listed })
-  updates.sort_with((a, b) => a.scan.is_before(b.scan))
-  updates
+  listing
+}
+
+// Whether what's left over is what was in `before`, apart from what the news withdraws.
+pub spec fn Shipment.has_left_overs_of(self, before: Shipment, news: News) -> Bool {
+  every carton: Text {
+    every scan: Scan {
+      @is_left_over(carton, scan)
+        == (before.is_left_over(carton, scan) and not news.withdraws(carton, scan))
+    }
+  }
 }
 
 // Notes that this news has been queued, so that it isn't offered again.
 pub fn Shipment.mark_told(edit self, news: News) {
   claim @customer == old @customer and @pieces.size == old @pieces.size
   claim every index, piece in @pieces { piece.is_marked_by((old @pieces)[index], news) }
+  claim @has_left_overs_of(old self, news)
   claim @story == old @story + [news]
   claim @is_flagged == if news.is_alert() { news is :separated(_) } else { old @is_flagged }
 
@@ -359,6 +472,10 @@ pub fn Shipment.mark_told(edit self, news: News) {
 
         if listed.has(piece.carton) { piece.mark_told(update.scan) }
       }
+
+      if news is :partly_delivered(_) | :delivered(_) {
+        @is_called_delivered = news is :delivered(_)
+      }
     }
     :correction(correction) => {
       withdrawn = messages.facts_in(correction.withdrawn)
@@ -374,6 +491,9 @@ pub fn Shipment.mark_told(edit self, news: News) {
 
         piece.mark_corrected(withdrawn, added)
       }
+
+      mark_withdrawn(edit @dropped, withdrawn)
+      @is_called_delivered = correction.is_delivered
     }
     :separated(_) => @is_flagged = true
     :reunited(_) => @is_flagged = false
@@ -383,4 +503,23 @@ pub fn Shipment.mark_told(edit self, news: News) {
   proof if (old self).is_in_step() and (news.is_alert() or (old self).is_due(news)) {
     marking_keeps_step(old self, self, news)
   }
+}
+
+// Whatever the correction doesn't list is still owed.
+fn mark_withdrawn(edit dropped: Map<Text, List<Scan>>, withdrawn: Set<messages.Fact>) {
+  claim every carton, believed in dropped { (old dropped).has(carton) and not believed.is_empty() }
+  claim every carton: Text {
+    every scan: Scan {
+      (dropped.get(carton) is some(left) and left.has(scan))
+        == ((old dropped).get(carton) is some(before)
+          and before.has(scan)
+          and not withdrawn.has((carton, scan)))
+    }
+  }
+
+  for carton, edit believed in dropped {
+    believed.retain(scan => not withdrawn.has((carton, scan)))
+  }
+
+  dropped.retain((_, believed) => not believed.is_empty())
 }

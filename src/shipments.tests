@@ -1,4 +1,4 @@
-import ./examples { news_text, scan }
+import ./examples { news_text, scan, unit }
 
 // A shipment of the cartons C1 and C2.
 type Followed { history: History, shipment: Shipment }
@@ -127,4 +127,54 @@ test "a driver who scans no arrival can still deliver the pieces one by one" {
   expect followed.alert(["1 C1 load T1", "1 C2 load T1", "2 T1 depart Reno", "3 C1 deliver Shop"])
     is none
   expect followed.alert(["4 C2 deliver Shop"]) is none
+}
+
+fn Followed.revise(edit self, labels: [Str]) {
+  @shipment.replace_pieces(labels.map(label => "{unit(label)}"), @history)
+}
+
+test "a correction withdraws all that was said of a dropped carton, and no more is said" {
+  var followed = Followed.new()
+  _ = followed.updates(["1 C1 load T1", "1 C2 load T1", "2 C2 damage wet", "4 T1 depart Reno"])
+  followed.see(["3 C1 unload", "3 C2 unload", "5 C2 damage torn"])
+  followed.revise(["C1"])
+  expect followed.updates([])
+    == ["correction: not 2 C2 damage wet (C2), not 4 T1 depart Reno (C1 C2)"]
+}
+
+test "a carton that's added back before its correction keeps just what's still true" {
+  var followed = Followed.new()
+  _ = followed.updates(["1 C2 load T1", "2 C2 damage wet", "4 T1 depart Reno"])
+  followed.revise([])
+  followed.revise(["C2", "C1"])
+  expect followed.updates([]).is_empty()
+
+  followed.revise([])
+  followed.history.add(scan("3 C2 unload"))
+  followed.revise(["C2"])
+  expect followed.updates([]) == ["correction: not 4 T1 depart Reno (C2)"]
+}
+
+test "an empty correction says that a revision has completed a shipment, or reopened it" {
+  var followed = Followed.new()
+  _ = followed.updates(["1 C1 deliver Shop", "2 C3 deliver Shop"])
+  followed.revise(["C1"])
+  expect followed.updates([]) == ["correction: still delivered"]
+  followed.revise(["C1", "C3"])
+  expect followed.updates([]) == ["correction: ", "delivered: 2 C3 deliver Shop (C3)"]
+}
+
+test "a delivery that's told after a revision completes the shipment by itself" {
+  var followed = Followed.new()
+  followed.see(["1 C1 deliver Shop"])
+  followed.revise(["C1"])
+  expect followed.updates([]) == ["delivered: 1 C1 deliver Shop (C1)"]
+}
+
+test "a shipment with no pieces is neither delivered nor separated" {
+  var followed = Followed.new()
+  expect followed.alert(["1 C1 arrive Reno"]) is not none
+  followed.revise([])
+  expect followed.alert([]) == "reunited: "
+  expect followed.updates([]).is_empty()
 }

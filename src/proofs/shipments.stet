@@ -6,6 +6,8 @@ proof fn marking_keeps_step(before: Shipment, after: Shipment, news: News) {
   require after.is_flagged
     == if news.is_alert() { news is :separated(_) } else { before.is_flagged }
   require every index, piece in after.pieces { piece.is_marked_by(before.pieces[index], news) }
+  require after.has_left_overs_of(before, news)
+  require after.is_called_delivered == says_delivered(after.story)
   claim after.is_in_step()
 
   prove every index, piece in after.pieces {
@@ -17,17 +19,6 @@ proof fn marking_keeps_step(before: Shipment, after: Shipment, news: News) {
   }
 
   prove after.story[..after.story.size - 1] == before.story
-  prove every index, piece in after.pieces {
-    piece.is_believed_delivered()
-      == if news is :correction(_) | :delivered(_) | :partly_delivered(_) {
-        any step in before.pieces[index].steps {
-          step.scan.action.value is :deliver(_)
-            and (step.status is :told or news.asserts(piece.carton, step.scan))
-        }
-      } else {
-        before.pieces[index].is_believed_delivered()
-      }
-  }
 }
 
 // Once nothing is owed, the messages have said nothing false that they haven't withdrawn, and have
@@ -54,6 +45,8 @@ pub proof fn Shipment.deliveries_are_real(self, known: Known) {
 }
 
 proof fn Shipment.repair_says_something(self, correction: Correction) {
-  require @is_fully_repaired_by(correction) and @pieces.any(piece => piece.needs_correction())
-  claim News.correction(correction).says_something()
+  require @is_fully_repaired_by(correction)
+  claim if not @dropped.is_empty() or @pieces.any(piece => piece.needs_correction()) {
+    News.correction(correction).says_something()
+  }
 }
