@@ -56,33 +56,76 @@ pub fn Ledger.new() -> Ledger {
   Ledger { history: History.new(), shipments: Map(), owners: Map() }
 }
 
-pub fn Ledger.is_booked(self, carton: Str) -> Bool { @owners.has(carton) }
+// Whether one of the booking's cartons is in another shipment.
+pub fn Ledger.has_taken_carton(self, booking: Booking) -> Bool {
+  booking.pieces.any(
+    carton => @owners.get(carton) is some(owner) and owner.shipment != booking.shipment
+  )
+}
 
+// Books a new shipment, or revises one.
 pub fn Ledger.book(edit self, booking: Booking) {
-  require not @shipments.has(booking.shipment)
-  require not booking.pieces.any(carton => @is_booked(carton))
+  require @shipments.get(booking.shipment) is not some(current)
+    or (current.customer == booking.customer and current.revision < booking.revision)
+  require not @has_taken_carton(booking)
   claim identical(@history, old @history) and @has_stories_of(old self)
-  claim @adds_owners(old self, booking)
+  claim @applies_booking(old self, booking)
   claim @shipments.get(booking.shipment) is some(shipment)
     and shipment.customer == booking.customer
-    and shipment.cartons() == booking.pieces
+    and every carton: Text { shipment.cartons().has(carton) == booking.pieces.has(carton) }
   claim every other: Text {
     other == booking.shipment or identical(@shipments.get(other), (old @shipments).get(other))
   }
 
-  @shipments[booking.shipment] = Shipment.new(booking, @history)
-  for piece_index, carton in booking.pieces {
+  if edit @shipments.get(booking.shipment) is some(shipment) {
+    release(edit @owners, shipment)
+    shipment.revise(booking, @history)
+  } else {
+    @shipments[booking.shipment] = Shipment.new(booking, @history)
+  }
+
+  assign(edit @owners, booking.shipment, @shipments[booking.shipment])
+}
+
+fn release(edit owners: Map<Text, Owner>, shipment: Shipment) {
+  claim every carton: Text {
+    owners.get(carton)
+      == if shipment.cartons().has(carton) { none } else { (old owners).get(carton) }
+  }
+
+  for index, piece in shipment.pieces {
+    invariant every carton: Text {
+      owners.get(carton)
+        == if shipment.cartons()[..index].has(carton) { none } else { (old owners).get(carton) }
+    }
+
+    owners.swap_remove(piece.carton)
+  }
+}
+
+fn assign(edit owners: Map<Text, Owner>, name: Str, shipment: Shipment) {
+  claim every index, piece in shipment.pieces {
+    owners.get(piece.carton) is some(owner)
+      and owner.shipment == name
+      and owner.piece_index == index
+  }
+
+  claim every other: Text {
+    shipment.cartons().has(other) or owners.get(other) == (old owners).get(other)
+  }
+
+  for piece_index, piece in shipment.pieces {
     invariant every done in 0..piece_index {
-      @owners.get(booking.pieces[done]) is some(owner)
-        and owner.shipment == booking.shipment
+      owners.get(shipment.pieces[done].carton) is some(owner)
+        and owner.shipment == name
         and owner.piece_index == done
     }
 
     invariant every other: Text {
-      booking.pieces[..piece_index].has(other) or @owners.get(other) == (old @owners).get(other)
+      shipment.cartons().has(other) or owners.get(other) == (old owners).get(other)
     }
 
-    @owners[carton] = Owner { shipment: booking.shipment, piece_index }
+    owners[piece.carton] = Owner { shipment: name, piece_index }
   }
 }
 
@@ -97,7 +140,7 @@ pub fn Ledger.amend(edit self, amendment: Amendment, scan: Scan) -> List<Text> {
 
   claim @has_stories_of(old self)
   claim every name: Text { @customer_of(name) == (old self).customer_of(name) }
-  claim @has_owners_of(old self)
+  claim @has_bookings_of(old self)
   claim every name: Text {
     result.has(name) or identical(@shipments.get(name), (old @shipments).get(name))
   }
@@ -144,17 +187,34 @@ pub fn Ledger.amend(edit self, amendment: Amendment, scan: Scan) -> List<Text> {
 pub spec fn Ledger.customer_of(self, name: Str) -> Text? { @shipments.get(name)?.customer }
 
 // The shipment that has the carton as one of its pieces.
-spec fn Ledger.owner_of(self, carton: Str) -> Text? { @owners.get(carton)?.shipment }
+pub spec fn Ledger.owner_of(self, carton: Str) -> Text? { @owners.get(carton)?.shipment }
 
-// Whether the booking's cartons are now in its shipment, and all others are where they were.
-pub spec fn Ledger.adds_owners(self, before: Ledger, booking: Booking) -> Bool {
-  every carton: Text {
-    @owner_of(carton)
-      == if booking.pieces.has(carton) { booking.shipment } else { before.owner_of(carton) }
-  }
+// This is 0 for a shipment that isn't booked.
+pub spec fn Ledger.revision_of(self, name: Str) -> Int { @shipments.get(name)?.revision else 0 }
+
+// Whether the shipment has gone up to the booking's revision, and has just its cartons. Any that it
+// dropped are free, and the other shipments are as they were.
+pub spec fn Ledger.applies_booking(self, before: Ledger, booking: Booking) -> Bool {
+  before.revision_of(booking.shipment) < booking.revision
+    and (every name: Text {
+      @revision_of(name)
+        == if name == booking.shipment { booking.revision } else { before.revision_of(name) }
+    })
+    and every carton: Text {
+      if booking.pieces.has(carton) {
+        @owner_of(carton) == booking.shipment
+      } else if before.owner_of(carton) == booking.shipment {
+        @owner_of(carton) is none
+      } else {
+        @owner_of(carton) == before.owner_of(carton)
+      }
+    }
 }
 
-pub spec fn Ledger.has_owners_of(self, before: Ledger) -> Bool { identical(@owners, before.owners) }
+pub spec fn Ledger.has_bookings_of(self, before: Ledger) -> Bool {
+  identical(@owners, before.owners)
+    and every name: Text { @revision_of(name) == before.revision_of(name) }
+}
 
 pub spec fn Ledger.owes(self, name: Str, to: Recipient) -> Bool {
   @shipments.get(name) is some(shipment) and shipment.owes(to)
@@ -173,7 +233,7 @@ pub fn Ledger.mark_told(edit self, name: Str, news: News) {
 
   claim identical(@history, old @history)
   claim @customer_of(name) == (old self).customer_of(name)
-  claim @has_owners_of(old self)
+  claim @has_bookings_of(old self)
   claim every other: Text {
     other == name or identical(@shipments.get(other), (old @shipments).get(other))
   }

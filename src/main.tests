@@ -731,3 +731,120 @@ test "a void of any other form is refused" with scenarios {
     expect result.stderr.lines() is [line] and line.starts_with("line 1 was refused")
   })
 }
+
+fn revision_line(shipment: Str, revision: Int, labels: [Str], customer: Str = "acme") -> Text {
+  booking_line(shipment, customer, labels).replace("}", ",\"revision\":{revision}}")
+}
+
+test "revisions complete a shipment and reopen it, and a lower one is ignored" with scenarios {
+  with_printing("", () => {
+    input = booking_line("S1", "acme", ["C1", "C2"])
+      + scan_lines(["1 C1 deliver Elko"])
+      + revision_line("S1", 2, ["C1"])
+      + booking_line("S1", "acme", ["C1", "C2"])
+      + revision_line("S1", 3, ["C1"])
+      + revision_line("S1", 7, ["C1", "C3"])
+      + scan_lines(["2 C3 deliver Elko"])
+    expect run_quietly(input) == [
+      "1 S1 partly_delivered: 1 C1 deliver Elko (C1)",
+      "2 S1 correction: still delivered",
+      "3 S1 correction: ",
+      "4 S1 delivered: 2 C3 deliver Elko (C3)",
+    ]
+    expect run_in("data", input.lines().reversed()) == CommandResult {}
+  })
+}
+
+test "a dropped carton takes its scans to another shipment" with scenarios {
+  with_printing("", () => {
+    input = booking_line("S1", "acme", ["C1"])
+      + scan_lines(["1 C1 arrive Reno", "2 C2 arrive Elko", "3 C2 damage wet"])
+      + revision_line("S1", 2, ["C2"])
+      + booking_line("S2", "acme", ["C1"])
+      + booking_line("S1", "acme", ["C1"])
+    expect run_quietly(input) == [
+      "1 S1 location: 1 C1 arrive Reno (C1)",
+      "2 S1 correction: not 1 C1 arrive Reno (C1), 2 C2 arrive Elko (C2)",
+      "3 S1 damage: 3 C2 damage wet (C2)",
+      "4 S2 correction: 1 C1 arrive Reno (C1)",
+    ]
+    expect run_quietly(input).is_empty()
+  })
+}
+
+test "an emptied shipment hears nothing until its carton is added back" with scenarios {
+  with_printing("", () => {
+    input = booking_line("S1", "acme", ["C1"])
+      + scan_lines(["1 C1 deliver Elko"])
+      + revision_line("S1", 2, [])
+      + scan_lines(["2 C1 damage wet"])
+      + revision_line("S2", 2, [])
+      + booking_line("S2", "acme", ["C1"])
+      + revision_line("S1", 3, ["C1"])
+    expect run_quietly(input) == [
+      "1 S1 delivered: 1 C1 deliver Elko (C1)",
+      "2 S1 correction: not 1 C1 deliver Elko (C1)",
+      "3 S1 delivered: 1 C1 deliver Elko (C1)",
+      "4 S1 damage: 2 C1 damage wet (C1)",
+    ]
+  })
+}
+
+test "a refused revision changes nothing, and doesn't use up its number" with scenarios {
+  with_printing(`},"beta":{"send_to":"stdout"`, () => {
+    input = booking_line("S1", "acme", ["C1"])
+      + booking_line("S2", "acme", ["C2"])
+      + revision_line("S1", 2, ["C1", "C2"])
+      + revision_line("S1", 2, ["C1"], customer: "beta")
+      + revision_line("S1", 1, ["C3"])
+      + revision_line("S1", 0, ["C3"])
+      + booking_line("S3", "acme", [])
+      + void_of(s1_booking)
+      + scan_lines(["1 C1 arrive Reno"])
+      + revision_line("S1", 2, ["C3"])
+    result = run_command(command, input: input)
+    expect result.exit_code == 1
+    expect summaries(result.stdout)
+      == ["1 S1 location: 1 C1 arrive Reno (C1)", "2 S1 correction: not 1 C1 arrive Reno (C1)"]
+    expect result.stderr.lines().map(line => "{line.cut(':').0}")
+      == List.filled_by(6, index => "line {3 + index} was refused")
+  })
+}
+
+test "a revision has to be a whole number from 1" with scenarios {
+  with_printing("", () => {
+    revision = each("0", "-1", "1.5", `"2"`, "null", "true")
+    result = run_in("data", [s1_booking.replace("}", ",\"revision\":{revision}}"), c1_arrival])
+    expect result.exit_code == 1 and result.stdout == "" and result.stderr.contains("revision")
+  })
+}
+
+test "a booking in an older version's journal is revision 1" with scenarios {
+  with_servers(() => {
+    write_file("data/journal", "{old_journal_line}\n")
+    expect run_command(command, input: revision_line("S1", 1, ["C2"])).exit_code == 1
+    expect run_command(command, input: revision_line("S1", 2, ["C2"])) == CommandResult {}
+    expect heard_by("acme") is [_, correction] and correction.starts_with("2 S1 correction: not")
+  })
+}
+
+test "a dropped carton's new customer doesn't wait for the old one's correction" with scenarios {
+  with_servers(() => {
+    set_peer("acme", :down)
+    input = booking_line("S1", "acme", ["C1"])
+      + scan_lines(["1 C1 arrive Reno", "2 C1 damage wet"])
+      + revision_line("S1", 2, [])
+      + booking_line("S2", "bolt", ["C1"])
+    process = start_command(command, piped_input: input)
+    wait(2s)
+    expect heard_by("bolt")
+      == ["1 S2 correction: 1 C1 arrive Reno (C1)", "2 S2 damage: 2 C1 damage wet (C1)"]
+    process.signal(:term)
+    expect process.wait_for_exit(1s) == 143
+
+    set_peer("acme", :ok)
+    expect run_command(command) == CommandResult {}
+    expect heard_by("acme")
+      == ["1 S1 location: 1 C1 arrive Reno (C1)", "2 S1 correction: not 1 C1 arrive Reno (C1)"]
+  })
+}

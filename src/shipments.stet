@@ -11,8 +11,10 @@ import ./separation
 
 part proofs/shipments
 
-pub data Booking { shipment: Name, customer: Name, pieces: Cartons }
-  where not pieces.is_empty(), "\"pieces\": must be one or more different cartons"
+pub data Booking { shipment: Name, customer: Name, pieces: Cartons, revision: Revision = 1 }
+  where revision > 1 or not pieces.is_empty(), "\"pieces\": must be one or more different cartons"
+
+pub type Revision = Int where it >= 1
 
 pub type Cartons = List<Text>
   where it.all(piece => scans.is_carton(piece)) and Set.of(it).size == it.size,
@@ -22,6 +24,7 @@ pub Booking is Json
 
 pub type Shipment {
   pub readonly customer: Text,
+  pub readonly revision: Revision = 1,
   pub readonly pieces: List<Piece>,
   // What the customer was told of each carton that's no longer a piece, until it's withdrawn.
   dropped: Map<Text, List<Scan>> = Map(),
@@ -52,32 +55,34 @@ pub spec fn Shipment.has_story_of(self, before: Shipment) -> Bool {
 
 pub fn Shipment.new(booking: Booking, history: History) -> Shipment {
   proved require history.is_sound()
-  claim result.customer == booking.customer
+  claim result.customer == booking.customer and result.revision == booking.revision
   claim every carton: Text { result.cartons().has(carton) == booking.pieces.has(carton) }
   claim every piece in result.pieces { piece.follows(history.known) }
   claim result.story.is_empty() and result.is_in_step()
 
   var shipment = Shipment { customer: booking.customer, pieces: [] }
-  shipment.replace_pieces(booking.pieces, history)
+  shipment.revise(booking, history)
   shipment
 }
 
-pub fn Shipment.replace_pieces(edit self, cartons: Cartons, history: History) {
+pub fn Shipment.revise(edit self, booking: Booking, history: History) {
   proved require history.is_sound() and every piece in @pieces { piece.follows(history.known) }
-  claim every carton: Text { @cartons().has(carton) == cartons.has(carton) }
+  claim every carton: Text { @cartons().has(carton) == booking.pieces.has(carton) }
   claim every piece in @pieces { piece.follows(history.known) }
-  claim @has_story_of(old self)
+  claim @revision == booking.revision and @has_story_of(old self)
 
-  @drop_all_but(Set.of(cartons))
+  @drop_all_but(Set.of(booking.pieces))
   kept = Set.of(@pieces.map(piece => piece.carton))
-  for position, carton in cartons {
+  for position, carton in booking.pieces {
     invariant @has_story_of(old self) and every piece in @pieces { piece.follows(history.known) }
     invariant every other: Text {
-      @cartons().has(other) == (kept.has(other) or cartons[..position].has(other))
+      @cartons().has(other) == (kept.has(other) or booking.pieces[..position].has(other))
     }
 
     if not kept.has(carton) { @add_piece(carton, history) }
   }
+
+  @revision = booking.revision
 }
 
 fn Shipment.drop_all_but(edit self, wanted: Set<Text>) {
@@ -106,15 +111,17 @@ fn Shipment.add_piece(edit self, carton: Str, history: History) {
   @pieces.push(piece)
 }
 
-pub fn Shipment.matches(self, booking: Booking) -> Bool {
-  @customer == booking.customer
-    and Set.of(@pieces.map(piece => piece.carton)) == Set.of(booking.pieces)
+pub fn Shipment.has_just(self, cartons: [Text]) -> Bool {
+  claim result == every carton: Text { @cartons().has(carton) == cartons.has(carton) }
+
+  Set.of(@pieces.map(piece => piece.carton)) == Set.of(cartons)
 }
 
 pub fn Shipment.retrace(edit self, piece_index: Size, history: History, cause: Scan) {
   require piece_index < @pieces.size
   proved require history.is_sound() and @pieces[piece_index].follows_until(history.known, cause)
-  claim @customer == old @customer and @cartons() == (old self).cartons()
+  claim @customer == old @customer and @revision == old @revision
+  claim @cartons() == (old self).cartons()
   claim @pieces[piece_index].follows(history.known)
   claim @story == old @story and ((old self).is_in_step() == @is_in_step())
   claim every index, piece in @pieces { index == piece_index or piece == (old @pieces)[index] }
@@ -443,7 +450,8 @@ pub spec fn Shipment.has_left_overs_of(self, before: Shipment, news: News) -> Bo
 
 // Notes that this news has been queued, so that it isn't offered again.
 pub fn Shipment.mark_told(edit self, news: News) {
-  claim @customer == old @customer and @pieces.size == old @pieces.size
+  claim @customer == old @customer and @revision == old @revision
+  claim @pieces.size == old @pieces.size
   claim every index, piece in @pieces { piece.is_marked_by((old @pieces)[index], news) }
   claim @has_left_overs_of(old self, news)
   claim @story == old @story + [news]

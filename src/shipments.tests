@@ -130,7 +130,12 @@ test "a driver who scans no arrival can still deliver the pieces one by one" {
 }
 
 fn Followed.revise(edit self, labels: [Str]) {
-  @shipment.replace_pieces(labels.map(label => "{unit(label)}"), @history)
+  cartons: Cartons = labels.map(label => "{unit(label)}")
+  revision = @shipment.revision + 1
+  @shipment.revise(
+    Booking { shipment: "S1", customer: "acme", pieces: cartons, revision },
+    @history,
+  )
 }
 
 test "a correction withdraws all that was said of a dropped carton, and no more is said" {

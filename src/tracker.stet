@@ -52,11 +52,16 @@ pub type Tracker { ledger: Ledger = Ledger.new(), outboxes: Outboxes }
   }
 
   // Only a booking changes which pieces a shipment has.
-  claim every pub method except [apply, book] { @ledger.has_owners_of(old @ledger) }
+  claim every pub method except [apply, book] { @ledger.has_bookings_of(old @ledger) }
 
   // A void is final.
   claim every pub method {
     every scan in old @ledger.history.voided { @ledger.history.voided.has(scan) }
+  }
+
+  // A shipment never goes back to an earlier revision.
+  claim every pub method {
+    every name: Text { @ledger.revision_of(name) >= (old @ledger).revision_of(name) }
   }
 
   // Only a receipt takes a message out of a queue.
@@ -85,26 +90,42 @@ pub fn Tracker.new(capacities: [(Recipient, Size)]) -> Tracker {
 
 // This and the four methods after it return the changes that they've made.
 pub fn Tracker.book(edit self, booking: Booking) -> List<Change> {
+  spec current = old @ledger.shipments.get(booking.shipment)
+  spec is_higher = booking.revision > old @ledger.revision_of(booking.shipment)
+
   claim if succeeds { @ledger.customer_of(booking.shipment) == booking.customer }
-  claim if fails or (old @ledger).shipments.has(booking.shipment) {
-    identical(self, old self)
+  claim if succeeds and is_higher {
+    @ledger.applies_booking(old @ledger, booking)
   } else {
-    @ledger.adds_owners(old @ledger, booking)
+    identical(self, old self)
   }
 
-  claim if not (old @ledger).shipments.has(booking.shipment) {
+  claim if is_higher {
     succeeds
-      == ((old self).is_configured(:customer(booking.customer))
-        and not booking.pieces.any(carton => (old @ledger).is_booked(carton)))
+      == ((current is none or current?.customer == booking.customer)
+        and (old self).is_configured(:customer(booking.customer))
+        and every carton in booking.pieces {
+          (old @ledger).owner_of(carton) is not some(owner) or owner == booking.shipment
+        })
+  }
+
+  claim if not is_higher and current is some(shipment) {
+    succeeds
+      == (shipment.customer == booking.customer
+        and (booking.revision < shipment.revision or shipment.has_just(booking.pieces)))
   }
 
   if @ledger.shipments.get(booking.shipment) is some(shipment) {
-    if not shipment.matches(booking) { fail Refusal.booked_otherwise }
-    return []
+    if booking.customer != shipment.customer { fail Refusal.booked_otherwise }
+    if booking.revision == shipment.revision and not shipment.has_just(booking.pieces) {
+      fail Refusal.booked_otherwise
+    }
+
+    if booking.revision <= shipment.revision { return [] }
   }
 
   if not @is_configured(:customer(booking.customer)) { fail Refusal.unknown_customer }
-  if booking.pieces.any(carton => @ledger.is_booked(carton)) { fail Refusal.carton_taken }
+  if @ledger.has_taken_carton(booking) { fail Refusal.carton_taken }
   @make(:booked(booking))
 }
 
@@ -190,7 +211,7 @@ fn Tracker.make(edit self, change: Change) -> List<Change> {
 // A shipment goes to the back of the line after each message, so a busy one can't starve the rest.
 fn Tracker.fill_queues(edit self, recipients: [Recipient]) -> List<Change> {
   claim if old @ledger.is_in_step() { @ledger.is_in_step() }
-  claim identical(@ledger.history, old @ledger.history) and @ledger.has_owners_of(old @ledger)
+  claim identical(@ledger.history, old @ledger.history) and @ledger.has_bookings_of(old @ledger)
   claim every name: Text { @ledger.customer_of(name) == (old @ledger).customer_of(name) }
   claim stay_within_bounds(@outboxes, old @outboxes)
   claim every to: Recipient {
@@ -268,8 +289,8 @@ pub fn Tracker.apply(edit self, change: Change) -> List<Recipient> {
   }
 
   claim match change {
-    :booked(booking) => @ledger.adds_owners(old @ledger, booking)
-    else => @ledger.has_owners_of(old @ledger)
+    :booked(booking) => @ledger.applies_booking(old @ledger, booking)
+    else => @ledger.has_bookings_of(old @ledger)
   }
 
   claim every name: Text {

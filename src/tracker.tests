@@ -7,8 +7,8 @@ fn with_capacity(capacity: Size) -> Tracker {
   Tracker.new([(acme, capacity), (bolt, capacity), (:dispatchers, capacity)])
 }
 
-fn booking(shipment: Str, customer: Str, labels: [Str]) -> Booking {
-  Booking { shipment, customer, pieces: labels.map(label => "{unit(label)}") }
+fn booking(shipment: Str, customer: Str, labels: [Str], revision: Int = 1) -> Booking {
+  Booking { shipment, customer, pieces: labels.map(label => "{unit(label)}"), revision }
 }
 
 fn Tracker.see(edit self, texts: [Str]) {
@@ -109,4 +109,30 @@ test "when a queue is made smaller, its messages stay and it drains to the new s
   }
 
   expect sizes == [3, 2, 1, 1]
+}
+
+test "a booking for another customer is refused, whatever its revision" {
+  var tracker = with_capacity(9)
+  labels: List<Str> = each(["C1"], [])
+  _ = tracker.book(booking("S1", "acme", labels, revision: 3))
+  expect tracker.book(booking("S1", "bolt", labels, revision: each(2..=4))) fails :booked_otherwise
+}
+
+test "once a customer has left the config, only a higher revision is refused for that" {
+  var tracker = Tracker.new([(:dispatchers, 9)])
+  _ = tracker.apply(:booked(booking("S1", "acme", ["C1"], revision: 2)))
+  expect tracker.book(booking("S1", "acme", ["C1"], revision: each(1, 2))).is_empty()
+  expect tracker.book(booking("S1", "acme", [], revision: 3)) fails :unknown_customer
+}
+
+test "dropping the carton that was never handed over reunites the shipment" {
+  var tracker = with_capacity(9)
+  _ = tracker.book(booking("S1", "acme", ["C1", "C2"]))
+  tracker.see(["1 C1 arrive Reno"])
+  _ = tracker.book(booking("S1", "acme", ["C1"], revision: 2))
+  expect tracker.drain(:dispatchers) == [
+    "S1 separated: 1 C1 arrive Reno (C1), never seen (C2)",
+    "S1 reunited: 1 C1 arrive Reno (C1)",
+  ]
+  expect tracker.drain(acme) == ["S1 location: 1 C1 arrive Reno (C1)"]
 }
