@@ -147,7 +147,11 @@ pub fn Ledger.amend(edit self, amendment: Amendment, scan: Scan) -> List<Text> {
 
   match amendment {
     :add => @history.add(scan)
-    :void => @history.void(scan)
+    :void => {
+      was_known = @history.has(scan)
+      @history.void(scan)
+      if not was_known { return [] }
+    }
   }
 
   proof history.only_affected_journeys_change(old @history.known, scan, @history)

@@ -15,6 +15,7 @@ type Reader {
   shipment: Text,
   customer: Text,
   labels: List<Text>,
+  revision: Int = 1,
   facts: Set<(Text, Scan)> = Set(),
   is_delivered: Bool = false,
   is_separated: Bool = false,
@@ -25,6 +26,7 @@ fn Reader.booking(self) -> Booking {
     shipment: @shipment,
     customer: @customer,
     pieces: @labels.map(label => "{unit(label)}"),
+    revision: @revision,
   }
 }
 
@@ -35,7 +37,14 @@ fn Reader.truth(self, events: [Event]) -> Set<(Text, Scan)> {
 fn fact(label: Str, event: Event) -> (Text, Scan) { (unit(label), scan(event.text())) }
 
 fn Reader.is_truly_delivered(self, events: [Event]) -> Bool {
-  @labels.all(label => model.delivery(events, label) is not none)
+  not @labels.is_empty() and @labels.all(label => model.delivery(events, label) is not none)
+}
+
+fn Reader.has_heard_every_delivery(self) -> Bool {
+  not @labels.is_empty()
+    and @labels.all(
+      label => @facts.any(((carton, told)) => carton == unit(label) and told.is_delivery())
+    )
 }
 
 fn Reader.is_truly_separated(self, events: [Event]) -> Bool {
@@ -70,15 +79,22 @@ fn Reader.read(edit self, message: Message, events: [Event]) {
       }
 
       for update in correction.added { @learn(update, events) }
-      expect not correction.is_delivered or (@is_delivered and @is_truly_delivered(events))
+      expect not correction.is_delivered
+        or ((@is_delivered or @revision > 1) and @is_truly_delivered(events))
+      expect correction.withdrawn.size + correction.added.size > 0
+        or correction.is_delivered != @is_delivered
       @is_delivered = correction.is_delivered
     }
-    :separated(_) | :reunited(_) => {
+    :separated(alert) | :reunited(alert) => {
+      named = alert.last_seen.flat_map(update => update.pieces) + alert.never_seen
+      expect named.sorted() == @booking().pieces.sorted()
       @is_separated = not @is_separated
       expect @is_separated == (message.news.value is :separated(_))
       expect @is_separated == @is_truly_separated(events)
     }
   }
+
+  expect is_alert or @is_delivered == @has_heard_every_delivery()
 }
 
 fn Reader.expect_up_to_date(self, events: [Event]) {
@@ -98,6 +114,7 @@ type Trial {
   tracker: Tracker = Tracker.new([]),
   capacity: Size = 0,
   events: List<Event> = [],
+  voided: List<Event> = [],
   saved: List<Change> = [],
   queue_sizes: Map<Recipient, Int> = Map(),
   readers: List<Reader>,
@@ -127,8 +144,33 @@ fn Trial.restart(edit self, capacity: Size) {
 fn Trial.book(edit self, index: Int) { @record(@tracker.book(@readers[index].booking())) }
 
 fn Trial.add(edit self, event: Event) {
-  @events.push(event)
+  if not @voided.has(event) { @events.push(event) }
   @record(@tracker.add_scan(scan(event.text()), midnight()))
+}
+
+fn Trial.void(edit self, event: Event) {
+  @voided.push(event)
+  @events.retain(other => other != event)
+  @record(@tracker.void(scan(event.text())))
+}
+
+// The shipment has to have been booked.
+fn Trial.revise(edit self, index: Int, revision: Int, labels: List<Text>) {
+  current = @readers[index]
+  revised = Reader { ..current, revision, labels }
+  is_taken = @readers.any(
+    other => other.shipment != current.shipment and labels.any(label => other.labels.has(label))
+  )
+  if revision == current.revision and labels.sorted() != current.labels.sorted() {
+    expect @tracker.book(revised.booking()) fails :booked_otherwise
+  } else if revision <= current.revision {
+    expect @tracker.book(revised.booking()).is_empty()
+  } else if is_taken {
+    expect @tracker.book(revised.booking()) fails :carton_taken
+  } else {
+    @readers[index] = revised
+    @book(index)
+  }
 }
 
 fn Trial.send(edit self, to: Recipient) -> Bool {
@@ -180,5 +222,58 @@ test "while there's room, nothing is skipped or put off" {
       reader.expect_up_to_date(trial.events)
       expect reader.facts == reader.truth(trial.events)
     }
+  }
+}
+
+type Line = scan(Event) | void(Event) | revise(index: Int, revision: Int, labels: List<Text>)
+
+// Returns scans, voids of some of them and revisions, all in no order.
+fn random_lines(edit rng: random.Rng, seed: u64, shipment_count: Size) -> List<Line> {
+  var lines = List<Line>()
+  for event in model.random_events(seed) {
+    lines.push(:scan(event))
+    if rng.below(4) == 0 { lines.push(:void(event)) }
+  }
+
+  rng.shuffle(edit lines)
+  for position in reverse 0..lines.size {
+    if rng.below(4) > 0 { continue }
+    var labels = copy model.cartons
+    rng.shuffle(edit labels)
+    labels.truncate(rng.below(4))
+
+    // The revisions mostly rise, so that many take effect.
+    lines.insert(
+      position,
+      :revise(rng.below(shipment_count), 2 + position / 3 + rng.below(3), labels),
+    )
+  }
+
+  lines
+}
+
+test "what's taken back leaves nothing standing, even when all the lines are given again" {
+  seed = u64(each(0..2000))
+  var trial = Trial.new(seed, 1), rng = random.new(~seed)
+  for index in 0..trial.readers.size { trial.book(index) }
+  var lines = random_lines(edit rng, seed, trial.readers.size)
+  for _ in 0..2 {
+    for line in lines {
+      match line {
+        :scan(event) => trial.add(event)
+        :void(event) => trial.void(event)
+        :revise(index, revision, labels) => trial.revise(index, revision, labels)
+      }
+
+      if rng.below(10) == 0 { trial.restart(1 + rng.below(3)) }
+      for _ in 0..rng.below(3) { _ = trial.send(recipients[rng.below(recipients.size)]) }
+    }
+
+    for to in recipients {
+      while trial.send(to) {}
+    }
+
+    for reader in trial.readers { reader.expect_up_to_date(trial.events) }
+    rng.shuffle(edit lines)
   }
 }

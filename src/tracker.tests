@@ -136,3 +136,12 @@ test "dropping the carton that was never handed over reunites the shipment" {
   ]
   expect tracker.drain(acme) == ["S1 location: 1 C1 arrive Reno (C1)"]
 }
+
+test "a void may name a pallet or a trailer that no scan has" {
+  var tracker = with_capacity(9)
+  wrong = each("3 T1 depart Reno", "3 P1 deliver Shop")
+  _ = tracker.void(scan(wrong))
+  _ = tracker.book(booking("S1", "acme", ["C1"]))
+  tracker.see(["1 C1 load P1", "2 P1 load T1", wrong, "4 T1 arrive Elko"])
+  expect tracker.drain(acme) == ["S1 location: 4 T1 arrive Elko (C1)"]
+}
