@@ -310,6 +310,7 @@ pub fn Tracker.apply(edit self, change: Change) -> List<Recipient> {
 
   match change {
     :booked(booking) => {
+      // allow(slow-guard): it's one lookup for each piece, and checks a booking that was saved.
       @ledger.book(booking)
       join_lines(edit @outboxes, @ledger, [booking.shipment])
     }
