@@ -328,6 +328,10 @@ fn History.container_after(self, unit: Str, last: Scan?) -> Str? {
     }
   }
 
+  claim if last is some(scan) and not @known.has(scan) {
+    (result is not none) == any container: Text { was_in(@known, unit, container, scan) }
+  }
+
   timeline = try @units.get(unit)
   (try timeline.handlings.get(count_through(timeline.handlings, last) - 1)).loaded_into()
 }
@@ -453,6 +457,15 @@ pub fn History.cartons_affected_by(self, scan: Scan) -> Set<Text> {
   units
 }
 
+fn History.is_lasting(self, cause: Scan) -> Bool {
+  claim result == journeys.is_lasting(@known, cause)
+
+  cause.is_handling()
+    and (@has(cause)
+      or cause.loaded_into() is not none
+      or @container_after(cause.unit, cause) is not none)
+}
+
 // The units that are directly in the container while `cause` bears on it, and perhaps a few more.
 fn History.contents(self, container: Str, cause: Scan) -> List<Text> {
   proved require @is_indexed()
@@ -461,7 +474,7 @@ fn History.contents(self, container: Str, cause: Scan) -> List<Text> {
   }
 
   timeline = @timeline(container)
-  until: Scan? = if cause.is_handling() {
+  until: Scan? = if @is_lasting(cause) {
     timeline.handlings.get(count_through(timeline.handlings, cause))
   } else {
     cause

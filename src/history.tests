@@ -172,6 +172,19 @@ test "however old its scan is, a void only visits the cartons of that trip and t
   expect Set.of(nearby).has_all(history.cartons_affected_by(wrong))
 }
 
+test "voiding the delivery of a unit that's never handled again visits no later trip" {
+  carrier = each("T1", "P1")
+  wrong = "2 {carrier} deliver Elko"
+  var history = history_of([wrong])
+  for number in 0..3 {
+    history.add(scan("{10 * number} C{number} load {carrier}"))
+    history.add(scan("{10 * number + 5} C{number} deliver Shop"))
+  }
+
+  history.void(scan(wrong))
+  expect history.cartons_affected_by(scan(wrong)).keys() == ["carton:C0"]
+}
+
 test "after each void, the journeys and the index are as if the scan had never been given" {
   events = model.random_events(u64(each(0..1000)))
   var history = History.new(), left = copy events

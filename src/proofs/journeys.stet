@@ -16,13 +16,22 @@ pub proof fn reaches_through(known: Known, scan: Scan, unit: Str, container: Str
   within_by_container(known, unit, scan.unit, scan)
 }
 
-// Whether `cause` can matter to what's in the container at the time of `scan`. A report only
-// matters at its own time, and a handling until the container is next handled.
+// Whether adding or voiding `cause` is taken to change what holds its unit afterward. A voided
+// delivery or unloading of a unit that was in nothing, such as a trailer, doesn't.
+pub spec fn is_lasting(known: Known, cause: Scan) -> Bool {
+  cause.is_handling()
+    and (known.has(cause)
+      or cause.action.value is :load(_)
+      or any container: Text { was_in(known, cause.unit, container, cause) })
+}
+
+// Whether `cause` can matter to what's in the container at the time of `scan`. One that's lasting
+// matters until the container is next handled, and any other only at its own time.
 pub spec fn bears_on(known: Known, cause: Scan, container: Str, scan: Scan) -> Bool {
   opaque
 
   scan == cause
-    or (cause.is_handling() and cause.precedes(scan) and not any next: Scan {
+    or (is_lasting(known, cause) and cause.precedes(scan) and not any next: Scan {
       known.has(next)
         and takes_out(next, container)
         and cause.precedes(next)
