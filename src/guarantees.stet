@@ -2,7 +2,7 @@
 part of tracker
 
 // Whether the message is true of the scans that have come in, and only names its shipment's
-// cartons.
+// cartons, except to withdraw what was said of one that's been dropped.
 spec fn Tracker.is_truthful(self, message: Message) -> Bool {
   opaque
 
@@ -13,6 +13,7 @@ spec fn Tracker.is_truthful(self, message: Message) -> Bool {
       (not news.asserts(carton, scan)
           or (shipment.cartons().has(carton) and is_in_journey(known, carton, scan)))
         and (not news.withdraws(carton, scan)
+          or shipment.is_left_over(carton, scan)
           or (shipment.cartons().has(carton) and not is_in_journey(known, carton, scan)))
     }
   }) and (not says_delivered([news]) or journeys.are_all_delivered(known, shipment.cartons()))
@@ -42,6 +43,15 @@ pub proof fn customer_knows_the_truth(tracker: Tracker, name: Str, shipment: Shi
         is_in_journey(known, carton, scan)
       } else {
         not is_in_journey(known, carton, scan) or journeys.is_intermediate(known, carton, scan)
+      }
+    }
+  }
+
+  // Nothing that they leave standing rests on a dropped carton or a voided scan.
+  claim every carton: Text {
+    every scan: Scan {
+      if says(heard, carton, scan) {
+        shipment.cartons().has(carton) and not tracker.ledger.history.voided.has(scan)
       }
     }
   }

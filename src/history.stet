@@ -160,7 +160,7 @@ fn History.update_deliveries(edit self, cause: Scan) {
 
 // Adds the scan to its unit's timeline and to the index, but leaves the deliveries as they were.
 fn History.file(edit self, scan: Scan) {
-  proved require @is_indexed() and not @known.has(scan)
+  proved require @is_indexed() and not @known.has(scan) and not @voided.has(scan)
   claim journeys.adds(old @known, scan, @known) and @is_indexed()
   claim every unit: Text { @delivery_of(unit) == (old self).delivery_of(unit) }
 
@@ -201,8 +201,14 @@ fn History.unfile(edit self, scan: Scan) {
   position = remove_in_order(edit timeline.handlings, scan)
   previous: Scan? = timeline.handlings.get(position - 1)
   end: Scan? = timeline.handlings.get(position) else timeline.delivery
+  prove @keeps_stays(old self, [])
   @unindex_stay(scan, end)
   if previous is some(start) { @index_stay(start, old_end: scan, end: end) }
+  proof {
+    (old self).handlings_are_own(scan.unit)
+    removal_is_listed(old self, self, scan, position)
+    others_stay_listed(old self, self, scan.unit, [previous else scan, scan])
+  }
 }
 
 // If `start` is a loading, notes that the unit stays in that container until `end`, and no longer
@@ -329,7 +335,9 @@ fn History.container_after(self, unit: Str, last: Scan?) -> Str? {
   }
 
   claim if last is some(scan) and not @known.has(scan) {
-    (result is not none) == any container: Text { was_in(@known, unit, container, scan) }
+    every container: Text {
+      was_in(@known, unit, container, scan) == (result == container)
+    }
   }
 
   timeline = try @units.get(unit)
@@ -459,6 +467,10 @@ pub fn History.cartons_affected_by(self, scan: Scan) -> Set<Text> {
 
 fn History.is_lasting(self, cause: Scan) -> Bool {
   claim result == journeys.is_lasting(@known, cause)
+
+  prove if not @known.has(cause) and @container_after(cause.unit, cause) is some(container) {
+    was_in(@known, cause.unit, container, cause)
+  }
 
   cause.is_handling()
     and (@has(cause)

@@ -84,7 +84,23 @@ pub fn Ledger.book(edit self, booking: Booking) {
     @shipments[booking.shipment] = Shipment.new(booking, @history)
   }
 
+  prove every carton: Text {
+    @owners.get(carton)
+      == if (old self).owner_of(carton) == booking.shipment {
+        none
+      } else {
+        (old @owners).get(carton)
+      }
+  }
+
   assign(edit @owners, booking.shipment, @shipments[booking.shipment])
+  prove every carton, owner in @owners {
+    if owner.shipment == booking.shipment {
+      @shipments[booking.shipment].cartons().get(owner.piece_index) == carton
+    } else {
+      (old @owners).get(carton) == owner
+    }
+  }
 }
 
 fn release(edit owners: Map<Text, Owner>, shipment: Shipment) {

@@ -26,8 +26,7 @@ pub type Shipment {
   pub readonly customer: Text,
   pub readonly revision: Revision = 1,
   pub readonly pieces: List<Piece>,
-  // What the customer was told of each carton that's no longer a piece, until it's withdrawn.
-  dropped: Map<Text, List<Scan>> = Map(),
+  dropped: Dropped = Map(),
   // Whether the customer last heard that the whole shipment is delivered.
   is_called_delivered: Bool = false,
   // Whether the dispatchers' last alert said that the pieces were separated.
@@ -39,11 +38,18 @@ pub type Shipment {
   claim every piece in @pieces { not @dropped.has(piece.carton) }
   claim every _, believed in @dropped { not believed.is_empty() }
 
+// What the customer was told of each carton that's no longer a piece, until it's withdrawn.
+type Dropped = Map<Text, List<Scan>>
+
+spec fn is_noted(dropped: Dropped, carton: Str, scan: Scan) -> Bool {
+  dropped.get(carton) is some(believed) and believed.has(scan)
+}
+
 pub spec fn Shipment.cartons(self) -> [Text] { @pieces.map(piece => piece.carton) }
 
 // Whether the carton has been dropped, and the customer still believes that the scan applies to it.
 pub spec fn Shipment.is_left_over(self, carton: Str, scan: Scan) -> Bool {
-  @dropped.get(carton) is some(believed) and believed.has(scan)
+  is_noted(@dropped, carton, scan)
 }
 
 // Whether this has the customer of `before`, who has been told just the same.
@@ -89,11 +95,35 @@ fn Shipment.drop_all_but(edit self, wanted: Set<Text>) {
   claim @pieces == (old @pieces).filter(piece => wanted.has(piece.carton))
   claim @has_story_of(old self)
 
-  dropping = @pieces.filter(piece => not wanted.has(piece.carton))
+  note_unwanted(edit @dropped, @pieces, wanted)
   @pieces.retain(piece => wanted.has(piece.carton))
-  for piece in dropping {
+  proof if (old self).is_in_step() { dropping_keeps_step(old self, self, wanted) }
+}
+
+// Whether `after` is `before` with all that's believed of the pieces that aren't wanted.
+spec fn adds_unwanted(before: Dropped, all: [Piece], wanted: Set<Text>, after: Dropped) -> Bool {
+  (every carton, believed in after {
+    before.get(carton) == believed or not (believed.is_empty() or wanted.has(carton))
+  })
+    and every carton: Text {
+      every scan: Scan {
+        is_noted(after, carton, scan)
+          == (is_noted(before, carton, scan)
+            or (not wanted.has(carton)
+              and any piece in all { piece.carton == carton and piece.is_believed(scan) }))
+      }
+    }
+}
+
+fn note_unwanted(edit dropped: Dropped, all: [Piece], wanted: Set<Text>) {
+  claim adds_unwanted(old dropped, all, wanted, dropped)
+
+  for index, piece in all {
+    invariant adds_unwanted(old dropped, all[..index], wanted, dropped)
+
+    if wanted.has(piece.carton) { continue }
     believed = piece.believed()
-    if not believed.is_empty() { @dropped[piece.carton] = believed }
+    if not believed.is_empty() { dropped.get_or_insert(piece.carton, []).append(believed) }
   }
 }
 
@@ -108,7 +138,16 @@ fn Shipment.add_piece(edit self, carton: Str, history: History) {
 
   var piece = Piece.new(carton, @dropped.swap_remove(carton) else [])
   piece.retrace(history, none)
+  prove every scan: Scan {
+    piece.is_believed(scan) == (old self).is_left_over(carton, scan)
+  }
+
   @pieces.push(piece)
+  prove every other: Text {
+    @cartons().has(other) == ((old self).cartons().has(other) or other == carton)
+  }
+
+  prove @is_in_step() or not (old self).is_in_step()
 }
 
 pub fn Shipment.has_just(self, cartons: [Text]) -> Bool {
@@ -514,18 +553,24 @@ pub fn Shipment.mark_told(edit self, news: News) {
 }
 
 // Whatever the correction doesn't list is still owed.
-fn mark_withdrawn(edit dropped: Map<Text, List<Scan>>, withdrawn: Set<messages.Fact>) {
+fn mark_withdrawn(edit dropped: Dropped, withdrawn: Set<messages.Fact>) {
   claim every carton, believed in dropped { (old dropped).has(carton) and not believed.is_empty() }
   claim every carton: Text {
     every scan: Scan {
-      (dropped.get(carton) is some(left) and left.has(scan))
-        == ((old dropped).get(carton) is some(before)
-          and before.has(scan)
-          and not withdrawn.has((carton, scan)))
+      is_noted(dropped, carton, scan)
+        == (is_noted(old dropped, carton, scan) and not withdrawn.has((carton, scan)))
     }
   }
 
   for carton, edit believed in dropped {
+    invariant every other: Text {
+      every scan: Scan {
+        is_noted(dropped, other, scan)
+          == (is_noted(old dropped, other, scan)
+            and (_rest.has(other) or not withdrawn.has((other, scan))))
+      }
+    }
+
     believed.retain(scan => not withdrawn.has((carton, scan)))
   }
 

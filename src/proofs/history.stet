@@ -97,6 +97,24 @@ proof fn insertion_is_listed(before: History, after: History, scan: Scan, positi
   prove before.lists_stays_of(scan.unit)
 }
 
+proof fn removal_is_listed(before: History, after: History, scan: Scan, position: Int) {
+  spec earlier = before.handlings_of(scan.unit)
+
+  require before.is_indexed() and earlier.get(position) == scan
+  require after.handlings_of(scan.unit) == earlier[..position] + earlier[position + 1..]
+  require after.delivery_of(scan.unit) == before.delivery_of(scan.unit)
+  require after.keeps_stays(before, [earlier.get(position - 1) else scan, scan])
+  require position == 0
+    or after.lists_stay(
+      earlier[position - 1],
+      earlier.get(position + 1) else before.delivery_of(scan.unit),
+    )
+
+  claim after.lists_stays_of(scan.unit)
+
+  prove before.lists_stays_of(scan.unit)
+}
+
 proof fn others_stay_listed(before: History, after: History, changed: Str, moved: [Scan]) {
   require before.is_indexed() and after.lists_stays_of(changed)
   require after.keeps_stays(before, moved) and every start in moved { start.unit == changed }

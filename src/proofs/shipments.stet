@@ -21,11 +21,28 @@ proof fn marking_keeps_step(before: Shipment, after: Shipment, news: News) {
   prove after.story[..after.story.size - 1] == before.story
 }
 
+proof fn dropping_keeps_step(before: Shipment, after: Shipment, wanted: Set<Text>) {
+  require before.is_in_step() and after.story == before.story
+  require after.is_flagged == before.is_flagged
+  require after.is_called_delivered == before.is_called_delivered
+  require after.pieces == before.pieces.filter(piece => wanted.has(piece.carton))
+  require adds_unwanted(before.dropped, before.pieces, wanted, after.dropped)
+  claim after.is_in_step()
+
+  prove every carton: Text {
+    after.cartons().has(carton) == (before.cartons().has(carton) and wanted.has(carton))
+  }
+}
+
 // Once nothing is owed, the messages have said nothing false that they haven't withdrawn, and have
 // only left out movements that a piece has gone beyond.
 pub proof fn Shipment.story_is_whole(self) {
   require @is_in_step() and @owes_no_update()
   claim says_delivered(@story) == @has_every_piece_delivered()
+  claim every carton: Text {
+    every scan: Scan { @cartons().has(carton) or not says(@story, carton, scan) }
+  }
+
   claim every piece in @pieces {
     every scan: Scan {
       if says(@story, piece.carton, scan) {
@@ -48,5 +65,16 @@ proof fn Shipment.repair_says_something(self, correction: Correction) {
   require @is_fully_repaired_by(correction)
   claim if not @dropped.is_empty() or @pieces.any(piece => piece.needs_correction()) {
     News.correction(correction).says_something()
+  }
+
+  if @dropped.keys().first() is some(carton) {
+    prove @is_left_over(carton, @dropped[carton][0])
+    prove lists(correction.withdrawn, carton, @dropped[carton][0])
+  } else if @pieces.first_where(piece => piece.needs_correction()) is some(wrong) {
+    prove wrong.withdrawn.is_empty()
+      or lists(correction.withdrawn, wrong.carton, wrong.withdrawn[0])
+    prove every step in wrong.steps {
+      step.status is not :late or lists(correction.added, wrong.carton, step.scan)
+    }
   }
 }
