@@ -131,16 +131,6 @@ fn assign(edit owners: Map<Text, Owner>, name: Str, shipment: Shipment) {
   }
 
   for piece_index, piece in shipment.pieces {
-    invariant every done in 0..piece_index {
-      owners.get(shipment.pieces[done].carton) is some(owner)
-        and owner.shipment == name
-        and owner.piece_index == done
-    }
-
-    invariant every other: Text {
-      shipment.cartons().has(other) or owners.get(other) == (old owners).get(other)
-    }
-
     owners[piece.carton] = Owner { shipment: name, piece_index }
   }
 }

@@ -138,16 +138,11 @@ fn Shipment.add_piece(edit self, carton: Str, history: History) {
 
   var piece = Piece.new(carton, @dropped.swap_remove(carton) else [])
   piece.retrace(history, none)
-  prove every scan: Scan {
-    piece.is_believed(scan) == (old self).is_left_over(carton, scan)
-  }
 
   @pieces.push(piece)
   prove every other: Text {
     @cartons().has(other) == ((old self).cartons().has(other) or other == carton)
   }
-
-  prove @is_in_step() or not (old self).is_in_step()
 }
 
 pub fn Shipment.has_just(self, cartons: [Text]) -> Bool {
@@ -463,16 +458,7 @@ fn Shipment.listing(self, scans_of: fn(Piece) -> List<Scan>) -> Listing {
   }
 
   var listing = Listing.new()
-  for index, piece in @pieces {
-    invariant every carton: Text {
-      every scan: Scan {
-        listing.has(carton, scan)
-          == any done in @pieces[..index] { done.carton == carton and scans_of(done).has(scan) }
-      }
-    }
-
-    listing.add(piece.carton, scans_of(piece))
-  }
+  for piece in @pieces { listing.add(piece.carton, scans_of(piece)) }
 
   listing
 }

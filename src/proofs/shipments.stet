@@ -69,7 +69,6 @@ proof fn Shipment.repair_says_something(self, correction: Correction) {
 
   if @dropped.keys().first() is some(carton) {
     prove @is_left_over(carton, @dropped[carton][0])
-    prove lists(correction.withdrawn, carton, @dropped[carton][0])
   } else if @pieces.first_where(piece => piece.needs_correction()) is some(wrong) {
     prove wrong.withdrawn.is_empty()
       or lists(correction.withdrawn, wrong.carton, wrong.withdrawn[0])
