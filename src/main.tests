@@ -848,3 +848,23 @@ test "a dropped carton's new customer doesn't wait for the old one's correction"
       == ["1 S1 location: 1 C1 arrive Reno (C1)", "2 S1 correction: not 1 C1 arrive Reno (C1)"]
   })
 }
+
+test "whatever fails, what's taken back is withdrawn once, and stays taken back" with scenarios {
+  with_servers(acme_queue_size: 100, () => {
+    first =
+      booking_line("S1", "acme", ["C1"]) + scan_lines(["1 C1 arrive Reno", "2 C1 deliver Reno"])
+    mends = void_line("2 C1 deliver Reno")
+      + revision_line("S1", 2, [])
+      + booking_line("S2", "bolt", ["C1"])
+    expect run_command(command, input: first) == CommandResult {}
+    _ = simulate(() => run_command(command, input: mends))
+    expect run_command(command, input: first + mends + first).exit_code == 0
+    expect heard_by("bolt") == ["1 S2 correction: 1 C1 arrive Reno (C1)"]
+    expect heard_by("acme") == [
+      "1 S1 location: 1 C1 arrive Reno (C1)",
+      "2 S1 delivered: 2 C1 deliver Reno (C1)",
+      "3 S1 correction: not 2 C1 deliver Reno (C1)",
+      "4 S1 correction: not 1 C1 arrive Reno (C1)",
+    ]
+  })
+}

@@ -90,6 +90,40 @@ for name, order in [("reversed", range(200)[::-1]), ("backfilled", [149, *range(
             is_delivered[message["shipment"]] = message.get("is_delivered", True)
     assert sum(is_delivered.values()) == len(order) * SHIPMENTS_PER_TRIP, name
 
+
+# The driver presses "deliver" at the terminal on every trip. The voids come last, newest first.
+def wrong_deliveries(count):
+    wrong = [scan(trip * 100 + 1, "deliver", "trailer:T", place="depot") for trip in range(count)]
+    for trip in range(count):
+        cartons = [f"carton:{trip}-{number}" for number in range(SHIPMENTS_PER_TRIP)]
+        yield from (booking(carton, CUSTOMERS[trip % 20], [carton]) for carton in cartons)
+        yield from (scan(trip * 100, "load", carton, into="trailer:T") for carton in cartons)
+        yield wrong[trip]
+        yield from (scan(trip * 100 + 2, "deliver", carton, place="shop") for carton in cartons)
+    yield from (dict(type="void", scan=delivery) for delivery in reversed(wrong))
+
+
+# Returns the carton and the place of each report that hasn't been withdrawn.
+def left_standing(bodies):
+    facts = set()
+    for message in map(json.loads, bodies):
+        for update in message.get("withdrawn", []):
+            for carton in update["pieces"]:
+                facts.remove((carton, update["scan"]["place"]))
+        for update in message.get("added", [message]):
+            facts.update((carton, update["scan"]["place"]) for carton in update["pieces"])
+    return facts
+
+
+lines = list(wrong_deliveries(400))
+bookings = [line for line in lines if line["type"] == "book"]
+prepare(lines, "stdout")
+heard = run("voided").splitlines()
+assert left_standing(heard) == {(line["shipment"], "shop") for line in bookings}
+
+prepare([dict(line, pieces=[], revision=2) for line in bookings] + lines, "stdout")
+assert not left_standing(heard + run("voided").splitlines()), "an emptied shipment still has news"
+
 posts = []
 halfway = threading.Event()
 
