@@ -1,9 +1,9 @@
 # Nested freight status
 
 A worker that expands trailer and pallet scans into status messages for each shipment inside. It
-keeps a history of what was inside what, sends corrections when a scan turns up late, and tells the
-dispatchers when a shipment's pieces are separated. It reads scans, saves them and sends to every
-customer at the same time.
+keeps a history of what was inside what, sends corrections when a scan turns up late or a mistake is
+taken back, and tells the dispatchers when a shipment's pieces are separated. It reads scans, saves
+them and sends to every customer at the same time.
 
 ## Try it
 
@@ -47,9 +47,10 @@ for a wrong command line or config, and 3 if it couldn't use DATA, its input or 
 | `queue_size` | How many messages may be queued (100). Past that, shipments wait their turn, and skip the locations that they've gone beyond meanwhile |
 | `interval_ms` | The pause after each message (0) |
 
-**The input** has one JSON object on each line. A `book` line lists a shipment's cartons, as above.
-Any other is a scan, with the time `at` which it happened and a `unit`, which is `carton:LABEL`,
-`pallet:LABEL` or `trailer:LABEL`. Lines may come in any order.
+**The input** has one JSON object on each line. A `book` line lists a shipment's cartons, as above,
+and a `void` line takes a scan back. Any other is a scan, with the time `at` which it happened and a
+`unit`, which is `carton:LABEL`, `pallet:LABEL` or `trailer:LABEL`. Lines may come in any order,
+except that a carton has to be dropped from one shipment before it's booked in another.
 
 | `type` | Other fields | Meaning |
 |-|-|-|
@@ -57,6 +58,32 @@ Any other is a scan, with the time `at` which it happened and a `unit`, which is
 | `unload` | | It was taken out of whatever held it |
 | `depart`, `arrive`, `deliver` | `place` | This happened to the unit and all that was inside it |
 | `damage` | `note`, optionally | The same |
+
+**To take back a scan,** void it. Copy the scan from the input or from a message:
+
+```json
+{"type":"void","scan":{"type":"deliver","at":"2025-01-06T14:00:00Z","unit":"pallet:P1","place":"Elko"}}
+```
+
+That scan then counts as never given, for every carton, and everyone hears of the result as after a
+late scan. A void that matches no scan yet is logged with its line number and kept, which isn't a
+refusal. A void is final, and its scan is ignored whenever it comes. So **a wrong void is mended by
+giving the scan again with a slightly different time.**
+
+**To revise a booking,** give it again with a higher `revision`. That's a whole number from 1, and is
+1 if it's left out. Numbers may be skipped, and any may come first.
+
+```json
+{"type":"book","shipment":"S1","customer":"acme","pieces":["carton:C1"],"revision":2}
+```
+
+- A higher revision replaces the pieces, and a lower one is ignored. An equal one is ignored if it
+  has the same pieces, and is otherwise refused.
+- An added carton catches up as in a late booking. For a dropped one, a correction withdraws all that
+  the customer was told of it in this shipment. It keeps its scans, and is free at once for any other.
+- From revision 2, `pieces` may be empty, which cancels the shipment. It's then neither delivered nor
+  separated. The customer can't be changed, so empty a booking for the wrong one, and book its
+  cartons under a new name.
 
 **Load old history oldest first.** Until its own trip's scans have all come, a carton can seem to
 ride every later trip of its pallet or trailer. The worker traces those trips and then takes them
@@ -71,8 +98,13 @@ oldest first. The next start took 21 s against 0.5 s.
 |-|-|
 | `location`, `damage` | The `scan`, and the `pieces` that it applies to |
 | `partly_delivered`, `delivered` | The same. `delivered` has the pieces that complete the shipment |
-| `correction` | Lists of a `scan` with its `pieces`: those `withdrawn`, and the movements `added`. Also whether the shipment still `is_delivered` |
+| `correction` | Lists of a `scan` with its `pieces`: those `withdrawn`, and the movements `added`. Also `is_delivered`, which is true if there are pieces, and each one's delivery has been told and not withdrawn |
 | `separated`, `reunited` | For the dispatchers: where the pieces were `last_seen`, and those `never_seen` |
+
+**A shipment can be completed with no `delivered` message.** If a revision drops the only cartons
+that weren't delivered, the customer gets a correction whose `is_delivered` is true, even with both
+lists empty. One that adds a carton can make it false again. So read `is_delivered` in every
+correction. A revised shipment's cartons may be listed in any order.
 
 **A message may arrive more than once.** Drop repeats by the `Idempotency-Key` header, or by the
 message's whole text. Never drop them by `id` alone, since a new message can have an old number. The
@@ -88,21 +120,27 @@ NOTES.md has the finer rules.
 ## What's proved and what's tested
 
 src/journeys.stet defines a carton's journey from the set of scans, and src/guarantees.stet has what
-the claims add up to. These are proved for any scans and bookings, in any order:
+the claims add up to. These are proved for any scans, voids and bookings, in any order:
 - A carton's journey has the movements, damage and delivery of just what it was inside at the time,
   up to its first delivery, and then only its own damage. Each booked piece has exactly that journey
-  after every scan, however late. A scan is only refused by the tracker if it's over an hour ahead.
-- A shipment has just the pieces that it was booked with, and keeps them.
+  after every scan or void, however late. A scan is only refused by the tracker if it's over an hour
+  ahead, and hasn't been voided.
+- A void takes away just its own scan, which never counts again.
+- A shipment has just the pieces of the highest revision that was accepted, and never goes back to a
+  lower one. No carton is in two shipments, and a dropped one is free. A booking is refused by the
+  tracker for just the reasons in NOTES.md, and then changes nothing.
 - When a customer's message is written, it's true of the scans so far, and only names that
-  shipment's cartons. It only calls the shipment delivered if every piece is.
+  shipment's cartons, except to withdraw what was told of a dropped one. It only calls the shipment
+  delivered if it has pieces, and every one is.
 - A correction is written before its shipment's other updates. It lists all that's marked as told
-  and is now disproved, and every movement that a late scan revealed. Only what a message lists is
-  marked as told.
+  and is now disproved or about a dropped carton, and every movement that a late scan revealed. Only
+  what a message lists is marked as told.
 - A shipment with news is in line, and it only waits while that queue is full. Its updates are
   queued for the customer who booked it, and its alerts for the dispatchers.
 - Once the queue of a customer in the config is empty, all that they were told and that wasn't
-  withdrawn is true. They have missed nothing but movements that a piece has gone beyond, and the
-  shipment is called delivered exactly if every piece is.
+  withdrawn is true, and none of it rests on a voided scan or a dropped carton. They have missed
+  nothing of the current pieces but movements that a piece has gone beyond, and the shipment is
+  called delivered exactly if it has pieces, and every one is.
 - Once the dispatchers' queue is empty, their last alert says whether some two pieces are apart.
   Pieces that stand in two places are never called together, nor apart if they all stand in one.
 - A new message is only put in a queue that has room. Messages are numbered and offered in order,
@@ -117,7 +155,9 @@ the claims add up to. These are proved for any scans and bookings, in any order:
 - The two rules about an empty queue are proved for a run that starts with no journal. After a
   restart they also rest on the journal giving back the changes that were made, which is only
   tested. That a saved message has the right recipient and number is checked as it's read back.
-- That a scan only retraces the cartons near its own time, however late it comes, is only tested.
+- That voids and revisions survive a restart rests on the journal too, and is only tested.
+- That a scan or a void only retraces the cartons near its own time, however late it comes, is only
+  tested. A late `deliver` of a trailer visits the later cartons too, up to that trailer's next one.
 - Scans are proved to be taken in order of time. The order among those with the same time is only
   tested.
 - A sender is proved to wait for a save between taking a message and sending it, and a save to sync
@@ -130,6 +170,6 @@ the claims add up to. These are proved for any scans and bookings, in any order:
   shipments take, and that no customer holds up another are only tested.
 
 The tests compare the journeys, and what each recipient comes to believe, with a simple model, over
-thousands of shuffled histories with backlogs and restarts. Pacing, retries and recovery from kills,
-power cuts, failing disks and lost history are tested on a simulated machine. A script runs the built
-program on 100,000 shipments, and kills it while it posts to a real server.
+thousands of shuffled histories with voids, revisions, backlogs and restarts. Pacing, retries and
+recovery from kills, power cuts, failing disks and lost history are tested on a simulated machine. A
+script runs the built program on 100,000 shipments, and kills it while it posts to a real server.
