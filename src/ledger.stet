@@ -72,6 +72,7 @@ pub fn Ledger.book(edit self, booking: Booking) {
   claim @applies_booking(old self, booking)
   claim @shipments.get(booking.shipment) is some(shipment)
     and shipment.customer == booking.customer
+    and ((old @shipments).has(booking.shipment) or shipment.cartons() == booking.pieces)
     and every carton: Text { shipment.cartons().has(carton) == booking.pieces.has(carton) }
   claim every other: Text {
     other == booking.shipment or identical(@shipments.get(other), (old @shipments).get(other))

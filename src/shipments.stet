@@ -62,7 +62,7 @@ pub spec fn Shipment.has_story_of(self, before: Shipment) -> Bool {
 pub fn Shipment.new(booking: Booking, history: History) -> Shipment {
   proved require history.is_sound()
   claim result.customer == booking.customer and result.revision == booking.revision
-  claim every carton: Text { result.cartons().has(carton) == booking.pieces.has(carton) }
+  claim result.cartons() == booking.pieces
   claim every piece in result.pieces { piece.follows(history.known) }
   claim result.story.is_empty() and result.is_in_step()
 
@@ -74,12 +74,14 @@ pub fn Shipment.new(booking: Booking, history: History) -> Shipment {
 pub fn Shipment.revise(edit self, booking: Booking, history: History) {
   proved require history.is_sound() and every piece in @pieces { piece.follows(history.known) }
   claim every carton: Text { @cartons().has(carton) == booking.pieces.has(carton) }
+  claim if (old @pieces).is_empty() { @cartons() == booking.pieces }
   claim every piece in @pieces { piece.follows(history.known) }
   claim @revision == booking.revision and @has_story_of(old self)
 
   @drop_all_but(Set.of(booking.pieces))
   kept = Set.of(@pieces.map(piece => piece.carton))
   for position, carton in booking.pieces {
+    invariant if (old @pieces).is_empty() { @cartons() == booking.pieces[..position] }
     invariant @has_story_of(old self) and every piece in @pieces { piece.follows(history.known) }
     invariant every other: Text {
       @cartons().has(other) == (kept.has(other) or booking.pieces[..position].has(other))
@@ -138,7 +140,6 @@ fn Shipment.add_piece(edit self, carton: Str, history: History) {
 
   var piece = Piece.new(carton, @dropped.swap_remove(carton) else [])
   piece.retrace(history, none)
-
   @pieces.push(piece)
   prove every other: Text {
     @cartons().has(other) == ((old self).cartons().has(other) or other == carton)
