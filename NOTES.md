@@ -1,10 +1,11 @@
 # Notes
 
 ## Open question
-- Should dispatchers get a fresh alert when their last one lists a scan that's since been voided, or
-  a carton that's since been dropped, but the shipment is just as separated, or together, as it said?
-  For now they don't, as after a late scan. What an alert leaves standing is taken to be "separated"
-  or "reunited", and its lists only say how things looked when it was written.
+- Should a customer with locations off still be told when an arrival or departure that they were sent
+  earlier, with locations on, turns out to be wrong? The ticket says that their corrections leave out
+  arrivals and departures, but rules 4 and 10 say that nothing wrong is left standing. For now the
+  rules win: it's listed under `withdrawn`, and nothing is `added` in its place. A customer who has
+  always had locations off never sees one.
 
 ## Rules that must always hold
 1. My carton is only said to have made the movements that a pallet or a trailer made while it was
@@ -12,7 +13,8 @@
 2. My shipment is called delivered only when it has pieces, and every one of its current pieces is.
 3. However far behind I am, I get every delivery, damage report and correction, and the latest
    location of each piece. But while my queue is full, repairs may be merged into one correction,
-   and a report isn't sent if it's disproved, or its carton is dropped, before it's written.
+   and a report isn't sent if it's disproved, or its carton is dropped, before it's written. With
+   locations off, I give up the locations and the movements that corrections add, and nothing else.
 4. If I was told something that a late scan disproves, I'm told that it was wrong.
 5. My queue stays within its size and my messages keep to my pace. No other customer holds them up
    or gets them.
@@ -26,9 +28,12 @@
     dropped carton, however far behind I was.
 11. What has been taken back stays taken back, after a restart, and when old lines are given again in
     any order.
+12. With locations off, I still get every delivery and damage report, however far behind I am.
+13. My choice about locations changes nothing that another customer or the dispatchers are told.
+14. If my shipment has never been revised, it never gets a correction with both lists empty.
 
-Rules 3, 4, 6, 7, 10 and 11 rest on the saved history. README.md gives the limit once some of it is
-lost.
+Rules 3, 4, 6, 7, 10, 11 and 12 rest on the saved history. README.md gives the limit once some of it
+is lost.
 
 ## Other rules
 - When a queue is full, a shipment waits in line, and its messages are written when there's room. So
@@ -38,6 +43,11 @@ lost.
   doesn't scan its departure, a shipment is separated while its cartons are delivered one by one.
   Dispatchers hear about how things stand, so a separation that's over before its alert is written
   isn't reported.
+- Dispatchers get no fresh alert while "separated" or "reunited" is still right, even if their last
+  one lists a scan that's since been voided, or a carton that's since been dropped.
+- With locations off, a correction with both lists empty is still sent if it changes `is_delivered`.
+- When locations are turned on again, the catching up covers all of that customer's shipments, even
+  those delivered long ago, which get a correction if a movement of theirs came to light late.
 - A void matches the scan with the same type, instant, unit and other fields, however the time is
   written. A missing `note` is an empty one. A repeated void isn't logged, even if its scan still
   hasn't come.
@@ -80,7 +90,7 @@ lost.
   that version was stopped while sending it, only its text shows that it's a repeat.
 - If `queue_size` is lowered, the messages that are already queued stay, and the queue drains to it.
 - A customer who is taken out of the config keeps their news until they're put back. Each start logs
-  who is waiting like that.
+  who is waiting like that. They have no `locations` setting then, so untold locations count as news.
 - Only one worker may use a data folder. A last line of the journal that's torn or damaged is logged
   and dropped, and damage anywhere else stops the worker from starting. But damage that leaves the
   beginning of no later line can't be told from a torn line, so all that follows it is dropped. The
