@@ -101,6 +101,10 @@ oldest first. The next start took 21 s against 0.5 s.
 | `correction` | Lists of a `scan` with its `pieces`: those `withdrawn`, and the movements `added`. Also `is_delivered`, which is true if there are pieces, and each one's delivery has been told and not withdrawn |
 | `separated`, `reunited` | For the dispatchers: where the pieces were `last_seen`, and those `never_seen` |
 
+**An alert's lists only show how things looked when it was written.** Dispatchers get no fresh alert
+while `separated` or `reunited` is still right, even if a piece has moved on, a scan in the lists has
+been voided or a carton has been dropped.
+
 **A shipment can be completed with no `delivered` message.** If a revision drops the only cartons
 that weren't delivered, the customer gets a correction whose `is_delivered` is true, even with both
 lists empty. One that adds a carton can make it false again. So read `is_delivered` in every
