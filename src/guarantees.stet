@@ -28,7 +28,8 @@ spec fn Tracker.is_drained(self, to: Recipient) -> Bool {
 }
 
 // Once a customer's queue is empty, their messages amount to the truth. All that they said and
-// didn't withdraw is in a journey, and they only left out movements that a piece has gone beyond.
+// didn't withdraw is in a journey, and they only left out movements. With locations on, those are
+// ones that a piece has gone beyond.
 pub proof fn customer_knows_the_truth(tracker: Tracker, name: Str, shipment: Shipment) {
   spec to = Recipient.customer(shipment.customer)
   spec known = tracker.ledger.history.known
@@ -41,8 +42,10 @@ pub proof fn customer_knows_the_truth(tracker: Tracker, name: Str, shipment: Shi
     every scan: Scan {
       if says(heard, carton, scan) {
         is_in_journey(known, carton, scan)
-      } else {
+      } else if tracker.ledger.wants_locations(to) {
         not is_in_journey(known, carton, scan) or journeys.is_intermediate(known, carton, scan)
+      } else {
+        not is_in_journey(known, carton, scan) or scan.action.value is :arrive(_) | :depart(_)
       }
     }
   }
@@ -59,7 +62,7 @@ pub proof fn customer_knows_the_truth(tracker: Tracker, name: Str, shipment: Shi
   prove not tracker.ledger.owes(name, to)
   prove heard == shipment.story.filter(news => not news.is_alert())
   messages.alerts_tell_customers_nothing(shipment.story)
-  shipment.story_is_whole()
+  shipment.story_is_whole(tracker.ledger.wants_locations(to))
   shipment.deliveries_are_real(known)
 }
 

@@ -8,6 +8,8 @@ pub type Ledger {
   pub readonly history: History,
   pub readonly shipments: Map<Text, Shipment>,
   owners: Map<Text, Owner>,  // by carton
+  // The customers who have turned locations off. This comes from the config, and isn't saved.
+  pub readonly without_locations: Set<Recipient>,
 }
   claim @history.is_sound()
 
@@ -18,6 +20,8 @@ pub type Ledger {
 
   // Each piece has an owner, so no carton is in two shipments.
   claim owns(@owners, @shipments)
+
+  claim every pub method { identical(@without_locations, old @without_locations) }
 
 type Owner { shipment: Text, piece_index: Size }
 
@@ -50,11 +54,19 @@ pub spec fn Ledger.has_stories_of(self, before: Ledger) -> Bool {
     and (@is_in_step() or not before.is_in_step())
 }
 
-pub fn Ledger.new() -> Ledger {
+pub fn Ledger.new(without_locations: [Recipient]) -> Ledger {
   claim result.shipments.is_empty() and result.history.known.is_empty()
+  claim every to: Recipient { result.wants_locations(to) == not without_locations.has(to) }
 
-  Ledger { history: History.new(), shipments: Map(), owners: Map() }
+  Ledger {
+    history: History.new(),
+    shipments: Map(),
+    owners: Map(),
+    without_locations: Set.of(without_locations),
+  }
 }
+
+pub fn Ledger.wants_locations(self, to: Recipient) -> Bool { not @without_locations.has(to) }
 
 // Whether one of the booking's cartons is in another shipment.
 pub fn Ledger.has_taken_carton(self, booking: Booking) -> Bool {
@@ -228,11 +240,12 @@ pub spec fn Ledger.has_bookings_of(self, before: Ledger) -> Bool {
 }
 
 pub spec fn Ledger.owes(self, name: Str, to: Recipient) -> Bool {
-  @shipments.get(name) is some(shipment) and shipment.owes(to)
+  @shipments.get(name) is some(shipment) and shipment.owes(to, @wants_locations(to))
 }
 
 pub spec fn Ledger.may_tell(self, name: Str, news: News) -> Bool {
-  @shipments.get(name) is some(shipment) and (news.is_alert() or shipment.is_due(news))
+  @shipments.get(name) is some(shipment)
+    and (news.is_alert() or shipment.is_due(news, @wants_locations(:customer(shipment.customer))))
 }
 
 pub fn Ledger.mark_told(edit self, name: Str, news: News) {

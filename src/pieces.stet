@@ -60,12 +60,23 @@ pub fn Piece.believed(self) -> List<Scan> {
 }
 
 // Whether the only steps that are untold are movements that the carton has since gone beyond.
-pub spec fn Piece.skips_only_intermediate_locations(self) -> Bool {
+spec fn Piece.skips_only_intermediate_locations(self) -> Bool {
   every position, step in @steps {
     if step.status is :untold {
       step.scan.action.value is :arrive(_) | :depart(_) and any later in position + 1..@steps.size {
         @steps[later].scan.action.value is not :damage(_)
       }
+    }
+  }
+}
+
+// Whether no step is owed a message of its own. With locations off, no movement is.
+pub spec fn Piece.owes_no_report(self, wants_locations: Bool) -> Bool {
+  if wants_locations {
+    @skips_only_intermediate_locations()
+  } else {
+    every step in @steps {
+      step.status is not :untold or step.scan.action.value is :arrive(_) | :depart(_)
     }
   }
 }
@@ -177,23 +188,25 @@ pub fn Piece.delivery(self) -> Step? {
 
 pub fn Piece.late_movements(self) -> List<Scan> { scans_with(@steps, :late) }
 
-pub fn Piece.needs_correction(self) -> Bool {
-  not @withdrawn.is_empty() or @steps.any(step => step.status is :late)
+// What was told has to be withdrawn even with locations off, or the customer would go on believing
+// it.
+pub fn Piece.needs_correction(self, wants_locations: Bool) -> Bool {
+  not @withdrawn.is_empty() or (wants_locations and @steps.any(step => step.status is :late))
 }
 
 // The first step that's owed a message of its own. Only a movement can be skipped, and only when
-// the carton has since gone further.
-pub fn Piece.next_due(self) -> Scan? {
-  claim (result is none) == @skips_only_intermediate_locations()
+// the carton has since gone further, or locations are off.
+pub fn Piece.next_due(self, wants_locations: Bool) -> Scan? {
+  claim (result is none) == @owes_no_report(wants_locations)
   claim if result is some(due) { @steps.has(Step { scan: due, status: :untold }) }
-  claim if result is some(due) and due.is_movement() { due == @latest_place() }
+  claim if result is some(due) and due.is_movement() { wants_locations and due == @latest_place() }
   claim every step in @steps {
     if step.status is :untold and not step.scan.is_movement() {
       result is some(due) and not step.scan.precedes(due)
     }
   }
 
-  latest = latest_location(@steps)
+  latest = if wants_locations { latest_location(@steps) } else { none }
   for position, step in @steps {
     if step.status is :untold and (position == latest or not step.scan.is_movement()) {
       return step.scan

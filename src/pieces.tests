@@ -11,7 +11,7 @@ fn Followed.see(edit self, texts: [Str]) {
 
 fn Followed.tell(edit self) -> List<Scan> {
   var told = List<Scan>()
-  while @piece.next_due() is some(due) {
+  while @piece.next_due(wants_locations: true) is some(due) {
     @piece.mark_told(due)
     told.push(due)
   }
@@ -29,7 +29,8 @@ test "a backlog skips the locations between, but not damage or the latest locati
   expect carton.tell()
     == [scan("3 T1 damage wet"), scan("4 T1 arrive Elko"), scan("5 T1 damage torn")]
   carton.see(["6 T1 depart Elko", "7 C1 deliver Shop"])
-  expect carton.tell() == [scan("7 C1 deliver Shop")] and not carton.piece.needs_correction()
+  expect carton.tell() == [scan("7 C1 deliver Shop")]
+    and not carton.piece.needs_correction(wants_locations: true)
 }
 
 test "a late loading scan brings the trailer's movements to light" {
@@ -37,7 +38,7 @@ test "a late loading scan brings the trailer's movements to light" {
   carton.see(["2 T1 depart Reno", "3 T1 arrive Elko", "1 C1 load T1"])
   expect carton.piece.late_movements() == [scan("2 T1 depart Reno"), scan("3 T1 arrive Elko")]
   carton.piece.mark_corrected(Set(), facts(["2 T1 depart Reno", "3 T1 arrive Elko"]))
-  expect not carton.piece.needs_correction() and carton.tell().is_empty()
+  expect not carton.piece.needs_correction(wants_locations: true) and carton.tell().is_empty()
 }
 
 test "a movement that comes in after a later one is late" {
@@ -60,7 +61,7 @@ test "two late scans that cancel out leave nothing to correct" {
   carton.see(["1 C1 load T1", "4 T1 depart Reno"])
   _ = carton.tell()
   carton.see(["2 C1 unload", "3 C1 load T1"])
-  expect not carton.piece.needs_correction() and carton.tell().is_empty()
+  expect not carton.piece.needs_correction(wants_locations: true) and carton.tell().is_empty()
 }
 
 test "what a correction leaves out is still owed" {

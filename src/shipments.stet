@@ -170,7 +170,7 @@ spec fn Shipment.has_every_piece_delivered(self) -> Bool {
   }
 }
 
-spec fn Shipment.is_fully_repaired_by(self, correction: Correction) -> Bool {
+spec fn Shipment.is_fully_repaired_by(self, correction: Correction, wants_locations: Bool) -> Bool {
   (every carton: Text {
     every scan: Scan {
       not @is_left_over(carton, scan) or lists(correction.withdrawn, carton, scan)
@@ -180,7 +180,7 @@ spec fn Shipment.is_fully_repaired_by(self, correction: Correction) -> Bool {
       every scan: Scan {
         lists(correction.withdrawn, piece.carton, scan) == piece.withdrawn.has(scan)
           and lists(correction.added, piece.carton, scan)
-            == piece.steps.has(Step { scan, status: :late })
+            == (wants_locations and piece.steps.has(Step { scan, status: :late }))
       }
     }
 }
@@ -212,13 +212,14 @@ spec fn Shipment.is_completed_by(self, news: News) -> Bool {
 }
 
 // Whether this news may be the customer's next.
-pub spec fn Shipment.is_due(self, news: News) -> Bool {
+pub spec fn Shipment.is_due(self, news: News, wants_locations: Bool) -> Bool {
   opaque
 
   @is_true_and_new(news) and news.has_right_type() and match news {
-    :correction(correction) =>
-      @is_fully_repaired_by(correction) and correction.is_delivered == @is_completed_by(news)
+    :correction(correction) => @is_fully_repaired_by(correction, wants_locations)
+      and correction.is_delivered == @is_completed_by(news)
     else => @dropped.is_empty()
+      and (wants_locations or news is not :location(_))
       and (every piece in @pieces { piece.withdrawn.is_empty() })
       and (news is :location(_) | :damage(_) or (news is :delivered(_)) == @is_completed_by(news))
   }
@@ -257,19 +258,20 @@ fn Shipment.is_misdescribed(self) -> Bool {
   not @dropped.is_empty() or @is_called_delivered != @has_told_every_delivery()
 }
 
-// Whether no correction, delivery, damage report or latest location is owed.
-pub spec fn Shipment.owes_no_update(self) -> Bool {
+// Whether no correction, delivery, damage report or wanted location is owed.
+pub spec fn Shipment.owes_no_update(self, wants_locations: Bool) -> Bool {
   not @is_misdescribed() and every piece in @pieces {
     piece.withdrawn.is_empty()
-      and piece.steps.all(step => step.status is not :late)
-      and piece.skips_only_intermediate_locations()
+      and (not wants_locations or piece.steps.all(step => step.status is not :late))
+      and piece.owes_no_report(wants_locations)
   }
 }
 
 // What the customer should hear next. A correction comes first, so that nothing is added to a story
-// that's known to be wrong.
-pub fn Shipment.next_update(self) -> News? {
-  claim if result is some(news) { @is_due(news) }
+// that's known to be wrong. With locations off, movements stay untold or late, so the customer
+// catches up if they're turned on again.
+pub fn Shipment.next_update(self, wants_locations: Bool) -> News? {
+  claim if result is some(news) { @is_due(news, wants_locations) }
 
   // No message is empty, unless it's a correction that changes whether the shipment is delivered.
   claim if result is some(news) {
@@ -287,7 +289,8 @@ pub fn Shipment.next_update(self) -> News? {
   // A correction comes as soon as one is needed.
   claim (result is some(:correction(_)))
     == (@is_misdescribed() or any piece in @pieces {
-      not piece.withdrawn.is_empty() or any step in piece.steps { step.status is :late }
+      not piece.withdrawn.is_empty()
+        or (wants_locations and any step in piece.steps { step.status is :late })
     })
 
   claim if result is some(:delivered(_)) { @has_every_piece_delivered() }
@@ -295,17 +298,17 @@ pub fn Shipment.next_update(self) -> News? {
     @has_every_piece_delivered()
   }
 
-  // There's news for as long as a correction, delivery, damage report or latest location is owed.
-  claim (result is none) == @owes_no_update()
+  // There's news for as long as a correction, delivery, damage report or wanted location is owed.
+  claim (result is none) == @owes_no_update(wants_locations)
 
-  if @is_misdescribed() or @pieces.any(piece => piece.needs_correction()) {
-    correction = @correction()
-    proof @repair_says_something(correction)
+  if @is_misdescribed() or @pieces.any(piece => piece.needs_correction(wants_locations)) {
+    correction = @correction(wants_locations)
+    proof @repair_says_something(correction, wants_locations)
     return :correction(correction)
   }
 
-  scan = try @earliest_due()
-  update = Update { scan, pieces: @cartons_due(scan) }
+  scan = try @earliest_due(wants_locations)
+  update = Update { scan, pieces: @cartons_due(scan, wants_locations) }
   prove not update.pieces.is_empty() and update.pieces.has(update.pieces[0])
   if scan.is_damage() { return :damage(update) }
   if not scan.is_delivery() { return :location(update) }
@@ -317,45 +320,52 @@ pub fn Shipment.next_update(self) -> News? {
   if is_complete { :delivered(update) } else { :partly_delivered(update) }
 }
 
-fn Shipment.cartons_due(self, scan: Scan) -> List<Text> {
+fn Shipment.cartons_due(self, scan: Scan, wants_locations: Bool) -> List<Text> {
   claim every carton: Text {
-    result.has(carton)
-      == any piece in @pieces { piece.carton == carton and piece.next_due() == scan }
+    result.has(carton) == any piece in @pieces {
+      piece.carton == carton and piece.next_due(wants_locations) == scan
+    }
   }
 
-  @pieces.filter_map(piece => if piece.next_due() == scan { piece.carton } else { none })
+  @pieces.filter_map(piece => if piece.next_due(wants_locations) == scan {
+    piece.carton
+  } else {
+    none
+  })
 }
 
-fn Shipment.earliest_due(self) -> Scan? {
+fn Shipment.earliest_due(self, wants_locations: Bool) -> Scan? {
   claim if result is some(scan) {
-    (any piece in @pieces { piece.next_due() == scan })
-      and every piece in @pieces { piece.next_due() is not some(due) or not due.precedes(scan) }
+    (any piece in @pieces { piece.next_due(wants_locations) == scan }) and every piece in @pieces {
+      piece.next_due(wants_locations) is not some(due) or not due.precedes(scan)
+    }
   }
 
   claim if result is none {
-    every piece in @pieces { piece.skips_only_intermediate_locations() }
+    every piece in @pieces { piece.owes_no_report(wants_locations) }
   }
 
   var earliest: Scan? = none
   for index, piece in @pieces {
     invariant every done in @pieces[..index] {
-      done.next_due() is not some(other) or (earliest is some(scan) and not other.precedes(scan))
+      done.next_due(wants_locations) is not some(other)
+        or (earliest is some(scan) and not other.precedes(scan))
     }
 
-    due = piece.next_due() else continue
+    due = piece.next_due(wants_locations) else continue
     if earliest is not some(scan) or due.is_before(scan) { earliest = due }
   }
 
   earliest
 }
 
-fn Shipment.correction(self) -> Correction {
-  claim @is_fully_repaired_by(result) and @is_true_and_new(:correction(result))
+fn Shipment.correction(self, wants_locations: Bool) -> Correction {
+  claim @is_fully_repaired_by(result, wants_locations) and @is_true_and_new(:correction(result))
   claim result.is_delivered == @is_completed_by(:correction(result))
 
   Correction {
     withdrawn: @withdrawals().updates(),
-    added: @listing(piece => piece.late_movements()).updates(),
+    added: if wants_locations { @listing(piece => piece.late_movements()).updates() } else { [] },
     is_delivered: @has_told_every_delivery(),
   }
 }
@@ -428,24 +438,28 @@ pub fn Shipment.concerns(self, to: Recipient) -> Bool {
   }
 }
 
-pub spec fn Shipment.owes(self, to: Recipient) -> Bool {
+pub spec fn Shipment.owes(self, to: Recipient, wants_locations: Bool) -> Bool {
   opaque
 
   match to {
-    :customer(name) => name == @customer and not @owes_no_update()
+    :customer(name) => name == @customer and not @owes_no_update(wants_locations)
     :dispatchers => not @owes_no_alert()
   }
 }
 
-pub fn Shipment.next_news(self, to: Recipient) -> News? {
+pub fn Shipment.next_news(self, to: Recipient, wants_locations: Bool) -> News? {
   proved require @concerns(to)
-  claim (result is not none) == @owes(to)
+  claim (result is not none) == @owes(to, wants_locations)
   claim if result is some(news) {
-    if to is :dispatchers { news.is_alert() } else { @is_due(news) and not news.is_alert() }
+    if to is :dispatchers {
+      news.is_alert()
+    } else {
+      @is_due(news, wants_locations) and not news.is_alert()
+    }
   }
 
   match to {
-    :customer(_) => @next_update()
+    :customer(_) => @next_update(wants_locations)
     :dispatchers => @next_alert()
   }
 }
@@ -474,6 +488,11 @@ pub spec fn Shipment.has_left_overs_of(self, before: Shipment, news: News) -> Bo
   }
 }
 
+// Whether the news is an alert, or is due with locations on or off.
+pub spec fn Shipment.may_mark(self, news: News) -> Bool {
+  news.is_alert() or @is_due(news, true) or @is_due(news, false)
+}
+
 // Notes that this news has been queued, so that it isn't offered again.
 pub fn Shipment.mark_told(edit self, news: News) {
   claim @customer == old @customer and @revision == old @revision
@@ -485,12 +504,13 @@ pub fn Shipment.mark_told(edit self, news: News) {
 
   // News for the customer changes nothing that the dispatchers are owed, nor the other way round.
   claim every to: Recipient {
-    news.is_alert() == (to is :dispatchers) or @owes(to) == (old self).owes(to)
+    every wants_locations: Bool {
+      news.is_alert() == (to is :dispatchers)
+        or @owes(to, wants_locations) == (old self).owes(to, wants_locations)
+    }
   }
 
-  claim if (old self).is_in_step() and (news.is_alert() or (old self).is_due(news)) {
-    @is_in_step()
-  }
+  claim if (old self).is_in_step() and (old self).may_mark(news) { @is_in_step() }
 
   match news {
     :location(update) | :damage(update) | :partly_delivered(update) | :delivered(update) => {
@@ -534,7 +554,7 @@ pub fn Shipment.mark_told(edit self, news: News) {
   }
 
   @story = proof_only(@story + [news])
-  proof if (old self).is_in_step() and (news.is_alert() or (old self).is_due(news)) {
+  proof if (old self).is_in_step() and (old self).may_mark(news) {
     marking_keeps_step(old self, self, news)
   }
 }

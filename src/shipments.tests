@@ -1,7 +1,7 @@
 import ./examples { news_text, scan, unit }
 
 // A shipment of the cartons C1 and C2.
-type Followed { history: History, shipment: Shipment }
+type Followed { history: History, shipment: Shipment, wants_locations: Bool = true }
 
 fn Followed.new() -> Followed {
   booking = Booking { shipment: "S1", customer: "acme", pieces: ["carton:C1", "carton:C2"] }
@@ -19,7 +19,7 @@ fn Followed.see(edit self, texts: [Str]) {
 fn Followed.updates(edit self, texts: [Str]) -> List<Text> {
   @see(texts)
   var told = List<Text>()
-  while @shipment.next_update() is some(news) {
+  while @shipment.next_update(@wants_locations) is some(news) {
     @shipment.mark_told(news)
     told.push(news_text(news))
   }
@@ -182,4 +182,30 @@ test "a shipment with no pieces is neither delivered nor separated" {
   followed.revise([])
   expect followed.alert([]) == "reunited: "
   expect followed.updates([]).is_empty()
+}
+
+test "with locations off, a late loading scan gives just the damage and delivery that it reveals" {
+  var followed = Followed { ..Followed.new(), wants_locations: false }
+  expect followed.updates(["1 C1 load P1", "2 P1 depart Reno"]).is_empty()
+  expect followed.updates(["3 P1 damage wet", "4 P1 deliver Shop", "1 C2 load P1"])
+    == ["damage: 3 P1 damage wet (C1 C2)", "delivered: 4 P1 deliver Shop (C1 C2)"]
+}
+
+test "a location that was told is withdrawn even with locations off, and none is added" {
+  var followed = Followed.new()
+  _ = followed.updates(["1 C1 load T1", "1 C2 load T1", "3 T1 depart Reno", "4 T2 depart Reno"])
+  followed.wants_locations = false
+  expect followed.updates(["2 C1 load T2"]) == ["correction: not 3 T1 depart Reno (C1)"]
+  followed.revise(["C1"])
+  expect followed.updates([]) == ["correction: not 3 T1 depart Reno (C2)"]
+}
+
+test "turning locations on again gives the late movements, and then the latest location" {
+  var followed = Followed { ..Followed.new(), wants_locations: false }
+  expect followed.updates([
+    "2 T1 depart Reno", "1 C1 load T1", "3 T1 arrive Elko", "4 T1 depart Elko", "5 C1 damage wet",
+  ]) == ["damage: 5 C1 damage wet (C1)"]
+  followed.wants_locations = true
+  expect followed.updates([])
+    == ["correction: 2 T1 depart Reno (C1)", "location: 4 T1 depart Elko (C1)"]
 }

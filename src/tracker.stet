@@ -17,7 +17,7 @@ pub data Receipt { to: Recipient, id: Int, at: Moment }
 
 pub Change is Json { is_saved = true }
 
-pub type Tracker { ledger: Ledger = Ledger.new(), outboxes: Outboxes }
+pub type Tracker { ledger: Ledger, outboxes: Outboxes }
   // A shipment that has news for someone is in their line.
   claim every name: Text {
     every to: Recipient {
@@ -54,6 +54,11 @@ pub type Tracker { ledger: Ledger = Ledger.new(), outboxes: Outboxes }
   // Only a booking changes which pieces a shipment has.
   claim every pub method except [apply, book] { @ledger.has_bookings_of(old @ledger) }
 
+  // A customer's choice about locations lasts for the whole run.
+  claim every pub method {
+    identical(@ledger.without_locations, old @ledger.without_locations)
+  }
+
   // A void is final.
   claim every pub method {
     every scan in old @ledger.history.voided { @ledger.history.voided.has(scan) }
@@ -82,10 +87,19 @@ pub table Refusal  | reason: LogLine {
 // news of everything that's ever put in that trailer.
 const max_clock_error = 1h
 
-pub fn Tracker.new(capacities: [(Recipient, Size)]) -> Tracker {
+pub fn Tracker.new(
+  capacities: [(Recipient, Size)],
+  without_locations: [Recipient] = [],
+) -> Tracker {
   claim result.ledger.is_in_step() and result.ledger.history.known.is_empty()
+  claim every to: Recipient {
+    result.ledger.wants_locations(to) == not without_locations.has(to)
+  }
 
-  Tracker { outboxes: Map.of(capacities, ((to, capacity)) => (to, Outbox.new(capacity))) }
+  Tracker {
+    ledger: Ledger.new(without_locations),
+    outboxes: Map.of(capacities, ((to, capacity)) => (to, Outbox.new(capacity))),
+  }
 }
 
 // This and the four methods after it return the changes that they've made.
@@ -190,7 +204,9 @@ pub fn Tracker.stranded(self) -> List<Recipient> {
 
 fn Tracker.is_owed_news(self, to: Recipient) -> Bool {
   @next_message(to) is not none
-    or @outboxes[to].line.any(shipment => @ledger.shipments[shipment].next_news(to) is not none)
+    or @outboxes[to].line.any(
+      shipment => @ledger.shipments[shipment].next_news(to, @ledger.wants_locations(to)) is not none
+    )
 }
 
 fn Tracker.is_configured(self, to: Recipient) -> Bool {
@@ -246,7 +262,7 @@ fn Tracker.fill_queues(edit self, recipients: [Recipient]) -> List<Change> {
         other == to or identical(@outboxes.get(other), before.get(other))
       }
 
-      news = @ledger.shipments[shipment].next_news(to) else continue
+      news = @ledger.shipments[shipment].next_news(to, @ledger.wants_locations(to)) else continue
 
       // It rejoins here, since the tracker's claims have to hold when `apply` is called.
       @outboxes[to].join_line(shipment)

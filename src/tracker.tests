@@ -145,3 +145,21 @@ test "a void may name a pallet or a trailer that no scan has" {
   tracker.see(["1 C1 load P1", "2 P1 load T1", wrong, "4 T1 arrive Elko"])
   expect tracker.drain(acme) == ["S1 location: 4 T1 arrive Elko (C1)"]
 }
+
+test "locations that are off take no room in the queue, and others still get theirs" {
+  var tracker = Tracker.new([(acme, 1), (bolt, 1), (:dispatchers, 1)], without_locations: [acme])
+  _ = tracker.book(booking("S1", "acme", ["C1", "C2"]))
+  _ = tracker.book(booking("S2", "bolt", ["C3"]))
+  tracker.see(["1 C1 load T1", "1 C3 load T1", "2 T1 depart Reno"])
+  expect tracker.next_message(acme) is none
+
+  tracker.see(["3 C1 damage wet", "4 C1 deliver Shop", "5 C1 damage torn"])
+  expect tracker.next_message(acme)?.id == 1
+  expect tracker.drain(acme) == [
+    "S1 damage: 3 C1 damage wet (C1)",
+    "S1 partly_delivered: 4 C1 deliver Shop (C1)",
+    "S1 damage: 5 C1 damage torn (C1)",
+  ]
+  expect tracker.drain(bolt) == ["S2 location: 2 T1 depart Reno (C3)"]
+  expect tracker.drain(:dispatchers) == ["S1 separated: 2 T1 depart Reno (C1), never seen (C2)"]
+}

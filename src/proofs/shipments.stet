@@ -1,7 +1,7 @@
 part of shipments
 
 proof fn marking_keeps_step(before: Shipment, after: Shipment, news: News) {
-  require before.is_in_step() and (news.is_alert() or before.is_due(news))
+  require before.is_in_step() and before.may_mark(news)
   require after.story == before.story + [news] and after.pieces.size == before.pieces.size
   require after.is_flagged
     == if news.is_alert() { news is :separated(_) } else { before.is_flagged }
@@ -35,9 +35,9 @@ proof fn dropping_keeps_step(before: Shipment, after: Shipment, wanted: Set<Text
 }
 
 // Once nothing is owed, the messages have said nothing false that they haven't withdrawn, and have
-// only left out movements that a piece has gone beyond.
-pub proof fn Shipment.story_is_whole(self) {
-  require @is_in_step() and @owes_no_update()
+// only left out movements. With locations on, those are ones that a piece has gone beyond.
+pub proof fn Shipment.story_is_whole(self, wants_locations: Bool) {
+  require @is_in_step() and @owes_no_update(wants_locations)
   claim says_delivered(@story) == @has_every_piece_delivered()
   claim every carton: Text {
     every scan: Scan { @cartons().has(carton) or not says(@story, carton, scan) }
@@ -48,9 +48,10 @@ pub proof fn Shipment.story_is_whole(self) {
       if says(@story, piece.carton, scan) {
         piece.journey().has(scan)
       } else if piece.journey().has(scan) {
-        scan.action.value is :arrive(_) | :depart(_) and any later in piece.journey() {
-          scan.precedes(later) and later.action.value is not :damage(_)
-        }
+        scan.action.value is :arrive(_) | :depart(_)
+          and (not wants_locations or any later in piece.journey() {
+            scan.precedes(later) and later.action.value is not :damage(_)
+          })
       }
     }
   }
@@ -61,19 +62,22 @@ pub proof fn Shipment.deliveries_are_real(self, known: Known) {
   claim @has_every_piece_delivered() == journeys.are_all_delivered(known, @cartons())
 }
 
-proof fn Shipment.repair_says_something(self, correction: Correction) {
-  require @is_fully_repaired_by(correction)
-  claim if not @dropped.is_empty() or @pieces.any(piece => piece.needs_correction()) {
+proof fn Shipment.repair_says_something(self, correction: Correction, wants_locations: Bool) {
+  require @is_fully_repaired_by(correction, wants_locations)
+  claim if not @dropped.is_empty()
+      or @pieces.any(piece => piece.needs_correction(wants_locations)) {
     News.correction(correction).says_something()
   }
 
   if @dropped.keys().first() is some(carton) {
     prove @is_left_over(carton, @dropped[carton][0])
-  } else if @pieces.first_where(piece => piece.needs_correction()) is some(wrong) {
+  } else if @pieces.first_where(piece => piece.needs_correction(wants_locations)) is some(wrong) {
     prove wrong.withdrawn.is_empty()
       or lists(correction.withdrawn, wrong.carton, wrong.withdrawn[0])
     prove every step in wrong.steps {
-      step.status is not :late or lists(correction.added, wrong.carton, step.scan)
+      not wants_locations
+        or step.status is not :late
+        or lists(correction.added, wrong.carton, step.scan)
     }
   }
 }
