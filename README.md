@@ -46,6 +46,16 @@ for a wrong command line or config, and 3 if it couldn't use DATA, its input or 
 | `send_to` | An http or https URL to POST each message to, or `stdout` to print it |
 | `queue_size` | How many messages may be queued (100). Past that, shipments wait their turn, and skip the locations that they've gone beyond meanwhile |
 | `interval_ms` | The pause after each message (0) |
+| `locations` | For customers only: `false` turns locations off (`true`) |
+
+**With locations off,** a customer gets no `location` messages, and their corrections add no arrivals
+or departures. A correction that's left with nothing to say isn't sent, and what isn't sent takes no
+number, no room in the queue and no pause. Deliveries and damage are told as usual.
+
+The setting is read at each start, and messages that are already queued are still sent. **A location
+that was sent earlier is still withdrawn if it turns out to be wrong.** When locations are turned on
+again, the customer catches up at that start, as after a backlog: they get the movements that came to
+light late, and the latest location of each piece that isn't delivered.
 
 **The input** has one JSON object on each line. A `book` line lists a shipment's cartons, as above,
 and a `void` line takes a scan back. Any other is a scan, with the time `at` which it happened and a

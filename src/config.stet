@@ -1,5 +1,6 @@
 // The command line, and the config file that it names.
 import cli
+import format
 import json { Json }
 import settings
 import system
@@ -13,13 +14,21 @@ pub data Options {
 
 pub Options is cli.Cli { config as "CONFIG", data as "DATA" }
 
-data ConfigFile is Json { dispatchers: Entry, customers: Map<Text, Entry> }
+data ConfigFile is Json { dispatchers: Entry, customers: Map<Text, CustomerEntry> }
+data CustomerEntry { entry: format.Flat<Entry>, locations: Bool = true }
 data Entry { send_to: system.Setting, queue_size: QueueSize = 100, interval_ms: Interval = 0 }
 type QueueSize = Size where it >= 1
 type Interval = Int where it >= 0
 
 // How one recipient's messages are sent.
-pub data Route { to: Recipient, destination: Destination, queue_size: Size, interval: Duration }
+pub data Route {
+  to: Recipient,
+  destination: Destination,
+  queue_size: Size,
+  interval: Duration,
+  wants_locations: Bool,
+}
+
 pub type Destination = stdout | webhook(Url)
 
 pub data BadDestination { to: Recipient }
@@ -41,16 +50,19 @@ pub fn load_routes() -> List<Route> {
   claim if succeeds {
     last settings.load<ConfigFile> returned loaded
       and loaded.dispatchers.is_stdout_or_http()
-      and every _, customer in loaded.customers { customer.is_stdout_or_http() }
+      and every _, customer in loaded.customers { customer.entry.value.is_stdout_or_http() }
   }
 
   file = settings.load(() => settings.read_json<ConfigFile>(cli.given<Options>().config.path()))
-  var routes: List<Route> = [route(:dispatchers, file.dispatchers)]
-  for name, entry in file.customers { routes.push(route(:customer(name), entry)) }
+  var routes: List<Route> = [route(:dispatchers, file.dispatchers, wants_locations: true)]
+  for name, customer in file.customers {
+    routes.push(route(:customer(name), customer.entry.value, customer.locations))
+  }
+
   routes
 }
 
-fn route(to: Recipient, entry: Entry) -> Route {
+fn route(to: Recipient, entry: Entry, wants_locations: Bool) -> Route {
   destination: Destination = if entry.send_to == "stdout" {
     :stdout
   } else {
@@ -62,6 +74,7 @@ fn route(to: Recipient, entry: Entry) -> Route {
     destination,
     queue_size: entry.queue_size,
     interval: Duration.from_ms(entry.interval_ms),
+    wants_locations,
   }
 }
 

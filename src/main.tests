@@ -868,3 +868,104 @@ test "whatever fails, what's taken back is withdrawn once, and stays taken back"
     ]
   })
 }
+
+const locations_off = `,"locations":false`
+
+test "with locations off, a customer hears just of damage and deliveries" with scenarios {
+  with_printing(locations_off, () => {
+    input = booking_line("S1", "acme", ["C1", "C2"]) + scan_lines([
+      "1 C1 load P1", "2 C2 load P1", "4 T1 depart Reno", "5 T1 damage wet", "3 P1 load T1",
+      "6 T1 arrive Elko", "7 C1 deliver Elko", "8 C2 deliver Elko",
+    ])
+    expect run_quietly(input) == [
+      "1 S1 damage: 5 T1 damage wet (C1 C2)",
+      "2 S1 partly_delivered: 7 C1 deliver Elko (C1)",
+      "3 S1 delivered: 8 C2 deliver Elko (C2)",
+    ]
+  })
+}
+
+test "with locations off, a voided delivery's correction adds no movement" with scenarios {
+  with_printing(locations_off, () => {
+    input = booking_line("S1", "acme", ["C1"])
+      + scan_lines(["1 C1 load T1", "2 T1 depart Reno", "3 T1 deliver Ely", "4 T1 arrive Elko"])
+      + void_line("3 T1 deliver Ely")
+      + scan_lines(["5 C1 deliver Elko"])
+    expect run_quietly(input) == [
+      "1 S1 delivered: 3 T1 deliver Ely (C1)",
+      "2 S1 correction: not 3 T1 deliver Ely (C1)",
+      "3 S1 delivered: 5 C1 deliver Elko (C1)",
+    ]
+  })
+}
+
+test "with locations off, a revision is only told if it changes what was said" with scenarios {
+  with_printing(locations_off, () => {
+    input = booking_line("S1", "acme", ["C1", "C2"])
+      + scan_lines(["1 C1 load P1", "2 C2 load P1", "3 P1 depart Reno"])
+      + revision_line("S1", 2, ["C1"])
+      + scan_lines(["4 P1 deliver Elko"])
+      + revision_line("S1", 3, ["C1", "C2"])
+    expect run_quietly(input) == [
+      "1 S1 delivered: 4 P1 deliver Elko (C1)",
+      "2 S1 correction: ",
+      "3 S1 delivered: 4 P1 deliver Elko (C2)",
+    ]
+  })
+}
+
+test "each start reads the setting, and turning locations on catches up" with scenarios {
+  with_printing(locations_off, () => {
+    input = booking_line("S1", "acme", ["C1"])
+      + scan_lines(["1 C1 load T1", "2 T1 depart Reno", "3 T1 arrive Elko"])
+    expect run_quietly(input).is_empty()
+
+    write_file("config.json", printing_config(each(`,"locations":true`, "")))
+    expect run_quietly(scan_lines(["4 T1 depart Elko"]))
+      == ["1 S1 location: 3 T1 arrive Elko (C1)", "2 S1 location: 4 T1 depart Elko (C1)"]
+
+    write_file("config.json", printing_config(locations_off))
+    expect run_quietly(scan_lines(["5 T1 arrive Ely", "6 C1 deliver Ely"]))
+      == ["3 S1 delivered: 6 C1 deliver Ely (C1)"]
+  })
+}
+
+test "a location that was queued is still sent with locations off, and withdrawn if it's voided"
+    with scenarios {
+  with_printing(locations_off, () => {
+    write_file("data/journal", "{old_journal_line}\n")
+    expect run_command(command).stdout.lines().has(first_location.body)
+    expect run_quietly(void_of(c1_arrival)).filter(text => not text.contains("reunited"))
+        is [correction]
+      and correction.starts_with("2 S1 correction: not")
+      and correction.ends_with("C1 arrive Reno (C1)")
+  })
+}
+
+test "a location that isn't sent takes no pause" with scenarios {
+  with_printing(locations_off + `,"interval_ms":60000,"queue_size":1`, () => {
+    input = booking_line("S1", "acme", ["C1"])
+      + scan_lines(["2 C1 arrive Reno", "1 C1 depart Ely", "3 C1 deliver Reno"])
+    process = start_command(command, piped_input: input)
+    expect process.wait_for_exit(1s) == 0
+    expect summaries(process.stdout()) == ["1 S1 delivered: 3 C1 deliver Reno (C1)"]
+  })
+}
+
+test "locations has to be true or false" with scenarios {
+  value = each(`"no"`, `"false"`, "0", "null", "[]")
+  with_printing(",\"locations\":{value}", () => {
+    result = run_command(command)
+    expect result.exit_code == 2 and result.stdout == "" and result.stderr.contains("locations")
+  })
+}
+
+test "the dispatchers have no setting for locations" with scenarios {
+  value = each("false", "true", "null")
+  with_printing("", () => {
+    write_file("config.json", printing_config("").replace(`"},`, "\",\"locations\":{value}},"))
+    result = run_command(command)
+    expect result.exit_code == 2 and result.stdout == ""
+    expect result.stderr.contains("the name at column 36 isn't allowed here")
+  })
+}
