@@ -247,7 +247,7 @@ with Peers = Servers {}
 fn accepted_by(name: Str) -> List<PeerRequest> { Peers.accepted.get(name) else [] }
 fn heard_by(name: Str) -> List<Text> { accepted_by(name).map(request => summary(request.body)) }
 
-fn with_servers(acme_queue_size: Int = 1, scene: fn()) {
+fn with_servers(acme_queue_size: Int = 1, acme_locations: Bool = true, scene: fn()) {
   config = json
     .object()
     .object("dispatchers", json.object().put("send_to", peer_address("dispatchers")))
@@ -260,7 +260,8 @@ fn with_servers(acme_queue_size: Int = 1, scene: fn()) {
           json.object()
             .put("send_to", peer_address("acme"))
             .put("queue_size", acme_queue_size)
-            .put("interval_ms", 5000),
+            .put("interval_ms", 5000)
+            .put("locations", acme_locations),
         )
         .object("bolt", json.object().put("send_to", peer_address("bolt")).put("interval_ms", 200)),
     )
@@ -967,5 +968,24 @@ test "the dispatchers have no setting for locations" with scenarios {
     result = run_command(command)
     expect result.exit_code == 2 and result.stdout == ""
     expect result.stderr.contains("the name at column 36 isn't allowed here")
+  })
+}
+
+test "whatever fails, locations that are off cost no report, and others hear the same"
+    with scenarios {
+  with_servers(acme_locations: false, () => {
+    _ = simulate(() => run_command(command, input: shared_trailer()))
+    expect run_command(command, input: shared_trailer()).exit_code == 0
+    expect heard_by("bolt") == for_bolt and heard_by("dispatchers") == for_dispatchers
+
+    heard = heard_by("acme")
+    expect not heard.any(text => text.contains("location") or text.contains("correction"))
+    for carton in ["C1", "C2"] {
+      for report in ["5 P1 damage wet", "6 P1 deliver Shop"] {
+        expect heard.count(text => text.contains(report) and text.contains(carton)) == 1
+      }
+    }
+
+    expect heard.find_where(text => text.contains("S1 delivered")) == heard.size - 1
   })
 }

@@ -1,5 +1,5 @@
 // Tests the rules in NOTES.md from the side of those who get the messages. Scans come in any order,
-// bookings come late, queues are tiny, and the tracker restarts with other sizes of queue.
+// bookings come late, queues are tiny, and the tracker restarts with other settings.
 import random
 import ./examples { midnight, scan, unit }
 import ./messages { Message, Recipient, Update }
@@ -16,6 +16,7 @@ type Reader {
   customer: Text,
   labels: List<Text>,
   revision: Int = 1,
+  wants_locations: Bool = true,
   facts: Set<(Text, Scan)> = Set(),
   is_delivered: Bool = false,
   is_separated: Bool = false,
@@ -52,6 +53,7 @@ fn Reader.is_truly_separated(self, events: [Event]) -> Bool {
 }
 
 fn Reader.learn(edit self, update: Update, events: [Event]) {
+  expect @wants_locations or not update.scan.is_movement()
   for carton in update.pieces {
     expect @truth(events).has((carton, update.scan))
     is_new = @facts.add((carton, update.scan))
@@ -82,7 +84,7 @@ fn Reader.read(edit self, message: Message, events: [Event]) {
       expect not correction.is_delivered
         or ((@is_delivered or @revision > 1) and @is_truly_delivered(events))
       expect correction.withdrawn.size + correction.added.size > 0
-        or correction.is_delivered != @is_delivered
+        or (@revision > 1 and correction.is_delivered != @is_delivered)
       @is_delivered = correction.is_delivered
     }
     :separated(alert) | :reunited(alert) => {
@@ -105,7 +107,8 @@ fn Reader.expect_up_to_date(self, events: [Event]) {
     journey = model.journey(events, label)
     latest = journey.last_where(event => event.verb != "damage")
     for event in journey {
-      if event.verb == "damage" or latest == event { expect @facts.has(fact(label, event)) }
+      is_owed = event.verb is "damage" | "deliver" or (@wants_locations and latest == event)
+      if is_owed { expect @facts.has(fact(label, event)) }
     }
   }
 }
@@ -135,7 +138,11 @@ fn Trial.record(edit self, changes: [Change]) {
 
 fn Trial.restart(edit self, capacity: Size) {
   heads = recipients.map(to => @tracker.next_message(to))
-  (@tracker, @capacity) = (Tracker.new(recipients.map(to => (to, capacity))), capacity)
+  without_locations = @readers
+    .filter(reader => not reader.wants_locations)
+    .map(reader => Recipient.customer(reader.customer))
+  @tracker = Tracker.new(recipients.map(to => (to, capacity)), without_locations)
+  @capacity = capacity
   for change in @saved { _ = @tracker.apply(change) }
   expect recipients.map(to => @tracker.next_message(to)) == heads
   @record(@tracker.resume())
@@ -180,6 +187,12 @@ fn Trial.send(edit self, to: Recipient) -> Bool {
   true
 }
 
+fn Trial.send_all(edit self) {
+  for to in recipients {
+    while @send(to) {}
+  }
+}
+
 fn Trial.new(seed: u64, capacity: Size) -> Trial {
   var trial = Trial { readers: [Reader { shipment: "S1", customer: "acme", labels: ["C1", "C2"] }] }
   match seed % 3 {
@@ -205,10 +218,7 @@ test "through backlogs and restarts, everyone is told only the truth, and all of
   }
 
   for index in 0..trial.readers.size { trial.book(index) }
-  for to in recipients {
-    while trial.send(to) {}
-  }
-
+  trial.send_all()
   for reader in trial.readers { reader.expect_up_to_date(trial.events) }
 }
 
@@ -226,6 +236,14 @@ test "while there's room, nothing is skipped or put off" {
 }
 
 type Line = scan(Event) | void(Event) | revise(index: Int, revision: Int, labels: List<Text>)
+
+fn Trial.give(edit self, line: Line) {
+  match line {
+    :scan(event) => @add(event)
+    :void(event) => @void(event)
+    :revise(index, revision, labels) => @revise(index, revision, labels)
+  }
+}
 
 // Returns scans, voids of some of them and revisions, all in no order.
 fn random_lines(edit rng: random.Rng, seed: u64, shipment_count: Size) -> List<Line> {
@@ -259,21 +277,68 @@ test "what's taken back leaves nothing standing, even when all the lines are giv
   var lines = random_lines(edit rng, seed, trial.readers.size)
   for _ in 0..2 {
     for line in lines {
-      match line {
-        :scan(event) => trial.add(event)
-        :void(event) => trial.void(event)
-        :revise(index, revision, labels) => trial.revise(index, revision, labels)
-      }
-
+      trial.give(line)
       if rng.below(10) == 0 { trial.restart(1 + rng.below(3)) }
       for _ in 0..rng.below(3) { _ = trial.send(recipients[rng.below(recipients.size)]) }
     }
 
-    for to in recipients {
-      while trial.send(to) {}
-    }
-
+    trial.send_all()
     for reader in trial.readers { reader.expect_up_to_date(trial.events) }
     rng.shuffle(edit lines)
+  }
+}
+
+fn Trial.restart_with_acme(edit self, wants_locations: Bool, capacity: Size) {
+  for edit reader in @readers {
+    if reader.customer == "acme" { reader.wants_locations = wants_locations }
+  }
+
+  @restart(capacity)
+}
+
+// Gives the trial random lines, and restarts it now and then. Each start takes the next of acme's
+// choices. The lines, the restarts and the turns to send depend only on the seed.
+fn trial_with_choices(seed: u64, choices: [Bool]) -> Trial {
+  var trial = Trial.new(seed, 1), rng = random.new(~seed), starts = 0
+  trial.restart_with_acme(choices[0], 1)
+  for index in 0..trial.readers.size { trial.book(index) }
+  for line in random_lines(edit rng, seed, trial.readers.size) {
+    trial.give(line)
+    if rng.below(8) == 0 {
+      starts += 1
+      trial.restart_with_acme(choices[starts % choices.size], 1 + rng.below(3))
+    }
+
+    for _ in 0..rng.below(3) { _ = trial.send(recipients[rng.below(recipients.size)]) }
+  }
+
+  trial.send_all()
+  trial
+}
+
+test "with locations off, no delivery or damage is missed, and turning them on catches up" {
+  choices: List<Bool> = each([false], [true, false])
+  var trial = trial_with_choices(u64(each(0..1000)), choices)
+  for reader in trial.readers { reader.expect_up_to_date(trial.events) }
+
+  trial.restart_with_acme(wants_locations: true, capacity: 1)
+  trial.send_all()
+  for reader in trial.readers { reader.expect_up_to_date(trial.events) }
+}
+
+fn Trial.messages_to(self, to: Recipient) -> List<Message> {
+  @saved.filter_map(change => if change is :queued(message) and message.to == to {
+    message
+  } else {
+    none
+  })
+}
+
+test "one customer's choice changes nothing that anyone else is told" {
+  seed = u64(each(0..500))
+  choices: List<Bool> = each([false], [true, false])
+  (usual, changed) = (trial_with_choices(seed, [true]), trial_with_choices(seed, choices))
+  for to in [Recipient.customer("bolt"), Recipient.dispatchers] {
+    expect changed.messages_to(to) == usual.messages_to(to)
   }
 }
