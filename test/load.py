@@ -1,6 +1,5 @@
 #!/usr/bin/env python3
 # Runs the built program, $PROGRAM, on large inputs, and kills it while it posts to a real server.
-import datetime
 import hashlib
 import http.server
 import json
@@ -8,36 +7,8 @@ import os
 import subprocess
 import threading
 
-PROGRAM = os.environ["PROGRAM"]
-CUSTOMERS = [f"c{number}" for number in range(20)]
-SHIPMENTS_PER_TRIP = 250
-
-
-def scan(second, kind, unit, **rest):
-    at = datetime.datetime(2025, 1, 1) + datetime.timedelta(seconds=second)
-    return dict(type=kind, at=at.isoformat() + "Z", unit=unit, **rest)
-
-
-def booking(shipment, customer, pieces):
-    return dict(type="book", shipment=shipment, customer=customer, pieces=pieces)
-
-
-# One trailer and its 25 pallets make every trip. Each time, one pallet's loading scan is late.
-def trips(order):
-    for trip in order:
-        start = trip * 100
-        for number in range(SHIPMENTS_PER_TRIP):
-            cartons = [f"carton:{trip}-{number}-{piece}" for piece in range(2)]
-            yield booking(f"{trip}-{number}", CUSTOMERS[number % len(CUSTOMERS)], cartons)
-            for piece, carton in enumerate(cartons):
-                yield scan(start, "load", carton, into=f"pallet:{(number + piece) % 25}")
-        loads = [scan(start + 1, "load", f"pallet:{n}", into="trailer:T") for n in range(25)]
-        yield from loads[1:]
-        for stop in range(3):
-            yield scan(start + 10 + 2 * stop, "depart", "trailer:T", place=f"stop {stop}")
-            yield scan(start + 11 + 2 * stop, "arrive", "trailer:T", place=f"stop {stop + 1}")
-        yield scan(start + 50, "deliver", "trailer:T", place="stop 3")
-        yield loads[0]
+from freight import CUSTOMERS, PROGRAM, SHIPMENTS_PER_TRIP
+from freight import booking, expect_delivered_once, prepare, run, scan, trips
 
 
 def one_large_shipment():
@@ -53,23 +24,6 @@ def one_long_journey():
     yield scan(0, "load", "carton:1", into="trailer:T")
     yield from (scan(n, "arrive", "trailer:T", place=f"stop {n}") for n in range(1, 20000))
     yield scan(20000, "deliver", "carton:1", place="shop")
-
-
-def prepare(lines, send_to):
-    entry = dict(send_to=send_to, queue_size=5)
-    with open("config.json", "w") as file:
-        json.dump(dict(dispatchers=entry, customers={name: entry for name in CUSTOMERS}), file)
-    with open("in", "w") as file:
-        file.writelines(json.dumps(line) + "\n" for line in lines)
-
-
-def run(folder):
-    return subprocess.check_output([PROGRAM, "config.json", folder], stdin=open("in"), timeout=120)
-
-
-def expect_delivered_once(bodies, count):
-    delivered = [m["shipment"] for m in map(json.loads, bodies) if m["type"] == "delivered"]
-    assert len(delivered) == len(set(delivered)) == count, (len(delivered), count)
 
 
 for name, lines, shipments in [
