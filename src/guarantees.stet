@@ -66,6 +66,19 @@ pub proof fn customer_knows_the_truth(tracker: Tracker, name: Str, shipment: Shi
   shipment.deliveries_are_real(known)
 }
 
+// `fill_queues` only writes what the ledger may tell. With locations off, that never says that a
+// carton arrived or departed.
+pub proof fn locations_stay_off(ledger: Ledger, name: Str, customer: Str, news: News) {
+  require ledger.customer_of(name) == customer and not ledger.wants_locations(:customer(customer))
+  require ledger.may_tell(name, news)
+  claim news is not :location(_)
+  claim every carton: Text {
+    every scan: Scan {
+      not news.asserts(carton, scan) or scan.action.value is :deliver(_) | :damage(_)
+    }
+  }
+}
+
 // Once the dispatchers' queue is empty, their last alert says how the pieces stand.
 pub proof fn dispatchers_know_the_truth(tracker: Tracker, name: Str, shipment: Shipment) {
   require identical(tracker.ledger.shipments.get(name), shipment)

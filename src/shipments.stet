@@ -317,6 +317,14 @@ pub fn Shipment.next_update(self, wants_locations: Bool) -> News? {
   is_complete = @pieces.all(
     piece => piece.delivery() is some(step) and (step.status is :told or step.scan == scan)
   )
+  prove every piece in @pieces {
+    every step in piece.steps {
+      step.scan != scan or step.status is :told or piece.next_due(wants_locations) == scan
+    }
+  }
+
+  prove is_complete == @is_completed_by(:delivered(update))
+  prove is_complete == @is_completed_by(:partly_delivered(update))
   if is_complete { :delivered(update) } else { :partly_delivered(update) }
 }
 
@@ -365,9 +373,22 @@ fn Shipment.correction(self, wants_locations: Bool) -> Correction {
 
   Correction {
     withdrawn: @withdrawals().updates(),
-    added: if wants_locations { @listing(piece => piece.late_movements()).updates() } else { [] },
+    added: @additions(wants_locations).updates(),
     is_delivered: @has_told_every_delivery(),
   }
+}
+
+fn Shipment.additions(self, wants_locations: Bool) -> Listing {
+  claim every carton: Text {
+    every scan: Scan {
+      result.has(carton, scan)
+        == (wants_locations and any piece in @pieces {
+          piece.carton == carton and piece.steps.has(Step { scan, status: :late })
+        })
+    }
+  }
+
+  if wants_locations { @listing(piece => piece.late_movements()) } else { Listing.new() }
 }
 
 fn Shipment.withdrawals(self) -> Listing {
