@@ -79,6 +79,16 @@ pub proof fn locations_stay_off(ledger: Ledger, name: Str, customer: Str, news: 
   }
 }
 
+// A shipment that has never been revised never gets a correction with both lists empty.
+pub proof fn only_a_revision_gives_an_empty_correction(
+  ledger: Ledger,
+  name: Str,
+  correction: messages.Correction,
+) {
+  require ledger.may_tell(name, :correction(correction)) and not ledger.is_revised(name)
+  claim not correction.withdrawn.is_empty() or not correction.added.is_empty()
+}
+
 // Once the dispatchers' queue is empty, their last alert says how the pieces stand.
 pub proof fn dispatchers_know_the_truth(tracker: Tracker, name: Str, shipment: Shipment) {
   require identical(tracker.ledger.shipments.get(name), shipment)

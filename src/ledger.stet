@@ -215,6 +215,8 @@ pub spec fn Ledger.owner_of(self, carton: Str) -> Text? { @owners.get(carton)?.s
 // This is 0 for a shipment that isn't booked.
 pub spec fn Ledger.revision_of(self, name: Str) -> Int { @shipments.get(name)?.revision else 0 }
 
+pub spec fn Ledger.is_revised(self, name: Str) -> Bool { @shipments.get(name)?.is_revised == true }
+
 // Whether the shipment has gone up to the booking's revision, and has just its cartons. Any that it
 // dropped are free, and the other shipments are as they were.
 pub spec fn Ledger.applies_booking(self, before: Ledger, booking: Booking) -> Bool {
@@ -222,6 +224,14 @@ pub spec fn Ledger.applies_booking(self, before: Ledger, booking: Booking) -> Bo
     and (every name: Text {
       @revision_of(name)
         == if name == booking.shipment { booking.revision } else { before.revision_of(name) }
+    })
+    and (every name: Text {
+      @is_revised(name)
+        == if name == booking.shipment {
+          before.shipments.has(name)
+        } else {
+          before.is_revised(name)
+        }
     })
     and every carton: Text {
       if booking.pieces.has(carton) {
@@ -235,8 +245,9 @@ pub spec fn Ledger.applies_booking(self, before: Ledger, booking: Booking) -> Bo
 }
 
 pub spec fn Ledger.has_bookings_of(self, before: Ledger) -> Bool {
-  identical(@owners, before.owners)
-    and every name: Text { @revision_of(name) == before.revision_of(name) }
+  identical(@owners, before.owners) and every name: Text {
+    @revision_of(name) == before.revision_of(name) and @is_revised(name) == before.is_revised(name)
+  }
 }
 
 pub spec fn Ledger.owes(self, name: Str, to: Recipient) -> Bool {

@@ -25,6 +25,9 @@ pub Booking is Json
 pub type Shipment {
   pub readonly customer: Text,
   pub readonly revision: Revision = 1,
+  // Whether a booking has followed the first. `revision` can't say, since any number may come
+  // first.
+  pub readonly is_revised: Bool = false,
   pub readonly pieces: List<Piece>,
   dropped: Dropped = Map(),
   // Whether the customer last heard that the whole shipment is delivered.
@@ -37,6 +40,7 @@ pub type Shipment {
   claim @pieces.all_distinct(piece => piece.carton)
   claim every piece in @pieces { not @dropped.has(piece.carton) }
   claim every _, believed in @dropped { not believed.is_empty() }
+  claim every pub method except [revise] { @is_revised == old @is_revised }
 
 // What the customer was told of each carton that's no longer a piece, until it's withdrawn.
 type Dropped = Map<Text, List<Scan>>
@@ -64,10 +68,11 @@ pub fn Shipment.new(booking: Booking, history: History) -> Shipment {
   claim result.customer == booking.customer and result.revision == booking.revision
   claim result.cartons() == booking.pieces
   claim every piece in result.pieces { piece.follows(history.known) }
-  claim result.story.is_empty() and result.is_in_step()
+  claim result.story.is_empty() and result.is_in_step() and not result.is_revised
 
   var shipment = Shipment { customer: booking.customer, pieces: [] }
   shipment.revise(booking, history)
+  shipment.is_revised = false
   shipment
 }
 
@@ -76,13 +81,16 @@ pub fn Shipment.revise(edit self, booking: Booking, history: History) {
   claim every carton: Text { @cartons().has(carton) == booking.pieces.has(carton) }
   claim if (old @pieces).is_empty() { @cartons() == booking.pieces }
   claim every piece in @pieces { piece.follows(history.known) }
-  claim @revision == booking.revision and @has_story_of(old self)
+  claim @revision == booking.revision and @is_revised and @has_story_of(old self)
 
+  @is_revised = true
   @drop_all_but(Set.of(booking.pieces))
   kept = Set.of(@pieces.map(piece => piece.carton))
   for position, carton in booking.pieces {
     invariant if (old @pieces).is_empty() { @cartons() == booking.pieces[..position] }
-    invariant @has_story_of(old self) and every piece in @pieces { piece.follows(history.known) }
+    invariant @is_revised
+      and @has_story_of(old self)
+      and every piece in @pieces { piece.follows(history.known) }
     invariant every other: Text {
       @cartons().has(other) == (kept.has(other) or booking.pieces[..position].has(other))
     }
@@ -94,6 +102,7 @@ pub fn Shipment.revise(edit self, booking: Booking, history: History) {
 }
 
 fn Shipment.drop_all_but(edit self, wanted: Set<Text>) {
+  proved require @is_revised
   claim @pieces == (old @pieces).filter(piece => wanted.has(piece.carton))
   claim @has_story_of(old self)
 
@@ -132,6 +141,7 @@ fn note_unwanted(edit dropped: Dropped, all: [Piece], wanted: Set<Text>) {
 // The carton may have been scanned already, and may have been a piece before.
 fn Shipment.add_piece(edit self, carton: Str, history: History) {
   proved require history.is_sound() and scans.is_carton(carton) and not @cartons().has(carton)
+  proved require @is_revised
   claim @pieces.last() is some(added)
     and @pieces == old @pieces + [added]
     and added.carton == carton
@@ -215,14 +225,17 @@ spec fn Shipment.is_completed_by(self, news: News) -> Bool {
 pub spec fn Shipment.is_due(self, news: News, wants_locations: Bool) -> Bool {
   opaque
 
-  @is_true_and_new(news) and news.has_right_type() and match news {
-    :correction(correction) => @is_fully_repaired_by(correction, wants_locations)
-      and correction.is_delivered == @is_completed_by(news)
-    else => @dropped.is_empty()
-      and (wants_locations or news is not :location(_))
-      and (every piece in @pieces { piece.withdrawn.is_empty() })
-      and (news is :location(_) | :damage(_) or (news is :delivered(_)) == @is_completed_by(news))
-  }
+  @is_true_and_new(news)
+    and news.has_right_type()
+    and (@is_revised or news.says_something())
+    and match news {
+      :correction(correction) => @is_fully_repaired_by(correction, wants_locations)
+        and correction.is_delivered == @is_completed_by(news)
+      else => @dropped.is_empty()
+        and (wants_locations or news is not :location(_))
+        and (every piece in @pieces { piece.withdrawn.is_empty() })
+        and (news is :location(_) | :damage(_) or (news is :delivered(_)) == @is_completed_by(news))
+    }
 }
 
 // Whether what's marked as told is just what the messages have said.
@@ -239,6 +252,14 @@ pub spec fn Shipment.is_in_step(self) -> Bool {
     })
     and @is_flagged == messages.says_separated(@story)
     and @is_called_delivered == says_delivered(@story)
+    and (@is_revised or @is_called_delivered == @is_every_delivery_believed())
+}
+
+// Whether there are pieces, and the customer believes that each is delivered, rightly or not.
+spec fn Shipment.is_every_delivery_believed(self) -> Bool {
+  not @pieces.is_empty() and every piece in @pieces {
+    any scan: Scan { scan.action.value is :deliver(_) and piece.is_believed(scan) }
+  }
 }
 
 // Whether there are pieces, and each one's delivery has been told and still stands.
@@ -254,8 +275,9 @@ fn Shipment.has_told_every_delivery(self) -> Bool {
 }
 
 // Whether the customer is mistaken about a dropped carton, or about the whole being delivered.
+// Without a revision, they can only be wrong about the whole if a piece has a delivery to withdraw.
 fn Shipment.is_misdescribed(self) -> Bool {
-  not @dropped.is_empty() or @is_called_delivered != @has_told_every_delivery()
+  not @dropped.is_empty() or (@is_revised and @is_called_delivered != @has_told_every_delivery())
 }
 
 // Whether no correction, delivery, damage report or wanted location is owed.
@@ -273,10 +295,13 @@ pub spec fn Shipment.owes_no_update(self, wants_locations: Bool) -> Bool {
 pub fn Shipment.next_update(self, wants_locations: Bool) -> News? {
   claim if result is some(news) { @is_due(news, wants_locations) }
 
-  // No message is empty, unless it's a correction that changes whether the shipment is delivered.
+  // No message is empty, unless it's a correction that changes whether a revised shipment is
+  // delivered.
   claim if result is some(news) {
     news.says_something()
-      or (news is :correction(correction) and correction.is_delivered != @is_called_delivered)
+      or (@is_revised
+        and news is :correction(correction)
+        and correction.is_delivered != @is_called_delivered)
   }
 
   // A location is never one that the piece has already gone beyond.

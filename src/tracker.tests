@@ -163,3 +163,11 @@ test "locations that are off take no room in the queue, and others still get the
   expect tracker.drain(bolt) == ["S2 location: 2 T1 depart Reno (C3)"]
   expect tracker.drain(:dispatchers) == ["S1 separated: 2 T1 depart Reno (C1), never seen (C2)"]
 }
+
+test "a first booking isn't a revision, whatever its number" {
+  var tracker = with_capacity(9)
+  for _ in 0..2 { _ = tracker.book(booking("S1", "acme", ["C1"], revision: 3)) }
+  expect not tracker.ledger.shipments["S1"].is_revised
+  _ = tracker.book(booking("S1", "acme", ["C1"], revision: 4))
+  expect tracker.ledger.shipments["S1"].is_revised
+}

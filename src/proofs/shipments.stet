@@ -8,6 +8,7 @@ proof fn marking_keeps_step(before: Shipment, after: Shipment, news: News) {
   require every index, piece in after.pieces { piece.is_marked_by(before.pieces[index], news) }
   require after.has_left_overs_of(before, news)
   require after.is_called_delivered == says_delivered(after.story)
+  require after.is_revised == before.is_revised
   claim after.is_in_step()
 
   prove every index, piece in after.pieces {
@@ -23,7 +24,7 @@ proof fn marking_keeps_step(before: Shipment, after: Shipment, news: News) {
 
 proof fn dropping_keeps_step(before: Shipment, after: Shipment, wanted: Set<Text>) {
   require before.is_in_step() and after.story == before.story
-  require after.is_flagged == before.is_flagged
+  require after.is_flagged == before.is_flagged and after.is_revised
   require after.is_called_delivered == before.is_called_delivered
   require after.pieces == before.pieces.filter(piece => wanted.has(piece.carton))
   require adds_unwanted(before.dropped, before.pieces, wanted, after.dropped)
