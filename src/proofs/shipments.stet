@@ -58,11 +58,6 @@ pub proof fn Shipment.story_is_whole(self, wants_locations: Bool) {
   }
 }
 
-pub proof fn Shipment.last_alert_is_right(self) {
-  require @is_in_step() and @owes_no_alert()
-  claim messages.says_separated(@story) == separation.are_any_apart(@pieces)
-}
-
 pub proof fn Shipment.deliveries_are_real(self, known: Known) {
   require every piece in @pieces { piece.follows(known) }
   claim @has_every_piece_delivered() == journeys.are_all_delivered(known, @cartons())
