@@ -118,7 +118,8 @@ been voided or a carton has been dropped.
 **A shipment can be completed with no `delivered` message.** If a revision drops the only cartons
 that weren't delivered, the customer gets a correction whose `is_delivered` is true, even with both
 lists empty. One that adds a carton can make it false again. So read `is_delivered` in every
-correction. A revised shipment's cartons may be listed in any order.
+correction. A shipment that has never been revised never gets one with both lists empty. A revised
+shipment's cartons may be listed in any order.
 
 **A message may arrive more than once.** Drop repeats by the `Idempotency-Key` header, or by the
 message's whole text. Never drop them by `id` alone, since a new message can have an old number. The
@@ -147,14 +148,18 @@ the claims add up to. These are proved for any scans, voids and bookings, in any
   shipment's cartons, except to withdraw what was told of a dropped one. It only calls the shipment
   delivered if it has pieces, and every one is.
 - A correction is written before its shipment's other updates. It lists all that's marked as told
-  and is now disproved or about a dropped carton, and every movement that a late scan revealed. Only
-  what a message lists is marked as told.
+  and is now disproved or about a dropped carton, and with locations on, every movement that a late
+  scan revealed. Only what a message lists is marked as told.
+- A shipment that has never been revised never gets a correction with both lists empty, whatever the
+  number of its first booking. A revised one only does if that changes `is_delivered`.
+- No message that's written while a customer has locations off tells them that a carton arrived or
+  departed. It can only withdraw that.
 - A shipment with news is in line, and it only waits while that queue is full. Its updates are
   queued for the customer who booked it, and its alerts for the dispatchers.
 - Once the queue of a customer in the config is empty, all that they were told and that wasn't
   withdrawn is true, and none of it rests on a voided scan or a dropped carton. They have missed
-  nothing of the current pieces but movements that a piece has gone beyond, and the shipment is
-  called delivered exactly if it has pieces, and every one is.
+  no delivery or damage of the current pieces, and with locations on, only movements that a piece has
+  gone beyond. The shipment is called delivered exactly if it has pieces, and every one is.
 - Once the dispatchers' queue is empty, their last alert says whether some two pieces are apart.
   Pieces that stand in two places are never called together, nor apart if they all stand in one.
 - A new message is only put in a queue that has room. Messages are numbered and offered in order,
@@ -170,6 +175,8 @@ the claims add up to. These are proved for any scans, voids and bookings, in any
   restart they also rest on the journal giving back the changes that were made, which is only
   tested. That a saved message has the right recipient and number is checked as it's read back.
 - That voids and revisions survive a restart rests on the journal too, and is only tested.
+- That the config's `locations` reaches the tracker, and that a customer catches up when it's turned
+  on again, is only tested. So is that one customer's choice changes nothing that others are told.
 - That a scan or a void only retraces the cartons near its own time, however late it comes, is only
   tested. A late `deliver` of a trailer visits the later cartons too, up to that trailer's next one.
 - Scans are proved to be taken in order of time. The order among those with the same time is only
@@ -184,6 +191,7 @@ the claims add up to. These are proved for any scans, voids and bookings, in any
   shipments take, and that no customer holds up another are only tested.
 
 The tests compare the journeys, and what each recipient comes to believe, with a simple model, over
-thousands of shuffled histories with voids, revisions, backlogs and restarts. Pacing, retries and
-recovery from kills, power cuts, failing disks and lost history are tested on a simulated machine. A
-script runs the built program on 100,000 shipments, and kills it while it posts to a real server.
+thousands of shuffled histories with voids, revisions, backlogs, restarts and locations turned off and
+on. Pacing, retries and recovery from kills, power cuts, failing disks and lost history are tested on
+a simulated machine. Scripts run the built program on 100,000 shipments, and kill it while it posts
+to a real server.
