@@ -48,9 +48,9 @@ for a wrong command line or config, and 3 if it couldn't use DATA, its input or 
 | `interval_ms` | The pause after each message (0) |
 | `locations` | For customers only: `false` turns locations off (`true`) |
 
-**With locations off,** a customer gets no `location` messages, and their corrections add no arrivals
-or departures. A correction that's left with nothing to say isn't sent, and what isn't sent takes no
-number, no room in the queue and no pause. Deliveries and damage are told as usual.
+**With locations off,** a customer gets no `location` messages, and their corrections add no
+arrivals or departures. A correction that's left with nothing to say isn't sent, and what isn't sent
+takes no number, no room in the queue and no pause. Deliveries and damage are told as usual.
 
 The setting is read at each start, and messages that are already queued are still sent. **A location
 that was sent earlier is still withdrawn if it turns out to be wrong.** When locations are turned on
@@ -192,6 +192,6 @@ the claims add up to. These are proved for any scans, voids and bookings, in any
 
 The tests compare the journeys, and what each recipient comes to believe, with a simple model, over
 thousands of shuffled histories with voids, revisions, backlogs, restarts and locations turned off and
-on. Pacing, retries and recovery from kills, power cuts, failing disks and lost history are tested on
-a simulated machine. Scripts run the built program on 100,000 shipments, and kill it while it posts
-to a real server.
+on. Pacing, retries and recovery from kills, power cuts, failing disks and lost history are tested
+on a simulated machine. Scripts run the built program on 100,000 shipments, and kill it while it
+posts to a real server.

@@ -72,7 +72,7 @@ pub fn Shipment.new(booking: Booking, history: History) -> Shipment {
 
   var shipment = Shipment { customer: booking.customer, pieces: [] }
   shipment.revise(booking, history)
-  shipment.is_revised = false
+  shipment.is_revised = false  // The first booking goes in like a revision, but isn't one.
   shipment
 }
 
