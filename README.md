@@ -138,30 +138,34 @@ src/journeys.stet defines a carton's journey from the set of scans, and src/guar
 the claims add up to. These are proved for any scans, voids and bookings, in any order:
 - A carton's journey has the movements, damage and delivery of just what it was inside at the time,
   up to its first delivery, and then only its own damage. Each booked piece has exactly that journey
-  after every scan or void, however late. A scan is only refused by the tracker if it's over an hour
-  ahead, and hasn't been voided.
+  after every scan or void, however late. "Inside" lasts from a unit's `load` until the next `load`,
+  `unload` or `deliver` that names that same unit. So a delivered trailer still counts as holding its
+  pallets, and any carton that's put on them later (bug 1 in REVIEWS.md).
+- A well-formed scan is only refused if it's over an hour ahead, and hasn't been voided.
 - A void takes away just its own scan, which never counts again.
 - A shipment has just the pieces of the highest revision that was accepted, and never goes back to a
-  lower one. No carton is in two shipments, and a dropped one is free. A booking is refused by the
-  tracker for just the reasons in NOTES.md, and then changes nothing.
+  lower one. No carton is in two shipments, and a dropped one is free. A well-formed booking is
+  refused for just the reasons in NOTES.md, and then changes nothing.
 - When a customer's message is written, it's true of the scans so far, and only names that
   shipment's cartons, except to withdraw what was told of a dropped one. It only calls the shipment
   delivered if it has pieces, and every one is.
-- A correction is written before its shipment's other updates. It lists all that's marked as told
-  and is now disproved or about a dropped carton, and with locations on, every movement that a late
-  scan revealed. Only what a message lists is marked as told.
+- A correction is written before its shipment's other updates. It withdraws all that earlier
+  messages said and that's now disproved or about a dropped carton. With locations on, it also adds
+  every movement that a late scan revealed.
 - A shipment that has never been revised never gets a correction with both lists empty, whatever the
   number of its first booking. A revised one only does if that changes `is_delivered`.
 - No message that's written while a customer has locations off tells them that a carton arrived or
   departed. It can only withdraw that.
-- A shipment with news is in line, and it only waits while that queue is full. Its updates are
+- A shipment's news only waits to be queued while the recipient's queue is full. Its updates are
   queued for the customer who booked it, and its alerts for the dispatchers.
 - Once the queue of a customer in the config is empty, all that they were told and that wasn't
   withdrawn is true, and none of it rests on a voided scan or a dropped carton. They have missed
-  no delivery or damage of the current pieces, and with locations on, only movements that a piece has
-  gone beyond. The shipment is called delivered exactly if it has pieces, and every one is.
-- Once the dispatchers' queue is empty, their last alert says whether some two pieces are apart.
-  Pieces that stand in two places are never called together, nor apart if they all stand in one.
+  no delivery or damage of the current pieces. With locations on, they have only missed a movement if
+  that piece has since moved again or been delivered. The shipment is called delivered exactly if it
+  has pieces, and every one is.
+- Once the dispatchers' queue is empty, their last alert says whether the shipment is separated, as
+  NOTES.md defines that. Pieces that stand in two places are never called together, nor apart if they
+  all stand in one.
 - A new message is only put in a queue that has room. Messages are numbered and offered in order,
   and one only leaves its queue after it was printed or got a 2xx from that recipient's URL.
 - Every POST has a key that ends with the SHA-256 of its exact body, whatever DATA holds. So two
@@ -170,20 +174,23 @@ the claims add up to. These are proved for any scans, voids and bookings, in any
   http or https.
 
 **Where the proofs stop.**
-- They cover calls that return. That the worker never panics or loops forever is only tested.
-- The two rules about an empty queue are proved for a run that starts with no journal. After a
-  restart they also rest on the journal giving back the changes that were made, which is only
-  tested. That a saved message has the right recipient and number is checked as it's read back.
-- That voids and revisions survive a restart rests on the journal too, and is only tested.
-- That the config's `locations` reaches the tracker, and that a customer catches up when it's turned
-  on again, is only tested. So is that one customer's choice changes nothing that others are told.
-- That a scan or a void only retraces the cartons near its own time, however late it comes, is only
-  tested. A late `deliver` of a trailer visits the later cartons too, up to that trailer's next one.
+- That the worker never panics or loops forever, and that it sends every message before it exits,
+  is only tested.
+- The rules about corrections and empty queues are proved for a run that starts with an empty DATA.
+  That a restart brings back the scans, voids, bookings and what everyone was told is only tested.
+  That a saved message has the right recipient and number is checked as it's read back.
+- That each recipient gets the `send_to`, `queue_size` and `locations` that the config gives them is
+  only tested.
+- That a customer catches up when locations are turned on again is only tested. So is that one
+  customer's choice changes nothing that others are told.
+- Nothing about speed is proved (see bug 2 in REVIEWS.md). It's tested that a scan or a void only
+  retraces the cartons near its own time, however late it comes. A late `deliver` of a trailer visits
+  the later cartons too, up to that trailer's next one.
 - Scans are proved to be taken in order of time. The order among those with the same time is only
   tested.
-- A sender is proved to wait for a save between taking a message and sending it, and a save to sync
-  before it's counted. That every change is handed over to be saved, and that the counts are right,
-  is only tested.
+- That a crash loses no message is only partly proved. The worker waits for a save before it sends
+  each message, and a save only counts once it's synced to the disk. That those saves hold every
+  change so far is only tested.
 - That a key begins with the recipient and the number, and that a repeat has the same key and text,
   is only tested.
 - That good URLs are accepted, and that a refused config stops the worker, is only tested.
