@@ -86,3 +86,91 @@ These follow README.md or NOTES.md, but could hurt a user.
 - A journal replaced, deleted or emptied while in use, a second worker, a linked DATA and a full output.
 - 5,000 idle customers beside a busy one (2 s for 5,000 messages), and a shipment of 20,000 cartons
   that are delivered singly (14 s).
+
+## 2027-01-08, of c5c39d4
+
+This review looked where the one above didn't, and found two more bugs. The code hasn't changed, so
+the numbers carry on from it. Each case was run on the release build, with every `send_to` as
+`stdout` unless it's about a server.
+
+### Bug 3: a stop while the output's reader is behind costs that reader a delivery
+
+Book S1 to S30 for acme, each with 200 cartons whose labels have 18 digits. `load` every carton into
+`trailer:T`, and `deliver` the trailer. Stop and restart the worker while its reader is busy:
+
+```sh
+{ timeout -s TERM 1 freight config.json data < in; freight config.json data < in; } |
+  { sleep 5; cat; } > out
+```
+
+**Right answer:** a `delivered` line that can be read for each of the 30 shipments, perhaps with a
+repeat. README.md says that you can stop it with Ctrl-C or SIGTERM and the next run carries on, and
+NOTES.md's rules 3 and 7 say that no delivery is lost.
+
+**What it did:** only 29 lines were JSON. The first run printed 4,096 bytes of S11's message, and
+ended with nothing logged. The second printed its repeat on that same line, and exited with 0:
+
+```
+…00000000002139","car{"type":"delivered","to":{"customer":"acme"},"id":11,"shipment":"S11","scan…
+```
+
+So a reader that takes a message from each line never gets S11's delivery, and giving the input a
+third time printed nothing. It happened in all three tries, one of them with SIGINT. Long damage
+messages were torn in the same way, by SIGTERM and by SIGKILL. Messages under 4 KB weren't.
+
+### Bug 4: minutes of work if a few cartons miss their delivery scan, even with locations off
+
+There are 49 customers, all with `"locations": false` and the default queue, who take the bookings in
+turn. One trailer makes N trips, given oldest first with nothing late. Each trip has 25 new one-carton
+shipments: `book`, and `load` the carton into the trailer. Then the trailer has five pairs of `depart`
+and `arrive`, and each carton has its own `deliver`. But every 100th carton's `deliver` is left out.
+
+| Trips | Lines | First run | Next start, with no input | The same two, with no scan left out |
+|-|-|-|-|-|
+| 1,000 | 84,750 | 5.5 s | 0.9 s | 0.4 s and 0.3 s |
+| 2,000 | 169,500 | 65 s | 4.2 s | 0.8 s and 0.6 s |
+| 3,000 | 254,250 | 218 s | 11 s | 1.4 s and 0.8 s |
+
+**Right answer:** seconds. Those cartons do count as still aboard, but nobody is sent anything about
+them, and the next start works out the same journeys in 11 s.
+
+**What it did:** the time grew with about the cube of the trips. Unlike bug 2, there are no pallets,
+and it's mainly the first run that's slow. A full queue hides it: with one customer, 2,000 trips and
+every 500th scan left out, it took 7 s with a `queue_size` of 100, and 15 s with 10,000,000.
+
+### For the owner to decide
+
+These don't plainly break README.md or NOTES.md, but could hurt a user.
+
+9. **One `load` from a scanner whose clock is far behind gives a false delivery.** A new carton's
+   `load` into T1 was dated 2000, so it was called delivered by T1's trip of the week before. Its
+   rightly dated `load` and real `deliver` then sent nothing, and nothing was logged. Only dates in
+   the future are refused.
+10. **A piece that's moved to another trailer on the road gives no alert.** A and B left Reno on T1, B
+    was loaded into T2 with no `arrive` before it, and T1 was delivered at Elko. The customer got
+    `partly_delivered`, and the dispatchers got nothing.
+11. **Of two `load`s with the same time, the labels decide.** A carton was loaded into T2 and then T1
+    with one time. It missed T1's departure, and was called delivered with T2. Likewise, a `depart`
+    and the next `arrive` with one time are taken in reverse.
+12. **If nobody reads standard error, the messages stop too.** After 3,000 refused lines with the log's
+    pipe unread, the good lines behind them had sent nothing after 3 s.
+13. **A URL that can never be posted to is accepted.** With `/a/../b` as its path, the worker starts,
+    logs that each try is invalid, and keeps trying. But a URL with `user:password@` is refused with
+    "must be stdout, or an http or https URL", which doesn't say what's wrong with it.
+14. **A customer who has left the config keeps their cartons.** Emptying their booking is refused, and
+    so is booking its carton for anyone else.
+
+### What else was tried, with no bug found
+
+- https: 3,000 posts to a trusted server. Nothing was sent to an untrusted one, or under a wrong name.
+- URLs with queries, escapes and trailing slashes. Replies with 100 and 103 first, HTTP/1.0 and odd
+  headers. 1,100 hung customers, on http and on https, under a soft limit of 1,024 open files.
+- Upgrades: 1,500 random histories against a new model, each taking one DATA through the builds of
+  831fe0e, 872e464 and fdba655, and then three starts of this one. Customers left the config and came
+  back, and at the end all the input was given again, shuffled. The model shares bug 1's rule.
+- A journal that hits a file size limit at several points, and one with a line of over 1 GiB.
+- Closed standard streams, a folder as input, input that comes a byte at a time, `nohup`, and 100,000
+  refused lines, which were all logged.
+- Times with offsets or no zone, dates that don't exist, and settings that are null or huge.
+- All the bookings, all the loads or all the movements given last (14 to 30 s for 50,000 to 100,000
+  shipments), and a shipment of 5,000 cartons that's carried by four trailers in turn (8 s).
