@@ -1,12 +1,5 @@
 # Notes
 
-## Open question
-- Should a customer with locations off still be told when an arrival or departure that they were sent
-  earlier, with locations on, turns out to be wrong? The ticket says that their corrections leave out
-  arrivals and departures, but rules 4 and 10 say that nothing wrong is left standing. For now the
-  rules win: it's listed under `withdrawn`, and nothing is `added` in its place. A customer who has
-  always had locations off never sees one.
-
 ## Rules that must always hold
 1. My carton is only said to have made the movements that a pallet or a trailer made while it was
    inside, whatever order the scans came in.
@@ -45,6 +38,8 @@ is lost.
   isn't reported.
 - Dispatchers get no fresh alert while "separated" or "reunited" is still right, even if their last
   one lists a scan that's since been voided, or a carton that's since been dropped.
+- With locations off, a wrong location that was sent earlier is listed under `withdrawn`, and nothing
+  is `added` in its place.
 - With locations off, a correction with both lists empty is still sent if it changes `is_delivered`.
 - When locations are turned on again, the catching up covers all of that customer's shipments, even
   those delivered long ago, which get a correction if a movement of theirs came to light late.
