@@ -989,3 +989,54 @@ test "whatever fails, locations that are off cost no report, and others hear the
     expect heard.find_where(text => text.contains("S1 delivered")) == heard.size - 1
   })
 }
+
+// P1 is delivered with T1, and is then used again.
+fn reused_pallet() -> Text {
+  booking_line("S1", "acme", ["C1"])
+    + scan_lines(["1 C1 load P1", "2 P1 load T1", "3 T1 deliver Elko"])
+    + booking_line("S2", "acme", ["C2"])
+    + scan_lines([
+      "4 C2 load P1", "5 T1 depart Reno", "6 T1 deliver Wells", "7 P1 load T2", "8 T2 depart Elko",
+      "9 C2 deliver Ely",
+    ])
+}
+
+test "a pallet that was delivered with its trailer doesn't go on with it" with scenarios {
+  with_printing("", () => {
+    expect run_quietly(reused_pallet()) == [
+      "1 S1 delivered: 3 T1 deliver Elko (C1)",
+      "2 S2 location: 8 T2 depart Elko (C2)",
+      "3 S2 delivered: 9 C2 deliver Ely (C2)",
+    ]
+  })
+}
+
+test "a trailer's late delivery takes its pallet out, and a void puts it back" with scenarios {
+  with_printing("", () => {
+    input = booking_line("S2", "acme", ["C2"]) + scan_lines([
+      "2 P1 load T1", "4 C2 load P1", "5 T1 depart Reno", "6 T1 deliver Wells", "3 T1 deliver Elko",
+    ])
+    expect run_quietly(input) == [
+      "1 S2 location: 5 T1 depart Reno (C2)",
+      "2 S2 delivered: 6 T1 deliver Wells (C2)",
+      "3 S2 correction: not 5 T1 depart Reno (C2), not 6 T1 deliver Wells (C2)",
+    ]
+    expect run_quietly(void_line("3 T1 deliver Elko"))
+      == ["4 S2 correction: 5 T1 depart Reno (C2)", "5 S2 delivered: 6 T1 deliver Wells (C2)"]
+  })
+}
+
+test "a pallet that's loaded again stays aboard when its cartons are delivered singly"
+    with scenarios {
+  with_printing("", () => {
+    input = booking_line("S2", "acme", ["C2"]) + booking_line("S3", "acme", ["C3"]) + scan_lines([
+      "1 P1 load T1", "1 T1 deliver Elko", "2 C2 load P1", "3 T1 depart Elko", "4 P1 load T1",
+      "5 T1 depart Reno", "6 C2 deliver Ely", "8 C3 load P1", "9 T1 depart Ely",
+    ])
+    expect run_quietly(input) == [
+      "1 S2 location: 5 T1 depart Reno (C2)",
+      "2 S2 delivered: 6 C2 deliver Ely (C2)",
+      "3 S3 location: 9 T1 depart Ely (C3)",
+    ]
+  })
+}
