@@ -30,6 +30,11 @@ pub spec fn puts_in(scan: Scan, unit: Str, container: Str) -> Bool {
   scan.unit == unit and scan.action.value is :load(loading) and loading.into == container
 }
 
+// Whether the scan takes out everything that's in the container.
+pub spec fn empties(scan: Scan, container: Str) -> Bool {
+  scan.unit == container and scan.action.value is :deliver(_)
+}
+
 // Whether the unit had been loaded into the container by the time of `scan`, and not taken out.
 pub spec fn was_in(known: Known, unit: Str, container: Str, scan: Scan) -> Bool {
   opaque
@@ -39,7 +44,10 @@ pub spec fn was_in(known: Known, unit: Str, container: Str, scan: Scan) -> Bool 
       and puts_in(loading, unit, container)
       and loading.precedes(scan)
       and not any exit: Scan {
-        known.has(exit) and takes_out(exit, unit) and loading.precedes(exit) and exit.precedes(scan)
+        known.has(exit)
+          and (takes_out(exit, unit) or empties(exit, container))
+          and loading.precedes(exit)
+          and exit.precedes(scan)
       }
   }
 }
@@ -73,6 +81,26 @@ pub spec fn is_in_journey(known: Known, carton: Str, scan: Scan) -> Bool {
     known.has(scan) and scan.unit == carton and scan.action.value is :damage(_)
   } else {
     reaches(known, scan, carton) and scan.action.value is not :load(_) | :unload
+  }
+}
+
+// Once a trailer has been delivered, a carton only inherits from it if the carton, or the pallet
+// that it's on, has been loaded into it since.
+pub proof fn nothing_rides_on_after_delivery(
+  known: Known,
+  carton: Str,
+  delivery: Scan,
+  scan: Scan,
+) {
+  require known.has(delivery) and delivery.action.value is :deliver(_)
+  require scan.unit == delivery.unit and scan.unit != carton and delivery.precedes(scan)
+  require is_in_journey(known, carton, scan)
+  claim any loading: Scan {
+    known.has(loading)
+      and puts_in(loading, loading.unit, scan.unit)
+      and delivery.precedes(loading)
+      and loading.precedes(scan)
+      and (loading.unit == carton or was_in(known, carton, loading.unit, scan))
   }
 }
 

@@ -56,6 +56,9 @@ pub fn journey(events: [Event], carton: Str) -> List<Event> {
     if applies { happened.push_unique(event) }
     if event.verb == "load" { holders[event.label] = event.detail }
     if event.verb == "unload" or event.verb == "deliver" { holders.swap_remove(event.label) }
+    if event.verb == "deliver" and trailers.has(event.label) {
+      holders.retain((_, holder) => holder != event.label)
+    }
   }
 
   happened
