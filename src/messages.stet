@@ -115,15 +115,30 @@ pub spec fn says_separated(story: [News]) -> Bool {
   story.last_where(news => news.is_alert()) is some(:separated(_))
 }
 
-// A carton, and a scan that's said to apply to it.
-pub type Fact = (Text, Scan)
+// The scans that are said to apply to each carton.
+pub type Facts { scans: Map<Text, Set<Scan>> }
 
-pub fn facts_in(updates: [Update]) -> Set<Fact> {
+pub fn Facts.of(updates: [Update]) -> Facts {
   claim every carton: Text {
-    every scan: Scan { result.has((carton, scan)) == lists(updates, carton, scan) }
+    every scan: Scan { result.has(carton, scan) == lists(updates, carton, scan) }
   }
 
-  Set.of(updates.flat_map(update => update.pieces.map(carton => (carton, update.scan))))
+  var facts = Facts { scans: Map() }
+  for update in updates {
+    for carton in update.pieces { facts.scans.get_or_insert(carton, Set()).add(update.scan) }
+  }
+
+  facts
+}
+
+pub fn Facts.has(self, carton: Str, scan: Scan) -> Bool {
+  @scans.get(carton) is some(listed) and listed.has(scan)
+}
+
+pub fn Facts.about(self, carton: Str) -> Set<Scan> {
+  claim every scan: Scan { result.has(scan) == @has(carton, scan) }
+
+  @scans.get(carton) else Set()
 }
 
 // Turns each carton's scans into each scan's cartons.

@@ -2,7 +2,7 @@
 // worked out from this when there's room to send it, so a backlog takes no space of its own.
 import ./history { History }
 import ./journeys { Known, is_in_journey, is_well_formed }
-import ./messages { Fact, News }
+import ./messages { News }
 import ./scans { Scan, is_in_order }
 
 // A late step is a movement that a late scan brought to light, which goes out in a correction.
@@ -15,6 +15,9 @@ pub type Piece {
   pub readonly steps: List<Step> = [],
   // What the customer was told, and is no longer part of the journey.
   pub readonly withdrawn: List<Scan> = [],
+  // A delivery that an older version told, and that the scans didn't give the carton. That version
+  // saw no movement beyond it, so those count as brought to light late.
+  false_delivery: Scan? = none,
 }
   claim scans.is_carton(@carton) and is_well_formed(@journey())
   claim every step in @steps {
@@ -81,18 +84,30 @@ pub spec fn Piece.owes_no_report(self, wants_locations: Bool) -> Bool {
   }
 }
 
+// Whether the news only tells steps of the journey, and withdraws none. An older version's may not.
+spec fn Piece.agrees_with(self, news: News) -> Bool {
+  every scan: Scan {
+    if @journey().has(scan) {
+      not news.withdraws(@carton, scan)
+    } else {
+      not news.asserts(@carton, scan)
+    }
+  }
+}
+
 // Whether this is `before` with just what the news lists marked as told.
 pub spec fn Piece.is_marked_by(self, before: Piece, news: News) -> Bool {
   @carton == before.carton
     and @journey() == before.journey()
     and (every scan: Scan {
-      @withdrawn.has(scan) == (before.withdrawn.has(scan) and not news.withdraws(@carton, scan))
+      @is_believed(scan)
+        == (news.asserts(@carton, scan)
+          or (before.is_believed(scan) and not news.withdraws(@carton, scan)))
     })
-    and every position, step in before.steps {
-      is_told =
-        news.asserts(@carton, step.scan) and (step.status is :late or news is not :correction(_))
-      @steps.get(position)?.status == if is_told { Status.told } else { step.status }
-    }
+    and (not before.agrees_with(news) or every position, step in before.steps {
+      @steps.get(position)?.status
+        == if news.asserts(@carton, step.scan) { Status.told } else { step.status }
+    })
 }
 
 // Brings the journey up to date after `cause` was added to the history or voided. With no cause, it
@@ -149,7 +164,11 @@ fn Piece.replace_from(edit self, kept: Size, rest: [Scan], cause: Scan?) {
   believed = @withdrawn + scans_with(dropped, :told)
   (told, on_route) = (Set.of(believed), Set.of(rest))
   var on_time = Set.of(scans_with(dropped, :untold))
-  if cause is some(scan) and rest.last_where(next => not next.is_damage()) == scan {
+  is_misled =
+    @false_delivery is some(delivery) and told.has(delivery) and not on_route.has(delivery)
+  if cause is some(scan)
+      and not is_misled
+      and rest.last_where(next => not next.is_damage()) == scan {
     on_time.add(scan)
   }
 
@@ -216,37 +235,65 @@ pub fn Piece.next_due(self, wants_locations: Bool) -> Scan? {
   none
 }
 
+// A message that an older version saved may tell of a scan that isn't in the journey. That's then
+// to be withdrawn.
 pub fn Piece.mark_told(edit self, scan: Scan) {
   claim @carton == old @carton and @journey() == (old self).journey()
-  claim @withdrawn == old @withdrawn
-  claim @steps
-    == (old @steps).map(step => if step.scan == scan { Step { scan, status: :told } } else { step })
+  claim if @journey().has(scan) {
+    @steps == (old @steps).map(step => if step.scan == scan {
+      Step { scan, status: :told }
+    } else {
+      step
+    })
+  }
+
   claim every other: Scan {
     @is_believed(other) == (other == scan or (old self).is_believed(other))
   }
 
-  position = @steps.find_last_where(step => step.scan == scan)
-    else panic("a message is only about steps of the journey")
-  @steps[position].status = :told
-}
-
-// Whatever the correction doesn't list is still owed.
-pub fn Piece.mark_corrected(edit self, withdrawn: Set<Fact>, added: Set<Fact>) {
-  claim @carton == old @carton and @journey() == (old self).journey()
-  claim every scan: Scan {
-    @withdrawn.has(scan) == ((old @withdrawn).has(scan) and not withdrawn.has((@carton, scan)))
+  position = @steps.partition_point(step => step.scan.is_before(scan))
+  if @steps.get(position)?.scan == scan {
+    @steps[position].status = :told
+    return
   }
 
-  claim @steps == (old @steps).map(step => {
-    if step.status is :late and added.has((@carton, step.scan)) {
+  @withdrawn.push(scan)
+  if not scan.is_delivery() { return }
+  @false_delivery = scan
+  for edit step in @steps[position..] {
+    if step.status is :untold { step.status = status_if_revealed(step.scan) }
+  }
+}
+
+// Whatever the correction doesn't list is still owed. If an older version's withdrew a step of the
+// journey, that's owed again.
+pub fn Piece.mark_corrected(edit self, withdrawn: Set<Scan>, added: Set<Scan>) {
+  claim @carton == old @carton and @journey() == (old self).journey()
+  claim every scan: Scan {
+    @is_believed(scan)
+      == (added.has(scan) or ((old self).is_believed(scan) and not withdrawn.has(scan)))
+  }
+
+  claim if every scan: Scan {
+    if @journey().has(scan) { not withdrawn.has(scan) } else { not added.has(scan) }
+  } {
+    @steps == (old @steps).map(step => if added.has(step.scan) {
       Step { ..step, status: :told }
     } else {
       step
-    }
-  })
-
-  @withdrawn.retain(scan => not withdrawn.has((@carton, scan)))
-  for edit step in @steps {
-    if step.status is :late and added.has((@carton, step.scan)) { step.status = :told }
+    })
   }
+
+  @withdrawn.retain(scan => not withdrawn.has(scan))
+  for edit step in @steps {
+    if step.status is :told and withdrawn.has(step.scan) {
+      step.status = status_if_revealed(step.scan)
+    }
+  }
+
+  for scan in added { @mark_told(scan) }
+}
+
+fn status_if_revealed(scan: Scan) -> Status {
+  if scan.is_movement() { :late } else { :untold }
 }

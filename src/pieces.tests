@@ -19,7 +19,7 @@ fn Followed.tell(edit self) -> List<Scan> {
   told
 }
 
-fn facts(texts: [Str]) -> Set<Fact> { Set.of(texts.map(text => ("carton:C1", scan(text)))) }
+fn facts(texts: [Str]) -> Set<Scan> { Set.of(texts.map(text => scan(text))) }
 
 test "a backlog skips the locations between, but not damage or the latest location" {
   var carton = Followed {}
@@ -72,4 +72,36 @@ test "what a correction leaves out is still owed" {
   carton.piece.mark_corrected(facts(["3 T1 damage wet"]), facts(["6 T2 arrive Elko"]))
   expect carton.piece.withdrawn == [scan("4 T1 depart Reno")]
   expect carton.piece.late_movements() == [scan("5 T2 depart Reno")]
+}
+
+test "what was told and isn't in the journey is to be withdrawn, unless it comes true" {
+  var carton = Followed {}
+  carton.see(["2 T1 depart Reno", "3 T1 arrive Elko"])
+  carton.piece.mark_corrected(Set(), facts(["2 T1 depart Reno"]))
+  carton.piece.mark_told(scan("3 T1 arrive Elko"))
+  expect carton.piece.withdrawn == [scan("2 T1 depart Reno"), scan("3 T1 arrive Elko")]
+  carton.see(["1 C1 load T1"])
+  expect not carton.piece.needs_correction(wants_locations: true) and carton.tell().is_empty()
+}
+
+test "a step that was wrongly withdrawn is owed again" {
+  var carton = Followed {}
+  for text in ["1 C1 depart Reno", "2 C1 deliver Elko"] {
+    carton.see([text])
+    _ = carton.tell()
+  }
+
+  carton.piece.mark_corrected(facts(["1 C1 depart Reno", "2 C1 deliver Elko"]), Set())
+  expect carton.piece.late_movements() == [scan("1 C1 depart Reno")]
+  expect carton.tell() == [scan("2 C1 deliver Elko")]
+}
+
+test "the movements that a false delivery hid are late, until it's withdrawn" {
+  var carton = Followed {}
+  carton.see(["1 C1 arrive Reno", "3 C1 depart Reno"])
+  carton.piece.mark_told(scan("2 T1 deliver Wells"))
+  carton.see(["4 C1 arrive Elko"])
+  carton.piece.mark_corrected(facts(["2 T1 deliver Wells"]), Set())
+  carton.see(["5 C1 depart Elko"])
+  expect carton.piece.late_movements() == [scan("3 C1 depart Reno"), scan("4 C1 arrive Elko")]
 }

@@ -3,7 +3,7 @@ import json { Json }
 import ./history { History }
 import ./journeys { Known }
 import ./messages {
-  Alert, Correction, Listing, News, Recipient, Update, lists, says, says_delivered,
+  Alert, Correction, Facts, Listing, News, Recipient, Update, lists, says, says_delivered,
 }
 import ./pieces { Piece, Step }
 import ./scans { Name, Scan }
@@ -578,8 +578,7 @@ pub fn Shipment.mark_told(edit self, news: News) {
       }
     }
     :correction(correction) => {
-      withdrawn = messages.facts_in(correction.withdrawn)
-      added = messages.facts_in(correction.added)
+      (withdrawn, added) = (Facts.of(correction.withdrawn), Facts.of(correction.added))
       for index, edit piece in @pieces {
         invariant every position, other in @pieces {
           if position < index {
@@ -589,7 +588,7 @@ pub fn Shipment.mark_told(edit self, news: News) {
           }
         }
 
-        piece.mark_corrected(withdrawn, added)
+        piece.mark_corrected(withdrawn.about(piece.carton), added.about(piece.carton))
       }
 
       mark_withdrawn(edit @dropped, withdrawn)
@@ -606,12 +605,12 @@ pub fn Shipment.mark_told(edit self, news: News) {
 }
 
 // Whatever the correction doesn't list is still owed.
-fn mark_withdrawn(edit dropped: Dropped, withdrawn: Set<messages.Fact>) {
+fn mark_withdrawn(edit dropped: Dropped, withdrawn: Facts) {
   claim every carton, believed in dropped { (old dropped).has(carton) and not believed.is_empty() }
   claim every carton: Text {
     every scan: Scan {
       is_noted(dropped, carton, scan)
-        == (is_noted(old dropped, carton, scan) and not withdrawn.has((carton, scan)))
+        == (is_noted(old dropped, carton, scan) and not withdrawn.has(carton, scan))
     }
   }
 
@@ -620,11 +619,11 @@ fn mark_withdrawn(edit dropped: Dropped, withdrawn: Set<messages.Fact>) {
       every scan: Scan {
         is_noted(dropped, other, scan)
           == (is_noted(old dropped, other, scan)
-            and (_rest.has(other) or not withdrawn.has((other, scan))))
+            and (_rest.has(other) or not withdrawn.has(other, scan)))
       }
     }
 
-    believed.retain(scan => not withdrawn.has((carton, scan)))
+    believed.retain(scan => not withdrawn.has(carton, scan))
   }
 
   dropped.retain((_, believed) => not believed.is_empty())
