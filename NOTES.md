@@ -24,6 +24,8 @@
 12. With locations off, I still get every delivery and damage report, however far behind I am.
 13. My choice about locations changes nothing that another customer or the dispatchers are told.
 14. If my shipment has never been revised, it never gets a correction with both lists empty.
+15. My carton never inherits anything from a trailer through a pallet that the trailer had already
+    delivered, unless that pallet was loaded into it again.
 
 Rules 3, 4, 6, 7, 10, 11 and 12 rest on the saved history. README.md gives the limit once some of it
 is lost.
@@ -63,6 +65,9 @@ is lost.
 - A delivery takes the unit out of whatever held it. A carton's first delivery is final unless it's
   voided, and after it only damage scans of the carton itself are reported. So a delivered carton
   can't be returned.
+- If a saved message is wrong by today's rules, the next start corrects it, and adds the movements
+  that a false delivery hid. A movement that an older version skipped may be added too, if its pallet
+  was loaded again by a late scan.
 - A booking is refused if it names another customer than the shipment's, whatever its revision, or if
   it has the current revision and other pieces. A first booking or a higher revision is refused if
   its customer isn't in the config, or one of its cartons is now in another shipment. A dropped

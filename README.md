@@ -69,6 +69,12 @@ except that a carton has to be dropped from one shipment before it's booked in a
 | `depart`, `arrive`, `deliver` | `place` | This happened to the unit and all that was inside it |
 | `damage` | `note`, optionally | The same |
 
+**A trailer's delivery takes out everything that's in it then,** however late that scan comes, unless
+it's voided. A pallet is only back in if it's loaded again. But **delivering cartons singly leaves
+their pallet aboard,** so a carton that's put on it later rides that trailer. Unload the pallet, or
+load it elsewhere, if it has left. If an older version told someone otherwise, they're corrected at
+the first start on its DATA.
+
 **To take back a scan,** void it. Copy the scan from the input or from a message:
 
 ```json
@@ -139,8 +145,9 @@ the claims add up to. These are proved for any scans, voids and bookings, in any
 - A carton's journey has the movements, damage and delivery of just what it was inside at the time,
   up to its first delivery, and then only its own damage. Each booked piece has exactly that journey
   after every scan or void, however late. "Inside" lasts from a unit's `load` until the next `load`,
-  `unload` or `deliver` that names that same unit. So a delivered trailer still counts as holding its
-  pallets, and any carton that's put on them later (bug 1 in REVIEWS.md).
+  `unload` or `deliver` that names that same unit, or the next `deliver` of what it was loaded into.
+- After a trailer's delivery, a carton inherits nothing from that trailer unless the carton or its
+  pallet has been loaded into it since.
 - A well-formed scan is only refused if it's over an hour ahead, and hasn't been voided.
 - A void takes away just its own scan, which never counts again.
 - A shipment has just the pieces of the highest revision that was accepted, and never goes back to a
@@ -177,7 +184,8 @@ the claims add up to. These are proved for any scans, voids and bookings, in any
 - That the worker never panics or loops forever, and that it sends every message before it exits,
   is only tested.
 - The rules about corrections and empty queues are proved for a run that starts with an empty DATA.
-  That a restart brings back the scans, voids, bookings and what everyone was told is only tested.
+  That a restart brings back the scans, voids, bookings and what everyone was told is only tested,
+  and so is putting right what an older version said.
   That a saved message has the right recipient and number is checked as it's read back.
 - That each recipient gets the `send_to`, `queue_size` and `locations` that the config gives them is
   only tested.

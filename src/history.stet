@@ -25,6 +25,7 @@ pub type History {
 type Timeline {
   scans: List<Scan> = [],
   handlings: List<Scan> = [],
+  deliveries: List<Scan> = [],
   // A carton's delivery, which may be a scan of something that it was inside.
   delivery: Scan? = none,
   // These two are an index of a container's contents, so that a trailer's scan needn't visit all
@@ -33,10 +34,14 @@ type Timeline {
   aboard: Set<Scan> = Set(),
   exits: List<Exit> = [],
 }
-  claim is_in_order(@scans) and is_in_order(@handlings)
+  claim is_in_order(@scans) and is_in_order(@handlings) and is_in_order(@deliveries)
   claim @exits.sorted((a, b) => a.scan.precedes(b.scan))
   claim every scan: Scan {
     @handlings.has(scan) == (@scans.has(scan) and scan.is_handling())
+  }
+
+  claim every scan: Scan {
+    @deliveries.has(scan) == (@scans.has(scan) and scan.is_delivery())
   }
 
 type Exit { scan: Scan, loading: Scan }
@@ -167,6 +172,7 @@ fn History.file(edit self, scan: Scan) {
   @known = proof_only(@known.with_key(scan))
   edit timeline = @units.get_or_insert(scan.unit, Timeline {})
   _ = insert_in_order(edit timeline.scans, scan)
+  if scan.is_delivery() { _ = insert_in_order(edit timeline.deliveries, scan) }
   if not scan.is_handling() { return }
 
   position = insert_in_order(edit timeline.handlings, scan)
@@ -196,6 +202,7 @@ fn History.unfile(edit self, scan: Scan) {
   @known = proof_only(@known.without(scan))
   edit timeline = @units[scan.unit]
   _ = remove_in_order(edit timeline.scans, scan)
+  if scan.is_delivery() { _ = remove_in_order(edit timeline.deliveries, scan) }
   if not scan.is_handling() { return }
 
   position = remove_in_order(edit timeline.handlings, scan)
@@ -327,7 +334,9 @@ spec fn History.is_untouched(self, unit: Str, last: Scan?, scan: Scan) -> Bool {
 fn History.container_after(self, unit: Str, last: Scan?) -> Str? {
   from self
   claim every scan: Scan {
-    if is_after(scan, last) and @is_untouched(unit, last, scan) {
+    if is_after(scan, last)
+        and @is_untouched(unit, last, scan)
+        and (result is not some(holder) or @is_untouched(holder, last, scan)) {
       every container: Text {
         was_in(@known, unit, container, scan) == (result == container)
       }
@@ -341,7 +350,22 @@ fn History.container_after(self, unit: Str, last: Scan?) -> Str? {
   }
 
   timeline = try @units.get(unit)
-  (try timeline.handlings.get(count_through(timeline.handlings, last) - 1)).loaded_into()
+  loading = try timeline.handlings.get(count_through(timeline.handlings, last) - 1)
+  container = try loading.loaded_into()
+  if @is_emptied_between(container, loading, last) { none } else { container }
+}
+
+// Whether the container has a delivery that's after `start`, and no later than `last`.
+fn History.is_emptied_between(self, container: Str, start: Scan, last: Scan?) -> Bool {
+  claim result == any scan: Scan {
+    @known.has(scan)
+      and journeys.empties(scan, container)
+      and start.precedes(scan)
+      and not is_after(scan, last)
+  }
+
+  deliveries = @timeline(container).deliveries
+  deliveries.get(count_through(deliveries, last) - 1) is some(latest) and start.is_before(latest)
 }
 
 // The first scan after `last` of the unit, or of anything that it's then inside.
@@ -362,16 +386,26 @@ fn History.next_scan(self, unit: Str, last: Scan?) -> Scan? {
   }
 
   container = @container_after(unit, last) else return own
+
+  // allow(deep-input): a unit only fits inside a larger kind, and there are three kinds.
+  inherited = @next_scan(container, last)
   prove every scan: Scan {
-    if is_after(scan, last) and (own is not some(first) or scan.precedes(first)) {
+    if is_after(scan, last) and (inherited is not some(first) or not first.precedes(scan)) {
+      @is_untouched(container, last, scan)
+    }
+  }
+
+  prove every scan: Scan {
+    if is_after(scan, last)
+        and (own is not some(first) or scan.precedes(first))
+        and (inherited is not some(next) or not next.precedes(scan)) {
       reaches(@known, scan, unit) == reaches(@known, scan, container)
     }
   } by {
     journeys.reaches_through(@known, scan, unit, container)
   }
 
-  // allow(deep-input): a unit only fits inside a larger kind, and there are three kinds.
-  outer = @next_scan(container, last) else return own
+  outer = inherited else return own
   if own is some(scan) and scan.is_before(outer) { scan } else { outer }
 }
 
@@ -465,8 +499,8 @@ pub fn History.cartons_affected_by(self, scan: Scan) -> Set<Text> {
   units
 }
 
-fn History.is_lasting(self, cause: Scan) -> Bool {
-  claim result == journeys.is_lasting(@known, cause)
+fn History.is_lasting(self, cause: Scan, unit: Str) -> Bool {
+  claim result == journeys.is_lasting(@known, cause, unit)
 
   prove if not @known.has(cause) and @container_after(cause.unit, cause) is some(container) {
     was_in(@known, cause.unit, container, cause)
@@ -474,6 +508,7 @@ fn History.is_lasting(self, cause: Scan) -> Bool {
 
   cause.is_handling()
     and (@has(cause)
+      or (cause.is_delivery() and unit != cause.unit)
       or cause.loaded_into() is not none
       or @container_after(cause.unit, cause) is not none)
 }
@@ -486,7 +521,7 @@ fn History.contents(self, container: Str, cause: Scan) -> List<Text> {
   }
 
   timeline = @timeline(container)
-  until: Scan? = if @is_lasting(cause) {
+  until: Scan? = if @is_lasting(cause, container) {
     timeline.handlings.get(count_through(timeline.handlings, cause))
   } else {
     cause

@@ -1040,3 +1040,21 @@ test "a pallet that's loaded again stays aboard when its cartons are delivered s
     ]
   })
 }
+
+// This was written by a version that left P1 in T1, and so said that C2 was delivered at Wells.
+const misleading_journal: List<Text> = [
+  `54e50646 [{"scanned":{"type":"load","at":"2027-01-05T00:02:00.000Z","unit":"pallet:P1","into":"trailer:T1"}},{"scanned":{"type":"deliver","at":"2027-01-05T00:03:00.000Z","unit":"trailer:T1","place":"Elko"}},{"booked":{"shipment":"S2","customer":"acme","pieces":["carton:C2"],"revision":1}},{"scanned":{"type":"load","at":"2027-01-05T00:04:00.000Z","unit":"carton:C2","into":"pallet:P1"}},{"scanned":{"type":"depart","at":"2027-01-05T00:05:00.000Z","unit":"trailer:T1","place":"Reno"}},{"queued":{"type":"location","to":{"customer":"acme"},"id":1,"shipment":"S2","scan":{"type":"depart","at":"2027-01-05T00:05:00.000Z","unit":"trailer:T1","place":"Reno"},"pieces":["carton:C2"]}},{"scanned":{"type":"deliver","at":"2027-01-05T00:06:00.000Z","unit":"trailer:T1","place":"Wells"}},{"queued":{"type":"delivered","to":{"customer":"acme"},"id":2,"shipment":"S2","scan":{"type":"deliver","at":"2027-01-05T00:06:00.000Z","unit":"trailer:T1","place":"Wells"},"pieces":["carton:C2"]}},{"scanned":{"type":"load","at":"2027-01-05T00:07:00.000Z","unit":"pallet:P1","into":"trailer:T2"}},{"scanned":{"type":"depart","at":"2027-01-05T00:08:00.000Z","unit":"trailer:T2","place":"Elko"}},{"scanned":{"type":"deliver","at":"2027-01-05T00:09:00.000Z","unit":"carton:C2","place":"Ely"}}]`,
+  `ff81ad34 [{"sent":{"to":{"customer":"acme"},"id":1,"at":"2027-01-08T05:28:58.831563Z"}}]`,
+  `8f68e31a [{"sent":{"to":{"customer":"acme"},"id":2,"at":"2027-01-08T05:28:58.831668Z"}}]`,
+]
+
+test "whoever an older version told of a false delivery is put right at the start" with scenarios {
+  with_printing("", () => {
+    write_file("data/journal", misleading_journal.join("\n") + "\n")
+    expect run_quietly("") == [
+      "3 S2 correction: not 5 T1 depart Reno (C2), not 6 T1 deliver Wells (C2), 8 T2 depart Elko (C2)",
+      "4 S2 delivered: 9 C2 deliver Ely (C2)",
+    ]
+    expect run_quietly("").is_empty()
+  })
+}

@@ -342,3 +342,17 @@ test "one customer's choice changes nothing that anyone else is told" {
     expect changed.messages_to(to) == usual.messages_to(to)
   }
 }
+
+// Leaving scans out of what was saved stands in for an older version that read them otherwise.
+test "whatever the saved messages got wrong is put right at the next start" {
+  seed = u64(each(0..1000))
+  var trial = trial_with_choices(seed, [true, false]), rng = random.new(seed + 1)
+  trial.events.retain(_ => rng.below(4) > 0)
+  kept = Set.of(trial.events.map(event => scan(event.text())))
+  trial.saved.retain(change => change is not :scanned(given) or kept.has(given))
+  for _ in 0..2 {
+    trial.restart_with_acme(wants_locations: true, capacity: 1)
+    trial.send_all()
+    for reader in trial.readers { reader.expect_up_to_date(trial.events) }
+  }
+}

@@ -10,8 +10,8 @@ expect_delivered_once(heard, 400 * SHIPMENTS_PER_TRIP)
 types = {message["type"] for message in map(json.loads, heard) if message["to"] != "dispatchers"}
 assert types == {"partly_delivered", "delivered"}, types
 
-# The late pallet's 20 shipments hear of the first trip. On the later ones, it was already aboard.
+# The late pallet's 20 shipments hear of each trip.
 prepare([], "stdout", locations=True)
 caught_up = [json.loads(body) for body in run("data").splitlines()]
-assert len(caught_up) == 20, len(caught_up)
+assert len(caught_up) == 400 * 20, len(caught_up)
 assert all(len(m["added"]) == 6 and not m["withdrawn"] and m["is_delivered"] for m in caught_up)

@@ -16,11 +16,13 @@ pub proof fn reaches_through(known: Known, scan: Scan, unit: Str, container: Str
   within_by_container(known, unit, scan.unit, scan)
 }
 
-// Whether adding or voiding `cause` is taken to change what holds its unit afterward. A voided
-// delivery or unloading of a unit that was in nothing, such as a trailer, doesn't.
-pub spec fn is_lasting(known: Known, cause: Scan) -> Bool {
+// Whether adding or voiding `cause` is taken to change what holds the unit afterward. That's the
+// one scanned, or one inside it. A voided delivery or unloading of a unit that was in nothing, such
+// as a trailer, doesn't change that for the unit itself.
+pub spec fn is_lasting(known: Known, cause: Scan, unit: Str) -> Bool {
   cause.is_handling()
     and (known.has(cause)
+      or (cause.action.value is :deliver(_) and unit != cause.unit)
       or cause.action.value is :load(_)
       or any container: Text { was_in(known, cause.unit, container, cause) })
 }
@@ -31,7 +33,7 @@ pub spec fn bears_on(known: Known, cause: Scan, container: Str, scan: Scan) -> B
   opaque
 
   scan == cause
-    or (is_lasting(known, cause) and cause.precedes(scan) and not any next: Scan {
+    or (is_lasting(known, cause, container) and cause.precedes(scan) and not any next: Scan {
       known.has(next)
         and takes_out(next, container)
         and cause.precedes(next)
@@ -56,7 +58,10 @@ proof fn stay_only_changes_nearby(before: Known, cause: Scan, after: Known, scan
   claim every unit: Text {
     every container: Text {
       was_in(after, unit, container, scan) == was_in(before, unit, container, scan)
-        or (cause.precedes(scan) and bears_on(after, cause, unit, scan) and takes_out(cause, unit))
+        or (cause.precedes(scan)
+          and bears_on(after, cause, unit, scan)
+          and (takes_out(cause, unit)
+            or (empties(cause, container) and was_in(after, unit, container, cause))))
     }
   }
 }
