@@ -2,6 +2,7 @@
 import datetime
 import json
 import os
+import resource
 import subprocess
 
 PROGRAM = os.environ["PROGRAM"]
@@ -47,6 +48,13 @@ def prepare(lines, send_to, **customer_settings):
 
 def run(folder):
     return subprocess.check_output([PROGRAM, "config.json", folder], stdin=open("in"), timeout=120)
+
+
+# Also returns the seconds of CPU time that the run took, which a busy machine changes little.
+def timed_run(folder):
+    before = resource.getrusage(resource.RUSAGE_CHILDREN).ru_utime
+    output = run(folder)
+    return output, resource.getrusage(resource.RUSAGE_CHILDREN).ru_utime - before
 
 
 def expect_delivered_once(bodies, count):
