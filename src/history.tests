@@ -209,3 +209,22 @@ test "after each void, the journeys and the index are as if the scan had never b
     }
   }
 }
+
+test "a new scan only visits units that are or hold a carton that's still to be delivered" {
+  events = model.random_events(u64(each(0..2000)))
+  var history = History.new(), left = copy events
+  for event in events { history.add(scan(event.text())) }
+  for event in events[..events.size / each(4, 100)] {
+    history.void(scan(event.text()))
+    left.retain(other => other != event)
+  }
+
+  under_way = model.cartons.filter(carton => model.delivery(left, carton) is none)
+  in_use =
+    Set.of(under_way.flat_map(carton => model.nest(left, carton)).map(label => "{unit(label)}"))
+  for label in ["T1", "T2", "P1", "P2"] {
+    latest = scan("99 {label} depart Reno")
+    history.add(latest)
+    expect in_use.has_all(Set.of(history.contents(unit(label), latest)))
+  }
+}

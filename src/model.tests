@@ -39,26 +39,47 @@ pub fn random_events(seed: u64) -> List<Event> {
   events
 }
 
-pub fn journey(events: [Event], carton: Str) -> List<Event> {
-  var holders = Map<Text, Text>(), happened = List<Event>()
-  in_order = events.sorted_by(
+fn in_order(events: [Event]) -> List<Event> {
+  events.sorted_by(
     e => (e.minute, dock_order.find(e.verb) else panic("no such verb"), e.label[..], e.detail[..])
   )
-  for event in in_order {
-    var nest: List<Text> = [carton]
-    while holders.get(nest[nest.size - 1]) is some(holder) { nest.push(holder) }
+}
+
+// What each unit is directly inside.
+type Holders = Map<Text, Text>
+
+fn act_out(edit holders: Holders, event: Event) {
+  if event.verb == "load" { holders[event.label] = event.detail }
+  if event.verb == "unload" or event.verb == "deliver" { holders.swap_remove(event.label) }
+  if event.verb == "deliver" and trailers.has(event.label) {
+    holders.retain((_, holder) => holder != event.label)
+  }
+}
+
+fn nest_in(holders: Holders, carton: Str) -> List<Text> {
+  var labels: List<Text> = [carton]
+  while holders.get(labels[labels.size - 1]) is some(holder) { labels.push(holder) }
+  labels
+}
+
+// The carton, and all that it's inside after the events.
+pub fn nest(events: [Event], carton: Str) -> List<Text> {
+  var holders: Holders = Map()
+  for event in in_order(events) { act_out(edit holders, event) }
+  nest_in(holders, carton)
+}
+
+pub fn journey(events: [Event], carton: Str) -> List<Event> {
+  var holders: Holders = Map(), happened = List<Event>()
+  for event in in_order(events) {
     applies = if happened.any(e => e.verb == "deliver") {
       event.verb == "damage" and event.label == carton
     } else {
-      event.verb != "load" and event.verb != "unload" and nest.has(event.label)
+      event.verb != "load" and event.verb != "unload" and nest_in(holders, carton).has(event.label)
     }
 
     if applies { happened.push_unique(event) }
-    if event.verb == "load" { holders[event.label] = event.detail }
-    if event.verb == "unload" or event.verb == "deliver" { holders.swap_remove(event.label) }
-    if event.verb == "deliver" and trailers.has(event.label) {
-      holders.retain((_, holder) => holder != event.label)
-    }
+    act_out(edit holders, event)
   }
 
   happened
