@@ -26,8 +26,10 @@ type Timeline {
   scans: List<Scan> = [],
   handlings: List<Scan> = [],
   deliveries: List<Scan> = [],
-  // A carton's delivery, which may be a scan of something that it was inside.
-  delivery: Scan? = none,
+  // The scan after which the unit no longer matters to what holds it. For a carton that's its
+  // delivery, which may be a scan of something that it was inside. For a pallet, it's the one by
+  // which its last carton left.
+  end: Scan? = none,
   // These two are an index of a container's contents, so that a trailer's scan needn't visit all
   // that it ever carried. Each loading into it is in `aboard` until that stay is known to end, and
   // then in one exit.
@@ -153,9 +155,9 @@ fn History.update_deliveries(edit self, cause: Scan) {
   for carton in affected {
     invariant every other: Text {
       if affected.has(other) and not _rest.has(other) {
-        is_first_delivery(@known, other, @delivery_of(other))
+        is_first_delivery(@known, other, @end_of(other))
       } else {
-        @delivery_of(other) == (old self).delivery_of(other)
+        @end_of(other) == (old self).end_of(other)
       }
     }
 
@@ -167,7 +169,7 @@ fn History.update_deliveries(edit self, cause: Scan) {
 fn History.file(edit self, scan: Scan) {
   proved require @is_indexed() and not @known.has(scan) and not @voided.has(scan)
   claim journeys.adds(old @known, scan, @known) and @is_indexed()
-  claim every unit: Text { @delivery_of(unit) == (old self).delivery_of(unit) }
+  claim every unit: Text { @end_of(unit) == (old self).end_of(unit) }
 
   @known = proof_only(@known.with_key(scan))
   edit timeline = @units.get_or_insert(scan.unit, Timeline {})
@@ -178,9 +180,9 @@ fn History.file(edit self, scan: Scan) {
   position = insert_in_order(edit timeline.handlings, scan)
   previous: Scan? = timeline.handlings.get(position - 1)
 
-  // Nobody scans cartons off a delivered pallet, and the pallet may be used again. So the index
-  // ends a carton's last stay at its delivery.
-  end: Scan? = timeline.handlings.get(position + 1) else timeline.delivery
+  // Nobody has to scan a delivered carton or an empty pallet off. So the index cuts a unit's last
+  // stay short at its `end`.
+  end: Scan? = timeline.handlings.get(position + 1) else timeline.end
   prove @keeps_stays(old self, [])
   if previous is some(start) { @index_stay(start, old_end: end, end: scan) }
   @index_stay(scan, old_end: none, end: end)
@@ -191,13 +193,15 @@ fn History.file(edit self, scan: Scan) {
     // Only this unit's stays were changed.
     others_stay_listed(old self, self, scan.unit, [previous else scan, scan])
   }
+
+  @update_pallets(scan, previous)
 }
 
 // The reverse of `file`.
 fn History.unfile(edit self, scan: Scan) {
   proved require @is_indexed() and @known.has(scan)
   claim journeys.removes(old @known, scan, @known) and @is_indexed()
-  claim every unit: Text { @delivery_of(unit) == (old self).delivery_of(unit) }
+  claim every unit: Text { @end_of(unit) == (old self).end_of(unit) }
 
   @known = proof_only(@known.without(scan))
   edit timeline = @units[scan.unit]
@@ -207,7 +211,7 @@ fn History.unfile(edit self, scan: Scan) {
 
   position = remove_in_order(edit timeline.handlings, scan)
   previous: Scan? = timeline.handlings.get(position - 1)
-  end: Scan? = timeline.handlings.get(position) else timeline.delivery
+  end: Scan? = timeline.handlings.get(position) else timeline.end
   prove @keeps_stays(old self, [])
   @unindex_stay(scan, end)
   if previous is some(start) { @index_stay(start, old_end: scan, end: end) }
@@ -216,6 +220,8 @@ fn History.unfile(edit self, scan: Scan) {
     removal_is_listed(old self, self, scan, position)
     others_stay_listed(old self, self, scan.unit, [previous else scan, scan])
   }
+
+  @update_pallets(scan, previous)
 }
 
 // If `start` is a loading, notes that the unit stays in that container until `end`, and no longer
@@ -224,7 +230,7 @@ fn History.index_stay(edit self, start: Scan, old_end: Scan?, end: Scan?) {
   claim identical(@known, old @known)
   claim every unit: Text {
     @handlings_of(unit) == (old self).handlings_of(unit)
-      and @delivery_of(unit) == (old self).delivery_of(unit)
+      and @end_of(unit) == (old self).end_of(unit)
   }
 
   claim @lists_stay(start, end)
@@ -245,7 +251,7 @@ fn History.unindex_stay(edit self, start: Scan, end: Scan?) {
   claim identical(@known, old @known) and @keeps_stays(old self, [start])
   claim every unit: Text {
     @handlings_of(unit) == (old self).handlings_of(unit)
-      and @delivery_of(unit) == (old self).delivery_of(unit)
+      and @end_of(unit) == (old self).end_of(unit)
   }
 
   container = start.loaded_into() else return
@@ -282,30 +288,53 @@ fn Timeline.remove_exit(edit self, exit: Exit) {
 
 fn History.update_delivery(edit self, carton: Str, cause: Scan) {
   proved require @is_indexed() and scans.is_carton(carton)
-  proved require is_right_before(@known, carton, @delivery_of(carton), cause)
+  proved require is_right_before(@known, carton, @end_of(carton), cause)
   claim identical(@known, old @known) and @is_indexed()
-  claim is_first_delivery(@known, carton, @delivery_of(carton))
+  claim is_first_delivery(@known, carton, @end_of(carton))
   claim every other: Text {
-    other == carton or @delivery_of(other) == (old self).delivery_of(other)
+    other == carton or @end_of(other) == (old self).end_of(other)
   }
 
-  noted = @timeline(carton).delivery
-  delivery = if noted is some(scan) and scan.is_before(cause) {
-    noted
-  } else {
-    @delivery_since(carton, cause)
-  }
-
-  if delivery == noted { return }
-  @timeline(carton).delivery = delivery
+  noted = @timeline(carton).end
+  if noted is some(scan) and scan.is_before(cause) { return }
+  @set_end(carton, @delivery_since(carton, cause))
 
   // A void may have taken away the carton's only handling.
   last = copy (@timeline(carton).handlings.last() else return)
+  @update_pallet(last.loaded_into() else return)
+}
+
+// Brings the pallets' ends up to date after a handling was filed or unfiled. `previous` is the
+// unit's handling before it.
+fn History.update_pallets(edit self, handling: Scan, previous: Scan?) {
+  @update_pallet(handling.unit)
+  if handling.loaded_into() is some(container) { @update_pallet(container) }
+  if previous is some(start) and start.loaded_into() is some(container) {
+    @update_pallet(container)
+  }
+}
+
+// Does nothing for any other kind of unit.
+fn History.update_pallet(edit self, unit: Str) {
+  if scans.is_pallet(unit) { @set_end(unit, @timeline(unit).emptied()) }
+}
+
+// The scan after which nothing is inside. If nothing ever was, that's the unit's last handling.
+fn Timeline.emptied(self) -> Scan? {
+  if @aboard.is_empty() { @exits.last()?.scan else @handlings.last() } else { none }
+}
+
+fn History.set_end(edit self, unit: Str, end: Scan?) {
+  noted = @timeline(unit).end
+  if end == noted { return }
+  @timeline(unit).end = end
+
+  last = copy (@timeline(unit).handlings.last() else return)
   prove @keeps_stays(old self, [])
-  @index_stay(last, old_end: noted, end: delivery)
+  @index_stay(last, old_end: noted, end: end)
   proof {
-    @handlings_are_own(carton)
-    others_stay_listed(old self, self, carton, [last])
+    @handlings_are_own(unit)
+    others_stay_listed(old self, self, unit, [last])
   }
 }
 
@@ -458,9 +487,9 @@ pub fn History.rest_of_journey(self, carton: Str, last: Scan?) -> List<Scan> {
     }
   }
 
-  prove is_first_delivery(@known, carton, @delivery_of(carton))
+  prove is_first_delivery(@known, carton, @end_of(carton))
   timeline = @units.get(carton) else return []
-  delivery = timeline.delivery else return @reports_until_delivery(carton, last)
+  delivery = timeline.end else return @reports_until_delivery(carton, last)
   if last is some(step) and not step.is_before(delivery) { return timeline.damage_after(step) }
   @reports_until_delivery(carton, last) + timeline.damage_after(delivery)
 }

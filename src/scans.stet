@@ -21,6 +21,7 @@ fn kind_of(unit: Str) -> Kind? {
 }
 
 pub fn is_carton(unit: Str) -> Bool { kind_of(unit) == :carton }
+pub fn is_pallet(unit: Str) -> Bool { kind_of(unit) == :pallet }
 
 fn fits_inside(unit: Str, container: Str) -> Bool {
   kind_of(unit) is some(inner) and kind_of(container) is some(outer) and inner.size < outer.size

@@ -6,7 +6,7 @@ spec fn History.handlings_of(self, unit: Str) -> [Scan] {
   if @units.get(unit) is some(timeline) { timeline.handlings } else { [] }
 }
 
-spec fn History.delivery_of(self, unit: Str) -> Scan? { (try @units.get(unit)).delivery }
+spec fn History.end_of(self, unit: Str) -> Scan? { (try @units.get(unit)).end }
 
 // If `start` is a loading, whether its container's index has the stay that lasts until `end`.
 spec fn History.lists_stay(self, start: Scan, end: Scan?) -> Bool {
@@ -33,8 +33,8 @@ spec fn History.keeps_stays(self, before: History, moved: [Scan]) -> Bool {
 spec fn History.lists_stays_of(self, unit: Str) -> Bool {
   handlings = @handlings_of(unit)
   (every next in 1..handlings.size { @lists_stay(handlings[next - 1], handlings[next]) })
-    and (handlings.last() is not some(last) or @lists_stay(last, @delivery_of(unit)))
-    and (scans.is_carton(unit) or @delivery_of(unit) is none)
+    and (handlings.last() is not some(last) or @lists_stay(last, @end_of(unit)))
+    and (scans.is_carton(unit) or @end_of(unit) is none)
 }
 
 spec fn History.is_indexed(self) -> Bool {
@@ -46,7 +46,7 @@ spec fn History.is_indexed(self) -> Bool {
 // Whether the unit is in the container at the time of `scan`, and before the delivery that's noted.
 spec fn History.holds_at(self, container: Str, unit: Str, scan: Scan) -> Bool {
   was_in(@known, unit, container, scan)
-    and (@delivery_of(unit) is not some(delivery) or not delivery.precedes(scan))
+    and (@end_of(unit) is not some(delivery) or not delivery.precedes(scan))
 }
 
 spec fn History.holds_during(self, container: Str, unit: Str, cause: Scan) -> Bool {
@@ -87,10 +87,10 @@ proof fn insertion_is_listed(before: History, after: History, scan: Scan, positi
 
   require before.is_indexed() and 0 <= position <= earlier.size
   require after.handlings_of(scan.unit) == earlier[..position] + [scan] + earlier[position..]
-  require after.delivery_of(scan.unit) == before.delivery_of(scan.unit)
+  require after.end_of(scan.unit) == before.end_of(scan.unit)
   require after.keeps_stays(before, [earlier.get(position - 1) else scan, scan])
   require position == 0 or after.lists_stay(earlier[position - 1], scan)
-  require after.lists_stay(scan, earlier.get(position) else before.delivery_of(scan.unit))
+  require after.lists_stay(scan, earlier.get(position) else before.end_of(scan.unit))
 
   claim after.lists_stays_of(scan.unit)
 
@@ -102,12 +102,12 @@ proof fn removal_is_listed(before: History, after: History, scan: Scan, position
 
   require before.is_indexed() and earlier.get(position) == scan
   require after.handlings_of(scan.unit) == earlier[..position] + earlier[position + 1..]
-  require after.delivery_of(scan.unit) == before.delivery_of(scan.unit)
+  require after.end_of(scan.unit) == before.end_of(scan.unit)
   require after.keeps_stays(before, [earlier.get(position - 1) else scan, scan])
   require position == 0
     or after.lists_stay(
       earlier[position - 1],
-      earlier.get(position + 1) else before.delivery_of(scan.unit),
+      earlier.get(position + 1) else before.end_of(scan.unit),
     )
 
   claim after.lists_stays_of(scan.unit)
@@ -121,7 +121,7 @@ proof fn others_stay_listed(before: History, after: History, changed: Str, moved
   require every unit: Text {
     unit == changed
       or (after.handlings_of(unit) == before.handlings_of(unit)
-        and after.delivery_of(unit) == before.delivery_of(unit))
+        and after.end_of(unit) == before.end_of(unit))
   }
 
   claim after.is_indexed()
@@ -157,13 +157,13 @@ proof fn only_exposed_cartons_change(before: Known, cause: Scan, after: History,
     if scan.precedes(cause)
         or (scans.is_carton(carton)
           and not after.is_exposed(carton, cause)
-          and (after.delivery_of(carton) is not some(delivery) or not delivery.precedes(scan))) {
+          and (after.end_of(carton) is not some(delivery) or not delivery.precedes(scan))) {
       reaches(after.known, scan, carton) == reaches(before, scan, carton)
     }
   } by {
     prove every pallet: Unit {
       if was_in(after.known, carton, pallet, scan) or was_in(after.known, carton, pallet, cause) {
-        after.delivery_of(pallet) is none
+        after.end_of(pallet) is none
       }
     }
 
@@ -195,25 +195,25 @@ pub spec fn History.is_sound(self) -> Bool {
   opaque
 
   @is_indexed() and every carton: Text {
-    if scans.is_carton(carton) { is_first_delivery(@known, carton, @delivery_of(carton)) }
+    if scans.is_carton(carton) { is_first_delivery(@known, carton, @end_of(carton)) }
   }
 }
 
 // Whether the carton's delivery is right, unless adding or voiding `cause` may have changed it.
 spec fn History.has_delivery_apart_from(self, carton: Str, cause: Scan) -> Bool {
-  is_right_before(@known, carton, @delivery_of(carton), cause)
-    and (is_first_delivery(@known, carton, @delivery_of(carton))
+  is_right_before(@known, carton, @end_of(carton), cause)
+    and (is_first_delivery(@known, carton, @end_of(carton))
       or (cause.is_handling() and @is_exposed(carton, cause)))
 }
 
 proof fn other_deliveries_stand(before: History, after: History, cause: Scan) {
   require before.is_sound() and after.is_indexed()
   require journeys.differ_by(before.known, cause, after.known)
-  require every unit: Text { after.delivery_of(unit) == before.delivery_of(unit) }
+  require every unit: Text { after.end_of(unit) == before.end_of(unit) }
   claim every carton: Text {
     if scans.is_carton(carton) { after.has_delivery_apart_from(carton, cause) }
   } by {
-    prove is_first_delivery(before.known, carton, before.delivery_of(carton))
+    prove is_first_delivery(before.known, carton, before.end_of(carton))
     only_exposed_cartons_change(before.known, cause, after, carton)
     journeys.report_changes_nothing_else(before.known, cause, after.known, carton)
   }
