@@ -37,9 +37,9 @@ def trips(order):
         yield loads[0]
 
 
-def prepare(lines, send_to, **customer_settings):
+def prepare(lines, send_to, names=CUSTOMERS, **customer_settings):
     entry = dict(send_to=send_to, queue_size=5)
-    customers = {name: dict(entry, **customer_settings) for name in CUSTOMERS}
+    customers = {name: dict(entry, **customer_settings) for name in names}
     with open("config.json", "w") as file:
         json.dump(dict(dispatchers=entry, customers=customers), file)
     with open("in", "w") as file:

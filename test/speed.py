@@ -23,11 +23,22 @@ def trips_with_new_pallets(count, delivers_singly, unloads):
             yield from (scan(start + 51, "unload", f"pallet:{label}") for label in labels)
 
 
+def trips_with_missed_deliveries(count, customers):
+    for trip in range(count):
+        start, numbers = trip * 100, range(trip * 25 + 1, trip * 25 + 26)
+        for number in numbers:
+            yield booking(f"S{number}", customers[number % len(customers)], [f"carton:{number}"])
+            yield scan(start, "load", f"carton:{number}", into="trailer:T")
+        yield from movements(start)
+        delivered = [f"carton:{number}" for number in numbers if number % 100 != 0]
+        yield from (scan(start + 50, "deliver", unit, place="stop 5") for unit in delivered)
+
+
 # Returns what the first run printed, its time, and the time of a next start with no input.
-def run_and_restart(folder, lines, **customer_settings):
-    prepare(lines, "stdout", **customer_settings)
+def run_and_restart(folder, lines, **settings):
+    prepare(lines, "stdout", **settings)
     heard, first = timed_run(folder)
-    prepare([], "stdout", **customer_settings)
+    prepare([], "stdout", **settings)
     again, restart = timed_run(folder)
     assert again == b"", f"{folder}: the next start printed something"
     return heard.splitlines(), first, restart
@@ -40,3 +51,10 @@ for singly in [False, True]:
         heard, *times[unloads] = run_and_restart(f"pallets-{singly}-{unloads}", lines)
         expect_delivered_once(heard, 25_000)
     assert all(left < 4 * unloaded for left, unloaded in zip(times[False], times[True])), times
+
+# The next start works out the same journeys, but doesn't look for news after each scan.
+names = [f"c{number}" for number in range(49)]
+lines = trips_with_missed_deliveries(2000, names)
+heard, first, restart = run_and_restart("missed", lines, names=names, locations=False, queue_size=100)
+expect_delivered_once(heard, 49_500)
+assert len(heard) == 49_500 and first < 4 * restart, (len(heard), first, restart)
