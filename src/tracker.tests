@@ -171,3 +171,22 @@ test "a first booking isn't a revision, whatever its number" {
   _ = tracker.book(booking("S1", "acme", ["C1"], revision: 4))
   expect tracker.ledger.shipments["S1"].is_revised
 }
+
+// If each scan read the journey so far, this would run far past its time limit.
+test "a scan costs no more for the length of the journey, whatever that holds" {
+  without_locations: List<Recipient> = each([], [acme])
+  var tracker = Tracker.new([(acme, 9), (:dispatchers, 9)], without_locations)
+  (is_partly_late, is_damaged) = (each(false, true), each(false, true))
+  _ = tracker.book(booking("S1", "acme", ["C1", "C2"]))
+  tracker.see(["-200000 C1 load T1", "-200000 C2 load T1"])
+  for minute in -150_000..0 by 3 {
+    var stop: List<Text> = ["{minute} T1 depart Reno", "{minute + 1} T1 arrive Elko"]
+    if is_partly_late { stop.reverse() }
+    if is_damaged { stop.push("{minute + 2} T1 damage wet") }
+    for text in stop { _ = tracker.add_scan(scan(text), midnight()) }
+    _ = tracker.drain(acme)
+  }
+
+  tracker.see(["0 T1 deliver Shop"])
+  expect tracker.drain(acme) == ["S1 delivered: 0 T1 deliver Shop (C1 C2)"]
+}
