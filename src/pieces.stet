@@ -18,11 +18,23 @@ pub type Piece {
   // A delivery that an older version told, and that the scans didn't give the carton. That version
   // saw no movement beyond it, so those count as brought to light late.
   false_delivery: Scan? = none,
+  // Where to start looking for a late step, and for an untold delivery or damage. These keep a long
+  // journey from being read again after each scan.
+  first_late: Size = 0,
+  first_report: Size = 0,
 }
   claim scans.is_carton(@carton) and is_well_formed(@journey())
   claim every step in @steps {
     not @withdrawn.has(step.scan) and (step.status is not :late or step.scan.is_movement())
   }
+
+  claim @first_late <= @steps.size and @first_report <= @steps.size
+  claim every position, step in @steps {
+    (position >= @first_late or step.status is not :late)
+      and (position >= @first_report or not step.is_untold_report())
+  }
+
+fn Step.is_untold_report(self) -> Bool { @status is :untold and not @scan.is_movement() }
 
 // `believed` is what the customer was told of the carton before it was dropped, if it was.
 pub fn Piece.new(carton: Str, take believed: List<Scan> = []) -> Piece {
@@ -130,12 +142,7 @@ pub fn Piece.retrace(edit self, history: History, cause: Scan?) {
   claim every scan: Scan { @is_believed(scan) == (old self).is_believed(scan) }
 
   // A scan can't change what happened before it.
-  kept = if cause is some(scan) {
-    @steps.partition_point(step => step.scan.is_before(scan))
-  } else {
-    0
-  }
-
+  kept = if cause is some(scan) { @count_before(scan) } else { 0 }
   rest = history.rest_of_journey(@carton, @steps.get(kept - 1)?.scan)
   spec traced = @journey()[..kept] + rest
 
@@ -160,23 +167,49 @@ fn Piece.replace_from(edit self, kept: Size, rest: [Scan], cause: Scan?) {
 
   claim every scan: Scan { @is_believed(scan) == (old self).is_believed(scan) }
 
+  @look_again_from(kept)
   dropped = @steps.split_off(kept)
   believed = @withdrawn + scans_with(dropped, :told)
-  (told, on_route) = (Set.of(believed), Set.of(rest))
-  var on_time = Set.of(scans_with(dropped, :untold))
-  is_misled =
-    @false_delivery is some(delivery) and told.has(delivery) and not on_route.has(delivery)
-  if cause is some(scan)
-      and not is_misled
-      and rest.last_where(next => not next.is_damage()) == scan {
-    on_time.add(scan)
+  (told, skipped) = (Set.of(believed), Set.of(scans_with(dropped, :untold)))
+  @withdrawn = without(believed, rest)
+
+  is_misled = @false_delivery is some(delivery) and @withdrawn.has(delivery)
+  latest = rest.last_where(next => not next.is_damage())
+  is_on_time = not is_misled and latest == cause
+  for scan in rest {
+    is_late = scan.is_movement() and not skipped.has(scan) and not (is_on_time and scan == cause)
+    @steps.push(Step {
+      scan,
+      status: if told.has(scan) { :told } else if is_late { :late } else { :untold },
+    })
   }
 
-  @withdrawn = believed.filter(scan => not on_route.has(scan))
-  @steps.append(rest.map(scan => {
-    is_late = scan.is_movement() and not on_time.has(scan)
-    Step { scan, status: if told.has(scan) { :told } else if is_late { :late } else { :untold } }
-  }))
+  @pass_what_is_settled()
+}
+
+fn Piece.look_again_from(edit self, position: Size) {
+  @first_late = min(@first_late, position)
+  @first_report = min(@first_report, position)
+}
+
+fn Piece.pass_what_is_settled(edit self) {
+  claim identical(self, Piece { ..old self, first_late: @first_late, first_report: @first_report })
+
+  while @first_late < @steps.size and @steps[@first_late].status is not :late { @first_late += 1 }
+  while @first_report < @steps.size and not @steps[@first_report].is_untold_report() {
+    @first_report += 1
+  }
+}
+
+fn without(all: [Scan], unwanted: [Scan]) -> List<Scan> {
+  claim every scan: Scan {
+    result.has(scan) == (all.has(scan) and not unwanted.has(scan))
+  }
+
+  // This is the usual case, in which making the set would be most of the work.
+  if all.is_empty() { return [] }
+  excluded = Set.of(unwanted)
+  all.filter(scan => not excluded.has(scan))
 }
 
 fn scans_with(steps: [Step], status: Status) -> List<Scan> {
@@ -205,12 +238,21 @@ pub fn Piece.delivery(self) -> Step? {
   if step.scan.is_delivery() { step } else { none }
 }
 
-pub fn Piece.late_movements(self) -> List<Scan> { scans_with(@steps, :late) }
+pub fn Piece.late_movements(self) -> List<Scan> {
+  claim every scan: Scan { result.has(scan) == @steps.has(Step { scan, status: :late }) }
+
+  scans_with(@steps[@first_late..], :late)
+}
 
 // What was told has to be withdrawn even with locations off, or the customer would go on believing
 // it.
 pub fn Piece.needs_correction(self, wants_locations: Bool) -> Bool {
-  not @withdrawn.is_empty() or (wants_locations and @steps.any(step => step.status is :late))
+  claim result
+    == (not @withdrawn.is_empty()
+      or (wants_locations and any step in @steps { step.status is :late }))
+
+  not @withdrawn.is_empty()
+    or (wants_locations and @steps[@first_late..].any(step => step.status is :late))
 }
 
 // The first step that's owed a message of its own. Only a movement can be skipped, and only when
@@ -226,7 +268,8 @@ pub fn Piece.next_due(self, wants_locations: Bool) -> Scan? {
   }
 
   latest = if wants_locations { latest_location(@steps) } else { none }
-  for position, step in @steps {
+  for position in min(@first_report, latest else @steps.size)..@steps.size {
+    step = @steps[position]
     if step.status is :untold and (position == latest or not step.scan.is_movement()) {
       return step.scan
     }
@@ -251,18 +294,40 @@ pub fn Piece.mark_told(edit self, scan: Scan) {
     @is_believed(other) == (other == scan or (old self).is_believed(other))
   }
 
-  position = @steps.partition_point(step => step.scan.is_before(scan))
-  if @steps.get(position)?.scan == scan {
+  if @position_of(scan) is some(position) {
     @steps[position].status = :told
+    @pass_what_is_settled()
     return
   }
 
   @withdrawn.push(scan)
   if not scan.is_delivery() { return }
   @false_delivery = scan
-  for edit step in @steps[position..] {
-    if step.status is :untold { step.status = status_if_revealed(step.scan) }
+  @look_again_from(0)
+  for edit step in @steps {
+    if step.status is :untold and scan.is_before(step.scan) {
+      step.status = status_if_revealed(step.scan)
+    }
   }
+
+  @pass_what_is_settled()
+}
+
+fn Piece.count_before(self, scan: Scan) -> Size {
+  claim result <= @steps.size
+  claim every position, step in @steps { (position < result) == step.scan.precedes(scan) }
+
+  // Most scans are the newest, and searching a long journey misses the cache.
+  if @steps.last() is some(last) and last.scan.is_before(scan) { return @steps.size }
+  @steps.partition_point(step => step.scan.is_before(scan))
+}
+
+fn Piece.position_of(self, scan: Scan) -> Size? {
+  claim every position, step in @steps { (result == position) == (step.scan == scan) }
+  claim result is not some(position) or position < @steps.size
+
+  position = @count_before(scan)
+  if @steps.get(position)?.scan == scan { position } else { none }
 }
 
 // Whatever the correction doesn't list is still owed. If an older version's withdrew a step of the
@@ -285,12 +350,13 @@ pub fn Piece.mark_corrected(edit self, withdrawn: Set<Scan>, added: Set<Scan>) {
   }
 
   @withdrawn.retain(scan => not withdrawn.has(scan))
-  for edit step in @steps {
-    if step.status is :told and withdrawn.has(step.scan) {
-      step.status = status_if_revealed(step.scan)
-    }
+  for scan in withdrawn {
+    position = @position_of(scan) else continue
+    @look_again_from(position)
+    if @steps[position].status is :told { @steps[position].status = status_if_revealed(scan) }
   }
 
+  @pass_what_is_settled()
   for scan in added { @mark_told(scan) }
 }
 
