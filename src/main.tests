@@ -1058,3 +1058,44 @@ test "whoever an older version told of a false delivery is put right at the star
     expect run_quietly("").is_empty()
   })
 }
+
+const with_bolt = `},"bolt":{"send_to":"stdout"`
+
+const refused_before = "was refused: this booking was refused before for another shipment's carton, so use a higher revision"
+
+test "a booking that was refused for another shipment's carton stays refused" with scenarios {
+  with_printing(with_bolt, () => {
+    mistake = booking_line("S2", "bolt", ["C1"])
+    input = booking_line("S1", "acme", ["C1"])
+      + scan_lines(["3 C1 deliver Elko"])
+      + mistake
+      + revision_line("S1", 2, [])
+    first = run_command(command, input: input)
+    expect first.exit_code == 1
+    expect first.stderr == "line 3 was refused: one of the cartons belongs to another shipment\n"
+    expect summaries(first.stdout)
+      == ["1 S1 delivered: 3 C1 deliver Elko (C1)", "2 S1 correction: not 3 C1 deliver Elko (C1)"]
+
+    expect run_command(command, input: input)
+      == CommandResult { exit_code: 1, stderr: "line 3 {refused_before}\n" }
+    expect run_quietly(revision_line("S2", 2, ["C1"], customer: "bolt") + mistake)
+      == ["1 S2 delivered: 3 C1 deliver Elko (C1)"]
+  })
+}
+
+test "a refused booking is known in any order, and other pieces are judged afresh" with scenarios {
+  with_printing(with_bolt, () => {
+    again = revision_line("S2", 1, ["C2", "C1"], customer: "bolt")
+    input = booking_line("S1", "acme", ["C1"])
+      + booking_line("S2", "bolt", ["C1", "C2"])
+      + revision_line("S1", 2, [])
+      + scan_lines(["3 C1 deliver Elko"])
+      + again
+      + booking_line("S2", "bolt", ["C1"])
+      + again
+    result = run_command(command, input: input)
+    expect result.exit_code == 1
+    expect summaries(result.stdout) == ["1 S2 delivered: 3 C1 deliver Elko (C1)"]
+    expect result.stderr.lines()[1..] == ["line 5 {refused_before}", "line 7 {refused_before}"]
+  })
+}
