@@ -1,5 +1,6 @@
 // These tests run the real main on a simulated machine.
 import json
+import random
 import server/scenarios {
   CommandResult, FakeResponse, PeerRequest, Peers, peer_address, set_peer, becomes_true,
   run_command, start_command, wait, write_file, read_file, remove_file, move_clock, set_disk_fault,
@@ -1097,5 +1098,44 @@ test "a refused booking is known in any order, and other pieces are judged afres
     expect result.exit_code == 1
     expect summaries(result.stdout) == ["1 S2 delivered: 3 C1 deliver Elko (C1)"]
     expect result.stderr.lines()[1..] == ["line 5 {refused_before}", "line 7 {refused_before}"]
+  })
+}
+
+fn random_booking_line(edit rng: random.Rng) -> Text {
+  var labels: List<Str> = ["C1", "C2", "C3"]
+  rng.shuffle(edit labels)
+  customer = if rng.below(2) == 0 { "acme" } else { "bolt" }
+  revision_line("S{rng.below(3)}", 1 + rng.below(4), labels[..rng.below(3)], customer)
+}
+
+// Every carton is delivered, so a booking that's let in shows as a message.
+test "whatever was booked or refused, giving it again in any order tells nobody anything"
+    with scenarios {
+  var rng = random.new(u64(each(0..150)))
+  with_printing(with_bolt, () => {
+    var lines = List.filled_by(12, _ => random_booking_line(edit rng))
+    deliveries = scan_lines(["1 C1 deliver Elko", "2 C2 deliver Elko", "3 C3 deliver Elko"])
+    expect run_command(command, input: deliveries + lines.join("")).exit_code <= 1
+    for _ in 0..2 {
+      result = run_command(command, input: lines.join(""))
+      expect result.exit_code <= 1 and result.stdout == ""
+      rng.shuffle(edit lines)
+    }
+  })
+}
+
+test "a refusal that has been logged outlasts a crash" with scenarios {
+  with_printing(with_bolt, () => {
+    mistake = booking_line("S2", "bolt", ["C1"])
+    expect run_quietly(booking_line("S1", "acme", ["C1"])).is_empty()
+    process = start_command(command)
+    wait(1s)
+    set_disk_fault(:slow(2s))
+    process.type_text(mistake)
+    expect becomes_true(1m, () => process.stderr().contains("was refused"))
+    power_loss()
+    set_disk_fault(:ok)
+    expect run_command(command, input: revision_line("S1", 2, []) + mistake)
+      == CommandResult { exit_code: 1, stderr: "line 2 {refused_before}\n" }
   })
 }
