@@ -26,8 +26,9 @@
 14. If my shipment has never been revised, it never gets a correction with both lists empty.
 15. My carton never inherits anything from a trailer through a pallet that the trailer had already
     delivered, unless that pallet was loaded into it again.
+16. Giving old lines again never lets in a booking that was refused for another shipment's carton.
 
-Rules 3, 4, 6, 7, 10, 11 and 12 rest on the saved history. README.md gives the limit once some of it
+Rules 3, 4, 6, 7, 10, 11, 12 and 16 rest on the saved history. README.md gives the limit once some of it
 is lost.
 
 ## Other rules
@@ -51,10 +52,10 @@ is lost.
 - A void or a revision that changes nothing for a recipient sends them nothing. So if a carton is
   dropped and added back before there's room for the correction, what's still true isn't withdrawn.
 - If a separated shipment is emptied, the dispatchers get `reunited` with both lists empty.
-- A refused line isn't remembered. So a booking that was refused for a carton in another shipment is
-  accepted if it's given again after that carton is dropped.
-- The history is kept for good, with its voids and revisions, so memory and the time to start grow
-  with it.
+- A refusal for another shipment's carton is saved before it's logged. If that booking is given again
+  once the shipment has a higher revision for another customer, it's refused for naming the wrong one.
+- The history is kept for good, with its voids, revisions and remembered refusals, so memory and the
+  time to start grow with it.
 - A refused message is tried until it's accepted, even after a 4xx, and is never set aside. That
   recipient's later messages wait behind it, and the worker doesn't exit until they're sent.
 - Times count to the microsecond. Scans with the same time are taken in this order: arrive, damage,

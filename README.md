@@ -33,7 +33,7 @@ dispatchers hear that S1 is separated, and then that it's reunited.
 
 `freight CONFIG DATA` reads standard input until it ends, and exits once every message is sent. The
 history and the queues are kept in the folder DATA, so you can stop it with Ctrl-C or SIGTERM, and
-the next run carries on. A line that it has seen before is ignored. So after a stop or a crash, give
+the next run carries on. A line that it has taken before is ignored. So after a stop or a crash, give
 it the recent input again, in case some of it hadn't been read and saved.
 
 It exits with 0 if all went well, 1 if it refused some lines (it logs each, and uses the rest), 2
@@ -101,6 +101,13 @@ giving the scan again with a slightly different time.**
   separated. The customer can't be changed, so empty a booking for the wrong one, and book its
   cartons under a new name.
 
+**A booking that's refused because a carton is in another shipment is never accepted later,** even
+after a restart, since a repeat of the line can't be told from a new try. That covers the same
+shipment, customer, revision and pieces, in any order. It's refused again, or ignored if the shipment
+has a higher revision. So once the carton is free, book it with a higher `revision`. Other refusals
+aren't remembered, nor are those made by a version from before this rule, so such a line can be
+accepted when it's given again.
+
 **Load old history oldest first.** Until its own trip's scans have all come, a carton can seem to
 ride every later trip of its pallet or trailer. The worker traces those trips and then takes them
 back, and does so again at each start, which replays the scans in the order they came. With cartons
@@ -152,7 +159,9 @@ the claims add up to. These are proved for any scans, voids and bookings, in any
 - A void takes away just its own scan, which never counts again.
 - A shipment has just the pieces of the highest revision that was accepted, and never goes back to a
   lower one. No carton is in two shipments, and a dropped one is free. A well-formed booking is
-  refused for just the reasons in NOTES.md, and then changes nothing.
+  refused for just the reasons here and in NOTES.md, and then changes no shipment.
+- Once a booking is refused for another shipment's carton, it never changes a shipment, in whatever
+  order its pieces are given. No other refusal is remembered.
 - When a customer's message is written, it's true of the scans so far, and only names that
   shipment's cartons, except to withdraw what was told of a dropped one. It only calls the shipment
   delivered if it has pieces, and every one is.
@@ -184,8 +193,8 @@ the claims add up to. These are proved for any scans, voids and bookings, in any
 - That the worker never panics or loops forever, and that it sends every message before it exits,
   is only tested.
 - The rules about corrections and empty queues are proved for a run that starts with an empty DATA.
-  That a restart brings back the scans, voids, bookings and what everyone was told is only tested,
-  and so is putting right what an older version said.
+  That a restart brings back the scans, voids, bookings, refusals and what everyone was told is only
+  tested, and so is putting right what an older version said.
   That a saved message has the right recipient and number is checked as it's read back.
 - That each recipient gets the `send_to`, `queue_size` and `locations` that the config gives them is
   only tested.

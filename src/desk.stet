@@ -49,9 +49,21 @@ fn State.record(edit self, take changes: List<Change>) {
 }
 
 fn State.submit(edit self, input: Input, now: Moment) -> Verdict {
+  // A booking is barred just when it's refused for another shipment's carton.
+  claim every other: Booking {
+    @tracker.is_barred(other)
+      == ((old @tracker).is_barred(other)
+        or (result is :refused(:carton_taken)
+          and input is :booking(booking)
+          and booking.is_same_as(other)))
+  }
+
   is_unmatched = input is :void(target) and not @tracker.has_seen(target)
   changes = match input {
-    :booking(booking) => @tracker.book(booking) catch refusal { return :refused(refusal) }
+    :booking(booking) => @tracker.book(booking) catch refusal {
+      if refusal is :carton_taken { @record(@tracker.bar(booking)) }
+      return :refused(refusal)
+    }
     :scan(scan) => @tracker.add_scan(scan, now) catch refusal { return :refused(refusal) }
     :void(scan) => @tracker.void(scan)
   }

@@ -40,3 +40,23 @@ test "messages that are queued at the start are saved too" {
     expect Desk.take_unsaved() is some([:queued(message)]) and Desk.next_message(acme) == message
   }
 }
+
+test "only the booking that was refused for a taken carton is remembered" {
+  with Desk = State.new(Tracker.new([(acme, 9), (:customer("bolt"), 9), (:dispatchers, 9)])) {
+    mistake = Booking { ..booking(), shipment: "S2" }
+    stranger = Booking { ..mistake, customer: "nobody" }
+    expect Desk.submit(:booking(booking()), midnight()) is :accepted
+    expect Desk.submit(:booking(stranger), midnight()) is :refused(:unknown_customer)
+    expect Desk.submit(:booking(mistake), midnight()) is :refused(:carton_taken)
+    expect Desk.submit(:booking(mistake), midnight()) is :refused(:barred)
+    expect Desk.take_unsaved() is some([:booked(_), :barred(saved)]) and saved == mistake
+
+    emptied = Booking { ..booking(), pieces: [], revision: 2 }
+    other = each(
+      Booking { ..mistake, shipment: "S3" },
+      Booking { ..mistake, customer: "bolt" },
+      Booking { ..mistake, revision: 2 },
+    )
+    for next in [emptied, other] { expect Desk.submit(:booking(next), midnight()) is :accepted }
+  }
+}

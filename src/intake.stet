@@ -30,7 +30,11 @@ fn submit(line: [u8], line_number: Int) -> LogLine? {
   match Desk.submit(input, Clock.now()) {
     :accepted => {}
     :unmatched_void => Log.line("the void on line {line_number} matches no scan yet, and is kept")
-    :refused(refusal) => return refusal.reason
+    :refused(refusal) => {
+      // Whoever reads of this refusal may count on it, so it's saved first.
+      if refusal is :carton_taken { _ = desk.wait_until_saved() }
+      return refusal.reason
+    }
   }
 
   none

@@ -118,6 +118,8 @@ type Trial {
   capacity: Size = 0,
   events: List<Event> = [],
   voided: List<Event> = [],
+  // The shipment's index, the revision and the sorted labels of each booking with a taken carton.
+  refused: List<(Int, Int, List<Text>)> = [],
   saved: List<Change> = [],
   queue_sizes: Map<Recipient, Int> = Map(),
   readers: List<Reader>,
@@ -168,12 +170,16 @@ fn Trial.revise(edit self, index: Int, revision: Int, labels: List<Text>) {
   is_taken = @readers.any(
     other => other.shipment != current.shipment and labels.any(label => other.labels.has(label))
   )
-  if revision == current.revision and labels.sorted() != current.labels.sorted() {
+  if revision >= current.revision and @refused.has((index, revision, labels.sorted())) {
+    expect @tracker.book(revised.booking()) fails :barred
+  } else if revision == current.revision and labels.sorted() != current.labels.sorted() {
     expect @tracker.book(revised.booking()) fails :booked_otherwise
   } else if revision <= current.revision {
     expect @tracker.book(revised.booking()).is_empty()
   } else if is_taken {
     expect @tracker.book(revised.booking()) fails :carton_taken
+    @refused.push((index, revision, labels.sorted()))
+    @record(@tracker.bar(revised.booking()))
   } else {
     @readers[index] = revised
     @book(index)

@@ -22,6 +22,20 @@ pub type Cartons = List<Text>
 
 pub Booking is Json
 
+// Whether the two only differ in the order of their pieces.
+pub fn Booking.is_same_as(self, other: Booking) -> Bool {
+  claim result
+    == (@shipment == other.shipment
+      and @customer == other.customer
+      and @revision == other.revision
+      and every carton: Text { @pieces.has(carton) == other.pieces.has(carton) })
+
+  @shipment == other.shipment
+    and @customer == other.customer
+    and @revision == other.revision
+    and Set.of(@pieces) == Set.of(other.pieces)
+}
+
 pub type Shipment {
   pub readonly customer: Text,
   pub readonly revision: Revision = 1,

@@ -12,12 +12,24 @@ import ./shipments { Booking, Shipment }
 
 part guarantees
 
-pub type Change = booked(Booking) | scanned(Scan) | voided(Scan) | queued(Message) | sent(Receipt)
+pub type Change =
+  | booked(Booking)
+  | barred(Booking)
+  | scanned(Scan)
+  | voided(Scan)
+  | queued(Message)
+  | sent(Receipt)
+
 pub data Receipt { to: Recipient, id: Int, at: Moment }
 
 pub Change is Json { is_saved = true }
 
-pub type Tracker { ledger: Ledger, outboxes: Outboxes }
+pub type Tracker {
+  ledger: Ledger,
+  outboxes: Outboxes,
+  // Each shipment's bookings that were refused for another shipment's carton.
+  barred: Map<Text, List<Booking>> = Map(),
+}
   // A shipment that has news for someone is in their line.
   claim every name: Text {
     every to: Recipient {
@@ -64,6 +76,13 @@ pub type Tracker { ledger: Ledger, outboxes: Outboxes }
     every scan in old @ledger.history.voided { @ledger.history.voided.has(scan) }
   }
 
+  // So is a bar, and only `bar` makes one.
+  claim every pub method {
+    every booking: Booking { @is_barred(booking) or not (old self).is_barred(booking) }
+  }
+
+  claim every pub method except [apply, bar] { identical(@barred, old @barred) }
+
   // A shipment never goes back to an earlier revision.
   claim every pub method {
     every name: Text { @ledger.revision_of(name) >= (old @ledger).revision_of(name) }
@@ -80,6 +99,7 @@ pub table Refusal  | reason: LogLine {
   unknown_customer | "the customer isn't in the config"
   booked_otherwise | "the shipment is already booked with another customer or other pieces"
   carton_taken     | "one of the cartons belongs to another shipment"
+  barred           | "this booking was refused before for another shipment's carton, so use a higher revision"
   in_the_future    | "the scan is dated more than an hour from now"
 }
 
@@ -102,7 +122,7 @@ pub fn Tracker.new(
   }
 }
 
-// This and the four methods after it return the changes that they've made.
+// This and the five methods after it return the changes that they've made.
 pub fn Tracker.book(edit self, booking: Booking) -> List<Change> {
   spec current = old @ledger.shipments.get(booking.shipment)
   spec is_higher = booking.revision > old @ledger.revision_of(booking.shipment)
@@ -114,9 +134,17 @@ pub fn Tracker.book(edit self, booking: Booking) -> List<Change> {
     identical(self, old self)
   }
 
+  // A barred booking never changes anything. It's refused, unless the shipment has gone beyond it.
+  claim if (old self).is_barred(booking) { identical(self, old self) }
+  claim (fails :barred)
+    == ((old self).is_barred(booking)
+      and booking.revision >= old @ledger.revision_of(booking.shipment))
+  claim if fails :carton_taken { (old @ledger).has_taken_carton(booking) }
+
   claim if is_higher {
     succeeds
-      == ((current is none or current?.customer == booking.customer)
+      == (not (old self).is_barred(booking)
+        and (current is none or current?.customer == booking.customer)
         and (old self).is_configured(:customer(booking.customer))
         and every carton in booking.pieces {
           (old @ledger).owner_of(carton) is not some(owner) or owner == booking.shipment
@@ -126,9 +154,12 @@ pub fn Tracker.book(edit self, booking: Booking) -> List<Change> {
   claim if not is_higher and current is some(shipment) {
     succeeds
       == (shipment.customer == booking.customer
-        and (booking.revision < shipment.revision or shipment.has_just(booking.pieces)))
+        and (booking.revision < shipment.revision
+          or (shipment.has_just(booking.pieces) and not (old self).is_barred(booking))))
   }
 
+  is_outdated = booking.revision < (@ledger.shipments.get(booking.shipment)?.revision else 0)
+  if not is_outdated and @is_barred(booking) { fail Refusal.barred }
   if @ledger.shipments.get(booking.shipment) is some(shipment) {
     if booking.customer != shipment.customer { fail Refusal.booked_otherwise }
     if booking.revision == shipment.revision and not shipment.has_just(booking.pieces) {
@@ -141,6 +172,16 @@ pub fn Tracker.book(edit self, booking: Booking) -> List<Change> {
   if not @is_configured(:customer(booking.customer)) { fail Refusal.unknown_customer }
   if @ledger.has_taken_carton(booking) { fail Refusal.carton_taken }
   @make(:booked(booking))
+}
+
+// Keeps the booking from ever being accepted. Once its carton was dropped, a repeat of the line
+// would look just like a new try.
+pub fn Tracker.bar(edit self, booking: Booking) -> List<Change> {
+  claim every other: Booking {
+    @is_barred(other) == (booking.is_same_as(other) or (old self).is_barred(other))
+  }
+
+  @make(:barred(booking))
 }
 
 pub fn Tracker.add_scan(edit self, scan: Scan, now: Moment) -> List<Change> {
@@ -177,6 +218,10 @@ pub fn Tracker.resume(edit self) -> List<Change> {
   claim @is_filled()
 
   @fill_queues(@outboxes.keys())
+}
+
+pub fn Tracker.is_barred(self, booking: Booking) -> Bool {
+  @barred.get(booking.shipment) is some(refused) and refused.any(other => other.is_same_as(booking))
 }
 
 // Whether the scan has come in, or a void of it.
@@ -227,6 +272,7 @@ fn Tracker.make(edit self, change: Change) -> List<Change> {
 // A shipment goes to the back of the line after each message, so a busy one can't starve the rest.
 fn Tracker.fill_queues(edit self, recipients: [Recipient]) -> List<Change> {
   claim if old @ledger.is_in_step() { @ledger.is_in_step() }
+  claim identical(@barred, old @barred)
   claim identical(@ledger.history, old @ledger.history) and @ledger.has_bookings_of(old @ledger)
   claim every name: Text { @ledger.customer_of(name) == (old @ledger).customer_of(name) }
   claim stay_within_bounds(@outboxes, old @outboxes)
@@ -309,6 +355,14 @@ pub fn Tracker.apply(edit self, change: Change) -> List<Recipient> {
     else => @ledger.has_bookings_of(old @ledger)
   }
 
+  claim if change is :barred(booking) {
+    every other: Booking {
+      @is_barred(other) == (booking.is_same_as(other) or (old self).is_barred(other))
+    }
+  } else {
+    identical(@barred, old @barred)
+  }
+
   claim every name: Text {
     @ledger.customer_of(name)
       == if change is :booked(booking) and booking.shipment == name {
@@ -329,6 +383,10 @@ pub fn Tracker.apply(edit self, change: Change) -> List<Recipient> {
       // allow(slow-guard): it's one lookup for each piece, and checks a booking that was saved.
       @ledger.book(booking)
       join_lines(edit @outboxes, @ledger, [booking.shipment])
+    }
+    :barred(booking) => {
+      @barred.get_or_insert(booking.shipment, []).push(booking)
+      []
     }
     :scanned(scan) => {
       affected = @ledger.amend(:add, scan)
