@@ -27,9 +27,10 @@
 15. My carton never inherits anything from a trailer through a pallet that the trailer had already
     delivered, unless that pallet was loaded into it again.
 16. Giving old lines again never lets in a booking that was refused for another shipment's carton.
+17. If I read the printed messages line by line, no stop or crash costs me one.
 
-Rules 3, 4, 6, 7, 10, 11, 12 and 16 rest on the saved history. README.md gives the limit once some of it
-is lost.
+Rules 3, 4, 6, 7, 10, 11, 12, 16 and 17 rest on the saved history. README.md gives the limit once
+some of it is lost.
 
 ## Other rules
 - When a queue is full, a shipment waits in line, and its messages are written when there's room. So
@@ -89,6 +90,9 @@ is lost.
   message that was being sent at the time may be repeated at once.
 - A message that was queued by a version whose keys had no SHA-256 is posted with today's key. So if
   that version was stopped while sending it, only its text shows that it's a repeat.
+- After a start that finds a message still queued, for anyone, the next message to be printed follows
+  a newline, even if that's in a later run. So every run prints one while a customer who has left the
+  config has a queue. The worker can't see whether a line was really cut off.
 - If `queue_size` is lowered, the messages that are already queued stay, and the queue drains to it.
 - A customer who is taken out of the config keeps their news until they're put back. Each start logs
   who is waiting like that. They have no `locations` setting then, so untold locations count as news.

@@ -114,6 +114,10 @@ back, and does so again at each start, which replays the scans in the order they
 delivered singly, 200 trips of one trailer with 250 cartons each took 34 s newest first, and 6 s
 oldest first. The next start took 21 s against 0.5 s.
 
+**A carton whose delivery is never scanned stays aboard,** and each later scan of its trailer is traced
+for it. With 500 such cartons over 2,000 trips, a run took 8 s and the next start 7 s. That grows with
+the cartons times the trips, so deliver or unload them when you find them.
+
 **A message** has a `type`, who it's `to`, an `id` that counts up for that recipient, and the
 `shipment`. A POST is tried until it gets a 2xx.
 
@@ -142,6 +146,11 @@ digits, joined by hyphens: `customer%3Aacme-1-94db…48a7` or `dispatchers-1-1c2
 That has a limit. Once saved history is lost, as with a new DATA folder or a damaged last line of its
 journal, news may be told again under another number, and what was told from the lost part can't be
 corrected.
+
+**If you read printed messages, skip any line that isn't whole JSON.** However a run ends, the runs on
+one DATA together print each message whole, on a line of its own, at least once. But a run that's cut
+short may leave an empty line, or a cut-off piece of a message alone on its line. Until then, nothing
+but messages is printed.
 
 NOTES.md has the finer rules.
 
@@ -200,14 +209,16 @@ the claims add up to. These are proved for any scans, voids and bookings, in any
   only tested.
 - That a customer catches up when locations are turned on again is only tested. So is that one
   customer's choice changes nothing that others are told.
-- Nothing about speed is proved (see bug 2 in REVIEWS.md). It's tested that a scan or a void only
-  retraces the cartons near its own time, however late it comes. A late `deliver` of a trailer visits
-  the later cartons too, up to that trailer's next one.
+- Nothing about speed is proved. It's tested that a scan or a void only retraces the cartons near its
+  own time, however late it comes. A late `deliver` of a trailer visits the later cartons too, up to
+  that trailer's next one. It's also tested that a new scan skips empty pallets, and costs no more for
+  the length of a carton's journey.
 - Scans are proved to be taken in order of time. The order among those with the same time is only
   tested.
 - That a crash loses no message is only partly proved. The worker waits for a save before it sends
   each message, and a save only counts once it's synced to the disk. That those saves hold every
   change so far is only tested.
+- That each printed message gets a line of its own after a stop or a crash is only tested.
 - That a key begins with the recipient and the number, and that a repeat has the same key and text,
   is only tested.
 - That good URLs are accepted, and that a refused config stops the worker, is only tested.
@@ -217,5 +228,5 @@ the claims add up to. These are proved for any scans, voids and bookings, in any
 The tests compare the journeys, and what each recipient comes to believe, with a simple model, over
 thousands of shuffled histories with voids, revisions, backlogs, restarts and locations turned off and
 on. Pacing, retries and recovery from kills, power cuts, failing disks and lost history are tested
-on a simulated machine. Scripts run the built program on 100,000 shipments, and kill it while it
-posts to a real server.
+on a simulated machine. Scripts run the built program on 100,000 shipments, time it with
+pallets and cartons left aboard, and kill it while it posts to a real server or prints to a full pipe.

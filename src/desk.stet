@@ -11,6 +11,8 @@ pub shared port Desk = State {
   next_message,
   mark_sent,
   last_sent,
+  may_be_mid_line,
+  mark_mid_line,
   take_unsaved,
   mark_saved,
   made_count,
@@ -87,6 +89,9 @@ fn State.next_message(self, to: Recipient) -> Message? {
 
 fn State.mark_sent(edit self, receipt: Receipt) { @record(@tracker.mark_sent(receipt)) }
 fn State.last_sent(self, to: Recipient) -> Moment? { @tracker.last_sent(to) }
+
+fn State.may_be_mid_line(self) -> Bool { @tracker.may_be_mid_line }
+fn State.mark_mid_line(edit self, may_be: Bool) { @record(@tracker.mark_mid_line(may_be)) }
 
 fn State.take_unsaved(edit self) -> List<Change>? {
   if @unsaved.is_empty() { none } else { replace(edit @unsaved, []) }

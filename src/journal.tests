@@ -85,11 +85,12 @@ fn changes_of_each_kind() -> List<Change> {
     :sent(Receipt { to: :customer("acme"), id: 1, at: midnight() }),
     :voided(damaged),
     :barred(Booking { shipment: "S2", customer: "acme", pieces }),
+    :mid_line(true),
   ]
 }
 
 test "wherever the damage is, only the last line is ever dropped" {
-  changes = changes_of_each_kind()[..each(2..=6)]
+  changes = changes_of_each_kind()[..each(2..=7)]
   for saving in changes { save([saving]) }
   var bytes = copy Fs.files["data/journal"]
   last_line = 1 + try bytes[..bytes.size - 1].find_last('\n')

@@ -53,6 +53,18 @@ fn run_quietly(input: Str) -> List<Text> {
   summaries(result.stdout)
 }
 
+// After a run that was cut short, the first message follows an empty line.
+fn summaries_after_cut(output: Str) -> List<Text> {
+  expect output.is_empty() or output.starts_with("\n")
+  summaries(output.trim_prefix("\n"))
+}
+
+fn run_after_cut() -> List<Text> {
+  result = run_command(command)
+  expect result.exit_code == 0 and result.stderr == ""
+  summaries_after_cut(result.stdout)
+}
+
 test "a later run repairs the story, and input that's given again sends nothing" with scenarios {
   with_printing("", () => {
     first = booking_line("S1", "acme", ["C1"])
@@ -133,7 +145,7 @@ test "the pace carries over a stop by SIGTERM, and a second worker is kept out" 
     wait(45s)
     expect second.stdout() == ""
     expect second.wait_for_exit(10s) == 0
-    expect summaries(second.stdout()) == ["2 S1 delivered: 2 C1 deliver Shop (C1)"]
+    expect summaries_after_cut(second.stdout()) == ["2 S1 delivered: 2 C1 deliver Shop (C1)"]
   })
 }
 
@@ -155,7 +167,7 @@ test "a message that can't be printed is kept for the next run" with scenarios {
     process.close_output()
     process.type_text(booking_line("S1", "acme", ["C1"]) + scan_lines(["1 C1 deliver Shop"]))
     expect process.wait_for_exit(1m) == 3
-    expect run_quietly("") == ["1 S1 delivered: 1 C1 deliver Shop (C1)"]
+    expect run_after_cut() == ["1 S1 delivered: 1 C1 deliver Shop (C1)"]
   })
 }
 
@@ -181,7 +193,7 @@ test "a stop during a slow save loses nothing that was read, and repeats nothing
     process.signal(:term)
     expect process.wait_for_exit(30s) == 143
     set_disk_fault(:ok)
-    expect summaries(process.stdout()) + run_quietly("")
+    expect summaries(process.stdout()) + run_after_cut()
       == ["1 S1 damage: 1 C1 damage wet (C1)", "2 S1 delivered: 2 C1 deliver Shop (C1)"]
   })
 }
@@ -1137,5 +1149,17 @@ test "a refusal that has been logged outlasts a crash" with scenarios {
     set_disk_fault(:ok)
     expect run_command(command, input: revision_line("S1", 2, []) + mistake)
       == CommandResult { exit_code: 1, stderr: "line 2 {refused_before}\n" }
+  })
+}
+
+test "a line that may be cut off is ended once, even if the next run only posts" with scenarios {
+  with_servers(() => {
+    write_file("data/journal", "{old_journal_line}\n")
+    expect run_command(command) == CommandResult {}
+
+    write_file("config.json", printing_config(""))
+    result = run_command(command, input: scan_lines(["1 C1 damage wet", "2 C1 damage torn"]))
+    expect summaries_after_cut(result.stdout).size == 2
+    expect run_quietly(scan_lines(["3 C1 damage lost"])) == ["4 S1 damage: 3 C1 damage lost (C1)"]
   })
 }

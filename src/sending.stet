@@ -5,6 +5,7 @@ import tasks
 import ./config { Route }
 import ./desk { Desk }
 import ./messages { Message }
+import ./printing
 import ./tracker { Receipt }
 import ./webhooks
 
@@ -53,10 +54,7 @@ fn send(route: Route, message: Message) -> Bool {
   }
 
   match route.destination {
-    :stdout => {
-      io.write_stdout("{json.encode(message)}\n")
-      true
-    }
+    :stdout => printing.print_line(json.encode(message))
     :webhook(url) => webhooks.post_until_accepted(url, message, route.interval)
   }
 }

@@ -19,6 +19,7 @@ pub type Change =
   | voided(Scan)
   | queued(Message)
   | sent(Receipt)
+  | mid_line(Bool)
 
 pub data Receipt { to: Recipient, id: Int, at: Moment }
 
@@ -29,6 +30,9 @@ pub type Tracker {
   outboxes: Outboxes,
   // Each shipment's bookings that were refused for another shipment's carton.
   barred: Map<Text, List<Booking>> = Map(),
+  // Whether the output may end with part of a message. It's saved, since the run after a cut may
+  // have nothing to print.
+  pub readonly may_be_mid_line: Bool = false,
 }
   // A shipment that has news for someone is in their line.
   claim every name: Text {
@@ -122,7 +126,7 @@ pub fn Tracker.new(
   }
 }
 
-// This and the five methods after it return the changes that they've made.
+// This and the six methods after it return the changes that they've made.
 pub fn Tracker.book(edit self, booking: Booking) -> List<Change> {
   spec current = old @ledger.shipments.get(booking.shipment)
   spec is_higher = booking.revision > old @ledger.revision_of(booking.shipment)
@@ -213,11 +217,21 @@ pub fn Tracker.mark_sent(edit self, receipt: Receipt) -> List<Change> {
   @make(:sent(receipt))
 }
 
+pub fn Tracker.mark_mid_line(edit self, may_be: Bool) -> List<Change> {
+  if may_be == @may_be_mid_line { return [] }
+  @make(:mid_line(may_be))
+}
+
 // Call this after the saved changes have been applied, since a queue may now be larger.
 pub fn Tracker.resume(edit self) -> List<Change> {
   claim @is_filled()
 
-  @fill_queues(@outboxes.keys())
+  // A message is saved before it's printed, and leaves its queue after. So a run that was cut short
+  // while printing has left one there.
+  is_cut_short = @outboxes.any((_, outbox) => not outbox.queue.is_empty())
+  var changes = @mark_mid_line(@may_be_mid_line or is_cut_short)
+  changes += @fill_queues(@outboxes.keys())
+  changes
 }
 
 pub fn Tracker.is_barred(self, booking: Booking) -> Bool {
@@ -405,6 +419,10 @@ pub fn Tracker.apply(edit self, change: Change) -> List<Recipient> {
     :sent(receipt) => {
       @outboxes[receipt.to].mark_sent(receipt.id, receipt.at)
       [receipt.to]
+    }
+    :mid_line(may_be) => {
+      @may_be_mid_line = may_be
+      []
     }
   }
 }

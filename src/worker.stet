@@ -1,11 +1,13 @@
 // Runs the worker's tasks side by side: one that reads, one that saves, and one that sends for each
 // recipient.
 import io
+import semaphore
 import tasks
 import ./config { Route }
 import ./desk { Desk }
 import ./intake
 import ./journal { Journal }
+import ./printing { Turns }
 import ./sending
 import ./tracker { Change, Tracker }
 
@@ -23,7 +25,7 @@ pub fn run(routes: [Route], folder: Path) -> Int {
     Log.line("{to.label()} isn't in the config, so their messages are being kept")
   }
 
-  with Desk = desk.State.new(restored) {
+  with Desk = desk.State.new(restored), Turns = semaphore.Semaphore.new(1) {
     (save_failure, outcome) = tasks.race(() => keep_saving(edit log), () => read_and_send(routes))
     if save_failure is some(e) { fail e }
 
