@@ -99,6 +99,48 @@ fn remove_in_order(edit sorted: List<Scan>, scan: Scan) -> Int {
   position
 }
 
+// Returns the scan's position among the handlings, if it's one.
+fn Timeline.add(edit self, scan: Scan) -> Int? {
+  proved require not @scans.has(scan)
+  claim @end == old @end and identical(@aboard, old @aboard) and @exits == old @exits
+  claim every other: Scan {
+    @scans.has(other) == ((old @scans).has(other) or other == scan)
+  }
+
+  claim (result is not none) == scan.is_handling()
+  claim if result is some(position) {
+    0 <= position < @handlings.size
+      and @handlings == (old @handlings)[..position] + [scan] + (old @handlings)[position..]
+  } else {
+    @handlings == old @handlings
+  }
+
+  _ = insert_in_order(edit @scans, scan)
+  if scan.is_delivery() { _ = insert_in_order(edit @deliveries, scan) }
+  if scan.is_handling() { insert_in_order(edit @handlings, scan) } else { none }
+}
+
+// Returns the position that the scan had among the handlings, if it's one.
+fn Timeline.remove(edit self, scan: Scan) -> Int? {
+  proved require @scans.has(scan)
+  claim @end == old @end and identical(@aboard, old @aboard) and @exits == old @exits
+  claim every other: Scan {
+    @scans.has(other) == ((old @scans).has(other) and other != scan)
+  }
+
+  claim (result is not none) == scan.is_handling()
+  claim if result is some(position) {
+    (old @handlings).get(position) == scan
+      and @handlings == (old @handlings)[..position] + (old @handlings)[position + 1..]
+  } else {
+    @handlings == old @handlings
+  }
+
+  _ = remove_in_order(edit @scans, scan)
+  if scan.is_delivery() { _ = remove_in_order(edit @deliveries, scan) }
+  if scan.is_handling() { remove_in_order(edit @handlings, scan) } else { none }
+}
+
 pub fn History.has(self, scan: Scan) -> Bool {
   claim result == @known.has(scan)
 
@@ -144,7 +186,7 @@ pub spec fn History.voids(self, before: History, scan: Scan) -> Bool {
 
 // Brings the deliveries up to date after `cause` was filed or unfiled.
 fn History.update_deliveries(edit self, cause: Scan) {
-  proved require @is_indexed() and every carton: Text {
+  proved require @is_indexed() and @has_safe_ends() and every carton: Text {
     if scans.is_carton(carton) { @has_delivery_apart_from(carton, cause) }
   }
 
@@ -153,10 +195,11 @@ fn History.update_deliveries(edit self, cause: Scan) {
   if not cause.is_handling() { return }
   affected = @cartons_affected_by(cause)
   for carton in affected {
+    invariant @is_indexed() and @has_safe_ends()
     invariant every other: Text {
       if affected.has(other) and not _rest.has(other) {
         is_first_delivery(@known, other, @end_of(other))
-      } else {
+      } else if scans.is_carton(other) {
         @end_of(other) == (old self).end_of(other)
       }
     }
@@ -167,23 +210,22 @@ fn History.update_deliveries(edit self, cause: Scan) {
 
 // Adds the scan to its unit's timeline and to the index, but leaves the deliveries as they were.
 fn History.file(edit self, scan: Scan) {
-  proved require @is_indexed() and not @known.has(scan) and not @voided.has(scan)
+  proved require @is_indexed()
+    and @has_safe_ends()
+    and not @known.has(scan)
+    and not @voided.has(scan)
   claim journeys.adds(old @known, scan, @known) and @is_indexed()
-  claim every unit: Text { @end_of(unit) == (old self).end_of(unit) }
+  claim @has_safe_ends() and @has_deliveries_of(old self)
 
   @known = proof_only(@known.with_key(scan))
   edit timeline = @units.get_or_insert(scan.unit, Timeline {})
-  _ = insert_in_order(edit timeline.scans, scan)
-  if scan.is_delivery() { _ = insert_in_order(edit timeline.deliveries, scan) }
-  if not scan.is_handling() { return }
-
-  position = insert_in_order(edit timeline.handlings, scan)
+  position = timeline.add(scan) else return
   previous: Scan? = timeline.handlings.get(position - 1)
 
   // Nobody has to scan a delivered carton or an empty pallet off. So the index cuts a unit's last
   // stay short at its `end`.
   end: Scan? = timeline.handlings.get(position + 1) else timeline.end
-  prove @keeps_stays(old self, [])
+  prove @keeps_stays(old self, []) and @has_safe_ends()
   if previous is some(start) { @index_stay(start, old_end: end, end: scan) }
   @index_stay(scan, old_end: none, end: end)
   proof {
@@ -199,20 +241,16 @@ fn History.file(edit self, scan: Scan) {
 
 // The reverse of `file`.
 fn History.unfile(edit self, scan: Scan) {
-  proved require @is_indexed() and @known.has(scan)
+  proved require @is_indexed() and @has_safe_ends() and @known.has(scan)
   claim journeys.removes(old @known, scan, @known) and @is_indexed()
-  claim every unit: Text { @end_of(unit) == (old self).end_of(unit) }
+  claim @has_safe_ends() and @has_deliveries_of(old self)
 
   @known = proof_only(@known.without(scan))
   edit timeline = @units[scan.unit]
-  _ = remove_in_order(edit timeline.scans, scan)
-  if scan.is_delivery() { _ = remove_in_order(edit timeline.deliveries, scan) }
-  if not scan.is_handling() { return }
-
-  position = remove_in_order(edit timeline.handlings, scan)
+  position = timeline.remove(scan) else return
   previous: Scan? = timeline.handlings.get(position - 1)
   end: Scan? = timeline.handlings.get(position) else timeline.end
-  prove @keeps_stays(old self, [])
+  prove @keeps_stays(old self, []) and @has_safe_ends()
   @unindex_stay(scan, end)
   if previous is some(start) { @index_stay(start, old_end: scan, end: end) }
   proof {
@@ -234,7 +272,7 @@ fn History.index_stay(edit self, start: Scan, old_end: Scan?, end: Scan?) {
   }
 
   claim @lists_stay(start, end)
-  claim @keeps_stays(old self, [start])
+  claim @keeps_stays(old self, [start]) and @keeps_safe_ends(old self, start)
 
   container = start.loaded_into() else return
   edit timeline = @units.get_or_insert(container, Timeline {})
@@ -249,6 +287,7 @@ fn History.index_stay(edit self, start: Scan, old_end: Scan?, end: Scan?) {
 // If `start` is a loading, forgets the stay that it began, which lasted until `end`.
 fn History.unindex_stay(edit self, start: Scan, end: Scan?) {
   claim identical(@known, old @known) and @keeps_stays(old self, [start])
+  claim @keeps_safe_ends(old self, start)
   claim every unit: Text {
     @handlings_of(unit) == (old self).handlings_of(unit)
       and @end_of(unit) == (old self).end_of(unit)
@@ -287,12 +326,12 @@ fn Timeline.remove_exit(edit self, exit: Exit) {
 }
 
 fn History.update_delivery(edit self, carton: Str, cause: Scan) {
-  proved require @is_indexed() and scans.is_carton(carton)
+  proved require @is_indexed() and @has_safe_ends() and scans.is_carton(carton)
   proved require is_right_before(@known, carton, @end_of(carton), cause)
-  claim identical(@known, old @known) and @is_indexed()
+  claim identical(@known, old @known) and @is_indexed() and @has_safe_ends()
   claim is_first_delivery(@known, carton, @end_of(carton))
   claim every other: Text {
-    other == carton or @end_of(other) == (old self).end_of(other)
+    other == carton or not scans.is_carton(other) or @end_of(other) == (old self).end_of(other)
   }
 
   noted = @timeline(carton).end
@@ -307,6 +346,13 @@ fn History.update_delivery(edit self, carton: Str, cause: Scan) {
 // Brings the pallets' ends up to date after a handling was filed or unfiled. `previous` is the
 // unit's handling before it.
 fn History.update_pallets(edit self, handling: Scan, previous: Scan?) {
+  proved require @is_indexed() and every unit: Text {
+    @is_empty_after_end(unit) or loads_onto(handling, unit) or loads_onto(previous, unit)
+  }
+
+  claim identical(@known, old @known) and @is_indexed()
+  claim @has_safe_ends() and @has_deliveries_of(old self)
+
   @update_pallet(handling.unit)
   if handling.loaded_into() is some(container) { @update_pallet(container) }
   if previous is some(start) and start.loaded_into() is some(container) {
@@ -316,21 +362,43 @@ fn History.update_pallets(edit self, handling: Scan, previous: Scan?) {
 
 // Does nothing for any other kind of unit.
 fn History.update_pallet(edit self, unit: Str) {
+  proved require @is_indexed()
+  claim identical(@known, old @known) and @is_indexed() and @has_deliveries_of(old self)
+  claim @keeps_safe_ends(old self, none)
+    and (@is_empty_after_end(unit) or not scans.is_pallet(unit))
+
+  proof @handlings_are_own(unit)
   if scans.is_pallet(unit) { @set_end(unit, @timeline(unit).emptied()) }
 }
 
 // The scan after which nothing is inside. If nothing ever was, that's the unit's last handling.
 fn Timeline.emptied(self) -> Scan? {
+  claim result is not some(end) or @is_empty_after(end)
+
   if @aboard.is_empty() { @exits.last()?.scan else @handlings.last() } else { none }
 }
 
 fn History.set_end(edit self, unit: Str, end: Scan?) {
+  proved require @is_indexed()
+  proved require scans.is_carton(unit)
+    or (scans.is_pallet(unit)
+      and @units.get(unit) is some(timeline)
+      and (end is not some(scan) or timeline.is_empty_after(scan)))
+  claim identical(@known, old @known) and @is_indexed()
+  claim @is_empty_after_end(unit) and @keeps_safe_ends(old self, @handlings_of(unit).last())
+  claim every other: Text {
+    @end_of(other) == if other == unit { end } else { (old self).end_of(other) }
+  }
+
   noted = @timeline(unit).end
   if end == noted { return }
   @timeline(unit).end = end
 
   last = copy (@timeline(unit).handlings.last() else return)
   prove @keeps_stays(old self, [])
+    and @keeps_safe_ends(old self, none)
+    and @is_empty_after_end(unit)
+  proof @handlings_are_own(unit)
   @index_stay(last, old_end: noted, end: end)
   proof {
     @handlings_are_own(unit)

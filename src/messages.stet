@@ -124,11 +124,38 @@ pub fn Facts.of(updates: [Update]) -> Facts {
   }
 
   var facts = Facts { scans: Map() }
-  for update in updates {
-    for carton in update.pieces { facts.scans.get_or_insert(carton, Set()).add(update.scan) }
+  for position, update in updates {
+    invariant every carton: Text {
+      every scan: Scan {
+        facts.has(carton, scan) == lists(updates[..position], carton, scan)
+      }
+    }
+
+    facts.add(update)
   }
 
   facts
+}
+
+fn Facts.add(edit self, update: Update) {
+  claim every carton: Text {
+    every scan: Scan {
+      @has(carton, scan)
+        == ((old self).has(carton, scan) or (scan == update.scan and update.pieces.has(carton)))
+    }
+  }
+
+  for position, next in update.pieces {
+    invariant every carton: Text {
+      every scan: Scan {
+        @has(carton, scan)
+          == ((old self).has(carton, scan)
+            or (scan == update.scan and update.pieces[..position].has(carton)))
+      }
+    }
+
+    @scans.get_or_insert(next, Set()).add(update.scan)
+  }
 }
 
 pub fn Facts.has(self, carton: Str, scan: Scan) -> Bool {

@@ -176,13 +176,10 @@ fn Piece.replace_from(edit self, kept: Size, rest: [Scan], cause: Scan?) {
   is_misled = @false_delivery is some(delivery) and @withdrawn.has(delivery)
   latest = rest.last_where(next => not next.is_damage())
   is_on_time = not is_misled and latest == cause
-  for scan in rest {
+  @steps.append(rest.map(scan => {
     is_late = scan.is_movement() and not skipped.has(scan) and not (is_on_time and scan == cause)
-    @steps.push(Step {
-      scan,
-      status: if told.has(scan) { :told } else if is_late { :late } else { :untold },
-    })
-  }
+    Step { scan, status: if told.has(scan) { :told } else if is_late { :late } else { :untold } }
+  }))
 
   @pass_what_is_settled()
 }
@@ -350,14 +347,39 @@ pub fn Piece.mark_corrected(edit self, withdrawn: Set<Scan>, added: Set<Scan>) {
   }
 
   @withdrawn.retain(scan => not withdrawn.has(scan))
+  spec agrees = every scan: Scan {
+    if @journey().has(scan) { not withdrawn.has(scan) } else { not added.has(scan) }
+  }
+
   for scan in withdrawn {
+    invariant @journey() == (old self).journey() and (not agrees or @steps == old @steps)
+    invariant every other: Scan {
+      @is_believed(other)
+        == ((old self).is_believed(other)
+          and (not withdrawn.has(other) or (_rest.has(other) and @journey().has(other))))
+    }
+
     position = @position_of(scan) else continue
     @look_again_from(position)
     if @steps[position].status is :told { @steps[position].status = status_if_revealed(scan) }
   }
 
   @pass_what_is_settled()
-  for scan in added { @mark_told(scan) }
+  for scan in added {
+    invariant @journey() == (old self).journey()
+    invariant every other: Scan {
+      @is_believed(other)
+        == ((added.has(other) and not _rest.has(other))
+          or ((old self).is_believed(other) and not withdrawn.has(other)))
+    }
+
+    invariant not agrees or every position, step in old @steps {
+      @steps.get(position)?.status
+        == if added.has(step.scan) and not _rest.has(step.scan) { Status.told } else { step.status }
+    }
+
+    @mark_told(scan)
+  }
 }
 
 fn status_if_revealed(scan: Scan) -> Status {

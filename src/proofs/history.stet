@@ -1,5 +1,5 @@
-// What it means for the index and the noted deliveries to be right, and why `add` and `void` keep
-// them so.
+// What it means for the index and the noted ends to be right, and why `add` and `void` keep them
+// so.
 part of history
 
 spec fn History.handlings_of(self, unit: Str) -> [Scan] {
@@ -34,7 +34,6 @@ spec fn History.lists_stays_of(self, unit: Str) -> Bool {
   handlings = @handlings_of(unit)
   (every next in 1..handlings.size { @lists_stay(handlings[next - 1], handlings[next]) })
     and (handlings.last() is not some(last) or @lists_stay(last, @end_of(unit)))
-    and (scans.is_carton(unit) or @end_of(unit) is none)
 }
 
 spec fn History.is_indexed(self) -> Bool {
@@ -43,10 +42,47 @@ spec fn History.is_indexed(self) -> Bool {
   every unit: Text { @lists_stays_of(unit) }
 }
 
-// Whether the unit is in the container at the time of `scan`, and before the delivery that's noted.
+// Whether the unit is a carton, has no end, or is a pallet that holds nothing after its end.
+spec fn History.is_empty_after_end(self, unit: Str) -> Bool {
+  opaque
+
+  timeline = @units.get(unit) else return true
+  end = timeline.end else return true
+  scans.is_carton(unit) or (scans.is_pallet(unit) and timeline.is_empty_after(end))
+}
+
+spec fn Timeline.is_empty_after(self, end: Scan) -> Bool {
+  @aboard.is_empty() and every exit in @exits { not end.precedes(exit.scan) }
+}
+
+spec fn History.has_safe_ends(self) -> Bool {
+  every unit: Text { @is_empty_after_end(unit) }
+}
+
+// Whether the unit is a pallet, and the scan loads something onto it.
+spec fn loads_onto(start: Scan?, unit: Str) -> Bool {
+  scans.is_pallet(unit) and start is some(scan) and journeys.puts_in(scan, scan.unit, unit)
+}
+
+// Whether the ends that were safe in `before` still are, except that of a pallet that `start`
+// loads.
+spec fn History.keeps_safe_ends(self, before: History, start: Scan?) -> Bool {
+  every unit: Text {
+    if before.is_empty_after_end(unit) { @is_empty_after_end(unit) or loads_onto(start, unit) }
+  }
+}
+
+// Whether it has noted the same deliveries as `before`.
+spec fn History.has_deliveries_of(self, before: History) -> Bool {
+  every carton: Text {
+    if scans.is_carton(carton) { @end_of(carton) == before.end_of(carton) }
+  }
+}
+
+// Whether the unit is in the container at the time of `scan`, and hasn't passed its end.
 spec fn History.holds_at(self, container: Str, unit: Str, scan: Scan) -> Bool {
   was_in(@known, unit, container, scan)
-    and (@end_of(unit) is not some(delivery) or not delivery.precedes(scan))
+    and (@end_of(unit) is not some(end) or not end.precedes(scan))
 }
 
 spec fn History.holds_during(self, container: Str, unit: Str, cause: Scan) -> Bool {
@@ -150,9 +186,18 @@ proof fn History.stay_is_listed(self, unit: Str, container: Str, scan: Scan) {
   }
 }
 
+// A pallet hasn't passed its end while a carton is on it.
+proof fn History.pallet_outlasts_carton(self, pallet: Str, carton: Str, scan: Scan) {
+  require @is_indexed() and @is_empty_after_end(pallet) and @holds_at(pallet, carton, scan)
+  claim @end_of(pallet) is not some(end) or not end.precedes(scan)
+
+  @stay_is_listed(carton, pallet, scan)
+}
+
 // Up to its delivery, a carton that isn't exposed to `cause` is reached by the same scans.
 proof fn only_exposed_cartons_change(before: Known, cause: Scan, after: History, carton: Str) {
-  require after.is_indexed() and journeys.differ_by(before, cause, after.known)
+  require after.is_indexed() and after.has_safe_ends()
+  require journeys.differ_by(before, cause, after.known)
   claim every scan: Scan {
     if scan.precedes(cause)
         or (scans.is_carton(carton)
@@ -162,8 +207,20 @@ proof fn only_exposed_cartons_change(before: Known, cause: Scan, after: History,
     }
   } by {
     prove every pallet: Unit {
-      if was_in(after.known, carton, pallet, scan) or was_in(after.known, carton, pallet, cause) {
-        after.end_of(pallet) is none
+      if after.holds_at(pallet, carton, scan) {
+        after.end_of(pallet) is not some(end) or not end.precedes(scan)
+      }
+    } by {
+      if after.holds_at(pallet, carton, scan) { after.pallet_outlasts_carton(pallet, carton, scan) }
+    }
+
+    prove every pallet: Unit {
+      if after.holds_at(pallet, carton, cause) {
+        after.end_of(pallet) is not some(end) or not end.precedes(cause)
+      }
+    } by {
+      if after.holds_at(pallet, carton, cause) {
+        after.pallet_outlasts_carton(pallet, carton, cause)
       }
     }
 
@@ -190,11 +247,11 @@ spec fn is_right_before(known: Known, carton: Str, noted: Scan?, cause: Scan) ->
   }
 }
 
-// Whether the index and the cartons' deliveries agree with the scans, as they do between calls.
+// Whether the index and the units' ends agree with the scans, as they do between calls.
 pub spec fn History.is_sound(self) -> Bool {
   opaque
 
-  @is_indexed() and every carton: Text {
+  @is_indexed() and @has_safe_ends() and every carton: Text {
     if scans.is_carton(carton) { is_first_delivery(@known, carton, @end_of(carton)) }
   }
 }
@@ -207,9 +264,9 @@ spec fn History.has_delivery_apart_from(self, carton: Str, cause: Scan) -> Bool 
 }
 
 proof fn other_deliveries_stand(before: History, after: History, cause: Scan) {
-  require before.is_sound() and after.is_indexed()
+  require before.is_sound() and after.is_indexed() and after.has_safe_ends()
   require journeys.differ_by(before.known, cause, after.known)
-  require every unit: Text { after.end_of(unit) == before.end_of(unit) }
+  require after.has_deliveries_of(before)
   claim every carton: Text {
     if scans.is_carton(carton) { after.has_delivery_apart_from(carton, cause) }
   } by {
