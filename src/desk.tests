@@ -8,7 +8,12 @@ fn booking() -> Booking {
   Booking { shipment: "S1", customer: "acme", pieces }
 }
 
-fn new_tracker() -> Tracker { Tracker.new([(acme, 9), (:dispatchers, 9)]) }
+// As after an earlier run that was given nothing.
+fn new_tracker() -> Tracker {
+  var tracker = Tracker.new([(acme, 9), (:customer("bolt"), 9), (:dispatchers, 9)])
+  _ = tracker.resume()
+  tracker
+}
 
 test "a sender waits until the last of the changes so far is saved" {
   with Desk = State.new(new_tracker()) {
@@ -42,7 +47,7 @@ test "messages that are queued at the start are saved too" {
 }
 
 test "only the booking that was refused for a taken carton is remembered" {
-  with Desk = State.new(Tracker.new([(acme, 9), (:customer("bolt"), 9), (:dispatchers, 9)])) {
+  with Desk = State.new(new_tracker()) {
     mistake = Booking { ..booking(), shipment: "S2" }
     stranger = Booking { ..mistake, customer: "nobody" }
     expect Desk.submit(:booking(booking()), midnight()) is :accepted

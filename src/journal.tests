@@ -86,11 +86,12 @@ fn changes_of_each_kind() -> List<Change> {
     :voided(damaged),
     :barred(Booking { shipment: "S2", customer: "acme", pieces }),
     :mid_line(true),
+    :upgraded(:delivery_empties_trailer),
   ]
 }
 
 test "wherever the damage is, only the last line is ever dropped" {
-  changes = changes_of_each_kind()[..each(2..=7)]
+  changes = changes_of_each_kind()[..each(2..=8)]
   for saving in changes { save([saving]) }
   var bytes = copy Fs.files["data/journal"]
   last_line = 1 + try bytes[..bytes.size - 1].find_last('\n')

@@ -207,6 +207,15 @@ pub fn Ledger.amend(edit self, amendment: Amendment, scan: Scan) -> List<Text> {
   affected.keys()
 }
 
+pub fn Ledger.reveal_hidden_movements(edit self) {
+  claim identical(@history, old @history)
+    and @has_stories_of(old self)
+    and @has_bookings_of(old self)
+  claim every name: Text { @customer_of(name) == (old self).customer_of(name) }
+
+  for _, edit shipment in @shipments { shipment.reveal_hidden_movements() }
+}
+
 pub spec fn Ledger.customer_of(self, name: Str) -> Text? { @shipments.get(name)?.customer }
 
 // The shipment that has the carton as one of its pieces.

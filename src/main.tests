@@ -450,8 +450,8 @@ test "a message doesn't pass for one that was on a damaged last line"
     with scenarios, Peers = Servers { may_reuse_numbers: true } {
   with_servers(() => {
     for line in [s1_booking, c1_arrival] { expect run_in("data", [line]) == CommandResult {} }
-    expect journal_text().lines()[1].contains("location")
-    damage_journal_at(2)
+    expect journal_text().lines()[2].contains("location")
+    damage_journal_at(3)
 
     result = run_in("data", [c1_delivery])
     expect result.exit_code == 0 and result.stderr.starts_with("dropping the journal's last")

@@ -15,9 +15,6 @@ pub type Piece {
   pub readonly steps: List<Step> = [],
   // What the customer was told, and is no longer part of the journey.
   pub readonly withdrawn: List<Scan> = [],
-  // A delivery that an older version told, and that the scans didn't give the carton. That version
-  // saw no movement beyond it, so those count as brought to light late.
-  false_delivery: Scan? = none,
   // Where to start looking for a late step, and for an untold delivery or damage. These keep a long
   // journey from being read again after each scan.
   first_late: Size = 0,
@@ -173,9 +170,7 @@ fn Piece.replace_from(edit self, kept: Size, rest: [Scan], cause: Scan?) {
   (told, skipped) = (Set.of(believed), Set.of(scans_with(dropped, :untold)))
   @withdrawn = without(believed, rest)
 
-  is_misled = @false_delivery is some(delivery) and @withdrawn.has(delivery)
-  latest = rest.last_where(next => not next.is_damage())
-  is_on_time = not is_misled and latest == cause
+  is_on_time = rest.last_where(next => not next.is_damage()) == cause
   @steps.append(rest.map(scan => {
     is_late = scan.is_movement() and not skipped.has(scan) and not (is_on_time and scan == cause)
     Step { scan, status: if told.has(scan) { :told } else if is_late { :late } else { :untold } }
@@ -294,15 +289,21 @@ pub fn Piece.mark_told(edit self, scan: Scan) {
   if @position_of(scan) is some(position) {
     @steps[position].status = :told
     @pass_what_is_settled()
-    return
+  } else {
+    @withdrawn.push(scan)
   }
+}
 
-  @withdrawn.push(scan)
-  if not scan.is_delivery() { return }
-  @false_delivery = scan
+// An older version saw no movement beyond a delivery that it wrongly believed in. So those come to
+// light now, as after a late scan.
+pub fn Piece.reveal_hidden_movements(edit self) {
+  claim @carton == old @carton and @journey() == (old self).journey()
+  claim every scan: Scan { @is_believed(scan) == (old self).is_believed(scan) }
+
+  false_delivery = copy (@withdrawn.first_where(scan => scan.is_delivery()) else return)
   @look_again_from(0)
   for edit step in @steps {
-    if step.status is :untold and scan.is_before(step.scan) {
+    if step.status is :untold and false_delivery.is_before(step.scan) {
       step.status = status_if_revealed(step.scan)
     }
   }

@@ -96,12 +96,12 @@ test "a step that was wrongly withdrawn is owed again" {
   expect carton.tell() == [scan("2 C1 deliver Elko")]
 }
 
-test "the movements that a false delivery hid are late, until it's withdrawn" {
+test "the movements that a false delivery hid come to light late" {
   var carton = Followed {}
   carton.see(["1 C1 arrive Reno", "3 C1 depart Reno"])
   carton.piece.mark_told(scan("2 T1 deliver Wells"))
   carton.see(["4 C1 arrive Elko"])
-  carton.piece.mark_corrected(facts(["2 T1 deliver Wells"]), Set())
+  carton.piece.reveal_hidden_movements()
   carton.see(["5 C1 depart Elko"])
   expect carton.piece.late_movements() == [scan("3 C1 depart Reno"), scan("4 C1 arrive Elko")]
 }

@@ -188,6 +188,16 @@ pub fn Shipment.retrace(edit self, piece_index: Size, history: History, cause: S
   @pieces[piece_index].retrace(history, cause)
 }
 
+pub fn Shipment.reveal_hidden_movements(edit self) {
+  claim @has_story_of(old self) and @revision == old @revision
+  claim @pieces.size == old @pieces.size and every index, piece in @pieces {
+    piece.carton == (old @pieces)[index].carton
+      and piece.journey() == (old @pieces)[index].journey()
+  }
+
+  for edit piece in @pieces { piece.reveal_hidden_movements() }
+}
+
 spec fn Shipment.has_every_piece_delivered(self) -> Bool {
   not @pieces.is_empty() and every piece in @pieces {
     any step in piece.steps { step.scan.action.value is :deliver(_) }

@@ -12,6 +12,7 @@ import ./shipments { Booking, Shipment }
 
 part guarantees
 
+// Each case has to hold something, since the journal finds the start of a line by its first object.
 pub type Change =
   | booked(Booking)
   | barred(Booking)
@@ -20,6 +21,10 @@ pub type Change =
   | queued(Message)
   | sent(Receipt)
   | mid_line(Bool)
+  | upgraded(Rule)
+
+// A rule that was new to the data folder. Any messages before its upgrade were written without it.
+pub type Rule = delivery_empties_trailer
 
 pub data Receipt { to: Recipient, id: Int, at: Moment }
 
@@ -33,6 +38,7 @@ pub type Tracker {
   // Whether the output may end with part of a message. It's saved, since the run after a cut may
   // have nothing to print.
   pub readonly may_be_mid_line: Bool = false,
+  is_upgraded: Bool = false,
 }
   // A shipment that has news for someone is in their line.
   claim every name: Text {
@@ -230,6 +236,7 @@ pub fn Tracker.resume(edit self) -> List<Change> {
   // while printing has left one there.
   is_cut_short = @outboxes.any((_, outbox) => not outbox.queue.is_empty())
   var changes = @mark_mid_line(@may_be_mid_line or is_cut_short)
+  if not @is_upgraded { changes += @make(:upgraded(:delivery_empties_trailer)) }
   changes += @fill_queues(@outboxes.keys())
   changes
 }
@@ -423,6 +430,11 @@ pub fn Tracker.apply(edit self, change: Change) -> List<Recipient> {
     :mid_line(may_be) => {
       @may_be_mid_line = may_be
       []
+    }
+    :upgraded(:delivery_empties_trailer) => {
+      @is_upgraded = true
+      @ledger.reveal_hidden_movements()
+      join_lines(edit @outboxes, @ledger, @ledger.shipments.keys())
     }
   }
 }

@@ -190,3 +190,27 @@ test "a scan costs no more for the length of the journey, whatever that holds" {
   tracker.see(["0 T1 deliver Shop"])
   expect tracker.drain(acme) == ["S1 delivered: 0 T1 deliver Shop (C1 C2)"]
 }
+
+// The delivery is true when it's told. The last scan but one disproves it, and no correction is
+// saved.
+test "only an older version's false delivery has hidden the movements after it" {
+  var first = with_capacity(9), is_older = each(true, false)
+  var saved = if is_older { [] } else { first.resume() }
+  saved += first.book(booking("S1", "acme", ["C1"]))
+  for text in ["1 P1 load T1", "3 C1 load P1", "4 T1 deliver Wells"] {
+    saved += first.add_scan(scan(text), midnight())
+  }
+
+  for text in ["2 T1 deliver Elko", "5 P1 depart Elko"] { saved.push(:scanned(scan(text))) }
+
+  var tracker = with_capacity(9)
+  for change in saved { _ = tracker.apply(change) }
+  _ = tracker.resume()
+  expected: List<Text> = if is_older {
+    ["S1 correction: not 4 T1 deliver Wells (C1), 5 P1 depart Elko (C1)"]
+  } else {
+    ["S1 correction: not 4 T1 deliver Wells (C1)", "S1 location: 5 P1 depart Elko (C1)"]
+  }
+
+  expect tracker.drain(acme)[1..] == expected
+}
