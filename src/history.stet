@@ -35,6 +35,9 @@ type Timeline {
   // then in one exit.
   aboard: Set<Scan> = Set(),
   exits: List<Exit> = [],
+  // What `aboard` would be if empty pallets stayed in it. A scan's news goes out in this order, so
+  // a pallet doesn't lose its turn by being empty for a while.
+  lineup: Set<Scan> = Set(),
 }
   claim is_in_order(@scans) and is_in_order(@handlings) and is_in_order(@deliveries)
   claim @exits.sorted((a, b) => a.scan.precedes(b.scan))
@@ -275,7 +278,8 @@ fn History.index_stay(edit self, start: Scan, old_end: Scan?, end: Scan?) {
   claim @keeps_stays(old self, [start]) and @keeps_safe_ends(old self, start)
 
   container = start.loaded_into() else return
-  edit timeline = @units.get_or_insert(container, Timeline {})
+  @line_up(container, start, is_open: end is none or @is_last_handling_of_pallet(start))
+  edit timeline = @timeline(container)
   timeline.remove_stay(start, old_end)
   if end is some(scan) {
     timeline.add_exit(Exit { scan, loading: start })
@@ -294,7 +298,25 @@ fn History.unindex_stay(edit self, start: Scan, end: Scan?) {
   }
 
   container = start.loaded_into() else return
+  @line_up(container, start, is_open: false)
   @timeline(container).remove_stay(start, end)
+}
+
+fn History.is_last_handling_of_pallet(self, scan: Scan) -> Bool {
+  scans.is_pallet(scan.unit) and @timeline(scan.unit).handlings.last() == scan
+}
+
+fn History.line_up(edit self, container: Str, loading: Scan, is_open: Bool) {
+  claim identical(@known, old @known)
+    and @keeps_stays(old self, [])
+    and @keeps_safe_ends(old self, none)
+  claim every unit: Text {
+    @handlings_of(unit) == (old self).handlings_of(unit)
+      and @end_of(unit) == (old self).end_of(unit)
+  }
+
+  edit timeline = @units.get_or_insert(container, Timeline {})
+  if is_open { timeline.lineup.add(loading) } else { timeline.lineup.swap_remove(loading) }
 }
 
 fn Timeline.remove_stay(edit self, start: Scan, end: Scan?) {
@@ -648,27 +670,31 @@ fn Timeline.units_between(self, since: Scan, until: Scan?) -> List<Text> {
     }
   }
 
+  var loadings = @loadings_between(since, until)
+  spec found = loadings
+  loadings.sort_by_int(loading => @lineup.position(loading) else -1)
+  prove every loading in found { loadings.has(loading) }
+
   var units = Set<Text>()
-  first = @exits.partition_point(exit => exit.scan.is_before(since))
-  for position, exit in @exits[first..] {
-    invariant every done in first..first + position {
-      is_past(@exits[done].loading, until) or units.has(@exits[done].loading.unit)
-    }
+  for position, loading in loadings {
+    invariant every done in loadings[..position] { units.has(done.unit) }
 
-    if not is_past(exit.loading, until) { units.add(exit.loading.unit) }
-  }
-
-  spec with_exits = units
-  for loading in @aboard {
-    invariant every unit in with_exits { units.has(unit) }
-    invariant every done in @aboard {
-      _rest.has(done) or is_past(done, until) or units.has(done.unit)
-    }
-
-    if not is_past(loading, until) { units.add(loading.unit) }
+    units.add(loading.unit)
   }
 
   units.keys()
+}
+
+// The loadings of the stays that overlap that time.
+fn Timeline.loadings_between(self, since: Scan, until: Scan?) -> List<Scan> {
+  claim every loading in @aboard { is_past(loading, until) or result.has(loading) }
+  claim every exit in @exits {
+    exit.scan.precedes(since) or is_past(exit.loading, until) or result.has(exit.loading)
+  }
+
+  first = @exits.partition_point(exit => exit.scan.is_before(since))
+  ended = @exits[first..].filter(exit => not is_past(exit.loading, until)).map(exit => exit.loading)
+  ended + @aboard.keys().filter(loading => not is_past(loading, until))
 }
 
 fn is_past(scan: Scan, limit: Scan?) -> Bool { limit is some(last) and last.is_before(scan) }

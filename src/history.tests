@@ -228,3 +228,12 @@ test "a new scan only visits units that are or hold a carton that's still to be 
     expect in_use.has_all(Set.of(history.contents(unit(label), latest)))
   }
 }
+
+test "a pallet keeps its turn in the trailer's news, whichever pallets are emptied or filled" {
+  history = history_of([
+    "1 P1 load T1", "1 P2 load T1", "1 P3 load T1", "1 P4 load T1", "2 C4 load P4", "2 C3 load P3",
+    "2 C2 load P2", "2 C1 load P1", "3 C4 deliver Shop", "4 T1 depart Shop",
+  ])
+  expect history.cartons_affected_by(scan("4 T1 depart Shop")).keys()
+    == ["carton:C1", "carton:C2", "carton:C3"]
+}
