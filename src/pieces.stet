@@ -169,17 +169,37 @@ fn Piece.replace_from(edit self, kept: Size, rest: [Scan], cause: Scan?) {
   believed = @withdrawn + scans_with(dropped, :told)
   (told, skipped) = (Set.of(believed), Set.of(scans_with(dropped, :untold)))
   @withdrawn = without(believed, rest)
-
-  is_on_time = rest.last_where(next => not next.is_damage()) == cause
-  @steps.append(rest.map(scan => {
-    is_late = scan.is_movement() and not skipped.has(scan) and not (is_on_time and scan == cause)
-    Step { scan, status: if told.has(scan) { :told } else if is_late { :late } else { :untold } }
-  }))
-
+  @steps.append(steps_of(rest, told, skipped, cause))
+  prove @steps[..kept] == (old @steps)[..kept]
   @pass_what_is_settled()
 }
 
+// A movement is late unless it was told or skipped before, or it's the cause and the latest.
+fn steps_of(rest: [Scan], told: Set<Scan>, skipped: Set<Scan>, cause: Scan?) -> List<Step> {
+  proved require is_in_order(rest)
+  claim result.size == rest.size and every position, step in result {
+    step.scan == rest[position]
+      and (step.status is :told) == told.has(step.scan)
+      and (step.status is not :late or step.scan.is_movement())
+  }
+
+  claim every position, step in result {
+    if step.status is :untold and step.scan.is_movement() and not skipped.has(step.scan) {
+      step.scan == cause and every later in position + 1..rest.size { rest[later].is_damage() }
+    }
+  }
+
+  is_on_time = rest.last_where(next => not next.is_damage()) == cause
+  rest.map(scan => {
+    is_late = scan.is_movement() and not skipped.has(scan) and not (is_on_time and scan == cause)
+    Step { scan, status: if told.has(scan) { :told } else if is_late { :late } else { :untold } }
+  })
+}
+
 fn Piece.look_again_from(edit self, position: Size) {
+  claim identical(self, Piece { ..old self, first_late: @first_late, first_report: @first_report })
+  claim @first_late <= position and @first_report <= position
+
   @first_late = min(@first_late, position)
   @first_report = min(@first_report, position)
 }

@@ -149,7 +149,15 @@ pub fn Tracker.book(edit self, booking: Booking) -> List<Change> {
   claim (fails :barred)
     == ((old self).is_barred(booking)
       and booking.revision >= old @ledger.revision_of(booking.shipment))
-  claim if fails :carton_taken { (old @ledger).has_taken_carton(booking) }
+
+  // A new booking that's only wrong for its cartons is refused for them, which is what gets it
+  // barred.
+  claim (fails :carton_taken)
+    == (is_higher
+      and fails
+      and not (old self).is_barred(booking)
+      and (current is none or current?.customer == booking.customer)
+      and (old self).is_configured(:customer(booking.customer)))
 
   claim if is_higher {
     succeeds
@@ -232,12 +240,33 @@ pub fn Tracker.mark_mid_line(edit self, may_be: Bool) -> List<Change> {
 pub fn Tracker.resume(edit self) -> List<Change> {
   claim @is_filled()
 
+  var changes = @note_start()
+  changes += @fill_queues(@outboxes.keys())
+  changes
+}
+
+// Makes the changes that follow from how earlier runs left things.
+fn Tracker.note_start(edit self) -> List<Change> {
+  claim have_same_messages(@outboxes, old @outboxes) and identical(@barred, old @barred)
+  claim identical(@ledger.history, old @ledger.history) and @ledger.has_bookings_of(old @ledger)
+  claim if old @ledger.is_in_step() { @ledger.is_in_step() }
+
   // A message is saved before it's printed, and leaves its queue after. So a run that was cut short
   // while printing has left one there.
   is_cut_short = @outboxes.any((_, outbox) => not outbox.queue.is_empty())
-  var changes = @mark_mid_line(@may_be_mid_line or is_cut_short)
-  if not @is_upgraded { changes += @make(:upgraded(:delivery_empties_trailer)) }
-  changes += @fill_queues(@outboxes.keys())
+  var changes = List<Change>()
+  if is_cut_short and not @may_be_mid_line { changes.push(:mid_line(true)) }
+  if not @is_upgraded { changes.push(:upgraded(:delivery_empties_trailer)) }
+  for change in changes {
+    invariant have_same_messages(@outboxes, old @outboxes) and identical(@barred, old @barred)
+    invariant identical(@ledger.history, old @ledger.history)
+      and @ledger.has_bookings_of(old @ledger)
+    invariant if old @ledger.is_in_step() { @ledger.is_in_step() }
+
+    prove change is :mid_line(_) | :upgraded(_)
+    _ = @apply(change)
+  }
+
   changes
 }
 
