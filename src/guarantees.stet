@@ -96,8 +96,6 @@ pub proof fn dispatchers_know_the_truth(tracker: Tracker, name: Str, shipment: S
   claim says_separated(news_about(log_of(tracker.outboxes, :dispatchers), name))
     == separation.are_any_apart(shipment.pieces)
 
-  prove news_about(log_of(tracker.outboxes, :dispatchers), name)
-    == shipment.story.filter(news => news.is_alert())
   prove says_separated(shipment.story.filter(news => news.is_alert()))
     == says_separated(shipment.story)
 }

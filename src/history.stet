@@ -198,7 +198,6 @@ fn History.update_deliveries(edit self, cause: Scan) {
   if not cause.is_handling() { return }
   affected = @cartons_affected_by(cause)
   for carton in affected {
-    invariant @is_indexed() and @has_safe_ends()
     invariant every other: Text {
       if affected.has(other) and not _rest.has(other) {
         is_first_delivery(@known, other, @end_of(other))
@@ -257,7 +256,6 @@ fn History.unfile(edit self, scan: Scan) {
   @unindex_stay(scan, end)
   if previous is some(start) { @index_stay(start, old_end: scan, end: end) }
   proof {
-    (old self).handlings_are_own(scan.unit)
     removal_is_listed(old self, self, scan, position)
     others_stay_listed(old self, self, scan.unit, [previous else scan, scan])
   }
@@ -422,10 +420,7 @@ fn History.set_end(edit self, unit: Str, end: Scan?) {
     and @is_empty_after_end(unit)
   proof @handlings_are_own(unit)
   @index_stay(last, old_end: noted, end: end)
-  proof {
-    @handlings_are_own(unit)
-    others_stay_listed(old self, self, unit, [last])
-  }
+  proof { others_stay_listed(old self, self, unit, [last]) }
 }
 
 // The search includes `start` itself.
@@ -671,9 +666,7 @@ fn Timeline.units_between(self, since: Scan, until: Scan?) -> List<Text> {
   }
 
   var loadings = @loadings_between(since, until)
-  spec found = loadings
   loadings.sort_by_int(loading => @lineup.position(loading) else -1)
-  prove every loading in found { loadings.has(loading) }
 
   var units = Set<Text>()
   for position, loading in loadings {

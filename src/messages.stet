@@ -124,15 +124,7 @@ pub fn Facts.of(updates: [Update]) -> Facts {
   }
 
   var facts = Facts { scans: Map() }
-  for position, update in updates {
-    invariant every carton: Text {
-      every scan: Scan {
-        facts.has(carton, scan) == lists(updates[..position], carton, scan)
-      }
-    }
-
-    facts.add(update)
-  }
+  for update in updates { facts.add(update) }
 
   facts
 }

@@ -170,7 +170,6 @@ fn Piece.replace_from(edit self, kept: Size, rest: [Scan], cause: Scan?) {
   (told, skipped) = (Set.of(believed), Set.of(scans_with(dropped, :untold)))
   @withdrawn = without(believed, rest)
   @steps.append(steps_of(rest, told, skipped, cause))
-  prove @steps[..kept] == (old @steps)[..kept]
   @pass_what_is_settled()
 }
 

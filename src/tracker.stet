@@ -258,11 +258,6 @@ fn Tracker.note_start(edit self) -> List<Change> {
   if is_cut_short and not @may_be_mid_line { changes.push(:mid_line(true)) }
   if not @is_upgraded { changes.push(:upgraded(:delivery_empties_trailer)) }
   for change in changes {
-    invariant have_same_messages(@outboxes, old @outboxes) and identical(@barred, old @barred)
-    invariant identical(@ledger.history, old @ledger.history)
-      and @ledger.has_bookings_of(old @ledger)
-    invariant if old @ledger.is_in_step() { @ledger.is_in_step() }
-
     prove change is :mid_line(_) | :upgraded(_)
     _ = @apply(change)
   }

@@ -218,10 +218,6 @@ proof fn only_exposed_cartons_change(before: Known, cause: Scan, after: History,
       if after.holds_at(pallet, carton, cause) {
         after.end_of(pallet) is not some(end) or not end.precedes(cause)
       }
-    } by {
-      if after.holds_at(pallet, carton, cause) {
-        after.pallet_outlasts_carton(pallet, carton, cause)
-      }
     }
 
     journeys.scan_only_changes_its_contents(before, cause, after.known, carton, scan)
