@@ -115,7 +115,7 @@ delivered singly, 200 trips of one trailer with 250 cartons each took 34 s newes
 oldest first. The next start took 21 s against 0.5 s.
 
 **A carton whose delivery is never scanned stays aboard,** and each later scan of its trailer is traced
-for it. With 500 such cartons over 2,000 trips, a run took 8 s and the next start 7 s. That grows with
+for it. With 500 such cartons over 2,000 trips, a run or a start took 4 to 8 s. That grows with
 the cartons times the trips, so deliver or unload them when you find them.
 
 **A message** has a `type`, who it's `to`, an `id` that counts up for that recipient, and the
@@ -169,8 +169,8 @@ the claims add up to. These are proved for any scans, voids and bookings, in any
 - A shipment has just the pieces of the highest revision that was accepted, and never goes back to a
   lower one. No carton is in two shipments, and a dropped one is free. A well-formed booking is
   refused for just the reasons here and in NOTES.md, and then changes no shipment.
-- Once a booking is refused for another shipment's carton, it never changes a shipment, in whatever
-  order its pieces are given. No other refusal is remembered.
+- Once a booking is refused for another shipment's carton, it never changes a shipment in that run,
+  in whatever order its pieces are given. No other refusal is remembered.
 - When a customer's message is written, it's true of the scans so far, and only names that
   shipment's cartons, except to withdraw what was told of a dropped one. It only calls the shipment
   delivered if it has pieces, and every one is.
@@ -228,5 +228,5 @@ the claims add up to. These are proved for any scans, voids and bookings, in any
 The tests compare the journeys, and what each recipient comes to believe, with a simple model, over
 thousands of shuffled histories with voids, revisions, backlogs, restarts and locations turned off and
 on. Pacing, retries and recovery from kills, power cuts, failing disks and lost history are tested
-on a simulated machine. Scripts run the built program on 100,000 shipments, time it with
-pallets and cartons left aboard, and kill it while it posts to a real server or prints to a full pipe.
+on a simulated machine. Scripts run the built program on 100,000 shipments, time it with pallets and
+cartons left aboard, and kill it while it posts to a real server or prints to a full pipe.

@@ -1,5 +1,7 @@
 # Reviews
 
+Bugs 1 to 4 and case 1 below have since been mended, and the owner has settled case 6 as it stands.
+
 ## 2027-01-08, of cd921f0
 
 Two bugs were found. Each case below was run on the built program, with every `send_to` as `stdout`.
