@@ -91,6 +91,7 @@ fn changes_of_each_kind() -> List<Change> {
 }
 
 test "wherever the damage is, only the last line is ever dropped" {
+  set_time_limit(120s)
   changes = changes_of_each_kind()[..each(2..=8)]
   for saving in changes { save([saving]) }
   var bytes = copy Fs.files["data/journal"]

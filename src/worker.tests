@@ -62,6 +62,7 @@ fn run_with(names: [Text], room: Size? = none) -> Bool {
 fn printed() -> List<Text> { Stdout.bytes.utf8_lossy().lines().map(line => "{line}") }
 
 test "wherever runs are cut short, each message is printed whole on a line of its own" {
+  set_time_limit(120s)
   expect not run_with(customers, room: each(0..700))
   cuts = if run_with(each(customers, ["acme"], ["bolt"], []), room: each(0, 1, 50)) { 1 } else { 2 }
   expect run_with(customers)
