@@ -1163,3 +1163,96 @@ test "a line that may be cut off is ended once, even if the next run only posts"
     expect run_quietly(scan_lines(["3 C1 damage lost"])) == ["4 S1 damage: 3 C1 damage lost (C1)"]
   })
 }
+
+test "dispatchers hear of each separation and reunion, even in a later run" with scenarios {
+  with_printing(locations_off, () => {
+    input = booking_line("S1", "acme", ["C1", "C2"]) + scan_lines([
+      "1 C1 load T1", "1 C2 load T2", "2 T1 depart Reno", "3 T2 depart Reno", "4 T1 arrive Elko",
+      "5 T2 arrive Elko",
+    ])
+    expect run_quietly(input) == [
+      "1 S1 separated: 2 T1 depart Reno (C1), never seen (C2)",
+      "2 S1 reunited: 4 T1 arrive Elko (C1), 5 T2 arrive Elko (C2)",
+    ]
+
+    later = scan_lines(["6 T1 depart Elko", "7 T1 arrive Ely"]) + revision_line("S1", 2, [])
+    expect run_quietly(later)
+      == ["3 S1 separated: 5 T2 arrive Elko (C2), 6 T1 depart Elko (C1)", "4 S1 reunited: "]
+  })
+}
+
+test "a late loading scan gives a correction, and then the other trailer's reports" with scenarios {
+  with_printing("", () => {
+    input = booking_line("S1", "acme", ["C1"]) + scan_lines([
+      "1 C1 load P1", "2 P1 load T1", "4 T1 depart Reno", "5 T2 depart Reno", "6 T2 damage wet",
+      "7 T2 deliver Ely", "3 P1 load T2",
+    ])
+    expect run_quietly(input) == [
+      "1 S1 location: 4 T1 depart Reno (C1)",
+      "2 S1 correction: not 4 T1 depart Reno (C1), 5 T2 depart Reno (C1)",
+      "3 S1 damage: 6 T2 damage wet (C1)",
+      "4 S1 delivered: 7 T2 deliver Ely (C1)",
+    ]
+  })
+}
+
+test "scans with one time are taken in the order of a stop at a dock" with scenarios {
+  with_printing("", () => {
+    input = booking_line("S1", "acme", ["C1"]) + scan_lines([
+      "1 C1 load T1", "2 C1 load T2", "2 C1 unload", "2 T1 depart Elko", "2 T2 depart Elko",
+      "2 T2 damage torn", "2 T1 damage wet", "2 T2 arrive Elko", "2 T1 arrive Elko",
+    ])
+    expect run_quietly(input) == [
+      "1 S1 location: 2 T2 depart Elko (C1)",
+      "2 S1 damage: 2 T1 damage wet (C1)",
+      "3 S1 correction: 2 T1 arrive Elko (C1)",
+    ]
+  })
+}
+
+test "after a delivery, only the carton's own damage and what came before are told" with scenarios {
+  with_printing("", () => {
+    input = booking_line("S1", "acme", ["C1"]) + scan_lines([
+      "1 C1 load P1", "3 P1 deliver Elko", "4 P1 damage split", "5 C1 depart Elko",
+      "6 C1 deliver Ely", "7 C1 damage wet", "2 P1 depart Reno",
+    ])
+    expect run_quietly(input) == [
+      "1 S1 delivered: 3 P1 deliver Elko (C1)",
+      "2 S1 damage: 7 C1 damage wet (C1)",
+      "3 S1 correction: 2 P1 depart Reno (C1), still delivered",
+    ]
+  })
+}
+
+test "a blank line is skipped but counted, and no refused scan has any effect" with scenarios {
+  with_printing("", () => {
+    input = booking_line("S1", "acme", ["C1"])
+      + "\n\{\n"
+      + booking_line("S2", "nobody", ["C2"])
+      + `{"type":"load","at":"2025-01-06T01:00:00Z","unit":"trailer:T1","into":"pallet:P1"}`
+      + "\n"
+      + scan_lines(["1 C1 deliver Ely"]).replace("}", `,"signed":true}`)
+      + scan_lines(["1 C1 arrive Ely"]).replace("2027", "2125")
+      + scan_lines(["2 C1 arrive Reno"])
+    result = run_command(command, input: input)
+    expect result.exit_code == 1
+    expect summaries(result.stdout) == ["1 S1 location: 2 C1 arrive Reno (C1)"]
+    expect result.stderr.lines().map(line => "{line.cut(':').0}")
+      == List.filled_by(5, index => "line {3 + index} was refused")
+  })
+}
+
+test "a customer who comes back to the config catches up, and their numbers go on" with scenarios {
+  with_printing("", () => {
+    input = booking_line("S1", "acme", ["C1"]) + scan_lines(["2 C1 arrive Reno"])
+    expect run_quietly(input) == ["1 S1 location: 2 C1 arrive Reno (C1)"]
+
+    write_file("config.json", `{"dispatchers":{"send_to":"stdout"},"customers":{}}`)
+    expect run_quietly(scan_lines(["3 C1 depart Reno", "4 C1 damage wet", "5 C1 deliver Elko"]))
+      .is_empty()
+
+    write_file("config.json", printing_config(""))
+    expect run_quietly("")
+      == ["2 S1 damage: 4 C1 damage wet (C1)", "3 S1 delivered: 5 C1 deliver Elko (C1)"]
+  })
+}
