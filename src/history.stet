@@ -1,14 +1,16 @@
 // What was inside what, and when. Scans are filed by when they happened, so the answers don't
 // depend on the order in which they were added.
+import ./contents { Contents, Exit }
 import ./journeys {
   Known, bears_on, delivers, is_in_journey, reaches, was_delivered_before, was_in, was_within,
 }
 import ./scans { Reading, Scan, Unit, is_in_order }
+import ./timeline { Timeline, is_after }
 
 part proofs/history
 
 pub type History {
-  units: Map<Text, Timeline>,
+  units: Map<Text, Dossier>,
   // Every scan that has been added, and not voided.
   pub readonly known: ProofOnly<Known>,
   // The scans that count as never given, including those that haven't come yet.
@@ -21,42 +23,18 @@ pub type History {
     }
   }
 
-// One unit's own scans. Each list is in the order of `is_before`.
-type Timeline {
-  scans: List<Scan> = [],
-  handlings: List<Scan> = [],
-  deliveries: List<Scan> = [],
+// All that's known of one carton, pallet or trailer.
+type Dossier {
+  timeline: Timeline = Timeline.new(),
+  contents: Contents = Contents.new(),
   // The scan after which the unit no longer matters to what holds it. For a carton that's its
   // delivery, which may be a scan of something that it was inside. For a pallet, it's the one by
   // which its last carton left.
   end: Scan? = none,
-  // These two are an index of a container's contents, so that a trailer's scan needn't visit all
-  // that it ever carried. Each loading into it is in `aboard` until that stay is known to end, and
-  // then in one exit.
-  aboard: Set<Scan> = Set(),
-  exits: List<Exit> = [],
-  // What `aboard` would be if empty pallets stayed in it. A scan's news goes out in this order, so
-  // a pallet doesn't lose its turn by being empty for a while.
-  lineup: Set<Scan> = Set(),
 }
-  claim is_in_order(@scans) and is_in_order(@handlings) and is_in_order(@deliveries)
-  claim @exits.sorted((a, b) => a.scan.precedes(b.scan))
-  claim every scan: Scan {
-    @handlings.has(scan) == (@scans.has(scan) and scan.is_handling())
-  }
-
-  claim every scan: Scan {
-    @deliveries.has(scan) == (@scans.has(scan) and scan.is_delivery())
-  }
-
-type Exit { scan: Scan, loading: Scan }
 
 spec fn History.has_filed(self, unit: Str, scan: Scan) -> Bool {
-  @units.get(unit) is some(timeline) and timeline.scans.has(scan)
-}
-
-pub spec fn is_after(scan: Scan, last: Scan?) -> Bool {
-  last is not some(earlier) or earlier.precedes(scan)
+  @units.get(unit) is some(dossier) and dossier.timeline.scans.has(scan)
 }
 
 pub fn History.new() -> History {
@@ -65,90 +43,10 @@ pub fn History.new() -> History {
   History { units: Map(), known: proof_only(SpecSet<Scan>()) }
 }
 
-// How many of the sorted scans are no later than `limit`.
-fn count_through(sorted: [Scan], limit: Scan?) -> Int {
-  proved require is_in_order(sorted)
-  claim 0 <= result <= sorted.size
-  claim every position, scan in sorted { (position >= result) == is_after(scan, limit) }
-
-  if limit is some(last) { sorted.partition_point(scan => not last.is_before(scan)) } else { 0 }
-}
-
-// Returns the position that the scan is given.
-fn insert_in_order(edit sorted: List<Scan>, scan: Scan) -> Int {
-  proved require is_in_order(sorted) and not sorted.has(scan)
-  claim is_in_order(sorted) and 0 <= result < sorted.size
-  claim sorted == (old sorted)[..result] + [scan] + (old sorted)[result..]
-  claim every other: Scan {
-    sorted.has(other) == ((old sorted).has(other) or other == scan)
-  }
-
-  position = count_through(sorted, scan)
-  sorted.insert(position, scan)
-  position
-}
-
-// Returns the position that the scan had.
-fn remove_in_order(edit sorted: List<Scan>, scan: Scan) -> Int {
-  proved require is_in_order(sorted) and sorted.has(scan)
-  claim is_in_order(sorted) and (old sorted).get(result) == scan
-  claim sorted == (old sorted)[..result] + (old sorted)[result + 1..]
-  claim every other: Scan {
-    sorted.has(other) == ((old sorted).has(other) and other != scan)
-  }
-
-  position = count_through(sorted, scan) - 1
-  _ = sorted.remove(position)
-  position
-}
-
-// Returns the scan's position among the handlings, if it's one.
-fn Timeline.add(edit self, scan: Scan) -> Int? {
-  proved require not @scans.has(scan)
-  claim @end == old @end and identical(@aboard, old @aboard) and @exits == old @exits
-  claim every other: Scan {
-    @scans.has(other) == ((old @scans).has(other) or other == scan)
-  }
-
-  claim (result is not none) == scan.is_handling()
-  claim if result is some(position) {
-    0 <= position < @handlings.size
-      and @handlings == (old @handlings)[..position] + [scan] + (old @handlings)[position..]
-  } else {
-    @handlings == old @handlings
-  }
-
-  _ = insert_in_order(edit @scans, scan)
-  if scan.is_delivery() { _ = insert_in_order(edit @deliveries, scan) }
-  if scan.is_handling() { insert_in_order(edit @handlings, scan) } else { none }
-}
-
-// Returns the position that the scan had among the handlings, if it's one.
-fn Timeline.remove(edit self, scan: Scan) -> Int? {
-  proved require @scans.has(scan)
-  claim @end == old @end and identical(@aboard, old @aboard) and @exits == old @exits
-  claim every other: Scan {
-    @scans.has(other) == ((old @scans).has(other) and other != scan)
-  }
-
-  claim (result is not none) == scan.is_handling()
-  claim if result is some(position) {
-    (old @handlings).get(position) == scan
-      and @handlings == (old @handlings)[..position] + (old @handlings)[position + 1..]
-  } else {
-    @handlings == old @handlings
-  }
-
-  _ = remove_in_order(edit @scans, scan)
-  if scan.is_delivery() { _ = remove_in_order(edit @deliveries, scan) }
-  if scan.is_handling() { remove_in_order(edit @handlings, scan) } else { none }
-}
-
 pub fn History.has(self, scan: Scan) -> Bool {
   claim result == @known.has(scan)
 
-  timeline = @units.get(scan.unit) else return false
-  timeline.scans.get(count_through(timeline.scans, scan) - 1) == scan
+  @units.get(scan.unit) is some(dossier) and dossier.timeline.has(scan)
 }
 
 pub fn History.add(edit self, scan: Scan) {
@@ -220,13 +118,13 @@ fn History.file(edit self, scan: Scan) {
   claim @has_safe_ends() and @has_deliveries_of(old self)
 
   @known = proof_only(@known.with_key(scan))
-  edit timeline = @units.get_or_insert(scan.unit, Timeline {})
-  position = timeline.add(scan) else return
-  previous: Scan? = timeline.handlings.get(position - 1)
+  edit dossier = @units.get_or_insert(scan.unit, Dossier {})
+  position = dossier.timeline.add(scan) else return
+  previous: Scan? = dossier.timeline.handlings.get(position - 1)
 
   // Nobody has to scan a delivered carton or an empty pallet off. So the index cuts a unit's last
   // stay short at its `end`.
-  end: Scan? = timeline.handlings.get(position + 1) else timeline.end
+  end: Scan? = dossier.timeline.handlings.get(position + 1) else dossier.end
   prove @keeps_stays(old self, []) and @has_safe_ends()
   if previous is some(start) { @index_stay(start, old_end: end, end: scan) }
   @index_stay(scan, old_end: none, end: end)
@@ -248,10 +146,10 @@ fn History.unfile(edit self, scan: Scan) {
   claim @has_safe_ends() and @has_deliveries_of(old self)
 
   @known = proof_only(@known.without(scan))
-  edit timeline = @units[scan.unit]
-  position = timeline.remove(scan) else return
-  previous: Scan? = timeline.handlings.get(position - 1)
-  end: Scan? = timeline.handlings.get(position) else timeline.end
+  edit dossier = @units[scan.unit]
+  position = dossier.timeline.remove(scan) else return
+  previous: Scan? = dossier.timeline.handlings.get(position - 1)
+  end: Scan? = dossier.timeline.handlings.get(position) else dossier.end
   prove @keeps_stays(old self, []) and @has_safe_ends()
   @unindex_stay(scan, end)
   if previous is some(start) { @index_stay(start, old_end: scan, end: end) }
@@ -276,14 +174,8 @@ fn History.index_stay(edit self, start: Scan, old_end: Scan?, end: Scan?) {
   claim @keeps_stays(old self, [start]) and @keeps_safe_ends(old self, start)
 
   container = start.loaded_into() else return
-  @line_up(container, start, is_open: end is none or @is_last_handling_of_pallet(start))
-  edit timeline = @timeline(container)
-  timeline.remove_stay(start, old_end)
-  if end is some(scan) {
-    timeline.add_exit(Exit { scan, loading: start })
-  } else {
-    timeline.aboard.add(start)
-  }
+  keeps_turn = end is none or @is_last_handling_of_pallet(start)
+  @units.get_or_insert(container, Dossier {}).contents.set_stay(start, old_end, end, keeps_turn)
 }
 
 // If `start` is a loading, forgets the stay that it began, which lasted until `end`.
@@ -296,53 +188,11 @@ fn History.unindex_stay(edit self, start: Scan, end: Scan?) {
   }
 
   container = start.loaded_into() else return
-  @line_up(container, start, is_open: false)
-  @timeline(container).remove_stay(start, end)
+  @dossier(container).contents.remove_stay(start, end)
 }
 
 fn History.is_last_handling_of_pallet(self, scan: Scan) -> Bool {
-  scans.is_pallet(scan.unit) and @timeline(scan.unit).handlings.last() == scan
-}
-
-fn History.line_up(edit self, container: Str, loading: Scan, is_open: Bool) {
-  claim identical(@known, old @known)
-    and @keeps_stays(old self, [])
-    and @keeps_safe_ends(old self, none)
-  claim every unit: Text {
-    @handlings_of(unit) == (old self).handlings_of(unit)
-      and @end_of(unit) == (old self).end_of(unit)
-  }
-
-  edit timeline = @units.get_or_insert(container, Timeline {})
-  if is_open { timeline.lineup.add(loading) } else { timeline.lineup.swap_remove(loading) }
-}
-
-fn Timeline.remove_stay(edit self, start: Scan, end: Scan?) {
-  if end is some(scan) {
-    @remove_exit(Exit { scan, loading: start })
-  } else {
-    @aboard.swap_remove(start)
-  }
-}
-
-fn Timeline.add_exit(edit self, exit: Exit) {
-  claim identical(self, Timeline { ..old self, exits: @exits })
-  claim every other: Exit {
-    @exits.has(other) == ((old @exits).has(other) or other == exit)
-  }
-
-  @exits.insert(@exits.partition_point(other => not exit.scan.is_before(other.scan)), exit)
-}
-
-fn Timeline.remove_exit(edit self, exit: Exit) {
-  claim identical(self, Timeline { ..old self, exits: @exits })
-  claim every other: Exit {
-    other == exit or @exits.has(other) == (old @exits).has(other)
-  }
-
-  first = @exits.partition_point(other => other.scan.is_before(exit.scan))
-  offset = @exits[first..].find(exit) else panic("every stay that has ended has an exit")
-  _ = @exits.remove(first + offset)
+  scans.is_pallet(scan.unit) and @dossier(scan.unit).timeline.handlings.last() == scan
 }
 
 fn History.update_delivery(edit self, carton: Str, cause: Scan) {
@@ -354,12 +204,12 @@ fn History.update_delivery(edit self, carton: Str, cause: Scan) {
     other == carton or not scans.is_carton(other) or @end_of(other) == (old self).end_of(other)
   }
 
-  noted = @timeline(carton).end
+  noted = @dossier(carton).end
   if noted is some(scan) and scan.is_before(cause) { return }
   @set_end(carton, @delivery_since(carton, cause))
 
   // A void may have taken away the carton's only handling.
-  last = copy (@timeline(carton).handlings.last() else return)
+  last = copy (@dossier(carton).timeline.handlings.last() else return)
   @update_pallet(last.loaded_into() else return)
 }
 
@@ -388,33 +238,34 @@ fn History.update_pallet(edit self, unit: Str) {
     and (@is_empty_after_end(unit) or not scans.is_pallet(unit))
 
   proof @handlings_are_own(unit)
-  if scans.is_pallet(unit) { @set_end(unit, @timeline(unit).emptied()) }
+  if scans.is_pallet(unit) { @set_end(unit, @dossier(unit).emptied()) }
 }
 
 // The scan after which nothing is inside. If nothing ever was, that's the unit's last handling.
-fn Timeline.emptied(self) -> Scan? {
-  claim result is not some(end) or @is_empty_after(end)
+fn Dossier.emptied(self) -> Scan? {
+  claim result is not some(end) or @contents.is_empty_after(end)
 
-  if @aboard.is_empty() { @exits.last()?.scan else @handlings.last() } else { none }
+  if not @contents.aboard.is_empty() { return none }
+  @contents.exits.last()?.scan else @timeline.handlings.last()
 }
 
 fn History.set_end(edit self, unit: Str, end: Scan?) {
   proved require @is_indexed()
   proved require scans.is_carton(unit)
     or (scans.is_pallet(unit)
-      and @units.get(unit) is some(timeline)
-      and (end is not some(scan) or timeline.is_empty_after(scan)))
+      and @units.get(unit) is some(dossier)
+      and (end is not some(scan) or dossier.contents.is_empty_after(scan)))
   claim identical(@known, old @known) and @is_indexed()
   claim @is_empty_after_end(unit) and @keeps_safe_ends(old self, @handlings_of(unit).last())
   claim every other: Text {
     @end_of(other) == if other == unit { end } else { (old self).end_of(other) }
   }
 
-  noted = @timeline(unit).end
+  noted = @dossier(unit).end
   if end == noted { return }
-  @timeline(unit).end = end
+  @dossier(unit).end = end
 
-  last = copy (@timeline(unit).handlings.last() else return)
+  last = copy (@dossier(unit).timeline.handlings.last() else return)
   prove @keeps_stays(old self, [])
     and @keeps_safe_ends(old self, none)
     and @is_empty_after_end(unit)
@@ -434,8 +285,8 @@ fn History.delivery_since(self, carton: Str, start: Scan) -> Scan? {
   @reports_until_delivery(carton, just_before).last_where(scan => scan.is_delivery())
 }
 
-fn History.timeline(self, unit: Str) -> edit Timeline {
-  @units.get(unit) else panic("every unit that a scan names has a timeline")
+fn History.dossier(self, unit: Str) -> edit Dossier {
+  @units.get(unit) else panic("every unit that a scan names has a dossier")
 }
 
 // Whether the unit has no scan of its own between these two.
@@ -463,8 +314,7 @@ fn History.container_after(self, unit: Str, last: Scan?) -> Str? {
     }
   }
 
-  timeline = try @units.get(unit)
-  loading = try timeline.handlings.get(count_through(timeline.handlings, last) - 1)
+  loading = try (try @units.get(unit)).timeline.handling_through(last)
   container = try loading.loaded_into()
   if @is_emptied_between(container, loading, last) { none } else { container }
 }
@@ -478,8 +328,7 @@ fn History.is_emptied_between(self, container: Str, start: Scan, last: Scan?) ->
       and not is_after(scan, last)
   }
 
-  deliveries = @timeline(container).deliveries
-  deliveries.get(count_through(deliveries, last) - 1) is some(latest) and start.is_before(latest)
+  @dossier(container).timeline.delivery_through(last) is some(latest) and start.is_before(latest)
 }
 
 // The first scan after `last` of the unit, or of anything that it's then inside.
@@ -491,8 +340,7 @@ fn History.next_scan(self, unit: Str, last: Scan?) -> Scan? {
     }
   }
 
-  timeline = try @units.get(unit)
-  own: Scan? = timeline.scans.get(count_through(timeline.scans, last))
+  own = (try @units.get(unit)).timeline.scan_after(last)
   prove every scan: Scan {
     if is_after(scan, last) and (own is not some(first) or not first.precedes(scan)) {
       @is_untouched(unit, last, scan)
@@ -573,19 +421,13 @@ pub fn History.rest_of_journey(self, carton: Str, last: Scan?) -> List<Scan> {
   }
 
   prove is_first_delivery(@known, carton, @end_of(carton))
-  timeline = @units.get(carton) else return []
-  delivery = timeline.end else return @reports_until_delivery(carton, last)
-  if last is some(step) and not step.is_before(delivery) { return timeline.damage_after(step) }
-  @reports_until_delivery(carton, last) + timeline.damage_after(delivery)
-}
-
-fn Timeline.damage_after(self, last: Scan) -> List<Scan> {
-  claim is_in_order(result)
-  claim every scan: Scan {
-    result.has(scan) == (@scans.has(scan) and scan.is_damage() and last.precedes(scan))
+  dossier = @units.get(carton) else return []
+  delivery = dossier.end else return @reports_until_delivery(carton, last)
+  if last is some(step) and not step.is_before(delivery) {
+    return dossier.timeline.damage_after(step)
   }
 
-  @scans[count_through(@scans, last)..].filter(scan => scan.is_damage())
+  @reports_until_delivery(carton, last) + dossier.timeline.damage_after(delivery)
 }
 
 // Returns every carton whose journey this scan or its void may have changed, and perhaps a few
@@ -598,7 +440,7 @@ pub fn History.cartons_affected_by(self, scan: Scan) -> Set<Text> {
   }
 
   if scans.is_carton(scan.unit) { return Set.of([copy scan.unit]) }
-  inside = @contents(scan.unit, scan)
+  inside = @units_in(scan.unit, scan)
   var units = Set.of(inside)
   for position, inner in inside {
     invariant every unit in inside { units.has(unit) }
@@ -606,7 +448,7 @@ pub fn History.cartons_affected_by(self, scan: Scan) -> Set<Text> {
       every done in inside[..position] { not @holds_during(done, unit, scan) or units.has(unit) }
     }
 
-    units.extend(@contents(inner, scan))
+    units.extend(@units_in(inner, scan))
   }
 
   units.retain(unit => scans.is_carton(unit))
@@ -628,20 +470,20 @@ fn History.is_lasting(self, cause: Scan, unit: Str) -> Bool {
 }
 
 // The units that are directly in the container while `cause` bears on it, and perhaps a few more.
-fn History.contents(self, container: Str, cause: Scan) -> List<Text> {
+fn History.units_in(self, container: Str, cause: Scan) -> List<Text> {
   proved require @is_indexed()
   claim every unit: Text {
     if @holds_during(container, unit, cause) { result.has(unit) }
   }
 
-  timeline = @timeline(container)
+  dossier = @dossier(container)
   until: Scan? = if @is_lasting(cause, container) {
-    timeline.handlings.get(count_through(timeline.handlings, cause))
+    dossier.timeline.handling_after(cause)
   } else {
     cause
   }
 
-  units = timeline.units_between(cause, until)
+  units = dossier.contents.units_between(cause, until)
   prove every unit: Text {
     every scan: Scan {
       if bears_on(@known, cause, container, scan) and @holds_at(container, unit, scan) {
@@ -655,39 +497,3 @@ fn History.contents(self, container: Str, cause: Scan) -> List<Text> {
 
   units
 }
-
-fn Timeline.units_between(self, since: Scan, until: Scan?) -> List<Text> {
-  claim every unit: Text {
-    every scan: Scan {
-      if @lists(unit, scan) and not scan.precedes(since) and not is_past(scan, until) {
-        result.has(unit)
-      }
-    }
-  }
-
-  var loadings = @loadings_between(since, until)
-  loadings.sort_by_int(loading => @lineup.position(loading) else -1)
-
-  var units = Set<Text>()
-  for position, loading in loadings {
-    invariant every done in loadings[..position] { units.has(done.unit) }
-
-    units.add(loading.unit)
-  }
-
-  units.keys()
-}
-
-// The loadings of the stays that overlap that time.
-fn Timeline.loadings_between(self, since: Scan, until: Scan?) -> List<Scan> {
-  claim every loading in @aboard { is_past(loading, until) or result.has(loading) }
-  claim every exit in @exits {
-    exit.scan.precedes(since) or is_past(exit.loading, until) or result.has(exit.loading)
-  }
-
-  first = @exits.partition_point(exit => exit.scan.is_before(since))
-  ended = @exits[first..].filter(exit => not is_past(exit.loading, until)).map(exit => exit.loading)
-  ended + @aboard.keys().filter(loading => not is_past(loading, until))
-}
-
-fn is_past(scan: Scan, limit: Scan?) -> Bool { limit is some(last) and last.is_before(scan) }

@@ -9,6 +9,12 @@ fn history_of(texts: [Str]) -> History {
 
 fn History.journey(self, label: Str) -> List<Scan> { @rest_of_journey(unit(label), none) }
 
+// Stays that end with the same scan may be listed in any order.
+fn expect_same_stays(actual: Contents, expected: Contents) {
+  expect actual.aboard == expected.aboard and actual.exits.size == expected.exits.size
+  expect Set.of(actual.exits) == Set.of(expected.exits)
+}
+
 test "a carton inherits only the movements made while it was inside" {
   history = history_of([
     "1 P1 load T1", "2 T1 arrive Reno", "3 C1 load P1", "4 T1 depart Reno", "5 T1 arrive Elko",
@@ -114,9 +120,7 @@ test "whatever order the scans come in, the index is the same as if none had bee
   for arrival in arrivals { punctual.add(arrival) }
 
   for name, expected in punctual.units {
-    timeline = shuffled.units[name]
-    expect timeline.aboard == expected.aboard and timeline.exits.size == expected.exits.size
-    expect Set.of(timeline.exits) == Set.of(expected.exits)
+    expect_same_stays(shuffled.units[name].contents, expected.contents)
   }
 }
 
@@ -202,10 +206,8 @@ test "after each void, the journeys and the index are as if the scan had never b
 
     var fresh = History.new()
     for other in left { fresh.add(scan(other.text())) }
-    for name, timeline in history.units {
-      expected = fresh.units.get(name) else Timeline {}
-      expect timeline.aboard == expected.aboard and timeline.exits.size == expected.exits.size
-      expect Set.of(timeline.exits) == Set.of(expected.exits)
+    for name, dossier in history.units {
+      expect_same_stays(dossier.contents, fresh.units.get(name)?.contents else Contents.new())
     }
   }
 }
@@ -225,7 +227,7 @@ test "a new scan only visits units that are or hold a carton that's still to be 
   for label in ["T1", "T2", "P1", "P2"] {
     latest = scan("99 {label} depart Reno")
     history.add(latest)
-    expect in_use.has_all(Set.of(history.contents(unit(label), latest)))
+    expect in_use.has_all(Set.of(history.units_in(unit(label), latest)))
   }
 }
 

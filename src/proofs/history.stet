@@ -3,7 +3,7 @@
 part of history
 
 spec fn History.handlings_of(self, unit: Str) -> [Scan] {
-  if @units.get(unit) is some(timeline) { timeline.handlings } else { [] }
+  if @units.get(unit) is some(dossier) { dossier.timeline.handlings } else { [] }
 }
 
 spec fn History.end_of(self, unit: Str) -> Scan? { (try @units.get(unit)).end }
@@ -13,12 +13,7 @@ spec fn History.lists_stay(self, start: Scan, end: Scan?) -> Bool {
   opaque
 
   :load(loading) = start.action.value else return true
-  timeline = @units.get(loading.into) else return false
-  if end is some(scan) {
-    timeline.exits.has(Exit { scan, loading: start })
-  } else {
-    timeline.aboard.has(start)
-  }
+  @units.get(loading.into) is some(dossier) and dossier.contents.has_stay(start, end)
 }
 
 // Whether it lists every stay that `before` did, except perhaps those that these scans start.
@@ -46,13 +41,9 @@ spec fn History.is_indexed(self) -> Bool {
 spec fn History.is_empty_after_end(self, unit: Str) -> Bool {
   opaque
 
-  timeline = @units.get(unit) else return true
-  end = timeline.end else return true
-  scans.is_carton(unit) or (scans.is_pallet(unit) and timeline.is_empty_after(end))
-}
-
-spec fn Timeline.is_empty_after(self, end: Scan) -> Bool {
-  @aboard.is_empty() and every exit in @exits { not end.precedes(exit.scan) }
+  dossier = @units.get(unit) else return true
+  end = dossier.end else return true
+  scans.is_carton(unit) or (scans.is_pallet(unit) and dossier.contents.is_empty_after(end))
 }
 
 spec fn History.has_safe_ends(self) -> Bool {
@@ -101,15 +92,6 @@ pub spec fn History.is_exposed(self, carton: Str, cause: Scan) -> Bool {
     and (carton == cause.unit or @holds_during(cause.unit, carton, cause) or any pallet: Unit {
       @holds_during(cause.unit, pallet, cause) and @holds_during(pallet, carton, cause)
     })
-}
-
-spec fn Timeline.lists(self, unit: Str, scan: Scan) -> Bool {
-  any loading: Scan {
-    loading.unit == unit
-      and loading.precedes(scan)
-      and (@aboard.has(loading)
-        or any exit in @exits { exit.loading == loading and not exit.scan.precedes(scan) })
-  }
 }
 
 proof fn History.handlings_are_own(self, unit: Str) {
@@ -165,7 +147,7 @@ proof fn others_stay_listed(before: History, after: History, changed: Str, moved
 
 proof fn History.stay_is_listed(self, unit: Str, container: Str, scan: Scan) {
   require @is_indexed() and @holds_at(container, unit, scan)
-  claim @units.get(container) is some(timeline) and timeline.lists(unit, scan)
+  claim @units.get(container) is some(dossier) and dossier.contents.lists(unit, scan)
 
   prove @lists_stays_of(unit)
 
