@@ -3,21 +3,34 @@
 import ./scans { Scan }
 
 pub type Contents {
-  // A stay is in `aboard` until it's known to end, and then in one exit.
+  // Which stays overlap a time. Each is in `aboard` while its end is open, and then in one exit.
   pub readonly aboard: Set<Scan> = Set(),
   pub readonly exits: List<Exit> = [],
-  // What `aboard` would be if empty pallets stayed in it. A scan's news goes out in this order, so
-  // a pallet doesn't lose its turn by being empty for a while.
-  lineup: Set<Scan> = Set(),
+  // In what order their shipments hear of a scan. This can't be the order of `aboard`, since an
+  // idle pallet leaves that, so that scans skip it, but has to keep its turn for when it's filled
+  // again.
+  lineup: Lineup = Lineup {},
 }
   claim @exits.sorted((a, b) => a.scan.precedes(b.scan))
 
 pub data Exit { scan: Scan, loading: Scan }
 
-pub spec fn Contents.has_stay(self, loading: Scan, end: Scan?) -> Bool {
-  if end is some(scan) { @exits.has(Exit { scan, loading }) } else { @aboard.has(loading) }
+// Where a stretch of time ends, if that's known.
+pub type End = at(Scan) | open
+
+pub fn End.of(scan: Scan?) -> End {
+  if scan is some(last) { :at(last) } else { :open }
 }
 
+pub spec fn End.precedes(self, scan: Scan) -> Bool { self is :at(last) and last.precedes(scan) }
+
+fn End.is_before(self, scan: Scan) -> Bool { self is :at(last) and last.is_before(scan) }
+
+pub spec fn Contents.has_stay(self, loading: Scan, end: End) -> Bool {
+  if end is :at(scan) { @exits.has(Exit { scan, loading }) } else { @aboard.has(loading) }
+}
+
+// Whether one of the stays has the unit inside at the time of `scan`.
 pub spec fn Contents.lists(self, unit: Str, scan: Scan) -> Bool {
   any loading: Scan {
     loading.unit == unit
@@ -33,24 +46,21 @@ pub spec fn Contents.is_empty_after(self, end: Scan) -> Bool {
 
 pub fn Contents.new() -> Contents { Contents {} }
 
-// Notes that the stay lasts until `end`, and no longer until `old_end`.
-pub fn Contents.set_stay(edit self, loading: Scan, old_end: Scan?, end: Scan?, keeps_turn: Bool) {
-  if keeps_turn { @lineup.add(loading) } else { @lineup.swap_remove(loading) }
+// Notes that the stay lasts until `end`, and no longer until `old_end`. It keeps its turn if the
+// unit hasn't really left.
+pub fn Contents.set_stay(edit self, loading: Scan, old_end: End, end: End, keeps_turn: Bool) {
+  if keeps_turn { @lineup.join(loading) } else { @lineup.leave(loading) }
   @unlist(loading, old_end)
-  if end is some(scan) { @add_exit(Exit { scan, loading }) } else { @aboard.add(loading) }
+  if end is :at(scan) { @add_exit(Exit { scan, loading }) } else { @aboard.add(loading) }
 }
 
-pub fn Contents.remove_stay(edit self, loading: Scan, end: Scan?) {
-  @lineup.swap_remove(loading)
+pub fn Contents.remove_stay(edit self, loading: Scan, end: End) {
+  @lineup.leave(loading)
   @unlist(loading, end)
 }
 
-fn Contents.unlist(edit self, loading: Scan, end: Scan?) {
-  if end is some(scan) {
-    @remove_exit(Exit { scan, loading })
-  } else {
-    @aboard.swap_remove(loading)
-  }
+fn Contents.unlist(edit self, loading: Scan, end: End) {
+  if end is :at(scan) { @remove_exit(Exit { scan, loading }) } else { @aboard.swap_remove(loading) }
 }
 
 fn Contents.add_exit(edit self, exit: Exit) {
@@ -73,17 +83,18 @@ fn Contents.remove_exit(edit self, exit: Exit) {
   _ = @exits.remove(first + offset)
 }
 
-pub fn Contents.units_between(self, since: Scan, until: Scan?) -> List<Text> {
+// The units whose stays overlap that time, in the order in which they take their turns.
+pub fn Contents.units_between(self, since: Scan, until: End) -> List<Text> {
   claim every unit: Text {
     every scan: Scan {
-      if @lists(unit, scan) and not scan.precedes(since) and not is_past(scan, until) {
+      if @lists(unit, scan) and not scan.precedes(since) and not until.precedes(scan) {
         result.has(unit)
       }
     }
   }
 
   var loadings = @loadings_between(since, until)
-  loadings.sort_by_int(loading => @lineup.position(loading) else -1)
+  loadings.sort_by_int(loading => @lineup.turn_of(loading))
 
   var units = Set<Text>()
   for position, loading in loadings {
@@ -96,15 +107,28 @@ pub fn Contents.units_between(self, since: Scan, until: Scan?) -> List<Text> {
 }
 
 // The loadings of the stays that overlap that time.
-fn Contents.loadings_between(self, since: Scan, until: Scan?) -> List<Scan> {
-  claim every loading in @aboard { is_past(loading, until) or result.has(loading) }
+fn Contents.loadings_between(self, since: Scan, until: End) -> List<Scan> {
+  claim every loading in @aboard { until.precedes(loading) or result.has(loading) }
   claim every exit in @exits {
-    exit.scan.precedes(since) or is_past(exit.loading, until) or result.has(exit.loading)
+    exit.scan.precedes(since) or until.precedes(exit.loading) or result.has(exit.loading)
   }
 
   first = @exits.partition_point(exit => exit.scan.is_before(since))
-  ended = @exits[first..].filter(exit => not is_past(exit.loading, until)).map(exit => exit.loading)
-  ended + @aboard.keys().filter(loading => not is_past(loading, until))
+  ended =
+    @exits[first..].filter(exit => not until.is_before(exit.loading)).map(exit => exit.loading)
+  ended + @aboard.keys().filter(loading => not until.is_before(loading))
 }
 
-fn is_past(scan: Scan, limit: Scan?) -> Bool { limit is some(last) and last.is_before(scan) }
+// Messages are numbered in this order, so a change to it would show.
+type Lineup { loadings: Set<Scan> = Set() }
+
+// A stay that's already in the lineup keeps its turn.
+fn Lineup.join(edit self, loading: Scan) { @loadings.add(loading) }
+
+// The last stay in the lineup takes over this one's turn.
+fn Lineup.leave(edit self, loading: Scan) { @loadings.swap_remove(loading) }
+
+// The units that have left go before all those that still have a turn, which count from 0.
+const before_every_turn = -1
+
+fn Lineup.turn_of(self, loading: Scan) -> Int { @loadings.position(loading) else before_every_turn }

@@ -1,6 +1,6 @@
 // What was inside what, and when. Scans are filed by when they happened, so the answers don't
 // depend on the order in which they were added.
-import ./contents { Contents, Exit }
+import ./contents { Contents, End }
 import ./journeys {
   Known, bears_on, delivers, is_in_journey, reaches, was_delivered_before, was_in, was_within,
 }
@@ -27,10 +27,27 @@ pub type History {
 type Dossier {
   timeline: Timeline = Timeline.new(),
   contents: Contents = Contents.new(),
-  // The scan after which the unit no longer matters to what holds it. For a carton that's its
-  // delivery, which may be a scan of something that it was inside. For a pallet, it's the one by
-  // which its last carton left.
-  end: Scan? = none,
+  progress: Progress = :active,
+}
+
+// Whether a unit still matters to what holds it. A trailer is always active.
+type Progress =
+  | active
+  | delivered(Scan)  // a carton, by this first delivery of itself or of what it was inside
+  | idle(Scan)       // a pallet, which holds no active carton after this scan
+
+// Nobody has to scan a delivered carton or an idle pallet off. So the index cuts a unit's last stay
+// short here.
+fn Progress.cutoff(self) -> End {
+  match self {
+    :active => :open
+    :delivered(scan) | :idle(scan) => :at(scan)
+  }
+}
+
+// Where a stay ends, if `next` is the position of the unit's handling after the one that began it.
+fn Dossier.end_of_stay(self, next: Int) -> End {
+  if @timeline.handlings.get(next) is some(scan) { :at(scan) } else { @progress.cutoff() }
 }
 
 spec fn History.has_filed(self, unit: Str, scan: Scan) -> Bool {
@@ -87,7 +104,7 @@ pub spec fn History.voids(self, before: History, scan: Scan) -> Bool {
 
 // Brings the deliveries up to date after `cause` was filed or unfiled.
 fn History.update_deliveries(edit self, cause: Scan) {
-  proved require @is_indexed() and @has_safe_ends() and every carton: Text {
+  proved require @is_indexed() and @has_safe_cutoffs() and every carton: Text {
     if scans.is_carton(carton) { @has_delivery_apart_from(carton, cause) }
   }
 
@@ -98,9 +115,9 @@ fn History.update_deliveries(edit self, cause: Scan) {
   for carton in affected {
     invariant every other: Text {
       if affected.has(other) and not _rest.has(other) {
-        is_first_delivery(@known, other, @end_of(other))
+        is_first_delivery(@known, other, @delivery_of(other))
       } else if scans.is_carton(other) {
-        @end_of(other) == (old self).end_of(other)
+        @delivery_of(other) == (old self).delivery_of(other)
       }
     }
 
@@ -108,26 +125,24 @@ fn History.update_deliveries(edit self, cause: Scan) {
   }
 }
 
-// Adds the scan to its unit's timeline and to the index, but leaves the deliveries as they were.
+// Adds the scan to its unit's timeline and to the index. That may make a pallet idle or active, or
+// move the time when it became idle, but the cartons' deliveries are left as they were.
 fn History.file(edit self, scan: Scan) {
   proved require @is_indexed()
-    and @has_safe_ends()
+    and @has_safe_cutoffs()
     and not @known.has(scan)
     and not @voided.has(scan)
   claim journeys.adds(old @known, scan, @known) and @is_indexed()
-  claim @has_safe_ends() and @has_deliveries_of(old self)
+  claim @has_safe_cutoffs() and @has_deliveries_of(old self)
 
   @known = proof_only(@known.with_key(scan))
   edit dossier = @units.get_or_insert(scan.unit, Dossier {})
   position = dossier.timeline.add(scan) else return
   previous: Scan? = dossier.timeline.handlings.get(position - 1)
-
-  // Nobody has to scan a delivered carton or an empty pallet off. So the index cuts a unit's last
-  // stay short at its `end`.
-  end: Scan? = dossier.timeline.handlings.get(position + 1) else dossier.end
-  prove @keeps_stays(old self, []) and @has_safe_ends()
-  if previous is some(start) { @index_stay(start, old_end: end, end: scan) }
-  @index_stay(scan, old_end: none, end: end)
+  end = dossier.end_of_stay(position + 1)
+  prove @keeps_stays(old self, []) and @has_safe_cutoffs()
+  if previous is some(start) { @index_stay(start, old_end: end, end: :at(scan)) }
+  @index_stay(scan, old_end: :open, end: end)
   proof {
     @handlings_are_own(scan.unit)
     insertion_is_listed(old self, self, scan, position)
@@ -141,18 +156,18 @@ fn History.file(edit self, scan: Scan) {
 
 // The reverse of `file`.
 fn History.unfile(edit self, scan: Scan) {
-  proved require @is_indexed() and @has_safe_ends() and @known.has(scan)
+  proved require @is_indexed() and @has_safe_cutoffs() and @known.has(scan)
   claim journeys.removes(old @known, scan, @known) and @is_indexed()
-  claim @has_safe_ends() and @has_deliveries_of(old self)
+  claim @has_safe_cutoffs() and @has_deliveries_of(old self)
 
   @known = proof_only(@known.without(scan))
   edit dossier = @units[scan.unit]
   position = dossier.timeline.remove(scan) else return
   previous: Scan? = dossier.timeline.handlings.get(position - 1)
-  end: Scan? = dossier.timeline.handlings.get(position) else dossier.end
-  prove @keeps_stays(old self, []) and @has_safe_ends()
+  end = dossier.end_of_stay(position)
+  prove @keeps_stays(old self, []) and @has_safe_cutoffs()
   @unindex_stay(scan, end)
-  if previous is some(start) { @index_stay(start, old_end: scan, end: end) }
+  if previous is some(start) { @index_stay(start, old_end: :at(scan), end: end) }
   proof {
     removal_is_listed(old self, self, scan, position)
     others_stay_listed(old self, self, scan.unit, [previous else scan, scan])
@@ -163,28 +178,30 @@ fn History.unfile(edit self, scan: Scan) {
 
 // If `start` is a loading, notes that the unit stays in that container until `end`, and no longer
 // until `old_end`.
-fn History.index_stay(edit self, start: Scan, old_end: Scan?, end: Scan?) {
+fn History.index_stay(edit self, start: Scan, old_end: End, end: End) {
   claim identical(@known, old @known)
   claim every unit: Text {
     @handlings_of(unit) == (old self).handlings_of(unit)
-      and @end_of(unit) == (old self).end_of(unit)
+      and @progress_of(unit) == (old self).progress_of(unit)
   }
 
   claim @lists_stay(start, end)
-  claim @keeps_stays(old self, [start]) and @keeps_safe_ends(old self, start)
+  claim @keeps_stays(old self, [start]) and @keeps_safe_cutoffs(old self, start)
 
   container = start.loaded_into() else return
-  keeps_turn = end is none or @is_last_handling_of_pallet(start)
+
+  // A pallet whose last stay has an end is only idle, and hasn't left.
+  keeps_turn = end is :open or @is_last_handling_of_pallet(start)
   @units.get_or_insert(container, Dossier {}).contents.set_stay(start, old_end, end, keeps_turn)
 }
 
 // If `start` is a loading, forgets the stay that it began, which lasted until `end`.
-fn History.unindex_stay(edit self, start: Scan, end: Scan?) {
+fn History.unindex_stay(edit self, start: Scan, end: End) {
   claim identical(@known, old @known) and @keeps_stays(old self, [start])
-  claim @keeps_safe_ends(old self, start)
+  claim @keeps_safe_cutoffs(old self, start)
   claim every unit: Text {
     @handlings_of(unit) == (old self).handlings_of(unit)
-      and @end_of(unit) == (old self).end_of(unit)
+      and @progress_of(unit) == (old self).progress_of(unit)
   }
 
   container = start.loaded_into() else return
@@ -196,32 +213,34 @@ fn History.is_last_handling_of_pallet(self, scan: Scan) -> Bool {
 }
 
 fn History.update_delivery(edit self, carton: Str, cause: Scan) {
-  proved require @is_indexed() and @has_safe_ends() and scans.is_carton(carton)
-  proved require is_right_before(@known, carton, @end_of(carton), cause)
-  claim identical(@known, old @known) and @is_indexed() and @has_safe_ends()
-  claim is_first_delivery(@known, carton, @end_of(carton))
+  proved require @is_indexed() and @has_safe_cutoffs() and scans.is_carton(carton)
+  proved require is_right_before(@known, carton, @delivery_of(carton), cause)
+  claim identical(@known, old @known) and @is_indexed() and @has_safe_cutoffs()
+  claim is_first_delivery(@known, carton, @delivery_of(carton))
   claim every other: Text {
-    other == carton or not scans.is_carton(other) or @end_of(other) == (old self).end_of(other)
+    other == carton
+      or not scans.is_carton(other)
+      or @delivery_of(other) == (old self).delivery_of(other)
   }
 
-  noted = @dossier(carton).end
-  if noted is some(scan) and scan.is_before(cause) { return }
-  @set_end(carton, @delivery_since(carton, cause))
+  if @dossier(carton).progress is :delivered(noted) and noted.is_before(cause) { return }
+  delivery = @delivery_since(carton, cause)
+  @set_progress(carton, if delivery is some(scan) { :delivered(scan) } else { :active })
 
   // A void may have taken away the carton's only handling.
   last = copy (@dossier(carton).timeline.handlings.last() else return)
   @update_pallet(last.loaded_into() else return)
 }
 
-// Brings the pallets' ends up to date after a handling was filed or unfiled. `previous` is the
+// Brings the pallets' progress up to date after a handling was filed or unfiled. `previous` is the
 // unit's handling before it.
 fn History.update_pallets(edit self, handling: Scan, previous: Scan?) {
   proved require @is_indexed() and every unit: Text {
-    @is_empty_after_end(unit) or loads_onto(handling, unit) or loads_onto(previous, unit)
+    @has_safe_cutoff(unit) or loads_onto(handling, unit) or loads_onto(previous, unit)
   }
 
   claim identical(@known, old @known) and @is_indexed()
-  claim @has_safe_ends() and @has_deliveries_of(old self)
+  claim @has_safe_cutoffs() and @has_deliveries_of(old self)
 
   @update_pallet(handling.unit)
   if handling.loaded_into() is some(container) { @update_pallet(container) }
@@ -234,43 +253,42 @@ fn History.update_pallets(edit self, handling: Scan, previous: Scan?) {
 fn History.update_pallet(edit self, unit: Str) {
   proved require @is_indexed()
   claim identical(@known, old @known) and @is_indexed() and @has_deliveries_of(old self)
-  claim @keeps_safe_ends(old self, none)
-    and (@is_empty_after_end(unit) or not scans.is_pallet(unit))
+  claim @keeps_safe_cutoffs(old self, none)
+    and (@has_safe_cutoff(unit) or not scans.is_pallet(unit))
 
   proof @handlings_are_own(unit)
-  if scans.is_pallet(unit) { @set_end(unit, @dossier(unit).emptied()) }
+  if scans.is_pallet(unit) { @set_progress(unit, @dossier(unit).progress_as_pallet()) }
 }
 
-// The scan after which nothing is inside. If nothing ever was, that's the unit's last handling.
-fn Dossier.emptied(self) -> Scan? {
-  claim result is not some(end) or @contents.is_empty_after(end)
+// A pallet is idle from when its last carton left. If it never had one, that's from its own last
+// handling.
+fn Dossier.progress_as_pallet(self) -> Progress {
+  claim result is :active or (result is :idle(since) and @contents.is_empty_after(since))
 
-  if not @contents.aboard.is_empty() { return none }
-  @contents.exits.last()?.scan else @timeline.handlings.last()
+  if not @contents.aboard.is_empty() { return :active }
+  since: Scan? = @contents.exits.last()?.scan else @timeline.handlings.last()
+  if since is some(scan) { :idle(scan) } else { :active }
 }
 
-fn History.set_end(edit self, unit: Str, end: Scan?) {
+fn History.set_progress(edit self, unit: Str, progress: Progress) {
   proved require @is_indexed()
-  proved require scans.is_carton(unit)
-    or (scans.is_pallet(unit)
-      and @units.get(unit) is some(dossier)
-      and (end is not some(scan) or dossier.contents.is_empty_after(scan)))
+  proved require @units.get(unit) is not some(dossier) or progress.fits(unit, dossier.contents)
   claim identical(@known, old @known) and @is_indexed()
-  claim @is_empty_after_end(unit) and @keeps_safe_ends(old self, @handlings_of(unit).last())
+  claim @has_safe_cutoff(unit) and @keeps_safe_cutoffs(old self, @handlings_of(unit).last())
   claim every other: Text {
-    @end_of(other) == if other == unit { end } else { (old self).end_of(other) }
+    @progress_of(other) == if other == unit { progress } else { (old self).progress_of(other) }
   }
 
-  noted = @dossier(unit).end
-  if end == noted { return }
-  @dossier(unit).end = end
+  noted = @dossier(unit).progress
+  if progress == noted { return }
+  @dossier(unit).progress = progress
 
   last = copy (@dossier(unit).timeline.handlings.last() else return)
   prove @keeps_stays(old self, [])
-    and @keeps_safe_ends(old self, none)
-    and @is_empty_after_end(unit)
+    and @keeps_safe_cutoffs(old self, none)
+    and @has_safe_cutoff(unit)
   proof @handlings_are_own(unit)
-  @index_stay(last, old_end: noted, end: end)
+  @index_stay(last, old_end: noted.cutoff(), end: progress.cutoff())
   proof { others_stay_listed(old self, self, unit, [last]) }
 }
 
@@ -316,11 +334,11 @@ fn History.container_after(self, unit: Str, last: Scan?) -> Str? {
 
   loading = try (try @units.get(unit)).timeline.handling_through(last)
   container = try loading.loaded_into()
-  if @is_emptied_between(container, loading, last) { none } else { container }
+  if @is_delivered_between(container, loading, last) { none } else { container }
 }
 
 // Whether the container has a delivery that's after `start`, and no later than `last`.
-fn History.is_emptied_between(self, container: Str, start: Scan, last: Scan?) -> Bool {
+fn History.is_delivered_between(self, container: Str, start: Scan, last: Scan?) -> Bool {
   claim result == any scan: Scan {
     @known.has(scan)
       and journeys.empties(scan, container)
@@ -420,9 +438,9 @@ pub fn History.rest_of_journey(self, carton: Str, last: Scan?) -> List<Scan> {
     }
   }
 
-  prove is_first_delivery(@known, carton, @end_of(carton))
+  prove is_first_delivery(@known, carton, @delivery_of(carton))
   dossier = @units.get(carton) else return []
-  delivery = dossier.end else return @reports_until_delivery(carton, last)
+  :delivered(delivery) = dossier.progress else return @reports_until_delivery(carton, last)
   if last is some(step) and not step.is_before(delivery) {
     return dossier.timeline.damage_after(step)
   }
@@ -477,10 +495,10 @@ fn History.units_in(self, container: Str, cause: Scan) -> List<Text> {
   }
 
   dossier = @dossier(container)
-  until: Scan? = if @is_lasting(cause, container) {
-    dossier.timeline.handling_after(cause)
+  until: End = if @is_lasting(cause, container) {
+    End.of(dossier.timeline.handling_after(cause))
   } else {
-    cause
+    :at(cause)
   }
 
   units = dossier.contents.units_between(cause, until)
