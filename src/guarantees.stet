@@ -107,7 +107,7 @@ proof fn Tracker.due_news_is_truthful(self, message: Message) {
   @ledger.shipments[message.shipment].deliveries_are_real(@ledger.history.known)
 }
 
-spec fn is_in_line(outboxes: Outboxes, name: Str, to: Recipient) -> Bool {
+spec fn is_waiting(outboxes: Outboxes, name: Str, to: Recipient) -> Bool {
   outboxes.get(to) is some(outbox) and outbox.is_waiting(name)
 }
 
@@ -145,7 +145,7 @@ proof fn bounds_carry_over(first: Outboxes, second: Outboxes, third: Outboxes) {
 
 spec fn is_filled_for(outboxes: Outboxes, to: Recipient) -> Bool {
   outboxes.get(to) is not some(outbox)
-    or outbox.line.is_empty()
+    or outbox.waitlist.is_empty()
     or outbox.queue.size >= outbox.capacity
 }
 

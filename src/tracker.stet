@@ -40,10 +40,10 @@ pub type Tracker {
   pub readonly may_be_mid_line: Bool = false,
   is_upgraded: Bool = false,
 }
-  // A shipment that has news for someone is in their line.
+  // A shipment that has news for someone is on their waitlist.
   claim every name: Text {
     every to: Recipient {
-      not @ledger.owes(name, to) or is_in_line(@outboxes, name, to)
+      not @ledger.owes(name, to) or is_waiting(@outboxes, name, to)
     }
   }
 
@@ -53,7 +53,7 @@ pub type Tracker {
       message.to == to and is_well_addressed(message, @ledger)
     })
       and every name: Text {
-        not is_in_line(@outboxes, name, to) or hears_of(@ledger, name, to)
+        not is_waiting(@outboxes, name, to) or hears_of(@ledger, name, to)
       }
   }
 
@@ -294,7 +294,7 @@ pub fn Tracker.stranded(self) -> List<Recipient> {
 
 fn Tracker.is_owed_news(self, to: Recipient) -> Bool {
   @next_message(to) is not none
-    or @outboxes[to].line.any(
+    or @outboxes[to].waitlist.any(
       shipment => @ledger.shipments[shipment].next_news(to, @ledger.wants_locations(to)) is not none
     )
 }
@@ -314,7 +314,8 @@ fn Tracker.make(edit self, change: Change) -> List<Change> {
   changes
 }
 
-// A shipment goes to the back of the line after each message, so a busy one can't starve the rest.
+// A shipment goes to the back of the waitlist after each message, so a busy one can't starve the
+// rest.
 fn Tracker.fill_queues(edit self, recipients: [Recipient]) -> List<Change> {
   claim if old @ledger.is_in_step() { @ledger.is_in_step() }
   claim identical(@barred, old @barred)
@@ -346,7 +347,7 @@ fn Tracker.fill_queues(edit self, recipients: [Recipient]) -> List<Change> {
     }
 
     spec before = @outboxes
-    while @outboxes[to].next_in_line() is some(shipment) {
+    while @outboxes[to].next_waiting() is some(shipment) {
       invariant stay_within_bounds(@outboxes, before)
       invariant sent_count(@outboxes, to) == sent_count(before, to)
       invariant every other: Recipient {
@@ -356,7 +357,7 @@ fn Tracker.fill_queues(edit self, recipients: [Recipient]) -> List<Change> {
       news = @ledger.shipments[shipment].next_news(to, @ledger.wants_locations(to)) else continue
 
       // It rejoins here, since the tracker's claims have to hold when `apply` is called.
-      @outboxes[to].join_line(shipment)
+      @outboxes[to].join_waitlist(shipment)
       message = Message { to, id: @outboxes[to].last_id + 1, shipment, news: format.Flat(news) }
       proof @due_news_is_truthful(message)
       change = Change.queued(message)
@@ -427,7 +428,7 @@ pub fn Tracker.apply(edit self, change: Change) -> List<Recipient> {
     :booked(booking) => {
       // allow(slow-guard): it's one lookup for each piece, and checks a booking that was saved.
       @ledger.book(booking)
-      join_lines(edit @outboxes, @ledger, [booking.shipment])
+      join_waitlists(edit @outboxes, @ledger, [booking.shipment])
     }
     :barred(booking) => {
       @barred.get_or_insert(booking.shipment, []).push(booking)
@@ -435,16 +436,16 @@ pub fn Tracker.apply(edit self, change: Change) -> List<Recipient> {
     }
     :scanned(scan) => {
       affected = @ledger.amend(:add, scan)
-      join_lines(edit @outboxes, @ledger, affected)
+      join_waitlists(edit @outboxes, @ledger, affected)
     }
     :voided(scan) => {
       affected = @ledger.amend(:void, scan)
-      join_lines(edit @outboxes, @ledger, affected)
+      join_waitlists(edit @outboxes, @ledger, affected)
     }
     :queued(message) => {
       @ledger.mark_told(message.shipment, message.news.value)
       @outboxes[message.to].push(message)
-      @outboxes[message.to].join_line(message.shipment)
+      @outboxes[message.to].join_waitlist(message.shipment)
       [message.to]
     }
     :sent(receipt) => {
@@ -458,7 +459,7 @@ pub fn Tracker.apply(edit self, change: Change) -> List<Recipient> {
     :upgraded(:delivery_empties_trailer) => {
       @is_upgraded = true
       @ledger.reveal_hidden_movements()
-      join_lines(edit @outboxes, @ledger, @ledger.shipments.keys())
+      join_waitlists(edit @outboxes, @ledger, @ledger.shipments.keys())
     }
   }
 }
@@ -470,13 +471,13 @@ fn Tracker.may_queue(self, message: Message) -> Bool {
     and message.news.value.is_alert() == (message.to is :dispatchers)
 }
 
-// Returns the recipients whose lines the shipments have joined.
-fn join_lines(edit outboxes: Outboxes, ledger: Ledger, affected: [Text]) -> List<Recipient> {
+// Returns the recipients whose waitlists the shipments have joined.
+fn join_waitlists(edit outboxes: Outboxes, ledger: Ledger, affected: [Text]) -> List<Recipient> {
   claim have_same_messages(outboxes, old outboxes)
   claim every name: Text {
     every to: Recipient {
-      is_in_line(outboxes, name, to)
-        == (is_in_line(old outboxes, name, to)
+      is_waiting(outboxes, name, to)
+        == (is_waiting(old outboxes, name, to)
           or (affected.has(name) and hears_of(ledger, name, to)))
     }
   }
@@ -490,8 +491,8 @@ fn join_lines(edit outboxes: Outboxes, ledger: Ledger, affected: [Text]) -> List
     invariant have_same_messages(outboxes, old outboxes)
     invariant every name: Text {
       every to: Recipient {
-        is_in_line(outboxes, name, to)
-          == (is_in_line(old outboxes, name, to)
+        is_waiting(outboxes, name, to)
+          == (is_waiting(old outboxes, name, to)
             or (affected[..index].has(name) and hears_of(ledger, name, to)))
       }
     }
@@ -501,8 +502,8 @@ fn join_lines(edit outboxes: Outboxes, ledger: Ledger, affected: [Text]) -> List
     }
 
     for to in [Recipient.customer(ledger.shipments[shipment].customer), Recipient.dispatchers] {
-      // A customer who has left the config has no room, so their shipments stay in line.
-      outboxes.get_or_insert(to, Outbox.new(0)).join_line(shipment)
+      // A customer who has left the config has no room, so their shipments keep waiting.
+      outboxes.get_or_insert(to, Outbox.new(0)).join_waitlist(shipment)
       concerned.add(to)
     }
   }
