@@ -45,6 +45,7 @@ pub fn State.new(take restored: Tracker) -> State {
 }
 
 fn State.record(edit self, take changes: List<Change>) {
+  if changes.is_empty() { return }
   @made += changes.size
   @unsaved.append(changes)
   changed.wake_all()
@@ -60,18 +61,23 @@ fn State.submit(edit self, input: Input, now: Moment) -> Verdict {
           and booking.is_same_as(other)))
   }
 
-  is_unmatched = input is :void(target) and not @tracker.has_seen(target)
-  changes = match input {
-    :booking(booking) => @tracker.book(booking) catch refusal {
-      if refusal is :carton_taken { @record(@tracker.bar(booking)) }
-      return :refused(refusal)
+  match input {
+    :booking(booking) => {
+      outcome = @tracker.book(booking)
+      @record(take outcome.changes)
+      if outcome.refusal is some(refusal) { :refused(refusal) } else { :accepted }
     }
-    :scan(scan) => @tracker.add_scan(scan, now) catch refusal { return :refused(refusal) }
-    :void(scan) => @tracker.void(scan)
+    :scan(scan) => {
+      changes = @tracker.add_scan(scan, now) catch refusal { return :refused(refusal) }
+      @record(changes)
+      :accepted
+    }
+    :void(scan) => {
+      is_matched = @tracker.has_seen(scan)
+      @record(@tracker.void(scan))
+      if is_matched { :accepted } else { :unmatched_void }
+    }
   }
-
-  @record(changes)
-  if is_unmatched { :unmatched_void } else { :accepted }
 }
 
 fn State.end_input(edit self) {
@@ -104,6 +110,13 @@ fn State.mark_saved(edit self, count: Size) {
 
 fn State.made_count(self) -> Int { @made }
 fn State.saved_count(self) -> Int { @saved }
+
+// Whoever hears of a refusal that's remembered may count on it, so this waits until it's saved.
+pub fn submit(input: Input) -> Verdict {
+  verdict = Desk.submit(input, Clock.now())
+  if verdict is :refused(refusal) and refusal.is_remembered { _ = wait_until_saved() }
+  verdict
+}
 
 // Returns none if the task is canceled.
 pub fn wait_for_unsaved() -> List<Change>? {

@@ -27,14 +27,10 @@ fn parse(line: [u8]) -> Input {
 // Returns why the line was refused, if it was.
 fn submit(line: [u8], line_number: Int) -> LogLine? {
   input = parse(line) catch e { return "{e}" }
-  match Desk.submit(input, Clock.now()) {
+  match desk.submit(input) {
     :accepted => {}
     :unmatched_void => Log.line("the void on line {line_number} matches no scan yet, and is kept")
-    :refused(refusal) => {
-      // Whoever reads of this refusal may count on it, so it's saved first.
-      if refusal is :carton_taken { _ = desk.wait_until_saved() }
-      return refusal.reason
-    }
+    :refused(refusal) => return refusal.reason
   }
 
   none

@@ -6,7 +6,7 @@ import ./messages { Message, Recipient, Update }
 import ./model { Event }
 import ./scans { Scan }
 import ./shipments { Booking }
-import ./tracker { Change, Receipt, Tracker }
+import ./tracker { BookingOutcome, Change, Receipt, Tracker }
 
 const recipients: List<Recipient> = [:customer("acme"), :customer("bolt"), :dispatchers]
 
@@ -150,7 +150,14 @@ fn Trial.restart(edit self, capacity: Size) {
   @record(@tracker.resume())
 }
 
-fn Trial.book(edit self, index: Int) { @record(@tracker.book(@readers[index].booking())) }
+// Gives the tracker the booking, records what that changed, and returns the outcome.
+fn Trial.submit(edit self, booking: Booking) -> BookingOutcome {
+  outcome = @tracker.book(booking)
+  @record(outcome.changes)
+  outcome
+}
+
+fn Trial.book(edit self, index: Int) { expect @submit(@readers[index].booking()).refusal is none }
 
 fn Trial.add(edit self, event: Event) {
   if not @voided.has(event) { @events.push(event) }
@@ -171,15 +178,14 @@ fn Trial.revise(edit self, index: Int, revision: Int, labels: List<Text>) {
     other => other.shipment != current.shipment and labels.any(label => other.labels.has(label))
   )
   if revision >= current.revision and @refused.has((index, revision, labels.sorted())) {
-    expect @tracker.book(revised.booking()) fails :barred
+    expect @submit(revised.booking()).refusal == :barred
   } else if revision == current.revision and labels.sorted() != current.labels.sorted() {
-    expect @tracker.book(revised.booking()) fails :booked_otherwise
+    expect @submit(revised.booking()).refusal == :booked_otherwise
   } else if revision <= current.revision {
-    expect @tracker.book(revised.booking()).is_empty()
+    expect @submit(revised.booking()) == BookingOutcome {}
   } else if is_taken {
-    expect @tracker.book(revised.booking()) fails :carton_taken
+    expect @submit(revised.booking()).refusal == :carton_taken
     @refused.push((index, revision, labels.sorted()))
-    @record(@tracker.bar(revised.booking()))
   } else {
     @readers[index] = revised
     @book(index)

@@ -1,5 +1,5 @@
-// All of the worker's state, with no input or output. It only changes by `apply`, so the list of
-// changes is all that has to be saved.
+// All of the worker's state, with no input or output. It only changes by `apply`, and each method
+// that makes changes returns them, so the list of changes is all that has to be saved.
 import format
 import json { Json }
 import ./journeys { is_in_journey }
@@ -10,7 +10,7 @@ import ./scans { Scan }
 import ./separation
 import ./shipments { Booking, Shipment }
 
-part guarantees
+part guarantees, tracker/bookings
 
 // Each case has to hold something, since the journal finds the start of a line by its first object.
 pub type Change =
@@ -33,8 +33,7 @@ pub Change is Json { is_saved = true }
 pub type Tracker {
   ledger: Ledger,
   outboxes: Outboxes,
-  // Each shipment's bookings that were refused for another shipment's carton.
-  barred: Map<Text, List<Booking>> = Map(),
+  bars: Bars = Bars {},
   // Whether the output may end with part of a message. It's saved, since the run after a cut may
   // have nothing to print.
   pub readonly may_be_mid_line: Bool = false,
@@ -86,12 +85,12 @@ pub type Tracker {
     every scan in old @ledger.history.voided { @ledger.history.voided.has(scan) }
   }
 
-  // So is a bar, and only `bar` makes one.
+  // So is a bar, and only `book` makes one.
   claim every pub method {
     every booking: Booking { @is_barred(booking) or not (old self).is_barred(booking) }
   }
 
-  claim every pub method except [apply, bar] { identical(@barred, old @barred) }
+  claim every pub method except [apply, book] { identical(@bars, old @bars) }
 
   // A shipment never goes back to an earlier revision.
   claim every pub method {
@@ -105,12 +104,13 @@ pub type Tracker {
 
 type Outboxes = Map<Recipient, Outbox>
 
-pub table Refusal  | reason: LogLine {
-  unknown_customer | "the customer isn't in the config"
-  booked_otherwise | "the shipment is already booked with another customer or other pieces"
-  carton_taken     | "one of the cartons belongs to another shipment"
-  barred           | "this booking was refused before for another shipment's carton, so use a higher revision"
-  in_the_future    | "the scan is dated more than an hour from now"
+// A refusal that's remembered is saved like any other change, and bars that booking for good.
+pub table Refusal  | is_remembered: Bool | reason: LogLine {
+  unknown_customer | false               | "the customer isn't in the config"
+  booked_otherwise | false               | "the shipment is already booked with another customer or other pieces"
+  carton_taken     | true                | "one of the cartons belongs to another shipment"
+  barred           | false               | "this booking was refused before for another shipment's carton, so use a higher revision"
+  in_the_future    | false               | "the scan is dated more than an hour from now"
 }
 
 // Until someone voided it, a scan from a scanner whose clock is years ahead would stay the latest
@@ -130,76 +130,6 @@ pub fn Tracker.new(
     ledger: Ledger.new(without_locations),
     outboxes: Map.of(capacities, ((to, capacity)) => (to, Outbox.new(capacity))),
   }
-}
-
-// This and the six methods after it return the changes that they've made.
-pub fn Tracker.book(edit self, booking: Booking) -> List<Change> {
-  spec current = old @ledger.shipments.get(booking.shipment)
-  spec is_higher = booking.revision > old @ledger.revision_of(booking.shipment)
-
-  claim if succeeds { @ledger.customer_of(booking.shipment) == booking.customer }
-  claim if succeeds and is_higher {
-    @ledger.applies_booking(old @ledger, booking)
-  } else {
-    identical(self, old self)
-  }
-
-  // A barred booking never changes anything. It's refused, unless the shipment has gone beyond it.
-  claim if (old self).is_barred(booking) { identical(self, old self) }
-  claim (fails :barred)
-    == ((old self).is_barred(booking)
-      and booking.revision >= old @ledger.revision_of(booking.shipment))
-
-  // A new booking that's only wrong for its cartons is refused for them, which is what gets it
-  // barred.
-  claim (fails :carton_taken)
-    == (is_higher
-      and fails
-      and not (old self).is_barred(booking)
-      and (current is none or current?.customer == booking.customer)
-      and (old self).is_configured(:customer(booking.customer)))
-
-  claim if is_higher {
-    succeeds
-      == (not (old self).is_barred(booking)
-        and (current is none or current?.customer == booking.customer)
-        and (old self).is_configured(:customer(booking.customer))
-        and every carton in booking.pieces {
-          (old @ledger).owner_of(carton) is not some(owner) or owner == booking.shipment
-        })
-  }
-
-  claim if not is_higher and current is some(shipment) {
-    succeeds
-      == (shipment.customer == booking.customer
-        and (booking.revision < shipment.revision
-          or (shipment.has_just(booking.pieces) and not (old self).is_barred(booking))))
-  }
-
-  is_outdated = booking.revision < (@ledger.shipments.get(booking.shipment)?.revision else 0)
-  if not is_outdated and @is_barred(booking) { fail Refusal.barred }
-  if @ledger.shipments.get(booking.shipment) is some(shipment) {
-    if booking.customer != shipment.customer { fail Refusal.booked_otherwise }
-    if booking.revision == shipment.revision and not shipment.has_just(booking.pieces) {
-      fail Refusal.booked_otherwise
-    }
-
-    if booking.revision <= shipment.revision { return [] }
-  }
-
-  if not @is_configured(:customer(booking.customer)) { fail Refusal.unknown_customer }
-  if @ledger.has_taken_carton(booking) { fail Refusal.carton_taken }
-  @make(:booked(booking))
-}
-
-// Keeps the booking from ever being accepted. Once its carton was dropped, a repeat of the line
-// would look just like a new try.
-pub fn Tracker.bar(edit self, booking: Booking) -> List<Change> {
-  claim every other: Booking {
-    @is_barred(other) == (booking.is_same_as(other) or (old self).is_barred(other))
-  }
-
-  @make(:barred(booking))
 }
 
 pub fn Tracker.add_scan(edit self, scan: Scan, now: Moment) -> List<Change> {
@@ -247,7 +177,7 @@ pub fn Tracker.resume(edit self) -> List<Change> {
 
 // Makes the changes that follow from how earlier runs left things.
 fn Tracker.note_start(edit self) -> List<Change> {
-  claim have_same_messages(@outboxes, old @outboxes) and identical(@barred, old @barred)
+  claim have_same_messages(@outboxes, old @outboxes) and identical(@bars, old @bars)
   claim identical(@ledger.history, old @ledger.history) and @ledger.has_bookings_of(old @ledger)
   claim if old @ledger.is_in_step() { @ledger.is_in_step() }
 
@@ -263,10 +193,6 @@ fn Tracker.note_start(edit self) -> List<Change> {
   }
 
   changes
-}
-
-pub fn Tracker.is_barred(self, booking: Booking) -> Bool {
-  @barred.get(booking.shipment) is some(refused) and refused.any(other => other.is_same_as(booking))
 }
 
 // Whether the scan has come in, or a void of it.
@@ -318,7 +244,7 @@ fn Tracker.make(edit self, change: Change) -> List<Change> {
 // rest.
 fn Tracker.fill_queues(edit self, recipients: [Recipient]) -> List<Change> {
   claim if old @ledger.is_in_step() { @ledger.is_in_step() }
-  claim identical(@barred, old @barred)
+  claim identical(@bars, old @bars)
   claim identical(@ledger.history, old @ledger.history) and @ledger.has_bookings_of(old @ledger)
   claim every name: Text { @ledger.customer_of(name) == (old @ledger).customer_of(name) }
   claim stay_within_bounds(@outboxes, old @outboxes)
@@ -402,11 +328,11 @@ pub fn Tracker.apply(edit self, change: Change) -> List<Recipient> {
   }
 
   claim if change is :barred(booking) {
-    every other: Booking {
+    identical(self, Tracker { ..old self, bars: @bars }) and every other: Booking {
       @is_barred(other) == (booking.is_same_as(other) or (old self).is_barred(other))
     }
   } else {
-    identical(@barred, old @barred)
+    identical(@bars, old @bars)
   }
 
   claim every name: Text {
@@ -431,7 +357,7 @@ pub fn Tracker.apply(edit self, change: Change) -> List<Recipient> {
       join_waitlists(edit @outboxes, @ledger, [booking.shipment])
     }
     :barred(booking) => {
-      @barred.get_or_insert(booking.shipment, []).push(booking)
+      @bars.add(booking)
       []
     }
     :scanned(scan) => {

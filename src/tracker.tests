@@ -11,6 +11,12 @@ fn booking(shipment: Str, customer: Str, labels: [Str], revision: Int = 1) -> Bo
   Booking { shipment, customer, pieces: labels.map(label => "{unit(label)}"), revision }
 }
 
+fn Tracker.accept(edit self, given: Booking) -> List<Change> {
+  outcome = @book(given)
+  expect outcome.refusal is none
+  outcome.changes
+}
+
 fn Tracker.see(edit self, texts: [Str]) {
   for text in texts { _ = @add_scan(scan(text), midnight()) }
 }
@@ -29,10 +35,10 @@ fn Tracker.drain(edit self, to: Recipient) -> List<Text> {
 test "a full queue skips only its own customer's intermediate locations" {
   var tracker = with_capacity(4)
   for number in 1..=3 {
-    _ = tracker.book(booking("S{number}", "acme", ["C{number}"]))
+    _ = tracker.accept(booking("S{number}", "acme", ["C{number}"]))
   }
 
-  _ = tracker.book(booking("S4", "bolt", ["C4"]))
+  _ = tracker.accept(booking("S4", "bolt", ["C4"]))
   tracker.see(["1 C1 load T1", "1 C2 load T1", "1 C3 load T1", "1 C4 load T1"])
   tracker.see(["2 T1 depart Reno", "3 T1 arrive Elko", "4 C2 damage wet", "5 T1 depart Elko"])
   tracker.see(["6 C3 deliver Shop"])
@@ -57,26 +63,26 @@ test "a full queue skips only its own customer's intermediate locations" {
 test "a booking that comes after its scans catches up by a correction" {
   var tracker = with_capacity(9)
   tracker.see(["1 C1 load T1", "2 T1 depart Reno"])
-  _ = tracker.book(booking("S1", "acme", ["C1", "C2"]))
+  _ = tracker.accept(booking("S1", "acme", ["C1", "C2"]))
   expect tracker.drain(acme) == ["S1 correction: 2 T1 depart Reno (C1)"]
   expect tracker.drain(:dispatchers) == ["S1 separated: 2 T1 depart Reno (C1), never seen (C2)"]
 }
 
 test "a repeat changes nothing" {
   var tracker = with_capacity(9)
-  _ = tracker.book(booking("S1", "acme", ["C1", "C2"]))
+  _ = tracker.accept(booking("S1", "acme", ["C1", "C2"]))
   tracker.see(["1 C1 damage wet"])
-  expect tracker.book(booking("S1", "acme", ["C2", "C1"])).is_empty()
+  expect tracker.accept(booking("S1", "acme", ["C2", "C1"])).is_empty()
   expect tracker.add_scan(scan("1 C1 damage wet"), midnight()).is_empty()
 }
 
 test "a booking that conflicts, or a scan from the future, is refused" {
   var tracker = with_capacity(9)
-  _ = tracker.book(booking("S1", "acme", ["C1"]))
-  expect tracker.book(booking("S1", "bolt", ["C1"])) fails :booked_otherwise
-  expect tracker.book(booking("S1", "acme", ["C1", "C2"])) fails :booked_otherwise
-  expect tracker.book(booking("S2", "bolt", ["C2", "C1"])) fails :carton_taken
-  expect tracker.book(booking("S2", "nobody", ["C2"])) fails :unknown_customer
+  _ = tracker.accept(booking("S1", "acme", ["C1"]))
+  expect tracker.book(booking("S1", "bolt", ["C1"])).refusal == :booked_otherwise
+  expect tracker.book(booking("S1", "acme", ["C1", "C2"])).refusal == :booked_otherwise
+  expect tracker.book(booking("S2", "bolt", ["C2", "C1"])).refusal == :carton_taken
+  expect tracker.book(booking("S2", "nobody", ["C2"])).refusal == :unknown_customer
   expect tracker.add_scan(scan("61 C1 arrive Ely"), midnight()) fails :in_the_future
 
   tracker.see(["60 C1 arrive Elko", "60 C2 arrive Elko"])
@@ -86,7 +92,7 @@ test "a booking that conflicts, or a scan from the future, is refused" {
 
 test "a saved message that's addressed to the wrong recipient can't be queued" {
   var tracker = with_capacity(9)
-  _ = tracker.book(booking("S1", "acme", ["C1"]))
+  _ = tracker.accept(booking("S1", "acme", ["C1"]))
   tracker.see(["1 C1 damage wet"])
   message = try tracker.next_message(acme)
   expect tracker.may_queue(message)
@@ -95,7 +101,7 @@ test "a saved message that's addressed to the wrong recipient can't be queued" {
 
 test "when a queue is made smaller, its messages stay and it drains to the new size" {
   var first = with_capacity(3)
-  var saved = first.book(booking("S1", "acme", ["C1"]))
+  var saved = first.accept(booking("S1", "acme", ["C1"]))
   for minute in 1..=4 {
     saved += first.add_scan(scan("{minute} C1 damage wet"), midnight())
   }
@@ -114,22 +120,23 @@ test "when a queue is made smaller, its messages stay and it drains to the new s
 test "a booking for another customer is refused, whatever its revision" {
   var tracker = with_capacity(9)
   labels: List<Str> = each(["C1"], [])
-  _ = tracker.book(booking("S1", "acme", labels, revision: 3))
-  expect tracker.book(booking("S1", "bolt", labels, revision: each(2..=4))) fails :booked_otherwise
+  _ = tracker.accept(booking("S1", "acme", labels, revision: 3))
+  expect tracker.book(booking("S1", "bolt", labels, revision: each(2..=4))).refusal
+    == :booked_otherwise
 }
 
 test "once a customer has left the config, only a higher revision is refused for that" {
   var tracker = Tracker.new([(:dispatchers, 9)])
   _ = tracker.apply(:booked(booking("S1", "acme", ["C1"], revision: 2)))
-  expect tracker.book(booking("S1", "acme", ["C1"], revision: each(1, 2))).is_empty()
-  expect tracker.book(booking("S1", "acme", [], revision: 3)) fails :unknown_customer
+  expect tracker.accept(booking("S1", "acme", ["C1"], revision: each(1, 2))).is_empty()
+  expect tracker.book(booking("S1", "acme", [], revision: 3)).refusal == :unknown_customer
 }
 
 test "dropping the carton that was never handed over reunites the shipment" {
   var tracker = with_capacity(9)
-  _ = tracker.book(booking("S1", "acme", ["C1", "C2"]))
+  _ = tracker.accept(booking("S1", "acme", ["C1", "C2"]))
   tracker.see(["1 C1 arrive Reno"])
-  _ = tracker.book(booking("S1", "acme", ["C1"], revision: 2))
+  _ = tracker.accept(booking("S1", "acme", ["C1"], revision: 2))
   expect tracker.drain(:dispatchers) == [
     "S1 separated: 1 C1 arrive Reno (C1), never seen (C2)",
     "S1 reunited: 1 C1 arrive Reno (C1)",
@@ -141,15 +148,15 @@ test "a void may name a pallet or a trailer that no scan has" {
   var tracker = with_capacity(9)
   wrong = each("3 T1 depart Reno", "3 P1 deliver Shop")
   _ = tracker.void(scan(wrong))
-  _ = tracker.book(booking("S1", "acme", ["C1"]))
+  _ = tracker.accept(booking("S1", "acme", ["C1"]))
   tracker.see(["1 C1 load P1", "2 P1 load T1", wrong, "4 T1 arrive Elko"])
   expect tracker.drain(acme) == ["S1 location: 4 T1 arrive Elko (C1)"]
 }
 
 test "locations that are off take no room in the queue, and others still get theirs" {
   var tracker = Tracker.new([(acme, 1), (bolt, 1), (:dispatchers, 1)], without_locations: [acme])
-  _ = tracker.book(booking("S1", "acme", ["C1", "C2"]))
-  _ = tracker.book(booking("S2", "bolt", ["C3"]))
+  _ = tracker.accept(booking("S1", "acme", ["C1", "C2"]))
+  _ = tracker.accept(booking("S2", "bolt", ["C3"]))
   tracker.see(["1 C1 load T1", "1 C3 load T1", "2 T1 depart Reno"])
   expect tracker.next_message(acme) is none
 
@@ -166,9 +173,12 @@ test "locations that are off take no room in the queue, and others still get the
 
 test "a first booking isn't a revision, whatever its number" {
   var tracker = with_capacity(9)
-  for _ in 0..2 { _ = tracker.book(booking("S1", "acme", ["C1"], revision: 3)) }
+  for _ in 0..2 {
+    _ = tracker.accept(booking("S1", "acme", ["C1"], revision: 3))
+  }
+
   expect not tracker.ledger.shipments["S1"].is_revised
-  _ = tracker.book(booking("S1", "acme", ["C1"], revision: 4))
+  _ = tracker.accept(booking("S1", "acme", ["C1"], revision: 4))
   expect tracker.ledger.shipments["S1"].is_revised
 }
 
@@ -177,7 +187,7 @@ test "a scan costs no more for the length of the journey, whatever that holds" {
   without_locations: List<Recipient> = each([], [acme])
   var tracker = Tracker.new([(acme, 9), (:dispatchers, 9)], without_locations)
   (is_partly_late, is_damaged) = (each(false, true), each(false, true))
-  _ = tracker.book(booking("S1", "acme", ["C1", "C2"]))
+  _ = tracker.accept(booking("S1", "acme", ["C1", "C2"]))
   tracker.see(["-200000 C1 load T1", "-200000 C2 load T1"])
   for minute in -150_000..0 by 3 {
     var stop: List<Text> = ["{minute} T1 depart Reno", "{minute + 1} T1 arrive Elko"]
@@ -196,7 +206,7 @@ test "a scan costs no more for the length of the journey, whatever that holds" {
 test "only an older version's false delivery has hidden the movements after it" {
   var first = with_capacity(9), is_older = each(true, false)
   var saved = if is_older { [] } else { first.resume() }
-  saved += first.book(booking("S1", "acme", ["C1"]))
+  saved += first.accept(booking("S1", "acme", ["C1"]))
   for text in ["1 P1 load T1", "3 C1 load P1", "4 T1 deliver Wells"] {
     saved += first.add_scan(scan(text), midnight())
   }
