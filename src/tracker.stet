@@ -10,7 +10,7 @@ import ./scans { Scan }
 import ./separation
 import ./shipments { Booking, Shipment }
 
-part guarantees, tracker/bookings
+part guarantees, tracker/bookings, tracker/queues, tracker/cut_lines, tracker/upgrade
 
 // Each case has to hold something, since the journal finds the start of a line by its first object.
 pub type Change =
@@ -23,9 +23,6 @@ pub type Change =
   | mid_line(Bool)
   | upgraded(Rule)
 
-// A rule that was new to the data folder. Any messages before its upgrade were written without it.
-pub type Rule = delivery_empties_trailer
-
 pub data Receipt { to: Recipient, id: Int, at: Moment }
 
 pub Change is Json { is_saved = true }
@@ -34,10 +31,8 @@ pub type Tracker {
   ledger: Ledger,
   outboxes: Outboxes,
   bars: Bars = Bars {},
-  // Whether the output may end with part of a message. It's saved, since the run after a cut may
-  // have nothing to print.
-  pub readonly may_be_mid_line: Bool = false,
-  is_upgraded: Bool = false,
+  pub readonly may_be_mid_line: Bool = false,  // See tracker/cut_lines.stet.
+  is_upgraded: Bool = false,                   // See tracker/upgrade.stet.
 }
   // A shipment that has news for someone is on their waitlist.
   claim every name: Text {
@@ -102,8 +97,6 @@ pub type Tracker {
     every to: Recipient { sent_count(@outboxes, to) == sent_count(old @outboxes, to) }
   }
 
-type Outboxes = Map<Recipient, Outbox>
-
 // A refusal that's remembered is saved like any other change, and bars that booking for good.
 pub table Refusal  | is_remembered: Bool | reason: LogLine {
   unknown_customer | false               | "the customer isn't in the config"
@@ -132,6 +125,16 @@ pub fn Tracker.new(
   }
 }
 
+// Call this after the saved changes have been applied, since a queue may now be larger.
+pub fn Tracker.resume(edit self) -> List<Change> {
+  claim @is_filled()
+
+  var changes = @note_possible_cut()
+  changes += @upgrade_once()
+  changes += @fill_queues(@outboxes.keys())
+  changes
+}
+
 pub fn Tracker.add_scan(edit self, scan: Scan, now: Moment) -> List<Change> {
   claim fails == (scan.at > now + 1h and not (old self).has_seen(scan))
   claim if fails or (old self).has_seen(scan) {
@@ -152,81 +155,11 @@ pub fn Tracker.void(edit self, scan: Scan) -> List<Change> {
   @make(:voided(scan))
 }
 
-pub fn Tracker.mark_sent(edit self, receipt: Receipt) -> List<Change> {
-  claim every to: Recipient {
-    sent_count(@outboxes, to)
-      == sent_count(old @outboxes, to) + if to == receipt.to { 1 } else { 0 }
-  }
-
-  @make(:sent(receipt))
-}
-
-pub fn Tracker.mark_mid_line(edit self, may_be: Bool) -> List<Change> {
-  if may_be == @may_be_mid_line { return [] }
-  @make(:mid_line(may_be))
-}
-
-// Call this after the saved changes have been applied, since a queue may now be larger.
-pub fn Tracker.resume(edit self) -> List<Change> {
-  claim @is_filled()
-
-  var changes = @note_start()
-  changes += @fill_queues(@outboxes.keys())
-  changes
-}
-
-// Makes the changes that follow from how earlier runs left things.
-fn Tracker.note_start(edit self) -> List<Change> {
-  claim have_same_messages(@outboxes, old @outboxes) and identical(@bars, old @bars)
-  claim identical(@ledger.history, old @ledger.history) and @ledger.has_bookings_of(old @ledger)
-  claim if old @ledger.is_in_step() { @ledger.is_in_step() }
-
-  // A message is saved before it's printed, and leaves its queue after. So a run that was cut short
-  // while printing has left one there.
-  is_cut_short = @outboxes.any((_, outbox) => not outbox.queue.is_empty())
-  var changes = List<Change>()
-  if is_cut_short and not @may_be_mid_line { changes.push(:mid_line(true)) }
-  if not @is_upgraded { changes.push(:upgraded(:delivery_empties_trailer)) }
-  for change in changes {
-    prove change is :mid_line(_) | :upgraded(_)
-    _ = @apply(change)
-  }
-
-  changes
-}
-
 // Whether the scan has come in, or a void of it.
 pub fn Tracker.has_seen(self, scan: Scan) -> Bool {
   claim result == (@ledger.history.known.has(scan) or @ledger.history.voided.has(scan))
 
   @ledger.history.has(scan) or @ledger.history.voided.has(scan)
-}
-
-pub fn Tracker.next_message(self, to: Recipient) -> Message? {
-  claim result == log_of(@outboxes, to).get(sent_count(@outboxes, to))
-  claim if result is some(message) {
-    message.to == to and message.id == sent_count(@outboxes, to) + 1
-  }
-
-  (try @outboxes.get(to)).queue.first()
-}
-
-pub fn Tracker.last_sent(self, to: Recipient) -> Moment? { (try @outboxes.get(to)).last_sent }
-
-// The customers who are owed messages, but are no longer in the config.
-pub fn Tracker.stranded(self) -> List<Recipient> {
-  @outboxes.keys().filter(to => not @is_configured(to) and @is_owed_news(to))
-}
-
-fn Tracker.is_owed_news(self, to: Recipient) -> Bool {
-  @next_message(to) is not none
-    or @outboxes[to].waitlist.any(
-      shipment => @ledger.shipments[shipment].next_news(to, @ledger.wants_locations(to)) is not none
-    )
-}
-
-fn Tracker.is_configured(self, to: Recipient) -> Bool {
-  @outboxes.get(to) is some(outbox) and outbox.capacity > 0
 }
 
 fn Tracker.make(edit self, change: Change) -> List<Change> {
@@ -237,63 +170,6 @@ fn Tracker.make(edit self, change: Change) -> List<Change> {
   concerned = @apply(change)
   var changes: List<Change> = [change]
   changes += @fill_queues(concerned)
-  changes
-}
-
-// A shipment goes to the back of the waitlist after each message, so a busy one can't starve the
-// rest.
-fn Tracker.fill_queues(edit self, recipients: [Recipient]) -> List<Change> {
-  claim if old @ledger.is_in_step() { @ledger.is_in_step() }
-  claim identical(@bars, old @bars)
-  claim identical(@ledger.history, old @ledger.history) and @ledger.has_bookings_of(old @ledger)
-  claim every name: Text { @ledger.customer_of(name) == (old @ledger).customer_of(name) }
-  claim stay_within_bounds(@outboxes, old @outboxes)
-  claim every to: Recipient {
-    sent_count(@outboxes, to) == sent_count(old @outboxes, to)
-      and (is_filled_for(@outboxes, to)
-        or not (recipients.has(to) or is_filled_for(old @outboxes, to)))
-  }
-
-  // A message is only queued if there's room, and it's well addressed and true.
-  claim before Outbox.push(target, _) { target.queue.size < target.capacity }
-  claim before Tracker.apply(tracker, change) {
-    change is :queued(message)
-      and tracker.may_queue(message)
-      and tracker.ledger.may_tell(message.shipment, message.news.value)
-      and tracker.is_truthful(message)
-  }
-
-  var changes = List<Change>()
-  for index, to in recipients {
-    invariant stay_within_bounds(@outboxes, old @outboxes)
-    invariant every other: Recipient {
-      sent_count(@outboxes, other) == sent_count(old @outboxes, other)
-        and (is_filled_for(@outboxes, other)
-          or not (recipients[..index].has(other) or is_filled_for(old @outboxes, other)))
-    }
-
-    spec before = @outboxes
-    while @outboxes[to].next_waiting() is some(shipment) {
-      invariant stay_within_bounds(@outboxes, before)
-      invariant sent_count(@outboxes, to) == sent_count(before, to)
-      invariant every other: Recipient {
-        other == to or identical(@outboxes.get(other), before.get(other))
-      }
-
-      news = @ledger.shipments[shipment].next_news(to, @ledger.wants_locations(to)) else continue
-
-      // It rejoins here, since the tracker's claims have to hold when `apply` is called.
-      @outboxes[to].join_waitlist(shipment)
-      message = Message { to, id: @outboxes[to].last_id + 1, shipment, news: format.Flat(news) }
-      proof @due_news_is_truthful(message)
-      change = Change.queued(message)
-      _ = @apply(change)
-      changes.push(change)
-    }
-
-    proof bounds_carry_over(old @outboxes, before, @outboxes)
-  }
-
   changes
 }
 
@@ -388,51 +264,4 @@ pub fn Tracker.apply(edit self, change: Change) -> List<Recipient> {
       join_waitlists(edit @outboxes, @ledger, @ledger.shipments.keys())
     }
   }
-}
-
-// The tracker's own messages are proved to pass, so this is a check on those that were saved.
-fn Tracker.may_queue(self, message: Message) -> Bool {
-  @ledger.shipments.get(message.shipment) is some(shipment)
-    and shipment.concerns(message.to)
-    and message.news.value.is_alert() == (message.to is :dispatchers)
-}
-
-// Returns the recipients whose waitlists the shipments have joined.
-fn join_waitlists(edit outboxes: Outboxes, ledger: Ledger, affected: [Text]) -> List<Recipient> {
-  claim have_same_messages(outboxes, old outboxes)
-  claim every name: Text {
-    every to: Recipient {
-      is_waiting(outboxes, name, to)
-        == (is_waiting(old outboxes, name, to)
-          or (affected.has(name) and hears_of(ledger, name, to)))
-    }
-  }
-
-  claim every to: Recipient {
-    result.has(to) or identical(outboxes.get(to), (old outboxes).get(to))
-  }
-
-  var concerned = Set<Recipient>()
-  for index, shipment in affected {
-    invariant have_same_messages(outboxes, old outboxes)
-    invariant every name: Text {
-      every to: Recipient {
-        is_waiting(outboxes, name, to)
-          == (is_waiting(old outboxes, name, to)
-            or (affected[..index].has(name) and hears_of(ledger, name, to)))
-      }
-    }
-
-    invariant every to: Recipient {
-      concerned.has(to) or identical(outboxes.get(to), (old outboxes).get(to))
-    }
-
-    for to in [Recipient.customer(ledger.shipments[shipment].customer), Recipient.dispatchers] {
-      // A customer who has left the config has no room, so their shipments keep waiting.
-      outboxes.get_or_insert(to, Outbox.new(0)).join_waitlist(shipment)
-      concerned.add(to)
-    }
-  }
-
-  concerned.keys()
 }
