@@ -2,9 +2,12 @@
 import json
 import random
 import server/scenarios {
-  CommandResult, FakeResponse, PeerRequest, Peers, peer_address, set_peer, becomes_true,
-  run_command, start_command, wait, write_file, read_file, remove_file, move_clock, set_disk_fault,
-  power_loss,
+  CommandResult, FakeResponse, PeerRequest, Peers, set_peer, becomes_true, run_command,
+  start_command, wait, write_file, read_file, remove_file, move_clock, set_disk_fault, power_loss,
+}
+import ./end_to_end/configs {
+  Config, Entry, config_text, locations_off, one_a_minute, posting, printing, printing_with_bolt,
+  write_config,
 }
 import ./examples { news_text, scan, unit }
 import ./messages { Message }
@@ -12,19 +15,8 @@ import ./scans { Reading }
 
 const command = "config.json data"
 
-fn printing_config(acme_options: Str) -> Text {
-  `{"dispatchers":{"send_to":"stdout"},"customers":{"acme":{"send_to":"stdout"`
-    + acme_options
-    + `}}}`
-}
-
-fn with_printing(acme_options: Str, scene: fn()) {
-  scenarios.run(
-    main,
-    autostart: false,
-    files: [("config.json", printing_config(acme_options))],
-    scene,
-  )
+fn with_config(config: Config, scene: fn()) {
+  scenarios.run(main, autostart: false, files: [("config.json", config_text(config))], scene)
 }
 
 fn booking_line(shipment: Str, customer: Str, labels: [Str]) -> Text {
@@ -66,7 +58,7 @@ fn run_after_cut() -> List<Text> {
 }
 
 test "a later run repairs the story, and input that's given again sends nothing" with scenarios {
-  with_printing("", () => {
+  with_config(printing(), () => {
     first = booking_line("S1", "acme", ["C1"])
       + scan_lines(["1 C1 load P1", "2 P1 load T1", "5 T1 depart Reno", "6 T2 depart Reno"])
     expect run_quietly(first) == ["1 S1 location: 5 T1 depart Reno (C1)"]
@@ -79,7 +71,7 @@ test "a later run repairs the story, and input that's given again sends nothing"
 }
 
 test "a bad line is reported, and the rest are used" with scenarios {
-  with_printing("", () => {
+  with_config(printing(), () => {
     input = "\n\{\n"
       + booking_line("S1", "nobody", ["C1"])
       + booking_line("S1", "acme", [])
@@ -97,7 +89,7 @@ test "a bad line is reported, and the rest are used" with scenarios {
 }
 
 test "a line with an unknown field, or from the future, is refused" with scenarios {
-  with_printing("", () => {
+  with_config(printing(), () => {
     booking = booking_line("S1", "acme", ["C1"])
     delivery = scan_lines(["1 C1 deliver Shop"])
     ahead = Frozen.of(Reading { ..scan("1 C1 arrive Ely").value, at: Clock.now() + 61m })
@@ -115,7 +107,7 @@ test "a line with an unknown field, or from the future, is refused" with scenari
 }
 
 test "a queue holds 100 messages unless the config says otherwise" with scenarios {
-  with_printing(`,"interval_ms":60000`, () => {
+  with_config(printing([one_a_minute]), () => {
     process = start_command(command)
     process.type_text(booking_line("S1", "acme", ["C1"]) + scan_lines(["0 C1 damage wet"]))
     wait(1s)
@@ -130,7 +122,7 @@ test "a queue holds 100 messages unless the config says otherwise" with scenario
 }
 
 test "the pace carries over a stop by SIGTERM, and a second worker is kept out" with scenarios {
-  with_printing(`,"interval_ms":60000`, () => {
+  with_config(printing([one_a_minute]), () => {
     input =
       booking_line("S1", "acme", ["C1"]) + scan_lines(["1 C1 damage wet", "2 C1 deliver Shop"])
     first = start_command(command, piped_input: input)
@@ -150,7 +142,7 @@ test "the pace carries over a stop by SIGTERM, and a second worker is kept out" 
 }
 
 test "setting the clock back between runs costs only one interval" with scenarios {
-  with_printing(`,"interval_ms":60000`, () => {
+  with_config(printing([one_a_minute]), () => {
     input = booking_line("S1", "acme", ["C1"]) + scan_lines(["1 C1 damage wet"])
     expect run_quietly(input).size == 1
     move_clock(-24h)
@@ -162,7 +154,7 @@ test "setting the clock back between runs costs only one interval" with scenario
 }
 
 test "a message that can't be printed is kept for the next run" with scenarios {
-  with_printing("", () => {
+  with_config(printing(), () => {
     process = start_command(command)
     process.close_output()
     process.type_text(booking_line("S1", "acme", ["C1"]) + scan_lines(["1 C1 deliver Shop"]))
@@ -173,7 +165,7 @@ test "a message that can't be printed is kept for the next run" with scenarios {
 
 test "however the tasks take turns, a run that ends well leaves nothing to send again"
     with scenarios {
-  with_printing("", () => {
+  with_config(printing(), () => {
     input =
       booking_line("S1", "acme", ["C1"]) + scan_lines(["1 C1 damage wet", "2 C1 deliver Shop"])
     expect simulate(only: [], () => run_quietly(input)).size == 2
@@ -182,7 +174,7 @@ test "however the tasks take turns, a run that ends well leaves nothing to send 
 }
 
 test "a stop during a slow save loses nothing that was read, and repeats nothing" with scenarios {
-  with_printing("", () => {
+  with_config(printing(), () => {
     process = start_command(command)
     wait(1s)
     set_disk_fault(:slow(2s))
@@ -199,15 +191,15 @@ test "a stop during a slow save loses nothing that was read, and repeats nothing
 }
 
 test "a customer who is left out of the config for a while loses nothing" with scenarios {
-  with_printing("", () => {
+  with_config(printing(), () => {
     expect run_quietly(booking_line("S1", "acme", ["C1"])).is_empty()
-    write_file("config.json", `{"dispatchers":{"send_to":"stdout"},"customers":{}}`)
+    write_config(Config { acme: none })
     expect run_command(command) == CommandResult {}
     expect run_command(command, input: scan_lines(["1 C1 deliver Shop"])).stdout == ""
     expect run_command(command).stderr
       .contains("isn't in the config, so their messages are being kept")
 
-    write_file("config.json", printing_config(""))
+    write_config(printing())
     expect run_quietly("") == ["1 S1 delivered: 1 C1 deliver Shop (C1)"]
     expect run_quietly("").is_empty()
   })
@@ -215,7 +207,7 @@ test "a customer who is left out of the config for a while loses nothing" with s
 
 test "a mistake in the config is named" with scenarios {
   (name, value) = each(("queue_size", 0), ("interval_ms", -1), ("queue", 5))
-  with_printing(",\"{name}\":{value}", () => {
+  with_config(printing(["\"{name}\":{value}"]), () => {
     result = run_command(command)
     expect result.exit_code == 2 and result.stderr.contains(name)
   })
@@ -260,28 +252,6 @@ with Peers = Servers {}
 fn accepted_by(name: Str) -> List<PeerRequest> { Peers.accepted.get(name) else [] }
 fn heard_by(name: Str) -> List<Text> { accepted_by(name).map(request => summary(request.body)) }
 
-fn with_servers(acme_queue_size: Int = 1, acme_locations: Bool = true, scene: fn()) {
-  config = json
-    .object()
-    .object("dispatchers", json.object().put("send_to", peer_address("dispatchers")))
-    .object(
-      "customers",
-      json
-        .object()
-        .object(
-          "acme",
-          json.object()
-            .put("send_to", peer_address("acme"))
-            .put("queue_size", acme_queue_size)
-            .put("interval_ms", 5000)
-            .put("locations", acme_locations),
-        )
-        .object("bolt", json.object().put("send_to", peer_address("bolt")).put("interval_ms", 200)),
-    )
-    .finish()
-  scenarios.run(main, autostart: false, files: [("config.json", config)], scene)
-}
-
 // One of acme's cartons is left behind, or so it seems until the last scan.
 fn shared_trailer() -> Text {
   booking_line("S1", "acme", ["C1", "C2"]) + booking_line("S2", "bolt", ["C3"]) + scan_lines([
@@ -308,7 +278,7 @@ const for_dispatchers: List<Text> = [
 ]
 
 test "each customer has their own pace" with scenarios {
-  with_servers(() => {
+  with_config(posting(), () => {
     expect run_command(command, input: shared_trailer()) == CommandResult {}
     for (name, interval) in [("acme", 5s), ("bolt", 200ms)] {
       times = accepted_by(name).map(request => request.at)
@@ -321,7 +291,7 @@ test "each customer has their own pace" with scenarios {
 }
 
 test "a customer whose server fails holds up nobody else, and catches up" with scenarios {
-  with_servers(() => {
+  with_config(posting(), () => {
     set_peer("acme", each(:stall, :down, :status(400), :status(503)))
     process = start_command(command, piped_input: shared_trailer())
     wait(2s)
@@ -336,7 +306,7 @@ test "a customer whose server fails holds up nobody else, and catches up" with s
 
 test "a server that asks for a pause gets one"
     with scenarios, Peers = Servers { refusals: [busy_for(90)] } {
-  with_servers(() => {
+  with_config(posting(), () => {
     process = start_command(
       command,
       piped_input: booking_line("S2", "bolt", ["C3"]) + scan_lines(["1 C3 deliver Mill"]),
@@ -364,12 +334,12 @@ test "retries double from 1 s to 5 minutes, and keep to the customer's pace"
     ("bolt", [1, 2, 4, 8, 16, 32, 64, 128, 256, 300, 300]),
     ("acme", [5, 5, 5, 8, 16, 32, 64, 128, 256, 300, 300]),
   )
-  with_servers(() => { expect seconds_between_tries(customer) == waits })
+  with_config(posting(), () => { expect seconds_between_tries(customer) == waits })
 }
 
 test "a pause that's asked for lasts at most a day"
     with scenarios, Peers = Servers { refusals: [busy_for(1_000_000)] } {
-  with_servers(() => { expect seconds_between_tries("bolt") == [86_400] })
+  with_config(posting(), () => { expect seconds_between_tries("bolt") == [86_400] })
 }
 
 test "a try that isn't answered in 10 s has failed"
@@ -380,7 +350,7 @@ test "a try that isn't answered in 10 s has failed"
           FakeResponse { status: 500, delay_ms: 9_000 },
         ],
       } {
-  with_servers(() => { expect seconds_between_tries("bolt") == [10 + 1, 9 + 2] })
+  with_config(posting(), () => { expect seconds_between_tries("bolt") == [10 + 1, 9 + 2] })
 }
 
 test "a redirect is a refusal, and isn't followed"
@@ -388,13 +358,13 @@ test "a redirect is a refusal, and isn't followed"
       Peers = Servers {
         refusals: [FakeResponse { status: 307, headers: [("location", "/elsewhere")] }],
       } {
-  with_servers(() => {
+  with_config(posting(), () => {
     expect seconds_between_tries("bolt") == [1] and Peers.tries[1].route == Peers.tries[0].route
   })
 }
 
 test "recipients who share a server never share an idempotency key" with scenarios {
-  with_servers(() => {
+  with_config(posting(), () => {
     expect run_command(command, input: shared_trailer()) == CommandResult {}
     keys = Peers.tries.filter_map(request => request.header("idempotency-key"))
     expect Set.of(keys).size == for_acme.size + for_bolt.size + for_dispatchers.size
@@ -429,7 +399,7 @@ fn run_in(folder: Str, lines: [Str]) -> CommandResult {
 
 test "a new data folder's first message doesn't pass for the old one's"
     with scenarios, Peers = Servers { may_reuse_numbers: true } {
-  with_servers(() => {
+  with_config(posting(), () => {
     expect run_in("old", [s1_booking, c1_arrival]) == CommandResult {}
     expect run_in("new", [s1_booking, c1_delivery]) == CommandResult {}
     expect posts(accepted_by("acme")) == [first_location, first_delivered]
@@ -448,7 +418,7 @@ fn damage_journal_at(line_number: Int) {
 
 test "a message doesn't pass for one that was on a damaged last line"
     with scenarios, Peers = Servers { may_reuse_numbers: true } {
-  with_servers(() => {
+  with_config(posting(), () => {
     for line in [s1_booking, c1_arrival] { expect run_in("data", [line]) == CommandResult {} }
     expect journal_text().lines()[2].contains("location")
     damage_journal_at(3)
@@ -460,7 +430,7 @@ test "a message doesn't pass for one that was on a damaged last line"
 }
 
 test "each data folder numbers its own printed lines" with scenarios {
-  with_printing("", () => {
+  with_config(printing(), () => {
     second_delivered = first_delivered.body.replace(`"id":1`, `"id":2`)
     expect run_in("old", [s1_booking, c1_arrival])
       == CommandResult { stdout: "{first_location.body}\n" }
@@ -473,7 +443,7 @@ test "each data folder numbers its own printed lines" with scenarios {
 
 test "a message has the same key and text on a retry, or after a crash"
     with scenarios, Peers = Servers { refusals: [FakeResponse { status: 400 }] } {
-  with_servers(() => {
+  with_config(posting(), () => {
     process = start_command(command, piped_input: "{s1_booking}\n{c1_arrival}\n")
     expect becomes_true(500ms, () => Peers.tries.size == 1)
     crashes = each(false, true)
@@ -492,7 +462,7 @@ test "a message has the same key and text on a retry, or after a crash"
 const old_journal_line = `37484819 [{"booked":{"shipment":"S1","customer":"acme","pieces":["carton:C1","carton:C2"]}},{"scanned":{"type":"arrive","at":"2025-01-06T09:00:00.000Z","unit":"carton:C1","place":"Reno"}},{"queued":{"type":"location","to":{"customer":"acme"},"id":1,"shipment":"S1","scan":{"type":"arrive","at":"2025-01-06T09:00:00.000Z","unit":"carton:C1","place":"Reno"},"pieces":["carton:C1"]}},{"queued":{"type":"separated","to":"dispatchers","id":1,"shipment":"S1","last_seen":[{"scan":{"type":"arrive","at":"2025-01-06T09:00:00.000Z","unit":"carton:C1","place":"Reno"},"pieces":["carton:C1"]}],"never_seen":["carton:C2"]}}]`
 
 test "the messages that an older version queued are keyed by their bodies too" with scenarios {
-  with_servers(() => {
+  with_config(posting(), () => {
     write_file("data/journal", "{old_journal_line}\n")
     expect run_command(command) == CommandResult {}
     expect posts(accepted_by("acme")) == [first_location]
@@ -510,7 +480,7 @@ type Runs = List<Run> where 2 <= it.size <= 5
 test "whatever happens to the data folder, posts share a key just if they share their text" (
   runs: Runs,
 ) with scenarios, Peers = Servers { may_reuse_numbers: true } {
-  with_servers(() => {
+  with_config(posting(), () => {
     for run in runs {
       backup = journal_text()
       carton = if run.is_first_carton { "C1" } else { "C2" }
@@ -535,7 +505,7 @@ test "whatever happens to the data folder, posts share a key just if they share 
 }
 
 test "whatever fails, everyone gets the same messages in the same order" with scenarios {
-  with_servers(acme_queue_size: 100, () => {
+  with_config(posting(acme_queue_size: 100), () => {
     _ = simulate(() => run_command(command, input: shared_trailer()))
     expect run_command(command, input: shared_trailer()).exit_code == 0
     expect heard_by("bolt") == for_bolt and heard_by("dispatchers") == for_dispatchers
@@ -554,7 +524,7 @@ test "whatever fails, everyone gets the same messages in the same order" with sc
 // How a backlog's news is grouped into messages depends on when its queue has room, so this looks
 // at each carton.
 test "whatever fails, a backlog skips no damage, correction or delivery" with scenarios {
-  with_servers(() => {
+  with_config(posting(), () => {
     _ = simulate(() => run_command(command, input: shared_trailer()))
     expect run_command(command, input: shared_trailer()).exit_code == 0
     expect heard_by("bolt") == for_bolt and heard_by("dispatchers") == for_dispatchers
@@ -573,79 +543,40 @@ test "whatever fails, a backlog skips no damage, correction or delivery" with sc
   })
 }
 
-test "a destination has to be stdout or a URL" with scenarios {
-  with_servers(() => {
-    write_file("config.json", `{"dispatchers":{"send_to":"fax"},"customers":{}}`)
-    expect run_command(command) == CommandResult {
+const after_schemes: List<Text> = [
+  "acme.test", "[::1]:9/ws", "127.0.0.1:9/ws", "127.0.0.1:9/status",
+  "acme.test/?from=ws://a&to=http://b",
+]
+
+fn each_url(schemes: [Str]) -> Text { "{each(schemes)}://{each(after_schemes)}" }
+
+test "any http or https URL is accepted as a send_to, even in capitals" with scenarios {
+  entry = Entry { send_to: each_url(["http", "https", "HTTP", "hTTpS"]) }
+  config = each(
+    Config { acme: entry },
+    Config { dispatchers: entry },
+    Config { dispatchers: entry, acme: Entry { send_to: "https://127.0.0.1:9/status" } },
+  )
+  with_config(config, () => { expect run_command(command) == CommandResult {} })
+}
+
+test "any other send_to but stdout is refused by name, before any input is used" with scenarios {
+  schemes: List<Str> = [
+    "ws", "wss", "WS", "Wss", "ftp", "file", "h2c", "httpx", "http+unix", "shttp", "stdout", "",
+  ]
+  entry = Entry { send_to: if each(true, false) { each_url(schemes) } else { "fax" } }
+  (config, recipient) = each(
+    (Config { acme: entry }, "customer:acme"),
+    (Config { dispatchers: entry }, "dispatchers"),
+    (Config { dispatchers: entry, acme: none }, "dispatchers"),
+  )
+  with_config(config, () => {
+    refusal = CommandResult {
       exit_code: 2,
-      stderr: "freight: the send_to of dispatchers must be stdout, or an http or https URL\n",
+      stderr: "freight: the send_to of {recipient} must be stdout, or an http or https URL\n",
     }
-  })
-}
 
-fn write_config(dispatchers: Str, acme: Str) {
-  config = json
-    .object()
-    .object("dispatchers", json.object().put("send_to", dispatchers))
-    .object("customers", json.object().object("acme", json.object().put("send_to", acme)))
-  write_file("config.json", config.finish())
-}
-
-fn refusal_of(recipient: Str) -> CommandResult {
-  CommandResult {
-    exit_code: 2,
-    stderr: "freight: the send_to of {recipient} must be stdout, or an http or https URL\n",
-  }
-}
-
-test "a WebSocket address is refused as an FTP one is" with scenarios {
-  with_printing("", () => {
-    address = "{each("ftp", "ws", "wss")}://127.0.0.1:9/status"
-    write_config(dispatchers: "stdout", acme: address)
-    expect run_command(command) == refusal_of("customer:acme")
-
-    write_config(dispatchers: address, acme: "stdout")
-    expect run_in("data", [s1_booking, c1_delivery]) == refusal_of("dispatchers")
-  })
-}
-
-test "an http or https URL is accepted, even in capitals" with scenarios {
-  with_printing("", () => {
-    write_config(dispatchers: "HTTP://127.0.0.1:9/ws", acme: "https://127.0.0.1:9/status")
-    expect run_command(command) == CommandResult {}
-  })
-}
-
-test "of all the URLs, the worker starts with just the http and https ones" with scenarios {
-  is_http = each(true, false)
-  scheme = if is_http {
-    each("http", "https", "HTTP", "hTTpS")
-  } else {
-    each(
-      "ws",
-      "wss",
-      "WS",
-      "Wss",
-      "ftp",
-      "file",
-      "h2c",
-      "httpx",
-      "http+unix",
-      "shttp",
-      "stdout",
-      "",
-    )
-  }
-
-  rest = each("acme.test", "[::1]:9/ws", "acme.test/?from=ws://a&to=http://b")
-  with_printing("", () => {
-    write_config(dispatchers: "stdout", acme: "{scheme}://{rest}")
-    expect run_command(command)
-      == if is_http { CommandResult {} } else { refusal_of("customer:acme") }
-
-    write_config(dispatchers: "{scheme}://{rest}", acme: "stdout")
-    expect run_command(command)
-      == if is_http { CommandResult {} } else { refusal_of("dispatchers") }
+    expect run_command(command) == refusal and run_in("data", [s1_booking, c1_delivery]) == refusal
   })
 }
 
@@ -653,7 +584,7 @@ fn void_of(scan_json: Str) -> Text { `{"type":"void","scan":` + scan_json + "}\n
 fn void_line(text: Str) -> Text { void_of(json.encode(scan(text))) }
 
 test "a voided delivery gives way to the real one, and stays voided in a later run" with scenarios {
-  with_printing("", () => {
+  with_config(printing(), () => {
     booking = booking_line("S1", "acme", ["C1"])
     trip = [
       "1 C1 load T1", "2 T1 depart Reno", "3 T1 deliver Elko", "4 T1 depart Elko",
@@ -674,7 +605,7 @@ test "a voided delivery gives way to the real one, and stays voided in a later r
 }
 
 test "a void that comes before its scan is logged once and kept, whatever its date" with scenarios {
-  with_printing("", () => {
+  with_config(printing(), () => {
     ahead = `{"type":"arrive","at":"2125-01-06T09:00:00Z","unit":"trailer:T1","place":"Ely"}`
     in_another_zone =
       `{"type":"load","at":"2027-01-04T16:02:00-08:00","unit":"carton:C1","into":"trailer:T2"}`
@@ -696,7 +627,7 @@ test "a void that comes before its scan is logged once and kept, whatever its da
 }
 
 test "voiding a pallet's loading puts its cartons back on the other trailer" with scenarios {
-  with_printing("", () => {
+  with_config(printing(), () => {
     input = booking_line("S1", "acme", ["C1", "C2"])
       + scan_lines([
         "1 C1 load P1", "1 C2 load P1", "2 P1 load T1", "3 P1 load T2", "4 T1 depart Reno",
@@ -717,7 +648,7 @@ test "voiding a pallet's loading puts its cartons back on the other trailer" wit
 
 test "a scan that's copied from a message is voided, and one a microsecond later isn't"
     with scenarios {
-  with_printing("", () => {
+  with_config(printing(), () => {
     first = run_in("data", [s1_booking, c1_arrival.replace(":00Z", ":00.1234567Z")])
     printed = json.parse(first.stdout)
     expect run_quietly(void_of(printed.at("scan").json().text())) is [correction]
@@ -728,7 +659,7 @@ test "a scan that's copied from a message is voided, and one a microsecond later
 }
 
 test "a void of any other form is refused" with scenarios {
-  with_printing("", () => {
+  with_config(printing(), () => {
     bad_line: Text = each(
       `{"type":"void"}` + "\n",
       void_of("null"),
@@ -751,7 +682,7 @@ fn revision_line(shipment: Str, revision: Int, labels: [Str], customer: Str = "a
 }
 
 test "revisions complete a shipment and reopen it, and a lower one is ignored" with scenarios {
-  with_printing("", () => {
+  with_config(printing(), () => {
     input = booking_line("S1", "acme", ["C1", "C2"])
       + scan_lines(["1 C1 deliver Elko"])
       + revision_line("S1", 2, ["C1"])
@@ -770,7 +701,7 @@ test "revisions complete a shipment and reopen it, and a lower one is ignored" w
 }
 
 test "a dropped carton takes its scans to another shipment" with scenarios {
-  with_printing("", () => {
+  with_config(printing(), () => {
     input = booking_line("S1", "acme", ["C1"])
       + scan_lines(["1 C1 arrive Reno", "2 C2 arrive Elko", "3 C2 damage wet"])
       + revision_line("S1", 2, ["C2"])
@@ -787,7 +718,7 @@ test "a dropped carton takes its scans to another shipment" with scenarios {
 }
 
 test "an emptied shipment hears nothing until its carton is added back" with scenarios {
-  with_printing("", () => {
+  with_config(printing(), () => {
     input = booking_line("S1", "acme", ["C1"])
       + scan_lines(["1 C1 deliver Elko"])
       + revision_line("S1", 2, [])
@@ -805,11 +736,11 @@ test "an emptied shipment hears nothing until its carton is added back" with sce
 }
 
 test "a refused revision changes nothing, and doesn't use up its number" with scenarios {
-  with_printing(`},"beta":{"send_to":"stdout"`, () => {
+  with_config(printing_with_bolt(), () => {
     input = booking_line("S1", "acme", ["C1"])
       + booking_line("S2", "acme", ["C2"])
       + revision_line("S1", 2, ["C1", "C2"])
-      + revision_line("S1", 2, ["C1"], customer: "beta")
+      + revision_line("S1", 2, ["C1"], customer: "bolt")
       + revision_line("S1", 1, ["C3"])
       + revision_line("S1", 0, ["C3"])
       + booking_line("S3", "acme", [])
@@ -826,7 +757,7 @@ test "a refused revision changes nothing, and doesn't use up its number" with sc
 }
 
 test "a revision has to be a whole number from 1" with scenarios {
-  with_printing("", () => {
+  with_config(printing(), () => {
     revision = each("0", "-1", "1.5", `"2"`, "null", "true")
     result = run_in("data", [s1_booking.replace("}", ",\"revision\":{revision}}"), c1_arrival])
     expect result.exit_code == 1 and result.stdout == "" and result.stderr.contains("revision")
@@ -834,7 +765,7 @@ test "a revision has to be a whole number from 1" with scenarios {
 }
 
 test "a booking in an older version's journal is revision 1" with scenarios {
-  with_servers(() => {
+  with_config(posting(), () => {
     write_file("data/journal", "{old_journal_line}\n")
     expect run_command(command, input: revision_line("S1", 1, ["C2"])).exit_code == 1
     expect run_command(command, input: revision_line("S1", 2, ["C2"])) == CommandResult {}
@@ -843,7 +774,7 @@ test "a booking in an older version's journal is revision 1" with scenarios {
 }
 
 test "a dropped carton's new customer doesn't wait for the old one's correction" with scenarios {
-  with_servers(() => {
+  with_config(posting(), () => {
     set_peer("acme", :down)
     input = booking_line("S1", "acme", ["C1"])
       + scan_lines(["1 C1 arrive Reno", "2 C1 damage wet"])
@@ -864,7 +795,7 @@ test "a dropped carton's new customer doesn't wait for the old one's correction"
 }
 
 test "whatever fails, what's taken back is withdrawn once, and stays taken back" with scenarios {
-  with_servers(acme_queue_size: 100, () => {
+  with_config(posting(acme_queue_size: 100), () => {
     first =
       booking_line("S1", "acme", ["C1"]) + scan_lines(["1 C1 arrive Reno", "2 C1 deliver Reno"])
     mends = void_line("2 C1 deliver Reno")
@@ -883,10 +814,8 @@ test "whatever fails, what's taken back is withdrawn once, and stays taken back"
   })
 }
 
-const locations_off = `,"locations":false`
-
 test "with locations off, a customer hears just of damage and deliveries" with scenarios {
-  with_printing(locations_off, () => {
+  with_config(printing([locations_off]), () => {
     input = booking_line("S1", "acme", ["C1", "C2"]) + scan_lines([
       "1 C1 load P1", "2 C2 load P1", "4 T1 depart Reno", "5 T1 damage wet", "3 P1 load T1",
       "6 T1 arrive Elko", "7 C1 deliver Elko", "8 C2 deliver Elko",
@@ -900,7 +829,7 @@ test "with locations off, a customer hears just of damage and deliveries" with s
 }
 
 test "with locations off, a voided delivery's correction adds no movement" with scenarios {
-  with_printing(locations_off, () => {
+  with_config(printing([locations_off]), () => {
     input = booking_line("S1", "acme", ["C1"])
       + scan_lines(["1 C1 load T1", "2 T1 depart Reno", "3 T1 deliver Ely", "4 T1 arrive Elko"])
       + void_line("3 T1 deliver Ely")
@@ -914,7 +843,7 @@ test "with locations off, a voided delivery's correction adds no movement" with 
 }
 
 test "with locations off, a revision is only told if it changes what was said" with scenarios {
-  with_printing(locations_off, () => {
+  with_config(printing([locations_off]), () => {
     input = booking_line("S1", "acme", ["C1", "C2"])
       + scan_lines(["1 C1 load P1", "2 C2 load P1", "3 P1 depart Reno"])
       + revision_line("S1", 2, ["C1"])
@@ -929,16 +858,16 @@ test "with locations off, a revision is only told if it changes what was said" w
 }
 
 test "each start reads the setting, and turning locations on catches up" with scenarios {
-  with_printing(locations_off, () => {
+  with_config(printing([locations_off]), () => {
     input = booking_line("S1", "acme", ["C1"])
       + scan_lines(["1 C1 load T1", "2 T1 depart Reno", "3 T1 arrive Elko"])
     expect run_quietly(input).is_empty()
 
-    write_file("config.json", printing_config(each(`,"locations":true`, "")))
+    write_config(each(printing([`"locations":true`]), printing()))
     expect run_quietly(scan_lines(["4 T1 depart Elko"]))
       == ["1 S1 location: 3 T1 arrive Elko (C1)", "2 S1 location: 4 T1 depart Elko (C1)"]
 
-    write_file("config.json", printing_config(locations_off))
+    write_config(printing([locations_off]))
     expect run_quietly(scan_lines(["5 T1 arrive Ely", "6 C1 deliver Ely"]))
       == ["3 S1 delivered: 6 C1 deliver Ely (C1)"]
   })
@@ -946,7 +875,7 @@ test "each start reads the setting, and turning locations on catches up" with sc
 
 test "a location that was queued is still sent with locations off, and withdrawn if it's voided"
     with scenarios {
-  with_printing(locations_off, () => {
+  with_config(printing([locations_off]), () => {
     write_file("data/journal", "{old_journal_line}\n")
     expect run_command(command).stdout.lines().has(first_location.body)
     expect run_quietly(void_of(c1_arrival)).filter(text => not text.contains("reunited"))
@@ -957,7 +886,7 @@ test "a location that was queued is still sent with locations off, and withdrawn
 }
 
 test "a location that isn't sent takes no pause" with scenarios {
-  with_printing(locations_off + `,"interval_ms":60000,"queue_size":1`, () => {
+  with_config(printing([locations_off, one_a_minute, `"queue_size":1`]), () => {
     input = booking_line("S1", "acme", ["C1"])
       + scan_lines(["2 C1 arrive Reno", "1 C1 depart Ely", "3 C1 deliver Reno"])
     process = start_command(command, piped_input: input)
@@ -968,7 +897,7 @@ test "a location that isn't sent takes no pause" with scenarios {
 
 test "locations has to be true or false" with scenarios {
   value = each(`"no"`, `"false"`, "0", "null", "[]")
-  with_printing(",\"locations\":{value}", () => {
+  with_config(printing(["\"locations\":{value}"]), () => {
     result = run_command(command)
     expect result.exit_code == 2 and result.stdout == "" and result.stderr.contains("locations")
   })
@@ -976,8 +905,7 @@ test "locations has to be true or false" with scenarios {
 
 test "the dispatchers have no setting for locations" with scenarios {
   value = each("false", "true", "null")
-  with_printing("", () => {
-    write_file("config.json", printing_config("").replace(`"},`, "\",\"locations\":{value}},"))
+  with_config(Config { dispatchers: Entry { settings: ["\"locations\":{value}"] } }, () => {
     result = run_command(command)
     expect result.exit_code == 2 and result.stdout == ""
     expect result.stderr.contains("the name at column 36 isn't allowed here")
@@ -986,7 +914,7 @@ test "the dispatchers have no setting for locations" with scenarios {
 
 test "whatever fails, locations that are off cost no report, and others hear the same"
     with scenarios {
-  with_servers(acme_locations: false, () => {
+  with_config(posting(acme_locations: false), () => {
     _ = simulate(() => run_command(command, input: shared_trailer()))
     expect run_command(command, input: shared_trailer()).exit_code == 0
     expect heard_by("bolt") == for_bolt and heard_by("dispatchers") == for_dispatchers
@@ -1015,7 +943,7 @@ fn reused_pallet() -> Text {
 }
 
 test "a pallet that was delivered with its trailer doesn't go on with it" with scenarios {
-  with_printing("", () => {
+  with_config(printing(), () => {
     expect run_quietly(reused_pallet()) == [
       "1 S1 delivered: 3 T1 deliver Elko (C1)",
       "2 S2 location: 8 T2 depart Elko (C2)",
@@ -1025,7 +953,7 @@ test "a pallet that was delivered with its trailer doesn't go on with it" with s
 }
 
 test "a trailer's late delivery takes its pallet out, and a void puts it back" with scenarios {
-  with_printing("", () => {
+  with_config(printing(), () => {
     input = booking_line("S2", "acme", ["C2"]) + scan_lines([
       "2 P1 load T1", "4 C2 load P1", "5 T1 depart Reno", "6 T1 deliver Wells", "3 T1 deliver Elko",
     ])
@@ -1041,7 +969,7 @@ test "a trailer's late delivery takes its pallet out, and a void puts it back" w
 
 test "a pallet that's loaded again stays aboard when its cartons are delivered singly"
     with scenarios {
-  with_printing("", () => {
+  with_config(printing(), () => {
     input = booking_line("S2", "acme", ["C2"]) + booking_line("S3", "acme", ["C3"]) + scan_lines([
       "1 P1 load T1", "1 T1 deliver Elko", "2 C2 load P1", "3 T1 depart Elko", "4 P1 load T1",
       "5 T1 depart Reno", "6 C2 deliver Ely", "8 C3 load P1", "9 T1 depart Ely",
@@ -1062,7 +990,7 @@ const misleading_journal: List<Text> = [
 ]
 
 test "whoever an older version told of a false delivery is put right at the start" with scenarios {
-  with_printing("", () => {
+  with_config(printing(), () => {
     write_file("data/journal", misleading_journal.join("\n") + "\n")
     expect run_quietly("") == [
       "3 S2 correction: not 5 T1 depart Reno (C2), not 6 T1 deliver Wells (C2), 8 T2 depart Elko (C2)",
@@ -1072,12 +1000,10 @@ test "whoever an older version told of a false delivery is put right at the star
   })
 }
 
-const with_bolt = `},"bolt":{"send_to":"stdout"`
-
 const refused_before = "was refused: this booking was refused before for another shipment's carton, so use a higher revision"
 
 test "a booking that was refused for another shipment's carton stays refused" with scenarios {
-  with_printing(with_bolt, () => {
+  with_config(printing_with_bolt(), () => {
     mistake = booking_line("S2", "bolt", ["C1"])
     input = booking_line("S1", "acme", ["C1"])
       + scan_lines(["3 C1 deliver Elko"])
@@ -1097,7 +1023,7 @@ test "a booking that was refused for another shipment's carton stays refused" wi
 }
 
 test "a refused booking is known in any order, and other pieces are judged afresh" with scenarios {
-  with_printing(with_bolt, () => {
+  with_config(printing_with_bolt(), () => {
     again = revision_line("S2", 1, ["C2", "C1"], customer: "bolt")
     input = booking_line("S1", "acme", ["C1"])
       + booking_line("S2", "bolt", ["C1", "C2"])
@@ -1124,7 +1050,7 @@ fn random_booking_line(edit rng: random.Rng) -> Text {
 test "whatever was booked or refused, giving it again in any order tells nobody anything"
     with scenarios {
   var rng = random.new(u64(each(0..150)))
-  with_printing(with_bolt, () => {
+  with_config(printing_with_bolt(), () => {
     var lines = List.filled_by(12, _ => random_booking_line(edit rng))
     deliveries = scan_lines(["1 C1 deliver Elko", "2 C2 deliver Elko", "3 C3 deliver Elko"])
     expect run_command(command, input: deliveries + lines.join("")).exit_code <= 1
@@ -1137,7 +1063,7 @@ test "whatever was booked or refused, giving it again in any order tells nobody 
 }
 
 test "a refusal that has been logged outlasts a crash" with scenarios {
-  with_printing(with_bolt, () => {
+  with_config(printing_with_bolt(), () => {
     mistake = booking_line("S2", "bolt", ["C1"])
     expect run_quietly(booking_line("S1", "acme", ["C1"])).is_empty()
     process = start_command(command)
@@ -1153,11 +1079,11 @@ test "a refusal that has been logged outlasts a crash" with scenarios {
 }
 
 test "a line that may be cut off is ended once, even if the next run only posts" with scenarios {
-  with_servers(() => {
+  with_config(posting(), () => {
     write_file("data/journal", "{old_journal_line}\n")
     expect run_command(command) == CommandResult {}
 
-    write_file("config.json", printing_config(""))
+    write_config(printing())
     result = run_command(command, input: scan_lines(["1 C1 damage wet", "2 C1 damage torn"]))
     expect summaries_after_cut(result.stdout).size == 2
     expect run_quietly(scan_lines(["3 C1 damage lost"])) == ["4 S1 damage: 3 C1 damage lost (C1)"]
@@ -1165,7 +1091,7 @@ test "a line that may be cut off is ended once, even if the next run only posts"
 }
 
 test "dispatchers hear of each separation and reunion, even in a later run" with scenarios {
-  with_printing(locations_off, () => {
+  with_config(printing([locations_off]), () => {
     input = booking_line("S1", "acme", ["C1", "C2"]) + scan_lines([
       "1 C1 load T1", "1 C2 load T2", "2 T1 depart Reno", "3 T2 depart Reno", "4 T1 arrive Elko",
       "5 T2 arrive Elko",
@@ -1182,7 +1108,7 @@ test "dispatchers hear of each separation and reunion, even in a later run" with
 }
 
 test "a late loading scan gives a correction, and then the other trailer's reports" with scenarios {
-  with_printing("", () => {
+  with_config(printing(), () => {
     input = booking_line("S1", "acme", ["C1"]) + scan_lines([
       "1 C1 load P1", "2 P1 load T1", "4 T1 depart Reno", "5 T2 depart Reno", "6 T2 damage wet",
       "7 T2 deliver Ely", "3 P1 load T2",
@@ -1197,7 +1123,7 @@ test "a late loading scan gives a correction, and then the other trailer's repor
 }
 
 test "scans with one time are taken in the order of a stop at a dock" with scenarios {
-  with_printing("", () => {
+  with_config(printing(), () => {
     input = booking_line("S1", "acme", ["C1"]) + scan_lines([
       "1 C1 load T1", "2 C1 load T2", "2 C1 unload", "2 T1 depart Elko", "2 T2 depart Elko",
       "2 T2 damage torn", "2 T1 damage wet", "2 T2 arrive Elko", "2 T1 arrive Elko",
@@ -1211,7 +1137,7 @@ test "scans with one time are taken in the order of a stop at a dock" with scena
 }
 
 test "after a delivery, only the carton's own damage and what came before are told" with scenarios {
-  with_printing("", () => {
+  with_config(printing(), () => {
     input = booking_line("S1", "acme", ["C1"]) + scan_lines([
       "1 C1 load P1", "3 P1 deliver Elko", "4 P1 damage split", "5 C1 depart Elko",
       "6 C1 deliver Ely", "7 C1 damage wet", "2 P1 depart Reno",
@@ -1225,7 +1151,7 @@ test "after a delivery, only the carton's own damage and what came before are to
 }
 
 test "a blank line is skipped but counted, and no refused scan has any effect" with scenarios {
-  with_printing("", () => {
+  with_config(printing(), () => {
     input = booking_line("S1", "acme", ["C1"])
       + "\n\{\n"
       + booking_line("S2", "nobody", ["C2"])
@@ -1243,15 +1169,15 @@ test "a blank line is skipped but counted, and no refused scan has any effect" w
 }
 
 test "a customer who comes back to the config catches up, and their numbers go on" with scenarios {
-  with_printing("", () => {
+  with_config(printing(), () => {
     input = booking_line("S1", "acme", ["C1"]) + scan_lines(["2 C1 arrive Reno"])
     expect run_quietly(input) == ["1 S1 location: 2 C1 arrive Reno (C1)"]
 
-    write_file("config.json", `{"dispatchers":{"send_to":"stdout"},"customers":{}}`)
+    write_config(Config { acme: none })
     expect run_quietly(scan_lines(["3 C1 depart Reno", "4 C1 damage wet", "5 C1 deliver Elko"]))
       .is_empty()
 
-    write_file("config.json", printing_config(""))
+    write_config(printing())
     expect run_quietly("")
       == ["2 S1 damage: 4 C1 damage wet (C1)", "3 S1 delivered: 5 C1 deliver Elko (C1)"]
   })
