@@ -39,22 +39,19 @@ fn summary(body: Str) -> Text {
 
 fn summaries(output: Str) -> List<Text> { output.lines().map(line => summary(line)) }
 
-fn run_quietly(input: Str) -> List<Text> {
+// Returns what's printed by a run that has to end well and log nothing.
+fn quiet_output(input: Str = "") -> Text {
   result = run_command(command, input: input)
   expect result.exit_code == 0 and result.stderr == ""
-  summaries(result.stdout)
+  result.stdout
 }
+
+fn run_quietly(input: Str) -> List<Text> { summaries(quiet_output(input)) }
 
 // After a run that was cut short, the first message follows an empty line.
 fn summaries_after_cut(output: Str) -> List<Text> {
   expect output.is_empty() or output.starts_with("\n")
   summaries(output.trim_prefix("\n"))
-}
-
-fn run_after_cut() -> List<Text> {
-  result = run_command(command)
-  expect result.exit_code == 0 and result.stderr == ""
-  summaries_after_cut(result.stdout)
 }
 
 test "a later run repairs the story, and input that's given again sends nothing" with scenarios {
@@ -159,7 +156,7 @@ test "a message that can't be printed is kept for the next run" with scenarios {
     process.close_output()
     process.type_text(booking_line("S1", "acme", ["C1"]) + scan_lines(["1 C1 deliver Shop"]))
     expect process.wait_for_exit(1m) == 3
-    expect run_after_cut() == ["1 S1 delivered: 1 C1 deliver Shop (C1)"]
+    expect summaries_after_cut(quiet_output()) == ["1 S1 delivered: 1 C1 deliver Shop (C1)"]
   })
 }
 
@@ -185,7 +182,7 @@ test "a stop during a slow save loses nothing that was read, and repeats nothing
     process.signal(:term)
     expect process.wait_for_exit(30s) == 143
     set_disk_fault(:ok)
-    expect summaries(process.stdout()) + run_after_cut()
+    expect summaries(process.stdout()) + summaries_after_cut(quiet_output())
       == ["1 S1 damage: 1 C1 damage wet (C1)", "2 S1 delivered: 2 C1 deliver Shop (C1)"]
   })
 }
@@ -276,6 +273,37 @@ const for_dispatchers: List<Text> = [
   "1 S1 separated: 3 T1 depart Reno (C1), never seen (C2)",
   "2 S1 reunited: 6 P1 deliver Shop (C1 C2)",
 ]
+
+// Runs `shared_trailer` with faults, and then again without. The others' messages can't vary.
+fn acme_hears_through_faults() -> List<Text> {
+  _ = simulate(() => run_command(command, input: shared_trailer()))
+  expect run_command(command, input: shared_trailer()).exit_code == 0
+  expect heard_by("bolt") == for_bolt and heard_by("dispatchers") == for_dispatchers
+  heard_by("acme")
+}
+
+// How a backlog's news is grouped into messages depends on when its queue has room, so this looks
+// at each carton. The shipment is only called delivered by the last message.
+fn expect_each_report_once(heard: [Text]) {
+  for carton in ["C1", "C2"] {
+    for report in ["5 P1 damage wet", "6 P1 deliver Shop"] {
+      expect heard.count(text => text.contains(report) and text.contains(carton)) == 1
+    }
+  }
+
+  expect heard.find_where(text => text.contains("S1 delivered")) == heard.size - 1
+}
+
+// Stops a run while its servers are down, which leaves `first_location` and an alert queued.
+fn leave_messages_queued() {
+  for name in ["acme", "dispatchers"] { set_peer(name, :down) }
+  input = booking_line("S1", "acme", ["C1", "C2"]) + "{c1_arrival}\n"
+  process = start_command(command, piped_input: input)
+  wait(2s)
+  process.signal(:term)
+  expect process.wait_for_exit(1s) == 143
+  for name in ["acme", "dispatchers"] { set_peer(name, :ok) }
+}
 
 test "each customer has their own pace" with scenarios {
   with_config(posting(), () => {
@@ -506,10 +534,8 @@ test "whatever happens to the data folder, posts share a key just if they share 
 
 test "whatever fails, everyone gets the same messages in the same order" with scenarios {
   with_config(posting(acme_queue_size: 100), () => {
-    _ = simulate(() => run_command(command, input: shared_trailer()))
-    expect run_command(command, input: shared_trailer()).exit_code == 0
-    expect heard_by("bolt") == for_bolt and heard_by("dispatchers") == for_dispatchers
-    expect heard_by("acme") == [
+    heard = acme_hears_through_faults()
+    expect heard == [
       "1 S1 location: 3 T1 depart Reno (C1)",
       "2 S1 location: 4 T1 arrive Elko (C1)",
       "3 S1 damage: 5 P1 damage wet (C1)",
@@ -521,25 +547,13 @@ test "whatever fails, everyone gets the same messages in the same order" with sc
   })
 }
 
-// How a backlog's news is grouped into messages depends on when its queue has room, so this looks
-// at each carton.
 test "whatever fails, a backlog skips no damage, correction or delivery" with scenarios {
   with_config(posting(), () => {
-    _ = simulate(() => run_command(command, input: shared_trailer()))
-    expect run_command(command, input: shared_trailer()).exit_code == 0
-    expect heard_by("bolt") == for_bolt and heard_by("dispatchers") == for_dispatchers
-
-    heard = heard_by("acme")
-    for carton in ["C1", "C2"] {
-      for report in ["5 P1 damage wet", "6 P1 deliver Shop"] {
-        expect heard.count(text => text.contains(report) and text.contains(carton)) == 1
-      }
-    }
-
+    heard = acme_hears_through_faults()
+    expect_each_report_once(heard)
     expect heard.count(
       text => text.ends_with("correction: 3 T1 depart Reno (C2), 4 T1 arrive Elko (C2)")
     ) == 1
-    expect heard.find_where(text => text.contains("S1 delivered")) == heard.size - 1
   })
 }
 
@@ -875,8 +889,9 @@ test "each start reads the setting, and turning locations on catches up" with sc
 
 test "a location that was queued is still sent with locations off, and withdrawn if it's voided"
     with scenarios {
-  with_config(printing([locations_off]), () => {
-    write_file("data/journal", "{old_journal_line}\n")
+  with_config(posting(), () => {
+    leave_messages_queued()
+    write_config(printing([locations_off]))
     expect run_command(command).stdout.lines().has(first_location.body)
     expect run_quietly(void_of(c1_arrival)).filter(text => not text.contains("reunited"))
         is [correction]
@@ -915,19 +930,9 @@ test "the dispatchers have no setting for locations" with scenarios {
 test "whatever fails, locations that are off cost no report, and others hear the same"
     with scenarios {
   with_config(posting(acme_locations: false), () => {
-    _ = simulate(() => run_command(command, input: shared_trailer()))
-    expect run_command(command, input: shared_trailer()).exit_code == 0
-    expect heard_by("bolt") == for_bolt and heard_by("dispatchers") == for_dispatchers
-
-    heard = heard_by("acme")
+    heard = acme_hears_through_faults()
     expect not heard.any(text => text.contains("location") or text.contains("correction"))
-    for carton in ["C1", "C2"] {
-      for report in ["5 P1 damage wet", "6 P1 deliver Shop"] {
-        expect heard.count(text => text.contains(report) and text.contains(carton)) == 1
-      }
-    }
-
-    expect heard.find_where(text => text.contains("S1 delivered")) == heard.size - 1
+    expect_each_report_once(heard)
   })
 }
 
@@ -1080,7 +1085,7 @@ test "a refusal that has been logged outlasts a crash" with scenarios {
 
 test "a line that may be cut off is ended once, even if the next run only posts" with scenarios {
   with_config(posting(), () => {
-    write_file("data/journal", "{old_journal_line}\n")
+    leave_messages_queued()
     expect run_command(command) == CommandResult {}
 
     write_config(printing())
