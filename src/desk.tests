@@ -1,4 +1,4 @@
-import ./examples { midnight, scan }
+import ./shorthand { midnight, scan }
 import ./shipments { Cartons }
 
 const acme = Recipient.customer("acme")

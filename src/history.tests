@@ -1,4 +1,4 @@
-import ./examples { scan, unit }
+import ./shorthand { scan, unit }
 import ./model
 
 fn history_of(texts: [Str]) -> History {

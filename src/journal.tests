@@ -1,7 +1,7 @@
 import clock { FakeRandom }
 import format
 import system { FakeDisk, FakeLog }
-import ./examples { midnight, scan }
+import ./shorthand { midnight, scan }
 import ./messages { Message, News, Update }
 import ./scans { Action, Damage, Reading, Scan }
 import ./shipments { Booking, Cartons }

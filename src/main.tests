@@ -9,7 +9,7 @@ import ./end_to_end/configs {
   Config, Entry, config_text, locations_off, one_a_minute, posting, printing, printing_with_bolt,
   write_config,
 }
-import ./examples { news_text, scan, unit }
+import ./shorthand { news_text, scan, unit }
 import ./messages { Message }
 import ./scans { Reading }
 

@@ -10,7 +10,7 @@ const pallets: List<Text> = ["P1", "P2"]
 const trailers: List<Text> = ["T1", "T2"]
 const dock_order: List<Text> = ["arrive", "damage", "unload", "load", "deliver", "depart"]
 
-// The form that `examples.scan` reads.
+// The form that `shorthand.scan` reads.
 pub fn Event.text(self) -> Text { "{@minute} {@label} {@verb} {@detail}" }
 
 fn pick(edit rng: random.Rng, choices: List<Text>) -> Text { choices[rng.below(choices.size)] }

@@ -1,4 +1,4 @@
-import ./examples { scan }
+import ./shorthand { scan }
 
 type Followed { history: History = History.new(), piece: Piece = Piece.new("carton:C1") }
 

@@ -1,7 +1,7 @@
 // Tests the rules in NOTES.md from the side of those who get the messages. Scans come in any order,
 // bookings come late, queues are tiny, and the tracker restarts with other settings.
 import random
-import ./examples { midnight, scan, unit }
+import ./shorthand { midnight, scan, unit }
 import ./messages { Message, Recipient, Update }
 import ./model { Event }
 import ./scans { Scan }

@@ -1,4 +1,4 @@
-import ./examples { scan }
+import ./shorthand { scan }
 
 fn read(fields: Str) -> Scan {
   json.decode_strict<Scan>(`{"at":"2027-01-05T00:05:00Z",` + fields + `}`)

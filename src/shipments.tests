@@ -1,4 +1,4 @@
-import ./examples { news_text, scan, unit }
+import ./shorthand { news_text, scan, unit }
 
 // A shipment of the cartons C1 and C2.
 type Followed { history: History, shipment: Shipment, wants_locations: Bool = true }

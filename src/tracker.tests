@@ -1,4 +1,4 @@
-import ./examples { midnight, news_text, scan, unit }
+import ./shorthand { midnight, news_text, scan, unit }
 
 const acme = Recipient.customer("acme")
 const bolt = Recipient.customer("bolt")

@@ -1,7 +1,7 @@
 import clock { FakeRandom }
 import json
 import system { FakeDisk, FakeLog, FakeStdin }
-import ./examples { scan }
+import ./shorthand { scan }
 import ./messages { Message }
 
 // An output that fails once, partway through a write, when it has taken `room` more bytes.
