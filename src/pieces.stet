@@ -4,44 +4,30 @@ import ./history { History }
 import ./journeys { Known, is_in_journey, is_well_formed }
 import ./messages { News }
 import ./scans { Scan, is_in_order }
-
-// A late step is a movement that a late scan brought to light, which goes out in a correction.
-pub type Status = untold | late | told
-
-pub data Step { scan: Scan, status: Status }
+import ./trail { Status, Step, Trail }
 
 pub type Piece {
   pub readonly carton: Text,
-  pub readonly steps: List<Step> = [],
+  trail: Trail = Trail.new(),
   // What the customer was told, and is no longer part of the journey.
   pub readonly withdrawn: List<Scan> = [],
-  // Where to start looking for a late step, and for an untold delivery or damage. These keep a long
-  // journey from being read again after each scan.
-  first_late: Size = 0,
-  first_report: Size = 0,
 }
   claim scans.is_carton(@carton) and is_well_formed(@journey())
-  claim every step in @steps {
+  claim every step in @steps() {
     not @withdrawn.has(step.scan) and (step.status is not :late or step.scan.is_movement())
   }
-
-  claim @first_late <= @steps.size and @first_report <= @steps.size
-  claim every position, step in @steps {
-    (position >= @first_late or step.status is not :late)
-      and (position >= @first_report or not step.is_untold_report())
-  }
-
-fn Step.is_untold_report(self) -> Bool { @status is :untold and not @scan.is_movement() }
 
 // `believed` is what the customer was told of the carton before it was dropped, if it was.
 pub fn Piece.new(carton: Str, take believed: List<Scan> = []) -> Piece {
   proved require scans.is_carton(carton)
-  claim result.carton == carton and result.steps.is_empty() and result.withdrawn == old believed
+  claim result.carton == carton and result.steps().is_empty() and result.withdrawn == old believed
 
   Piece { carton, withdrawn: believed }
 }
 
-pub spec fn Piece.journey(self) -> [Scan] { @steps.map(step => step.scan) }
+pub fn Piece.steps(self) -> [Step] { @trail.steps }
+
+pub spec fn Piece.journey(self) -> [Scan] { @steps().map(step => step.scan) }
 
 // The last movement, or the delivery.
 pub spec fn Piece.latest_place(self) -> Scan? {
@@ -62,22 +48,23 @@ pub spec fn Piece.follows_until(self, known: Known, cause: Scan) -> Bool {
 
 // Whether the customer's messages so far say that this happened to the carton.
 pub spec fn Piece.is_believed(self, scan: Scan) -> Bool {
-  @withdrawn.has(scan) or @steps.has(Step { scan, status: :told })
+  @withdrawn.has(scan) or @steps().has(Step { scan, status: :told })
 }
 
 pub fn Piece.believed(self) -> List<Scan> {
   claim every scan: Scan { result.has(scan) == @is_believed(scan) }
 
-  @withdrawn + scans_with(@steps, :told)
+  @withdrawn + scans_with(@steps(), :told)
 }
 
 // Whether the only steps that are untold are movements that the carton has since gone beyond.
 spec fn Piece.skips_only_intermediate_locations(self) -> Bool {
-  every position, step in @steps {
+  every position, step in @steps() {
     if step.status is :untold {
-      step.scan.action.value is :arrive(_) | :depart(_) and any later in position + 1..@steps.size {
-        @steps[later].scan.action.value is not :damage(_)
-      }
+      step.scan.action.value is :arrive(_) | :depart(_)
+        and any later in position + 1..@steps().size {
+          @steps()[later].scan.action.value is not :damage(_)
+        }
     }
   }
 }
@@ -87,7 +74,7 @@ pub spec fn Piece.owes_no_report(self, wants_locations: Bool) -> Bool {
   if wants_locations {
     @skips_only_intermediate_locations()
   } else {
-    every step in @steps {
+    every step in @steps() {
       step.status is not :untold or step.scan.action.value is :arrive(_) | :depart(_)
     }
   }
@@ -113,8 +100,8 @@ pub spec fn Piece.is_marked_by(self, before: Piece, news: News) -> Bool {
         == (news.asserts(@carton, scan)
           or (before.is_believed(scan) and not news.withdraws(@carton, scan)))
     })
-    and (not before.agrees_with(news) or every position, step in before.steps {
-      @steps.get(position)?.status
+    and (not before.agrees_with(news) or every position, step in before.steps() {
+      @steps().get(position)?.status
         == if news.asserts(@carton, step.scan) { Status.told } else { step.status }
     })
 }
@@ -128,10 +115,10 @@ pub fn Piece.retrace(edit self, history: History, cause: Scan?) {
 
   // Only an untold movement can be skipped. One that a late scan reveals never is, so it's
   // corrected.
-  claim every position, step in @steps {
-    if step.status is :untold and step.scan.is_movement() and not (old @steps).has(step) {
+  claim every position, step in @steps() {
+    if step.status is :untold and step.scan.is_movement() and not (old self).steps().has(step) {
       step.scan == cause
-        and every later in position + 1..@steps.size { @steps[later].scan.is_damage() }
+        and every later in position + 1..@steps().size { @steps()[later].scan.is_damage() }
     }
   }
 
@@ -140,7 +127,7 @@ pub fn Piece.retrace(edit self, history: History, cause: Scan?) {
 
   // A scan can't change what happened before it.
   kept = if cause is some(scan) { @count_before(scan) } else { 0 }
-  rest = history.rest_of_journey(@carton, @steps.get(kept - 1)?.scan)
+  rest = history.rest_of_journey(@carton, @steps().get(kept - 1)?.scan)
   spec traced = @journey()[..kept] + rest
 
   prove every scan: Scan {
@@ -152,25 +139,23 @@ pub fn Piece.retrace(edit self, history: History, cause: Scan?) {
 }
 
 fn Piece.replace_from(edit self, kept: Size, rest: [Scan], cause: Scan?) {
-  require kept <= @steps.size
+  require kept <= @steps().size
   proved require is_well_formed(@journey()[..kept] + rest)
   claim @carton == old @carton and @journey() == (old self).journey()[..kept] + rest
-  claim every position, step in @steps {
-    if step.status is :untold and step.scan.is_movement() and not (old @steps).has(step) {
+  claim every position, step in @steps() {
+    if step.status is :untold and step.scan.is_movement() and not (old self).steps().has(step) {
       step.scan == cause
-        and every later in position + 1..@steps.size { @steps[later].scan.is_damage() }
+        and every later in position + 1..@steps().size { @steps()[later].scan.is_damage() }
     }
   }
 
   claim every scan: Scan { @is_believed(scan) == (old self).is_believed(scan) }
 
-  @look_again_from(kept)
-  dropped = @steps.split_off(kept)
-  believed = @withdrawn + scans_with(dropped, :told)
-  (told, skipped) = (Set.of(believed), Set.of(scans_with(dropped, :untold)))
+  replaced = @steps()[kept..]
+  believed = @withdrawn + scans_with(replaced, :told)
+  (told, skipped) = (Set.of(believed), Set.of(scans_with(replaced, :untold)))
   @withdrawn = without(believed, rest)
-  @steps.append(steps_of(rest, told, skipped, cause))
-  @pass_what_is_settled()
+  @trail.replace_from(kept, steps_of(rest, told, skipped, cause))
 }
 
 // A movement is late unless it was told or skipped before, or it's the cause and the latest.
@@ -193,23 +178,6 @@ fn steps_of(rest: [Scan], told: Set<Scan>, skipped: Set<Scan>, cause: Scan?) -> 
     is_late = scan.is_movement() and not skipped.has(scan) and not (is_on_time and scan == cause)
     Step { scan, status: if told.has(scan) { :told } else if is_late { :late } else { :untold } }
   })
-}
-
-fn Piece.look_again_from(edit self, position: Size) {
-  claim identical(self, Piece { ..old self, first_late: @first_late, first_report: @first_report })
-  claim @first_late <= position and @first_report <= position
-
-  @first_late = min(@first_late, position)
-  @first_report = min(@first_report, position)
-}
-
-fn Piece.pass_what_is_settled(edit self) {
-  claim identical(self, Piece { ..old self, first_late: @first_late, first_report: @first_report })
-
-  while @first_late < @steps.size and @steps[@first_late].status is not :late { @first_late += 1 }
-  while @first_report < @steps.size and not @steps[@first_report].is_untold_report() {
-    @first_report += 1
-  }
 }
 
 fn without(all: [Scan], unwanted: [Scan]) -> List<Scan> {
@@ -237,12 +205,12 @@ fn latest_location(steps: [Step]) -> Int? {
 pub fn Piece.last_seen(self) -> Step? {
   claim result?.scan == @latest_place()
 
-  @steps[try latest_location(@steps)]
+  @steps()[try latest_location(@steps())]
 }
 
 pub fn Piece.delivery(self) -> Step? {
   claim every step: Step {
-    (result == step) == (@steps.has(step) and step.scan.action.value is :deliver(_))
+    (result == step) == (@steps().has(step) and step.scan.action.value is :deliver(_))
   }
 
   step = try @last_seen()
@@ -250,9 +218,11 @@ pub fn Piece.delivery(self) -> Step? {
 }
 
 pub fn Piece.late_movements(self) -> List<Scan> {
-  claim every scan: Scan { result.has(scan) == @steps.has(Step { scan, status: :late }) }
+  claim every scan: Scan {
+    result.has(scan) == @steps().has(Step { scan, status: :late })
+  }
 
-  scans_with(@steps[@first_late..], :late)
+  scans_with(@steps()[@trail.first_late..], :late)
 }
 
 // What was told has to be withdrawn even with locations off, or the customer would go on believing
@@ -260,27 +230,27 @@ pub fn Piece.late_movements(self) -> List<Scan> {
 pub fn Piece.needs_correction(self, wants_locations: Bool) -> Bool {
   claim result
     == (not @withdrawn.is_empty()
-      or (wants_locations and any step in @steps { step.status is :late }))
+      or (wants_locations and any step in @steps() { step.status is :late }))
 
   not @withdrawn.is_empty()
-    or (wants_locations and @steps[@first_late..].any(step => step.status is :late))
+    or (wants_locations and @steps()[@trail.first_late..].any(step => step.status is :late))
 }
 
 // The first step that's owed a message of its own. Only a movement can be skipped, and only when
 // the carton has since gone further, or locations are off.
 pub fn Piece.next_due(self, wants_locations: Bool) -> Scan? {
   claim (result is none) == @owes_no_report(wants_locations)
-  claim if result is some(due) { @steps.has(Step { scan: due, status: :untold }) }
+  claim if result is some(due) { @steps().has(Step { scan: due, status: :untold }) }
   claim if result is some(due) and due.is_movement() { wants_locations and due == @latest_place() }
-  claim every step in @steps {
+  claim every step in @steps() {
     if step.status is :untold and not step.scan.is_movement() {
       result is some(due) and not step.scan.precedes(due)
     }
   }
 
-  latest = if wants_locations { latest_location(@steps) } else { none }
-  for position in min(@first_report, latest else @steps.size)..@steps.size {
-    step = @steps[position]
+  latest = if wants_locations { latest_location(@steps()) } else { none }
+  for position in min(@trail.first_report, latest else @steps().size)..@steps().size {
+    step = @steps()[position]
     if step.status is :untold and (position == latest or not step.scan.is_movement()) {
       return step.scan
     }
@@ -294,11 +264,8 @@ pub fn Piece.next_due(self, wants_locations: Bool) -> Scan? {
 pub fn Piece.mark_told(edit self, scan: Scan) {
   claim @carton == old @carton and @journey() == (old self).journey()
   claim if @journey().has(scan) {
-    @steps == (old @steps).map(step => if step.scan == scan {
-      Step { scan, status: :told }
-    } else {
-      step
-    })
+    @steps() == (old self).steps()
+      .map(step => if step.scan == scan { Step { scan, status: :told } } else { step })
   }
 
   claim every other: Scan {
@@ -306,8 +273,7 @@ pub fn Piece.mark_told(edit self, scan: Scan) {
   }
 
   if @position_of(scan) is some(position) {
-    @steps[position].status = :told
-    @pass_what_is_settled()
+    @trail.set_status(position, :told)
   } else {
     @withdrawn.push(scan)
   }
@@ -320,31 +286,29 @@ pub fn Piece.reveal_hidden_movements(edit self) {
   claim every scan: Scan { @is_believed(scan) == (old self).is_believed(scan) }
 
   false_delivery = copy (@withdrawn.first_where(scan => scan.is_delivery()) else return)
-  @look_again_from(0)
-  for edit step in @steps {
+  for position in 0..@steps().size {
+    step = @steps()[position]
     if step.status is :untold and false_delivery.is_before(step.scan) {
-      step.status = status_if_revealed(step.scan)
+      @trail.set_status(position, status_if_revealed(step.scan))
     }
   }
-
-  @pass_what_is_settled()
 }
 
 fn Piece.count_before(self, scan: Scan) -> Size {
-  claim result <= @steps.size
-  claim every position, step in @steps { (position < result) == step.scan.precedes(scan) }
+  claim result <= @steps().size
+  claim every position, step in @steps() { (position < result) == step.scan.precedes(scan) }
 
   // Most scans are the newest, and searching a long journey misses the cache.
-  if @steps.last() is some(last) and last.scan.is_before(scan) { return @steps.size }
-  @steps.partition_point(step => step.scan.is_before(scan))
+  if @steps().last() is some(last) and last.scan.is_before(scan) { return @steps().size }
+  @steps().partition_point(step => step.scan.is_before(scan))
 }
 
 fn Piece.position_of(self, scan: Scan) -> Size? {
-  claim every position, step in @steps { (result == position) == (step.scan == scan) }
-  claim result is not some(position) or position < @steps.size
+  claim every position, step in @steps() { (result == position) == (step.scan == scan) }
+  claim result is not some(position) or position < @steps().size
 
   position = @count_before(scan)
-  if @steps.get(position)?.scan == scan { position } else { none }
+  if @steps().get(position)?.scan == scan { position } else { none }
 }
 
 // Whatever the correction doesn't list is still owed. If an older version's withdrew a step of the
@@ -359,11 +323,8 @@ pub fn Piece.mark_corrected(edit self, withdrawn: Set<Scan>, added: Set<Scan>) {
   claim if every scan: Scan {
     if @journey().has(scan) { not withdrawn.has(scan) } else { not added.has(scan) }
   } {
-    @steps == (old @steps).map(step => if added.has(step.scan) {
-      Step { ..step, status: :told }
-    } else {
-      step
-    })
+    @steps() == (old self).steps()
+      .map(step => if added.has(step.scan) { Step { ..step, status: :told } } else { step })
   }
 
   @withdrawn.retain(scan => not withdrawn.has(scan))
@@ -372,7 +333,7 @@ pub fn Piece.mark_corrected(edit self, withdrawn: Set<Scan>, added: Set<Scan>) {
   }
 
   for scan in withdrawn {
-    invariant @journey() == (old self).journey() and (not agrees or @steps == old @steps)
+    invariant @journey() == (old self).journey() and (not agrees or @steps() == (old self).steps())
     invariant every other: Scan {
       @is_believed(other)
         == ((old self).is_believed(other)
@@ -380,11 +341,9 @@ pub fn Piece.mark_corrected(edit self, withdrawn: Set<Scan>, added: Set<Scan>) {
     }
 
     position = @position_of(scan) else continue
-    @look_again_from(position)
-    if @steps[position].status is :told { @steps[position].status = status_if_revealed(scan) }
+    if @steps()[position].status is :told { @trail.set_status(position, status_if_revealed(scan)) }
   }
 
-  @pass_what_is_settled()
   for scan in added {
     invariant @journey() == (old self).journey()
     invariant every other: Scan {
@@ -393,8 +352,8 @@ pub fn Piece.mark_corrected(edit self, withdrawn: Set<Scan>, added: Set<Scan>) {
           or ((old self).is_believed(other) and not withdrawn.has(other)))
     }
 
-    invariant not agrees or every position, step in old @steps {
-      @steps.get(position)?.status
+    invariant not agrees or every position, step in (old self).steps() {
+      @steps().get(position)?.status
         == if added.has(step.scan) and not _rest.has(step.scan) { Status.told } else { step.status }
     }
 

@@ -13,7 +13,7 @@ fn place_of(piece: Piece) -> Text? {
 fn last_move_of(piece: Piece) -> Scan? {
   claim result == last_move(piece.journey())
 
-  piece.steps.last_where(step => step.scan.is_movement())?.scan
+  piece.steps().last_where(step => step.scan.is_movement())?.scan
 }
 
 spec fn last_move(journey: [Scan]) -> Scan? {

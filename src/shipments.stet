@@ -5,9 +5,10 @@ import ./journeys { Known }
 import ./messages {
   Alert, Correction, Facts, Listing, News, Recipient, Update, lists, says, says_delivered,
 }
-import ./pieces { Piece, Step }
+import ./pieces { Piece }
 import ./scans { Name, Scan }
 import ./separation
+import ./trail { Step }
 
 part proofs/shipments
 
@@ -200,7 +201,7 @@ pub fn Shipment.reveal_hidden_movements(edit self) {
 
 spec fn Shipment.has_every_piece_delivered(self) -> Bool {
   not @pieces.is_empty() and every piece in @pieces {
-    any step in piece.steps { step.scan.action.value is :deliver(_) }
+    any step in piece.steps() { step.scan.action.value is :deliver(_) }
   }
 }
 
@@ -214,7 +215,7 @@ spec fn Shipment.is_fully_repaired_by(self, correction: Correction, wants_locati
       every scan: Scan {
         lists(correction.withdrawn, piece.carton, scan) == piece.withdrawn.has(scan)
           and lists(correction.added, piece.carton, scan)
-            == (wants_locations and piece.steps.has(Step { scan, status: :late }))
+            == (wants_locations and piece.steps().has(Step { scan, status: :late }))
       }
     }
 }
@@ -238,7 +239,7 @@ pub spec fn Shipment.is_true_and_new(self, news: News) -> Bool {
 // Whether there are pieces, and each has a delivery that has been told, or that this news tells.
 spec fn Shipment.is_completed_by(self, news: News) -> Bool {
   not @pieces.is_empty() and every piece in @pieces {
-    any step in piece.steps {
+    any step in piece.steps() {
       step.scan.action.value is :deliver(_)
         and (step.status is :told or news.asserts(piece.carton, step.scan))
     }
@@ -290,7 +291,7 @@ spec fn Shipment.is_every_delivery_believed(self) -> Bool {
 fn Shipment.has_told_every_delivery(self) -> Bool {
   claim result
     == (not @pieces.is_empty() and every piece in @pieces {
-      any step in piece.steps {
+      any step in piece.steps() {
         step.scan.action.value is :deliver(_) and step.status is :told
       }
     })
@@ -308,7 +309,7 @@ fn Shipment.is_misdescribed(self) -> Bool {
 pub spec fn Shipment.owes_no_update(self, wants_locations: Bool) -> Bool {
   not @is_misdescribed() and every piece in @pieces {
     piece.withdrawn.is_empty()
-      and (not wants_locations or piece.steps.all(step => step.status is not :late))
+      and (not wants_locations or piece.steps().all(step => step.status is not :late))
       and piece.owes_no_report(wants_locations)
   }
 }
@@ -339,7 +340,7 @@ pub fn Shipment.next_update(self, wants_locations: Bool) -> News? {
   claim (result is some(:correction(_)))
     == (@is_misdescribed() or any piece in @pieces {
       not piece.withdrawn.is_empty()
-        or (wants_locations and any step in piece.steps { step.status is :late })
+        or (wants_locations and any step in piece.steps() { step.status is :late })
     })
 
   claim if result is some(:delivered(_)) { @has_every_piece_delivered() }
@@ -367,7 +368,7 @@ pub fn Shipment.next_update(self, wants_locations: Bool) -> News? {
     piece => piece.delivery() is some(step) and (step.status is :told or step.scan == scan)
   )
   prove every piece in @pieces {
-    every step in piece.steps {
+    every step in piece.steps() {
       step.scan != scan or step.status is :told or piece.next_due(wants_locations) == scan
     }
   }
@@ -432,7 +433,7 @@ fn Shipment.additions(self, wants_locations: Bool) -> Listing {
     every scan: Scan {
       result.has(carton, scan)
         == (wants_locations and any piece in @pieces {
-          piece.carton == carton and piece.steps.has(Step { scan, status: :late })
+          piece.carton == carton and piece.steps().has(Step { scan, status: :late })
         })
     }
   }
