@@ -6,6 +6,8 @@ import ./messages { News }
 import ./scans { Scan, is_in_order }
 import ./trail { Status, Step, Trail }
 
+part pieces/repairs
+
 pub type Piece {
   pub readonly carton: Text,
   trail: Trail = Trail.new(),
@@ -259,8 +261,6 @@ pub fn Piece.next_due(self, wants_locations: Bool) -> Scan? {
   none
 }
 
-// A message that an older version saved may tell of a scan that isn't in the journey. That's then
-// to be withdrawn.
 pub fn Piece.mark_told(edit self, scan: Scan) {
   claim @carton == old @carton and @journey() == (old self).journey()
   claim if @journey().has(scan) {
@@ -275,22 +275,43 @@ pub fn Piece.mark_told(edit self, scan: Scan) {
   if @position_of(scan) is some(position) {
     @trail.set_status(position, :told)
   } else {
-    @withdrawn.push(scan)
+    @repair_false_report(scan)
   }
 }
 
-// An older version saw no movement beyond a delivery that it wrongly believed in. So those come to
-// light now, as after a late scan.
-pub fn Piece.reveal_hidden_movements(edit self) {
-  claim @carton == old @carton and @journey() == (old self).journey()
-  claim every scan: Scan { @is_believed(scan) == (old self).is_believed(scan) }
+// Whatever the correction doesn't list is still owed.
+pub fn Piece.mark_corrected(edit self, withdrawn: Set<Scan>, added: Set<Scan>) {
+  spec agrees = every scan: Scan {
+    if (old self).journey().has(scan) { not withdrawn.has(scan) } else { not added.has(scan) }
+  }
 
-  false_delivery = copy (@withdrawn.first_where(scan => scan.is_delivery()) else return)
-  for position in 0..@steps().size {
-    step = @steps()[position]
-    if step.status is :untold and false_delivery.is_before(step.scan) {
-      @trail.set_status(position, status_if_revealed(step.scan))
+  claim @carton == old @carton and @journey() == (old self).journey()
+  claim every scan: Scan {
+    @is_believed(scan)
+      == (added.has(scan) or ((old self).is_believed(scan) and not withdrawn.has(scan)))
+  }
+
+  claim if agrees {
+    @steps() == (old self).steps()
+      .map(step => if added.has(step.scan) { Step { ..step, status: :told } } else { step })
+  }
+
+  @withdrawn.retain(scan => not withdrawn.has(scan))
+  @repair_false_withdrawals(withdrawn)
+  for scan in added {
+    invariant @journey() == (old self).journey()
+    invariant every other: Scan {
+      @is_believed(other)
+        == ((added.has(other) and not _rest.has(other))
+          or ((old self).is_believed(other) and not withdrawn.has(other)))
     }
+
+    invariant not agrees or every position, step in (old self).steps() {
+      @steps().get(position)?.status
+        == if added.has(step.scan) and not _rest.has(step.scan) { Status.told } else { step.status }
+    }
+
+    @mark_told(scan)
   }
 }
 
@@ -309,58 +330,4 @@ fn Piece.position_of(self, scan: Scan) -> Size? {
 
   position = @count_before(scan)
   if @steps().get(position)?.scan == scan { position } else { none }
-}
-
-// Whatever the correction doesn't list is still owed. If an older version's withdrew a step of the
-// journey, that's owed again.
-pub fn Piece.mark_corrected(edit self, withdrawn: Set<Scan>, added: Set<Scan>) {
-  claim @carton == old @carton and @journey() == (old self).journey()
-  claim every scan: Scan {
-    @is_believed(scan)
-      == (added.has(scan) or ((old self).is_believed(scan) and not withdrawn.has(scan)))
-  }
-
-  claim if every scan: Scan {
-    if @journey().has(scan) { not withdrawn.has(scan) } else { not added.has(scan) }
-  } {
-    @steps() == (old self).steps()
-      .map(step => if added.has(step.scan) { Step { ..step, status: :told } } else { step })
-  }
-
-  @withdrawn.retain(scan => not withdrawn.has(scan))
-  spec agrees = every scan: Scan {
-    if @journey().has(scan) { not withdrawn.has(scan) } else { not added.has(scan) }
-  }
-
-  for scan in withdrawn {
-    invariant @journey() == (old self).journey() and (not agrees or @steps() == (old self).steps())
-    invariant every other: Scan {
-      @is_believed(other)
-        == ((old self).is_believed(other)
-          and (not withdrawn.has(other) or (_rest.has(other) and @journey().has(other))))
-    }
-
-    position = @position_of(scan) else continue
-    if @steps()[position].status is :told { @trail.set_status(position, status_if_revealed(scan)) }
-  }
-
-  for scan in added {
-    invariant @journey() == (old self).journey()
-    invariant every other: Scan {
-      @is_believed(other)
-        == ((added.has(other) and not _rest.has(other))
-          or ((old self).is_believed(other) and not withdrawn.has(other)))
-    }
-
-    invariant not agrees or every position, step in (old self).steps() {
-      @steps().get(position)?.status
-        == if added.has(step.scan) and not _rest.has(step.scan) { Status.told } else { step.status }
-    }
-
-    @mark_told(scan)
-  }
-}
-
-fn status_if_revealed(scan: Scan) -> Status {
-  if scan.is_movement() { :late } else { :untold }
 }

@@ -1,5 +1,5 @@
 // Marks the place in the saved changes where an older version's end. The tracker puts right there
-// what that version hid, as pieces.stet describes.
+// what that version hid, as pieces/repairs.stet describes.
 part of tracker
 
 // A rule that was new to the data folder. Any messages before its upgrade were written without it.
