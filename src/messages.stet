@@ -114,87 +114,3 @@ pub proof fn alerts_tell_customers_nothing(story: [News]) {
 pub spec fn says_separated(story: [News]) -> Bool {
   story.last_where(news => news.is_alert()) is some(:separated(_))
 }
-
-// The scans that are said to apply to each carton.
-pub type Facts { scans: Map<Text, Set<Scan>> }
-
-pub fn Facts.of(updates: [Update]) -> Facts {
-  claim every carton: Text {
-    every scan: Scan { result.has(carton, scan) == lists(updates, carton, scan) }
-  }
-
-  var facts = Facts { scans: Map() }
-  for update in updates { facts.add(update) }
-
-  facts
-}
-
-fn Facts.add(edit self, update: Update) {
-  claim every carton: Text {
-    every scan: Scan {
-      @has(carton, scan)
-        == ((old self).has(carton, scan) or (scan == update.scan and update.pieces.has(carton)))
-    }
-  }
-
-  for position, next in update.pieces {
-    invariant every carton: Text {
-      every scan: Scan {
-        @has(carton, scan)
-          == ((old self).has(carton, scan)
-            or (scan == update.scan and update.pieces[..position].has(carton)))
-      }
-    }
-
-    @scans.get_or_insert(next, Set()).add(update.scan)
-  }
-}
-
-pub fn Facts.has(self, carton: Str, scan: Scan) -> Bool {
-  @scans.get(carton) is some(listed) and listed.has(scan)
-}
-
-pub fn Facts.about(self, carton: Str) -> Set<Scan> {
-  claim every scan: Scan { result.has(scan) == @has(carton, scan) }
-
-  @scans.get(carton) else Set()
-}
-
-// Turns each carton's scans into each scan's cartons.
-pub type Listing { cartons: Map<Scan, List<Text>> }
-
-pub spec fn Listing.has(self, carton: Str, scan: Scan) -> Bool {
-  @cartons.get(scan) is some(listed) and listed.has(carton)
-}
-
-pub fn Listing.new() -> Listing { Listing { cartons: Map() } }
-
-pub fn Listing.add(edit self, carton: Str, own: [Scan]) {
-  claim every other: Text {
-    every scan: Scan {
-      @has(other, scan) == ((old self).has(other, scan) or (other == carton and own.has(scan)))
-    }
-  }
-
-  for position, next in own {
-    invariant every other: Text {
-      every scan: Scan {
-        @has(other, scan)
-          == ((old self).has(other, scan) or (other == carton and own[..position].has(scan)))
-      }
-    }
-
-    @cartons.get_or_insert(next, []).push(carton)
-  }
-}
-
-// These are in order of time.
-pub fn Listing.updates(self) -> List<Update> {
-  claim every carton: Text {
-    every scan: Scan { lists(result, carton, scan) == @has(carton, scan) }
-  }
-
-  var updates = @cartons.map((scan, listed) => Update { scan, pieces: listed })
-  updates.sort_with((a, b) => a.scan.is_before(b.scan))
-  updates
-}

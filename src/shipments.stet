@@ -2,9 +2,8 @@
 import json { Json }
 import ./history { History }
 import ./journeys { Known }
-import ./messages {
-  Alert, Correction, Facts, Listing, News, Recipient, Update, lists, says, says_delivered,
-}
+import ./listings { CartonsByScan, ScansByCarton }
+import ./messages { Alert, Correction, News, Recipient, Update, lists, says, says_delivered }
 import ./pieces { Piece }
 import ./scans { Name, Scan }
 import ./separation
@@ -428,7 +427,7 @@ fn Shipment.correction(self, wants_locations: Bool) -> Correction {
   }
 }
 
-fn Shipment.additions(self, wants_locations: Bool) -> Listing {
+fn Shipment.additions(self, wants_locations: Bool) -> CartonsByScan {
   claim every carton: Text {
     every scan: Scan {
       result.has(carton, scan)
@@ -438,10 +437,10 @@ fn Shipment.additions(self, wants_locations: Bool) -> Listing {
     }
   }
 
-  if wants_locations { @listing(piece => piece.late_movements()) } else { Listing.new() }
+  if wants_locations { @listing(piece => piece.late_movements()) } else { CartonsByScan.new() }
 }
 
-fn Shipment.withdrawals(self) -> Listing {
+fn Shipment.withdrawals(self) -> CartonsByScan {
   claim every carton: Text {
     every scan: Scan {
       result.has(carton, scan)
@@ -535,7 +534,7 @@ pub fn Shipment.next_news(self, to: Recipient, wants_locations: Bool) -> News? {
   }
 }
 
-fn Shipment.listing(self, scans_of: fn(Piece) -> List<Scan>) -> Listing {
+fn Shipment.listing(self, scans_of: fn(Piece) -> List<Scan>) -> CartonsByScan {
   claim every carton: Text {
     every scan: Scan {
       result.has(carton, scan)
@@ -543,7 +542,7 @@ fn Shipment.listing(self, scans_of: fn(Piece) -> List<Scan>) -> Listing {
     }
   }
 
-  var listing = Listing.new()
+  var listing = CartonsByScan.new()
   for piece in @pieces { listing.add(piece.carton, scans_of(piece)) }
 
   listing
@@ -603,7 +602,8 @@ pub fn Shipment.mark_told(edit self, news: News) {
       }
     }
     :correction(correction) => {
-      (withdrawn, added) = (Facts.of(correction.withdrawn), Facts.of(correction.added))
+      (withdrawn, added) =
+        (ScansByCarton.of(correction.withdrawn), ScansByCarton.of(correction.added))
       for index, edit piece in @pieces {
         invariant every position, other in @pieces {
           if position < index {
@@ -630,7 +630,7 @@ pub fn Shipment.mark_told(edit self, news: News) {
 }
 
 // Whatever the correction doesn't list is still owed.
-fn mark_withdrawn(edit dropped: Dropped, withdrawn: Facts) {
+fn mark_withdrawn(edit dropped: Dropped, withdrawn: ScansByCarton) {
   claim every carton, believed in dropped { (old dropped).has(carton) and not believed.is_empty() }
   claim every carton: Text {
     every scan: Scan {
