@@ -1,6 +1,6 @@
-// A message lists which scans apply to which cartons. These two types hold that one relation,
-// turned each way: by carton to read a message's lists, and by scan to write them.
-import ./messages { Update, lists }
+// A message lists which scans apply to which cartons. The first two types here hold that one
+// relation, turned each way: by carton to read a message's lists, and by scan to write them.
+import ./messages { News, Update, lists }
 import ./scans { Scan }
 
 pub type ScansByCarton { scans: Map<Text, Set<Scan>> }
@@ -83,4 +83,36 @@ pub fn CartonsByScan.updates(self) -> List<Update> {
   var updates = @cartons.map((scan, listed) => Update { scan, pieces: listed })
   updates.sort_with((a, b) => a.scan.is_before(b.scan))
   updates
+}
+
+// What some news tells a customer, in a form in which each carton's share is quick to find.
+pub type Marks =
+  | report(scan: Scan, cartons: Set<Text>)
+  | correction(withdrawn: ScansByCarton, added: ScansByCarton)
+
+pub spec fn Marks.stand_for(self, news: News) -> Bool {
+  every carton: Text {
+    every scan: Scan {
+      match self {
+        :report(reported, cartons) => not news.withdraws(carton, scan)
+          and news.asserts(carton, scan) == (scan == reported and cartons.has(carton))
+        :correction(withdrawn, added) => news.withdraws(carton, scan) == withdrawn.has(carton, scan)
+          and news.asserts(carton, scan) == added.has(carton, scan)
+      }
+    }
+  }
+}
+
+// An alert has none.
+pub fn Marks.of(news: News) -> Marks? {
+  claim if result is some(marks) { marks.stand_for(news) }
+  claim (result is none) == news.is_alert()
+
+  match news {
+    :location(update) | :damage(update) | :partly_delivered(update) | :delivered(update) =>
+      :report(update.scan, Set.of(update.pieces))
+    :correction(correction) =>
+      :correction(ScansByCarton.of(correction.withdrawn), ScansByCarton.of(correction.added))
+    :separated(_) | :reunited(_) => none
+  }
 }

@@ -2,6 +2,7 @@
 // worked out from this when there's room to send it, so a backlog takes no space of its own.
 import ./history { History }
 import ./journeys { Known, is_in_journey, is_well_formed }
+import ./listings { Marks }
 import ./messages { News }
 import ./scans { Scan, is_in_order }
 import ./trail { Status, Step, Trail }
@@ -25,6 +26,17 @@ pub fn Piece.new(carton: Str, take believed: List<Scan> = []) -> Piece {
   claim result.carton == carton and result.steps().is_empty() and result.withdrawn == old believed
 
   Piece { carton, withdrawn: believed }
+}
+
+// The same, with its whole journey so far.
+pub fn Piece.traced(carton: Str, history: History, take believed: List<Scan> = []) -> Piece {
+  proved require history.is_sound() and scans.is_carton(carton)
+  claim result.carton == carton and result.follows(history.known)
+  claim every scan: Scan { result.is_believed(scan) == (old believed).has(scan) }
+
+  var piece = Piece.new(carton, believed)
+  piece.retrace(history, none)
+  piece
 }
 
 pub fn Piece.steps(self) -> [Step] { @trail.steps }
@@ -261,7 +273,19 @@ pub fn Piece.next_due(self, wants_locations: Bool) -> Scan? {
   none
 }
 
-pub fn Piece.mark_told(edit self, scan: Scan) {
+// Notes that this carton's share of some news has been queued.
+pub fn Piece.mark(edit self, marks: Marks) {
+  claim every news: News {
+    if marks.stand_for(news) { @is_marked_by(old self, news) }
+  }
+
+  match marks {
+    :report(scan, cartons) => if cartons.has(@carton) { @mark_told(scan) }
+    :correction(withdrawn, added) => @mark_corrected(withdrawn.about(@carton), added.about(@carton))
+  }
+}
+
+fn Piece.mark_told(edit self, scan: Scan) {
   claim @carton == old @carton and @journey() == (old self).journey()
   claim if @journey().has(scan) {
     @steps() == (old self).steps()
@@ -280,7 +304,7 @@ pub fn Piece.mark_told(edit self, scan: Scan) {
 }
 
 // Whatever the correction doesn't list is still owed.
-pub fn Piece.mark_corrected(edit self, withdrawn: Set<Scan>, added: Set<Scan>) {
+fn Piece.mark_corrected(edit self, withdrawn: Set<Scan>, added: Set<Scan>) {
   spec agrees = every scan: Scan {
     if (old self).journey().has(scan) { not withdrawn.has(scan) } else { not added.has(scan) }
   }

@@ -2,7 +2,7 @@
 import json { Json }
 import ./history { History }
 import ./journeys { Known }
-import ./listings { CartonsByScan, ScansByCarton }
+import ./listings { CartonsByScan, Marks, ScansByCarton }
 import ./messages { Alert, Correction, News, Recipient, Update, lists, says, says_delivered }
 import ./pieces { Piece }
 import ./scans { Name, Scan }
@@ -38,7 +38,7 @@ pub fn Booking.is_same_as(self, other: Booking) -> Bool {
 
 pub type Shipment {
   pub readonly customer: Text,
-  pub readonly revision: Revision = 1,
+  pub readonly revision: Revision,
   // Whether a booking has followed the first. `revision` can't say, since any number may come
   // first.
   pub readonly is_revised: Bool = false,
@@ -84,10 +84,11 @@ pub fn Shipment.new(booking: Booking, history: History) -> Shipment {
   claim every piece in result.pieces { piece.follows(history.known) }
   claim result.story.is_empty() and result.is_in_step() and not result.is_revised
 
-  var shipment = Shipment { customer: booking.customer, pieces: [] }
-  shipment.revise(booking, history)
-  shipment.is_revised = false  // The first booking goes in like a revision, but isn't one.
-  shipment
+  Shipment {
+    customer: booking.customer,
+    revision: booking.revision,
+    pieces: booking.pieces.map(carton => Piece.traced(carton, history)),
+  }
 }
 
 pub fn Shipment.revise(edit self, booking: Booking, history: History) {
@@ -162,9 +163,8 @@ fn Shipment.add_piece(edit self, carton: Str, history: History) {
     and added.follows(history.known)
   claim @has_story_of(old self)
 
-  var piece = Piece.new(carton, @dropped.swap_remove(carton) else [])
-  piece.retrace(history, none)
-  @pieces.push(piece)
+  believed = @dropped.swap_remove(carton) else []
+  @pieces.push(Piece.traced(carton, history, believed))
   prove every other: Text {
     @cartons().has(other) == ((old self).cartons().has(other) or other == carton)
   }
@@ -582,43 +582,27 @@ pub fn Shipment.mark_told(edit self, news: News) {
 
   claim if (old self).is_in_step() and (old self).may_mark(news) { @is_in_step() }
 
+  if Marks.of(news) is some(marks) {
+    for index, edit piece in @pieces {
+      invariant every position, other in @pieces {
+        if position < index {
+          other.is_marked_by((old @pieces)[position], news)
+        } else {
+          other == (old @pieces)[position]
+        }
+      }
+
+      piece.mark(marks)
+    }
+
+    if marks is :correction(withdrawn, _) { mark_withdrawn(edit @dropped, withdrawn) }
+  }
+
   match news {
-    :location(update) | :damage(update) | :partly_delivered(update) | :delivered(update) => {
-      listed = Set.of(update.pieces)
-      for index, edit piece in @pieces {
-        invariant every position, other in @pieces {
-          if position < index {
-            other.is_marked_by((old @pieces)[position], news)
-          } else {
-            other == (old @pieces)[position]
-          }
-        }
-
-        if listed.has(piece.carton) { piece.mark_told(update.scan) }
-      }
-
-      if news is :partly_delivered(_) | :delivered(_) {
-        @is_called_delivered = news is :delivered(_)
-      }
-    }
-    :correction(correction) => {
-      (withdrawn, added) =
-        (ScansByCarton.of(correction.withdrawn), ScansByCarton.of(correction.added))
-      for index, edit piece in @pieces {
-        invariant every position, other in @pieces {
-          if position < index {
-            other.is_marked_by((old @pieces)[position], news)
-          } else {
-            other == (old @pieces)[position]
-          }
-        }
-
-        piece.mark_corrected(withdrawn.about(piece.carton), added.about(piece.carton))
-      }
-
-      mark_withdrawn(edit @dropped, withdrawn)
-      @is_called_delivered = correction.is_delivered
-    }
+    :location(_) | :damage(_) => {}
+    :partly_delivered(_) => @is_called_delivered = false
+    :delivered(_) => @is_called_delivered = true
+    :correction(correction) => @is_called_delivered = correction.is_delivered
     :separated(_) => @is_flagged = true
     :reunited(_) => @is_flagged = false
   }
