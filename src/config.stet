@@ -4,7 +4,7 @@ import format
 import json { Json }
 import settings
 import system
-import ./messages { Recipient }
+import ./messages { Preferences, Recipient }
 
 // Reads bookings and scans from standard input, and sends status messages for each shipment.
 pub data Options {
@@ -24,9 +24,8 @@ type Interval = Int where it >= 0
 pub data Route {
   to: Recipient,
   destination: Destination,
-  queue_size: Size,
   interval: Duration,
-  wants_locations: Bool,
+  preferences: Preferences,
 }
 
 pub type Destination = stdout | webhook(Url)
@@ -72,9 +71,8 @@ fn route(to: Recipient, entry: Entry, wants_locations: Bool) -> Route {
   Route {
     to,
     destination,
-    queue_size: entry.queue_size,
     interval: Duration.from_ms(entry.interval_ms),
-    wants_locations,
+    preferences: Preferences { queue_size: entry.queue_size, wants_locations },
   }
 }
 

@@ -1,5 +1,6 @@
 import ./shorthand { midnight, scan }
 import ./shipments { Cartons }
+import ./tracker { with_capacity }
 
 const acme = Recipient.customer("acme")
 
@@ -10,7 +11,7 @@ fn booking() -> Booking {
 
 // As after an earlier run that was given nothing.
 fn new_tracker() -> Tracker {
-  var tracker = Tracker.new([(acme, 9), (:customer("bolt"), 9), (:dispatchers, 9)])
+  var tracker = with_capacity(9)
   _ = tracker.resume()
   tracker
 }

@@ -1,6 +1,6 @@
 // The history and the booked shipments, kept in step with each other.
 import ./history { History }
-import ./messages { News, Recipient }
+import ./messages { News, Preferences, Recipient }
 import ./scans { Scan }
 import ./shipments { Booking, Shipment }
 
@@ -8,8 +8,8 @@ pub type Ledger {
   pub readonly history: History,
   pub readonly shipments: Map<Text, Shipment>,
   owners: Map<Text, Owner>,  // by carton
-  // The customers who have turned locations off. This comes from the config, and isn't saved.
-  pub readonly without_locations: Set<Recipient>,
+  // These come from the config, and aren't saved.
+  pub readonly preferences: Map<Recipient, Preferences>,
 }
   claim @history.is_sound()
 
@@ -21,7 +21,7 @@ pub type Ledger {
   // Each piece has an owner, so no carton is in two shipments.
   claim owns(@owners, @shipments)
 
-  claim every pub method { identical(@without_locations, old @without_locations) }
+  claim every pub method { identical(@preferences, old @preferences) }
 
 type Owner { shipment: Text, piece_index: Size }
 
@@ -54,19 +54,19 @@ pub spec fn Ledger.has_stories_of(self, before: Ledger) -> Bool {
     and (@is_in_step() or not before.is_in_step())
 }
 
-pub fn Ledger.new(without_locations: [Recipient]) -> Ledger {
+pub fn Ledger.new(preferences: Map<Recipient, Preferences>) -> Ledger {
   claim result.shipments.is_empty() and result.history.known.is_empty()
-  claim every to: Recipient { result.wants_locations(to) == not without_locations.has(to) }
-
-  Ledger {
-    history: History.new(),
-    shipments: Map(),
-    owners: Map(),
-    without_locations: Set.of(without_locations),
+  claim every to: Recipient {
+    result.wants_locations(to) == (preferences.get(to) is not some(own) or own.wants_locations)
   }
+
+  Ledger { history: History.new(), shipments: Map(), owners: Map(), preferences }
 }
 
-pub fn Ledger.wants_locations(self, to: Recipient) -> Bool { not @without_locations.has(to) }
+// A customer who has left the config has no setting, so their locations count as news.
+pub fn Ledger.wants_locations(self, to: Recipient) -> Bool {
+  @preferences.get(to)?.wants_locations else true
+}
 
 // Whether one of the booking's cartons is in another shipment.
 pub fn Ledger.has_taken_carton(self, booking: Booking) -> Bool {

@@ -12,6 +12,9 @@ pub fn Recipient.label(self) -> Text {
   }
 }
 
+// The settings that decide which messages a recipient gets.
+pub data Preferences { queue_size: Size, wants_locations: Bool = true }
+
 // Each recipient's messages are numbered from 1.
 pub data Message { to: Recipient, id: Int, shipment: Text, news: format.Flat<News> }
 

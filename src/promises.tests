@@ -2,7 +2,7 @@
 // bookings come late, queues are tiny, and the tracker restarts with other settings.
 import random
 import ./shorthand { midnight, scan, unit }
-import ./messages { Message, Recipient, Update }
+import ./messages { Message, Preferences, Recipient, Update }
 import ./model { Event }
 import ./scans { Scan }
 import ./shipments { Booking }
@@ -114,7 +114,7 @@ fn Reader.expect_up_to_date(self, events: [Event]) {
 }
 
 type Trial {
-  tracker: Tracker = Tracker.new([]),
+  tracker: Tracker = Tracker.new(Map()),
   capacity: Size = 0,
   events: List<Event> = [],
   voided: List<Event> = [],
@@ -140,10 +140,12 @@ fn Trial.record(edit self, changes: [Change]) {
 
 fn Trial.restart(edit self, capacity: Size) {
   heads = recipients.map(to => @tracker.next_message(to))
-  without_locations = @readers
-    .filter(reader => not reader.wants_locations)
-    .map(reader => Recipient.customer(reader.customer))
-  @tracker = Tracker.new(recipients.map(to => (to, capacity)), without_locations)
+  var preferences = Map.of(recipients, to => (to, Preferences { queue_size: capacity }))
+  for reader in @readers {
+    preferences[:customer(reader.customer)].wants_locations = reader.wants_locations
+  }
+
+  @tracker = Tracker.new(preferences)
   @capacity = capacity
   for change in @saved { _ = @tracker.apply(change) }
   expect recipients.map(to => @tracker.next_message(to)) == heads

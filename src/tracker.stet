@@ -4,7 +4,7 @@ import format
 import json { Json }
 import ./journeys { is_in_journey }
 import ./ledger { Ledger }
-import ./messages { Message, News, Recipient, says, says_delivered, says_separated }
+import ./messages { Message, News, Preferences, Recipient, says, says_delivered, says_separated }
 import ./outbox { Outbox }
 import ./scans { Scan }
 import ./separation
@@ -71,9 +71,7 @@ pub type Tracker {
   claim every pub method except [apply, book] { @ledger.has_bookings_of(old @ledger) }
 
   // A customer's choice about locations lasts for the whole run.
-  claim every pub method {
-    identical(@ledger.without_locations, old @ledger.without_locations)
-  }
+  claim every pub method { identical(@ledger.preferences, old @ledger.preferences) }
 
   // A void is final.
   claim every pub method {
@@ -110,18 +108,16 @@ pub table Refusal  | is_remembered: Bool | reason: LogLine {
 // news of everything that's ever put in that trailer.
 const max_clock_error = 1h
 
-pub fn Tracker.new(
-  capacities: [(Recipient, Size)],
-  without_locations: [Recipient] = [],
-) -> Tracker {
+pub fn Tracker.new(preferences: Map<Recipient, Preferences>) -> Tracker {
   claim result.ledger.is_in_step() and result.ledger.history.known.is_empty()
   claim every to: Recipient {
-    result.ledger.wants_locations(to) == not without_locations.has(to)
+    result.ledger.wants_locations(to)
+      == (preferences.get(to) is not some(own) or own.wants_locations)
   }
 
   Tracker {
-    ledger: Ledger.new(without_locations),
-    outboxes: Map.of(capacities, ((to, capacity)) => (to, Outbox.new(capacity))),
+    ledger: Ledger.new(preferences),
+    outboxes: Map.of_pairs(preferences.map((to, own) => (to, Outbox.new(own.queue_size)))),
   }
 }
 

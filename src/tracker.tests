@@ -3,8 +3,13 @@ import ./shorthand { midnight, news_text, scan, unit }
 const acme = Recipient.customer("acme")
 const bolt = Recipient.customer("bolt")
 
-fn with_capacity(capacity: Size) -> Tracker {
-  Tracker.new([(acme, capacity), (bolt, capacity), (:dispatchers, capacity)])
+// Acme, bolt and the dispatchers each get a queue of that size.
+pub fn with_capacity(queue_size: Size, acme_locations: Bool = true) -> Tracker {
+  Tracker.new(Map.of_pairs([
+    (acme, Preferences { queue_size, wants_locations: acme_locations }),
+    (bolt, Preferences { queue_size }),
+    (Recipient.dispatchers, Preferences { queue_size }),
+  ]))
 }
 
 fn booking(shipment: Str, customer: Str, labels: [Str], revision: Int = 1) -> Booking {
@@ -126,7 +131,7 @@ test "a booking for another customer is refused, whatever its revision" {
 }
 
 test "once a customer has left the config, only a higher revision is refused for that" {
-  var tracker = Tracker.new([(:dispatchers, 9)])
+  var tracker = Tracker.new(Map.of_pairs([(Recipient.dispatchers, Preferences { queue_size: 9 })]))
   _ = tracker.apply(:booked(booking("S1", "acme", ["C1"], revision: 2)))
   expect tracker.accept(booking("S1", "acme", ["C1"], revision: each(1, 2))).is_empty()
   expect tracker.book(booking("S1", "acme", [], revision: 3)).refusal == :unknown_customer
@@ -154,7 +159,7 @@ test "a void may name a pallet or a trailer that no scan has" {
 }
 
 test "locations that are off take no room in the queue, and others still get theirs" {
-  var tracker = Tracker.new([(acme, 1), (bolt, 1), (:dispatchers, 1)], without_locations: [acme])
+  var tracker = with_capacity(1, acme_locations: false)
   _ = tracker.accept(booking("S1", "acme", ["C1", "C2"]))
   _ = tracker.accept(booking("S2", "bolt", ["C3"]))
   tracker.see(["1 C1 load T1", "1 C3 load T1", "2 T1 depart Reno"])
@@ -184,8 +189,7 @@ test "a first booking isn't a revision, whatever its number" {
 
 // If each scan read the journey so far, this would run far past its time limit.
 test "a scan costs no more for the length of the journey, whatever that holds" {
-  without_locations: List<Recipient> = each([], [acme])
-  var tracker = Tracker.new([(acme, 9), (:dispatchers, 9)], without_locations)
+  var tracker = with_capacity(9, acme_locations: each(true, false))
   (is_partly_late, is_damaged) = (each(false, true), each(false, true))
   _ = tracker.accept(booking("S1", "acme", ["C1", "C2"]))
   tracker.see(["-200000 C1 load T1", "-200000 C2 load T1"])

@@ -18,8 +18,7 @@ pub fn run(routes: [Route], folder: Path) -> Int {
   claim never uses Desk.mark_sent except [sending.send_all]
   claim never uses Desk.mark_saved except [save]
 
-  without_locations = routes.filter(route => not route.wants_locations).map(route => route.to)
-  var restored = Tracker.new(routes.map(route => (route.to, route.queue_size)), without_locations)
+  var restored = Tracker.new(Map.of(routes, route => (route.to, route.preferences)))
   var log = journal.open(folder, change => { _ = restored.apply(change) })
   for to in restored.stranded() {
     Log.line("{to.label()} isn't in the config, so their messages are being kept")

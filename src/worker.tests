@@ -2,7 +2,7 @@ import clock { FakeRandom }
 import json
 import system { FakeDisk, FakeLog, FakeStdin }
 import ./shorthand { scan }
-import ./messages { Message }
+import ./messages { Message, Preferences }
 
 // An output that fails once, partway through a write, when it has taken `room` more bytes.
 shared type Pipe { bytes: List<u8> = [], room: Size? = none }
@@ -47,9 +47,8 @@ fn run_with(names: [Text], room: Size? = none) -> Bool {
   routes = names.map(name => Route {
     to: :customer(name),
     destination: :stdout,
-    queue_size: 9,
     interval: 0s,
-    wants_locations: true,
+    preferences: Preferences { queue_size: 9 },
   })
 
   with Stdin = FakeStdin.new(input()) {
