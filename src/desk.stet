@@ -1,8 +1,8 @@
 // The state that the worker's tasks share: the tracker, and its changes that aren't saved yet.
 import tasks
+import ./bookings { Booking }
 import ./messages { Message, Recipient }
 import ./scans { Scan }
-import ./shipments { Booking }
 import ./tracker { Change, Receipt, Refusal, Tracker }
 
 pub shared port Desk = State {

@@ -1,5 +1,5 @@
+import ./bookings { Booking, Cartons }
 import ./shorthand { midnight, scan }
-import ./shipments { Cartons }
 import ./tracker { with_capacity }
 
 const acme = Recipient.customer("acme")

@@ -3,9 +3,9 @@ import io
 import json { Json }
 import system
 import tasks
+import ./bookings { Booking }
 import ./desk { Desk, Input }
 import ./scans { Scan }
-import ./shipments { Booking }
 
 // A line that isn't a scan.
 type Instruction = book(Booking) | void(Void)

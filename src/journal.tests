@@ -1,10 +1,10 @@
 import clock { FakeRandom }
 import format
 import system { FakeDisk, FakeLog }
+import ./bookings { Booking, Cartons }
 import ./shorthand { midnight, scan }
 import ./messages { Message, News, Update }
 import ./scans { Action, Damage, Reading, Scan }
-import ./shipments { Booking, Cartons }
 import ./tracker { Receipt }
 
 with Fs, Disk, FileInfo, FileControl = FakeDisk.new(),

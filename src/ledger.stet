@@ -1,8 +1,9 @@
 // The history and the booked shipments, kept in step with each other.
+import ./bookings { Booking }
 import ./history { History }
 import ./messages { News, Preferences, Recipient }
 import ./scans { Scan }
-import ./shipments { Booking, Shipment }
+import ./shipments { Shipment }
 
 pub type Ledger {
   pub readonly history: History,

@@ -1,11 +1,11 @@
 // Tests the rules in NOTES.md from the side of those who get the messages. Scans come in any order,
 // bookings come late, queues are tiny, and the tracker restarts with other settings.
 import random
+import ./bookings { Booking }
 import ./shorthand { midnight, scan, unit }
 import ./messages { Message, Preferences, Recipient, Update }
 import ./model { Event }
 import ./scans { Scan }
-import ./shipments { Booking }
 import ./tracker { BookingOutcome, Change, Receipt, Tracker }
 
 const recipients: List<Recipient> = [:customer("acme"), :customer("bolt"), :dispatchers]

@@ -1,3 +1,4 @@
+import ./bookings { Booking, Cartons }
 import ./shorthand { news_text, scan, unit }
 
 // A shipment of the cartons C1 and C2.
@@ -5,6 +6,7 @@ type Followed { history: History, shipment: Shipment, wants_locations: Bool = tr
 
 fn Followed.new() -> Followed {
   booking = Booking { shipment: "S1", customer: "acme", pieces: ["carton:C1", "carton:C2"] }
+
   Followed { history: History.new(), shipment: Shipment.new(booking, History.new()) }
 }
 

@@ -2,13 +2,14 @@
 // that makes changes returns them, so the list of changes is all that has to be saved.
 import format
 import json { Json }
+import ./bookings { Booking }
 import ./journeys { is_in_journey }
 import ./ledger { Ledger }
 import ./messages { Message, News, Preferences, Recipient, says, says_delivered, says_separated }
 import ./outbox { Outbox }
 import ./scans { Scan }
 import ./separation
-import ./shipments { Booking, Shipment }
+import ./shipments { Shipment }
 
 part guarantees, tracker/bookings, tracker/queues, tracker/cut_lines, tracker/upgrade
 

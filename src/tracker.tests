@@ -1,3 +1,4 @@
+import ./bookings { Booking }
 import ./shorthand { midnight, news_text, scan, unit }
 
 const acme = Recipient.customer("acme")
