@@ -1,7 +1,7 @@
 import ./shorthand { scan, unit }
-import ./model
+import ./model { Event }
 
-fn history_of(texts: [Str]) -> History {
+fn history_of(texts: [Text]) -> History {
   var history = History.new()
   for text in texts { history.add(scan(text)) }
   history
@@ -9,10 +9,52 @@ fn history_of(texts: [Str]) -> History {
 
 fn History.journey(self, label: Str) -> List<Scan> { @rest_of_journey(unit(label), none) }
 
+// Trip n takes the minutes from 10n on. It has one carton on the pallet, and one loose.
+fn trip(number: Int, delivered: Str) -> List<Text> {
+  (start, stacked, loose) = (10 * number, "C{number}a", "C{number}b")
+  [
+    "{start} {stacked} load P1",
+    "{start + 1} P1 load T1",
+    "{start + 2} {loose} load T1",
+    "{start + 3} T1 depart Reno",
+    "{start + 4} P1 damage wet",
+    "{start + 5} T1 arrive Shop",
+    "{start + 6} {delivered} deliver Shop",
+    "{start + 7} {loose} deliver Shop",
+    "{start + 8} P1 unload",
+  ]
+}
+
+// Whether the scan, or its void, only visits the cartons of that trip and the next.
+fn History.stays_near_trip(self, number: Int, cause: Scan) -> Bool {
+  nearby = [number, number + 1].flat_map(near => ["carton:C{near}a", "carton:C{near}b"])
+  Set.of(nearby).has_all(@cartons_affected_by(cause))
+}
+
+fn History.journeys(self) -> List<List<Scan>> { model.cartons.map(carton => @journey(carton)) }
+
+// Expects the journeys that the model gives for these events. Any that differs from `before` has to
+// be listed as affected by `cause`.
+fn History.expect_journeys(self, events: [Event], before: [List<Scan>], cause: Scan) {
+  affected = @cartons_affected_by(cause)
+  for position, carton in model.cartons {
+    journey = @journey(carton)
+    expect journey == model.journey(events, carton).map(event => scan(event.text()))
+    expect journey == before[position] or affected.has(unit(carton))
+  }
+}
+
+fn History.contents_of(self, name: Str) -> Contents {
+  @units.get(name)?.contents else Contents.new()
+}
+
 // Stays that end with the same scan may be listed in any order.
-fn expect_same_stays(actual: Contents, expected: Contents) {
-  expect actual.aboard == expected.aboard and actual.exits.size == expected.exits.size
-  expect Set.of(actual.exits) == Set.of(expected.exits)
+fn History.expect_index_of(self, other: History) {
+  for name in @units.keys() + other.units.keys() {
+    (actual, expected) = (@contents_of(name), other.contents_of(name))
+    expect actual.aboard == expected.aboard and actual.exits.size == expected.exits.size
+    expect Set.of(actual.exits) == Set.of(expected.exits)
+  }
 }
 
 test "a carton inherits only the movements made while it was inside" {
@@ -81,22 +123,6 @@ test "a scan doesn't visit a carton that once seemed to be on its trip" {
   expect history.cartons_affected_by(scan("4 T1 depart Reno")).keys() == ["carton:C2"]
 }
 
-// Trip n takes the minutes from 10n on. It has one carton on the pallet, and one loose.
-fn trip(number: Int, delivered: Str) -> List<Text> {
-  (start, stacked, loose) = (10 * number, "C{number}a", "C{number}b")
-  [
-    "{start} {stacked} load P1",
-    "{start + 1} P1 load T1",
-    "{start + 2} {loose} load T1",
-    "{start + 3} T1 depart Reno",
-    "{start + 4} P1 damage wet",
-    "{start + 5} T1 arrive Shop",
-    "{start + 6} {delivered} deliver Shop",
-    "{start + 7} {loose} deliver Shop",
-    "{start + 8} P1 unload",
-  ]
-}
-
 test "however late a scan is, it only visits the cartons of its own trip and the next" {
   delivered = each("P1", "T1")
   trips = List.filled_by(8, number => trip(number, delivered))
@@ -108,8 +134,7 @@ test "however late a scan is, it only visits the cartons of its own trip and the
   }
 
   history.add(scan(late))
-  nearby = [number, number + 1].flat_map(near => ["carton:C{near}a", "carton:C{near}b"])
-  expect Set.of(nearby).has_all(history.cartons_affected_by(scan(late)))
+  expect history.stays_near_trip(number, scan(late))
 }
 
 test "whatever order the scans come in, the index is the same as if none had been late" {
@@ -118,10 +143,7 @@ test "whatever order the scans come in, the index is the same as if none had bee
   for arrival in arrivals { shuffled.add(arrival) }
   arrivals.sort_with((a, b) => a.is_before(b))
   for arrival in arrivals { punctual.add(arrival) }
-
-  for name, expected in punctual.units {
-    expect_same_stays(shuffled.units[name].contents, expected.contents)
-  }
+  shuffled.expect_index_of(punctual)
 }
 
 test "a pallet that turns out not to have been in a delivered trailer still has its cartons" {
@@ -135,14 +157,9 @@ test "after each scan, the journeys match the model's, and any that changed is l
   events = model.random_events(u64(each(0..3000)))
   var history = History.new()
   for index, event in events {
-    before = model.cartons.map(carton => history.journey(carton))
+    before = history.journeys()
     history.add(scan(event.text()))
-    affected = history.cartons_affected_by(scan(event.text()))
-    for position, carton in model.cartons {
-      journey = history.journey(carton)
-      expect journey == model.journey(events[..index + 1], carton).map(e => scan(e.text()))
-      expect journey == before[position] or affected.has(unit(carton))
-    }
+    history.expect_journeys(events[..index + 1], before, scan(event.text()))
   }
 }
 
@@ -172,8 +189,7 @@ test "however old its scan is, a void only visits the cartons of that trip and t
   number = each(0..trips.size)
   wrong = scan(trips[number][each(0..trips[0].size)])
   history.void(wrong)
-  nearby = [number, number + 1].flat_map(near => ["carton:C{near}a", "carton:C{near}b"])
-  expect Set.of(nearby).has_all(history.cartons_affected_by(wrong))
+  expect history.stays_near_trip(number, wrong)
 }
 
 test "voiding the delivery of a unit that's never handled again visits no later trip" {
@@ -191,31 +207,19 @@ test "voiding the delivery of a unit that's never handled again visits no later 
 
 test "after each void, the journeys and the index are as if the scan had never been given" {
   events = model.random_events(u64(each(0..1000)))
-  var history = History.new(), left = copy events
-  for event in events { history.add(scan(event.text())) }
+  var history = history_of(events.map(event => event.text())), left = copy events
   for event in events {
-    before = model.cartons.map(carton => history.journey(carton))
+    before = history.journeys()
     history.void(scan(event.text()))
     left.retain(other => other != event)
-    affected = history.cartons_affected_by(scan(event.text()))
-    for position, carton in model.cartons {
-      journey = history.journey(carton)
-      expect journey == model.journey(left, carton).map(e => scan(e.text()))
-      expect journey == before[position] or affected.has(unit(carton))
-    }
-
-    var fresh = History.new()
-    for other in left { fresh.add(scan(other.text())) }
-    for name, dossier in history.units {
-      expect_same_stays(dossier.contents, fresh.units.get(name)?.contents else Contents.new())
-    }
+    history.expect_journeys(left, before, scan(event.text()))
+    history.expect_index_of(history_of(left.map(other => other.text())))
   }
 }
 
 test "a new scan only visits units that are or hold a carton that's still to be delivered" {
   events = model.random_events(u64(each(0..2000)))
-  var history = History.new(), left = copy events
-  for event in events { history.add(scan(event.text())) }
+  var history = history_of(events.map(event => event.text())), left = copy events
   for event in events[..events.size / each(4, 100)] {
     history.void(scan(event.text()))
     left.retain(other => other != event)
