@@ -8,6 +8,7 @@ import subprocess
 PROGRAM = os.environ["PROGRAM"]
 CUSTOMERS = [f"c{number}" for number in range(20)]
 SHIPMENTS_PER_TRIP = 250
+SMALL_QUEUE = 5  # One trailer's scan fills a queue of this size, so shipments have to wait.
 
 
 def scan(second, kind, unit, **rest):
@@ -37,8 +38,9 @@ def trips(order):
         yield loads[0]
 
 
-def prepare(lines, send_to, names=CUSTOMERS, **customer_settings):
-    entry = dict(send_to=send_to, queue_size=5)
+# Writes the config and the input. The dispatchers get the same `send_to` and `queue_size`.
+def prepare(lines, send_to, *, queue_size, names=CUSTOMERS, **customer_settings):
+    entry = dict(send_to=send_to, queue_size=queue_size)
     customers = {name: dict(entry, **customer_settings) for name in names}
     with open("config.json", "w") as file:
         json.dump(dict(dispatchers=entry, customers=customers), file)

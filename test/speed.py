@@ -1,6 +1,6 @@
 #!/usr/bin/env python3
 # Times the built program on trips that leave things aboard, against runs that should cost as much.
-from freight import booking, expect_delivered_once, prepare, scan, timed_run
+from freight import SMALL_QUEUE, booking, expect_delivered_once, prepare, scan, timed_run
 
 
 def movements(start):
@@ -48,7 +48,8 @@ for singly in [False, True]:
     times = {}
     for unloads in [True, False]:
         lines = trips_with_new_pallets(1000, singly, unloads)
-        heard, *times[unloads] = run_and_restart(f"pallets-{singly}-{unloads}", lines)
+        folder = f"pallets-{singly}-{unloads}"
+        heard, *times[unloads] = run_and_restart(folder, lines, queue_size=SMALL_QUEUE)
         expect_delivered_once(heard, 25_000)
     assert all(left < 4 * unloaded for left, unloaded in zip(times[False], times[True])), times
 
