@@ -79,6 +79,10 @@ pub fn Timeline.handling_after(self, last: Scan) -> Scan? {
 // The latest handling that's no later than `last`.
 pub fn Timeline.handling_through(self, last: Scan?) -> read Scan? {
   from self
+  claim if result is some(latest) { @handlings.has(latest) and not is_after(latest, last) }
+  claim every scan in @handlings {
+    is_after(scan, last) or (result is some(latest) and not latest.precedes(scan))
+  }
 
   @handlings.get(count_through(@handlings, last) - 1)
 }

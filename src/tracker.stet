@@ -170,6 +170,14 @@ fn Tracker.make(edit self, change: Change) -> List<Change> {
   changes
 }
 
+// This is for a change that gives nobody news, or when the caller fills every queue afterward.
+fn Tracker.make_without_filling(edit self, change: Change) -> List<Change> {
+  proved require change is not :queued(_)
+
+  _ = @apply(change)
+  [change]
+}
+
 // Returns the recipients whose queues may now need filling. It doesn't fill them, so that replaying
 // the saved changes gives the same messages even if the queues' sizes have changed.
 pub fn Tracker.apply(edit self, change: Change) -> List<Recipient> {

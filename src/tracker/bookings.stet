@@ -59,10 +59,9 @@ pub fn Tracker.book(edit self, booking: Booking) -> BookingOutcome {
   match @judge(booking) {
     :accept => BookingOutcome { changes: @make(:booked(booking)) }
     :ignore => BookingOutcome {}
-    :refuse(refusal) if refusal.is_remembered => {
-      change = Change.barred(booking)
-      _ = @apply(change)
-      BookingOutcome { changes: [change], refusal }
+    :refuse(refusal) if refusal.is_remembered => BookingOutcome {
+      changes: @make_without_filling(:barred(booking)),
+      refusal,
     }
     :refuse(refusal) => BookingOutcome { refusal }
   }

@@ -11,8 +11,5 @@ fn Tracker.upgrade_once(edit self) -> List<Change> {
   claim identical(@ledger.history, old @ledger.history) and @ledger.has_bookings_of(old @ledger)
   claim if old @ledger.is_in_step() { @ledger.is_in_step() }
 
-  if @is_upgraded { return [] }
-  change = Change.upgraded(:delivery_empties_trailer)
-  _ = @apply(change)
-  [change]
+  if @is_upgraded { [] } else { @make_without_filling(:upgraded(:delivery_empties_trailer)) }
 }
