@@ -166,7 +166,6 @@ fn History.update_pallet(edit self, unit: Str) {
   claim @keeps_safe_cutoffs(old self, none)
     and (@has_safe_cutoff(unit) or not scans.is_pallet(unit))
 
-  proof @handlings_are_own(unit)
   if scans.is_pallet(unit) { @set_progress(unit, @dossier(unit).progress_as_pallet()) }
 }
 

@@ -75,10 +75,5 @@ proof fn Shipment.repair_says_something(self, correction: Correction, wants_loca
   } else if @pieces.first_where(piece => piece.needs_correction(wants_locations)) is some(wrong) {
     prove wrong.withdrawn.is_empty()
       or lists(correction.withdrawn, wrong.carton, wrong.withdrawn[0])
-    prove every step in wrong.steps() {
-      not wants_locations
-        or step.status is not :late
-        or lists(correction.added, wrong.carton, step.scan)
-    }
   }
 }
