@@ -102,17 +102,3 @@ pub spec fn Marks.stand_for(self, news: News) -> Bool {
     }
   }
 }
-
-// An alert has none.
-pub fn Marks.of(news: News) -> Marks? {
-  claim if result is some(marks) { marks.stand_for(news) }
-  claim (result is none) == news.is_alert()
-
-  match news {
-    :location(update) | :damage(update) | :partly_delivered(update) | :delivered(update) =>
-      :report(update.scan, Set.of(update.pieces))
-    :correction(correction) =>
-      :correction(ScansByCarton.of(correction.withdrawn), ScansByCarton.of(correction.added))
-    :separated(_) | :reunited(_) => none
-  }
-}

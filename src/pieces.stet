@@ -273,8 +273,9 @@ pub fn Piece.next_due(self, wants_locations: Bool) -> Scan? {
   none
 }
 
-// Notes that this carton's share of some news has been queued.
-pub fn Piece.mark(edit self, marks: Marks) {
+// Notes that this carton's share of some news has been queued. It's inline, since it's called for
+// every piece of a large shipment, and most have no share.
+pub inline fn Piece.mark(edit self, marks: Marks) {
   claim every news: News {
     if marks.stand_for(news) { @is_marked_by(old self, news) }
   }

@@ -135,27 +135,19 @@ pub fn Shipment.mark_told(edit self, news: News) {
 
   claim if (old self).is_in_step() and (old self).may_mark(news) { @is_in_step() }
 
-  if Marks.of(news) is some(marks) {
-    for index, edit piece in @pieces {
-      invariant every position, other in @pieces {
-        if position < index {
-          other.is_marked_by((old @pieces)[position], news)
-        } else {
-          other == (old @pieces)[position]
-        }
-      }
-
-      piece.mark(marks)
-    }
-
-    if marks is :correction(withdrawn, _) { mark_withdrawn(edit @dropped, withdrawn) }
-  }
-
   match news {
-    :location(_) | :damage(_) => {}
-    :partly_delivered(_) => @is_called_delivered = false
-    :delivered(_) => @is_called_delivered = true
-    :correction(correction) => @is_called_delivered = correction.is_delivered
+    :location(update) | :damage(update) | :partly_delivered(update) | :delivered(update) => {
+      mark_each(edit @pieces, news, :report(update.scan, Set.of(update.pieces)))
+      if news is :partly_delivered(_) | :delivered(_) {
+        @is_called_delivered = news is :delivered(_)
+      }
+    }
+    :correction(correction) => {
+      withdrawn = ScansByCarton.of(correction.withdrawn)
+      mark_withdrawn(edit @dropped, withdrawn)
+      mark_each(edit @pieces, news, :correction(withdrawn, ScansByCarton.of(correction.added)))
+      @is_called_delivered = correction.is_delivered
+    }
     :separated(_) => @is_flagged = true
     :reunited(_) => @is_flagged = false
   }
@@ -163,5 +155,25 @@ pub fn Shipment.mark_told(edit self, news: News) {
   @story = proof_only(@story + [news])
   proof if (old self).is_in_step() and (old self).may_mark(news) {
     marking_keeps_step(old self, self, news)
+  }
+}
+
+// This is inline, so that a large shipment's loop doesn't ask at each piece what kind of news it
+// is.
+inline fn mark_each(edit all: List<Piece>, news: News, marks: Marks) {
+  proved require marks.stand_for(news)
+  claim all.size == old all.size
+  claim every index, piece in all { piece.is_marked_by((old all)[index], news) }
+
+  for index, edit piece in all {
+    invariant every position, other in all {
+      if position < index {
+        other.is_marked_by((old all)[position], news)
+      } else {
+        other == (old all)[position]
+      }
+    }
+
+    piece.mark(marks)
   }
 }

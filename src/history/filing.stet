@@ -12,7 +12,7 @@ fn History.file(edit self, scan: Scan) {
   claim @has_safe_cutoffs() and @has_deliveries_of(old self)
 
   @known = proof_only(@known.with_key(scan))
-  edit dossier = @units.get_or_insert(scan.unit, Dossier {})
+  edit dossier = @units.get_or_insert_by(scan.unit, () => Dossier {})
   position = dossier.timeline.add(scan) else return
   previous: Scan? = dossier.timeline.handlings.get(position - 1)
   end = dossier.end_of_stay(position + 1)
@@ -68,7 +68,9 @@ fn History.index_stay(edit self, start: Scan, old_end: End, end: End) {
 
   // A pallet whose last stay has an end is only idle, and hasn't left.
   keeps_turn = end is :open or @is_last_handling_of_pallet(start)
-  @units.get_or_insert(container, Dossier {}).contents.set_stay(start, old_end, end, keeps_turn)
+  @units
+    .get_or_insert_by(container, () => Dossier {}).contents
+    .set_stay(start, old_end, end, keeps_turn)
 }
 
 // If `start` is a loading, forgets the stay that it began, which lasted until `end`.

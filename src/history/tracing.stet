@@ -107,7 +107,9 @@ spec fn History.is_untouched(self, unit: Str, last: Scan?, scan: Scan) -> Bool {
   }
 }
 
-fn History.container_after(self, unit: Str, last: Scan?) -> Str? {
+// What the unit is directly inside, once `last` has happened. It's inline for the speed of
+// `next_scan`.
+inline fn History.container_after(self, unit: Str, last: Scan?) -> Str? {
   from self
   claim every scan: Scan {
     if is_after(scan, last)
@@ -125,9 +127,25 @@ fn History.container_after(self, unit: Str, last: Scan?) -> Str? {
     }
   }
 
-  loading = try (try @units.get(unit)).timeline.handling_through(last)
+  loading = try @latest_handling(unit, last)
   container = try loading.loaded_into()
   if @is_delivered_between(container, loading, last) { none } else { container }
+}
+
+// The unit's latest handling that's no later than `last`.
+inline fn History.latest_handling(self, unit: Str, last: Scan?) -> read Scan? {
+  from self
+  claim if result is some(latest) {
+    @known.has(latest) and journeys.takes_out(latest, unit) and not is_after(latest, last)
+  }
+
+  claim every scan: Scan {
+    if @known.has(scan) and journeys.takes_out(scan, unit) and not is_after(scan, last) {
+      result is some(latest) and not latest.precedes(scan)
+    }
+  }
+
+  (try @units.get(unit)).timeline.handling_through(last)
 }
 
 // Whether the container has a delivery that's after `start`, and no later than `last`.

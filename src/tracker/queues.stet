@@ -71,6 +71,7 @@ fn Tracker.fill_queues(edit self, recipients: [Recipient]) -> List<Change> {
           or not (recipients[..index].has(other) or is_filled_for(old @outboxes, other)))
     }
 
+    wants_locations = @ledger.wants_locations(to)
     spec before = @outboxes
     while @outboxes[to].next_waiting() is some(shipment) {
       invariant stay_within_bounds(@outboxes, before)
@@ -79,7 +80,7 @@ fn Tracker.fill_queues(edit self, recipients: [Recipient]) -> List<Change> {
         other == to or identical(@outboxes.get(other), before.get(other))
       }
 
-      news = @ledger.shipments[shipment].next_news(to, @ledger.wants_locations(to)) else continue
+      news = @ledger.shipments[shipment].next_news(to, wants_locations) else continue
 
       // It rejoins here, since the tracker's claims have to hold when `apply` is called.
       @outboxes[to].join_waitlist(shipment)
@@ -135,7 +136,7 @@ fn join_waitlists(edit outboxes: Outboxes, ledger: Ledger, affected: [Text]) -> 
 
     for to in [Recipient.customer(ledger.shipments[shipment].customer), Recipient.dispatchers] {
       // A customer who has left the config has no room, so their shipments keep waiting.
-      outboxes.get_or_insert(to, Outbox.new(0)).join_waitlist(shipment)
+      outboxes.get_or_insert_by(to, () => Outbox.new(0)).join_waitlist(shipment)
       concerned.add(to)
     }
   }
