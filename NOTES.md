@@ -46,9 +46,7 @@ Rules 3, 4, 5, 6 and 9 rest on the saved history. README.md gives the limit once
   unload, load, deliver, depart, and then by their names.
 - A scan that's dated more than an hour ahead of the worker's clock is refused, since it would hide
   every real location after it. A void, or a scan that's been voided, is never refused for its date.
-- A delivery takes the unit out of whatever held it. A carton's first delivery is final unless it's
-  voided, and after it only damage scans of the carton itself are reported. So a delivered carton
-  can't be returned.
+- A carton's first delivery is final unless it's voided, so a delivered carton can't be returned.
 - A void matches the scan with the same type, instant, unit and other fields, however the time is
   written. A missing `note` is an empty one. A repeated void isn't logged, even if its scan still
   hasn't come.
