@@ -49,6 +49,13 @@ pub fn Contents.new() -> Contents { Contents {} }
 // Notes that the stay lasts until `end`, and no longer until `old_end`. It keeps its turn if the
 // unit hasn't really left.
 pub fn Contents.set_stay(edit self, loading: Scan, old_end: End, end: End, keeps_turn: Bool) {
+  claim @has_stay(loading, end)
+  claim every other: Scan {
+    every other_end: End {
+      other == loading or @has_stay(other, other_end) == (old self).has_stay(other, other_end)
+    }
+  }
+
   if keeps_turn { @lineup.join(loading) } else { @lineup.leave(loading) }
   @unlist(loading, old_end)
   if end is :at(scan) { @add_exit(Exit { scan, loading }) } else { @aboard.add(loading) }
