@@ -165,15 +165,5 @@ inline fn mark_each(edit all: List<Piece>, news: News, marks: Marks) {
   claim all.size == old all.size
   claim every index, piece in all { piece.is_marked_by((old all)[index], news) }
 
-  for index, edit piece in all {
-    invariant every position, other in all {
-      if position < index {
-        other.is_marked_by((old all)[position], news)
-      } else {
-        other == (old all)[position]
-      }
-    }
-
-    piece.mark(marks)
-  }
+  for edit piece in all { piece.mark(marks) }
 }
